@@ -1,0 +1,24 @@
+# Notes
+
+## Open questions
+SPEC.md is silent on these. Each says what the library does today.
+
+- **May units leave a stock in the period in which they arrive?** No. Outflows share what the stock
+  held when the period opened, so a loop of flows has one answer. An empty stock with 10 coming in
+  and 10 asked for holds its outflow back for one period.
+- **Is a shortfall asked for again?** No, it's reported and dropped. A model that wants back orders
+  keeps them in a stock.
+- **Does a negative rate run a flow backward?** No, it asks for nothing. Two directions take two
+  flows.
+- **How do flows of equal priority share?** In proportion to what they asked for.
+- **May a delay change during a run?** No, it's a fixed number of periods for each flow.
+
+## Rules that must always hold
+1. No unit is ever made or lost. The stocks and what's in transit always add up to the same total.
+2. A protected stock never goes negative.
+3. The order in which I declared my flows never affects the result.
+4. Editing a future input leaves all earlier periods unchanged.
+5. After an edit, I get the same numbers as if I'd built the model again.
+6. A flow is only held back when its stock has run out, and never while a less urgent flow gets
+   some of that stock.
+7. I'm told of every period in which a flow was held back, and of no other.
