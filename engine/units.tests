@@ -1,0 +1,30 @@
+fn requests(rates: [F64]) -> List<Int> {
+  var carry: Fraction = first_carry, units = List<Int>()
+  for rate in rates {
+    next = request(rate, carry) else panic("these rates are small")
+    units.push(next.units)
+    carry = next.carry
+  }
+
+  units
+}
+
+test "fractions are carried until they round to a unit" {
+  expect requests([2.5, 2.5, 2.5, 2.5]) == [3, 2, 3, 2]
+  expect requests(List.filled(6, 1.0 / 3.0)) == [0, 1, 0, 0, 1, 0]
+  expect requests(List.filled(10_000, 0.1)).sum() == 1000
+}
+
+test "a negative rate asks for nothing, and leaves the carry alone" {
+  expect requests([0.25, -7.5, 0.25]) == [0, 0, 1]
+}
+
+test "a rate that can't be counted has no request" {
+  expect request(each(9223372036854775808.0, F64.infinity(), 0.0 / 0.0), 0) is none
+  expect requests([9223372036854774784.0]) == [9223372036854774784]
+}
+
+test "the requests add up to the rounded total of the rates" (hundredths: List<u16>) {
+  rates = hundredths.map(n => F64(n) / 100.0)
+  expect requests(rates).sum() == (hundredths.sum(n => Int(n)) + 50) / 100
+}
