@@ -1,0 +1,40 @@
+// What a host builds a model from, and what can be wrong with it.
+//
+// The numbers here come from people's cells, so their types have no ranges: a C call that breaks a
+// range is stopped, while a Problem can be shown to the user.
+
+// A stored quantity. It's protected unless it says `may_go_negative`, which suits an overdraft, or
+// a supplier outside the model, whose level then counts what it has supplied.
+pub data Stock { name: Text, initial: Int = 0, may_go_negative: Bool = false }
+
+// Moves whole units from one stock to another in each period.
+pub data Flow {
+  name: Text,
+  source: Text,
+  target: Text,
+  // How many units the flow asks for in a period.
+  rate: F64,
+  // When the source is short, lower numbers are served first.
+  priority: Int = 0,
+}
+
+// A whole model. Its periods are numbered from 0.
+pub data Definition { periods: Int, stocks: List<Stock>, flows: List<Flow> }
+
+// Each Text is the name of what's at fault.
+pub type Problem =
+  | negative_periods
+  | duplicate_name(Text)
+  | unknown_stock(Text)
+  | negative_initial(Text)
+
+pub Problem is Shown {
+  fn text(self) -> Text {
+    match self {
+      :negative_periods => "the number of periods is negative"
+      :duplicate_name(name) => "'{name}' is declared twice"
+      :unknown_stock(name) => "there's no stock named '{name}'"
+      :negative_initial(name) => "stock '{name}' is protected, so it can't start below zero"
+    }
+  }
+}

@@ -1,0 +1,26 @@
+// Finds the parts of a model by name. Each kind of part has names of its own.
+
+import ../definition { Flow, Problem, Stock }
+
+pub type Names { stocks: Map<Text, Size>, flows: Map<Text, Size> }
+
+pub fn Names.new(stocks: [Stock], flows: [Flow]) -> Names {
+  Names {
+    stocks: positions(stocks.map(stock => stock.name)),
+    flows: positions(flows.map(flow => flow.name)),
+  }
+}
+
+pub fn Names.stock(self, name: Str) -> Size {
+  @stocks.get(name) else fail Problem.unknown_stock(name)
+}
+
+fn positions(names: [Text]) -> Map<Text, Size> {
+  var found = Map<Text, Size>()
+  for at, name in names {
+    if found.has(name) { fail Problem.duplicate_name(name) }
+    found[name] = at
+  }
+
+  found
+}

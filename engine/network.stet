@@ -1,0 +1,41 @@
+// The part of a model that never changes: its definition, checked, with positions for names.
+
+import ../definition { Definition, Flow, Problem, Stock }
+import ./names { Names }
+
+// A checked flow.
+pub data Route { name: Text, source: Size, target: Size, rate: F64, priority: Int }
+
+pub type Network {
+  pub readonly names: Names,
+  pub readonly stocks: List<Stock>,
+  pub readonly routes: List<Route>,
+}
+
+pub fn Network.new(definition: Definition) -> Network {
+  // Nothing after this line sees the order in which the flows were declared.
+  flows = in_serving_order(definition.flows)
+  stocks = definition.stocks
+  names = Names.new(stocks, flows)
+  if stocks.first_where(stock => stock.initial < 0 and not stock.may_go_negative) is some(stock) {
+    fail Problem.negative_initial(stock.name)
+  }
+
+  routes = flows.map(flow => Route.new(flow, names))
+  Network { names, stocks, routes }
+}
+
+// The most urgent flows come first, and those that draw on a stock as equals are side by side.
+pub fn in_serving_order(flows: [Flow]) -> List<Flow> {
+  flows.sorted_by(flow => (flow.priority, flow.source[..], flow.name[..]))
+}
+
+fn Route.new(flow: Flow, names: Names) -> Route {
+  Route {
+    name: flow.name,
+    source: names.stock(flow.source),
+    target: names.stock(flow.target),
+    rate: flow.rate,
+    priority: flow.priority,
+  }
+}

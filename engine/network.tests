@@ -1,0 +1,35 @@
+const tanks: List<Stock> = [Stock { name: "upper" }, Stock { name: "lower" }]
+const drain = Flow { name: "drain", source: "upper", target: "lower", rate: 1.0 }
+
+fn network(take flows: List<Flow>, take stocks: List<Stock> = tanks) -> Network {
+  Network.new(Definition { periods: 1, stocks, flows })
+}
+
+test "routes are ordered by priority, then source, then name" {
+  routes = network([
+    Flow { ..drain, name: "a", priority: 1 },
+    Flow { ..drain, name: "c" },
+    Flow { ..drain, name: "d", source: "lower" },
+    Flow { ..drain, name: "b" },
+    Flow { ..drain, name: "e", priority: -1 },
+  ]).routes
+  expect routes.map(route => route.name) == ["e", "d", "b", "c", "a"]
+  expect routes.map(route => route.source) == [0, 1, 0, 0, 0]
+}
+
+test "a name is declared once for each kind of part" {
+  expect network([drain, Flow { ..drain, priority: 1 }]) fails :duplicate_name("drain")
+  expect network([], tanks + tanks) fails :duplicate_name("upper")
+  expect network([Flow { ..drain, name: "upper" }]).routes.size == 1
+}
+
+test "both ends of a flow have to exist" {
+  expect network([Flow { ..drain, source: "Upper" }]) fails :unknown_stock("Upper")
+  expect network([Flow { ..drain, target: "" }]) fails :unknown_stock("")
+}
+
+test "only an unprotected stock may start below zero" {
+  debt = Stock { name: "debt", initial: -1 }
+  expect network([], [debt]) fails :negative_initial("debt")
+  expect network([], [Stock { ..debt, may_go_negative: true }]).stocks[0].initial == -1
+}
