@@ -21,12 +21,18 @@ pub data Flow {
 // A whole model. Its periods are numbered from 0.
 pub data Definition { periods: Int, stocks: List<Stock>, flows: List<Flow> }
 
+pub data NameInPeriod { name: Text, period: Int }
+
 // Each Text is the name of what's at fault.
 pub type Problem =
   | negative_periods
   | duplicate_name(Text)
   | unknown_stock(Text)
   | negative_initial(Text)
+  // A flow's rate isn't a number, or is 2^63 or more.
+  | bad_rate(NameInPeriod)
+  // A stock's level doesn't fit in 64 bits.
+  | stock_overflow(NameInPeriod)
 
 pub Problem is Shown {
   fn text(self) -> Text {
@@ -35,6 +41,8 @@ pub Problem is Shown {
       :duplicate_name(name) => "'{name}' is declared twice"
       :unknown_stock(name) => "there's no stock named '{name}'"
       :negative_initial(name) => "stock '{name}' is protected, so it can't start below zero"
+      :bad_rate(at) => "the rate of '{at.name}' is undefined or too large in period {at.period}"
+      :stock_overflow(at) => "stock '{at.name}' overflows in period {at.period}"
     }
   }
 }

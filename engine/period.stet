@@ -1,0 +1,94 @@
+// Advances every stock and flow by one period, in three stages:
+// 1. Each flow works out its request from the state in which the period opened.
+// 2. Units leave their sources, most urgent first, and protected stocks give only what they have.
+// 3. Units reach their targets.
+
+import ../definition { NameInPeriod, Problem }
+import ./network { Network, Route }
+import ./rationing { Portion, share }
+import ./snapshot { Movement, Snapshot }
+import ./units { request }
+
+// The state before the first period.
+pub fn start(network: Network) -> Snapshot {
+  Snapshot {
+    levels: network.stocks.map(stock => stock.initial),
+    movements: network.routes.map(_ => Movement {}),
+  }
+}
+
+// Returns the state at the end of the next period. `history` has the start, and then the end of
+// each period so far.
+pub fn step(network: Network, history: [Snapshot]) -> Snapshot {
+  require history.size > 0
+
+  period = history.size - 1
+  var next = Snapshot { levels: history[period].levels, movements: ask(network, history) }
+  send(network, period, edit next.levels, edit next.movements)
+  deliver(network, period, edit next.levels, next.movements)
+  next
+}
+
+fn ask(network: Network, history: [Snapshot]) -> List<Movement> {
+  require history.size > 0
+
+  period = history.size - 1
+  List.filled_by(network.routes.size, at => {
+    route = network.routes[at]
+    last = history[period].movements[at]
+    wanted = request(route.rate, last.carry)
+      else fail Problem.bad_rate(NameInPeriod { name: route.name, period })
+    Movement { ..last, requested: wanted.units, carry: wanted.carry, sent: 0 }
+  })
+}
+
+fn send(network: Network, period: Size, edit levels: [Int], edit movements: [Movement]) {
+  var first: Size = 0
+  while first < network.routes.size {
+    end = tier_end(network.routes, first)
+    source = network.routes[first].source
+    stock = network.stocks[source]
+    levels[source] = serve(levels[source], stock.may_go_negative, edit movements[first..end])
+      else fail Problem.stock_overflow(NameInPeriod { name: stock.name, period })
+    first = end
+  }
+}
+
+// A tier is a run of routes that draw on the same stock with the same priority.
+fn tier_end(routes: [Route], first: Size) -> Size {
+  require first < routes.size
+
+  for at in first + 1..routes.size {
+    if routes[at].source != routes[first].source or routes[at].priority != routes[first].priority {
+      return at
+    }
+  }
+
+  routes.size
+}
+
+// Decides what each flow of a tier sends. Returns what's left in the stock, or none if that's too
+// far below zero to count.
+fn serve(level: Int, may_go_negative: Bool, edit tier: [Movement]) -> Int? {
+  var left = i128(level)
+  for movement in tier { left -= movement.requested }
+  if left >= 0 or may_go_negative {
+    for edit movement in tier { movement.sent = movement.requested }
+    return Int.of(left)
+  }
+
+  bids = tier.map(movement => Portion { units: movement.requested, credit: movement.credit })
+  for at, portion in share(level, bids) {
+    tier[at] = Movement { ..tier[at], sent: portion.units, credit: portion.credit }
+  }
+
+  0
+}
+
+fn deliver(network: Network, period: Size, edit levels: [Int], movements: [Movement]) {
+  for at, movement in movements {
+    target = network.routes[at].target
+    levels[target] = levels[target].checked_add(movement.sent)
+      else fail Problem.stock_overflow(NameInPeriod { name: network.stocks[target].name, period })
+  }
+}

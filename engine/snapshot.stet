@@ -1,0 +1,14 @@
+// The state of a model between two periods.
+
+import ./units { Fraction, Units, first_carry }
+
+// What a flow did in a period, and the rounding that it takes into the next.
+pub data Movement {
+  requested: Units = 0,
+  sent: Units = 0,
+  carry: Fraction = first_carry,
+  credit: Int = 0,
+}
+
+// These are in the order of the network's stocks and routes.
+pub data Snapshot { levels: List<Int>, movements: List<Movement> }
