@@ -26,8 +26,10 @@ pub data NameInPeriod { name: Text, period: Int }
 // Each Text is the name of what's at fault.
 pub type Problem =
   | negative_periods
+  | period_out_of_range(Int)
   | duplicate_name(Text)
   | unknown_stock(Text)
+  | unknown_flow(Text)
   | negative_initial(Text)
   // A flow's rate isn't a number, or is 2^63 or more.
   | bad_rate(NameInPeriod)
@@ -38,8 +40,10 @@ pub Problem is Shown {
   fn text(self) -> Text {
     match self {
       :negative_periods => "the number of periods is negative"
+      :period_out_of_range(period) => "period {period} is out of range"
       :duplicate_name(name) => "'{name}' is declared twice"
       :unknown_stock(name) => "there's no stock named '{name}'"
+      :unknown_flow(name) => "there's no flow named '{name}'"
       :negative_initial(name) => "stock '{name}' is protected, so it can't start below zero"
       :bad_rate(at) => "the rate of '{at.name}' is undefined or too large in period {at.period}"
       :stock_overflow(at) => "stock '{at.name}' overflows in period {at.period}"

@@ -15,6 +15,8 @@ pub fn Names.stock(self, name: Str) -> Size {
   @stocks.get(name) else fail Problem.unknown_stock(name)
 }
 
+pub fn Names.flow(self, name: Str) -> Size { @flows.get(name) else fail Problem.unknown_flow(name) }
+
 fn positions(names: [Text]) -> Map<Text, Size> {
   var found = Map<Text, Size>()
   for at, name in names {
