@@ -1,0 +1,102 @@
+// Tests the library through its C interface.
+#undef NDEBUG
+#include <assert.h>
+#include <stdio.h>
+#include <string.h>
+
+#include "literals.h"
+
+#define EXPECT_LEVELS(model, stock, ...) \
+  assert(has_levels(model, STR(stock), (stockflow_IntList)LIST(int64_t, __VA_ARGS__)))
+
+static bool has_levels(const stockflow_Model *model, stockflow_Str stock, stockflow_IntList expected) {
+  stockflow_IntListOrProblem levels = stockflow_Model_levels(model, stock, 0);
+  assert(levels.kind == stockflow_IntListOrProblem_ok);
+  bool same = levels.ok.size == expected.size &&
+              memcmp(levels.ok.data, expected.data, expected.size * sizeof(int64_t)) == 0;
+  stockflow_drop_IntList(&levels.ok);
+  return same;
+}
+
+static bool has_message(const stockflow_Problem *problem, const char *expected) {
+  stockflow_Text message = stockflow_message(problem);
+  bool same = message.size == strlen(expected) && memcmp(message.data, expected, message.size) == 0;
+  stockflow_drop_Text(&message);
+  return same;
+}
+
+static stockflow_Model build(const stockflow_Definition *definition) {
+  stockflow_ModelOrProblem built = stockflow_Model_new(definition);
+  assert(built.kind == stockflow_ModelOrProblem_ok);
+  return built.ok;
+}
+
+static void run(stockflow_Model *model) {
+  assert(stockflow_Model_run(model).kind == stockflow_NothingOrProblem_ok);
+}
+
+static const stockflow_StockList stocks = LIST(stockflow_Stock,
+    {.name = TEXT("lake"), .initial = 25}, {.name = TEXT("town")}, {.name = TEXT("farm")});
+
+static const stockflow_Flow taps = {
+    .name = TEXT("taps"), .source = TEXT("lake"), .target = TEXT("town"),
+    .rate = 4, .priority = 1};
+
+static const stockflow_Flow canal = {
+    .name = TEXT("canal"), .source = TEXT("lake"), .target = TEXT("farm"),
+    .rate = 6, .priority = 2};
+
+static void test_rationing(stockflow_Flow first, stockflow_Flow second) {
+  stockflow_Model model = build(&(stockflow_Definition){
+      .periods = 4, .stocks = stocks, .flows = LIST(stockflow_Flow, first, second)});
+  run(&model);
+  EXPECT_LEVELS(&model, "lake", 15, 5, 0, 0);
+  EXPECT_LEVELS(&model, "town", 4, 8, 12, 12);
+  EXPECT_LEVELS(&model, "farm", 6, 12, 13, 13);
+
+  stockflow_ShortfallListOrProblem held = stockflow_Model_held_back(&model, STR("canal"), 0);
+  assert(held.kind == stockflow_ShortfallListOrProblem_ok && held.ok.size == 2);
+  assert(held.ok.data[0].period == 2 && held.ok.data[0].units == 5);
+  assert(held.ok.data[1].period == 3 && held.ok.data[1].units == 6);
+  stockflow_drop_ShortfallList(&held.ok);
+  stockflow_drop_Model(&model);
+}
+
+static void test_a_bad_definition_is_explained(void) {
+  stockflow_ModelOrProblem built = stockflow_Model_new(&(stockflow_Definition){
+      .periods = 4, .stocks = stocks, .flows = LIST(stockflow_Flow, taps, taps)});
+  assert(built.kind == stockflow_ModelOrProblem_failed);
+  assert(built.failed.kind == stockflow_Problem_duplicate_name);
+  assert(has_message(&built.failed, "'taps' is declared twice"));
+  stockflow_drop_Problem(&built.failed);
+}
+
+static void test_the_definition_is_copied(void) {
+  char name[] = "jar";
+  stockflow_Stock jar = {.name = TEXT(name), .initial = 7};
+  stockflow_Model model =
+      build(&(stockflow_Definition){.periods = 1, .stocks = {.data = &jar, .size = 1}});
+  name[0] = 'c';
+  jar.initial = 0;
+  run(&model);
+  EXPECT_LEVELS(&model, "jar", 7);
+  stockflow_drop_Model(&model);
+}
+
+static void test_the_host_survives_a_model_that_is_too_large(void) {
+  static stockflow_Heap heap = {.limit = 1 << 20};
+  static stockflow_ModelOrProblem built;
+  stockflow_Definition definition = {.periods = INT64_MAX, .stocks = stocks};
+  assert(stockflow_TRY(&heap, built = stockflow_Model_new(&definition)) == stockflow_RETURNED);
+  assert(built.kind == stockflow_ModelOrProblem_ok);
+  assert(stockflow_TRY(&heap, stockflow_Model_run(&built.ok)) == stockflow_OUT_OF_MEMORY);
+}
+
+int main(void) {
+  test_rationing(taps, canal);
+  test_rationing(canal, taps);
+  test_a_bad_definition_is_explained();
+  test_the_definition_is_copied();
+  test_the_host_survives_a_model_that_is_too_large();
+  puts("The C tests passed.");
+}
