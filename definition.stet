@@ -16,6 +16,11 @@ pub data Flow {
   rate: F64,
   // When the source is short, lower numbers are served first.
   priority: Int = 0,
+  // What's sent in period t reaches the target at the end of period t + delay.
+  delay: Int = 0,
+  // Units that are in transit at the start, to arrive in periods 0, 1 and so on. There's at most
+  // one number for each period of the delay.
+  under_way: List<Int> = [],
 }
 
 // A whole model. Its periods are numbered from 0.
@@ -31,10 +36,16 @@ pub type Problem =
   | unknown_stock(Text)
   | unknown_flow(Text)
   | negative_initial(Text)
+  | negative_delay(Text)
+  // A flow's `under_way` is longer than its delay, has a negative number, or adds up to 2^63 or
+  // more.
+  | bad_under_way(Text)
   // A flow's rate isn't a number, or is 2^63 or more.
   | bad_rate(NameInPeriod)
   // A stock's level doesn't fit in 64 bits.
   | stock_overflow(NameInPeriod)
+  // What a flow has in transit doesn't fit in 64 bits.
+  | transit_overflow(NameInPeriod)
 
 pub Problem is Shown {
   fn text(self) -> Text {
@@ -45,8 +56,12 @@ pub Problem is Shown {
       :unknown_stock(name) => "there's no stock named '{name}'"
       :unknown_flow(name) => "there's no flow named '{name}'"
       :negative_initial(name) => "stock '{name}' is protected, so it can't start below zero"
+      :negative_delay(name) => "flow '{name}' has a negative delay"
+      :bad_under_way(name) =>
+        "what '{name}' has under way is negative, too large or due after its delay"
       :bad_rate(at) => "the rate of '{at.name}' is undefined or too large in period {at.period}"
       :stock_overflow(at) => "stock '{at.name}' overflows in period {at.period}"
+      :transit_overflow(at) => "what '{at.name}' has in transit overflows in period {at.period}"
     }
   }
 }

@@ -14,8 +14,8 @@ pub type Model {
   history: List<Snapshot>,
 } where history.size > 0
 
-// What a flow did in one period.
-pub data FlowPeriod { requested: Int, sent: Int }
+// What a flow did in one period, and what it had in transit at the end.
+pub data FlowPeriod { requested: Int, sent: Int, arrived: Int, in_transit: Int }
 
 // A period in which a flow sent `units` fewer than it asked for.
 pub data Shortfall { period: Int, units: Int }
@@ -52,7 +52,12 @@ export fn Model.flow(self, flow: Str, first: Int = 0) -> List<FlowPeriod> fails 
   at = @network.names.flow(flow)
   @results_from(first).map(snapshot => {
     movement = snapshot.movements[at]
-    FlowPeriod { requested: movement.requested, sent: movement.sent }
+    FlowPeriod {
+      requested: movement.requested,
+      sent: movement.sent,
+      arrived: movement.arrived,
+      in_transit: movement.in_transit,
+    }
   })
 }
 

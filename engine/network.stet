@@ -2,9 +2,21 @@
 
 import ../definition { Definition, Flow, Problem, Stock }
 import ./names { Names }
+import ./units { Units }
+
+pub type Delay = Int where it >= 0
 
 // A checked flow.
-pub data Route { name: Text, source: Size, target: Size, rate: F64, priority: Int }
+pub data Route {
+  name: Text,
+  source: Size,
+  target: Size,
+  rate: F64,
+  priority: Int,
+  delay: Delay,
+  under_way: List<Units>,
+  first_in_transit: Units,
+}
 
 pub type Network {
   pub readonly names: Names,
@@ -31,11 +43,31 @@ pub fn in_serving_order(flows: [Flow]) -> List<Flow> {
 }
 
 fn Route.new(flow: Flow, names: Names) -> Route {
+  delay = Delay.of(flow.delay) else fail Problem.negative_delay(flow.name)
+  (under_way, first_in_transit) = check_under_way(flow) else fail Problem.bad_under_way(flow.name)
   Route {
     name: flow.name,
     source: names.stock(flow.source),
     target: names.stock(flow.target),
     rate: flow.rate,
     priority: flow.priority,
+    delay,
+    under_way,
+    first_in_transit,
   }
+}
+
+// Returns the shipments that a flow starts with, and their total.
+fn check_under_way(flow: Flow) -> (List<Units>, Units)? {
+  // A shipment that's due any later couldn't have been sent before the start.
+  if flow.under_way.size > flow.delay { return none }
+
+  var shipments = List<Units>(), total: Units = 0
+  for number in flow.under_way {
+    units = try Units.of(number)
+    shipments.push(units)
+    total = try total.checked_add(units)
+  }
+
+  (shipments, total)
 }

@@ -33,3 +33,12 @@ test "only an unprotected stock may start below zero" {
   expect network([], [debt]) fails :negative_initial("debt")
   expect network([], [Stock { ..debt, may_go_negative: true }]).stocks[0].initial == -1
 }
+
+test "a delay, and what's under way, have to be possible" {
+  expect network([Flow { ..drain, delay: -1 }]) fails :negative_delay("drain")
+
+  impossible: List<List<Int>> = [[1, 1, 1], [1, -1], [Int.max_value(), 1]]
+  for under_way in impossible {
+    expect network([Flow { ..drain, delay: 2, under_way }]) fails :bad_under_way("drain")
+  }
+}

@@ -1,19 +1,19 @@
 // Advances every stock and flow by one period, in three stages:
 // 1. Each flow works out its request from the state in which the period opened.
 // 2. Units leave their sources, most urgent first, and protected stocks give only what they have.
-// 3. Units reach their targets.
+// 3. Units whose delay is over reach their targets.
 
 import ../definition { NameInPeriod, Problem }
 import ./network { Network, Route }
 import ./rationing { Portion, share }
 import ./snapshot { Movement, Snapshot }
-import ./units { request }
+import ./units { Units, request }
 
 // The state before the first period.
 pub fn start(network: Network) -> Snapshot {
   Snapshot {
     levels: network.stocks.map(stock => stock.initial),
-    movements: network.routes.map(_ => Movement {}),
+    movements: network.routes.map(route => Movement { in_transit: route.first_in_transit }),
   }
 }
 
@@ -25,7 +25,7 @@ pub fn step(network: Network, history: [Snapshot]) -> Snapshot {
   period = history.size - 1
   var next = Snapshot { levels: history[period].levels, movements: ask(network, history) }
   send(network, period, edit next.levels, edit next.movements)
-  deliver(network, period, edit next.levels, next.movements)
+  deliver(network, history, edit next.levels, edit next.movements)
   next
 }
 
@@ -38,7 +38,7 @@ fn ask(network: Network, history: [Snapshot]) -> List<Movement> {
     last = history[period].movements[at]
     wanted = request(route.rate, last.carry)
       else fail Problem.bad_rate(NameInPeriod { name: route.name, period })
-    Movement { ..last, requested: wanted.units, carry: wanted.carry, sent: 0 }
+    Movement { ..last, requested: wanted.units, carry: wanted.carry, sent: 0, arrived: 0 }
   })
 }
 
@@ -85,10 +85,31 @@ fn serve(level: Int, may_go_negative: Bool, edit tier: [Movement]) -> Int? {
   0
 }
 
-fn deliver(network: Network, period: Size, edit levels: [Int], movements: [Movement]) {
-  for at, movement in movements {
-    target = network.routes[at].target
-    levels[target] = levels[target].checked_add(movement.sent)
-      else fail Problem.stock_overflow(NameInPeriod { name: network.stocks[target].name, period })
+fn deliver(network: Network, history: [Snapshot], edit levels: [Int], edit movements: [Movement]) {
+  require history.size > 0
+
+  period = history.size - 1
+  for at, route in network.routes {
+    movement = movements[at]
+    arrived = if route.delay == 0 { movement.sent } else { due(route, at, history) }
+    in_transit = movement.in_transit.checked_add(movement.sent - arrived)
+      else fail Problem.transit_overflow(NameInPeriod { name: route.name, period })
+    levels[route.target] = levels[route.target].checked_add(arrived)
+      else fail Problem.stock_overflow(NameInPeriod {
+        name: network.stocks[route.target].name,
+        period,
+      })
+
+    movements[at] = Movement { ..movement, arrived, in_transit }
   }
+}
+
+// Returns what a route with a delay delivers in the next period. The history serves as its queue,
+// so a model can go back to any period just by cutting the history short.
+fn due(route: Route, at: Size, history: [Snapshot]) -> Units {
+  require route.delay > 0
+
+  period = history.size - 1
+  if period < route.delay { return route.under_way.get(period) else 0 }
+  history[history.size - route.delay].movements[at].sent
 }

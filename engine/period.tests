@@ -57,3 +57,25 @@ test "so is a rate" {
     period: 0,
   })
 }
+
+test "units spend their delay in transit" {
+  history = history_of(5, stocks_with(10), [Flow { ..flow("a", "b", 4.0), delay: 2 }])
+  expect history.map(snapshot => snapshot.levels[0]) == [10, 6, 2, 0, 0, 0]
+  expect history.map(snapshot => snapshot.movements[0].in_transit) == [0, 4, 8, 6, 2, 0]
+  expect history.map(snapshot => snapshot.levels[1]) == [0, 0, 0, 4, 8, 10]
+}
+
+test "what's under way at the start arrives first" {
+  history =
+    history_of(4, stocks_with(1), [Flow { ..flow("a", "b", 1.0), delay: 3, under_way: [20, 30] }])
+  expect history.map(snapshot => snapshot.movements[0].in_transit) == [50, 31, 1, 1, 0]
+  expect history.map(snapshot => snapshot.levels[1]) == [0, 20, 50, 50, 51]
+}
+
+test "a delay may outlast the run, until there's too much in transit to count" {
+  endless = Flow { ..flow("a", "b", 5.0e18), delay: Int.max_value() }
+  expect levels_after(2, stocks_with(7), [endless]) == [0, 0, 0]
+  expect levels_after(2, stocks_with(Int.max_value(), true), [endless]) fails :transit_overflow(
+    NameInPeriod { name: "a to b", period: 1 }
+  )
+}

@@ -6,6 +6,8 @@ import ./units { Fraction, Units, first_carry }
 pub data Movement {
   requested: Units = 0,
   sent: Units = 0,
+  arrived: Units = 0,
+  in_transit: Int = 0,
   carry: Fraction = first_carry,
   credit: Int = 0,
 }
