@@ -7,6 +7,8 @@
 // a supplier outside the model, whose level then counts what it has supplied.
 pub data Stock { name: Text, initial: Int = 0, may_go_negative: Bool = false }
 
+pub data Point { x: F64, y: F64 }
+
 // Moves whole units from one stock to another in each period.
 pub data Flow {
   name: Text,
