@@ -9,13 +9,52 @@ pub data Stock { name: Text, initial: Int = 0, may_go_negative: Bool = false }
 
 pub data Point { x: F64, y: F64 }
 
+// A lookup curve. It's straight between its points, whose x has to rise, and flat beyond them.
+pub data Curve { name: Text, points: List<Point> }
+
+// A comparison gives 1 or 0.
+pub type Operator =
+  | add
+  | subtract
+  | multiply
+  | divide
+  | power
+  | min
+  | max
+  | less
+  | less_or_equal
+  | equal
+
+pub data EarlierLevel { stock: Text, periods_ago: Int }
+
+// A formula is a list of these in postfix order, so `shelf / 4` is level, number, apply.
+pub type Term =
+  | number(F64)
+  // The number of the period that's being computed.
+  | period
+  // A stock's level when the period opened.
+  | level(Text)
+  // Its level when an earlier period opened. Before the start, that's its initial level.
+  | earlier_level(EarlierLevel)
+  // What a flow had in transit when the period opened.
+  | in_transit(Text)
+  // What a flow sent in the period before, or 0 in the first.
+  | last_sent(Text)
+  // Takes an x, and gives a curve's y.
+  | lookup(Text)
+  // Takes a left and a right operand.
+  | apply(Operator)
+  // Takes a condition and two values, like IF, and gives the first unless the condition is 0.
+  | choose
+
 // Moves whole units from one stock to another in each period.
 pub data Flow {
   name: Text,
   source: Text,
   target: Text,
-  // How many units the flow asks for in a period.
-  rate: F64,
+  // How many units the flow asks for in a period. Fractions carry over, and a negative rate asks
+  // for nothing.
+  rate: List<Term>,
   // When the source is short, lower numbers are served first.
   priority: Int = 0,
   // What's sent in period t reaches the target at the end of period t + delay.
@@ -26,7 +65,12 @@ pub data Flow {
 }
 
 // A whole model. Its periods are numbered from 0.
-pub data Definition { periods: Int, stocks: List<Stock>, flows: List<Flow> }
+pub data Definition {
+  periods: Int,
+  stocks: List<Stock>,
+  flows: List<Flow>,
+  curves: List<Curve> = [],
+}
 
 pub data NameInPeriod { name: Text, period: Int }
 
@@ -37,6 +81,12 @@ pub type Problem =
   | duplicate_name(Text)
   | unknown_stock(Text)
   | unknown_flow(Text)
+  | unknown_curve(Text)
+  // A curve has no points, its x doesn't rise, or a point or a step between two isn't finite.
+  | bad_curve(Text)
+  // A flow's terms don't leave exactly one value, have a number that isn't finite, or read the
+  // future.
+  | bad_formula(Text)
   | negative_initial(Text)
   | negative_delay(Text)
   // A flow's `under_way` is longer than its delay, has a negative number, or adds up to 2^63 or
@@ -57,6 +107,9 @@ pub Problem is Shown {
       :duplicate_name(name) => "'{name}' is declared twice"
       :unknown_stock(name) => "there's no stock named '{name}'"
       :unknown_flow(name) => "there's no flow named '{name}'"
+      :unknown_curve(name) => "there's no curve named '{name}'"
+      :bad_curve(name) => "curve '{name}' needs one or more finite points, with x rising"
+      :bad_formula(name) => "the rate of '{name}' isn't a valid formula"
       :negative_initial(name) => "stock '{name}' is protected, so it can't start below zero"
       :negative_delay(name) => "flow '{name}' has a negative delay"
       :bad_under_way(name) =>

@@ -3,7 +3,7 @@ import ./definition { Flow, NameInPeriod, Stock }
 const shop = Definition {
   periods: 4,
   stocks: [Stock { name: "shelf", initial: 10 }, Stock { name: "sold" }],
-  flows: [Flow { name: "sales", source: "shelf", target: "sold", rate: 4.0 }],
+  flows: [Flow { name: "sales", source: "shelf", target: "sold", rate: [:number(4.0)] }],
 }
 
 test "a run gives time series, and the periods that were held back" {

@@ -1,13 +1,14 @@
 // Finds the parts of a model by name. Each kind of part has names of its own.
 
-import ../definition { Flow, Problem, Stock }
+import ../definition { Curve, Flow, Problem, Stock }
 
-pub type Names { stocks: Map<Text, Size>, flows: Map<Text, Size> }
+pub type Names { stocks: Map<Text, Size>, flows: Map<Text, Size>, curves: Map<Text, Size> }
 
-pub fn Names.new(stocks: [Stock], flows: [Flow]) -> Names {
+pub fn Names.new(stocks: [Stock], flows: [Flow], curves: [Curve]) -> Names {
   Names {
     stocks: positions(stocks.map(stock => stock.name)),
     flows: positions(flows.map(flow => flow.name)),
+    curves: positions(curves.map(curve => curve.name)),
   }
 }
 
@@ -16,6 +17,10 @@ pub fn Names.stock(self, name: Str) -> Size {
 }
 
 pub fn Names.flow(self, name: Str) -> Size { @flows.get(name) else fail Problem.unknown_flow(name) }
+
+pub fn Names.curve(self, name: Str) -> Size {
+  @curves.get(name) else fail Problem.unknown_curve(name)
+}
 
 fn positions(names: [Text]) -> Map<Text, Size> {
   var found = Map<Text, Size>()

@@ -1,6 +1,8 @@
 // The part of a model that never changes: its definition, checked, with positions for names.
 
 import ../definition { Definition, Flow, Problem, Stock }
+import ./curve { Polyline }
+import ./formula { Formula }
 import ./names { Names }
 import ./units { Units }
 
@@ -11,7 +13,7 @@ pub data Route {
   name: Text,
   source: Size,
   target: Size,
-  rate: F64,
+  rate: Formula,
   priority: Int,
   delay: Delay,
   under_way: List<Units>,
@@ -22,19 +24,23 @@ pub type Network {
   pub readonly names: Names,
   pub readonly stocks: List<Stock>,
   pub readonly routes: List<Route>,
+  pub readonly curves: List<Polyline>,
 }
 
 pub fn Network.new(definition: Definition) -> Network {
   // Nothing after this line sees the order in which the flows were declared.
   flows = in_serving_order(definition.flows)
   stocks = definition.stocks
-  names = Names.new(stocks, flows)
+  names = Names.new(stocks, flows, definition.curves)
   if stocks.first_where(stock => stock.initial < 0 and not stock.may_go_negative) is some(stock) {
     fail Problem.negative_initial(stock.name)
   }
 
+  curves = definition.curves.map(
+    curve => Polyline.through(curve.points) else fail Problem.bad_curve(curve.name)
+  )
   routes = flows.map(flow => Route.new(flow, names))
-  Network { names, stocks, routes }
+  Network { names, stocks, routes, curves }
 }
 
 // The most urgent flows come first, and those that draw on a stock as equals are side by side.
@@ -49,7 +55,7 @@ fn Route.new(flow: Flow, names: Names) -> Route {
     name: flow.name,
     source: names.stock(flow.source),
     target: names.stock(flow.target),
-    rate: flow.rate,
+    rate: Formula.new(flow.name, flow.rate, names),
     priority: flow.priority,
     delay,
     under_way,

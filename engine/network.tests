@@ -1,5 +1,7 @@
+import ../definition { Curve }
+
 const tanks: List<Stock> = [Stock { name: "upper" }, Stock { name: "lower" }]
-const drain = Flow { name: "drain", source: "upper", target: "lower", rate: 1.0 }
+const drain = Flow { name: "drain", source: "upper", target: "lower", rate: [:number(1.0)] }
 
 fn network(take flows: List<Flow>, take stocks: List<Stock> = tanks) -> Network {
   Network.new(Definition { periods: 1, stocks, flows })
@@ -41,4 +43,11 @@ test "a delay, and what's under way, have to be possible" {
   for under_way in impossible {
     expect network([Flow { ..drain, delay: 2, under_way }]) fails :bad_under_way("drain")
   }
+}
+
+test "a bad curve is refused, even if no flow uses it" {
+  curves: List<Curve> = [Curve { name: "empty", points: [] }]
+  expect Network.new(Definition { periods: 1, stocks: [], flows: [], curves }) fails :bad_curve(
+    "empty"
+  )
 }

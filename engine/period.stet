@@ -4,6 +4,7 @@
 // 3. Units whose delay is over reach their targets.
 
 import ../definition { NameInPeriod, Problem }
+import ./formula { Value }
 import ./network { Network, Route }
 import ./rationing { Portion, share }
 import ./snapshot { Movement, Snapshot }
@@ -33,10 +34,13 @@ fn ask(network: Network, history: [Snapshot]) -> List<Movement> {
   require history.size > 0
 
   period = history.size - 1
+  var stack = List<Value>()
   List.filled_by(network.routes.size, at => {
     route = network.routes[at]
     last = history[period].movements[at]
-    wanted = request(route.rate, last.carry)
+    rate = route.rate.evaluate(network.curves, history, edit stack)
+      else fail Problem.bad_rate(NameInPeriod { name: route.name, period })
+    wanted = request(rate, last.carry)
       else fail Problem.bad_rate(NameInPeriod { name: route.name, period })
     Movement { ..last, requested: wanted.units, carry: wanted.carry, sent: 0, arrived: 0 }
   })

@@ -1,7 +1,7 @@
 import ../definition { Definition, Flow, Stock }
 
 fn flow(source: Str, target: Str, rate: F64, priority: Int = 0) -> Flow {
-  Flow { name: "{source} to {target}", source, target, rate, priority }
+  Flow { name: "{source} to {target}", source, target, rate: [:number(rate)], priority }
 }
 
 // Stocks a, b and c, of which only a has anything.
@@ -78,4 +78,17 @@ test "a delay may outlast the run, until there's too much in transit to count" {
   expect levels_after(2, stocks_with(Int.max_value(), true), [endless]) fails :transit_overflow(
     NameInPeriod { name: "a to b", period: 1 }
   )
+}
+
+test "a stock feeds back into its own outflow" {
+  halving = Flow { ..flow("a", "b", 0.0), rate: [:level("a"), :number(2.0), :apply(:divide)] }
+  expect levels_after(3, stocks_with(80), [halving]) == [10, 70, 0]
+}
+
+test "dividing by a stock that has run out stops the run in that period" {
+  inverse = Flow { ..flow("a", "b", 0.0), rate: [:number(4.0), :level("a"), :apply(:divide)] }
+  expect levels_after(3, stocks_with(2), [inverse]) fails :bad_rate(NameInPeriod {
+    name: "a to b",
+    period: 1,
+  })
 }

@@ -12,4 +12,11 @@
 #define LIST(type, ...) \
   {.data = (type[]){__VA_ARGS__}, .size = sizeof((type[]){__VA_ARGS__}) / sizeof(type)}
 
+#define FORMULA(...) LIST(stockflow_Term, __VA_ARGS__)
+#define NUMBER(value) {.kind = stockflow_Term_number, .number = value}
+#define LEVEL(stock) {.kind = stockflow_Term_level, .level = TEXT(stock)}
+#define IN_TRANSIT(flow) {.kind = stockflow_Term_in_transit, .in_transit = TEXT(flow)}
+#define LOOKUP(curve) {.kind = stockflow_Term_lookup, .lookup = TEXT(curve)}
+#define APPLY(name) {.kind = stockflow_Term_apply, .apply = stockflow_Operator_##name}
+
 #endif

@@ -40,11 +40,11 @@ static const stockflow_StockList stocks = LIST(stockflow_Stock,
 
 static const stockflow_Flow taps = {
     .name = TEXT("taps"), .source = TEXT("lake"), .target = TEXT("town"),
-    .rate = 4, .priority = 1};
+    .rate = FORMULA(NUMBER(4)), .priority = 1};
 
 static const stockflow_Flow canal = {
     .name = TEXT("canal"), .source = TEXT("lake"), .target = TEXT("farm"),
-    .rate = 6, .priority = 2};
+    .rate = FORMULA(NUMBER(6)), .priority = 2};
 
 static void test_rationing(stockflow_Flow first, stockflow_Flow second) {
   stockflow_Model model = build(&(stockflow_Definition){
@@ -59,6 +59,28 @@ static void test_rationing(stockflow_Flow first, stockflow_Flow second) {
   assert(held.ok.data[0].period == 2 && held.ok.data[0].units == 5);
   assert(held.ok.data[1].period == 3 && held.ok.data[1].units == 6);
   stockflow_drop_ShortfallList(&held.ok);
+  stockflow_drop_Model(&model);
+}
+
+static void test_feedback_through_a_curve_and_a_delay(void) {
+  stockflow_Flow barge = canal;
+  barge.rate = (stockflow_TermList)FORMULA(LEVEL("lake"), NUMBER(5), APPLY(subtract), LOOKUP("load"));
+  barge.delay = 1;
+  barge.under_way = (stockflow_IntList)LIST(int64_t, 3);
+  stockflow_Curve load = {
+      .name = TEXT("load"), .points = LIST(stockflow_Point, {.x = 0, .y = 0}, {.x = 16, .y = 8})};
+  stockflow_Model model = build(&(stockflow_Definition){
+      .periods = 3, .stocks = stocks, .flows = LIST(stockflow_Flow, barge),
+      .curves = LIST(stockflow_Curve, load)});
+  run(&model);
+  EXPECT_LEVELS(&model, "lake", 17, 11, 8);
+  EXPECT_LEVELS(&model, "farm", 3, 11, 17);
+
+  stockflow_FlowPeriodListOrProblem rows = stockflow_Model_flow(&model, STR("canal"), 2);
+  assert(rows.kind == stockflow_FlowPeriodListOrProblem_ok && rows.ok.size == 1);
+  stockflow_FlowPeriod last = rows.ok.data[0];
+  assert(last.requested == 3 && last.sent == 3 && last.arrived == 6 && last.in_transit == 3);
+  stockflow_drop_FlowPeriodList(&rows.ok);
   stockflow_drop_Model(&model);
 }
 
@@ -95,6 +117,7 @@ static void test_the_host_survives_a_model_that_is_too_large(void) {
 int main(void) {
   test_rationing(taps, canal);
   test_rationing(canal, taps);
+  test_feedback_through_a_curve_and_a_delay();
   test_a_bad_definition_is_explained();
   test_the_definition_is_copied();
   test_the_host_survives_a_model_that_is_too_large();

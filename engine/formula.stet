@@ -1,0 +1,137 @@
+// Rate formulas. The host parses them, and passes their terms in postfix order.
+
+import ../definition { Operator, Problem, Term }
+import ./curve { Polyline }
+import ./names { Names }
+import ./snapshot { Snapshot }
+
+pub type Formula { instructions: List<Instruction> }
+
+// A Term, with positions for names.
+type Instruction =
+  | number(F64)
+  | period
+  | level(Reading)
+  | in_transit(Size)
+  | last_sent(Size)
+  | lookup(Size)
+  | apply(Operator)
+  | choose
+
+data Reading { stock: Size, periods_ago: Int }
+
+// A finite number, or none for what a spreadsheet would show as an error, such as 1 / 0. An error
+// spreads to all that's computed from it, unless `choose` passes it over.
+pub type Value = F64?
+
+// Checks the terms of the rate of the flow that's named.
+pub fn Formula.new(flow: Str, terms: [Term], names: Names) -> Formula {
+  if not is_well_formed(terms) { fail Problem.bad_formula(flow) }
+  Formula { instructions: terms.map(term => resolve(term, names)) }
+}
+
+fn is_well_formed(terms: [Term]) -> Bool {
+  var depth = 0
+  for term in terms {
+    if term is :number(number) and not number.is_finite() { return false }
+    if term is :earlier_level(earlier) and earlier.periods_ago < 0 { return false }
+    if depth < operand_count(term) { return false }
+    depth += 1 - operand_count(term)
+  }
+
+  depth == 1
+}
+
+fn operand_count(term: Term) -> Int {
+  match term {
+    :number(_) | :period | :level(_) | :earlier_level(_) | :in_transit(_) | :last_sent(_) => 0
+    :lookup(_) => 1
+    :apply(_) => 2
+    :choose => 3
+  }
+}
+
+fn resolve(term: Term, names: Names) -> Instruction {
+  match term {
+    :number(number) => :number(number)
+    :period => :period
+    :level(stock) => :level(Reading { stock: names.stock(stock), periods_ago: 0 })
+    :earlier_level(earlier) =>
+      :level(Reading { stock: names.stock(earlier.stock), periods_ago: earlier.periods_ago })
+    :in_transit(flow) => :in_transit(names.flow(flow))
+    :last_sent(flow) => :last_sent(names.flow(flow))
+    :lookup(curve) => :lookup(names.curve(curve))
+    :apply(operator) => :apply(operator)
+    :choose => :choose
+  }
+}
+
+// Returns the formula's value in the period that follows `history`. `stack` is scratch space.
+pub fn Formula.evaluate(
+  self,
+  curves: [Polyline],
+  history: [Snapshot],
+  edit stack: List<Value>,
+) -> Value {
+  require history.size > 0
+
+  period = history.size - 1
+  for instruction in @instructions {
+    value: Value = match instruction {
+      :number(number) => number
+      :period => F64(period)
+      :level(reading) => F64(history[max(period - reading.periods_ago, 0)].levels[reading.stock])
+      :in_transit(route) => F64(history[period].movements[route].in_transit)
+      :last_sent(route) => F64(history[period].movements[route].sent)
+      :lookup(curve) => look_up(curves[curve], pop(edit stack))
+      :apply(operator) => {
+        right = pop(edit stack)
+        apply(operator, pop(edit stack), right)
+      }
+      :choose => {
+        if_false = pop(edit stack)
+        if_true = pop(edit stack)
+        choose(pop(edit stack), if_true, if_false)
+      }
+    }
+
+    stack.push(value)
+  }
+
+  pop(edit stack)
+}
+
+fn pop(edit stack: List<Value>) -> Value {
+  stack.pop() else panic("a formula is checked to have its operands")
+}
+
+fn look_up(curve: Polyline, x: Value) -> Value { finite(curve.at(try x)) }
+
+fn choose(condition: Value, if_true: Value, if_false: Value) -> Value {
+  if (try condition) != 0.0 { if_true } else { if_false }
+}
+
+fn apply(operator: Operator, left: Value, right: Value) -> Value {
+  a = try left
+  b = try right
+  finite(match operator {
+    :add => a + b
+    :subtract => a - b
+    :multiply => a * b
+    :divide => a / b
+    :power => a.pow(b)
+    :min => min(a, b)
+    :max => max(a, b)
+    :less => truth(a < b)
+    :less_or_equal => truth(a <= b)
+    :equal => truth(a == b)
+  })
+}
+
+fn truth(is_true: Bool) -> F64 {
+  if is_true { 1.0 } else { 0.0 }
+}
+
+fn finite(number: F64) -> Value {
+  if number.is_finite() { number } else { none }
+}
