@@ -7,6 +7,9 @@
 // a supplier outside the model, whose level then counts what it has supplied.
 pub data Stock { name: Text, initial: Int = 0, may_go_negative: Bool = false }
 
+// Numbers from outside the model, such as demand, with one for each period. They can be edited.
+pub data Input { name: Text, values: List<F64> }
+
 pub data Point { x: F64, y: F64 }
 
 // A lookup curve. It's straight between its points, whose x has to rise, and flat beyond them.
@@ -32,6 +35,8 @@ pub type Term =
   | number(F64)
   // The number of the period that's being computed.
   | period
+  // An input's value in that period.
+  | input(Text)
   // A stock's level when the period opened.
   | level(Text)
   // Its level when an earlier period opened. Before the start, that's its initial level.
@@ -70,6 +75,7 @@ pub data Definition {
   stocks: List<Stock>,
   flows: List<Flow>,
   curves: List<Curve> = [],
+  inputs: List<Input> = [],
 }
 
 pub data NameInPeriod { name: Text, period: Int }
@@ -82,6 +88,10 @@ pub type Problem =
   | unknown_stock(Text)
   | unknown_flow(Text)
   | unknown_curve(Text)
+  | unknown_input(Text)
+  // An input doesn't have one value for each period, or an edit runs past the last.
+  | wrong_input_size(Text)
+  | input_not_finite(NameInPeriod)
   // A curve has no points, its x doesn't rise, or a point or a step between two isn't finite.
   | bad_curve(Text)
   // A flow's terms don't leave exactly one value, have a number that isn't finite, or read the
@@ -108,6 +118,9 @@ pub Problem is Shown {
       :unknown_stock(name) => "there's no stock named '{name}'"
       :unknown_flow(name) => "there's no flow named '{name}'"
       :unknown_curve(name) => "there's no curve named '{name}'"
+      :unknown_input(name) => "there's no input named '{name}'"
+      :wrong_input_size(name) => "input '{name}' has to have one value for each period"
+      :input_not_finite(at) => "input '{at.name}' isn't a finite number in period {at.period}"
       :bad_curve(name) => "curve '{name}' needs one or more finite points, with x rising"
       :bad_formula(name) => "the rate of '{name}' isn't a valid formula"
       :negative_initial(name) => "stock '{name}' is protected, so it can't start below zero"

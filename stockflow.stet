@@ -1,7 +1,7 @@
 // A stock-and-flow engine for spreadsheets. The host builds a Model from a Definition, runs it, and
-// reads its time series.
+// reads its time series. After an edit to an input, the next run starts from the edited period.
 
-import ./definition { Definition, Problem }
+import ./definition { Definition, NameInPeriod, Problem }
 import ./engine/network { Network }
 import ./engine/period { start, step }
 import ./engine/snapshot { Snapshot }
@@ -10,6 +10,8 @@ import ./engine/snapshot { Snapshot }
 pub type Model {
   network: Network,
   periods: Int,
+  // Each input's values, by period.
+  inputs: List<List<F64>>,
   // The state at the start, and then at the end of each computed period.
   history: List<Snapshot>,
 } where history.size > 0
@@ -24,8 +26,14 @@ pub data Shortfall { period: Int, units: Int }
 export fn Model.new(definition: Definition) -> Model fails Problem {
   if definition.periods < 0 { fail :negative_periods }
   network = Network.new(definition)
+  for input in definition.inputs {
+    if input.values.size != definition.periods { fail :wrong_input_size(input.name) }
+    check_finite(input.name, 0, input.values)
+  }
+
+  inputs = definition.inputs.map(input => input.values)
   history: List<Snapshot> = [start(network)]
-  Model { network, periods: definition.periods, history }
+  Model { network, periods: definition.periods, inputs, history }
 }
 
 // Returns how many periods have results. They're always the first ones.
@@ -38,7 +46,22 @@ export fn Model.run(edit self) fails Problem { @run_until(@periods) }
 // Does the same, for just the periods before `end`.
 export fn Model.run_until(edit self, end: Int) fails Problem {
   if not 0 <= end <= @periods { fail :period_out_of_range(end) }
-  while @computed() < end { @history.push(step(@network, @history)) }
+  for period in @computed()..end {
+    @history.push(step(@network, @inputs.map(series => series[period]), @history))
+  }
+}
+
+// Replaces an input's values from period `first` on, for as many periods as there are `values`.
+// Results from the first value that differs are discarded, for the next run to compute again. An
+// edit that's refused changes nothing.
+export fn Model.set_input(edit self, input: Str, first: Int, values: [F64]) fails Problem {
+  at = @network.names.input(input)
+  if not 0 <= first <= @periods { fail :period_out_of_range(first) }
+  if values.size > @periods - first { fail :wrong_input_size(input) }
+  check_finite(input, first, values)
+
+  changed = overwrite(edit @inputs[at], first, values) else return
+  @history.truncate(changed + 1)
 }
 
 // Returns a stock's level at the end of each computed period, from `first` on.
@@ -79,4 +102,24 @@ export fn message(problem: Problem) -> Text { problem.text() }
 fn Model.results_from(self, first: Int) -> [Snapshot] {
   if not 0 <= first <= @computed() { fail Problem.period_out_of_range(first) }
   @history[first + 1..]
+}
+
+fn check_finite(input: Str, first: Int, values: [F64]) {
+  if values.find_where(value => not value.is_finite()) is some(offset) {
+    fail Problem.input_not_finite(NameInPeriod { name: input, period: first + offset })
+  }
+}
+
+// Returns the first period whose value changed, if any did.
+fn overwrite(edit series: [F64], first: Int, values: [F64]) -> Int? {
+  require 0 <= first <= series.size - values.size
+
+  for offset, value in values {
+    if series[first + offset] != value {
+      series[first + offset..first + values.size].copy_from(values[offset..])
+      return first + offset
+    }
+  }
+
+  none
 }

@@ -1,9 +1,10 @@
-import ./definition { Flow, NameInPeriod, Stock }
+import ./definition { Flow, Input, Stock }
 
 const shop = Definition {
   periods: 4,
   stocks: [Stock { name: "shelf", initial: 10 }, Stock { name: "sold" }],
-  flows: [Flow { name: "sales", source: "shelf", target: "sold", rate: [:number(4.0)] }],
+  flows: [Flow { name: "sales", source: "shelf", target: "sold", rate: [:input("demand")] }],
+  inputs: [Input { name: "demand", values: [4.0, 4.0, 4.0, 4.0] }],
 }
 
 test "a run gives time series, and the periods that were held back" {
@@ -44,4 +45,61 @@ test "a run that stops keeps the periods before its problem" {
   var model = Model(definition)
   expect model.run() fails :stock_overflow(NameInPeriod { name: "sold", period: 2 })
   expect model.levels("shelf") == [6, 2]
+}
+
+fn finished_shop() -> Model {
+  var model = Model(shop)
+  model.run()
+  model
+}
+
+test "an edit discards results from its period on, and a run brings them back" {
+  var model = finished_shop()
+  model.set_input("demand", 2, [1.0])
+  expect model.levels("shelf") == [6, 2]
+  model.run()
+  expect model.levels("shelf") == [6, 2, 1, 0]
+  expect model.held_back("sales") == [Shortfall { period: 3, units: 3 }]
+}
+
+test "a whole column may be passed, and only what differs counts as an edit" {
+  var model = finished_shop()
+  model.set_input("demand", 0, [4.0, 4.0, 4.0, 4.0])
+  model.set_input("demand", each(0, 4), [])
+  expect model.computed() == 4
+  model.set_input("demand", 0, [4.0, 1.0, 4.0, 0.0])
+  expect model.computed() == 1
+  model.run()
+  expect model.levels("shelf") == [6, 5, 1, 1]
+}
+
+test "a refused edit changes nothing" {
+  var model = finished_shop()
+  expect model.set_input("supply", 0, [1.0]) fails :unknown_input("supply")
+  expect model.set_input("demand", each(-1, 5, Int.max_value()), [1.0]) fails :period_out_of_range(
+    _
+  )
+  expect model.set_input("demand", 3, [1.0, 1.0]) fails :wrong_input_size("demand")
+  expect model.set_input("demand", 1, [1.0, 0.0 / 0.0]) fails :input_not_finite(NameInPeriod {
+    name: "demand",
+    period: 2,
+  })
+
+  expect model.computed() == 4 and model.inputs == finished_shop().inputs
+}
+
+test "an input needs a finite value for each period" {
+  var definition = shop
+  definition.inputs[0].values[3] = F64.infinity()
+  expect Model(definition) fails :input_not_finite(NameInPeriod { name: "demand", period: 3 })
+  expect Model(Definition { ..shop, periods: each(3, 5) }) fails :wrong_input_size("demand")
+}
+
+test "an edit can mend a run that stopped" {
+  var model = finished_shop()
+  model.set_input("demand", 1, [1.0e30])
+  expect model.run() fails :bad_rate(NameInPeriod { name: "sales", period: 1 })
+  model.set_input("demand", 1, [0.0])
+  model.run()
+  expect model.levels("shelf") == [6, 6, 2, 0]
 }

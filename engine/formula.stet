@@ -11,6 +11,7 @@ pub type Formula { instructions: List<Instruction> }
 type Instruction =
   | number(F64)
   | period
+  | input(Size)
   | level(Reading)
   | in_transit(Size)
   | last_sent(Size)
@@ -44,7 +45,8 @@ fn is_well_formed(terms: [Term]) -> Bool {
 
 fn operand_count(term: Term) -> Int {
   match term {
-    :number(_) | :period | :level(_) | :earlier_level(_) | :in_transit(_) | :last_sent(_) => 0
+    :number(_) | :period | :input(_) => 0
+    :level(_) | :earlier_level(_) | :in_transit(_) | :last_sent(_) => 0
     :lookup(_) => 1
     :apply(_) => 2
     :choose => 3
@@ -55,6 +57,7 @@ fn resolve(term: Term, names: Names) -> Instruction {
   match term {
     :number(number) => :number(number)
     :period => :period
+    :input(input) => :input(names.input(input))
     :level(stock) => :level(Reading { stock: names.stock(stock), periods_ago: 0 })
     :earlier_level(earlier) =>
       :level(Reading { stock: names.stock(earlier.stock), periods_ago: earlier.periods_ago })
@@ -70,6 +73,7 @@ fn resolve(term: Term, names: Names) -> Instruction {
 pub fn Formula.evaluate(
   self,
   curves: [Polyline],
+  inputs: [F64],
   history: [Snapshot],
   edit stack: List<Value>,
 ) -> Value {
@@ -80,6 +84,7 @@ pub fn Formula.evaluate(
     value: Value = match instruction {
       :number(number) => number
       :period => F64(period)
+      :input(input) => inputs[input]
       :level(reading) => F64(history[max(period - reading.periods_ago, 0)].levels[reading.stock])
       :in_transit(route) => F64(history[period].movements[route].in_transit)
       :last_sent(route) => F64(history[period].movements[route].sent)

@@ -1,4 +1,4 @@
-import ../definition { Curve, EarlierLevel, Flow, Point, Stock }
+import ../definition { Curve, EarlierLevel, Flow, Input, Point, Stock }
 import ./snapshot { Movement }
 
 // Evaluates a formula in period 2. The tank started with 100, and ended periods 0 and 1 with 90
@@ -6,7 +6,7 @@ import ./snapshot { Movement }
 fn value(terms: [Term]) -> Value {
   half = Curve { name: "half", points: [Point { x: 0.0, y: 0.0 }, Point { x: 128.0, y: 64.0 }] }
   pipe = Flow { name: "pipe", source: "tank", target: "tank", rate: terms }
-  names = Names.new([Stock { name: "tank" }], [pipe], [half])
+  names = Names.new([Stock { name: "tank" }], [pipe], [half], [Input { name: "rain", values: [] }])
   history = [
     Snapshot { levels: [100], movements: [Movement {}] },
     Snapshot { levels: [90], movements: [Movement { sent: 10, in_transit: 10 }] },
@@ -15,7 +15,7 @@ fn value(terms: [Term]) -> Value {
   curve = Polyline.through(half.points) else panic("x rises")
 
   var stack = List<Value>()
-  Formula.new("pipe", terms, names).evaluate([curve], history, edit stack)
+  Formula.new("pipe", terms, names).evaluate([curve], [1.5], history, edit stack)
 }
 
 fn tank_before(periods_ago: Int) -> Term {
@@ -27,6 +27,7 @@ const error: List<Term> = [:number(1.0), :number(0.0), :apply(:divide)]
 
 test "terms read the state in which the period opened" {
   expect value([:period]) == 2.0
+  expect value([:input("rain")]) == 1.5
   expect value([:level("tank")]) == 70.0
   expect value([:in_transit("pipe")]) == 30.0
   expect value([:last_sent("pipe")]) == 20.0
@@ -75,6 +76,7 @@ test "a formula has to give one value, from finite numbers and the past" {
 }
 
 test "an unknown name is reported" {
+  expect value([:input("x")]) fails :unknown_input("x")
   expect value([:level("x")]) fails :unknown_stock("x")
   expect value([:last_sent("x")]) fails :unknown_flow("x")
   expect value([:period, :lookup("x")]) fails :unknown_curve("x")

@@ -1,14 +1,20 @@
 // Finds the parts of a model by name. Each kind of part has names of its own.
 
-import ../definition { Curve, Flow, Problem, Stock }
+import ../definition { Curve, Flow, Input, Problem, Stock }
 
-pub type Names { stocks: Map<Text, Size>, flows: Map<Text, Size>, curves: Map<Text, Size> }
+pub type Names {
+  stocks: Map<Text, Size>,
+  flows: Map<Text, Size>,
+  curves: Map<Text, Size>,
+  inputs: Map<Text, Size>,
+}
 
-pub fn Names.new(stocks: [Stock], flows: [Flow], curves: [Curve]) -> Names {
+pub fn Names.new(stocks: [Stock], flows: [Flow], curves: [Curve], inputs: [Input]) -> Names {
   Names {
     stocks: positions(stocks.map(stock => stock.name)),
     flows: positions(flows.map(flow => flow.name)),
     curves: positions(curves.map(curve => curve.name)),
+    inputs: positions(inputs.map(input => input.name)),
   }
 }
 
@@ -20,6 +26,10 @@ pub fn Names.flow(self, name: Str) -> Size { @flows.get(name) else fail Problem.
 
 pub fn Names.curve(self, name: Str) -> Size {
   @curves.get(name) else fail Problem.unknown_curve(name)
+}
+
+pub fn Names.input(self, name: Str) -> Size {
+  @inputs.get(name) else fail Problem.unknown_input(name)
 }
 
 fn positions(names: [Text]) -> Map<Text, Size> {

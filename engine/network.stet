@@ -31,7 +31,7 @@ pub fn Network.new(definition: Definition) -> Network {
   // Nothing after this line sees the order in which the flows were declared.
   flows = in_serving_order(definition.flows)
   stocks = definition.stocks
-  names = Names.new(stocks, flows, definition.curves)
+  names = Names.new(stocks, flows, definition.curves, definition.inputs)
   if stocks.first_where(stock => stock.initial < 0 and not stock.may_go_negative) is some(stock) {
     fail Problem.negative_initial(stock.name)
   }

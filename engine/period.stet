@@ -18,19 +18,19 @@ pub fn start(network: Network) -> Snapshot {
   }
 }
 
-// Returns the state at the end of the next period. `history` has the start, and then the end of
-// each period so far.
-pub fn step(network: Network, history: [Snapshot]) -> Snapshot {
+// Returns the state at the end of the next period, given its inputs. `history` has the start, and
+// then the end of each period so far.
+pub fn step(network: Network, inputs: [F64], history: [Snapshot]) -> Snapshot {
   require history.size > 0
 
   period = history.size - 1
-  var next = Snapshot { levels: history[period].levels, movements: ask(network, history) }
+  var next = Snapshot { levels: history[period].levels, movements: ask(network, inputs, history) }
   send(network, period, edit next.levels, edit next.movements)
   deliver(network, history, edit next.levels, edit next.movements)
   next
 }
 
-fn ask(network: Network, history: [Snapshot]) -> List<Movement> {
+fn ask(network: Network, inputs: [F64], history: [Snapshot]) -> List<Movement> {
   require history.size > 0
 
   period = history.size - 1
@@ -38,7 +38,7 @@ fn ask(network: Network, history: [Snapshot]) -> List<Movement> {
   List.filled_by(network.routes.size, at => {
     route = network.routes[at]
     last = history[period].movements[at]
-    rate = route.rate.evaluate(network.curves, history, edit stack)
+    rate = route.rate.evaluate(network.curves, inputs, history, edit stack)
       else fail Problem.bad_rate(NameInPeriod { name: route.name, period })
     wanted = request(rate, last.carry)
       else fail Problem.bad_rate(NameInPeriod { name: route.name, period })

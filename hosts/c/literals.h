@@ -14,6 +14,7 @@
 
 #define FORMULA(...) LIST(stockflow_Term, __VA_ARGS__)
 #define NUMBER(value) {.kind = stockflow_Term_number, .number = value}
+#define INPUT(name) {.kind = stockflow_Term_input, .input = TEXT(name)}
 #define LEVEL(stock) {.kind = stockflow_Term_level, .level = TEXT(stock)}
 #define IN_TRANSIT(flow) {.kind = stockflow_Term_in_transit, .in_transit = TEXT(flow)}
 #define LOOKUP(curve) {.kind = stockflow_Term_lookup, .lookup = TEXT(curve)}

@@ -35,6 +35,11 @@ static void run(stockflow_Model *model) {
   assert(stockflow_Model_run(model).kind == stockflow_NothingOrProblem_ok);
 }
 
+static void set_input(stockflow_Model *model, stockflow_Str input, int64_t period, double value) {
+  stockflow_F64Slice values = {.data = &value, .size = 1};
+  assert(stockflow_Model_set_input(model, input, period, values).kind == stockflow_NothingOrProblem_ok);
+}
+
 static const stockflow_StockList stocks = LIST(stockflow_Stock,
     {.name = TEXT("lake"), .initial = 25}, {.name = TEXT("town")}, {.name = TEXT("farm")});
 
@@ -84,6 +89,31 @@ static void test_feedback_through_a_curve_and_a_delay(void) {
   stockflow_drop_Model(&model);
 }
 
+static void test_an_edit_recomputes_from_its_period(void) {
+  stockflow_Flow metered = taps;
+  metered.rate = (stockflow_TermList)FORMULA(NUMBER(12), INPUT("price"), APPLY(divide));
+  stockflow_Input price = {.name = TEXT("price"), .values = LIST(double, 3, 3, 3, 3)};
+  stockflow_Model model = build(&(stockflow_Definition){
+      .periods = 4, .stocks = stocks, .flows = LIST(stockflow_Flow, metered),
+      .inputs = LIST(stockflow_Input, price)});
+  run(&model);
+  EXPECT_LEVELS(&model, "lake", 21, 17, 13, 9);
+
+  set_input(&model, STR("price"), 2, 0);
+  stockflow_NothingOrProblem ran = stockflow_Model_run(&model);
+  assert(ran.kind == stockflow_NothingOrProblem_failed);
+  assert(ran.failed.kind == stockflow_Problem_bad_rate && ran.failed.bad_rate.period == 2);
+  assert(has_message(&ran.failed, "the rate of 'taps' is undefined or too large in period 2"));
+  stockflow_drop_Problem(&ran.failed);
+  EXPECT_LEVELS(&model, "lake", 21, 17);
+
+  set_input(&model, STR("price"), 2, 1);
+  assert(stockflow_Model_computed(&model) == 2 && price.values.data[2] == 3);
+  run(&model);
+  EXPECT_LEVELS(&model, "lake", 21, 17, 5, 1);
+  stockflow_drop_Model(&model);
+}
+
 static void test_a_bad_definition_is_explained(void) {
   stockflow_ModelOrProblem built = stockflow_Model_new(&(stockflow_Definition){
       .periods = 4, .stocks = stocks, .flows = LIST(stockflow_Flow, taps, taps)});
@@ -118,6 +148,7 @@ int main(void) {
   test_rationing(taps, canal);
   test_rationing(canal, taps);
   test_feedback_through_a_curve_and_a_delay();
+  test_an_edit_recomputes_from_its_period();
   test_a_bad_definition_is_explained();
   test_the_definition_is_copied();
   test_the_host_survives_a_model_that_is_too_large();
