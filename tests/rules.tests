@@ -1,0 +1,96 @@
+// Tries the rules in NOTES.md on random models, through the calls that a host has.
+
+import random
+import ../definition { Definition }
+import ../stockflow { FlowPeriod, Model, Shortfall }
+import ./samples
+
+// At the larger scale, many runs overflow.
+const scales: List<Int> = [1, Int.max_value() / 60]
+
+// All that a host can see of a period.
+data Row { levels: Map<Text, Int>, flows: Map<Text, FlowPeriod> }
+
+fn rows(model: Model, definition: Definition) -> List<Row> {
+  List.filled_by(model.computed(), period => Row {
+    levels: Map.of(definition.stocks, stock => (stock.name, model.levels(stock.name, period)[0])),
+    flows: Map.of(definition.flows, flow => (flow.name, model.flow(flow.name, period)[0])),
+  })
+}
+
+// Runs a model as far as it goes, and says how it ended.
+fn finish(edit model: Model) -> Text {
+  model.run() catch problem { return problem.text() }
+  "finished"
+}
+
+fn outcome(definition: Definition) -> (Text, List<Row>) {
+  var model = Model(definition)
+  ending = finish(edit model)
+  (ending, rows(model, definition))
+}
+
+test "no unit is made or lost, and nothing protected or in transit is negative" (seed: u64) {
+  var rng = random.new(seed)
+  definition = samples.definition(edit rng, each(scales))
+  var total: i128 = 0
+  for stock in definition.stocks { total += stock.initial }
+  for flow in definition.flows { total += flow.under_way.sum() }
+
+  for row in outcome(definition).1 {
+    var found: i128 = 0
+    for _, level in row.levels { found += level }
+    for _, flow in row.flows { found += flow.in_transit }
+    expect found == total
+    expect row.flows.all((_, flow) => flow.in_transit >= 0)
+    expect definition.stocks.all(stock => stock.may_go_negative or row.levels[stock.name] >= 0)
+  }
+}
+
+test "the order of the declarations changes nothing, not even a run's problem" (seed: u64) {
+  var rng = random.new(seed)
+  var definition = samples.definition(edit rng, each(scales))
+  expected = outcome(definition)
+  rng.shuffle(edit definition.flows)
+  rng.shuffle(edit definition.stocks)
+  rng.shuffle(edit definition.inputs)
+  expect outcome(definition) == expected
+}
+
+test "edits keep the past, and give what a new model would" (seed: u64) {
+  scale = each(scales)
+  var rng = random.new(seed)
+  var definition = samples.definition(edit rng, scale)
+  var model = Model(definition)
+  for _ in 0..6 {
+    if rng.below(3) > 0 { _ = finish(edit model) }
+    before = rows(model, definition)
+    first = rng.below(definition.periods + 1)
+    values = samples.numbers(edit rng, rng.below(definition.periods - first + 1), scale)
+    edit input = definition.inputs[rng.below(samples.input_names.size)]
+    model.set_input(input.name, first, values)
+    for offset, value in values { input.values[first + offset] = value }
+
+    var recomputed = copy model
+    ending = finish(edit recomputed)
+    after = rows(recomputed, definition)
+    past = min(first, before.size)
+    expect after[..past] == before[..past]
+    expect (ending, after) == outcome(definition)
+  }
+}
+
+test "exactly the periods with a shortfall are reported" (seed: u64) {
+  var rng = random.new(seed)
+  definition = samples.definition(edit rng, each(scales))
+  var model = Model(definition)
+  _ = finish(edit model)
+  for flow in definition.flows {
+    series = model.flow(flow.name)
+    gaps = List.filled_by(series.size, period => {
+      Shortfall { period, units: series[period].requested - series[period].sent }
+    })
+
+    expect model.held_back(flow.name) == gaps.filter(gap => gap.units != 0)
+  }
+}
