@@ -34,16 +34,25 @@ fn ask(network: Network, inputs: [F64], history: [Snapshot]) -> List<Movement> {
   require history.size > 0
 
   period = history.size - 1
-  var stack = List<Value>()
-  List.filled_by(network.routes.size, at => {
-    route = network.routes[at]
+  var stack = List<Value>(), movements = List<Movement>()
+
+  // The history keeps this list, so spare room would add up.
+  movements.reserve(network.routes.size)
+  for at, route in network.routes {
     last = history[period].movements[at]
     rate = route.rate.evaluate(network.curves, inputs, history, edit stack)
       else fail Problem.bad_rate(NameInPeriod { name: route.name, period })
     wanted = request(rate, last.carry)
       else fail Problem.bad_rate(NameInPeriod { name: route.name, period })
-    Movement { ..last, requested: wanted.units, carry: wanted.carry, sent: 0, arrived: 0 }
-  })
+    movements.push(Movement {
+      requested: wanted.units,
+      in_transit: last.in_transit,
+      carry: wanted.carry,
+      credit: last.credit,
+    })
+  }
+
+  movements
 }
 
 fn send(network: Network, period: Size, edit levels: [Int], edit movements: [Movement]) {

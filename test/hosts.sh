@@ -13,3 +13,6 @@ compile() {
 
 compile tests -g -fsanitize=address,undefined -fno-sanitize-recover=all
 dist/tests
+
+compile large -O2
+dist/large 100 400 10000
