@@ -13,20 +13,76 @@ data Quota { units: Units, remainder: i128 }
 // rounding has cost the most, so that in a long shortage they take turns. The earlier bid wins a
 // tie.
 pub fn share(available: Units, bids: [Portion]) -> List<Portion> {
+  spec asked = bids.sum(bid => bid.units)
+
+  // Nobody gets more than they asked for, and nothing is kept back while anyone goes short.
+  claim result.size == bids.size
+  claim every at, portion in result { portion.units <= bids[at].units }
+  claim result.sum(portion => portion.units) == min(available, asked)
+
+  // Each share is less than one unit from its exact proportion.
+  claim if available < asked {
+    every at, portion in result {
+      -asked < portion.units * asked - available * bids[at].units < asked
+    }
+  }
+
   var total: i128 = 0
-  for bid in bids { total += bid.units }
+  for at, bid in bids {
+    invariant total == bids[..at].sum(each => each.units)
+
+    total += bid.units
+  }
+
   if total <= available { return bids }
 
   var shares = List<Portion>(), rounded_down = List<Size>(), odd_units: Int = available
+  spec var remainders = 0
   for at, bid in bids {
+    invariant shares.size == at
+    invariant odd_units == available - shares.sum(portion => portion.units)
+    invariant (available - odd_units) * total + remainders
+      == available * bids[..at].sum(each => each.units)
+    invariant 0 <= remainders <= rounded_down.size * total
+    invariant every i in 0..at {
+      shares[i].units <= bids[i].units
+        and 0 <= available * bids[i].units - shares[i].units * total < total
+    }
+
+    invariant every i in rounded_down {
+      i < at
+        and shares[i].units < bids[i].units
+        and shares[i].units * total < available * bids[i].units
+    }
+
+    invariant rounded_down.all_distinct(i => i)
+
     exact = quota(available, bid.units, total)
     shares.push(Portion { units: exact.units, credit: bid.credit + parts(exact.remainder, total) })
     odd_units -= exact.units
+    spec remainders += exact.remainder
     if exact.remainder > 0 { rounded_down.push(at) }
   }
 
+  // There are always enough bids to take the odd units.
+  prove 0 <= odd_units <= rounded_down.size
+
   rounded_down.sort_with((a, b) => shares[a].credit > shares[b].credit)
-  for at in rounded_down[..odd_units] {
+  prove rounded_down.all_distinct(i => i)
+  spec floors = shares
+  for turn in 0..odd_units {
+    invariant shares.size == bids.size
+    invariant shares.sum(portion => portion.units) == available - odd_units + turn
+    invariant every later in turn..rounded_down.size {
+      shares[rounded_down[later]] == floors[rounded_down[later]]
+    }
+
+    invariant every i, portion in shares {
+      portion.units <= bids[i].units
+        and -total < portion.units * total - available * bids[i].units < total
+    }
+
+    at = rounded_down[turn]
     shares[at] = Portion { units: shares[at].units + 1, credit: shares[at].credit - parts_per_unit }
   }
 
@@ -35,6 +91,9 @@ pub fn share(available: Units, bids: [Portion]) -> List<Portion> {
 
 fn quota(available: Units, asked: Units, total: i128) -> Quota {
   require available < total
+  claim result.units * total + result.remainder == available * asked
+    and 0 <= result.remainder < total
+  claim result.units <= asked and (result.remainder == 0 or result.units < asked)
 
   product = i128(available) * asked
   Quota { units: Int(product / total), remainder: product % total }
