@@ -4,6 +4,7 @@
 import ./definition { Definition, NameInPeriod, Problem }
 import ./engine/network { Network }
 import ./engine/period { start, step }
+import ./engine/rules { is_balanced, is_rationed, is_sound, total_units }
 import ./engine/snapshot { Snapshot }
 
 // A model, and the periods of it that have been computed.
@@ -15,6 +16,15 @@ pub type Model {
   // The state at the start, and then at the end of each computed period.
   history: List<Snapshot>,
 } where history.size > 0
+  // No unit is made or lost, and each stock changes by just what its flows report.
+  claim every snapshot in @history { total_units(snapshot) == total_units(@history[0]) }
+  claim every at in 1..@history.size { is_balanced(@network, @history[at - 1], @history[at]) }
+  // A protected stock is never negative.
+  claim every snapshot in @history { is_sound(@network, snapshot) }
+  // A flow is only held back by a stock that ran out, and never for a less urgent flow.
+  claim every at in 1..@history.size {
+    is_rationed(@network, @history[at - 1].levels, @history[at].movements)
+  }
 
 // What a flow did in one period, and what it had in transit at the end.
 pub data FlowPeriod { requested: Int, sent: Int, arrived: Int, in_transit: Int }

@@ -33,6 +33,10 @@ pub fn Names.input(self, name: Str) -> Size {
 }
 
 fn positions(names: [Text]) -> Map<Text, Size> {
+  claim if succeeds {
+    every name, at in result { at < names.size and names[at] == name }
+  }
+
   var found = Map<Text, Size>()
   for at, name in names {
     if found.has(name) { fail Problem.duplicate_name(name) }

@@ -26,6 +26,11 @@ pub type Network {
   pub readonly routes: List<Route>,
   pub readonly curves: List<Polyline>,
 }
+  claim every stock in @stocks { stock.may_go_negative or stock.initial >= 0 }
+  claim every route in @routes { route.source < @stocks.size and route.target < @stocks.size }
+  claim every later in 0..@routes.size {
+    every at in 0..later { @routes[at].priority <= @routes[later].priority }
+  }
 
 pub fn Network.new(definition: Definition) -> Network {
   // Nothing after this line sees the order in which the flows were declared.

@@ -1,0 +1,101 @@
+// The terms in which the rules of NOTES.md are claimed. None of this is compiled.
+
+import ./network { Network, Route }
+import ./snapshot { Movement, Snapshot }
+
+// All the units in a model: those in stocks, and those in transit.
+pub spec fn total_units(snapshot: Snapshot) -> Int {
+  snapshot.levels.sum() + snapshot.movements.sum(movement => movement.in_transit)
+}
+
+// Each stock has a level, and no protected stock's is negative.
+pub spec fn are_protected(network: Network, levels: [Int]) -> Bool {
+  levels.size == network.stocks.size
+    and every at in 0..levels.size { network.stocks[at].may_go_negative or levels[at] >= 0 }
+}
+
+pub spec fn is_sound(network: Network, snapshot: Snapshot) -> Bool {
+  snapshot.movements.size == network.routes.size and are_protected(network, snapshot.levels)
+}
+
+// What the first `count` routes took out of a stock.
+pub spec fn sent_from(stock: Int, routes: [Route], movements: [Movement], count: Int) -> Int {
+  if not 0 < count <= min(routes.size, movements.size) { return 0 }
+  last = if routes[count - 1].source == stock { movements[count - 1].sent } else { 0 }
+  sent_from(stock, routes, movements, count - 1) + last
+}
+
+// What they brought to it.
+pub spec fn arrived_at(stock: Int, routes: [Route], movements: [Movement], count: Int) -> Int {
+  if not 0 < count <= min(routes.size, movements.size) { return 0 }
+  last = if routes[count - 1].target == stock { movements[count - 1].arrived } else { 0 }
+  arrived_at(stock, routes, movements, count - 1) + last
+}
+
+// Each stock, and what each flow has in transit, changes by exactly what went in and came out.
+pub spec fn is_balanced(network: Network, opening: Snapshot, closing: Snapshot) -> Bool {
+  routes = network.routes
+  is_sound(network, opening)
+    and is_sound(network, closing)
+    and (every stock in 0..network.stocks.size {
+      closing.levels[stock]
+        == opening.levels[stock]
+          - sent_from(stock, routes, closing.movements, routes.size)
+          + arrived_at(stock, routes, closing.movements, routes.size)
+    })
+    and every at, movement in closing.movements {
+      movement.in_transit == opening.movements[at].in_transit + movement.sent - movement.arrived
+    }
+}
+
+// `opening` has the levels with which the period opened.
+pub spec fn is_rationed(network: Network, opening: [Int], movements: [Movement]) -> Bool {
+  routes = network.routes
+  if movements.size != routes.size or opening.size != network.stocks.size { return false }
+
+  // No flow sends more than it asked for. One sends less only if its source is protected, and gave
+  // out all that it had.
+  follows_priority(routes, movements, routes.size) and every at, movement in movements {
+    source = routes[at].source
+    ran_out = not network.stocks[source].may_go_negative
+      and sent_from(source, routes, movements, routes.size) == opening[source]
+    movement.sent == movement.requested or (movement.sent < movement.requested and ran_out)
+  }
+}
+
+// Among the first `count` routes, if one is held back, those less urgent get none of its source.
+pub spec fn follows_priority(routes: [Route], movements: [Movement], count: Int) -> Bool {
+  count <= min(routes.size, movements.size) and every at in 0..count {
+    every other in 0..count {
+      is_behind =
+        routes[other].source == routes[at].source and routes[other].priority > routes[at].priority
+      if is_behind and movements[at].sent < movements[at].requested { movements[other].sent == 0 }
+    }
+  }
+}
+
+// These two totals depend on nothing else in the movements.
+pub proof fn same_sent(stock: Int, routes: [Route], a: [Movement], b: [Movement], count: Int) {
+  require a.size == b.size, count <= a.size, every at in 0..count { a[at].sent == b[at].sent }
+  claim sent_from(stock, routes, a, count) == sent_from(stock, routes, b, count)
+}
+
+pub proof fn same_arrived(stock: Int, routes: [Route], a: [Movement], b: [Movement], count: Int) {
+  require a.size == b.size, count <= a.size, every at in 0..count { a[at].arrived == b[at].arrived }
+  claim arrived_at(stock, routes, a, count) == arrived_at(stock, routes, b, count)
+}
+
+// A run of routes from one source adds to that stock's total alone.
+pub proof fn tier_sent(stock: Int, routes: [Route], movements: [Movement], first: Int, end: Int) {
+  require 0 <= first < end <= routes.size, movements.size == routes.size
+  require every at in first..end { routes[at].source == routes[first].source }
+  claim sent_from(stock, routes, movements, end)
+    == sent_from(stock, routes, movements, first)
+      + if routes[first].source == stock {
+        movements[first..end].sum(movement => movement.sent)
+      } else {
+        0
+      }
+
+  if first < end - 1 { tier_sent(stock, routes, movements, first, end - 1) }
+}
