@@ -1,0 +1,80 @@
+// The last stage of a period, in which units reach their targets.
+
+import ../definition { NameInPeriod, Problem }
+import ./network { Network, Route }
+import ./rules { are_protected, arrived_at }
+import ./snapshot { Movement, Snapshot }
+import ./units { Units }
+
+// Puts what was sent in transit, and adds what's due to the levels.
+pub fn deliver(
+  network: Network,
+  history: [Snapshot],
+  edit levels: [Int],
+  edit movements: [Movement],
+) {
+  require history.size > 0
+  spec routes = network.routes
+  proved require are_protected(network, levels) and movements.size == routes.size
+  claim if succeeds { are_protected(network, levels) }
+  claim if succeeds {
+    levels.sum() == (old levels).sum() + movements.sum(movement => movement.arrived)
+  }
+
+  claim if succeeds {
+    every stock in 0..levels.size {
+      levels[stock] == (old levels)[stock] + arrived_at(stock, routes, movements, routes.size)
+    }
+  }
+
+  claim if succeeds {
+    every at in 0..routes.size { is_delivery((old movements)[at], movements[at]) }
+  }
+
+  period = history.size - 1
+  for at, route in network.routes {
+    invariant are_protected(network, levels)
+    invariant levels.sum() == (old levels).sum() + movements[..at].sum(each => each.arrived)
+    invariant every stock in 0..levels.size {
+      levels[stock] == (old levels)[stock] + arrived_at(stock, routes, movements, at)
+    }
+
+    invariant every done in 0..at { is_delivery((old movements)[done], movements[done]) }
+    invariant every later in at..routes.size { movements[later] == (old movements)[later] }
+
+    spec before = movements
+    movement = movements[at]
+    arrived = if route.delay == 0 { movement.sent } else { due(route, at, history) }
+    in_transit = movement.in_transit.checked_add(movement.sent - arrived)
+      else fail Problem.transit_overflow(NameInPeriod { name: route.name, period })
+    levels[route.target] = levels[route.target].checked_add(arrived)
+      else fail Problem.stock_overflow(NameInPeriod {
+        name: network.stocks[route.target].name,
+        period,
+      })
+
+    movements[at] = Movement { ..movement, arrived, in_transit }
+
+    prove every stock in 0..levels.size {
+      arrived_at(stock, routes, before, at) == arrived_at(stock, routes, movements, at)
+    } by {
+      rules.same_arrived(stock, routes, before, movements, at)
+    }
+  }
+}
+
+spec fn is_delivery(before: Movement, after: Movement) -> Bool {
+  after.requested == before.requested
+    and after.sent == before.sent
+    and after.in_transit == before.in_transit + after.sent - after.arrived
+}
+
+// Returns what a route with a delay delivers in the next period. The history serves as its queue,
+// so a model can go back to any period just by cutting the history short.
+fn due(route: Route, at: Size, history: [Snapshot]) -> Units {
+  require route.delay > 0
+
+  period = history.size - 1
+  if period < route.delay { return route.under_way.get(period) else 0 }
+  history[history.size - route.delay].movements[at].sent
+}
