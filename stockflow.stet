@@ -1,6 +1,8 @@
 // A stock-and-flow engine for spreadsheets. The host builds a Model from a Definition, runs it, and
 // reads its time series. After an edit to an input, the next run starts from the edited period.
 
+part proofs/laws
+
 import ./definition { Definition, NameInPeriod, Problem }
 import ./engine/network { Network }
 import ./engine/period { start, step }
@@ -19,11 +21,17 @@ pub type Model {
   // No unit is made or lost, and each stock changes by just what its flows report.
   claim every snapshot in @history { total_units(snapshot) == total_units(@history[0]) }
   claim every at in 1..@history.size { is_balanced(@network, @history[at - 1], @history[at]) }
+  claim @history[0] == start(@network)
   // A protected stock is never negative.
   claim every snapshot in @history { is_sound(@network, snapshot) }
   // A flow is only held back by a stock that ran out, and never for a less urgent flow.
   claim every at in 1..@history.size {
     is_rationed(@network, @history[at - 1].levels, @history[at].movements)
+  }
+  // No result is stale: each is what its period's inputs now give, after the results before it.
+  claim @history.size - 1 <= @periods and every series in @inputs { series.size == @periods }
+  claim every period in 0..@history.size - 1 {
+    recompute(@network, inputs_in(period, @inputs), @history[..period + 1]) == @history[period + 1]
   }
 
 // What a flow did in one period, and what it had in transit at the end.
@@ -34,6 +42,12 @@ pub data Shortfall { period: Int, units: Int }
 
 // Checks and copies a definition. No period is computed until the model is run.
 export fn Model.new(definition: Definition) -> Model fails Problem {
+  claim if succeeds {
+    total_units(result.history[0])
+      == definition.stocks.sum(stock => stock.initial)
+        + definition.flows.sum(flow => flow.under_way.sum())
+  }
+
   if definition.periods < 0 { fail :negative_periods }
   network = Network.new(definition)
   for input in definition.inputs {
@@ -51,13 +65,26 @@ export fn Model.computed(self) -> Int { @history.size - 1 }
 
 // Computes the periods that have no results yet. If one has a problem, the run stops there, and the
 // periods before it can still be read.
-export fn Model.run(edit self) fails Problem { @run_until(@periods) }
+export fn Model.run(edit self) fails Problem {
+  claim (old @history).is_prefix_of(@history)
+  claim if succeeds { @computed() == @periods }
+
+  @run_until(@periods)
+}
 
 // Does the same, for just the periods before `end`.
 export fn Model.run_until(edit self, end: Int) fails Problem {
+  claim (old @history).is_prefix_of(@history) and identical(@inputs, old @inputs)
+  claim if succeeds { @computed() == max(end, (old self).computed()) }
+
   if not 0 <= end <= @periods { fail :period_out_of_range(end) }
   for period in @computed()..end {
-    @history.push(step(@network, @inputs.map(series => series[period]), @history))
+    inputs = @inputs.map(series => series[period])
+    prove identical(inputs, inputs_in(period, @inputs))
+    spec before = @history
+    @history.push(step(@network, inputs, @history))
+    prove recompute(@network, inputs, before) == @history[period + 1]
+    prove every count in 0..=before.size { @history[..count] == before[..count] }
   }
 }
 
@@ -65,6 +92,21 @@ export fn Model.run_until(edit self, end: Int) fails Problem {
 // Results from the first value that differs are discarded, for the next run to compute again. An
 // edit that's refused changes nothing.
 export fn Model.set_input(edit self, input: Str, first: Int, values: [F64]) fails Problem {
+  // The results of all earlier periods are kept as they were.
+  claim @history.is_prefix_of(old @history) and @computed() >= min(first, (old self).computed())
+  claim if fails { identical(self, old self) }
+
+  // The new values are stored, and no others change.
+  claim if succeeds and @network.names.input(input) returns edited {
+    @inputs.size == (old @inputs).size and every at, series in @inputs {
+      if at == edited {
+        is_overwritten(series, (old @inputs)[at], first, values)
+      } else {
+        identical(series, (old @inputs)[at])
+      }
+    }
+  }
+
   at = @network.names.input(input)
   if not 0 <= first <= @periods { fail :period_out_of_range(first) }
   if values.size > @periods - first { fail :wrong_input_size(input) }
@@ -72,6 +114,11 @@ export fn Model.set_input(edit self, input: Str, first: Int, values: [F64]) fail
 
   changed = overwrite(edit @inputs[at], first, values) else return
   @history.truncate(changed + 1)
+
+  prove every count in 0..@history.size { @history[..count] == (old @history)[..count] }
+  prove every period in 0..changed {
+    identical(inputs_in(period, @inputs), inputs_in(period, old @inputs))
+  }
 }
 
 // Returns a stock's level at the end of each computed period, from `first` on.
@@ -114,6 +161,17 @@ fn Model.results_from(self, first: Int) -> [Snapshot] {
   @history[first + 1..]
 }
 
+// Only claims call this.
+fn recompute(network: Network, inputs: [F64], history: [Snapshot]) -> Snapshot? {
+  proved require history.size > 0 and is_sound(network, history[history.size - 1])
+
+  step(network, inputs, history) catch _ { none }
+}
+
+spec fn inputs_in(period: Int, inputs: [List<F64>]) -> [F64] {
+  inputs.map(series => series.get(period) else 0.0)
+}
+
 fn check_finite(input: Str, first: Int, values: [F64]) {
   if values.find_where(value => not value.is_finite()) is some(offset) {
     fail Problem.input_not_finite(NameInPeriod { name: input, period: first + offset })
@@ -123,6 +181,12 @@ fn check_finite(input: Str, first: Int, values: [F64]) {
 // Returns the first period whose value changed, if any did.
 fn overwrite(edit series: [F64], first: Int, values: [F64]) -> Int? {
   require 0 <= first <= series.size - values.size
+  proved require every value in values { value.is_finite() }
+  claim is_overwritten(series, old series, first, values)
+  claim if result is some(changed) { first <= changed < series.size }
+  claim every period in 0..(result else series.size) {
+    identical(series[period], (old series)[period])
+  }
 
   for offset, value in values {
     if series[first + offset] != value {
@@ -132,4 +196,14 @@ fn overwrite(edit series: [F64], first: Int, values: [F64]) -> Int? {
   }
 
   none
+}
+
+spec fn is_overwritten(after: [F64], before: [F64], first: Int, values: [F64]) -> Bool {
+  after.size == before.size and every period, value in after {
+    if values.get(period - first) is some(given) {
+      value == given
+    } else {
+      identical(value, before[period])
+    }
+  }
 }

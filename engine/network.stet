@@ -33,6 +33,12 @@ pub type Network {
   }
 
 pub fn Network.new(definition: Definition) -> Network {
+  claim if succeeds { result.stocks == definition.stocks }
+  claim if succeeds {
+    result.routes.sum(route => route.first_in_transit)
+      == definition.flows.sum(flow => flow.under_way.sum())
+  }
+
   // Nothing after this line sees the order in which the flows were declared.
   flows = in_serving_order(definition.flows)
   stocks = definition.stocks
@@ -45,15 +51,23 @@ pub fn Network.new(definition: Definition) -> Network {
     curve => Polyline.through(curve.points) else fail Problem.bad_curve(curve.name)
   )
   routes = flows.map(flow => Route.new(flow, names))
+  prove routes.sum(route => route.first_in_transit) == flows.sum(flow => flow.under_way.sum())
+  proof permutation_sum(flows, definition.flows, flow => flow.under_way.sum())
   Network { names, stocks, routes, curves }
 }
 
 // The most urgent flows come first, and those that draw on a stock as equals are side by side.
 pub fn in_serving_order(flows: [Flow]) -> List<Flow> {
+  claim is_permutation(result, flows)
+
   flows.sorted_by(flow => (flow.priority, flow.source[..], flow.name[..]))
 }
 
 fn Route.new(flow: Flow, names: Names) -> Route {
+  claim if succeeds {
+    result.first_in_transit == flow.under_way.sum() and result.priority == flow.priority
+  }
+
   delay = Delay.of(flow.delay) else fail Problem.negative_delay(flow.name)
   (under_way, first_in_transit) = check_under_way(flow) else fail Problem.bad_under_way(flow.name)
   Route {
@@ -70,6 +84,8 @@ fn Route.new(flow: Flow, names: Names) -> Route {
 
 // Returns the shipments that a flow starts with, and their total.
 fn check_under_way(flow: Flow) -> (List<Units>, Units)? {
+  claim if result is some((_, total)) { total == flow.under_way.sum() }
+
   // A shipment that's due any later couldn't have been sent before the start.
   if flow.under_way.size > flow.delay { return none }
 

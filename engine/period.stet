@@ -15,6 +15,9 @@ import ./units { request }
 // The state before the first period.
 pub fn start(network: Network) -> Snapshot {
   claim is_sound(network, result)
+  claim total_units(result)
+    == network.stocks.sum(stock => stock.initial)
+      + network.routes.sum(route => route.first_in_transit)
 
   Snapshot {
     levels: network.stocks.map(stock => stock.initial),
