@@ -43,6 +43,18 @@ pub data Shortfall { period: Int, units: Int }
 // Checks and copies a definition. No period is computed until the model is run.
 export fn Model.new(definition: Definition) -> Model fails Problem {
   claim if succeeds {
+    Network.new(definition) returns _ and identical(result.network, Network.new(definition))
+  }
+
+  claim if succeeds {
+    identical(result.inputs, definition.inputs.map(input => input.values))
+  }
+
+  claim if succeeds {
+    result.periods == definition.periods and result.computed() == 0
+  }
+
+  claim if succeeds {
     total_units(result.history[0])
       == definition.stocks.sum(stock => stock.initial)
         + definition.flows.sum(flow => flow.under_way.sum())

@@ -1,6 +1,6 @@
 // The part of a model that never changes: its definition, checked, with positions for names.
 
-import ../definition { Definition, Flow, Problem, Stock }
+import ../definition { Curve, Definition, Flow, Input, Problem, Stock }
 import ./curve { Polyline }
 import ./formula { Formula }
 import ./names { Names }
@@ -41,26 +41,52 @@ pub fn Network.new(definition: Definition) -> Network {
 
   // Nothing after this line sees the order in which the flows were declared.
   flows = in_serving_order(definition.flows)
-  stocks = definition.stocks
-  names = Names.new(stocks, flows, definition.curves, definition.inputs)
+  proof permutation_sum(flows, definition.flows, flow => flow.under_way.sum())
+  connect(definition.stocks, flows, definition.curves, definition.inputs)
+}
+
+fn connect(stocks: [Stock], flows: [Flow], curves: [Curve], inputs: [Input]) -> Network {
+  proved require flows.sorted((a, b) => a.priority < b.priority)
+  claim if succeeds { result.stocks == stocks }
+  claim if succeeds {
+    result.routes.sum(route => route.first_in_transit) == flows.sum(flow => flow.under_way.sum())
+  }
+
+  names = Names.new(stocks, flows, curves, inputs)
   if stocks.first_where(stock => stock.initial < 0 and not stock.may_go_negative) is some(stock) {
     fail Problem.negative_initial(stock.name)
   }
 
-  curves = definition.curves.map(
-    curve => Polyline.through(curve.points) else fail Problem.bad_curve(curve.name)
-  )
+  polylines =
+    curves.map(curve => Polyline.through(curve.points) else fail Problem.bad_curve(curve.name))
   routes = flows.map(flow => Route.new(flow, names))
   prove routes.sum(route => route.first_in_transit) == flows.sum(flow => flow.under_way.sum())
-  proof permutation_sum(flows, definition.flows, flow => flow.under_way.sum())
-  Network { names, stocks, routes, curves }
+  Network { names, stocks, routes, curves: polylines }
 }
 
 // The most urgent flows come first, and those that draw on a stock as equals are side by side.
 pub fn in_serving_order(flows: [Flow]) -> List<Flow> {
   claim is_permutation(result, flows)
 
-  flows.sorted_by(flow => (flow.priority, flow.source[..], flow.name[..]))
+  var sorted = copy flows
+  sorted.sort_with((a, b) => is_served_before(a, b))
+  sorted
+}
+
+fn is_served_before(a: Flow, b: Flow) -> Bool {
+  if a.priority != b.priority { return a.priority < b.priority }
+  if a.source != b.source { a.source < b.source } else { a.name < b.name }
+}
+
+pub proof fn serving_order_is_unique(a: [Flow], b: [Flow]) {
+  require is_permutation(a, b), a.all_distinct(flow => flow.name)
+  claim identical(in_serving_order(a), in_serving_order(b))
+
+  one = in_serving_order(a)
+  other = in_serving_order(b)
+  permutation_distinct(one, a, flow => flow.name)
+  prove is_permutation(other, one)
+  permutation_sorted(other, one, (x, y) => is_served_before(x, y))
 }
 
 fn Route.new(flow: Flow, names: Names) -> Route {

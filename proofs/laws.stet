@@ -21,3 +21,14 @@ pub proof fn results_depend_only_on_earlier_inputs(a: Model, b: Model, end: Int)
     prove a.history[end] == b.history[end]
   }
 }
+
+// Declaring the flows in another order builds the very same model, so no call can tell the two
+// apart.
+pub proof fn flow_order_is_ignored(a: Definition, b: Definition) {
+  require identical(b, Definition { ..a, flows: b.flows }), is_permutation(a.flows, b.flows)
+  require a.flows.all_distinct(flow => flow.name)
+  claim if Model.new(a) returns one and Model.new(b) returns other { identical(one, other) }
+
+  network.serving_order_is_unique(a.flows, b.flows)
+  prove if Network.new(a) returns one and Network.new(b) returns other { identical(one, other) }
+}
