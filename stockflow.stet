@@ -6,7 +6,7 @@ part proofs/laws
 import ./definition { Definition, NameInPeriod, Problem }
 import ./engine/network { Network }
 import ./engine/period { start, step }
-import ./engine/rules { is_balanced, is_rationed, is_sound, total_units }
+import ./engine/rules { is_balanced, is_on_time, is_rationed, is_sound, total_units }
 import ./engine/snapshot { Snapshot }
 
 // A model, and the periods of it that have been computed.
@@ -176,6 +176,7 @@ fn Model.results_from(self, first: Int) -> [Snapshot] {
 // Only claims call this.
 fn recompute(network: Network, inputs: [F64], history: [Snapshot]) -> Snapshot? {
   proved require history.size > 0 and is_sound(network, history[history.size - 1])
+  claim if result is some(next) { is_on_time(network.routes, history, next.movements) }
 
   step(network, inputs, history) catch _ { none }
 }

@@ -2,7 +2,7 @@
 
 import ../definition { NameInPeriod, Problem }
 import ./network { Network, Route }
-import ./rules { are_protected, arrived_at }
+import ./rules { are_protected, arrived_at, is_due, is_on_time }
 import ./snapshot { Movement, Snapshot }
 import ./units { Units }
 
@@ -16,7 +16,10 @@ pub fn deliver(
   require history.size > 0
   spec routes = network.routes
   proved require are_protected(network, levels) and movements.size == routes.size
-  claim if succeeds { are_protected(network, levels) }
+  claim if succeeds {
+    are_protected(network, levels) and is_on_time(routes, history, movements)
+  }
+
   claim if succeeds {
     levels.sum() == (old levels).sum() + movements.sum(movement => movement.arrived)
   }
@@ -40,6 +43,7 @@ pub fn deliver(
     }
 
     invariant every done in 0..at { is_delivery((old movements)[done], movements[done]) }
+    invariant every done in 0..at { is_due(routes[done], done, history, movements[done]) }
     invariant every later in at..routes.size { movements[later] == (old movements)[later] }
 
     spec before = movements

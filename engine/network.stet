@@ -28,6 +28,9 @@ pub type Network {
 }
   claim every stock in @stocks { stock.may_go_negative or stock.initial >= 0 }
   claim every route in @routes { route.source < @stocks.size and route.target < @stocks.size }
+  claim every route in @routes {
+    route.under_way.size <= route.delay and route.first_in_transit == route.under_way.sum()
+  }
   claim every later in 0..@routes.size {
     every at in 0..later { @routes[at].priority <= @routes[later].priority }
   }
@@ -110,7 +113,9 @@ fn Route.new(flow: Flow, names: Names) -> Route {
 
 // Returns the shipments that a flow starts with, and their total.
 fn check_under_way(flow: Flow) -> (List<Units>, Units)? {
-  claim if result is some((_, total)) { total == flow.under_way.sum() }
+  claim if result is some((shipments, total)) {
+    total == flow.under_way.sum() and total == shipments.sum() and shipments.size <= flow.delay
+  }
 
   // A shipment that's due any later couldn't have been sent before the start.
   if flow.under_way.size > flow.delay { return none }

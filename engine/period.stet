@@ -7,7 +7,7 @@ import ../definition { NameInPeriod, Problem }
 import ./delivery { deliver }
 import ./formula { Value }
 import ./network { Network }
-import ./rules { is_balanced, is_rationed, is_sound, total_units }
+import ./rules { is_balanced, is_on_time, is_rationed, is_sound, total_units }
 import ./sending { send }
 import ./snapshot { Movement, Snapshot }
 import ./units { request }
@@ -15,6 +15,10 @@ import ./units { request }
 // The state before the first period.
 pub fn start(network: Network) -> Snapshot {
   claim is_sound(network, result)
+  claim every at, route in network.routes {
+    result.movements[at].in_transit == route.first_in_transit
+  }
+
   claim total_units(result)
     == network.stocks.sum(stock => stock.initial)
       + network.routes.sum(route => route.first_in_transit)
@@ -36,6 +40,7 @@ pub fn step(network: Network, inputs: [F64], history: [Snapshot]) -> Snapshot {
   }
 
   claim if succeeds { is_balanced(network, opening, result) }
+  claim if succeeds { is_on_time(network.routes, history, result.movements) }
   claim if succeeds { is_rationed(network, opening.levels, result.movements) }
 
   period = history.size - 1

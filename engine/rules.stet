@@ -74,6 +74,24 @@ pub spec fn follows_priority(routes: [Route], movements: [Movement], count: Int)
   }
 }
 
+// In the period after `history`, each route delivers what it sent a delay ago, or else what was
+// under way.
+pub spec fn is_on_time(routes: [Route], history: [Snapshot], movements: [Movement]) -> Bool {
+  movements.size == routes.size
+    and every at, route in routes { is_due(route, at, history, movements[at]) }
+}
+
+pub spec fn is_due(route: Route, at: Int, history: [Snapshot], movement: Movement) -> Bool {
+  period = history.size - 1
+  sent_in = period - route.delay
+  if sent_in == period { return movement.arrived == movement.sent }
+  if sent_in < 0 {
+    return movement.arrived == (route.under_way.get(period) else 0)
+  }
+
+  history[sent_in + 1].movements.get(at) is some(earlier) and movement.arrived == earlier.sent
+}
+
 // These two totals depend on nothing else in the movements.
 pub proof fn same_sent(stock: Int, routes: [Route], a: [Movement], b: [Movement], count: Int) {
   require a.size == b.size, count <= a.size, every at in 0..count { a[at].sent == b[at].sent }

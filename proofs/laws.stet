@@ -1,4 +1,4 @@
-// The rules that compare two models.
+// The rules that compare two models, or span many periods.
 
 part of stockflow
 
@@ -31,4 +31,56 @@ pub proof fn flow_order_is_ignored(a: Definition, b: Definition) {
 
   network.serving_order_is_unique(a.flows, b.flows)
   prove if Network.new(a) returns one and Network.new(b) returns other { identical(one, other) }
+}
+
+// Units arrive exactly a delay after they were sent.
+pub proof fn deliveries_are_on_time(model: Model, period: Int) {
+  require 0 <= period < model.history.size - 1
+  claim is_on_time(
+    model.network.routes,
+    model.history[..period + 1],
+    model.history[period + 1].movements,
+  )
+
+  prove recompute(model.network, inputs_in(period, model.inputs), model.history[..period + 1])
+    == model.history[period + 1]
+}
+
+// What's in transit after `count` periods is what's still under way from the start, and what was
+// sent within the delay. It's never negative, so it can't hide units that were made from nothing.
+pub proof fn transit_is_what_has_yet_to_arrive(model: Model, at: Int, count: Int) {
+  require 0 <= at < model.network.routes.size, 0 <= count < model.history.size
+
+  spec route = model.network.routes[at]
+  spec in_transit = model.history[count].movements[at].in_transit
+  claim in_transit
+    == route.under_way[min(count, route.under_way.size)..].sum()
+      + total_sent(model.history, at, count)
+      - total_sent(model.history, at, count - route.delay)
+  claim in_transit >= 0
+
+  total_sent_grows(model.history, at, count - route.delay, count)
+  if count > 0 {
+    transit_is_what_has_yet_to_arrive(model, at, count - 1)
+    deliveries_are_on_time(model, count - 1)
+    prove is_balanced(model.network, model.history[count - 1], model.history[count])
+    prove rules.is_due(route, at, model.history[..count], model.history[count].movements[at])
+  }
+}
+
+// What a route sent in the first `count` periods.
+spec fn total_sent(history: [Snapshot], at: Int, count: Int) -> Int {
+  if count <= 0 { return 0 }
+  last = if count < history.size and history[count].movements.get(at) is some(movement) {
+    movement.sent
+  } else {
+    0
+  }
+
+  total_sent(history, at, count - 1) + last
+}
+
+proof fn total_sent_grows(history: [Snapshot], at: Int, earlier: Int, later: Int) {
+  require earlier <= later
+  claim total_sent(history, at, earlier) <= total_sent(history, at, later)
 }
