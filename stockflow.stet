@@ -7,7 +7,7 @@ import ./definition { Definition, NameInPeriod, Problem }
 import ./engine/network { Network }
 import ./engine/period { start, step }
 import ./engine/rules { is_balanced, is_on_time, is_rationed, is_sound, total_units }
-import ./engine/snapshot { Snapshot }
+import ./engine/snapshot { Movement, Snapshot }
 
 // A model, and the periods of it that have been computed.
 pub type Model {
@@ -135,12 +135,24 @@ export fn Model.set_input(edit self, input: Str, first: Int, values: [F64]) fail
 
 // Returns a stock's level at the end of each computed period, from `first` on.
 export fn Model.levels(self, stock: Str, first: Int = 0) -> List<Int> fails Problem {
+  claim if @network.names.stock(stock) returns found and 0 <= first <= @computed() {
+    succeeds
+      and result.size == @computed() - first
+      and every offset, level in result { level == @history[first + offset + 1].levels[found] }
+  }
+
   at = @network.names.stock(stock)
   @results_from(first).map(snapshot => snapshot.levels[at])
 }
 
 // Returns what a flow did in each computed period, from `first` on.
 export fn Model.flow(self, flow: Str, first: Int = 0) -> List<FlowPeriod> fails Problem {
+  claim if @network.names.flow(flow) returns found and 0 <= first <= @computed() {
+    succeeds
+      and result.size == @computed() - first
+      and every offset, row in result { shows(row, @history[first + offset + 1].movements[found]) }
+  }
+
   at = @network.names.flow(flow)
   @results_from(first).map(snapshot => {
     movement = snapshot.movements[at]
@@ -155,8 +167,13 @@ export fn Model.flow(self, flow: Str, first: Int = 0) -> List<FlowPeriod> fails 
 
 // Returns the computed periods, from `first` on, in which a flow sent less than it asked for.
 export fn Model.held_back(self, flow: Str, first: Int = 0) -> List<Shortfall> fails Problem {
+  claim if @flow(flow, first) returns rows { succeeds and lists_shortfalls(result, rows, first) }
+
   var shortfalls = List<Shortfall>()
-  for offset, row in @flow(flow, first) {
+  series = @flow(flow, first)
+  for offset, row in series {
+    invariant lists_shortfalls(shortfalls, series[..offset], first)
+
     if row.sent < row.requested {
       shortfalls.push(Shortfall { period: first + offset, units: row.requested - row.sent })
     }
@@ -219,4 +236,21 @@ spec fn is_overwritten(after: [F64], before: [F64], first: Int, values: [F64]) -
       identical(value, before[period])
     }
   }
+}
+
+spec fn shows(row: FlowPeriod, movement: Movement) -> Bool {
+  (row.requested, row.sent, row.arrived, row.in_transit)
+    == (movement.requested, movement.sent, movement.arrived, movement.in_transit)
+}
+
+// Each shortfall is a real one, they're in order of period, and there are as many as there are
+// short rows.
+spec fn lists_shortfalls(shortfalls: [Shortfall], rows: [FlowPeriod], first: Int) -> Bool {
+  shortfalls.size == rows.count(row => row.sent < row.requested)
+    and (every at in 1..shortfalls.size { shortfalls[at - 1].period < shortfalls[at].period })
+    and every shortfall in shortfalls {
+      rows.get(shortfall.period - first) is some(row)
+        and shortfall.units == row.requested - row.sent
+        and shortfall.units > 0
+    }
 }
