@@ -14,5 +14,16 @@ compile() {
 compile tests -g -fsanitize=address,undefined -fno-sanitize-recover=all
 dist/tests
 
+compile demo -O2
+dist/demo > dist/demo.txt
+diff - dist/demo.txt <<'END'
+computed from week 0
+  depot: 60 60 60 60 60 60 60 60
+computed from week 3
+  depot: 60 60 60 30 30 30 38 43
+  shop: 20 short in week 3
+  shop: 50 short in week 4
+END
+
 compile large -O2
 dist/large 100 400 10000
