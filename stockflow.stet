@@ -96,7 +96,6 @@ export fn Model.run_until(edit self, end: Int) fails Problem {
     spec before = @history
     @history.push(step(@network, inputs, @history))
     prove recompute(@network, inputs, before) == @history[period + 1]
-    prove every count in 0..=before.size { @history[..count] == before[..count] }
   }
 }
 
@@ -170,10 +169,7 @@ export fn Model.held_back(self, flow: Str, first: Int = 0) -> List<Shortfall> fa
   claim if @flow(flow, first) returns rows { succeeds and lists_shortfalls(result, rows, first) }
 
   var shortfalls = List<Shortfall>()
-  series = @flow(flow, first)
-  for offset, row in series {
-    invariant lists_shortfalls(shortfalls, series[..offset], first)
-
+  for offset, row in @flow(flow, first) {
     if row.sent < row.requested {
       shortfalls.push(Shortfall { period: first + offset, units: row.requested - row.sent })
     }

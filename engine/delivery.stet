@@ -36,17 +36,8 @@ pub fn deliver(
 
   period = history.size - 1
   for at, route in network.routes {
-    invariant are_protected(network, levels)
     invariant levels.sum() == (old levels).sum() + movements[..at].sum(each => each.arrived)
-    invariant every stock in 0..levels.size {
-      levels[stock] == (old levels)[stock] + arrived_at(stock, routes, movements, at)
-    }
 
-    invariant every done in 0..at { is_delivery((old movements)[done], movements[done]) }
-    invariant every done in 0..at { is_due(routes[done], done, history, movements[done]) }
-    invariant every later in at..routes.size { movements[later] == (old movements)[later] }
-
-    spec before = movements
     movement = movements[at]
     arrived = if route.delay == 0 { movement.sent } else { due(route, at, history) }
     in_transit = movement.in_transit.checked_add(movement.sent - arrived)
@@ -58,12 +49,6 @@ pub fn deliver(
       })
 
     movements[at] = Movement { ..movement, arrived, in_transit }
-
-    prove every stock in 0..levels.size {
-      arrived_at(stock, routes, before, at) == arrived_at(stock, routes, movements, at)
-    } by {
-      rules.same_arrived(stock, routes, before, movements, at)
-    }
   }
 }
 

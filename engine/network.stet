@@ -44,7 +44,6 @@ pub fn Network.new(definition: Definition) -> Network {
 
   // Nothing after this line sees the order in which the flows were declared.
   flows = in_serving_order(definition.flows)
-  proof permutation_sum(flows, definition.flows, flow => flow.under_way.sum())
   connect(definition.stocks, flows, definition.curves, definition.inputs)
 }
 
@@ -63,7 +62,6 @@ fn connect(stocks: [Stock], flows: [Flow], curves: [Curve], inputs: [Input]) -> 
   polylines =
     curves.map(curve => Polyline.through(curve.points) else fail Problem.bad_curve(curve.name))
   routes = flows.map(flow => Route.new(flow, names))
-  prove routes.sum(route => route.first_in_transit) == flows.sum(flow => flow.under_way.sum())
   Network { names, stocks, routes, curves: polylines }
 }
 

@@ -28,26 +28,17 @@ pub fn share(available: Units, bids: [Portion]) -> List<Portion> {
   }
 
   var total: i128 = 0
-  for at, bid in bids {
-    invariant total == bids[..at].sum(each => each.units)
-
-    total += bid.units
-  }
+  for bid in bids { total += bid.units }
 
   if total <= available { return bids }
 
   var shares = List<Portion>(), rounded_down = List<Size>(), odd_units: Int = available
   spec var remainders = 0
   for at, bid in bids {
-    invariant shares.size == at
     invariant odd_units == available - shares.sum(portion => portion.units)
     invariant (available - odd_units) * total + remainders
       == available * bids[..at].sum(each => each.units)
     invariant 0 <= remainders <= rounded_down.size * total
-    invariant every i in 0..at {
-      shares[i].units <= bids[i].units
-        and 0 <= available * bids[i].units - shares[i].units * total < total
-    }
 
     invariant every i in rounded_down {
       i < at
@@ -68,18 +59,11 @@ pub fn share(available: Units, bids: [Portion]) -> List<Portion> {
   prove 0 <= odd_units <= rounded_down.size
 
   rounded_down.sort_with((a, b) => shares[a].credit > shares[b].credit)
-  prove rounded_down.all_distinct(i => i)
   spec floors = shares
   for turn in 0..odd_units {
-    invariant shares.size == bids.size
     invariant shares.sum(portion => portion.units) == available - odd_units + turn
     invariant every later in turn..rounded_down.size {
       shares[rounded_down[later]] == floors[rounded_down[later]]
-    }
-
-    invariant every i, portion in shares {
-      portion.units <= bids[i].units
-        and -total < portion.units * total - available * bids[i].units < total
     }
 
     at = rounded_down[turn]

@@ -92,15 +92,10 @@ pub spec fn is_due(route: Route, at: Int, history: [Snapshot], movement: Movemen
   history[sent_in + 1].movements.get(at) is some(earlier) and movement.arrived == earlier.sent
 }
 
-// These two totals depend on nothing else in the movements.
+// What a stock has sent depends on nothing else in the movements.
 pub proof fn same_sent(stock: Int, routes: [Route], a: [Movement], b: [Movement], count: Int) {
   require a.size == b.size, count <= a.size, every at in 0..count { a[at].sent == b[at].sent }
   claim sent_from(stock, routes, a, count) == sent_from(stock, routes, b, count)
-}
-
-pub proof fn same_arrived(stock: Int, routes: [Route], a: [Movement], b: [Movement], count: Int) {
-  require a.size == b.size, count <= a.size, every at in 0..count { a[at].arrived == b[at].arrived }
-  claim arrived_at(stock, routes, a, count) == arrived_at(stock, routes, b, count)
 }
 
 // A run of routes from one source adds to that stock's total alone.

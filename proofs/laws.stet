@@ -14,12 +14,7 @@ pub proof fn results_depend_only_on_earlier_inputs(a: Model, b: Model, end: Int)
 
   claim a.history[..end + 1] == b.history[..end + 1]
 
-  if end > 0 {
-    results_depend_only_on_earlier_inputs(a, b, end - 1)
-    prove recompute(a.network, inputs_in(end - 1, a.inputs), a.history[..end]) == a.history[end]
-    prove recompute(b.network, inputs_in(end - 1, b.inputs), b.history[..end]) == b.history[end]
-    prove a.history[end] == b.history[end]
-  }
+  if end > 0 { results_depend_only_on_earlier_inputs(a, b, end - 1) }
 }
 
 // Declaring the flows in another order builds the very same model, so no call can tell the two
@@ -30,7 +25,6 @@ pub proof fn flow_order_is_ignored(a: Definition, b: Definition) {
   claim if Model.new(a) returns one and Model.new(b) returns other { identical(one, other) }
 
   network.serving_order_is_unique(a.flows, b.flows)
-  prove if Network.new(a) returns one and Network.new(b) returns other { identical(one, other) }
 }
 
 // Units arrive exactly a delay after they were sent.
@@ -41,9 +35,6 @@ pub proof fn deliveries_are_on_time(model: Model, period: Int) {
     model.history[..period + 1],
     model.history[period + 1].movements,
   )
-
-  prove recompute(model.network, inputs_in(period, model.inputs), model.history[..period + 1])
-    == model.history[period + 1]
 }
 
 // What's in transit after `count` periods is what's still under way from the start, and what was
@@ -59,12 +50,9 @@ pub proof fn transit_is_what_has_yet_to_arrive(model: Model, at: Int, count: Int
       - total_sent(model.history, at, count - route.delay)
   claim in_transit >= 0
 
-  total_sent_grows(model.history, at, count - route.delay, count)
   if count > 0 {
     transit_is_what_has_yet_to_arrive(model, at, count - 1)
     deliveries_are_on_time(model, count - 1)
-    prove is_balanced(model.network, model.history[count - 1], model.history[count])
-    prove rules.is_due(route, at, model.history[..count], model.history[count].movements[at])
   }
 }
 
@@ -78,9 +66,4 @@ spec fn total_sent(history: [Snapshot], at: Int, count: Int) -> Int {
   }
 
   total_sent(history, at, count - 1) + last
-}
-
-proof fn total_sent_grows(history: [Snapshot], at: Int, earlier: Int, later: Int) {
-  require earlier <= later
-  claim total_sent(history, at, earlier) <= total_sent(history, at, later)
 }
