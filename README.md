@@ -75,7 +75,8 @@ These are proved for every model and every series of runs and edits, for calls t
   with, and each stock changes by just what its flows sent and delivered.
 - A protected stock is never negative, and nor is what's in transit. Units arrive exactly their
   delay after they were sent.
-- Two accepted definitions that differ only in the order of their flows build identical models.
+- Two accepted definitions that differ only in the order of their flows build identical models, given
+  that no two flows share a name. Refusing a repeated name is only tested.
 - An edit keeps the results of all earlier periods, and a refused edit changes nothing. An edited
   model agrees with a new one that has the same inputs, in every period that both have computed.
 - No flow sends more than it requested. One sends less only if its source is protected and gave out

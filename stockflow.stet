@@ -18,10 +18,12 @@ pub type Model {
   // The state at the start, and then at the end of each computed period.
   history: List<Snapshot>,
 } where history.size > 0
+  // Runs and edits leave the model's structure and its start alone.
+  claim every method { identical(@network, old @network) }
+  claim @history[0] == start(@network)
   // No unit is made or lost, and each stock changes by just what its flows report.
   claim every snapshot in @history { total_units(snapshot) == total_units(@history[0]) }
   claim every at in 1..@history.size { is_balanced(@network, @history[at - 1], @history[at]) }
-  claim @history[0] == start(@network)
   // A protected stock is never negative.
   claim every snapshot in @history { is_sound(@network, snapshot) }
   // A flow is only held back by a stock that ran out, and never for a less urgent flow.
@@ -78,7 +80,7 @@ export fn Model.computed(self) -> Int { @history.size - 1 }
 // Computes the periods that have no results yet. If one has a problem, the run stops there, and the
 // periods before it can still be read.
 export fn Model.run(edit self) fails Problem {
-  claim (old @history).is_prefix_of(@history)
+  claim (old @history).is_prefix_of(@history) and identical(@inputs, old @inputs)
   claim if succeeds { @computed() == @periods }
 
   @run_until(@periods)
@@ -186,7 +188,33 @@ fn Model.results_from(self, first: Int) -> [Snapshot] {
   @history[first + 1..]
 }
 
-// Only claims call this.
+fn check_finite(input: Str, first: Int, values: [F64]) {
+  if values.find_where(value => not value.is_finite()) is some(offset) {
+    fail Problem.input_not_finite(NameInPeriod { name: input, period: first + offset })
+  }
+}
+
+// Returns the first period whose value changed, if any did.
+fn overwrite(edit series: [F64], first: Int, values: [F64]) -> Int? {
+  require 0 <= first <= series.size - values.size
+  claim is_overwritten(series, old series, first, values)
+  claim if result is some(changed) { first <= changed < series.size }
+  claim every period in 0..(result else series.size) {
+    identical(series[period], (old series)[period])
+  }
+
+  for offset, value in values {
+    if series[first + offset].bits() != value.bits() {
+      series[first + offset..first + values.size].copy_from(values[offset..])
+      return first + offset
+    }
+  }
+
+  none
+}
+
+// The rest of this file is only for claims.
+
 fn recompute(network: Network, inputs: [F64], history: [Snapshot]) -> Snapshot? {
   proved require history.size > 0 and is_sound(network, history[history.size - 1])
   claim if result is some(next) { is_on_time(network.routes, history, next.movements) }
@@ -198,39 +226,9 @@ spec fn inputs_in(period: Int, inputs: [List<F64>]) -> [F64] {
   inputs.map(series => series.get(period) else 0.0)
 }
 
-fn check_finite(input: Str, first: Int, values: [F64]) {
-  if values.find_where(value => not value.is_finite()) is some(offset) {
-    fail Problem.input_not_finite(NameInPeriod { name: input, period: first + offset })
-  }
-}
-
-// Returns the first period whose value changed, if any did.
-fn overwrite(edit series: [F64], first: Int, values: [F64]) -> Int? {
-  require 0 <= first <= series.size - values.size
-  proved require every value in values { value.is_finite() }
-  claim is_overwritten(series, old series, first, values)
-  claim if result is some(changed) { first <= changed < series.size }
-  claim every period in 0..(result else series.size) {
-    identical(series[period], (old series)[period])
-  }
-
-  for offset, value in values {
-    if series[first + offset] != value {
-      series[first + offset..first + values.size].copy_from(values[offset..])
-      return first + offset
-    }
-  }
-
-  none
-}
-
 spec fn is_overwritten(after: [F64], before: [F64], first: Int, values: [F64]) -> Bool {
   after.size == before.size and every period, value in after {
-    if values.get(period - first) is some(given) {
-      value == given
-    } else {
-      identical(value, before[period])
-    }
+    identical(value, values.get(period - first) else before[period])
   }
 }
 
