@@ -4,7 +4,7 @@
 import random
 import ../definition { Definition, Flow, Operator, Point, Term }
 import ../stockflow { FlowPeriod, Model }
-import ./samples
+import ./samples { Shape }
 
 const billion = 1_000_000_000
 
@@ -164,7 +164,7 @@ fn interpolate(points: [Point], x: F64) -> F64 {
 
 test "the engine agrees with the plain simulator" (seed: u64) {
   var rng = random.new(seed)
-  definition = samples.definition(edit rng)
+  definition = samples.definition(edit rng, each(Shape.all))
   var model = Model(definition), simulator = Simulator(definition)
   for period in 0..definition.periods {
     rows = simulator.advance() else {
@@ -179,9 +179,10 @@ test "the engine agrees with the plain simulator" (seed: u64) {
 }
 
 test "most samples run to their end, and hold a flow back" {
+  shape = each(Shape.all)
   var rng = random.new(1), useful = 0
   for _ in 0..100 {
-    definition = samples.definition(edit rng)
+    definition = samples.definition(edit rng, shape)
     var model = Model(definition)
     model.run() catch _ { continue }
     if definition.flows.any(flow => model.held_back(flow.name).size > 0) { useful += 1 }

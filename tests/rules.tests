@@ -3,7 +3,7 @@
 import random
 import ../definition { Definition }
 import ../stockflow { FlowPeriod, Model, Shortfall }
-import ./samples
+import ./samples { Shape }
 
 // At the larger scale, many runs overflow.
 const scales: List<Int> = [1, Int.max_value() / 60]
@@ -12,9 +12,11 @@ const scales: List<Int> = [1, Int.max_value() / 60]
 data Row { levels: Map<Text, Int>, flows: Map<Text, FlowPeriod> }
 
 fn rows(model: Model, definition: Definition) -> List<Row> {
+  levels = definition.stocks.map(stock => (stock.name, model.levels(stock.name)))
+  flows = definition.flows.map(flow => (flow.name, model.flow(flow.name)))
   List.filled_by(model.computed(), period => Row {
-    levels: Map.of(definition.stocks, stock => (stock.name, model.levels(stock.name, period)[0])),
-    flows: Map.of(definition.flows, flow => (flow.name, model.flow(flow.name, period)[0])),
+    levels: Map.of(levels, ((name, series)) => (name, series[period])),
+    flows: Map.of(flows, ((name, series)) => (name, series[period])),
   })
 }
 
@@ -32,7 +34,7 @@ fn outcome(definition: Definition) -> (Text, List<Row>) {
 
 test "no unit is made or lost, and nothing protected or in transit is negative" (seed: u64) {
   var rng = random.new(seed)
-  definition = samples.definition(edit rng, each(scales))
+  definition = samples.definition(edit rng, each(Shape.all), each(scales))
   var total: i128 = 0
   for stock in definition.stocks { total += stock.initial }
   for flow in definition.flows { total += flow.under_way.sum() }
@@ -49,10 +51,11 @@ test "no unit is made or lost, and nothing protected or in transit is negative" 
 
 test "the order of the declarations changes nothing, not even a run's problem" (seed: u64) {
   var rng = random.new(seed)
-  var definition = samples.definition(edit rng, each(scales))
+  var definition = samples.definition(edit rng, each(Shape.all), each(scales))
   expected = outcome(definition)
   rng.shuffle(edit definition.flows)
   rng.shuffle(edit definition.stocks)
+  rng.shuffle(edit definition.curves)
   rng.shuffle(edit definition.inputs)
   expect outcome(definition) == expected
 }
@@ -60,14 +63,14 @@ test "the order of the declarations changes nothing, not even a run's problem" (
 test "edits keep the past, and give what a new model would" (seed: u64) {
   scale = each(scales)
   var rng = random.new(seed)
-  var definition = samples.definition(edit rng, scale)
+  var definition = samples.definition(edit rng, each(Shape.all), scale)
   var model = Model(definition)
   for _ in 0..6 {
     if rng.below(3) > 0 { _ = finish(edit model) }
     before = rows(model, definition)
     first = rng.below(definition.periods + 1)
     values = samples.numbers(edit rng, rng.below(definition.periods - first + 1), scale)
-    edit input = definition.inputs[rng.below(samples.input_names.size)]
+    edit input = definition.inputs[rng.below(definition.inputs.size)]
     model.set_input(input.name, first, values)
     for offset, value in values { input.values[first + offset] = value }
 
@@ -82,7 +85,7 @@ test "edits keep the past, and give what a new model would" (seed: u64) {
 
 test "exactly the periods with a shortfall are reported" (seed: u64) {
   var rng = random.new(seed)
-  definition = samples.definition(edit rng, each(scales))
+  definition = samples.definition(edit rng, each(Shape.all), each(scales))
   var model = Model(definition)
   _ = finish(edit model)
   for flow in definition.flows {
