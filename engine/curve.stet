@@ -2,10 +2,12 @@
 
 import ../definition { Point }
 
-pub type Polyline { points: List<Point> } where points.size > 0
+pub type Polyline { pub readonly points: List<Point> } where points.size > 0
 
 // Returns none unless there are points, they and the steps between them are finite, and x rises.
 pub fn Polyline.through(points: [Point]) -> Polyline? {
+  claim if result is some(line) { identical(line.points, points) }
+
   if points.is_empty() or not (points[0].x.is_finite() and points[0].y.is_finite()) { return none }
   for at in 1..points.size {
     run = points[at].x - points[at - 1].x

@@ -3,13 +3,15 @@
 import ../definition { Curve, Flow, Input, Problem, Stock }
 
 pub type Names {
-  stocks: Map<Text, Size>,
-  flows: Map<Text, Size>,
-  curves: Map<Text, Size>,
-  inputs: Map<Text, Size>,
+  pub readonly stocks: Map<Text, Size>,
+  pub readonly flows: Map<Text, Size>,
+  pub readonly curves: Map<Text, Size>,
+  pub readonly inputs: Map<Text, Size>,
 }
 
 pub fn Names.new(stocks: [Stock], flows: [Flow], curves: [Curve], inputs: [Input]) -> Names {
+  claim if succeeds { result.are_of(stocks, flows, curves, inputs) }
+
   Names {
     stocks: positions(stocks.map(stock => stock.name)),
     flows: positions(flows.map(flow => flow.name)),
@@ -33,9 +35,8 @@ pub fn Names.input(self, name: Str) -> Size {
 }
 
 fn positions(names: [Text]) -> Map<Text, Size> {
-  claim if succeeds {
-    every name, at in result { at < names.size and names[at] == name }
-  }
+  claim succeeds == names.all_distinct(name => name)
+  claim if succeeds { is_index(result, names) }
 
   var found = Map<Text, Size>()
   for at, name in names {
@@ -44,4 +45,23 @@ fn positions(names: [Text]) -> Map<Text, Size> {
   }
 
   found
+}
+
+// Each part's name finds its position, and no other name finds anything.
+pub spec fn Names.are_of(
+  self,
+  stocks: [Stock],
+  flows: [Flow],
+  curves: [Curve],
+  inputs: [Input],
+) -> Bool {
+  is_index(@stocks, stocks.map(stock => stock.name))
+    and is_index(@flows, flows.map(flow => flow.name))
+    and is_index(@curves, curves.map(curve => curve.name))
+    and is_index(@inputs, inputs.map(input => input.name))
+}
+
+spec fn is_index(index: Map<Text, Size>, names: [Text]) -> Bool {
+  (every at, name in names { index.get(name) == at })
+    and every name, at in index { at < names.size and names[at] == name }
 }

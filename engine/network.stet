@@ -25,6 +25,8 @@ pub type Network {
   pub readonly stocks: List<Stock>,
   pub readonly routes: List<Route>,
   pub readonly curves: List<Polyline>,
+  // The declaration of each route.
+  pub readonly flows: ProofOnly<List<Flow>>,
 }
   claim every stock in @stocks { stock.may_go_negative or stock.initial >= 0 }
   claim every route in @routes { route.source < @stocks.size and route.target < @stocks.size }
@@ -36,7 +38,7 @@ pub type Network {
   }
 
 pub fn Network.new(definition: Definition) -> Network {
-  claim if succeeds { result.stocks == definition.stocks }
+  claim if succeeds { result.is_built_from(definition) }
   claim if succeeds {
     result.routes.sum(route => route.first_in_transit)
       == definition.flows.sum(flow => flow.under_way.sum())
@@ -49,7 +51,10 @@ pub fn Network.new(definition: Definition) -> Network {
 
 fn connect(stocks: [Stock], flows: [Flow], curves: [Curve], inputs: [Input]) -> Network {
   proved require flows.sorted((a, b) => a.priority < b.priority)
-  claim if succeeds { result.stocks == stocks }
+  claim if succeeds {
+    identical(result.flows, flows) and result.has_parts(stocks, curves, inputs)
+  }
+
   claim if succeeds {
     result.routes.sum(route => route.first_in_transit) == flows.sum(flow => flow.under_way.sum())
   }
@@ -62,7 +67,7 @@ fn connect(stocks: [Stock], flows: [Flow], curves: [Curve], inputs: [Input]) -> 
   polylines =
     curves.map(curve => Polyline.through(curve.points) else fail Problem.bad_curve(curve.name))
   routes = flows.map(flow => Route.new(flow, names))
-  Network { names, stocks, routes, curves: polylines }
+  Network { names, stocks, routes, curves: polylines, flows: proof_only(flows) }
 }
 
 // The most urgent flows come first, and those that draw on a stock as equals are side by side.
@@ -91,9 +96,7 @@ pub proof fn serving_order_is_unique(a: [Flow], b: [Flow]) {
 }
 
 fn Route.new(flow: Flow, names: Names) -> Route {
-  claim if succeeds {
-    result.first_in_transit == flow.under_way.sum() and result.priority == flow.priority
-  }
+  claim if succeeds { result.is_built_from(flow, names) }
 
   delay = Delay.of(flow.delay) else fail Problem.negative_delay(flow.name)
   (under_way, first_in_transit) = check_under_way(flow) else fail Problem.bad_under_way(flow.name)
@@ -112,7 +115,7 @@ fn Route.new(flow: Flow, names: Names) -> Route {
 // Returns the shipments that a flow starts with, and their total.
 fn check_under_way(flow: Flow) -> (List<Units>, Units)? {
   claim if result is some((shipments, total)) {
-    total == flow.under_way.sum() and total == shipments.sum() and shipments.size <= flow.delay
+    shipments == flow.under_way and total == shipments.sum() and shipments.size <= flow.delay
   }
 
   // A shipment that's due any later couldn't have been sent before the start.
@@ -126,4 +129,30 @@ fn check_under_way(flow: Flow) -> (List<Units>, Units)? {
   }
 
   (shipments, total)
+}
+
+// The rest of this file is only for claims.
+
+// The network has just the parts that were declared, each as it was declared and under its name.
+pub spec fn Network.is_built_from(self, definition: Definition) -> Bool {
+  is_permutation(@flows, definition.flows)
+    and @has_parts(definition.stocks, definition.curves, definition.inputs)
+}
+
+spec fn Network.has_parts(self, stocks: [Stock], curves: [Curve], inputs: [Input]) -> Bool {
+  @names.are_of(stocks, @flows, curves, inputs)
+    and @stocks == stocks
+    and identical(@curves.map(curve => curve.points), curves.map(curve => curve.points))
+    and @routes.size == @flows.size
+    and every at, route in @routes { route.is_built_from(@flows[at], @names) }
+}
+
+pub spec fn Route.is_built_from(self, flow: Flow, names: Names) -> Bool {
+  @name == flow.name
+    and names.stocks.get(flow.source) == @source
+    and names.stocks.get(flow.target) == @target
+    and @priority == flow.priority
+    and @delay == flow.delay
+    and @under_way == flow.under_way
+    and @first_in_transit == flow.under_way.sum()
 }
