@@ -1,9 +1,9 @@
 // A stock-and-flow engine for spreadsheets. The host builds a Model from a Definition, runs it, and
 // reads its time series. After an edit to an input, the next run starts from the edited period.
 
-part proofs/laws
+part proofs/declared, proofs/laws
 
-import ./definition { Definition, NameInPeriod, Problem }
+import ./definition { Definition, Flow, NameInPeriod, Problem }
 import ./engine/network { Network }
 import ./engine/period { start, step }
 import ./engine/rules { is_balanced, is_on_time, is_rationed, is_sound, total_units }
@@ -19,7 +19,11 @@ pub type Model {
   history: List<Snapshot>,
 } where history.size > 0
   // Runs and edits leave the model's structure and its start alone.
-  claim every method { identical(@network, old @network) }
+  claim every method {
+    identical(@network, old @network)
+      and @periods == old @periods
+      and @inputs.size == (old @inputs).size
+  }
   claim @history[0] == start(@network)
   // No unit is made or lost, and each stock changes by just what its flows report.
   claim every snapshot in @history { total_units(snapshot) == total_units(@history[0]) }
@@ -52,9 +56,7 @@ export fn Model.new(definition: Definition) -> Model fails Problem {
     identical(result.inputs, definition.inputs.map(input => input.values))
   }
 
-  claim if succeeds {
-    result.periods == definition.periods and result.computed() == 0
-  }
+  claim if succeeds { result.is_built_from(definition) and result.computed() == 0 }
 
   claim if succeeds {
     total_units(result.history[0])
@@ -136,10 +138,10 @@ export fn Model.set_input(edit self, input: Str, first: Int, values: [F64]) fail
 
 // Returns a stock's level at the end of each computed period, from `first` on.
 export fn Model.levels(self, stock: Str, first: Int = 0) -> List<Int> fails Problem {
-  claim if @network.names.stock(stock) returns found and 0 <= first <= @computed() {
-    succeeds
-      and result.size == @computed() - first
-      and every offset, level in result { level == @history[first + offset + 1].levels[found] }
+  claim succeeds == (@network.names.stocks.has(stock) and 0 <= first <= @computed())
+  claim if succeeds {
+    result.size == @computed() - first
+      and every offset, level in result { level == @level_after(stock, first + offset + 1) }
   }
 
   at = @network.names.stock(stock)
@@ -148,10 +150,10 @@ export fn Model.levels(self, stock: Str, first: Int = 0) -> List<Int> fails Prob
 
 // Returns what a flow did in each computed period, from `first` on.
 export fn Model.flow(self, flow: Str, first: Int = 0) -> List<FlowPeriod> fails Problem {
-  claim if @network.names.flow(flow) returns found and 0 <= first <= @computed() {
-    succeeds
-      and result.size == @computed() - first
-      and every offset, row in result { shows(row, @history[first + offset + 1].movements[found]) }
+  claim succeeds == (@network.names.flows.has(flow) and 0 <= first <= @computed())
+  claim if succeeds {
+    result.size == @computed() - first
+      and every offset, row in result { shows(row, @movement(flow, first + offset)) }
   }
 
   at = @network.names.flow(flow)
@@ -169,6 +171,7 @@ export fn Model.flow(self, flow: Str, first: Int = 0) -> List<FlowPeriod> fails 
 // Returns the computed periods, from `first` on, in which a flow sent less than it asked for.
 export fn Model.held_back(self, flow: Str, first: Int = 0) -> List<Shortfall> fails Problem {
   claim if @flow(flow, first) returns rows { succeeds and lists_shortfalls(result, rows, first) }
+  claim succeeds == (@network.names.flows.has(flow) and 0 <= first <= @computed())
 
   var shortfalls = List<Shortfall>()
   for offset, row in @flow(flow, first) {
@@ -214,6 +217,28 @@ fn overwrite(edit series: [F64], first: Int, values: [F64]) -> Int? {
 }
 
 // The rest of this file is only for claims.
+
+// `Model.new` makes this true, and no call changes what it reads. It leaves out the inputs' values,
+// which can be edited.
+spec fn Model.is_built_from(self, definition: Definition) -> Bool {
+  @network.is_built_from(definition)
+    and @periods == definition.periods
+    and @inputs.size == definition.inputs.size
+}
+
+// A stock's level after `count` periods.
+spec fn Model.level_after(self, stock: Str, count: Int) -> Int {
+  at = @network.names.stocks.get(stock) else return 0
+  snapshot = @history.get(count) else return 0
+  snapshot.levels.get(at) else 0
+}
+
+// What a flow did in a period. Period -1 is the start.
+spec fn Model.movement(self, flow: Str, period: Int) -> Movement {
+  at = @network.names.flows.get(flow) else return Movement {}
+  snapshot = @history.get(period + 1) else return Movement {}
+  snapshot.movements.get(at) else Movement {}
+}
 
 fn recompute(network: Network, inputs: [F64], history: [Snapshot]) -> Snapshot? {
   proved require history.size > 0 and is_sound(network, history[history.size - 1])

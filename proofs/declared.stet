@@ -1,0 +1,170 @@
+// The rules as a host sees them: in terms of what it declared, and the names that it asks for.
+
+part of stockflow
+
+spec fn Model.outflow(self, flows: [Flow], stock: Str, period: Int) -> Int {
+  flows.sum(flow => if flow.source == stock { @movement(flow.name, period).sent } else { 0 })
+}
+
+spec fn Model.inflow(self, flows: [Flow], stock: Str, period: Int) -> Int {
+  flows.sum(flow => if flow.target == stock { @movement(flow.name, period).arrived } else { 0 })
+}
+
+// A name is known just if it was declared.
+pub proof fn only_declared_names_are_known(model: Model, definition: Definition, name: Str) {
+  require model.is_built_from(definition)
+
+  spec names = model.network.names
+  claim names.stocks.has(name) == definition.stocks.any(stock => stock.name == name)
+  claim names.flows.has(name) == definition.flows.any(flow => flow.name == name)
+  claim names.inputs.has(name) == definition.inputs.any(input => input.name == name)
+}
+
+// A stock starts as it was declared, and is never negative if it was declared as protected.
+pub proof fn stock_is_as_declared(model: Model, definition: Definition, at: Int, count: Int) {
+  require model.is_built_from(definition), 0 <= at < definition.stocks.size
+  require 0 <= count <= model.computed()
+
+  spec stock = definition.stocks[at]
+  claim model.level_after(stock.name, 0) == stock.initial
+  claim stock.may_go_negative or model.level_after(stock.name, count) >= 0
+}
+
+// A stock loses just what's sent by the flows that name it as their source, and gains just what's
+// delivered by those that name it as their target.
+pub proof fn flows_join_their_declared_ends(
+  model: Model,
+  definition: Definition,
+  at: Int,
+  period: Int,
+) {
+  require model.is_built_from(definition), 0 <= at < definition.stocks.size
+  require 0 <= period < model.computed()
+
+  spec stock = definition.stocks[at].name
+  claim model.level_after(stock, period + 1)
+    == model.level_after(stock, period)
+      - model.outflow(definition.flows, stock, period)
+      + model.inflow(definition.flows, stock, period)
+
+  totals_by_name(model, definition, at, period)
+}
+
+// A flow delivers what it declared as under way, and then what it sent its declared delay ago.
+pub proof fn flow_keeps_its_declared_delay(
+  model: Model,
+  definition: Definition,
+  at: Int,
+  period: Int,
+) {
+  require model.is_built_from(definition), 0 <= at < definition.flows.size
+  require 0 <= period < model.computed()
+
+  spec flow = definition.flows[at]
+  spec now = model.movement(flow.name, period)
+  claim now.arrived
+    == if period < flow.delay {
+      flow.under_way.get(period) else 0
+    } else {
+      model.movement(flow.name, period - flow.delay).sent
+    }
+
+  claim model.movement(flow.name, -1).in_transit == flow.under_way.sum()
+  claim now.in_transit == model.movement(flow.name, period - 1).in_transit + now.sent - now.arrived
+  claim now.in_transit >= 0
+
+  route = route_of(model, definition, at)
+  deliveries_are_on_time(model, period)
+  transit_is_what_has_yet_to_arrive(model, route, period + 1)
+}
+
+// A flow is held back only if its declared source is protected and gave out all that it opened
+// with, and then none of that went to a flow with a higher priority number.
+pub proof fn flow_keeps_its_declared_priority(
+  model: Model,
+  definition: Definition,
+  at: Int,
+  period: Int,
+) {
+  require model.is_built_from(definition), 0 <= at < definition.flows.size
+  require 0 <= period < model.computed()
+
+  spec flow = definition.flows[at]
+  spec now = model.movement(flow.name, period)
+  claim now.sent <= now.requested
+  claim if now.sent < now.requested {
+    definition.stocks.any(stock => stock.name == flow.source and not stock.may_go_negative)
+      and model.outflow(definition.flows, flow.source, period)
+        == model.level_after(flow.source, period)
+  }
+
+  claim if now.sent < now.requested {
+    every other in definition.flows {
+      if other.source == flow.source and other.priority > flow.priority {
+        model.movement(other.name, period).sent == 0
+      }
+    }
+  }
+
+  route = route_of(model, definition, at)
+  totals_by_name(model, definition, model.network.routes[route].source, period)
+}
+
+// The rest of this file only serves those proofs.
+
+// The position of the route that was built from the declared flow `at`.
+spec fn route_of(model: Model, definition: Definition, at: Int) -> Int {
+  require model.is_built_from(definition), 0 <= at < definition.flows.size
+  claim 0 <= result < model.network.routes.size
+  claim identical(model.network.flows[result], definition.flows[at])
+  claim model.network.names.flows.get(definition.flows[at].name) == result
+
+  model.network.names.flows.get(definition.flows[at].name) else 0
+}
+
+proof fn totals_by_name(model: Model, definition: Definition, at: Int, period: Int) {
+  require model.is_built_from(definition), 0 <= at < definition.stocks.size
+  require 0 <= period < model.computed()
+
+  spec stock = definition.stocks[at].name
+  spec routes = model.network.routes
+  spec movements = model.history[period + 1].movements
+  claim model.outflow(definition.flows, stock, period)
+    == rules.sent_from(at, routes, movements, routes.size)
+  claim model.inflow(definition.flows, stock, period)
+    == rules.arrived_at(at, routes, movements, routes.size)
+
+  flows = model.network.flows
+  first_totals_by_name(model, definition, at, period, routes.size)
+  prove identical(flows[..routes.size], flows)
+  totals_ignore_order(model, flows, definition.flows, stock, period)
+}
+
+proof fn totals_ignore_order(model: Model, a: [Flow], b: [Flow], stock: Str, period: Int) {
+  require is_permutation(a, b)
+  claim model.outflow(a, stock, period) == model.outflow(b, stock, period)
+  claim model.inflow(a, stock, period) == model.inflow(b, stock, period)
+}
+
+proof fn first_totals_by_name(
+  model: Model,
+  definition: Definition,
+  at: Int,
+  period: Int,
+  count: Int,
+) {
+  require model.is_built_from(definition), 0 <= at < definition.stocks.size
+  require 0 <= period < model.computed(), 0 <= count <= model.network.routes.size
+
+  spec stock = definition.stocks[at].name
+  spec flows = model.network.flows[..count]
+  spec movements = model.history[period + 1].movements
+  claim model.outflow(flows, stock, period)
+    == rules.sent_from(at, model.network.routes, movements, count)
+  claim model.inflow(flows, stock, period)
+    == rules.arrived_at(at, model.network.routes, movements, count)
+
+  if count > 0 {
+    first_totals_by_name(model, definition, at, period, count - 1)
+  }
+}
