@@ -3,7 +3,7 @@
 
 part proofs/declared, proofs/laws
 
-import ./definition { Definition, Flow, NameInPeriod, Problem }
+import ./definition { Definition, Flow, Input, NameInPeriod, Problem }
 import ./engine/network { Network }
 import ./engine/period { start, step }
 import ./engine/rules { is_balanced, is_on_time, is_rationed, is_sound, total_units }
@@ -66,10 +66,7 @@ export fn Model.new(definition: Definition) -> Model fails Problem {
 
   if definition.periods < 0 { fail :negative_periods }
   network = Network.new(definition)
-  for input in definition.inputs {
-    if input.values.size != definition.periods { fail :wrong_input_size(input.name) }
-    check_finite(input.name, 0, input.values)
-  }
+  check_inputs(definition.inputs, definition.periods)
 
   inputs = definition.inputs.map(input => input.values)
   history: List<Snapshot> = [start(network)]
@@ -189,6 +186,13 @@ export fn message(problem: Problem) -> Text { problem.text() }
 fn Model.results_from(self, first: Int) -> [Snapshot] {
   if not 0 <= first <= @computed() { fail Problem.period_out_of_range(first) }
   @history[first + 1..]
+}
+
+fn check_inputs(inputs: [Input], periods: Int) {
+  for input in inputs {
+    if input.values.size != periods { fail Problem.wrong_input_size(input.name) }
+    check_finite(input.name, 0, input.values)
+  }
 }
 
 fn check_finite(input: Str, first: Int, values: [F64]) {

@@ -51,6 +51,7 @@ pub fn Network.new(definition: Definition) -> Network {
 
 fn connect(stocks: [Stock], flows: [Flow], curves: [Curve], inputs: [Input]) -> Network {
   proved require flows.sorted((a, b) => a.priority < b.priority)
+  claim if Names.new(stocks, flows, curves, inputs) fails problem { fails own and own == problem }
   claim if succeeds {
     identical(result.flows, flows) and result.has_parts(stocks, curves, inputs)
   }
@@ -84,7 +85,20 @@ fn is_served_before(a: Flow, b: Flow) -> Bool {
   if a.source != b.source { a.source < b.source } else { a.name < b.name }
 }
 
-pub proof fn serving_order_is_unique(a: [Flow], b: [Flow]) {
+pub proof fn flow_order_is_ignored(a: Definition, b: Definition) {
+  require identical(b, Definition { ..a, flows: b.flows }), is_permutation(a.flows, b.flows)
+  claim if Network.new(a) returns one and Network.new(b) returns other { identical(one, other) }
+  claim (Network.new(a) succeeds) == (Network.new(b) succeeds)
+  claim if Network.new(a) fails one and Network.new(b) fails other { one == other }
+
+  if a.flows.all_distinct(flow => flow.name) {
+    serving_order_is_unique(a.flows, b.flows)
+  } else {
+    repeats_are_found_in_one_order(a.flows, b.flows)
+  }
+}
+
+proof fn serving_order_is_unique(a: [Flow], b: [Flow]) {
   require is_permutation(a, b), a.all_distinct(flow => flow.name)
   claim identical(in_serving_order(a), in_serving_order(b))
 
@@ -93,6 +107,29 @@ pub proof fn serving_order_is_unique(a: [Flow], b: [Flow]) {
   permutation_distinct(one, a, flow => flow.name)
   prove is_permutation(other, one)
   permutation_sorted(other, one, (x, y) => is_served_before(x, y))
+}
+
+// Flows that share a name may tie, but the names still come out in one order.
+proof fn repeats_are_found_in_one_order(a: [Flow], b: [Flow]) {
+  require is_permutation(a, b), not a.all_distinct(flow => flow.name)
+  claim in_serving_order(a).map(flow => flow.name) == in_serving_order(b).map(flow => flow.name)
+  claim not in_serving_order(a).map(flow => flow.name).all_distinct(name => name)
+
+  one = in_serving_order(a)
+  other = in_serving_order(b)
+  permutation_distinct(one, a, flow => flow.name)
+  prove is_permutation(other, one)
+  permutation_map(other, one, flow => bare(flow))
+  permutation_sorted(
+    other.map(flow => bare(flow)),
+    one.map(flow => bare(flow)),
+    (x, y) => is_served_before(x, y),
+  )
+}
+
+// A flow with only what the serving order looks at.
+spec fn bare(flow: Flow) -> Flow {
+  Flow { name: flow.name, source: flow.source, target: "", rate: [], priority: flow.priority }
 }
 
 fn Route.new(flow: Flow, names: Names) -> Route {

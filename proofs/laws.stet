@@ -18,13 +18,14 @@ pub proof fn results_depend_only_on_earlier_inputs(a: Model, b: Model, end: Int)
 }
 
 // Declaring the flows in another order builds the very same model, so no call can tell the two
-// apart.
+// apart. A definition that's refused in one order is refused in all, with the same problem.
 pub proof fn flow_order_is_ignored(a: Definition, b: Definition) {
   require identical(b, Definition { ..a, flows: b.flows }), is_permutation(a.flows, b.flows)
-  require a.flows.all_distinct(flow => flow.name)
   claim if Model.new(a) returns one and Model.new(b) returns other { identical(one, other) }
+  claim (Model.new(a) succeeds) == (Model.new(b) succeeds)
+  claim if Model.new(a) fails one and Model.new(b) fails other { one == other }
 
-  network.serving_order_is_unique(a.flows, b.flows)
+  network.flow_order_is_ignored(a, b)
 }
 
 // Units arrive exactly a delay after they were sent.

@@ -1,7 +1,7 @@
 // Tries the rules in NOTES.md on random models, through the calls that a host has.
 
 import random
-import ../definition { Definition }
+import ../definition { Definition, Flow, Problem }
 import ../stockflow { FlowPeriod, Model, Shortfall }
 import ./samples { Shape }
 
@@ -58,6 +58,30 @@ test "the order of the declarations changes nothing, not even a run's problem" (
   rng.shuffle(edit definition.curves)
   rng.shuffle(edit definition.inputs)
   expect outcome(definition) == expected
+}
+
+test "of several faulty flows, the same one is reported in any order" (seed: u64) {
+  var rng = random.new(seed)
+  var definition = samples.definition(edit rng, :small)
+  for n in 0..4 {
+    flow = Flow { name: "extra {n}", source: "part 0", target: "part 1", rate: [:period] }
+    faults: List<List<Flow>> = [
+      [Flow { ..flow, target: "nowhere {n}" }],
+      [Flow { ..flow, rate: [] }],
+      [Flow { ..flow, under_way: [1] }],
+      [flow, Flow { ..flow, delay: -1 }],
+    ]
+    definition.flows += faults[rng.below(faults.size)]
+  }
+
+  expected = refusal(definition)
+  rng.shuffle(edit definition.flows)
+  expect expected is not none and refusal(definition) == expected
+}
+
+fn refusal(definition: Definition) -> Problem? {
+  _ = Model(definition) catch problem { return problem }
+  none
 }
 
 test "edits keep the past, and give what a new model would" (seed: u64) {
