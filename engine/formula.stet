@@ -2,10 +2,17 @@
 
 import ../definition { Operator, Problem, Term }
 import ./curve { Polyline }
+import ./meaning { Scene, depth_after, is_formula }
 import ./names { Names }
 import ./snapshot { Snapshot }
 
-pub type Formula { instructions: List<Instruction> }
+pub type Formula {
+  instructions: List<Instruction>,
+  pub readonly terms: ProofOnly<List<Term>>,
+  pub readonly names: ProofOnly<Names>,
+}
+  claim is_formula(@terms) and @instructions.size == @terms.size
+  claim every at, instruction in @instructions { stands_for(instruction, @terms[at], @names) }
 
 // A Term, with positions for names.
 type Instruction =
@@ -27,11 +34,21 @@ pub type Value = F64?
 
 // Checks the terms of the rate of the flow that's named.
 pub fn Formula.new(flow: Str, terms: [Term], names: Names) -> Formula {
+  claim if succeeds {
+    identical(result.terms, terms) and identical(result.names, names)
+  }
+
   if not is_well_formed(terms) { fail Problem.bad_formula(flow) }
-  Formula { instructions: terms.map(term => resolve(term, names)) }
+  Formula {
+    instructions: terms.map(term => resolve(term, names)),
+    terms: proof_only(terms),
+    names: proof_only(names),
+  }
 }
 
 fn is_well_formed(terms: [Term]) -> Bool {
+  claim result == is_formula(terms)
+
   var depth = 0
   for term in terms {
     if term is :number(number) and not number.is_finite() { return false }
@@ -78,9 +95,17 @@ pub fn Formula.evaluate(
   edit stack: List<Value>,
 ) -> Value {
   require history.size > 0
+  proved require stack.is_empty()
+  spec scene = Scene { names: @names, curves, inputs, history, period: history.size - 1 }
+  claim identical(result, scene.value(@terms))
+  claim stack.is_empty()
 
   period = history.size - 1
-  for instruction in @instructions {
+  for at, instruction in @instructions {
+    invariant identical(stack, scene.stack_after(@terms, at))
+    invariant stack.size == depth_after(@terms[..at])
+
+    spec before = stack
     value: Value = match instruction {
       :number(number) => number
       :period => F64(period)
@@ -100,6 +125,7 @@ pub fn Formula.evaluate(
       }
     }
 
+    prove identical(value, scene.term_value(@terms[at], before))
     stack.push(value)
   }
 
@@ -139,4 +165,22 @@ fn truth(is_true: Bool) -> F64 {
 
 fn finite(number: F64) -> Value {
   if number.is_finite() { number } else { none }
+}
+
+spec fn stands_for(instruction: Instruction, term: Term, names: Names) -> Bool {
+  match term {
+    :number(number) => instruction is :number(own) and identical(own, number)
+    :period => instruction is :period
+    :input(name) => instruction is :input(at) and names.inputs.get(name) == at
+    :level(name) =>
+      instruction is :level(own) and names.stocks.get(name) == own.stock and own.periods_ago == 0
+    :earlier_level(earlier) => instruction is :level(own)
+      and names.stocks.get(earlier.stock) == own.stock
+      and own.periods_ago == earlier.periods_ago
+    :in_transit(name) => instruction is :in_transit(at) and names.flows.get(name) == at
+    :last_sent(name) => instruction is :last_sent(at) and names.flows.get(name) == at
+    :lookup(name) => instruction is :lookup(at) and names.curves.get(name) == at
+    :apply(operator) => instruction == :apply(operator)
+    :choose => instruction is :choose
+  }
 }

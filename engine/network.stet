@@ -188,6 +188,8 @@ pub spec fn Route.is_built_from(self, flow: Flow, names: Names) -> Bool {
   @name == flow.name
     and names.stocks.get(flow.source) == @source
     and names.stocks.get(flow.target) == @target
+    and identical(@rate.terms, flow.rate)
+    and identical(@rate.names, names)
     and @priority == flow.priority
     and @delay == flow.delay
     and @under_way == flow.under_way
