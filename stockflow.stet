@@ -3,11 +3,13 @@
 
 part proofs/declared, proofs/laws
 
-import ./definition { Definition, Flow, Input, NameInPeriod, Problem }
+import ./definition { Definition, Flow, Input, NameInPeriod, Problem, Term }
+import ./engine/meaning { Scene }
 import ./engine/network { Network }
 import ./engine/period { start, step }
-import ./engine/rules { is_balanced, is_on_time, is_rationed, is_sound, total_units }
+import ./engine/rules { follows_rates, is_balanced, is_on_time, is_rationed, is_sound, total_units }
 import ./engine/snapshot { Movement, Snapshot }
+import ./engine/units { billion, billionths }
 
 // A model, and the periods of it that have been computed.
 pub type Model {
@@ -247,6 +249,7 @@ spec fn Model.movement(self, flow: Str, period: Int) -> Movement {
 fn recompute(network: Network, inputs: [F64], history: [Snapshot]) -> Snapshot? {
   proved require history.size > 0 and is_sound(network, history[history.size - 1])
   claim if result is some(next) { is_on_time(network.routes, history, next.movements) }
+  claim if result is some(next) { follows_rates(network, inputs, history, next.movements) }
 
   step(network, inputs, history) catch _ { none }
 }

@@ -53,8 +53,7 @@ pub fn deliver(
 }
 
 spec fn is_delivery(before: Movement, after: Movement) -> Bool {
-  after.requested == before.requested
-    and after.sent == before.sent
+  after == Movement { ..before, arrived: after.arrived, in_transit: after.in_transit }
     and after.in_transit == before.in_transit + after.sent - after.arrived
 }
 

@@ -7,7 +7,7 @@ import ../definition { NameInPeriod, Problem }
 import ./delivery { deliver }
 import ./formula { Value }
 import ./network { Network }
-import ./rules { is_balanced, is_on_time, is_rationed, is_sound, total_units }
+import ./rules { follows_rates, is_balanced, is_on_time, is_rationed, is_sound, total_units }
 import ./sending { send }
 import ./snapshot { Movement, Snapshot }
 import ./units { request }
@@ -39,6 +39,7 @@ pub fn step(network: Network, inputs: [F64], history: [Snapshot]) -> Snapshot {
     is_sound(network, result) and total_units(result) == total_units(opening)
   }
 
+  claim if succeeds { follows_rates(network, inputs, history, result.movements) }
   claim if succeeds { is_balanced(network, opening, result) }
   claim if succeeds { is_on_time(network.routes, history, result.movements) }
   claim if succeeds { is_rationed(network, opening.levels, result.movements) }
@@ -54,7 +55,7 @@ fn ask(network: Network, inputs: [F64], history: [Snapshot]) -> List<Movement> {
   require history.size > 0
   spec previous = history[history.size - 1].movements
   proved require previous.size == network.routes.size
-  claim if succeeds { result.size == previous.size }
+  claim if succeeds { follows_rates(network, inputs, history, result) }
   claim if succeeds {
     every at, movement in result { movement.in_transit == previous[at].in_transit }
   }

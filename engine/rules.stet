@@ -1,7 +1,9 @@
 // The terms in which the rules of NOTES.md are claimed. None of this is compiled.
 
+import ./meaning { Scene }
 import ./network { Network, Route }
 import ./snapshot { Movement, Snapshot }
+import ./units { billion, billionths }
 
 // All the units in a model: those in stocks, and those in transit.
 pub spec fn total_units(snapshot: Snapshot) -> Int {
@@ -46,6 +48,40 @@ pub spec fn is_balanced(network: Network, opening: Snapshot, closing: Snapshot) 
     and every at, movement in closing.movements {
       movement.in_transit == opening.movements[at].in_transit + movement.sent - movement.arrived
     }
+}
+
+// In the period after `history`, each route's request and new carry add up to its rate and old
+// carry.
+pub spec fn follows_rates(
+  network: Network,
+  inputs: [F64],
+  history: [Snapshot],
+  movements: [Movement],
+) -> Bool {
+  require history.size > 0
+
+  previous = history[history.size - 1].movements
+  movements.size == network.routes.size
+    and previous.size == movements.size
+    and every at, route in network.routes {
+      rate_of(route, network, inputs, history) is some(rate)
+        and movements[at].requested * billion + movements[at].carry
+          == previous[at].carry + billionths(rate)
+    }
+}
+
+pub spec fn rate_of(route: Route, network: Network, inputs: [F64], history: [Snapshot]) -> F64? {
+  require history.size > 0
+
+  scene = Scene {
+    names: route.rate.names,
+    curves: network.curves,
+    inputs,
+    history,
+    period: history.size - 1,
+  }
+
+  scene.value(route.rate.terms)
 }
 
 // `opening` has the levels with which the period opened.

@@ -23,7 +23,7 @@ pub fn send(network: Network, period: Size, edit levels: [Int], edit movements: 
   }
 
   claim if succeeds {
-    every at in 0..routes.size { movements[at].in_transit == (old movements)[at].in_transit }
+    every at in 0..routes.size { is_sending((old movements)[at], movements[at]) }
   }
 
   var first: Size = 0
@@ -34,9 +34,7 @@ pub fn send(network: Network, period: Size, edit levels: [Int], edit movements: 
       levels[at] == (old levels)[at] - sent_from(at, routes, movements, first)
     }
 
-    invariant every at in 0..routes.size {
-      movements[at].in_transit == (old movements)[at].in_transit
-    }
+    invariant every at in 0..routes.size { is_sending((old movements)[at], movements[at]) }
 
     invariant every at in 0..first { movements[at].sent <= movements[at].requested }
     invariant every at in 0..first {
@@ -66,6 +64,10 @@ pub fn send(network: Network, period: Size, edit levels: [Int], edit movements: 
   }
 }
 
+spec fn is_sending(before: Movement, after: Movement) -> Bool {
+  after == Movement { ..before, sent: after.sent, credit: after.credit }
+}
+
 // A tier is a run of routes that draw on the same stock with the same priority.
 fn tier_end(routes: [Route], first: Size) -> Size {
   require first < routes.size
@@ -88,7 +90,7 @@ fn tier_end(routes: [Route], first: Size) -> Size {
 fn serve(level: Int, may_go_negative: Bool, edit tier: [Movement]) -> Int? {
   proved require may_go_negative or level >= 0
   claim every at in 0..tier.size {
-    tier[at].sent <= tier[at].requested and tier[at].in_transit == (old tier)[at].in_transit
+    tier[at].sent <= tier[at].requested and is_sending((old tier)[at], tier[at])
   }
 
   claim if result is some(rest) {

@@ -16,6 +16,10 @@ pub data Request { units: Units, carry: Fraction }
 
 // Returns none if the rate is too large to count, or isn't a number.
 pub fn request(rate: F64, carry: Fraction) -> Request? {
+  claim if result is some(asked) {
+    asked.units * billion + asked.carry == carry + billionths(rate)
+  }
+
   if rate <= 0.0 { return Request { units: 0, carry } }  // A flow never runs backward.
 
   whole = try rate.floor().to_int(0, Int.max_value())
@@ -23,4 +27,18 @@ pub fn request(rate: F64, carry: Fraction) -> Request? {
     else panic("a number is within 1 of its floor")
   parts = carry + fraction
   Request { units: try whole.checked_add(parts / parts_per_unit), carry: parts % parts_per_unit }
+}
+
+// The rest of this file is only for claims.
+
+// This is from NOTES.md. It stands apart from `parts_per_unit`, so that a change to that is
+// noticed.
+pub const billion = 1_000_000_000
+
+// A rate, to the nearest billionth of a unit. A negative one counts as 0.
+pub spec fn billionths(rate: F64) -> Int {
+  if rate <= 0.0 { return 0 }
+  whole = rate.floor().to_int() else 0
+  fraction = ((rate - rate.floor()) * 1.0e9).round().to_int() else 0
+  whole * billion + fraction
 }

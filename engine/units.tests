@@ -28,3 +28,10 @@ test "the requests add up to the rounded total of the rates" (hundredths: List<u
   rates = hundredths.map(n => F64(n) / 100.0)
   expect requests(rates).sum() == (hundredths.sum(n => Int(n)) + 50) / 100
 }
+
+test "a rate with ten decimal places counts as the nearest billionth" (whole: u16, digits: u32) {
+  nearest = Int(whole) * 1_000_000_000 + Int(digits)
+  rate = F64(nearest * 10 + each(-4, 0, 4)) / 1.0e10
+  expect request(rate, 0)
+    == Request { units: nearest / 1_000_000_000, carry: nearest % 1_000_000_000 }
+}

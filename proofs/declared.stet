@@ -110,6 +110,50 @@ pub proof fn flow_keeps_its_declared_priority(
   totals_by_name(model, definition, model.network.routes[route].source, period)
 }
 
+// A formula's value in a period, given the inputs as they are now.
+spec fn Model.value(self, terms: [Term], period: Int) -> F64? {
+  if not 0 <= period < @history.size { return none }
+  scene = Scene {
+    names: @network.names,
+    curves: @network.curves,
+    inputs: inputs_in(period, @inputs),
+    history: @history[..period + 1],
+    period,
+  }
+
+  scene.value(terms)
+}
+
+// What a flow asked for in the first `count` periods.
+spec fn Model.total_requested(self, flow: Flow, count: Int) -> Int {
+  range_list(0, count).sum(period => @movement(flow.name, period).requested)
+}
+
+// The total of its rates in those periods, in billionths of a unit.
+spec fn Model.total_rate(self, flow: Flow, count: Int) -> Int {
+  range_list(0, count).sum(period => billionths(@value(flow.rate, period) else 0.0))
+}
+
+// A flow's requests add up to the total of its declared rate, rounded half up. No period is
+// computed in which that rate is an error.
+pub proof fn flow_asks_for_its_declared_rate(
+  model: Model,
+  definition: Definition,
+  at: Int,
+  count: Int,
+) {
+  require model.is_built_from(definition), 0 <= at < definition.flows.size
+  require 0 <= count <= model.computed()
+
+  spec flow = definition.flows[at]
+  claim model.total_requested(flow, count)
+    == (model.total_rate(flow, count) + billion / 2) / billion
+  claim count == 0 or model.value(flow.rate, count - 1) is not none
+
+  carry_is_what_is_left(model, definition, at, count)
+  if count > 0 { request_by_name(model, definition, at, count - 1) }
+}
+
 // The rest of this file only serves those proofs.
 
 // The position of the route that was built from the declared flow `at`.
@@ -166,5 +210,38 @@ proof fn first_totals_by_name(
 
   if count > 0 {
     first_totals_by_name(model, definition, at, period, count - 1)
+  }
+}
+
+proof fn request_by_name(model: Model, definition: Definition, at: Int, period: Int) {
+  require model.is_built_from(definition), 0 <= at < definition.flows.size
+  require 0 <= period < model.computed()
+
+  spec flow = definition.flows[at]
+  spec now = model.movement(flow.name, period)
+  claim model.value(flow.rate, period) is some(rate)
+    and now.requested * billion + now.carry
+      == model.movement(flow.name, period - 1).carry + billionths(rate)
+
+  route = route_of(model, definition, at)
+  prove follows_rates(
+    model.network,
+    inputs_in(period, model.inputs),
+    model.history[..period + 1],
+    model.history[period + 1].movements,
+  )
+}
+
+proof fn carry_is_what_is_left(model: Model, definition: Definition, at: Int, count: Int) {
+  require model.is_built_from(definition), 0 <= at < definition.flows.size
+  require 0 <= count <= model.computed()
+
+  spec flow = definition.flows[at]
+  claim model.total_requested(flow, count) * billion + model.movement(flow.name, count - 1).carry
+    == model.total_rate(flow, count) + billion / 2
+
+  if count > 0 {
+    carry_is_what_is_left(model, definition, at, count - 1)
+    request_by_name(model, definition, at, count - 1)
   }
 }
