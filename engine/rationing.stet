@@ -1,6 +1,6 @@
 // Shares a stock that's short among flows of equal priority.
 
-import ./units { Fraction, Units, parts_per_unit }
+import ./units { Fraction, Units, billion, parts_per_unit }
 
 // What a flow asks for, or is given. `credit` is what rounding has cost it so far, in parts of a
 // unit, and is negative if it has gained.
@@ -27,6 +27,13 @@ pub fn share(available: Units, bids: [Portion]) -> List<Portion> {
     }
   }
 
+  claim if available >= asked { result == bids }
+  claim if available < asked {
+    every at, portion in result { is_credited(bids[at], portion, available, asked) }
+  }
+
+  claim if available < asked { takes_turns(bids, result, available, asked) }
+
   var total: i128 = 0
   for bid in bids { total += bid.units }
 
@@ -46,7 +53,14 @@ pub fn share(available: Units, bids: [Portion]) -> List<Portion> {
         and shares[i].units * total < available * bids[i].units
     }
 
-    invariant rounded_down.all_distinct(i => i)
+    invariant every later in 0..rounded_down.size {
+      every turn in 0..later { rounded_down[turn] < rounded_down[later] }
+    }
+
+    invariant every i in 0..at { is_credited(bids[i], shares[i], available, total) }
+    invariant every i in 0..at {
+      shares[i].units * total == available * bids[i].units or rounded_down.has(i)
+    }
 
     exact = quota(available, bid.units, total)
     shares.push(Portion { units: exact.units, credit: bid.credit + parts(exact.remainder, total) })
@@ -60,10 +74,25 @@ pub fn share(available: Units, bids: [Portion]) -> List<Portion> {
 
   rounded_down.sort_with((a, b) => shares[a].credit > shares[b].credit)
   spec floors = shares
+  prove every later in 0..rounded_down.size {
+    every turn in 0..later {
+      is_owed_more(floors, rounded_down[turn], rounded_down[later])
+    }
+  }
+
   for turn in 0..odd_units {
     invariant shares.sum(portion => portion.units) == available - odd_units + turn
     invariant every later in turn..rounded_down.size {
       shares[rounded_down[later]] == floors[rounded_down[later]]
+    }
+
+    invariant every i in 0..shares.size { is_credited(bids[i], shares[i], available, total) }
+    invariant every i in 0..shares.size {
+      if rounded_down[..turn].has(i) {
+        shares[i].units == floors[i].units + 1 and shares[i].credit == floors[i].credit - billion
+      } else {
+        shares[i] == floors[i]
+      }
     }
 
     at = rounded_down[turn]
@@ -84,5 +113,35 @@ fn quota(available: Units, asked: Units, total: i128) -> Quota {
 }
 
 fn parts(remainder: i128, total: i128) -> Fraction {
+  claim if total > 0 { 0 <= remainder * billion - result * total < total }
+
   Int(remainder.mul_div(parts_per_unit, total, :floor) else panic("a remainder is below its total"))
+}
+
+// The rest of this file is only for claims.
+
+// What a bid got and what its credit rose by make up its exact share, to a billionth of a unit.
+pub spec fn is_credited(bid: Portion, got: Portion, given: Int, asked: Int) -> Bool {
+  accounted = got.units * billion + got.credit - bid.credit
+  0 <= given * bid.units * billion - accounted * asked < asked
+}
+
+// A bid that was rounded up was owed more than any that was rounded down, or as much and came
+// first.
+pub spec fn takes_turns(bids: [Portion], shares: [Portion], given: Int, asked: Int) -> Bool {
+  shares.size == bids.size and every up in 0..bids.size {
+    every down in 0..bids.size {
+      if shares[up].units * asked > given * bids[up].units
+          and shares[down].units * asked < given * bids[down].units {
+        owed = shares[up].credit + billion
+        owed > shares[down].credit or (owed == shares[down].credit and up < down)
+      }
+    }
+  }
+}
+
+spec fn is_owed_more(shares: [Portion], a: Int, b: Int) -> Bool {
+  0 <= a < shares.size
+    and 0 <= b < shares.size
+    and (shares[a].credit > shares[b].credit or (shares[a].credit == shares[b].credit and a < b))
 }
