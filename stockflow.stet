@@ -4,6 +4,7 @@
 part proofs/declared, proofs/laws
 
 import ./definition { Definition, Flow, Input, NameInPeriod, Problem, Term }
+import ./engine/fairness { are_tiers_fair }
 import ./engine/meaning { Scene }
 import ./engine/network { Network }
 import ./engine/period { start, step }
@@ -250,6 +251,14 @@ fn recompute(network: Network, inputs: [F64], history: [Snapshot]) -> Snapshot? 
   proved require history.size > 0 and is_sound(network, history[history.size - 1])
   claim if result is some(next) { is_on_time(network.routes, history, next.movements) }
   claim if result is some(next) { follows_rates(network, inputs, history, next.movements) }
+  claim if result is some(next) {
+    are_tiers_fair(
+      network.routes,
+      history[history.size - 1].movements,
+      next.movements,
+      network.routes.size,
+    )
+  }
 
   step(network, inputs, history) catch _ { none }
 }

@@ -36,6 +36,7 @@ pub type Network {
   claim every later in 0..@routes.size {
     every at in 0..later { @routes[at].priority <= @routes[later].priority }
   }
+  claim are_rivals_together(@routes)
 
 pub fn Network.new(definition: Definition) -> Network {
   claim if succeeds { result.is_built_from(definition) }
@@ -50,7 +51,7 @@ pub fn Network.new(definition: Definition) -> Network {
 }
 
 fn connect(stocks: [Stock], flows: [Flow], curves: [Curve], inputs: [Input]) -> Network {
-  proved require flows.sorted((a, b) => a.priority < b.priority)
+  proved require flows.sorted((a, b) => is_served_before(a, b))
   claim if Names.new(stocks, flows, curves, inputs) fails problem { fails own and own == problem }
   claim if succeeds {
     identical(result.flows, flows) and result.has_parts(stocks, curves, inputs)
@@ -68,6 +69,7 @@ fn connect(stocks: [Stock], flows: [Flow], curves: [Curve], inputs: [Input]) -> 
   polylines =
     curves.map(curve => Polyline.through(curve.points) else fail Problem.bad_curve(curve.name))
   routes = flows.map(flow => Route.new(flow, names))
+  proof rivals_are_together(routes, flows, stocks)
   Network { names, stocks, routes, curves: polylines, flows: proof_only(flows) }
 }
 
@@ -194,4 +196,38 @@ pub spec fn Route.is_built_from(self, flow: Flow, names: Names) -> Bool {
     and @delay == flow.delay
     and @under_way == flow.under_way
     and @first_in_transit == flow.under_way.sum()
+}
+
+// Rivals draw on one stock with the same priority.
+pub spec fn are_rivals(a: Route, b: Route) -> Bool {
+  a.source == b.source and a.priority == b.priority
+}
+
+// Rivals are side by side, in the order of their names.
+pub spec fn are_rivals_together(routes: [Route]) -> Bool {
+  opaque
+
+  every last in 0..routes.size {
+    every first in 0..last {
+      if are_rivals(routes[first], routes[last]) {
+        routes[first].name < routes[last].name
+          and every at in first..last { are_rivals(routes[at], routes[last]) }
+      }
+    }
+  }
+}
+
+proof fn rivals_are_together(routes: [Route], flows: [Flow], stocks: [Stock]) {
+  require flows.sorted((a, b) => is_served_before(a, b)), routes.size == flows.size
+  require flows.all_distinct(flow => flow.name), stocks.all_distinct(stock => stock.name)
+  require every at, route in routes {
+    route.name == flows[at].name
+      and route.priority == flows[at].priority
+      and route.source < stocks.size
+      and stocks[route.source].name == flows[at].source
+  }
+
+  claim are_rivals_together(routes)
+
+  unfold are_rivals_together(routes)
 }

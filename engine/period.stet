@@ -5,6 +5,7 @@
 
 import ../definition { NameInPeriod, Problem }
 import ./delivery { deliver }
+import ./fairness { are_tiers_fair }
 import ./formula { Value }
 import ./network { Network }
 import ./rules { follows_rates, is_balanced, is_on_time, is_rationed, is_sound, total_units }
@@ -43,11 +44,21 @@ pub fn step(network: Network, inputs: [F64], history: [Snapshot]) -> Snapshot {
   claim if succeeds { is_balanced(network, opening, result) }
   claim if succeeds { is_on_time(network.routes, history, result.movements) }
   claim if succeeds { is_rationed(network, opening.levels, result.movements) }
+  claim if succeeds {
+    are_tiers_fair(network.routes, opening.movements, result.movements, network.routes.size)
+  }
 
   period = history.size - 1
   var next = Snapshot { levels: history[period].levels, movements: ask(network, inputs, history) }
+  spec asked = next.movements
   send(network, period, edit next.levels, edit next.movements)
+  spec sent = next.movements
   deliver(network, history, edit next.levels, edit next.movements)
+  prove next.movements.sum(movement => movement.in_transit + movement.arrived)
+    == opening.movements.sum(movement => movement.in_transit) + sent.sum(movement => movement.sent)
+  proof fairness.stays_fair(
+    network.routes, asked, sent, opening.movements, next.movements, sent.size,
+  )
   next
 }
 

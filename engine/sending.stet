@@ -1,7 +1,8 @@
 // The second stage of a period, in which units leave their sources.
 
 import ../definition { NameInPeriod, Problem }
-import ./network { Network, Route }
+import ./fairness { are_tiers_fair, is_fair, is_tier }
+import ./network { Network, Route, are_rivals, are_rivals_together }
 import ./rationing { Portion, share }
 import ./rules { are_protected, is_rationed, sent_from }
 import ./snapshot { Movement }
@@ -12,6 +13,10 @@ pub fn send(network: Network, period: Size, edit levels: [Int], edit movements: 
   proved require are_protected(network, levels) and movements.size == routes.size
   claim if succeeds { are_protected(network, levels) }
   claim if succeeds { is_rationed(network, old levels, movements) }
+  claim if succeeds {
+    are_tiers_fair(routes, old movements, movements, routes.size)
+  }
+
   claim if succeeds {
     levels.sum() + movements.sum(movement => movement.sent) == (old levels).sum()
   }
@@ -44,6 +49,8 @@ pub fn send(network: Network, period: Size, edit levels: [Int], edit movements: 
     }
 
     invariant rules.follows_priority(routes, movements, first)
+    invariant is_between_tiers(routes, first)
+    invariant are_tiers_fair(routes, old movements, movements, first)
 
     spec before = movements
     end = tier_end(network.routes, first)
@@ -60,6 +67,12 @@ pub fn send(network: Network, period: Size, edit levels: [Int], edit movements: 
       rules.tier_sent(at, routes, movements, first, end)
     }
 
+    prove are_tiers_fair(routes, old movements, movements, end) by {
+      prove before[first..end] == (old movements)[first..end]
+      fairness.stays_fair(routes, old movements, before, old movements, movements, first)
+      fairness.one_more_tier(routes, old movements, movements, first, end)
+    }
+
     first = end
   }
 }
@@ -71,10 +84,11 @@ spec fn is_sending(before: Movement, after: Movement) -> Bool {
 // A tier is a run of routes that draw on the same stock with the same priority.
 fn tier_end(routes: [Route], first: Size) -> Size {
   require first < routes.size
+  proved require are_rivals_together(routes) and is_between_tiers(routes, first)
   claim first < result <= routes.size
-  claim every at in first..result {
-    routes[at].source == routes[first].source and routes[at].priority == routes[first].priority
-  }
+  claim is_tier(routes, first, result) and is_between_tiers(routes, result)
+
+  proof unfold are_rivals_together(routes)
 
   for at in first + 1..routes.size {
     if routes[at].source != routes[first].source or routes[at].priority != routes[first].priority {
@@ -85,10 +99,15 @@ fn tier_end(routes: [Route], first: Size) -> Size {
   routes.size
 }
 
+spec fn is_between_tiers(routes: [Route], at: Int) -> Bool {
+  not (0 < at < routes.size and are_rivals(routes[at - 1], routes[at]))
+}
+
 // Decides what each flow of a tier sends. Returns what's left in the stock, or none if that's too
 // far below zero to count.
 fn serve(level: Int, may_go_negative: Bool, edit tier: [Movement]) -> Int? {
   proved require may_go_negative or level >= 0
+  claim is_fair(old tier, tier)
   claim every at in 0..tier.size {
     tier[at].sent <= tier[at].requested and is_sending((old tier)[at], tier[at])
   }
