@@ -1,7 +1,7 @@
 // A stock-and-flow engine for spreadsheets. The host builds a Model from a Definition, runs it, and
 // reads its time series. After an edit to an input, the next run starts from the edited period.
 
-part proofs/declared, proofs/laws
+part proofs/declared, proofs/laws, proofs/rivals
 
 import ./definition { Definition, Flow, Input, NameInPeriod, Problem, Term }
 import ./engine/fairness { are_tiers_fair }

@@ -1,7 +1,7 @@
 // The terms in which it's claimed that flows of equal priority share fairly. None of this is
 // compiled.
 
-import ./network { Route, are_rivals }
+import ./network { Route, are_rivals, are_rivals_together }
 import ./rationing { Portion, is_credited }
 import ./snapshot { Movement }
 import ./units { billion }
@@ -60,6 +60,45 @@ pub spec fn jumps_the_queue(
   a.sent * asked > given * a.requested
     and b.sent * asked < given * b.requested
     and (b.credit > owed_to_a or (b.credit == owed_to_a and not a_wins_ties))
+}
+
+// Every route is in a tier.
+pub spec fn tier_around(routes: [Route], at: Int) -> (Int, Int) {
+  opaque
+
+  require are_rivals_together(routes), 0 <= at < routes.size
+  claim result.0 <= at < result.1 and is_tier(routes, result.0, result.1)
+
+  unfold are_rivals_together(routes)
+  first = routes.find_where(route => are_rivals(route, routes[at])) else at
+  last = routes.find_last_where(route => are_rivals(route, routes[at])) else at
+  (first, last + 1)
+}
+
+pub proof fn is_fair_to_each(
+  routes: [Route],
+  before: [Movement],
+  now: [Movement],
+  first: Int,
+  end: Int,
+  at: Int,
+  other: Int,
+) {
+  require are_rivals_together(routes), are_tiers_fair(routes, before, now, routes.size)
+  require is_tier(routes, first, end), first <= at < end, 0 <= other < routes.size
+
+  spec tier = now[first..end]
+  spec given = tier.sum(movement => movement.sent)
+  spec asked = tier.sum(movement => movement.requested)
+  claim gets_its_share(before[at].credit, now[at], given, asked)
+  claim if first <= other < end {
+    not jumps_the_queue(now[at], now[other], routes[at].name < routes[other].name, given, asked)
+  }
+
+  unfold are_rivals_together(routes)
+  unfold is_fair(before[first..end], tier)
+  prove tier[at - first] == now[at]
+  prove if first <= other < end { tier[other - first] == now[other] }
 }
 
 pub proof fn one_more_tier(

@@ -1,0 +1,136 @@
+// How flows of equal priority share a stock, in terms of what the host declared.
+
+part of stockflow
+
+spec fn are_declared_rivals(a: Flow, b: Flow) -> Bool {
+  a.source == b.source and a.priority == b.priority
+}
+
+// What a flow and all its rivals sent in a period.
+spec fn Model.tier_sent(self, flows: [Flow], flow: Flow, period: Int) -> Int {
+  flows.sum(other => if are_declared_rivals(other, flow) {
+    @movement(other.name, period).sent
+  } else {
+    0
+  })
+}
+
+// What they asked for.
+spec fn Model.tier_requested(self, flows: [Flow], flow: Flow, period: Int) -> Int {
+  flows.sum(other => if are_declared_rivals(other, flow) {
+    @movement(other.name, period).requested
+  } else {
+    0
+  })
+}
+
+// However many flows declare one source and priority, they share in proportion to their requests.
+// An odd unit goes to the one that rounding has cost the most, and then to the name that sorts
+// first.
+pub proof fn rivals_share_fairly(
+  model: Model,
+  definition: Definition,
+  at: Int,
+  other_at: Int,
+  period: Int,
+) {
+  require model.is_built_from(definition), 0 <= period < model.computed()
+  require 0 <= at < definition.flows.size, 0 <= other_at < definition.flows.size
+
+  spec flow = definition.flows[at]
+  spec other = definition.flows[other_at]
+  spec now = model.movement(flow.name, period)
+  spec given = model.tier_sent(definition.flows, flow, period)
+  spec asked = model.tier_requested(definition.flows, flow, period)
+  claim model.movement(flow.name, -1).credit == 0
+  claim fairness.gets_its_share(model.movement(flow.name, period - 1).credit, now, given, asked)
+  claim if are_declared_rivals(other, flow) {
+    not fairness.jumps_the_queue(
+      now,
+      model.movement(other.name, period),
+      flow.name < other.name,
+      given,
+      asked,
+    )
+  }
+
+  routes = model.network.routes
+  before = model.history[period].movements
+  movements = model.history[period + 1].movements
+  route = route_of(model, definition, at)
+  other_route = route_of(model, definition, other_at)
+  (first, end) = fairness.tier_around(routes, route)
+  tiers_are_fair(model, period)
+  tier_totals_by_name(model, definition, at, period, first, end)
+  fairness.is_fair_to_each(routes, before, movements, first, end, route, other_route)
+}
+
+// The rest of this file only serves that proof.
+
+proof fn tiers_are_fair(model: Model, period: Int) {
+  require 0 <= period < model.computed()
+
+  spec routes = model.network.routes
+  claim are_tiers_fair(
+    routes,
+    model.history[period].movements,
+    model.history[period + 1].movements,
+    routes.size,
+  )
+}
+
+proof fn tier_totals_by_name(
+  model: Model,
+  definition: Definition,
+  at: Int,
+  period: Int,
+  first: Int,
+  end: Int,
+) {
+  require model.is_built_from(definition), 0 <= period < model.computed()
+  require 0 <= at < definition.flows.size
+  require fairness.is_tier(model.network.routes, first, end),
+    first <= route_of(model, definition, at) < end
+
+  spec flow = definition.flows[at]
+  spec tier = model.history[period + 1].movements[first..end]
+  claim model.tier_sent(definition.flows, flow, period) == tier.sum(movement => movement.sent)
+  claim model.tier_requested(definition.flows, flow, period)
+    == tier.sum(movement => movement.requested)
+
+  flows = model.network.flows
+  movements = model.history[period + 1].movements
+  first_tier_totals(model, flows, movements, flow, period, first, end, flows.size)
+  prove identical(flows[..flows.size], flows)
+  tier_totals_ignore_order(model, flows, definition.flows, flow, period)
+}
+
+proof fn first_tier_totals(
+  model: Model,
+  flows: [Flow],
+  movements: [Movement],
+  flow: Flow,
+  period: Int,
+  first: Int,
+  end: Int,
+  count: Int,
+) {
+  require 0 <= first < end <= flows.size, movements.size == flows.size, 0 <= count <= flows.size
+  require every at, other in flows { are_declared_rivals(other, flow) == (first <= at < end) }
+  require every at, other in flows { model.movement(other.name, period) == movements[at] }
+
+  spec seen = movements[min(first, count)..min(end, count)]
+  claim model.tier_sent(flows[..count], flow, period) == seen.sum(movement => movement.sent)
+  claim model.tier_requested(flows[..count], flow, period)
+    == seen.sum(movement => movement.requested)
+
+  if count > 0 {
+    first_tier_totals(model, flows, movements, flow, period, first, end, count - 1)
+  }
+}
+
+proof fn tier_totals_ignore_order(model: Model, a: [Flow], b: [Flow], flow: Flow, period: Int) {
+  require is_permutation(a, b)
+  claim model.tier_sent(a, flow, period) == model.tier_sent(b, flow, period)
+  claim model.tier_requested(a, flow, period) == model.tier_requested(b, flow, period)
+}
