@@ -11,6 +11,7 @@ import ./engine/period { start, step }
 import ./engine/rules { follows_rates, is_balanced, is_on_time, is_rationed, is_sound, total_units }
 import ./engine/snapshot { Movement, Snapshot }
 import ./engine/units { billion, billionths }
+import ./engine/validity { is_complete, is_valid }
 
 // A model, and the periods of it that have been computed.
 pub type Model {
@@ -51,6 +52,7 @@ pub data Shortfall { period: Int, units: Int }
 
 // Checks and copies a definition. No period is computed until the model is run.
 export fn Model.new(definition: Definition) -> Model fails Problem {
+  claim succeeds == is_valid(definition)
   claim if succeeds {
     Network.new(definition) returns _ and identical(result.network, Network.new(definition))
   }
@@ -107,12 +109,17 @@ export fn Model.run_until(edit self, end: Int) fails Problem {
 // Results from the first value that differs are discarded, for the next run to compute again. An
 // edit that's refused changes nothing.
 export fn Model.set_input(edit self, input: Str, first: Int, values: [F64]) fails Problem {
+  claim succeeds
+    == (@network.names.inputs.has(input)
+      and 0 <= first <= @periods - values.size
+      and values.all(value => value.is_finite()))
+
   // The results of all earlier periods are kept as they were.
   claim @history.is_prefix_of(old @history) and @computed() >= min(first, (old self).computed())
   claim if fails { identical(self, old self) }
 
   // The new values are stored, and no others change.
-  claim if succeeds and @network.names.input(input) returns edited {
+  claim if succeeds and @network.names.inputs.get(input) is some(edited) {
     @inputs.size == (old @inputs).size and every at, series in @inputs {
       if at == edited {
         is_overwritten(series, (old @inputs)[at], first, values)
@@ -192,6 +199,8 @@ fn Model.results_from(self, first: Int) -> [Snapshot] {
 }
 
 fn check_inputs(inputs: [Input], periods: Int) {
+  claim succeeds == every input in inputs { is_complete(input, periods) }
+
   for input in inputs {
     if input.values.size != periods { fail Problem.wrong_input_size(input.name) }
     check_finite(input.name, 0, input.values)

@@ -1,12 +1,14 @@
 // Lookup curves, which join their points with straight lines, and are flat beyond the ends.
 
 import ../definition { Point }
+import ./validity { is_curve }
 
 pub type Polyline { pub readonly points: List<Point> } where points.size > 0
   claim every at in 1..@points.size { @points[at - 1].x < @points[at].x }
 
 // Returns none unless there are points, they and the steps between them are finite, and x rises.
 pub fn Polyline.through(points: [Point]) -> Polyline? {
+  claim (result is not none) == is_curve(points)
   claim if result is some(line) { identical(line.points, points) }
 
   if points.is_empty() or not (points[0].x.is_finite() and points[0].y.is_finite()) { return none }

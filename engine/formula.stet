@@ -34,6 +34,7 @@ pub type Value = F64?
 
 // Checks the terms of the rate of the flow that's named.
 pub fn Formula.new(flow: Str, terms: [Term], names: Names) -> Formula {
+  claim succeeds == (is_formula(terms) and every term in terms { names.has(term) })
   claim if succeeds {
     identical(result.terms, terms) and identical(result.names, names)
   }

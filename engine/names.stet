@@ -1,6 +1,7 @@
 // Finds the parts of a model by name. Each kind of part has names of its own.
 
-import ../definition { Curve, Flow, Input, Problem, Stock }
+import ../definition { Curve, Flow, Input, Problem, Stock, Term }
+import ./validity { Parts }
 
 pub type Names {
   pub readonly stocks: Map<Text, Size>,
@@ -10,6 +11,7 @@ pub type Names {
 }
 
 pub fn Names.new(stocks: [Stock], flows: [Flow], curves: [Curve], inputs: [Input]) -> Names {
+  claim succeeds == Parts { stocks, flows, curves, inputs }.has_distinct_names()
   claim if succeeds { result.are_of(stocks, flows, curves, inputs) }
 
   Names {
@@ -64,4 +66,26 @@ pub spec fn Names.are_of(
 spec fn is_index(index: Map<Text, Size>, names: [Text]) -> Bool {
   (every at, name in names { index.get(name) == at })
     and every name, at in index { at < names.size and names[at] == name }
+}
+
+pub spec fn Names.has_all_in(self, flow: Flow) -> Bool {
+  @stocks.has(flow.source) and @stocks.has(flow.target) and every term in flow.rate { @has(term) }
+}
+
+pub spec fn Names.has(self, term: Term) -> Bool {
+  match term {
+    :input(name) => @inputs.has(name)
+    :level(name) => @stocks.has(name)
+    :earlier_level(earlier) => @stocks.has(earlier.stock)
+    :in_transit(name) | :last_sent(name) => @flows.has(name)
+    :lookup(name) => @curves.has(name)
+    :number(_) | :period | :apply(_) | :choose => true
+  }
+}
+
+pub proof fn has_what_is_declared(names: Names, parts: Parts, flow: Flow) {
+  require names.are_of(parts.stocks, parts.flows, parts.curves, parts.inputs)
+  claim names.has_all_in(flow) == parts.declares_all_in(flow)
+
+  prove every term in flow.rate { names.has(term) == parts.declares(term) }
 }

@@ -3,8 +3,9 @@
 import ../definition { Curve, Definition, Flow, Input, Problem, Stock }
 import ./curve { Polyline }
 import ./formula { Formula }
-import ./names { Names }
+import ./names { Names, has_what_is_declared }
 import ./units { Units }
+import ./validity { Parts, can_be_under_way, is_flow, parts_of }
 
 pub type Delay = Int where it >= 0
 
@@ -39,6 +40,7 @@ pub type Network {
   claim are_rivals_together(@routes)
 
 pub fn Network.new(definition: Definition) -> Network {
+  claim succeeds == parts_of(definition).is_valid()
   claim if succeeds { result.is_built_from(definition) }
   claim if succeeds {
     result.routes.sum(route => route.first_in_transit)
@@ -47,11 +49,14 @@ pub fn Network.new(definition: Definition) -> Network {
 
   // Nothing after this line sees the order in which the flows were declared.
   flows = in_serving_order(definition.flows)
+  proof validity.validity_ignores_order(parts_of(definition), flows)
   connect(definition.stocks, flows, definition.curves, definition.inputs)
 }
 
 fn connect(stocks: [Stock], flows: [Flow], curves: [Curve], inputs: [Input]) -> Network {
   proved require flows.sorted((a, b) => is_served_before(a, b))
+  spec parts = Parts { stocks, flows, curves, inputs }
+  claim succeeds == parts.is_valid()
   claim if Names.new(stocks, flows, curves, inputs) fails problem { fails own and own == problem }
   claim if succeeds {
     identical(result.flows, flows) and result.has_parts(stocks, curves, inputs)
@@ -68,6 +73,10 @@ fn connect(stocks: [Stock], flows: [Flow], curves: [Curve], inputs: [Input]) -> 
 
   polylines =
     curves.map(curve => Polyline.through(curve.points) else fail Problem.bad_curve(curve.name))
+  prove every flow in flows { names.has_all_in(flow) == parts.declares_all_in(flow) } by {
+    has_what_is_declared(names, parts, flow)
+  }
+
   routes = flows.map(flow => Route.new(flow, names))
   proof rivals_are_together(routes, flows, stocks)
   Network { names, stocks, routes, curves: polylines, flows: proof_only(flows) }
@@ -135,6 +144,7 @@ spec fn bare(flow: Flow) -> Flow {
 }
 
 fn Route.new(flow: Flow, names: Names) -> Route {
+  claim succeeds == (is_flow(flow) and names.has_all_in(flow))
   claim if succeeds { result.is_built_from(flow, names) }
 
   delay = Delay.of(flow.delay) else fail Problem.negative_delay(flow.name)
@@ -153,6 +163,7 @@ fn Route.new(flow: Flow, names: Names) -> Route {
 
 // Returns the shipments that a flow starts with, and their total.
 fn check_under_way(flow: Flow) -> (List<Units>, Units)? {
+  claim (result is not none) == can_be_under_way(flow)
   claim if result is some((shipments, total)) {
     shipments == flow.under_way and total == shipments.sum() and shipments.size <= flow.delay
   }
