@@ -109,6 +109,12 @@ pub proof fn flow_order_is_ignored(a: Definition, b: Definition) {
   }
 }
 
+pub proof fn input_values_are_ignored(a: Definition, b: Definition) {
+  require identical(b, Definition { ..a, inputs: b.inputs })
+  require a.inputs.map(input => input.name) == b.inputs.map(input => input.name)
+  claim if Network.new(a) returns one and Network.new(b) returns other { identical(one, other) }
+}
+
 proof fn serving_order_is_unique(a: [Flow], b: [Flow]) {
   require is_permutation(a, b), a.all_distinct(flow => flow.name)
   claim identical(in_serving_order(a), in_serving_order(b))

@@ -17,6 +17,28 @@ pub proof fn results_depend_only_on_earlier_inputs(a: Model, b: Model, end: Int)
   if end > 0 { results_depend_only_on_earlier_inputs(a, b, end - 1) }
 }
 
+// A model that was built from `original`, and then run and edited in any way, has the results of
+// one that was built with its inputs as they now are.
+pub proof fn edits_agree_with_rebuilding(
+  original: Definition,
+  edited: Model,
+  revised: Definition,
+  rebuilt: Model,
+) {
+  require identical(revised, Definition { ..original, inputs: revised.inputs })
+  require revised.inputs.map(input => input.name) == original.inputs.map(input => input.name)
+  require Model.new(original) returns one and identical(edited.network, one.network)
+  require Model.new(revised) returns other and identical(rebuilt.network, other.network)
+  require identical(edited.inputs, rebuilt.inputs)
+
+  spec end = min(edited.computed(), rebuilt.computed())
+  claim identical(edited.network, rebuilt.network)
+  claim edited.history[..end + 1] == rebuilt.history[..end + 1]
+
+  network.input_values_are_ignored(original, revised)
+  results_depend_only_on_earlier_inputs(edited, rebuilt, end)
+}
+
 // Declaring the flows in another order builds the very same model, so no call can tell the two
 // apart. A definition that's refused in one order is refused in all, with the same problem.
 pub proof fn flow_order_is_ignored(a: Definition, b: Definition) {
