@@ -8,7 +8,9 @@ import ./engine/fairness { are_tiers_fair }
 import ./engine/meaning { Scene }
 import ./engine/network { Network }
 import ./engine/period { start, step }
-import ./engine/rules { follows_rates, is_balanced, is_on_time, is_rationed, is_sound, total_units }
+import ./engine/rules {
+  can_stop, follows_rates, is_balanced, is_on_time, is_rationed, is_sound, total_units,
+}
 import ./engine/snapshot { Movement, Snapshot }
 import ./engine/units { billion, billionths }
 import ./engine/validity { is_complete, is_valid }
@@ -86,6 +88,7 @@ export fn Model.computed(self) -> Int { @history.size - 1 }
 export fn Model.run(edit self) fails Problem {
   claim (old @history).is_prefix_of(@history) and identical(@inputs, old @inputs)
   claim if succeeds { @computed() == @periods }
+  claim if fails problem { @is_stopped_by(problem) }
 
   @run_until(@periods)
 }
@@ -94,6 +97,8 @@ export fn Model.run(edit self) fails Problem {
 export fn Model.run_until(edit self, end: Int) fails Problem {
   claim (old @history).is_prefix_of(@history) and identical(@inputs, old @inputs)
   claim if succeeds { @computed() == max(end, (old self).computed()) }
+  claim if not 0 <= end <= @periods { fails :period_out_of_range(end) and @history == old @history }
+  claim if 0 <= end <= @periods and fails problem { @computed() < end and @is_stopped_by(problem) }
 
   if not 0 <= end <= @periods { fail :period_out_of_range(end) }
   for period in @computed()..end {
@@ -254,6 +259,10 @@ spec fn Model.movement(self, flow: Str, period: Int) -> Movement {
   at = @network.names.flows.get(flow) else return Movement {}
   snapshot = @history.get(period + 1) else return Movement {}
   snapshot.movements.get(at) else Movement {}
+}
+
+spec fn Model.is_stopped_by(self, problem: Problem) -> Bool {
+  can_stop(problem, @network, inputs_in(@computed(), @inputs), @history)
 }
 
 fn recompute(network: Network, inputs: [F64], history: [Snapshot]) -> Snapshot? {

@@ -8,7 +8,9 @@ import ./delivery { deliver }
 import ./fairness { are_tiers_fair }
 import ./formula { Value }
 import ./network { Network }
-import ./rules { follows_rates, is_balanced, is_on_time, is_rationed, is_sound, total_units }
+import ./rules {
+  can_stop, follows_rates, is_balanced, is_on_time, is_rationed, is_sound, total_units,
+}
 import ./sending { send }
 import ./snapshot { Movement, Snapshot }
 import ./units { request }
@@ -36,6 +38,7 @@ pub fn step(network: Network, inputs: [F64], history: [Snapshot]) -> Snapshot {
   require history.size > 0
   spec opening = history[history.size - 1]
   proved require is_sound(network, opening)
+  claim if fails problem { can_stop(problem, network, inputs, history) }
   claim if succeeds {
     is_sound(network, result) and total_units(result) == total_units(opening)
   }
@@ -66,6 +69,7 @@ fn ask(network: Network, inputs: [F64], history: [Snapshot]) -> List<Movement> {
   require history.size > 0
   spec previous = history[history.size - 1].movements
   proved require previous.size == network.routes.size
+  claim if fails problem { can_stop(problem, network, inputs, history) }
   claim if succeeds { follows_rates(network, inputs, history, result) }
   claim if succeeds {
     every at, movement in result { movement.in_transit == previous[at].in_transit }

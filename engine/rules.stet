@@ -1,9 +1,10 @@
 // The terms in which the rules of NOTES.md are claimed. None of this is compiled.
 
+import ../definition { Problem }
 import ./meaning { Scene }
 import ./network { Network, Route }
 import ./snapshot { Movement, Snapshot }
-import ./units { billion, billionths }
+import ./units { billion, billionths, is_countable }
 
 // All the units in a model: those in stocks, and those in transit.
 pub spec fn total_units(snapshot: Snapshot) -> Int {
@@ -82,6 +83,26 @@ pub spec fn rate_of(route: Route, network: Network, inputs: [F64], history: [Sna
   }
 
   scene.value(route.rate.terms)
+}
+
+// What may stop the period after `history`. A flow is only blamed for a rate that's really bad, but
+// this doesn't say that an overflow is real.
+pub spec fn can_stop(
+  problem: Problem,
+  network: Network,
+  inputs: [F64],
+  history: [Snapshot],
+) -> Bool {
+  require history.size > 0
+
+  match problem {
+    :bad_rate(at) => at.period == history.size - 1 and any route in network.routes {
+      route.name == at.name
+        and not (rate_of(route, network, inputs, history) is some(rate) and is_countable(rate))
+    }
+    :stock_overflow(at) | :transit_overflow(at) => at.period == history.size - 1
+    else => false
+  }
 }
 
 // `opening` has the levels with which the period opened.

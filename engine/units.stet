@@ -16,6 +16,7 @@ pub data Request { units: Units, carry: Fraction }
 
 // Returns none if the rate is too large to count, or isn't a number.
 pub fn request(rate: F64, carry: Fraction) -> Request? {
+  claim (result is not none) == is_countable(rate)
   claim if result is some(asked) {
     asked.units * billion + asked.carry == carry + billionths(rate)
   }
@@ -42,3 +43,6 @@ pub spec fn billionths(rate: F64) -> Int {
   fraction = ((rate - rate.floor()) * 1.0e9).round().to_int() else 0
   whole * billion + fraction
 }
+
+// A rate has to be below 2^63.
+pub spec fn is_countable(rate: F64) -> Bool { rate < 9_223_372_036_854_775_808.0 }

@@ -1,6 +1,8 @@
 // Sizes and precisions that the random models don't reach, with answers worked out by hand.
 
-import ../definition { Curve, Definition, EarlierLevel, Flow, Input, Point, Stock, Term }
+import ../definition {
+  Curve, Definition, EarlierLevel, Flow, Input, NameInPeriod, Point, Stock, Term,
+}
 import ../stockflow { Model, Shortfall }
 
 const well = Stock { name: "from", may_go_negative: true }
@@ -107,4 +109,50 @@ test "a rate is rounded to the nearest billionth, and no finer" {
   expect requests_at([1000.499_999_999_6]) == [1001]
   expect requests_at([0.499_999_999, 0.4e-9, 0.4e-9, 0.4e-9, 0.6e-9]) == [0, 0, 0, 0, 1]
   expect requests_at([0.999_999_999_6, 0.499_999_999, 1.0e-9]) == [1, 0, 1]
+}
+
+// Moves one unit in each of two periods.
+fn trickle(from: Int, to: Int) -> Definition {
+  Definition {
+    periods: 2,
+    stocks: [Stock { ..well, initial: from }, Stock { ..sink, initial: to }],
+    flows: [flow(0, [:number(1.0)])],
+  }
+}
+
+test "a level may reach either end of 64 bits, and one more unit stops the run" {
+  (least, most) = (Int.min_value(), Int.max_value())
+  model = finished(trickle(least + 2, most - 2))
+  expect model.levels("from") == [least + 1, least] and model.levels("to") == [most - 1, most]
+
+  (from, to) = (NameInPeriod { name: "from", period: 1 }, NameInPeriod { name: "to", period: 1 })
+  expect finished(trickle(least + 1, 0)) fails :stock_overflow(from)
+  expect finished(trickle(0, most - 1)) fails :stock_overflow(to)
+}
+
+test "so may what's in transit" {
+  var definition = trickle(0, 0)
+  definition.flows[0].delay = 3
+  definition.flows[0].under_way = [0, 0, Int.max_value() - 2]
+  expect finished(definition).flow("0")[1].in_transit == Int.max_value()
+
+  definition.flows[0].under_way[2] += 1
+  expect finished(definition) fails :transit_overflow(NameInPeriod { name: "0", period: 1 })
+}
+
+test "a level has to fit after its outflows, before what arrives is added" {
+  var definition = trickle(Int.max_value(), 0)
+  definition.flows[0].target = "from"
+  expect finished(definition).levels("from") == [Int.max_value(), Int.max_value()]
+
+  definition.stocks[0].initial = Int.min_value()
+  expect finished(definition) fails :stock_overflow(NameInPeriod { name: "from", period: 0 })
+}
+
+test "requests may add up to more than 64 bits hold, if the stock is protected" {
+  flows = List.filled_by(40, n => flow(n, [:number(9.0e18)]))
+  stocks: List<Stock> = [Stock { name: "from", initial: Int.max_value() }, sink]
+  model = finished(Definition { periods: 1, stocks, flows })
+  expect model.levels("to") == [Int.max_value()]
+  expect model.flow("9")[0].sent == Int.max_value() / 40
 }
