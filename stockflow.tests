@@ -103,3 +103,25 @@ test "an edit can mend a run that stopped" {
   model.run()
   expect model.levels("shelf") == [6, 6, 2, 0]
 }
+
+const x_in_7 = NameInPeriod { name: "x", period: 7 }
+
+test message {
+  :negative_periods         => "the number of periods is negative"
+  :period_out_of_range(7)   => "period 7 is out of range"
+  :duplicate_name("x")      => "'x' is declared twice"
+  :unknown_stock("x")       => "there's no stock named 'x'"
+  :unknown_flow("x")        => "there's no flow named 'x'"
+  :unknown_curve("x")       => "there's no curve named 'x'"
+  :unknown_input("x")       => "there's no input named 'x'"
+  :wrong_input_size("x")    => "input 'x' has to have one value for each period"
+  :input_not_finite(x_in_7) => "input 'x' isn't a finite number in period 7"
+  :bad_curve("x")           => "curve 'x' needs one or more finite points, with x rising"
+  :bad_formula("x")         => "the rate of 'x' isn't a valid formula"
+  :negative_initial("x")    => "stock 'x' is protected, so it can't start below zero"
+  :negative_delay("x")      => "flow 'x' has a negative delay"
+  :bad_under_way("x")       => "what 'x' has under way is negative, too large or due after its delay"
+  :bad_rate(x_in_7)         => "the rate of 'x' is undefined or too large in period 7"
+  :stock_overflow(x_in_7)   => "stock 'x' overflows in period 7"
+  :transit_overflow(x_in_7) => "what 'x' has in transit overflows in period 7"
+}

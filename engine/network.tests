@@ -1,4 +1,4 @@
-import ../definition { Curve }
+import ../definition { Curve, Point }
 
 const tanks: List<Stock> = [Stock { name: "upper" }, Stock { name: "lower" }]
 const drain = Flow { name: "drain", source: "upper", target: "lower", rate: [:number(1.0)] }
@@ -23,6 +23,14 @@ test "a name is declared once for each kind of part" {
   expect network([drain, Flow { ..drain, priority: 1 }]) fails :duplicate_name("drain")
   expect network([], tanks + tanks) fails :duplicate_name("upper")
   expect network([Flow { ..drain, name: "upper" }]).routes.size == 1
+}
+
+test "that goes for curves and inputs too" {
+  empty = Definition { periods: 0, stocks: [], flows: [] }
+  flat = Curve { name: "flat", points: [Point { x: 0.0, y: 0.0 }] }
+  rain = Input { name: "rain", values: [] }
+  expect Network.new(Definition { ..empty, curves: [flat, flat] }) fails :duplicate_name("flat")
+  expect Network.new(Definition { ..empty, inputs: [rain, rain] }) fails :duplicate_name("rain")
 }
 
 test "both ends of a flow have to exist" {
