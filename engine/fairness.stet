@@ -94,11 +94,6 @@ pub proof fn is_fair_to_each(
   claim if first <= other < end {
     not jumps_the_queue(now[at], now[other], routes[at].name < routes[other].name, given, asked)
   }
-
-  unfold are_rivals_together(routes)
-  unfold is_fair(before[first..end], tier)
-  prove tier[at - first] == now[at]
-  prove if first <= other < end { tier[other - first] == now[other] }
 }
 
 pub proof fn one_more_tier(
@@ -160,8 +155,6 @@ proof fn tier_stays_fair(
 
   claim is_fair(other_before, other)
 
-  unfold is_fair(before, now)
-  unfold is_fair(other_before, other)
   prove other.sum(movement => movement.sent) == now.sum(movement => movement.sent)
   prove other.sum(movement => movement.requested) == now.sum(movement => movement.requested)
 }

@@ -86,6 +86,4 @@ pub spec fn Names.has(self, term: Term) -> Bool {
 pub proof fn has_what_is_declared(names: Names, parts: Parts, flow: Flow) {
   require names.are_of(parts.stocks, parts.flows, parts.curves, parts.inputs)
   claim names.has_all_in(flow) == parts.declares_all_in(flow)
-
-  prove every term in flow.rate { names.has(term) == parts.declares(term) }
 }

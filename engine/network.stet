@@ -245,6 +245,4 @@ proof fn rivals_are_together(routes: [Route], flows: [Flow], stocks: [Stock]) {
   }
 
   claim are_rivals_together(routes)
-
-  unfold are_rivals_together(routes)
 }

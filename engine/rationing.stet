@@ -53,11 +53,11 @@ pub fn share(available: Units, bids: [Portion]) -> List<Portion> {
         and shares[i].units * total < available * bids[i].units
     }
 
+    // The sort below is stable, so this order settles its ties.
     invariant every later in 0..rounded_down.size {
       every turn in 0..later { rounded_down[turn] < rounded_down[later] }
     }
 
-    invariant every i in 0..at { is_credited(bids[i], shares[i], available, total) }
     invariant every i in 0..at {
       shares[i].units * total == available * bids[i].units or rounded_down.has(i)
     }
@@ -74,11 +74,6 @@ pub fn share(available: Units, bids: [Portion]) -> List<Portion> {
 
   rounded_down.sort_with((a, b) => shares[a].credit > shares[b].credit)
   spec floors = shares
-  prove every later in 0..rounded_down.size {
-    every turn in 0..later {
-      is_owed_more(floors, rounded_down[turn], rounded_down[later])
-    }
-  }
 
   for turn in 0..odd_units {
     invariant shares.sum(portion => portion.units) == available - odd_units + turn
@@ -138,10 +133,4 @@ pub spec fn takes_turns(bids: [Portion], shares: [Portion], given: Int, asked: I
       }
     }
   }
-}
-
-spec fn is_owed_more(shares: [Portion], a: Int, b: Int) -> Bool {
-  0 <= a < shares.size
-    and 0 <= b < shares.size
-    and (shares[a].credit > shares[b].credit or (shares[a].credit == shares[b].credit and a < b))
 }

@@ -88,8 +88,6 @@ fn tier_end(routes: [Route], first: Size) -> Size {
   claim first < result <= routes.size
   claim is_tier(routes, first, result) and is_between_tiers(routes, result)
 
-  proof unfold are_rivals_together(routes)
-
   for at in first + 1..routes.size {
     if routes[at].source != routes[first].source or routes[at].priority != routes[first].priority {
       return at

@@ -87,13 +87,7 @@ pub proof fn validity_ignores_order(parts: Parts, flows: [Flow]) {
   spec reordered = Parts { ..parts, flows }
   claim reordered.is_valid() == parts.is_valid()
 
-  permutation_distinct(flows, parts.flows, flow => flow.name)
-  permutation_has_same_items(flows, parts.flows)
   prove every flow in flows {
     every term in flow.rate { reordered.declares(term) == parts.declares(term) }
-  }
-
-  prove every flow in flows {
-    reordered.declares_all_in(flow) == parts.declares_all_in(flow)
   }
 }

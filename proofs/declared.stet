@@ -180,7 +180,6 @@ proof fn totals_by_name(model: Model, definition: Definition, at: Int, period: I
 
   flows = model.network.flows
   first_totals_by_name(model, definition, at, period, routes.size)
-  prove identical(flows[..routes.size], flows)
   totals_ignore_order(model, flows, definition.flows, stock, period)
 }
 

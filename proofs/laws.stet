@@ -35,6 +35,7 @@ pub proof fn edits_agree_with_rebuilding(
   claim identical(edited.network, rebuilt.network)
   claim edited.history[..end + 1] == rebuilt.history[..end + 1]
 
+  // A network keeps only the names of the inputs, so the two models have the same one.
   network.input_values_are_ignored(original, revised)
   results_depend_only_on_earlier_inputs(edited, rebuilt, end)
 }

@@ -60,24 +60,11 @@ pub proof fn rivals_share_fairly(
   route = route_of(model, definition, at)
   other_route = route_of(model, definition, other_at)
   (first, end) = fairness.tier_around(routes, route)
-  tiers_are_fair(model, period)
   tier_totals_by_name(model, definition, at, period, first, end)
   fairness.is_fair_to_each(routes, before, movements, first, end, route, other_route)
 }
 
 // The rest of this file only serves that proof.
-
-proof fn tiers_are_fair(model: Model, period: Int) {
-  require 0 <= period < model.computed()
-
-  spec routes = model.network.routes
-  claim are_tiers_fair(
-    routes,
-    model.history[period].movements,
-    model.history[period + 1].movements,
-    routes.size,
-  )
-}
 
 proof fn tier_totals_by_name(
   model: Model,
@@ -101,7 +88,6 @@ proof fn tier_totals_by_name(
   flows = model.network.flows
   movements = model.history[period + 1].movements
   first_tier_totals(model, flows, movements, flow, period, first, end, flows.size)
-  prove identical(flows[..flows.size], flows)
   tier_totals_ignore_order(model, flows, definition.flows, flow, period)
 }
 
