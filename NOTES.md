@@ -24,12 +24,14 @@ SPEC.md is silent on these. Each says what the library does today.
 7. I'm told of every period in which a flow was held back, and of no other.
 
 ## Other rules
-- An odd unit goes to the flow that rounding has cost the most so far. If that ties, it goes to the
-  name that sorts first by its bytes, so renaming a flow can change who gets it.
+- An odd unit goes to the flow that rounding has cost the most so far, of those whose exact share
+  isn't whole. If that ties, it goes to the name that sorts first by its bytes, so renaming a flow
+  can change who gets it.
 - Names are compared exactly, case included. A stock, a flow, a curve and an input may share a name.
 - A rate is rounded to a billionth of a unit, and a flow's requests add up to the total of its rates,
   rounded half up.
 - Levels are exact to 64 bits, but a formula sees them as doubles, which round above 2^53.
+- A level also has to fit in 64 bits after its outflows have left, before what arrives is added.
 - A flow may lead back to its own source, as equipment does that goes away for repair.
 - An error in the branch that `choose` doesn't take is ignored, as with IF.
 - An input has no blanks: NaN and infinity are refused, so the host decides what an empty cell means.

@@ -70,26 +70,48 @@ A model keeps its whole history, at about 48 bytes for each flow in each period.
 10,000 periods took about half a second, and recomputing the last 100 periods took 4 ms.
 
 ## What's proved, and what's tested
-These are proved for every model and every series of runs and edits, for calls that return:
-- No unit is made or lost. The stocks and what's in transit add up to what the definition began
-  with, and each stock changes by just what its flows sent and delivered.
-- A protected stock is never negative, and nor is what's in transit. Units arrive exactly their
-  delay after they were sent.
-- Two accepted definitions that differ only in the order of their flows build identical models, given
-  that no two flows share a name. Refusing a repeated name is only tested.
-- An edit keeps the results of all earlier periods, and a refused edit changes nothing. An edited
-  model agrees with a new one that has the same inputs, in every period that both have computed.
-- No flow sends more than it requested. One sends less only if its source is protected and gave out
-  all that it opened with, and none of that went to a less urgent flow.
-- The series show the computed results, and the held-back periods are exactly those in which a flow
-  sent less than it requested.
+These are proved for every model and every series of runs and edits. They speak of the names, ends,
+delays and priorities that the host declared ([proofs/](proofs)).
+- **Units.** None is made or lost. The stocks and what's in transit add up to what the definition
+  began with. Each stock starts as declared, and changes by just what's sent and delivered by the
+  flows that name it. A protected stock is never negative, and nor is what's in transit.
+- **Delays.** A flow delivers what it had under way, and then what it sent exactly its delay ago.
+- **Requests.** A flow's requests add up to the total of its rates, each counted in billionths,
+  rounded half up. Each rate is the value of its formula, which reads the very input, stock, flow,
+  curve and earlier period that it names.
+- **Priority.** No flow sends more than it requested. One sends less only if its source is protected
+  and gave out all that it opened with, and none of that went to a less urgent flow.
+- **Sharing.** However many flows have one source and priority, each gets within a unit of its
+  proportion. Among those whose exact share isn't whole, odd units go to the ones that rounding has
+  cost the most, and then to the names that sort first.
+- **Order.** Two definitions that differ only in the order of their flows build identical models, or
+  are both refused with the same problem.
+- **Edits.** An edit changes just the values that it names, and keeps the results of all earlier
+  periods. A refused edit changes nothing. An edited model agrees with a new one that has the same
+  inputs, in every period that both have computed.
+- **Series.** They show the results of the stock or flow that's named, and the held-back periods are
+  exactly those in which a flow sent less than it requested.
+- **Refusals.** A definition is accepted just if it's valid, as
+  [engine/validity.stet](engine/validity.stet) spells out. An edit or a read is refused just for an
+  undeclared name, periods out of range or a value that isn't finite. A run to a period in range
+  gets there, unless a rate is an error or 2^63 or more, or it reports an overflow.
 
-These are only tested, by examples, by random models and against a plain simulator (tests/):
-- What a flow requests: its formula, curves and carried fractions.
-- How equal priorities share. The routine that divides is proved to be within a unit of proportion,
-  but which flows it's given, and who gets the odd units, are tested.
-- That a name finds the right part, and that a flow gets the ends, priority and delay it declared.
-- Which definitions, edits and runs are refused, and that a run gets to its end otherwise.
+Where the proofs stop:
+- They cover calls that return. It isn't proved that no call panics, or that each one ends. Indexes
+  and sums that the compiler couldn't prove safe are checked at run time.
+- Formulas, curves and the count of billionths are proved to match plain definitions that also
+  compute in doubles ([engine/meaning.stet](engine/meaning.stet), `height` and `billionths`). How
+  near those are to exact arithmetic isn't proved.
+
+These are only tested:
+- That a rate counts as the nearest billionth, and that curves and operators give the numbers that
+  you'd work out by hand.
+- That an overflow is only reported when it's real, and names the right stock or flow.
+- Which problem a refused definition, edit or read reports, and its message.
+- That an edit keeps the results from its first period up to the first value that differs.
+- That the order of the stocks, curves and inputs doesn't affect the results.
 - The C interface, whose tests test/hosts.sh builds and runs.
 
-Indexes and sums that the compiler couldn't prove safe are checked at run time.
+In [tests/](tests), random models that are small, crowded, long or wide are compared with a plain
+simulator. Examples there go to a thousand curves, delays of a thousand periods, two thousand flows
+on one stock, and the ends of 64 bits.
