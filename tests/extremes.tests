@@ -47,6 +47,32 @@ test "each of a curve's thousand segments is straight" {
   expect requests(model, 0) == List.filled_by(1000, n => n * n + (n + 1) * (n + 1))
 }
 
+test "an order that a curve meets in full never counts as more than its capacity" {
+  // IF(capacity(period) < period, 1, 0)
+  overtime = flow(0, [:period, :lookup("capacity"), :period, :apply(:less)])
+  points: List<Point> = [Point { x: 0.0, y: 0.0 }, Point { x: 100.0, y: 100.0 }]
+  model = finished(Definition {
+    periods: 101,
+    stocks: [well, sink],
+    flows: [overtime],
+    curves: [Curve { name: "capacity", points }],
+  })
+
+  expect model.levels("to", 100) == [0]
+}
+
+test "a curve may start at a huge number that stands for no limit" {
+  points: List<Point> = [Point { x: -1.0e99, y: 1.0e99 }, Point { x: 0.0, y: 5.0 }]
+  model = finished(Definition {
+    periods: 1,
+    stocks: [well, sink],
+    flows: [flow(0, [:number(-100.0), :lookup("reorder")])],
+    curves: [Curve { name: "reorder", points }],
+  })
+
+  expect requests(model, 0) == [105]
+}
+
 test "each delay up to a thousand periods is kept exactly" {
   flows = List.filled_by(1001, delay => Flow { ..flow(delay, [:period]), delay })
   model = finished(Definition { periods: 1003, stocks: [well, sink], flows })
