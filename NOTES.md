@@ -32,6 +32,8 @@ SPEC.md is silent on these. Each says what the library does today.
   rounded half up.
 - Levels are exact to 64 bits, but a formula sees them as doubles, which round above 2^53.
 - A level also has to fit in 64 bits after its outflows have left, before what arrives is added.
+- A curve is read from the nearer of the two points around x, so one of them may be as far off as
+  1e99. If both are that far, x is lost in rounding.
 - A flow may lead back to its own source, as equipment does that goes away for repair.
 - An error in the branch that `choose` doesn't take is ignored, as with IF.
 - An input has no blanks: NaN and infinity are refused, so the host decides what an empty cell means.

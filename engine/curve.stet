@@ -29,15 +29,30 @@ pub fn Polyline.at(self, x: F64) -> F64 {
 
   left = @points[passed - 1]
   right = @points.get(passed) else return left.y
-  left.y + (right.y - left.y) * ((x - left.x) / (right.x - left.x))
+
+  // Measured from a far point, such as -1e99 for no limit, x would be rounded away.
+  if x - left.x <= right.x - x { interpolate(left, right, x) } else { interpolate(right, left, x) }
 }
 
-// Only for claims. It starts from the last point that isn't to the right of x.
+fn interpolate(near: Point, far: Point, x: F64) -> F64 {
+  (run, rise) = (far.x - near.x, far.y - near.y)
+  along = (x - near.x) / run
+
+  // Putting back what the division rounded off keeps a whole answer whole, for formulas that
+  // compare it. Multiplying before dividing would too, but that can overflow.
+  rounded_off = along.mul_add(-run, x - near.x) / run
+  near.y + rise.mul_add(along, rise * rounded_off)
+}
+
+// Only for claims. It starts from the nearer of the two points around x.
 pub spec fn height(points: [Point], x: F64) -> F64 {
   require points.size > 0
 
   at = points.find_last_where(point => point.x <= x) else return points[0].y
   if at == points.size - 1 { return points[at].y }
-  along = (x - points[at].x) / (points[at + 1].x - points[at].x)
-  points[at].y + (points[at + 1].y - points[at].y) * along
+  (left, right) = (points[at], points[at + 1])
+  (from, to) = if x - left.x <= right.x - x { (left, right) } else { (right, left) }
+  (run, rise) = (to.x - from.x, to.y - from.y)
+  along = (x - from.x) / run
+  from.y + rise.mul_add(along, rise * (along.mul_add(-run, x - from.x) / run))
 }
