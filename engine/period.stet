@@ -19,7 +19,7 @@ import ./units { request }
 pub fn start(network: Network) -> Snapshot {
   claim is_sound(network, result)
   claim every at, route in network.routes {
-    result.movements[at].in_transit == route.first_in_transit
+    result.movements[at].in_transit == route.first_in_transit and result.movements[at].sent == 0
   }
 
   claim total_units(result)

@@ -150,6 +150,9 @@ pub proof fn flow_asks_for_its_declared_rate(
     == (model.total_rate(flow, count) + billion / 2) / billion
   claim count == 0 or model.value(flow.rate, count - 1) is not none
 
+  // This is what `last_sent` reads in the first period.
+  claim model.movement(flow.name, -1).sent == 0
+
   carry_is_what_is_left(model, definition, at, count)
   if count > 0 { request_by_name(model, definition, at, count - 1) }
 }
