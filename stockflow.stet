@@ -123,6 +123,10 @@ export fn Model.set_input(edit self, input: Str, first: Int, values: [F64]) fail
   claim @history.is_prefix_of(old @history) and @computed() >= min(first, (old self).computed())
   claim if fails { identical(self, old self) }
 
+  // The first result to be discarded is for a period whose input changed.
+  claim @computed() == (old self).computed()
+    or not identical(inputs_in(@computed(), @inputs), inputs_in(@computed(), old @inputs))
+
   // The new values are stored, and no others change.
   claim if succeeds and @network.names.inputs.get(input) is some(edited) {
     @inputs.size == (old @inputs).size and every at, series in @inputs {
@@ -222,7 +226,10 @@ fn check_finite(input: Str, first: Int, values: [F64]) {
 fn overwrite(edit series: [F64], first: Int, values: [F64]) -> Int? {
   require 0 <= first <= series.size - values.size
   claim is_overwritten(series, old series, first, values)
-  claim if result is some(changed) { first <= changed < series.size }
+  claim if result is some(changed) {
+    first <= changed < series.size and not identical(series[changed], (old series)[changed])
+  }
+
   claim every period in 0..(result else series.size) {
     identical(series[period], (old series)[period])
   }
