@@ -2,7 +2,8 @@
 
 import ../definition { NameInPeriod, Problem }
 import ./network { Network, Route }
-import ./rules { are_protected, arrived_at, is_due, is_on_time }
+import ./overflow { due_at, due_from, is_overfilled }
+import ./rules { are_protected, arrived_at, is_due, is_on_time, is_sound, sent_from }
 import ./snapshot { Movement, Snapshot }
 import ./units { Units }
 
@@ -16,6 +17,8 @@ pub fn deliver(
   require history.size > 0
   spec routes = network.routes
   proved require are_protected(network, levels) and movements.size == routes.size
+  proved require has_sent(network, history[history.size - 1], levels, movements)
+  claim if fails problem { is_overfilled(problem, network, history, old movements) }
   claim if succeeds {
     are_protected(network, levels) and is_on_time(routes, history, movements)
   }
@@ -37,9 +40,21 @@ pub fn deliver(
   period = history.size - 1
   for at, route in network.routes {
     invariant levels.sum() == (old levels).sum() + movements[..at].sum(each => each.arrived)
+    invariant every stock in 0..levels.size {
+      levels[stock] == (old levels)[stock] + due_at(stock, routes, history, old movements, at)
+    }
 
     movement = movements[at]
     arrived = if route.delay == 0 { movement.sent } else { due(route, at, history) }
+    prove arrived == due_from(route, at, history, (old movements)[at].sent)
+    proof overflow.all_bring_no_less(
+      route.target,
+      routes,
+      history,
+      old movements,
+      at + 1,
+      routes.size,
+    )
     in_transit = movement.in_transit.checked_add(movement.sent - arrived)
       else fail Problem.transit_overflow(NameInPeriod { name: route.name, period })
     levels[route.target] = levels[route.target].checked_add(arrived)
@@ -50,6 +65,23 @@ pub fn deliver(
 
     movements[at] = Movement { ..movement, arrived, in_transit }
   }
+}
+
+// Since `opening`, what's sent has left its sources, and nothing else has moved.
+spec fn has_sent(
+  network: Network,
+  opening: Snapshot,
+  levels: [Int],
+  movements: [Movement],
+) -> Bool {
+  routes = network.routes
+  is_sound(network, opening)
+    and levels.size == opening.levels.size
+    and movements.size == routes.size
+    and (every stock, level in levels {
+      level == opening.levels[stock] - sent_from(stock, routes, movements, routes.size)
+    })
+    and every at, movement in movements { movement.in_transit == opening.movements[at].in_transit }
 }
 
 spec fn is_delivery(before: Movement, after: Movement) -> Bool {

@@ -3,6 +3,7 @@
 import ../definition { Problem }
 import ./meaning { Scene }
 import ./network { Network, Route }
+import ./overflow { leads_to_overflow }
 import ./snapshot { Movement, Snapshot }
 import ./units { billion, billionths, is_countable }
 
@@ -85,8 +86,7 @@ pub spec fn rate_of(route: Route, network: Network, inputs: [F64], history: [Sna
   scene.value(route.rate.terms)
 }
 
-// What may stop the period after `history`. A flow is only blamed for a rate that's really bad, but
-// this doesn't say that an overflow is real.
+// What may stop the period after `history`. A stock or a flow is only blamed for a real fault.
 pub spec fn can_stop(
   problem: Problem,
   network: Network,
@@ -101,6 +101,9 @@ pub spec fn can_stop(
         and not (rate_of(route, network, inputs, history) is some(rate) and is_countable(rate))
     }
     :stock_overflow(at) | :transit_overflow(at) => at.period == history.size - 1
+      and any movements: [Movement] {
+        leads_to_overflow(movements, problem, network, inputs, history)
+      }
     else => false
   }
 }

@@ -3,6 +3,7 @@
 import ../definition { NameInPeriod, Problem }
 import ./fairness { are_tiers_fair, is_fair, is_tier }
 import ./network { Network, Route, are_rivals, are_rivals_together }
+import ./overflow { is_overdrawn }
 import ./rationing { Portion, share }
 import ./rules { are_protected, is_rationed, sent_from }
 import ./snapshot { Movement }
@@ -11,6 +12,7 @@ import ./snapshot { Movement }
 pub fn send(network: Network, period: Size, edit levels: [Int], edit movements: [Movement]) {
   spec routes = network.routes
   proved require are_protected(network, levels) and movements.size == routes.size
+  claim if fails problem { is_overdrawn(problem, network, old levels, old movements) }
   claim if succeeds { are_protected(network, levels) }
   claim if succeeds { is_rationed(network, old levels, movements) }
   claim if succeeds {
@@ -56,6 +58,8 @@ pub fn send(network: Network, period: Size, edit levels: [Int], edit movements: 
     end = tier_end(network.routes, first)
     source = network.routes[first].source
     stock = network.stocks[source]
+    prove before[first..end] == (old movements)[first..end]
+    proof overflow.all_ask_no_less(routes, old movements, movements, first, end, routes.size)
     levels[source] = serve(levels[source], stock.may_go_negative, edit movements[first..end])
       else fail Problem.stock_overflow(NameInPeriod { name: stock.name, period })
 
@@ -68,7 +72,6 @@ pub fn send(network: Network, period: Size, edit levels: [Int], edit movements: 
     }
 
     prove are_tiers_fair(routes, old movements, movements, end) by {
-      prove before[first..end] == (old movements)[first..end]
       fairness.stays_fair(routes, old movements, before, old movements, movements, first)
       fairness.one_more_tier(routes, old movements, movements, first, end)
     }
@@ -108,6 +111,10 @@ fn serve(level: Int, may_go_negative: Bool, edit tier: [Movement]) -> Int? {
   claim is_fair(old tier, tier)
   claim every at in 0..tier.size {
     tier[at].sent <= tier[at].requested and is_sending((old tier)[at], tier[at])
+  }
+
+  claim if result is none {
+    may_go_negative and level - (old tier).sum(movement => movement.requested) < -(1 << 63)
   }
 
   claim if result is some(rest) {
