@@ -13,7 +13,7 @@ import ./engine/rules {
 }
 import ./engine/snapshot { Movement, Snapshot }
 import ./engine/units { billion, billionths }
-import ./engine/validity { is_complete, is_valid }
+import ./engine/validity { has_fault, is_complete, is_input_fault, is_valid, is_value_fault }
 
 // A model, and the periods of it that have been computed.
 pub type Model {
@@ -55,6 +55,7 @@ pub data Shortfall { period: Int, units: Int }
 // Checks and copies a definition. No period is computed until the model is run.
 export fn Model.new(definition: Definition) -> Model fails Problem {
   claim succeeds == is_valid(definition)
+  claim if fails problem { has_fault(definition, problem) }
   claim if succeeds {
     Network.new(definition) returns _ and identical(result.network, Network.new(definition))
   }
@@ -119,6 +120,15 @@ export fn Model.set_input(edit self, input: Str, first: Int, values: [F64]) fail
       and 0 <= first <= @periods - values.size
       and values.all(value => value.is_finite()))
 
+  claim if fails problem {
+    match problem {
+      :unknown_input(name) => name == input and not @network.names.inputs.has(input)
+      :period_out_of_range(period) => period == first and not 0 <= first <= @periods
+      :wrong_input_size(name) => name == input and first + values.size > @periods
+      else => is_value_fault(input, first, values, problem)
+    }
+  }
+
   // The results of all earlier periods are kept as they were.
   claim @history.is_prefix_of(old @history) and @computed() >= min(first, (old self).computed())
   claim if fails { identical(self, old self) }
@@ -155,6 +165,7 @@ export fn Model.set_input(edit self, input: Str, first: Int, values: [F64]) fail
 // Returns a stock's level at the end of each computed period, from `first` on.
 export fn Model.levels(self, stock: Str, first: Int = 0) -> List<Int> fails Problem {
   claim succeeds == (@network.names.stocks.has(stock) and 0 <= first <= @computed())
+  claim if fails problem { @is_read_fault(:unknown_stock(stock), first, problem) }
   claim if succeeds {
     result.size == @computed() - first
       and every offset, level in result { level == @level_after(stock, first + offset + 1) }
@@ -167,6 +178,7 @@ export fn Model.levels(self, stock: Str, first: Int = 0) -> List<Int> fails Prob
 // Returns what a flow did in each computed period, from `first` on.
 export fn Model.flow(self, flow: Str, first: Int = 0) -> List<FlowPeriod> fails Problem {
   claim succeeds == (@network.names.flows.has(flow) and 0 <= first <= @computed())
+  claim if fails problem { @is_read_fault(:unknown_flow(flow), first, problem) }
   claim if succeeds {
     result.size == @computed() - first
       and every offset, row in result { shows(row, @movement(flow, first + offset)) }
@@ -188,6 +200,7 @@ export fn Model.flow(self, flow: Str, first: Int = 0) -> List<FlowPeriod> fails 
 export fn Model.held_back(self, flow: Str, first: Int = 0) -> List<Shortfall> fails Problem {
   claim if @flow(flow, first) returns rows { succeeds and lists_shortfalls(result, rows, first) }
   claim succeeds == (@network.names.flows.has(flow) and 0 <= first <= @computed())
+  claim if fails problem { @is_read_fault(:unknown_flow(flow), first, problem) }
 
   var shortfalls = List<Shortfall>()
   for offset, row in @flow(flow, first) {
@@ -209,6 +222,9 @@ fn Model.results_from(self, first: Int) -> [Snapshot] {
 
 fn check_inputs(inputs: [Input], periods: Int) {
   claim succeeds == every input in inputs { is_complete(input, periods) }
+  claim if fails problem {
+    any input in inputs { is_input_fault(input, periods, problem) }
+  }
 
   for input in inputs {
     if input.values.size != periods { fail Problem.wrong_input_size(input.name) }
@@ -266,6 +282,14 @@ spec fn Model.movement(self, flow: Str, period: Int) -> Movement {
   at = @network.names.flows.get(flow) else return Movement {}
   snapshot = @history.get(period + 1) else return Movement {}
   snapshot.movements.get(at) else Movement {}
+}
+
+// `unknown` is what to report if the name that's being read wasn't declared.
+spec fn Model.is_read_fault(self, unknown: Problem, first: Int, problem: Problem) -> Bool {
+  (problem == unknown and @network.names.lacks(unknown))
+    or (problem is :period_out_of_range(period)
+      and period == first
+      and not 0 <= first <= @computed())
 }
 
 spec fn Model.is_stopped_by(self, problem: Problem) -> Bool {

@@ -5,6 +5,7 @@ import ./curve { Polyline }
 import ./meaning { Scene, depth_after, is_formula }
 import ./names { Names }
 import ./snapshot { Snapshot }
+import ./validity { reads }
 
 pub type Formula {
   instructions: List<Instruction>,
@@ -35,6 +36,11 @@ pub type Value = F64?
 // Checks the terms of the rate of the flow that's named.
 pub fn Formula.new(flow: Str, terms: [Term], names: Names) -> Formula {
   claim succeeds == (is_formula(terms) and every term in terms { names.has(term) })
+  claim if fails problem {
+    (problem is :bad_formula(name) and name == flow and not is_formula(terms))
+      or (names.lacks(problem) and any term in terms { reads(term, problem) })
+  }
+
   claim if succeeds {
     identical(result.terms, terms) and identical(result.names, names)
   }

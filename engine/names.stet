@@ -12,6 +12,10 @@ pub type Names {
 
 pub fn Names.new(stocks: [Stock], flows: [Flow], curves: [Curve], inputs: [Input]) -> Names {
   claim succeeds == Parts { stocks, flows, curves, inputs }.has_distinct_names()
+  claim if fails problem {
+    problem is :duplicate_name(name) and Parts { stocks, flows, curves, inputs }.repeats(name)
+  }
+
   claim if succeeds { result.are_of(stocks, flows, curves, inputs) }
 
   Names {
@@ -38,6 +42,10 @@ pub fn Names.input(self, name: Str) -> Size {
 
 fn positions(names: [Text]) -> Map<Text, Size> {
   claim succeeds == names.all_distinct(name => name)
+  claim if fails problem {
+    problem is :duplicate_name(repeated) and names.count(name => name == repeated) > 1
+  }
+
   claim if succeeds { is_index(result, names) }
 
   var found = Map<Text, Size>()
@@ -83,7 +91,22 @@ pub spec fn Names.has(self, term: Term) -> Bool {
   }
 }
 
+pub spec fn Names.lacks(self, problem: Problem) -> Bool {
+  match problem {
+    :unknown_stock(name) => not @stocks.has(name)
+    :unknown_flow(name) => not @flows.has(name)
+    :unknown_curve(name) => not @curves.has(name)
+    :unknown_input(name) => not @inputs.has(name)
+    else => false
+  }
+}
+
 pub proof fn has_what_is_declared(names: Names, parts: Parts, flow: Flow) {
   require names.are_of(parts.stocks, parts.flows, parts.curves, parts.inputs)
   claim names.has_all_in(flow) == parts.declares_all_in(flow)
+}
+
+pub proof fn lacks_what_is_undeclared(names: Names, parts: Parts, problem: Problem) {
+  require names.are_of(parts.stocks, parts.flows, parts.curves, parts.inputs)
+  claim if names.lacks(problem) { parts.lacks(problem) }
 }

@@ -3,9 +3,9 @@
 import ../definition { Curve, Definition, Flow, Input, Problem, Stock }
 import ./curve { Polyline }
 import ./formula { Formula }
-import ./names { Names, has_what_is_declared }
+import ./names { Names, has_what_is_declared, lacks_what_is_undeclared }
 import ./units { Units }
-import ./validity { Parts, can_be_under_way, is_flow, parts_of }
+import ./validity { Parts, can_be_under_way, is_flow, is_flow_fault, parts_of, refers_to }
 
 pub type Delay = Int where it >= 0
 
@@ -41,6 +41,7 @@ pub type Network {
 
 pub fn Network.new(definition: Definition) -> Network {
   claim succeeds == parts_of(definition).is_valid()
+  claim if fails problem { parts_of(definition).has_fault(problem) }
   claim if succeeds { result.is_built_from(definition) }
   claim if succeeds {
     result.routes.sum(route => route.first_in_transit)
@@ -50,6 +51,14 @@ pub fn Network.new(definition: Definition) -> Network {
   // Nothing after this line sees the order in which the flows were declared.
   flows = in_serving_order(definition.flows)
   proof validity.validity_ignores_order(parts_of(definition), flows)
+  prove every problem: Problem {
+    if Parts { ..parts_of(definition), flows }.has_fault(problem) {
+      parts_of(definition).has_fault(problem)
+    }
+  } by {
+    validity.faults_ignore_order(parts_of(definition), flows, problem)
+  }
+
   connect(definition.stocks, flows, definition.curves, definition.inputs)
 }
 
@@ -57,6 +66,7 @@ fn connect(stocks: [Stock], flows: [Flow], curves: [Curve], inputs: [Input]) -> 
   proved require flows.sorted((a, b) => is_served_before(a, b))
   spec parts = Parts { stocks, flows, curves, inputs }
   claim succeeds == parts.is_valid()
+  claim if fails problem { parts.has_fault(problem) }
   claim if Names.new(stocks, flows, curves, inputs) fails problem { fails own and own == problem }
   claim if succeeds {
     identical(result.flows, flows) and result.has_parts(stocks, curves, inputs)
@@ -75,6 +85,12 @@ fn connect(stocks: [Stock], flows: [Flow], curves: [Curve], inputs: [Input]) -> 
     curves.map(curve => Polyline.through(curve.points) else fail Problem.bad_curve(curve.name))
   prove every flow in flows { names.has_all_in(flow) == parts.declares_all_in(flow) } by {
     has_what_is_declared(names, parts, flow)
+  }
+
+  prove every problem: Problem {
+    if names.lacks(problem) { parts.lacks(problem) }
+  } by {
+    lacks_what_is_undeclared(names, parts, problem)
   }
 
   routes = flows.map(flow => Route.new(flow, names))
@@ -151,6 +167,10 @@ spec fn bare(flow: Flow) -> Flow {
 
 fn Route.new(flow: Flow, names: Names) -> Route {
   claim succeeds == (is_flow(flow) and names.has_all_in(flow))
+  claim if fails problem {
+    is_flow_fault(flow, problem) or (refers_to(flow, problem) and names.lacks(problem))
+  }
+
   claim if succeeds { result.is_built_from(flow, names) }
 
   delay = Delay.of(flow.delay) else fail Problem.negative_delay(flow.name)

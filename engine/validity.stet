@@ -1,6 +1,6 @@
-// Which definitions have to be accepted. Only claims use this.
+// Which definitions have to be accepted, and what may be blamed for the rest. Only claims use this.
 
-import ../definition { Curve, Definition, Flow, Input, Point, Stock, Term }
+import ../definition { Curve, Definition, Flow, Input, Point, Problem, Stock, Term }
 import ./meaning { is_formula }
 
 pub spec fn is_valid(definition: Definition) -> Bool {
@@ -79,6 +79,89 @@ pub spec fn is_curve(points: [Point]) -> Bool {
       run = points[at].x - points[at - 1].x
       run > 0.0 and run.is_finite() and (points[at].y - points[at - 1].y).is_finite()
     }
+}
+
+// The definition really has the problem, in the part that it names.
+pub spec fn has_fault(definition: Definition, problem: Problem) -> Bool {
+  (problem == :negative_periods and definition.periods < 0)
+    or parts_of(definition).has_fault(problem)
+    or any input in definition.inputs { is_input_fault(input, definition.periods, problem) }
+}
+
+pub spec fn is_input_fault(input: Input, periods: Int, problem: Problem) -> Bool {
+  (problem == :wrong_input_size(input.name) and input.values.size != periods)
+    or is_value_fault(input.name, 0, input.values, problem)
+}
+
+// `values` are for the periods from `first` on.
+pub spec fn is_value_fault(input: Str, first: Int, values: [F64], problem: Problem) -> Bool {
+  :input_not_finite(blamed) = problem else return false
+  blamed.name == input
+    and values.get(blamed.period - first) is some(value)
+    and not value.is_finite()
+}
+
+pub spec fn Parts.has_fault(self, problem: Problem) -> Bool {
+  match problem {
+    :duplicate_name(name) => @repeats(name)
+    :negative_initial(name) => any stock in @stocks {
+      stock.name == name and not stock.may_go_negative and stock.initial < 0
+    }
+    :bad_curve(name) => any curve in @curves { curve.name == name and not is_curve(curve.points) }
+    else => any flow in @flows {
+      is_flow_fault(flow, problem) or (refers_to(flow, problem) and @lacks(problem))
+    }
+  }
+}
+
+pub spec fn Parts.repeats(self, name: Str) -> Bool {
+  @stocks.count(stock => stock.name == name) > 1
+    or @flows.count(flow => flow.name == name) > 1
+    or @curves.count(curve => curve.name == name) > 1
+    or @inputs.count(input => input.name == name) > 1
+}
+
+pub spec fn is_flow_fault(flow: Flow, problem: Problem) -> Bool {
+  match problem {
+    :bad_formula(name) => name == flow.name and not is_formula(flow.rate)
+    :negative_delay(name) => name == flow.name and flow.delay < 0
+    :bad_under_way(name) => name == flow.name and flow.delay >= 0 and not can_be_under_way(flow)
+    else => false
+  }
+}
+
+// What the problem calls unknown really isn't declared.
+pub spec fn Parts.lacks(self, problem: Problem) -> Bool {
+  match problem {
+    :unknown_stock(name) => @stocks.all(stock => stock.name != name)
+    :unknown_flow(name) => @flows.all(flow => flow.name != name)
+    :unknown_curve(name) => @curves.all(curve => curve.name != name)
+    :unknown_input(name) => @inputs.all(input => input.name != name)
+    else => false
+  }
+}
+
+// The flow uses what the problem calls unknown.
+pub spec fn refers_to(flow: Flow, problem: Problem) -> Bool {
+  problem == :unknown_stock(flow.source)
+    or problem == :unknown_stock(flow.target)
+    or any term in flow.rate { reads(term, problem) }
+}
+
+pub spec fn reads(term: Term, problem: Problem) -> Bool {
+  match term {
+    :input(name) => problem == :unknown_input(name)
+    :level(name) => problem == :unknown_stock(name)
+    :earlier_level(earlier) => problem == :unknown_stock(earlier.stock)
+    :in_transit(name) | :last_sent(name) => problem == :unknown_flow(name)
+    :lookup(name) => problem == :unknown_curve(name)
+    :number(_) | :period | :apply(_) | :choose => false
+  }
+}
+
+pub proof fn faults_ignore_order(parts: Parts, flows: [Flow], problem: Problem) {
+  require is_permutation(flows, parts.flows)
+  claim if Parts { ..parts, flows }.has_fault(problem) { parts.has_fault(problem) }
 }
 
 pub proof fn validity_ignores_order(parts: Parts, flows: [Flow]) {
