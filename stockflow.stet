@@ -3,13 +3,19 @@
 
 part proofs/declared, proofs/laws, proofs/rivals
 
+// A panic would abort the spreadsheet, with its unsaved work.
+must only panic explicitly
+must terminate
+
 import ./definition { Definition, Flow, Input, NameInPeriod, Problem, Term }
 import ./engine/fairness { are_tiers_fair }
 import ./engine/meaning { Scene }
+import ./engine/names { stays_within }
 import ./engine/network { Network }
 import ./engine/period { start, step }
+import ./engine/rationing { add_credit }
 import ./engine/rules {
-  can_stop, follows_rates, is_balanced, is_on_time, is_rationed, is_sound, total_units,
+  can_step, can_stop, follows_rates, is_balanced, is_on_time, is_rationed, is_sound, total_units,
 }
 import ./engine/snapshot { Movement, Snapshot }
 import ./engine/units { billion, billionths }
@@ -31,6 +37,7 @@ pub type Model {
       and @inputs.size == (old @inputs).size
   }
   claim @history[0] == start(@network)
+  claim stays_within(@network.names.inputs, @inputs.size)
   // No unit is made or lost, and each stock changes by just what its flows report.
   claim every snapshot in @history { total_units(snapshot) == total_units(@history[0]) }
   claim every at in 1..@history.size { is_balanced(@network, @history[at - 1], @history[at]) }
@@ -54,6 +61,7 @@ pub data Shortfall { period: Int, units: Int }
 
 // Checks and copies a definition. No period is computed until the model is run.
 export fn Model.new(definition: Definition) -> Model fails Problem {
+  claim never panics
   claim succeeds == is_valid(definition)
   claim if fails problem { has_fault(definition, problem) }
   claim if succeeds {
@@ -87,6 +95,7 @@ export fn Model.computed(self) -> Int { @history.size - 1 }
 // Computes the periods that have no results yet. If one has a problem, the run stops there, and the
 // periods before it can still be read.
 export fn Model.run(edit self) fails Problem {
+  claim never panics except [add_credit]
   claim (old @history).is_prefix_of(@history) and identical(@inputs, old @inputs)
   claim if succeeds { @computed() == @periods }
   claim if fails problem { @is_stopped_by(problem) }
@@ -96,6 +105,7 @@ export fn Model.run(edit self) fails Problem {
 
 // Does the same, for just the periods before `end`.
 export fn Model.run_until(edit self, end: Int) fails Problem {
+  claim never panics except [add_credit]
   claim (old @history).is_prefix_of(@history) and identical(@inputs, old @inputs)
   claim if succeeds { @computed() == max(end, (old self).computed()) }
   claim if not 0 <= end <= @periods { fails :period_out_of_range(end) and @history == old @history }
@@ -115,6 +125,7 @@ export fn Model.run_until(edit self, end: Int) fails Problem {
 // Results from the first value that differs are discarded, for the next run to compute again. An
 // edit that's refused changes nothing.
 export fn Model.set_input(edit self, input: Str, first: Int, values: [F64]) fails Problem {
+  claim never panics
   claim succeeds
     == (@network.names.inputs.has(input)
       and 0 <= first <= @periods - values.size
@@ -164,6 +175,7 @@ export fn Model.set_input(edit self, input: Str, first: Int, values: [F64]) fail
 
 // Returns a stock's level at the end of each computed period, from `first` on.
 export fn Model.levels(self, stock: Str, first: Int = 0) -> List<Int> fails Problem {
+  claim never panics
   claim succeeds == (@network.names.stocks.has(stock) and 0 <= first <= @computed())
   claim if fails problem { @is_read_fault(:unknown_stock(stock), first, problem) }
   claim if succeeds {
@@ -177,6 +189,7 @@ export fn Model.levels(self, stock: Str, first: Int = 0) -> List<Int> fails Prob
 
 // Returns what a flow did in each computed period, from `first` on.
 export fn Model.flow(self, flow: Str, first: Int = 0) -> List<FlowPeriod> fails Problem {
+  claim never panics
   claim succeeds == (@network.names.flows.has(flow) and 0 <= first <= @computed())
   claim if fails problem { @is_read_fault(:unknown_flow(flow), first, problem) }
   claim if succeeds {
@@ -198,6 +211,7 @@ export fn Model.flow(self, flow: Str, first: Int = 0) -> List<FlowPeriod> fails 
 
 // Returns the computed periods, from `first` on, in which a flow sent less than it asked for.
 export fn Model.held_back(self, flow: Str, first: Int = 0) -> List<Shortfall> fails Problem {
+  claim never panics
   claim if @flow(flow, first) returns rows { succeeds and lists_shortfalls(result, rows, first) }
   claim succeeds == (@network.names.flows.has(flow) and 0 <= first <= @computed())
   claim if fails problem { @is_read_fault(:unknown_flow(flow), first, problem) }
@@ -233,6 +247,8 @@ fn check_inputs(inputs: [Input], periods: Int) {
 }
 
 fn check_finite(input: Str, first: Int, values: [F64]) {
+  require first <= Int.max_value() - values.size
+
   if values.find_where(value => not value.is_finite()) is some(offset) {
     fail Problem.input_not_finite(NameInPeriod { name: input, period: first + offset })
   }
@@ -297,7 +313,7 @@ spec fn Model.is_stopped_by(self, problem: Problem) -> Bool {
 }
 
 fn recompute(network: Network, inputs: [F64], history: [Snapshot]) -> Snapshot? {
-  proved require history.size > 0 and is_sound(network, history[history.size - 1])
+  proved require history.size > 0 and can_step(network, inputs, history)
   claim if result is some(next) { is_on_time(network.routes, history, next.movements) }
   claim if result is some(next) { follows_rates(network, inputs, history, next.movements) }
   claim if result is some(next) {

@@ -17,6 +17,7 @@ pub fn deliver(
   require history.size > 0
   spec routes = network.routes
   proved require are_protected(network, levels) and movements.size == routes.size
+  proved require every snapshot in history { is_sound(network, snapshot) }
   proved require has_sent(network, history[history.size - 1], levels, movements)
   claim if fails problem { is_overfilled(problem, network, history, old movements) }
   claim if succeeds {
@@ -93,6 +94,7 @@ spec fn is_delivery(before: Movement, after: Movement) -> Bool {
 // so a model can go back to any period just by cutting the history short.
 fn due(route: Route, at: Size, history: [Snapshot]) -> Units {
   require route.delay > 0
+  proved require every snapshot in history { at < snapshot.movements.size }
 
   period = history.size - 1
   if period < route.delay { return route.under_way.get(period) else 0 }

@@ -3,7 +3,7 @@
 import ../definition { Operator, Problem, Term }
 import ./curve { Polyline }
 import ./meaning { Scene, depth_after, is_formula }
-import ./names { Names }
+import ./names { Names, stays_within }
 import ./snapshot { Snapshot }
 import ./validity { reads }
 
@@ -103,6 +103,13 @@ pub fn Formula.evaluate(
 ) -> Value {
   require history.size > 0
   proved require stack.is_empty()
+  proved require stays_within(@names.curves, curves.size)
+    and stays_within(@names.inputs, inputs.size)
+  proved require every snapshot in history {
+    stays_within(@names.stocks, snapshot.levels.size)
+      and stays_within(@names.flows, snapshot.movements.size)
+  }
+
   spec scene = Scene { names: @names, curves, inputs, history, period: history.size - 1 }
   claim identical(result, scene.value(@terms))
   claim stack.is_empty()
@@ -140,6 +147,8 @@ pub fn Formula.evaluate(
 }
 
 fn pop(edit stack: List<Value>) -> Value {
+  proved require not stack.is_empty()
+
   stack.pop() else panic("a formula is checked to have its operands")
 }
 

@@ -76,6 +76,11 @@ spec fn is_index(index: Map<Text, Size>, names: [Text]) -> Bool {
     and every name, at in index { at < names.size and names[at] == name }
 }
 
+// No name leads past the end of a list of this size.
+pub spec fn stays_within(index: Map<Text, Size>, size: Int) -> Bool {
+  every _, at in index { at < size }
+}
+
 pub spec fn Names.has_all_in(self, flow: Flow) -> Bool {
   @stocks.has(flow.source) and @stocks.has(flow.target) and every term in flow.rate { @has(term) }
 }

@@ -3,7 +3,7 @@
 import ../definition { Curve, Definition, Flow, Input, Problem, Stock }
 import ./curve { Polyline }
 import ./formula { Formula }
-import ./names { Names, has_what_is_declared, lacks_what_is_undeclared }
+import ./names { Names, has_what_is_declared, lacks_what_is_undeclared, stays_within }
 import ./units { Units }
 import ./validity { Parts, can_be_under_way, is_flow, is_flow_fault, parts_of, refers_to }
 
@@ -38,6 +38,10 @@ pub type Network {
     every at in 0..later { @routes[at].priority <= @routes[later].priority }
   }
   claim are_rivals_together(@routes)
+  claim every route in @routes { identical(route.rate.names, @names) }
+  claim stays_within(@names.stocks, @stocks.size)
+    and stays_within(@names.flows, @routes.size)
+    and stays_within(@names.curves, @curves.size)
 
 pub fn Network.new(definition: Definition) -> Network {
   claim succeeds == parts_of(definition).is_valid()

@@ -56,12 +56,15 @@ pub spec fn is_overfilled(
     :stock_overflow(blamed) => any at, stock in network.stocks {
       left = opening.levels[at] - sent_from(at, routes, movements, routes.size)
       stock.name == blamed.name
+        and blamed.period == history.size - 1
         and left + due_at(at, routes, history, movements, routes.size) >= 1 << 63
     }
     :transit_overflow(blamed) => any at, route in routes {
       sent = movements[at].sent
       closing = opening.movements[at].in_transit + sent - due_from(route, at, history, sent)
-      route.name == blamed.name and not -(1 << 63) <= closing < 1 << 63
+      route.name == blamed.name
+        and blamed.period == history.size - 1
+        and not -(1 << 63) <= closing < 1 << 63
     }
     else => false
   }
@@ -94,6 +97,28 @@ pub spec fn due_from(route: Route, at: Int, history: [Snapshot], sent: Int) -> I
   if route.delay == 0 { return sent }
   if period < route.delay { return route.under_way.get(period) else 0 }
   history[period - route.delay + 1].movements.get(at)?.sent else 0
+}
+
+pub proof fn overfilling_can_stop(
+  movements: [Movement],
+  problem: Problem,
+  network: Network,
+  inputs: [F64],
+  history: [Snapshot],
+) {
+  require history.size > 0, movements.size <= Size.max_items()
+  require follows_rates(network, inputs, history, movements)
+  require is_rationed(network, history[history.size - 1].levels, movements)
+  require are_tiers_fair(
+    network.routes,
+    history[history.size - 1].movements,
+    movements,
+    movements.size,
+  )
+  require is_overfilled(problem, network, history, movements)
+  claim rules.can_stop(problem, network, inputs, history)
+
+  prove leads_to_overflow(movements, problem, network, inputs, history)
 }
 
 // All the routes ask at least as much of a stock as those before a tier of its own, and that tier.

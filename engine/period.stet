@@ -8,8 +8,9 @@ import ./delivery { deliver }
 import ./fairness { are_tiers_fair }
 import ./formula { Value }
 import ./network { Network }
+import ./overflow { is_overfilled }
 import ./rules {
-  can_stop, follows_rates, is_balanced, is_on_time, is_rationed, is_sound, total_units,
+  can_step, can_stop, follows_rates, is_balanced, is_on_time, is_rationed, is_sound, total_units,
 }
 import ./sending { send }
 import ./snapshot { Movement, Snapshot }
@@ -37,7 +38,7 @@ pub fn start(network: Network) -> Snapshot {
 pub fn step(network: Network, inputs: [F64], history: [Snapshot]) -> Snapshot {
   require history.size > 0
   spec opening = history[history.size - 1]
-  proved require is_sound(network, opening)
+  proved require can_step(network, inputs, history)
   claim if fails problem { can_stop(problem, network, inputs, history) }
   claim if succeeds {
     is_sound(network, result) and total_units(result) == total_units(opening)
@@ -56,6 +57,16 @@ pub fn step(network: Network, inputs: [F64], history: [Snapshot]) -> Snapshot {
   spec asked = next.movements
   send(network, period, edit next.levels, edit next.movements)
   spec sent = next.movements
+  proof fairness.stays_fair(network.routes, asked, sent, opening.movements, sent, sent.size)
+  prove follows_rates(network, inputs, history, sent)
+  prove every problem: Problem {
+    if is_overfilled(problem, network, history, sent) {
+      can_stop(problem, network, inputs, history)
+    }
+  } by {
+    overflow.overfilling_can_stop(sent, problem, network, inputs, history)
+  }
+
   deliver(network, history, edit next.levels, edit next.movements)
   prove next.movements.sum(movement => movement.in_transit + movement.arrived)
     == opening.movements.sum(movement => movement.in_transit) + sent.sum(movement => movement.sent)
@@ -68,7 +79,7 @@ pub fn step(network: Network, inputs: [F64], history: [Snapshot]) -> Snapshot {
 fn ask(network: Network, inputs: [F64], history: [Snapshot]) -> List<Movement> {
   require history.size > 0
   spec previous = history[history.size - 1].movements
-  proved require previous.size == network.routes.size
+  proved require can_step(network, inputs, history)
   claim if fails problem { can_stop(problem, network, inputs, history) }
   claim if succeeds { follows_rates(network, inputs, history, result) }
   claim if succeeds {

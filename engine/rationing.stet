@@ -9,6 +9,9 @@ pub data Portion { units: Units, credit: Int = 0 }
 // An exact share, which is `units` and `remainder` over the total that was asked for.
 data Quota { units: Units, remainder: i128 }
 
+// The bid at position `at`, in the queue for an odd unit.
+data Candidate { at: Size, credit: Int }
+
 // Gives each bid its proportion of `available`, rounded down. The odd units go to the bids that
 // rounding has cost the most, so that in a long shortage they take turns. The earlier bid wins a
 // tie.
@@ -39,7 +42,7 @@ pub fn share(available: Units, bids: [Portion]) -> List<Portion> {
 
   if total <= available { return bids }
 
-  var shares = List<Portion>(), rounded_down = List<Size>(), odd_units: Int = available
+  var shares = List<Portion>(), rounded_down = List<Candidate>(), odd_units: Int = available
   spec var remainders = 0
   for at, bid in bids {
     invariant odd_units == available - shares.sum(portion => portion.units)
@@ -47,54 +50,67 @@ pub fn share(available: Units, bids: [Portion]) -> List<Portion> {
       == available * bids[..at].sum(each => each.units)
     invariant 0 <= remainders <= rounded_down.size * total
 
-    invariant every i in rounded_down {
+    invariant every candidate in rounded_down {
+      i = candidate.at
       i < at
+        and candidate.credit == shares[i].credit
         and shares[i].units < bids[i].units
         and shares[i].units * total < available * bids[i].units
     }
 
     // The sort below is stable, so this order settles its ties.
     invariant every later in 0..rounded_down.size {
-      every turn in 0..later { rounded_down[turn] < rounded_down[later] }
+      every turn in 0..later { rounded_down[turn].at < rounded_down[later].at }
     }
 
     invariant every i in 0..at {
-      shares[i].units * total == available * bids[i].units or rounded_down.has(i)
+      shares[i].units * total == available * bids[i].units
+        or rounded_down.has(Candidate { at: i, credit: shares[i].credit })
     }
 
     exact = quota(available, bid.units, total)
-    shares.push(Portion { units: exact.units, credit: bid.credit + parts(exact.remainder, total) })
+    credit = add_credit(bid.credit, parts(exact.remainder, total))
+    shares.push(Portion { units: exact.units, credit })
     odd_units -= exact.units
     spec remainders += exact.remainder
-    if exact.remainder > 0 { rounded_down.push(at) }
+    if exact.remainder > 0 { rounded_down.push(Candidate { at, credit }) }
   }
 
   // There are always enough bids to take the odd units.
   prove 0 <= odd_units <= rounded_down.size
 
-  rounded_down.sort_with((a, b) => shares[a].credit > shares[b].credit)
+  rounded_down.sort_with((a, b) => a.credit > b.credit)
   spec floors = shares
 
   for turn in 0..odd_units {
     invariant shares.sum(portion => portion.units) == available - odd_units + turn
     invariant every later in turn..rounded_down.size {
-      shares[rounded_down[later]] == floors[rounded_down[later]]
+      shares[rounded_down[later].at] == floors[rounded_down[later].at]
     }
 
     invariant every i in 0..shares.size { is_credited(bids[i], shares[i], available, total) }
     invariant every i in 0..shares.size {
-      if rounded_down[..turn].has(i) {
+      if rounded_down[..turn].has(Candidate { at: i, credit: floors[i].credit }) {
         shares[i].units == floors[i].units + 1 and shares[i].credit == floors[i].credit - billion
       } else {
         shares[i] == floors[i]
       }
     }
 
-    at = rounded_down[turn]
-    shares[at] = Portion { units: shares[at].units + 1, credit: shares[at].credit - parts_per_unit }
+    at = rounded_down[turn].at
+    shares[at] = Portion {
+      units: shares[at].units + 1,
+      credit: add_credit(shares[at].credit, -parts_per_unit),
+    }
   }
 
   shares
+}
+
+// A credit moves by at most a unit in a period. To overflow takes nine billion periods, whose
+// history would fill a terabyte.
+pub fn add_credit(credit: Int, change: Int) -> Int {
+  credit.checked_add(change) else panic("memory runs out before a credit overflows")
 }
 
 fn quota(available: Units, asked: Units, total: i128) -> Quota {
@@ -108,9 +124,13 @@ fn quota(available: Units, asked: Units, total: i128) -> Quota {
 }
 
 fn parts(remainder: i128, total: i128) -> Fraction {
-  claim if total > 0 { 0 <= remainder * billion - result * total < total }
+  require 0 <= remainder < total
+  claim 0 <= remainder * billion - result * total < total
 
-  Int(remainder.mul_div(parts_per_unit, total, :floor) else panic("a remainder is below its total"))
+  fraction =
+    remainder.mul_div(parts_per_unit, total, :floor) else panic("a remainder is below its total")
+  prove 0 <= fraction < parts_per_unit
+  Int(fraction)
 }
 
 // The rest of this file is only for claims.

@@ -2,6 +2,7 @@
 
 import ../definition { Problem }
 import ./meaning { Scene }
+import ./names { stays_within }
 import ./network { Network, Route }
 import ./overflow { leads_to_overflow }
 import ./snapshot { Movement, Snapshot }
@@ -20,6 +21,12 @@ pub spec fn are_protected(network: Network, levels: [Int]) -> Bool {
 
 pub spec fn is_sound(network: Network, snapshot: Snapshot) -> Bool {
   snapshot.movements.size == network.routes.size and are_protected(network, snapshot.levels)
+}
+
+// There's a value for each input, and all that a formula or a delay may look back to.
+pub spec fn can_step(network: Network, inputs: [F64], history: [Snapshot]) -> Bool {
+  stays_within(network.names.inputs, inputs.size)
+    and every snapshot in history { is_sound(network, snapshot) }
 }
 
 // What the first `count` routes took out of a stock.

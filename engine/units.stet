@@ -24,6 +24,9 @@ pub fn request(rate: F64, carry: Fraction) -> Request? {
   if rate <= 0.0 { return Request { units: 0, carry } }  // A flow never runs backward.
 
   whole = try rate.floor().to_int(0, Int.max_value())
+  prove 0.0 < rate < 1.0e19
+  prove 0.0 <= rate - rate.floor() <= 1.0
+  prove 0.0 <= (rate - rate.floor()) * F64(parts_per_unit) <= 1.0e9
   fraction = ((rate - rate.floor()) * F64(parts_per_unit)).round().to_int(0, parts_per_unit)
     else panic("a number is within 1 of its floor")
   parts = carry + fraction
