@@ -63,8 +63,15 @@ outgrows 64 bits, stops the run at that period. The earlier periods can still be
 can mend it.
 
 Free each model, list, message and problem with its `stockflow_drop_` function. Nothing else may use
-a model while a call runs or edits it. A name that isn't UTF-8, or a lack of memory, aborts the
-process unless the call is inside `stockflow_TRY`, as [hosts/c/tests.c](hosts/c/tests.c) shows.
+a model while a call runs or edits it.
+
+A name that isn't UTF-8, an unknown kind of term or operator, or a lack of memory aborts the process
+unless the call is inside `stockflow_TRY`, as [hosts/c/tests.c](hosts/c/tests.c) shows.
+- Every call that builds, runs, edits or frees a model has to use the same heap, and a result is
+  freed with the heap of the call that made it. Mixing them corrupts memory. For a model that was
+  built outside `stockflow_TRY`, pass NULL.
+- A call that's stopped loses every model and result in its heap, so give each model its own. With
+  NULL, it loses just a model that it was running or editing. Don't use or free what's lost.
 
 A model keeps its whole history, at about 48 bytes for each flow in each period. 400 flows over
 10,000 periods took about half a second, and recomputing the last 100 periods took 4 ms.

@@ -89,6 +89,22 @@ static void test_feedback_through_a_curve_and_a_delay(void) {
   stockflow_drop_Model(&model);
 }
 
+static void test_a_formula_that_looks_back(void) {
+  // IF(period, what taps last sent + the town's level two periods ago, 1)
+  stockflow_Flow growing = taps;
+  growing.rate = (stockflow_TermList)FORMULA(
+      {.kind = stockflow_Term_period},
+      {.kind = stockflow_Term_last_sent, .last_sent = TEXT("taps")},
+      {.kind = stockflow_Term_earlier_level,
+       .earlier_level = {.stock = TEXT("town"), .periods_ago = 2}},
+      APPLY(add), NUMBER(1), {.kind = stockflow_Term_choose});
+  stockflow_Model model = build(&(stockflow_Definition){
+      .periods = 9, .stocks = stocks, .flows = LIST(stockflow_Flow, growing)});
+  assert(stockflow_Model_run_until(&model, 5).kind == stockflow_NothingOrProblem_ok);
+  EXPECT_LEVELS(&model, "town", 1, 2, 3, 5, 9);
+  stockflow_drop_Model(&model);
+}
+
 static void test_an_edit_recomputes_from_its_period(void) {
   stockflow_Flow metered = taps;
   metered.rate = (stockflow_TermList)FORMULA(NUMBER(12), INPUT("price"), APPLY(divide));
@@ -142,15 +158,48 @@ static void test_the_host_survives_a_model_that_is_too_large(void) {
   assert(stockflow_TRY(&heap, built = stockflow_Model_new(&definition)) == stockflow_RETURNED);
   assert(built.kind == stockflow_ModelOrProblem_ok);
   assert(stockflow_TRY(&heap, stockflow_Model_run(&built.ok)) == stockflow_OUT_OF_MEMORY);
+  assert(stockflow_TRY(&heap, stockflow_Model_computed(&built.ok)) == stockflow_HEAP_LOST);
+}
+
+static void test_a_model_is_built_run_and_freed_with_one_heap(void) {
+  static stockflow_Heap heap = {.limit = 1 << 20};
+  static stockflow_ModelOrProblem built;
+  stockflow_Definition definition = {.periods = 100, .stocks = stocks};
+  assert(stockflow_TRY(&heap, built = stockflow_Model_new(&definition)) == stockflow_RETURNED);
+  assert(built.kind == stockflow_ModelOrProblem_ok);
+  assert(stockflow_TRY(&heap, stockflow_Model_run(&built.ok)) == stockflow_RETURNED);
+  assert(stockflow_Model_computed(&built.ok) == 100);
+  assert(stockflow_TRY(&heap, stockflow_drop_Model(&built.ok)) == stockflow_RETURNED);
+}
+
+static void test_the_host_survives_a_name_that_is_not_utf8(void) {
+  stockflow_Definition latin1 = {.stocks = LIST(stockflow_Stock, {.name = TEXT("caf\xe9")})};
+  assert(stockflow_TRY(NULL, stockflow_Model_new(&latin1)) == stockflow_PANICKED);
+}
+
+static stockflow_TryStatus try_reading(const stockflow_Model *model, stockflow_Str stock) {
+  return stockflow_TRY(NULL, stockflow_Model_levels(model, stock, 0));
+}
+
+static void test_a_model_with_no_heap_survives_a_read_of_such_a_name(void) {
+  stockflow_Model model = build(&(stockflow_Definition){.periods = 1, .stocks = stocks});
+  assert(try_reading(&model, STR("caf\xe9")) == stockflow_PANICKED);
+  run(&model);
+  EXPECT_LEVELS(&model, "lake", 25);
+  stockflow_drop_Model(&model);
 }
 
 int main(void) {
   test_rationing(taps, canal);
   test_rationing(canal, taps);
   test_feedback_through_a_curve_and_a_delay();
+  test_a_formula_that_looks_back();
   test_an_edit_recomputes_from_its_period();
   test_a_bad_definition_is_explained();
   test_the_definition_is_copied();
   test_the_host_survives_a_model_that_is_too_large();
+  test_a_model_is_built_run_and_freed_with_one_heap();
+  test_the_host_survives_a_name_that_is_not_utf8();
+  test_a_model_with_no_heap_survives_a_read_of_such_a_name();
   puts("The C tests passed.");
 }
