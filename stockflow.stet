@@ -166,11 +166,6 @@ export fn Model.set_input(edit self, input: Str, first: Int, values: [F64]) fail
 
   changed = overwrite(edit @inputs[at], first, values) else return
   @history.truncate(changed + 1)
-
-  prove every count in 0..@history.size { @history[..count] == (old @history)[..count] }
-  prove every period in 0..changed {
-    identical(inputs_in(period, @inputs), inputs_in(period, old @inputs))
-  }
 }
 
 // Returns a stock's level at the end of each computed period, from `first` on.

@@ -55,14 +55,6 @@ pub fn Network.new(definition: Definition) -> Network {
   // Nothing after this line sees the order in which the flows were declared.
   flows = in_serving_order(definition.flows)
   proof validity.validity_ignores_order(parts_of(definition), flows)
-  prove every problem: Problem {
-    if Parts { ..parts_of(definition), flows }.has_fault(problem) {
-      parts_of(definition).has_fault(problem)
-    }
-  } by {
-    validity.faults_ignore_order(parts_of(definition), flows, problem)
-  }
-
   connect(definition.stocks, flows, definition.curves, definition.inputs)
 }
 

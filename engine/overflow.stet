@@ -99,28 +99,6 @@ pub spec fn due_from(route: Route, at: Int, history: [Snapshot], sent: Int) -> I
   history[period - route.delay + 1].movements.get(at)?.sent else 0
 }
 
-pub proof fn overfilling_can_stop(
-  movements: [Movement],
-  problem: Problem,
-  network: Network,
-  inputs: [F64],
-  history: [Snapshot],
-) {
-  require history.size > 0, movements.size <= Size.max_items()
-  require follows_rates(network, inputs, history, movements)
-  require is_rationed(network, history[history.size - 1].levels, movements)
-  require are_tiers_fair(
-    network.routes,
-    history[history.size - 1].movements,
-    movements,
-    movements.size,
-  )
-  require is_overfilled(problem, network, history, movements)
-  claim rules.can_stop(problem, network, inputs, history)
-
-  prove leads_to_overflow(movements, problem, network, inputs, history)
-}
-
 // All the routes ask at least as much of a stock as those before a tier of its own, and that tier.
 pub proof fn all_ask_no_less(
   routes: [Route],

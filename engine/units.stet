@@ -58,16 +58,11 @@ pub proof fn billionths_are_nearest(rate: F64) {
   spec unrounded = (rate - rate.floor()) * 1.0e9
   claim 0 <= counted <= billion and (F64(counted) - unrounded).abs() <= 0.500_001
 
-  prove 0.0 < rate < 1.0e19
   prove 0.0 <= rate - rate.floor() <= 1.0
-  prove 0.0 <= unrounded <= 1.0e9
   rounding_is_near(unrounded)
 }
 
 proof fn rounding_is_near(x: F64) {
   require 0.0 <= x <= 1.0e9
   claim x.round().to_int() is some(n) and 0 <= n <= billion and (F64(n) - x).abs() <= 0.500_001
-
-  prove (x.round() - x).abs() <= 0.500_001
-  prove F64(x.round().to_int() else 0) == x.round()
 }

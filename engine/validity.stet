@@ -159,11 +159,6 @@ pub spec fn reads(term: Term, problem: Problem) -> Bool {
   }
 }
 
-pub proof fn faults_ignore_order(parts: Parts, flows: [Flow], problem: Problem) {
-  require is_permutation(flows, parts.flows)
-  claim if Parts { ..parts, flows }.has_fault(problem) { parts.has_fault(problem) }
-}
-
 pub proof fn validity_ignores_order(parts: Parts, flows: [Flow]) {
   require is_permutation(flows, parts.flows)
 

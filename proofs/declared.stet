@@ -212,6 +212,10 @@ proof fn first_totals_by_name(
 
   if count > 0 {
     first_totals_by_name(model, definition, at, period, count - 1)
+
+    // The last of these flows names the stock just if its route leads there.
+    prove (flows[count - 1].target == stock) == (model.network.routes[count - 1].target == at)
+      and model.movement(flows[count - 1].name, period) == movements[count - 1]
   }
 }
 
