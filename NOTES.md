@@ -12,6 +12,17 @@ SPEC.md is silent on these. Each says what the library does today.
   flows.
 - **How do flows of equal priority share?** In proportion to what they asked for.
 - **May a delay change during a run?** No, it's a fixed number of periods for each flow.
+- **Should rounding alone count as being held back?** It does. Each flow rounds its own request, so
+  two that each ask for half of 101 units ask for 51, and one is reported as a unit short. The
+  alternative is to round a stock's outflows together.
+- **Should a name that isn't UTF-8 be a problem that the host can show?** It aborts the process,
+  outside `stockflow_TRY`. The alternative is to take names as bytes, which changes the C types.
+- **Should a model's size have a limit?** It has none, so a mistyped number of periods can use up
+  the host's memory, unless the host caps it with a heap.
+- **Should formulas match the spreadsheet's own arithmetic?** They use plain doubles, so 0.1 + 0.2
+  doesn't equal 0.3, and 0 to the power of 0 is 1. The alternative needs the host's rules.
+- **May a level dip below -2^63 within a period?** No. It has to fit after its outflows have left,
+  even if what arrives would bring it back. The alternative is to test just the closing level.
 
 ## Rules that must always hold
 1. No unit is ever made or lost. The stocks and what's in transit always add up to the same total.
@@ -31,7 +42,6 @@ SPEC.md is silent on these. Each says what the library does today.
 - A rate is rounded to a billionth of a unit, and a flow's requests add up to the total of its rates,
   rounded half up.
 - Levels are exact to 64 bits, but a formula sees them as doubles, which round above 2^53.
-- A level also has to fit in 64 bits after its outflows have left, before what arrives is added.
 - A curve is read from the nearer of the two points around x, so one of them may be as far off as
   1e99. If both are that far, x is lost in rounding.
 - A flow may lead back to its own source, as equipment does that goes away for repair.

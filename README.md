@@ -73,8 +73,9 @@ unless the call is inside `stockflow_TRY`, as [hosts/c/tests.c](hosts/c/tests.c)
 - A call that's stopped loses every model and result in its heap, so give each model its own. With
   NULL, it loses just a model that it was running or editing. Don't use or free what's lost.
 
-A model keeps its whole history, at about 48 bytes for each flow in each period. 400 flows over
-10,000 periods took about half a second, and recomputing the last 100 periods took 4 ms.
+A model keeps its whole history, at about 48 bytes for each flow and 8 for each stock in each
+period. 400 flows over 10,000 periods took about half a second, and recomputing the last 100 periods
+took 4 ms.
 
 ## What's proved, and what's tested
 These are proved for every model and every series of runs and edits. They speak of the names, ends,
@@ -83,9 +84,9 @@ delays and priorities that the host declared ([proofs/](proofs)).
   began with. Each stock starts as declared, and changes by just what's sent and delivered by the
   flows that name it. A protected stock is never negative, and nor is what's in transit.
 - **Delays.** A flow delivers what it had under way, and then what it sent exactly its delay ago.
-- **Requests.** A flow's requests add up to the total of its rates, each counted in billionths,
-  rounded half up. Each rate is the value of its formula, which reads the very input, stock, flow,
-  curve and earlier period that it names.
+- **Requests.** A flow's requests add up to the total of its rates, rounded half up. Each rate is
+  the value of its formula, to the nearest billionth, and the formula reads the very input, stock,
+  flow, curve and earlier period that it names.
 - **Priority.** No flow sends more than it requested. One sends less only if its source is protected
   and gave out all that it opened with, and none of that went to a less urgent flow.
 - **Sharing.** However many flows have one source and priority, each gets within a unit of its
@@ -93,29 +94,34 @@ delays and priorities that the host declared ([proofs/](proofs)).
   cost the most, and then to the names that sort first.
 - **Order.** Two definitions that differ only in the order of their flows build identical models, or
   are both refused with the same problem.
-- **Edits.** An edit changes just the values that it names, and keeps the results of all earlier
-  periods. A refused edit changes nothing. An edited model agrees with a new one that has the same
-  inputs, in every period that both have computed.
+- **Edits.** An edit changes just the values that it names, and keeps the results of all periods
+  before the first value that differs. A refused edit changes nothing. An edited model agrees with a
+  new one that has the same inputs, in every period that both have computed.
 - **Series.** They show the results of the stock or flow that's named, and the held-back periods are
   exactly those in which a flow sent less than it requested.
 - **Refusals.** A definition is accepted just if it's valid, as
   [engine/validity.stet](engine/validity.stet) spells out. An edit or a read is refused just for an
-  undeclared name, periods out of range or a value that isn't finite. A run to a period in range
-  gets there, unless a rate is an error or 2^63 or more, or it reports an overflow.
+  undeclared name, periods out of range or a value that isn't finite. The problem that's reported is
+  a real one, with the right name and period.
+- **Runs.** A run to a period in range gets there, unless a rate is an error or 2^63 or more, or a
+  level or what's in transit really outgrows 64 bits. It names that stock or flow, and the period. A
+  level has to fit after its outflows too, before what arrives is added.
+- **Crashes.** Every call ends, and none panics, with one exception: the record of what rounding has
+  cost a flow is checked for overflow as it runs. That would take nine billion periods.
 
 Where the proofs stop:
-- They cover calls that return. It isn't proved that no call panics, or that each one ends. Indexes
-  and sums that the compiler couldn't prove safe are checked at run time.
-- Formulas, curves and the count of billionths are proved to match plain definitions that also
-  compute in doubles ([engine/meaning.stet](engine/meaning.stet), `height` and `billionths`). How
-  near those are to exact arithmetic isn't proved.
+- The other rules are about calls that return. Nothing is proved about running out of memory, or
+  about the arguments that abort a C call, above.
+- Formulas and curves are proved to match definitions that also compute in doubles
+  ([engine/meaning.stet](engine/meaning.stet) and `height`), and the one for curves repeats the
+  code's arithmetic. How near those are to exact arithmetic isn't proved.
+- The nearest billionth is measured in doubles too. A rate that's within a millionth of a billionth
+  of halfway between two may go either way.
 
 These are only tested:
-- That a rate counts as the nearest billionth, and that curves and operators give the numbers that
-  you'd work out by hand.
-- That an overflow is only reported when it's real, and names the right stock or flow.
-- Which problem a refused definition, edit or read reports, and its message.
-- That an edit keeps the results from its first period up to the first value that differs.
+- That curves and operators give the numbers that you'd work out by hand, and that a curve stays
+  between its points.
+- The wording of the messages.
 - That the order of the stocks, curves and inputs doesn't affect the results.
 - The C interface, whose tests test/hosts.sh builds and runs.
 
