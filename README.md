@@ -85,8 +85,8 @@ delays and priorities that the host declared ([proofs/](proofs)).
   flows that name it. A protected stock is never negative, and nor is what's in transit.
 - **Delays.** A flow delivers what it had under way, and then what it sent exactly its delay ago.
 - **Requests.** A flow's requests add up to the total of its rates, rounded half up. Each rate is
-  the value of its formula, to the nearest billionth, and the formula reads the very input, stock,
-  flow, curve and earlier period that it names.
+  the value of its formula, to the nearest billionth, or 0 if that's negative. The formula reads the
+  very input, stock, flow, curve and earlier period that it names.
 - **Priority.** No flow sends more than it requested. One sends less only if its source is protected
   and gave out all that it opened with, and none of that went to a less urgent flow.
 - **Sharing.** However many flows have one source and priority, each gets within a unit of its
