@@ -82,6 +82,9 @@ pub spec fn follows_rates(
 pub spec fn rate_of(route: Route, network: Network, inputs: [F64], history: [Snapshot]) -> F64? {
   require history.size > 0
 
+  // No real history is this long, but a proof's may be.
+  if history.size > Size.max_items() { return none }
+
   scene = Scene {
     names: route.rate.names,
     curves: network.curves,
