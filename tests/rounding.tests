@@ -1,0 +1,120 @@
+// Rounding alone never makes a shortage.
+
+import ../definition { Definition, Flow, Input, Stock, Term }
+import ../stockflow { Model, Shortfall }
+
+fn flow(name: Str, take rate: List<Term>, priority: Int = 0) -> Flow {
+  Flow { name, source: "stock", target: "sink", rate, priority }
+}
+
+fn fixed(name: Str, rate: F64, priority: Int = 0) -> Flow { flow(name, [:number(rate)], priority) }
+
+fn share(name: Str, part: F64, priority: Int = 0) -> Flow {
+  flow(name, [:level("stock"), :number(part), :apply(:multiply)], priority)
+}
+
+// One protected stock with these outflows, which gets `arrivals` in each period.
+fn line(initial: Int, flows: [Flow], periods: Int = 1, arrivals: F64 = 0.0) -> Definition {
+  supply = Flow { name: "supply", source: "well", target: "stock", rate: [:number(arrivals)] }
+  Definition {
+    periods,
+    stocks: [
+      Stock { name: "stock", initial },
+      Stock { name: "well", may_go_negative: true },
+      Stock { name: "sink" },
+    ],
+    flows: flows + [supply],
+  }
+}
+
+fn finished(definition: Definition) -> Model {
+  var model = Model(definition)
+  model.run()
+  model
+}
+
+// What a flow requested in each period, and sent in full.
+fn served(model: Model, name: Str) -> List<Int> {
+  expect model.held_back(name) == []
+  model.flow(name).map(row => row.requested)
+}
+
+fn requested_and_sent(model: Model, name: Str) -> List<(Int, Int)> {
+  model.flow(name).map(row => (row.requested, row.sent))
+}
+
+test "a line that makes one part a day yields 95 good and 5 scrap" {
+  flows = [share("good", 0.95), share("scrap", 0.05, each(1, 0))]
+  model = finished(line(1, flows, 100, 1.0))
+  scrap = List.filled_by(100, period => Int(period % 20 == 10))
+  expect served(model, "scrap") == scrap
+  expect served(model, "good") == scrap.map(units => 1 - units)
+  expect model.levels("stock") == List.filled(100, 1)
+}
+
+test "of two halves of an odd level, the less urgent is put off, and then the later name" {
+  equal = finished(line(101, [share("a", 0.5), share("b", 0.5)]))
+  expect served(equal, "a") == [51] and served(equal, "b") == [50]
+
+  b_first = finished(line(101, [share("a", 0.5), share("b", 0.5, -1)]))
+  expect served(b_first, "a") == [50] and served(b_first, "b") == [51]
+}
+
+test "nothing is put off at an unprotected stock" {
+  var definition = line(101, [share("a", 0.5), share("b", 0.5)])
+  definition.stocks[0].may_go_negative = true
+  model = finished(definition)
+  expect served(model, "a") == [51] and served(model, "b") == [51]
+  expect model.levels("stock") == [-1]
+}
+
+test "a less urgent flow that isn't covered is held back alone" {
+  model = finished(line(101, [share("a", 0.5), share("b", 0.5), fixed("c", 10.0, 1)]))
+  expect served(model, "a") == [51] and served(model, "b") == [50]
+  expect model.held_back("c") == [Shortfall { period: 0, units: 10 }]
+}
+
+test "equal flows whose rates don't fit are all rationed" {
+  three = finished(line(101, [share("a", 0.5), share("b", 0.5), fixed("c", 10.0)]))
+  for name in ["a", "b"] { expect requested_and_sent(three, name) == [(51, 46)] }
+  expect requested_and_sent(three, "c") == [(10, 9)]
+
+  two = finished(line(100, [fixed("a", 50.5), fixed("b", 50.5)]))
+  for name in ["a", "b"] {
+    expect requested_and_sent(two, name) == [(51, 50)]
+    expect two.held_back(name) == [Shortfall { period: 0, units: 1 }]
+  }
+}
+
+test "three thirds fit" {
+  flows = ["a", "b", "c"].map(name => flow(name, [:level("stock"), :number(3.0), :apply(:divide)]))
+  model = finished(line(2, flows, 3, 2.0))
+  expect served(model, "a") == [1, 0, 1] and served(model, "b") == [1, 0, 1]
+  expect served(model, "c") == [0, 1, 1]
+  expect model.levels("stock") == [2, 3, 2]
+}
+
+test "the request that's furthest above what's due is put off, however urgent" {
+  model = finished(line(2, [fixed("a", 0.6, 0), fixed("b", 0.7, 1), fixed("c", 0.7, 2)]))
+  expect served(model, "a") == [0] and served(model, "b") == [1] and served(model, "c") == [1]
+}
+
+test "a unit that's put off waits for a rate with a fraction, before and after an edit" {
+  var definition = line(1, [fixed("a", 0.5), flow("b", [:input("b")])], 5, 5.0)
+  definition.inputs = [Input { name: "b", values: [0.5, 0.0, 2.0, 0.25, 0.25] }]
+  var model = finished(definition)
+  expect served(model, "a") == [1, 0, 1, 0, 1] and served(model, "b") == [0, 0, 2, 1, 0]
+
+  model.set_input("b", 2, [2.25])
+  model.run()
+  expect served(model, "a") == [1, 0, 1, 0, 1] and served(model, "b") == [0, 0, 3, 0, 0]
+}
+
+test "an excess of a millionth of a unit is ignored, and no more" {
+  within = finished(line(1, [fixed("a", 0.5), fixed("b", 0.500_001)]))
+  expect served(within, "a") == [0] and served(within, "b") == [1]
+
+  beyond = finished(line(1, [fixed("a", 0.5), fixed("b", each(0.500_001_001, 0.500_002))]))
+  expect served(beyond, "a") == [1] and requested_and_sent(beyond, "b") == [(1, 0)]
+  expect beyond.held_back("b") == [Shortfall { period: 0, units: 1 }]
+}
