@@ -1,7 +1,7 @@
 // A stock-and-flow engine for spreadsheets. The host builds a Model from a Definition, runs it, and
 // reads its time series. After an edit to an input, the next run starts from the edited period.
 
-part proofs/declared, proofs/laws, proofs/rivals
+part proofs/covered, proofs/declared, proofs/laws, proofs/rivals
 
 // A panic would abort the spreadsheet, with its unsaved work.
 must only panic explicitly

@@ -1,7 +1,10 @@
 // Rounding alone never makes a shortage.
 
+import random { Rng }
 import ../definition { Definition, Flow, Input, Stock, Term }
 import ../stockflow { Model, Shortfall }
+
+const billion = 1_000_000_000
 
 fn flow(name: Str, take rate: List<Term>, priority: Int = 0) -> Flow {
   Flow { name, source: "stock", target: "sink", rate, priority }
@@ -117,4 +120,52 @@ test "an excess of a millionth of a unit is ignored, and no more" {
   beyond = finished(line(1, [fixed("a", 0.5), fixed("b", each(0.500_001_001, 0.500_002))]))
   expect served(beyond, "a") == [1] and requested_and_sent(beyond, "b") == [(1, 0)]
   expect beyond.held_back("b") == [Shortfall { period: 0, units: 1 }]
+}
+
+// Cuts a level into `count` rates, in billionths. They add up to it, or to a little more or less.
+fn split(edit rng: Rng, level: Int, count: Size) -> List<Int> {
+  grain = [1, billion / 10, billion / 2, billion][rng.below(4)]
+  total = max(level * billion + [0, 0, 0, 1000, 1001, -grain, grain][rng.below(7)], 0)
+  var cuts = List.filled_by(count - 1, _ => rng.below(total / grain + 1) * grain) + [0, total]
+  cuts.sort()
+  List.filled_by(count, at => cuts[at + 1] - cuts[at])
+}
+
+test "however a stock is split, a flow that it covers is never held back" (seed: u64) {
+  var rng = random.new(seed)
+  periods = 30
+  flows = List.filled_by(1 + rng.below(8), n => flow("{n}", [:input("{n}")], rng.below(3)))
+  var level = rng.below(5)
+  var model = Model(Definition {
+    ..line(level, flows, periods, F64(rng.below(40)) / 4.0),
+    inputs: flows.map(outflow => Input { name: outflow.name, values: List.filled(periods, 0.0) }),
+  })
+
+  // Each flow's rates so far, less its requests, in billionths.
+  var due = List.filled(flows.size, 0)
+  for period in 0..periods {
+    rates = split(edit rng, level, flows.size)
+    for at, rate in rates { model.set_input("{at}", period, [F64(rate) / 1.0e9]) }
+    model.run_until(period + 1)
+
+    for at, rate in rates {
+      var demand = 0
+      for other_at, other in flows {
+        if other.priority <= flows[at].priority { demand += rates[other_at] }
+      }
+
+      row = model.flow("{at}", period)[0]
+      if demand <= level * billion + 1000 { expect row.sent == row.requested }
+      expect rate / billion <= row.requested <= rate.ceil_div(billion)
+
+      // No unit is asked for twice, and one that's still due is asked for when the stock has room.
+      due[at] += rate - row.requested * billion
+      expect due[at] >= -billion / 2
+      if due[at] >= billion / 2 and row.requested * billion < rate {
+        expect flows.sum(outflow => model.flow(outflow.name, period)[0].sent) == level
+      }
+    }
+
+    level = model.levels("stock", period)[0]
+  }
 }
