@@ -39,10 +39,25 @@ arithmetic, comparisons, curves and `choose`, which is IF.
 In each period:
 1. Every rate is computed from the state in which the period opened. Fractions carry over, so a rate
    of 2.5 asks for 3, 2, 3, 2. A negative rate asks for nothing.
+   Rounding alone never makes a shortage, as described below.
 2. A protected stock gives out at most what it opened with, lowest priority number first. Equal
    priorities share in proportion to their requests, and take turns at the odd units.
 3. Units that were sent `delay` periods ago reach their target. They count in its closing level, and
    can leave in the next period.
+
+### Rounding
+Rates are counted in billionths. What's *due* to a flow is the total of its rates so far, less its
+earlier requests. It requests that, rounded half up, but never more than this period's rate rounded
+up.
+
+A flow from a protected stock is *covered* if its rate, and those of the stock's other outflows that
+are as urgent or more, add up to no more than the stock opened with. An excess of up to a millionth
+of a unit is ignored, so that three thirds fit. A covered flow is never held back.
+
+If a stock's covered flows would request more than it opened with, the excess is *put off*, one unit
+each, from those whose request is above their rate. First comes the one whose request is furthest
+above what's due, then the less urgent, and then the name that sorts last by its bytes. That unit
+isn't in the request and isn't a shortfall, and it stays due. So two halves of 101 request 51 and 50.
 
 ## The calls
 Each name begins with `stockflow_`.
@@ -73,7 +88,7 @@ unless the call is inside `stockflow_TRY`, as [hosts/c/tests.c](hosts/c/tests.c)
 - A call that's stopped loses every model and result in its heap, so give each model its own. With
   NULL, it loses just a model that it was running or editing. Don't use or free what's lost.
 
-A model keeps its whole history, at about 48 bytes for each flow and 8 for each stock in each
+A model keeps its whole history, at about 56 bytes for each flow and 8 for each stock in each
 period. 400 flows over 10,000 periods took about half a second, and recomputing the last 100 periods
 took 4 ms.
 

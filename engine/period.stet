@@ -1,5 +1,6 @@
 // Advances every stock and flow by one period, in three stages:
-// 1. Each flow works out its request from the state in which the period opened.
+// 1. Each flow works out its request from the state in which the period opened. If rounding alone
+//    would make a stock short, the excess is put off.
 // 2. Units leave their sources, most urgent first, and protected stocks give only what they have.
 // 3. Units whose delay is over reach their targets.
 
@@ -9,12 +10,13 @@ import ./fairness { are_tiers_fair }
 import ./formula { Value }
 import ./network { Network }
 import ./overflow { is_overfilled }
+import ./rounding { put_off_excess }
 import ./rules {
   can_step, can_stop, follows_rates, is_balanced, is_on_time, is_rationed, is_sound, total_units,
 }
 import ./sending { send }
 import ./snapshot { Movement, Snapshot }
-import ./units { request }
+import ./units { Billionths, request }
 
 // The state before the first period.
 pub fn start(network: Network) -> Snapshot {
@@ -84,23 +86,27 @@ fn ask(network: Network, inputs: [F64], history: [Snapshot]) -> List<Movement> {
   }
 
   period = history.size - 1
-  var stack = List<Value>(), movements = List<Movement>()
+  var stack = List<Value>(), rates = List<Billionths>(), movements = List<Movement>()
 
   // The history keeps this list, so spare room would add up.
   movements.reserve(network.routes.size)
+  rates.reserve(network.routes.size)
   for at, route in network.routes {
     last = history[period].movements[at]
     rate = route.rate.evaluate(network.curves, inputs, history, edit stack)
       else fail Problem.bad_rate(NameInPeriod { name: route.name, period })
-    wanted = request(rate, last.carry)
+    wanted = request(rate, last.carry, last.put_off)
       else fail Problem.bad_rate(NameInPeriod { name: route.name, period })
+    rates.push(wanted.rate)
     movements.push(Movement {
       requested: wanted.units,
       in_transit: last.in_transit,
       carry: wanted.carry,
+      put_off: wanted.put_off,
       credit: last.credit,
     })
   }
 
+  put_off_excess(network, history[period].levels, rates, edit movements)
   movements
 }

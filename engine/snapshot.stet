@@ -9,6 +9,8 @@ pub data Movement {
   arrived: Units = 0,
   in_transit: Int = 0,
   carry: Fraction = first_carry,
+  // Units that were put off, and are still due.
+  put_off: Units = 0,
   credit: Int = 0,
 }
 

@@ -7,21 +7,27 @@ pub const parts_per_unit = 1_000_000_000
 
 pub type Fraction = Int where 0 <= it < parts_per_unit
 
+// A rate, counted in those parts. It's at most 2^63 units.
+pub type Billionths = i128 where 0 <= it <= 9_223_372_036_854_775_808_000_000_000
+
 // Starting at a half rounds a flow's running total to the nearest unit. From 0, three periods at a
 // rate of 1/3 would fall just short of one unit.
 pub const first_carry = parts_per_unit / 2
 
-// `carry` is the fraction that's left for the next period.
-pub data Request { units: Units, carry: Fraction }
+// `carry` is the fraction that's left for the next period, and `put_off` the whole units.
+pub data Request { rate: Billionths, units: Units, carry: Fraction, put_off: Units }
 
-// Returns none if the rate is too large to count, or isn't a number.
-pub fn request(rate: F64, carry: Fraction) -> Request? {
+// Asks for what's due, but for no more than the rate rounded up. Returns none if the rate is too
+// large to count, or isn't a number.
+pub fn request(rate: F64, carry: Fraction, put_off: Units) -> Request? {
   claim (result is not none) == is_countable(rate)
   claim if result is some(asked) {
-    asked.units * billion + asked.carry == carry + billionths(rate)
+    (asked.units + asked.put_off) * billion + asked.carry
+      == put_off * billion + carry + billionths(rate)
   }
 
-  if rate <= 0.0 { return Request { units: 0, carry } }  // A flow never runs backward.
+  // A flow never runs backward.
+  if rate <= 0.0 { return Request { rate: 0, units: 0, carry, put_off } }
 
   whole = try rate.floor().to_int(0, Int.max_value())
   prove 0.0 < rate < 1.0e19
@@ -30,7 +36,15 @@ pub fn request(rate: F64, carry: Fraction) -> Request? {
   fraction = ((rate - rate.floor()) * F64(parts_per_unit)).round().to_int(0, parts_per_unit)
     else panic("a number is within 1 of its floor")
   parts = carry + fraction
-  Request { units: try whole.checked_add(parts / parts_per_unit), carry: parts % parts_per_unit }
+
+  // A unit that was put off is asked for when the rate would otherwise be rounded down.
+  caught_up = Int(put_off > 0 and fraction > 0 and parts < parts_per_unit)
+  Request {
+    rate: i128(whole) * parts_per_unit + fraction,
+    units: try whole.checked_add(parts / parts_per_unit + caught_up),
+    carry: parts % parts_per_unit,
+    put_off: put_off - caught_up,
+  }
 }
 
 // The rest of this file is only for claims.

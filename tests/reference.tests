@@ -17,8 +17,8 @@ type Simulator {
   parcels: List<Parcel>,
   // The levels with which each period opened.
   openings: List<Map<Text, Int>> = [],
-  // These two are in billionths of a unit.
-  rate_totals: Map<Text, Int> = Map(),
+  // These two are in billionths of a unit. What's due to a flow is its rates less its requests.
+  due: Map<Text, Int> = Map(),
   credits: Map<Text, Int> = Map(),
 }
 
@@ -41,9 +41,8 @@ fn Simulator.advance(edit self) -> Map<Text, FlowPeriod>? {
   flows = copy @definition.flows
   @openings.push(@levels)
 
-  var requested = Map<Text, Int>(), sent = Map<Text, Int>()
-  for flow in flows { requested[flow.name] = try @request(flow) }
-
+  requested = try @requests()
+  var sent = Map<Text, Int>()
   for stock in copy @definition.stocks {
     for priority in Set.of(flows.map(flow => flow.priority)).keys().sorted() {
       rivals = flows.filter(flow => flow.source == stock.name and flow.priority == priority)
@@ -80,14 +79,52 @@ fn Simulator.carried(self, flow: Str, counts: fn(Parcel) -> Bool) -> Int {
   @parcels.sum(parcel => if parcel.flow == flow and counts(parcel) { parcel.units } else { 0 })
 }
 
-// A flow asks for what brings its requests up to the rounded total of its rates.
-fn Simulator.request(edit self, flow: Flow) -> Int? {
+// A flow asks for what's due, rounded half up, but for no more than its rate rounded up.
+fn Simulator.requests(edit self) -> Map<Text, Int>? {
+  var rates = Map<Text, Int>(), requested = Map<Text, Int>()
+  for flow in copy @definition.flows {
+    rate = try @rate(flow)
+    rates[flow.name] = rate
+    due = amount(@due, flow.name) + rate
+    @due[flow.name] = due
+    requested[flow.name] = min((due + billion / 2) / billion, rate.ceil_div(billion))
+  }
+
+  for stock in @definition.stocks {
+    if not stock.may_go_negative { @put_off(stock.name, rates, edit requested) }
+  }
+
+  for name, units in requested { @due.get_or_insert(name, 0) -= units * billion }
+  requested
+}
+
+fn Simulator.rate(self, flow: Flow) -> Int? {
   var terms = copy flow.rate
   rate = max(try @evaluate_last(edit terms), 0.0)
-  before = amount(@rate_totals, flow.name)
-  after = before + ((rate * 1.0e9).round().to_int() else panic("the samples' rates are small"))
-  @rate_totals[flow.name] = after
-  (after + billion / 2) / billion - (before + billion / 2) / billion
+  (rate * 1.0e9).round().to_int() else panic("the samples' rates are small")
+}
+
+fn Simulator.put_off(self, stock: Str, rates: Map<Text, Int>, edit requested: Map<Text, Int>) {
+  level = amount(@levels, stock)
+  outflows = @definition.flows.filter(flow => flow.source == stock)
+  covered = outflows.filter(flow => {
+    as_urgent = outflows.filter(other => other.priority <= flow.priority)
+    as_urgent.sum(other => amount(rates, other.name)) <= level * billion + 1000
+  })
+
+  while covered.sum(flow => amount(requested, flow.name)) > level {
+    above =
+      covered.filter(flow => amount(requested, flow.name) * billion > amount(rates, flow.name))
+    in_order = above.sorted_by(flow => {
+      (
+        amount(requested, flow.name) * billion - amount(@due, flow.name),
+        flow.priority,
+        flow.name[..],
+      )
+    })
+
+    requested.get_or_insert(in_order[above.size - 1].name, 0) -= 1
+  }
 }
 
 fn Simulator.divide(

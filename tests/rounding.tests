@@ -122,6 +122,32 @@ test "an excess of a millionth of a unit is ignored, and no more" {
   expect beyond.held_back("b") == [Shortfall { period: 0, units: 1 }]
 }
 
+test "a unit that's still due is dropped once it's asked for in a real shortage" {
+  var definition = line(1, [fixed("a", 0.5), flow("b", [:input("b")])], 3, 1.0)
+  definition.inputs = [Input { name: "b", values: [0.5, 1.25, 0.25] }]
+  definition.flows[1].priority = 1
+  model = finished(definition)
+  expect served(model, "a") == [1, 0, 1]
+  expect requested_and_sent(model, "b") == [(0, 0), (2, 1), (0, 0)]
+}
+
+test "two thousand flows split a stock, and take turns in the order of their names" {
+  flows = List.filled_by(2000, n => share(n.zero_pad(4), 0.000_5))
+  model = finished(line(1000, flows, 2, 1000.0))
+  for n in 0..2000 {
+    expect served(model, n.zero_pad(4)) == [Int(n < 1000), Int(n >= 1000)]
+  }
+}
+
+test "a single unit is put off at a level near the end of 64 bits" {
+  whole = 9_000_000_000_000_000_000
+  flows = [fixed("a", 0.5), fixed("b", 0.5), fixed("c", F64(whole))]
+  excess = List.filled_by(40, n => fixed("{n}", F64(whole), 1))
+  model = finished(line(whole + 1, flows + excess))
+  expect served(model, "a") == [1] and served(model, "b") == [0] and served(model, "c") == [whole]
+  expect model.held_back("0") == [Shortfall { period: 0, units: whole }]
+}
+
 // Cuts a level into `count` rates, in billionths. They add up to it, or to a little more or less.
 fn split(edit rng: Rng, level: Int, count: Size) -> List<Int> {
   grain = [1, billion / 10, billion / 2, billion][rng.below(4)]

@@ -5,13 +5,16 @@ import ../definition { Curve, Definition, EarlierLevel, Flow, Input, Operator, P
 
 // The most of each thing that a model has. `lag` limits delays and how far back a level is read,
 // and `tables` limits the curves, and the inputs. Each shape is large in just a few ways, so that
-// the plain simulator can keep up. With few stocks and priorities, flows often compete.
+// the plain simulator can keep up. With few stocks and priorities, flows often compete. In a
+// `split` model, each stock's outflows ask for about all of it between them, so rounding often
+// matters.
 pub table Shape | periods: Size | stocks: Size | flows: Size | priorities: Size | lag: Size
     | tables: Size {
   small   | 24  | 3  | 9  | 2 | 3  | 2
   crowded | 8   | 2  | 70 | 2 | 1  | 2
   long    | 120 | 2  | 6  | 2 | 60 | 2
   wide    | 6   | 16 | 40 | 9 | 3  | 20
+  split   | 40  | 3  | 16 | 3 | 1  | 2
 }
 
 // What a model's flows may refer to.
@@ -37,7 +40,7 @@ pub fn definition(edit rng: Rng, shape: Shape, scale: Int = 1) -> Definition {
     inputs: names(edit rng, shape.tables),
   }
 
-  Definition {
+  var model = Definition {
     periods,
     stocks: parts.stocks.map(name => {
       Stock { name, initial: rng.below(60) * scale, may_go_negative: rng.below(4) == 0 }
@@ -45,6 +48,28 @@ pub fn definition(edit rng: Rng, shape: Shape, scale: Int = 1) -> Definition {
     flows: parts.flows.map(name => flow(edit rng, name, parts)),
     curves: parts.curves.map(name => Curve { name, points: points(edit rng, scale) }),
     inputs: parts.inputs.map(name => Input { name, values: numbers(edit rng, periods, scale) }),
+  }
+
+  if shape is :split {
+    for stock in parts.stocks { split(edit rng, stock, edit model.flows) }
+  }
+
+  model
+}
+
+// Has each of a stock's outflows ask for a share of its level. A few ask for no more than they did,
+// and a few for no less.
+fn split(edit rng: Rng, stock: Str, edit flows: [Flow]) {
+  weights = flows.map(each => if each.source == stock { 1 + rng.below(3) } else { 0 })
+  for at, weight in weights {
+    if weight == 0 { continue }
+    part = F64(weight) / F64(weights.sum())
+    share: List<Term> = [:level(stock), :number(part), :apply(:multiply)]
+    flows[at].rate = match rng.below(8) {
+      0 => share + flows[at].rate + [Term.apply(:min)]
+      1 | 2 => share + flows[at].rate + [Term.apply(:max)]
+      else => share
+    }
   }
 }
 
