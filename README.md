@@ -99,9 +99,13 @@ delays and priorities that the host declared ([proofs/](proofs)).
   began with. Each stock starts as declared, and changes by just what's sent and delivered by the
   flows that name it. A protected stock is never negative, and nor is what's in transit.
 - **Delays.** A flow delivers what it had under way, and then what it sent exactly its delay ago.
-- **Requests.** A flow's requests add up to the total of its rates, rounded half up. Each rate is
-  the value of its formula, to the nearest billionth, or 0 if that's negative. The formula reads the
-  very input, stock, flow, curve and earlier period that it names.
+- **Requests.** Each request is that period's rate, rounded down or up. A flow's requests, and the
+  units that are put off and still due, add up to the total of its rates, rounded half up. Each rate
+  is the value of its formula, to the nearest billionth, or 0 if that's negative. The formula reads
+  the very input, stock, flow, curve and earlier period that it names.
+- **Rounding.** A covered flow is never held back. Requests are exactly as [Rounding](#rounding)
+  says: just the excess is put off, from those flows and in that order, and none at an unprotected
+  stock.
 - **Priority.** No flow sends more than it requested. One sends less only if its source is protected
   and gave out all that it opened with, and none of that went to a less urgent flow.
 - **Sharing.** However many flows have one source and priority, each gets within a unit of its
@@ -132,6 +136,9 @@ Where the proofs stop:
   code's arithmetic. How near those are to exact arithmetic isn't proved.
 - The nearest billionth is measured in doubles too. A rate that's within a millionth of a billionth
   of halfway between two may go either way.
+- Whether a flow is covered goes by the rates as they're computed and counted. Shares that add up to
+  the level on paper can exceed it by more than a millionth, if it's in the billions or there are
+  thousands of them. That counts as a real shortage.
 
 These are only tested:
 - That curves and operators give the numbers that you'd work out by hand, and that a curve stays
@@ -140,6 +147,6 @@ These are only tested:
 - That the order of the stocks, curves and inputs doesn't affect the results.
 - The C interface, whose tests test/hosts.sh builds and runs.
 
-In [tests/](tests), random models that are small, crowded, long or wide are compared with a plain
-simulator. Examples there go to a thousand curves, delays of a thousand periods, two thousand flows
-on one stock, and the ends of 64 bits.
+In [tests/](tests), random models that are small, crowded, long or wide, or that split their stocks
+into shares, are compared with a plain simulator. Examples there go to a thousand curves, delays of a
+thousand periods, two thousand flows on one stock, and the ends of 64 bits.

@@ -8,6 +8,7 @@ must only panic explicitly
 must terminate
 
 import ./definition { Definition, Flow, Input, NameInPeriod, Problem, Term }
+import ./engine/covering { Opening, still_due }
 import ./engine/fairness { are_tiers_fair }
 import ./engine/meaning { Scene }
 import ./engine/names { stays_within }
@@ -15,10 +16,11 @@ import ./engine/network { Network }
 import ./engine/period { start, step }
 import ./engine/rationing { add_credit }
 import ./engine/rules {
-  can_step, can_stop, follows_rates, is_balanced, is_on_time, is_rationed, is_sound, total_units,
+  can_step, can_stop, follows_rates, has_put_off_at_most, is_balanced, is_on_time, is_rationed,
+  is_sound, total_units,
 }
 import ./engine/snapshot { Movement, Snapshot }
-import ./engine/units { billion, billionths }
+import ./engine/units { billion, billionths, full_request }
 import ./engine/validity { has_fault, is_complete, is_input_fault, is_valid, is_value_fault }
 
 // A model, and the periods of it that have been computed.
@@ -47,6 +49,7 @@ pub type Model {
   claim every at in 1..@history.size {
     is_rationed(@network, @history[at - 1].levels, @history[at].movements)
   }
+  claim every count, snapshot in @history { has_put_off_at_most(count, snapshot) }
   // No result is stale: each is what its period's inputs now give, after the results before it.
   claim @history.size - 1 <= @periods and every series in @inputs { series.size == @periods }
   claim every period in 0..@history.size - 1 {

@@ -12,15 +12,17 @@ import ./network { Network }
 import ./overflow { is_overfilled }
 import ./rounding { put_off_excess }
 import ./rules {
-  can_step, can_stop, follows_rates, is_balanced, is_on_time, is_rationed, is_sound, total_units,
+  can_step, can_stop, follows_rates, has_put_off_at_most, is_balanced, is_on_time, is_rationed,
+  is_sound, opening_after, total_units,
 }
 import ./sending { send }
 import ./snapshot { Movement, Snapshot }
 import ./units { Billionths, request }
+import ./covering
 
 // The state before the first period.
 pub fn start(network: Network) -> Snapshot {
-  claim is_sound(network, result)
+  claim is_sound(network, result) and has_put_off_at_most(0, result)
   claim every at, route in network.routes {
     result.movements[at].in_transit == route.first_in_transit and result.movements[at].sent == 0
   }
@@ -47,6 +49,7 @@ pub fn step(network: Network, inputs: [F64], history: [Snapshot]) -> Snapshot {
   }
 
   claim if succeeds { follows_rates(network, inputs, history, result.movements) }
+  claim if succeeds { has_put_off_at_most(history.size, result) }
   claim if succeeds { is_balanced(network, opening, result) }
   claim if succeeds { is_on_time(network.routes, history, result.movements) }
   claim if succeeds { is_rationed(network, opening.levels, result.movements) }
@@ -60,6 +63,7 @@ pub fn step(network: Network, inputs: [F64], history: [Snapshot]) -> Snapshot {
   send(network, period, edit next.levels, edit next.movements)
   spec sent = next.movements
   proof fairness.stays_fair(network.routes, asked, sent, opening.movements, sent, sent.size)
+  proof covering.stays_rounded(opening_after(network, inputs, history), asked, sent)
 
   // What was sent follows the rules, so an overflow in delivering it is a real one.
   prove every problem: Problem {
@@ -72,6 +76,7 @@ pub fn step(network: Network, inputs: [F64], history: [Snapshot]) -> Snapshot {
   proof fairness.stays_fair(
     network.routes, asked, sent, opening.movements, next.movements, sent.size,
   )
+  proof covering.stays_rounded(opening_after(network, inputs, history), asked, next.movements)
   next
 }
 
@@ -82,7 +87,11 @@ fn ask(network: Network, inputs: [F64], history: [Snapshot]) -> List<Movement> {
   claim if fails problem { can_stop(problem, network, inputs, history) }
   claim if succeeds { follows_rates(network, inputs, history, result) }
   claim if succeeds {
-    every at, movement in result { movement.in_transit == previous[at].in_transit }
+    every at, movement in result {
+      movement.in_transit == previous[at].in_transit
+        and movement.credit == previous[at].credit
+        and movement.put_off <= history.size
+    }
   }
 
   period = history.size - 1
@@ -107,6 +116,7 @@ fn ask(network: Network, inputs: [F64], history: [Snapshot]) -> List<Movement> {
     })
   }
 
-  put_off_excess(network, history[period].levels, rates, edit movements)
+  prove rates == opening_after(network, inputs, history).rates
+  put_off_excess(network, history[period], rates, edit movements)
   movements
 }

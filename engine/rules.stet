@@ -1,12 +1,13 @@
 // The terms in which the rules of NOTES.md are claimed. None of this is compiled.
 
 import ../definition { Problem }
+import ./covering { Opening }
 import ./meaning { Scene }
 import ./names { stays_within }
 import ./network { Network, Route }
 import ./overflow { leads_to_overflow }
 import ./snapshot { Movement, Snapshot }
-import ./units { billion, billionths, is_countable }
+import ./units { billionths, is_countable }
 
 // All the units in a model: those in stocks, and those in transit.
 pub spec fn total_units(snapshot: Snapshot) -> Int {
@@ -26,7 +27,13 @@ pub spec fn is_sound(network: Network, snapshot: Snapshot) -> Bool {
 // There's a value for each input, and all that a formula or a delay may look back to.
 pub spec fn can_step(network: Network, inputs: [F64], history: [Snapshot]) -> Bool {
   stays_within(network.names.inputs, inputs.size)
-    and every snapshot in history { is_sound(network, snapshot) }
+    and (every snapshot in history { is_sound(network, snapshot) })
+    and every count, snapshot in history { has_put_off_at_most(count, snapshot) }
+}
+
+// A flow puts off at most one unit in a period, so what's still due can't overflow.
+pub spec fn has_put_off_at_most(units: Int, snapshot: Snapshot) -> Bool {
+  every movement in snapshot.movements { movement.put_off <= units }
 }
 
 // What the first `count` routes took out of a stock.
@@ -59,8 +66,7 @@ pub spec fn is_balanced(network: Network, opening: Snapshot, closing: Snapshot) 
     }
 }
 
-// In the period after `history`, each route's request and new carry add up to its rate and old
-// carry.
+// In the period after `history`, each route has a rate, and its request is rounded from that.
 pub spec fn follows_rates(
   network: Network,
   inputs: [F64],
@@ -69,14 +75,15 @@ pub spec fn follows_rates(
 ) -> Bool {
   require history.size > 0
 
-  previous = history[history.size - 1].movements
-  movements.size == network.routes.size
-    and previous.size == movements.size
-    and every at, route in network.routes {
-      rate_of(route, network, inputs, history) is some(rate)
-        and movements[at].requested * billion + movements[at].carry
-          == previous[at].carry + billionths(rate)
-    }
+  opening_after(network, inputs, history).leads_to(movements)
+    and every route in network.routes { rate_of(route, network, inputs, history) is not none }
+}
+
+pub spec fn opening_after(network: Network, inputs: [F64], history: [Snapshot]) -> Opening {
+  require history.size > 0
+
+  rates = network.routes.map(route => billionths(rate_of(route, network, inputs, history) else 0.0))
+  Opening { network, last: history[history.size - 1], rates }
 }
 
 pub spec fn rate_of(route: Route, network: Network, inputs: [F64], history: [Snapshot]) -> F64? {

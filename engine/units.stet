@@ -22,6 +22,12 @@ pub data Request { rate: Billionths, units: Units, carry: Fraction, put_off: Uni
 pub fn request(rate: F64, carry: Fraction, put_off: Units) -> Request? {
   claim (result is not none) == is_countable(rate)
   claim if result is some(asked) {
+    due = put_off * billion + carry - billion / 2 + billionths(rate)
+    asked.rate == billionths(rate) and asked.units == full_request(due, asked.rate)
+  }
+
+  claim if result is some(asked) { asked.put_off <= put_off }
+  claim if result is some(asked) {
     (asked.units + asked.put_off) * billion + asked.carry
       == put_off * billion + carry + billionths(rate)
   }
@@ -59,6 +65,11 @@ pub spec fn billionths(rate: F64) -> Int {
   whole = rate.floor().to_int() else 0
   fraction = ((rate - rate.floor()) * 1.0e9).round().to_int() else 0
   whole * billion + fraction
+}
+
+// What's due, rounded half up, but no more than the rate rounded up. Both are in billionths.
+pub spec fn full_request(due: Int, rate: Int) -> Int {
+  min((due + billion / 2) / billion, (rate + billion - 1) / billion)
 }
 
 // A rate has to be below 2^63.

@@ -36,4 +36,250 @@ pub proof fn covered_flow_is_never_held_back(
   spec flow = definition.flows[at]
   spec now = model.movement(flow.name, period)
   claim if model.covers(definition.flows, flow, period) { now.sent == now.requested }
+
+  route = route_of(model, definition, at)
+  opening = model.opening(period)
+  period_by_name(model, definition, period)
+  covers_by_name(model, definition, route, period)
+  if opening.covers(route) {
+    covering.covered_route_is_served(opening, model.history[period + 1].movements, route)
+  }
+}
+
+// A flow's rates up to and including this period's, less its earlier requests.
+spec fn Model.due(self, flow: Flow, period: Int) -> Int {
+  @total_rate(flow, period + 1) - @total_requested(flow, period) * billion
+}
+
+// What it requests if nothing is put off.
+spec fn Model.wanted(self, flow: Flow, period: Int) -> Int {
+  full_request(@due(flow, period), @rate(flow, period))
+}
+
+spec fn Model.may_put_off(self, definition: Definition, flow: Flow, period: Int) -> Bool {
+  definition.stocks.any(stock => stock.name == flow.source and not stock.may_go_negative)
+    and @covers(definition.flows, flow, period)
+    and @wanted(flow, period) * billion > @rate(flow, period)
+}
+
+// What those of `flows` that a stock covers ask of it.
+spec fn Model.covered_requests(
+  self,
+  definition: Definition,
+  flows: [Flow],
+  stock: Str,
+  period: Int,
+) -> Int {
+  flows.sum(flow => if flow.source == stock and @covers(definition.flows, flow, period) {
+    @movement(flow.name, period).requested
+  } else {
+    0
+  })
+}
+
+// A flow requests what's due, rounded half up, but no more than its rate rounded up. One unit of
+// that may be put off, but only as far as its stock's covered flows then still take all that it
+// opened with.
+pub proof fn only_the_excess_is_put_off(
+  model: Model,
+  definition: Definition,
+  at: Int,
+  period: Int,
+) {
+  require model.is_built_from(definition), 0 <= at < definition.flows.size
+  require 0 <= period < model.computed()
+
+  spec flow = definition.flows[at]
+  spec now = model.movement(flow.name, period)
+  spec wanted = model.wanted(flow, period)
+  claim now.requested == wanted
+    or (now.requested == wanted - 1
+      and model.may_put_off(definition, flow, period)
+      and model.covered_requests(definition, definition.flows, flow.source, period)
+        == model.level_after(flow.source, period))
+
+  // Every request is less than a unit from this period's rate.
+  claim -billion < now.requested * billion - model.rate(flow, period) < billion
+
+  // Nothing else is ever counted as put off.
+  claim model.movement(flow.name, -1).put_off == 0
+  claim now.put_off <= model.movement(flow.name, period - 1).put_off + wanted - now.requested
+
+  route = route_of(model, definition, at)
+  period_by_name(model, definition, period)
+  wanted_by_name(model, definition, at, period)
+  if model.opening(period).covers(route) {
+    flows = model.network.flows
+    covered_requests_by_name(model, definition, route, period, flows.size)
+    covered_requests_ignore_order(model, definition, flows, flow.source, period)
+  }
+}
+
+// A unit is put off first from the flow whose request is furthest above what's due, then from the
+// less urgent, and then from the name that sorts last.
+pub proof fn units_are_put_off_in_order(
+  model: Model,
+  definition: Definition,
+  at: Int,
+  other_at: Int,
+  period: Int,
+) {
+  require model.is_built_from(definition), 0 <= period < model.computed()
+  require 0 <= at < definition.flows.size, 0 <= other_at < definition.flows.size
+
+  spec flow = definition.flows[at]
+  spec other = definition.flows[other_at]
+
+  require model.movement(flow.name, period).requested < model.wanted(flow, period)
+  require other.source == flow.source, model.may_put_off(definition, other, period)
+  require model.movement(other.name, period).requested == model.wanted(other, period)
+
+  spec above = model.wanted(flow, period) * billion - model.due(flow, period)
+  spec other_above = model.wanted(other, period) * billion - model.due(other, period)
+  claim above >= other_above
+  claim if above == other_above {
+    flow.priority > other.priority or (flow.priority == other.priority and flow.name > other.name)
+  }
+
+  period_by_name(model, definition, period)
+  wanted_by_name(model, definition, at, period)
+  wanted_by_name(model, definition, other_at, period)
+  route = route_of(model, definition, at)
+  other_route = route_of(model, definition, other_at)
+  prove model.opening(period).is_ahead(route, other_route)
+  unfold network.are_rivals_together(model.network.routes)
+}
+
+// The rest of this file only serves those proofs.
+
+spec fn Model.opening(self, period: Int) -> Opening {
+  require 0 <= period < @history.size
+
+  rules.opening_after(@network, inputs_in(period, @inputs), @history[..period + 1])
+}
+
+proof fn period_by_name(model: Model, definition: Definition, period: Int) {
+  require model.is_built_from(definition), 0 <= period < model.computed()
+
+  spec movements = model.history[period + 1].movements
+  claim model.opening(period).leads_to(movements)
+
+  prove follows_rates(
+    model.network,
+    inputs_in(period, model.inputs),
+    model.history[..period + 1],
+    movements,
+  )
+}
+
+proof fn rate_by_name(model: Model, definition: Definition, route: Int, period: Int) {
+  require model.is_built_from(definition), 0 <= period < model.computed()
+  require 0 <= route < model.network.routes.size
+  claim model.opening(period).rates[route] == model.rate(model.network.flows[route], period)
+}
+
+proof fn wanted_by_name(model: Model, definition: Definition, at: Int, period: Int) {
+  require model.is_built_from(definition), 0 <= at < definition.flows.size
+  require 0 <= period < model.computed()
+
+  spec flow = definition.flows[at]
+  spec route = route_of(model, definition, at)
+  spec opening = model.opening(period)
+  claim opening.rates[route] == model.rate(flow, period)
+  claim opening.due(route) == model.due(flow, period)
+  claim opening.wanted(route) == model.wanted(flow, period)
+  claim opening.may_put_off(route) == model.may_put_off(definition, flow, period)
+
+  rate_by_name(model, definition, route, period)
+  carry_is_what_is_left(model, definition, at, period)
+  covers_by_name(model, definition, route, period)
+  prove model.total_rate(flow, period + 1)
+    == model.total_rate(flow, period) + model.rate(flow, period)
+  prove definition.stocks.any(stock => stock.name == flow.source and not stock.may_go_negative)
+    == not model.network.stocks[model.network.routes[route].source].may_go_negative
+}
+
+proof fn covers_by_name(model: Model, definition: Definition, route: Int, period: Int) {
+  require model.is_built_from(definition), 0 <= period < model.computed()
+  require 0 <= route < model.network.routes.size
+
+  spec flows = model.network.flows
+  spec source = model.network.stocks[model.network.routes[route].source]
+  claim model.opening(period).covers(route)
+    == (not source.may_go_negative and model.covers(definition.flows, flows[route], period))
+
+  flow = flows[route]
+  demand_by_name(model, definition, route, period, flows.size)
+  demand_ignores_order(model, flows, definition.flows, flow.source, flow.priority, period)
+}
+
+proof fn demand_by_name(model: Model, definition: Definition, route: Int, period: Int, count: Int) {
+  require model.is_built_from(definition), 0 <= period < model.computed()
+
+  spec routes = model.network.routes
+  spec flows = model.network.flows
+
+  require 0 <= route < routes.size, 0 <= count <= routes.size
+
+  claim model.demand(flows[..count], flows[route].source, flows[route].priority, period)
+    == model.opening(period).demand(routes[route].source, routes[route].priority, count)
+
+  if count > 0 {
+    demand_by_name(model, definition, route, period, count - 1)
+    rate_by_name(model, definition, count - 1, period)
+    prove (flows[count - 1].source == flows[route].source)
+      == (routes[count - 1].source == routes[route].source)
+  }
+}
+
+proof fn demand_ignores_order(
+  model: Model,
+  a: [Flow],
+  b: [Flow],
+  stock: Str,
+  priority: Int,
+  period: Int,
+) {
+  require is_permutation(a, b)
+  claim model.demand(a, stock, priority, period) == model.demand(b, stock, priority, period)
+}
+
+proof fn covered_requests_by_name(
+  model: Model,
+  definition: Definition,
+  route: Int,
+  period: Int,
+  count: Int,
+) {
+  require model.is_built_from(definition), 0 <= period < model.computed()
+
+  spec routes = model.network.routes
+  spec flows = model.network.flows
+
+  require 0 <= route < routes.size, 0 <= count <= routes.size
+  require not model.network.stocks[routes[route].source].may_go_negative
+
+  spec movements = model.history[period + 1].movements
+  claim model.covered_requests(definition, flows[..count], flows[route].source, period)
+    == model.opening(period).covered_requests(routes[route].source, movements, count)
+
+  if count > 0 {
+    covered_requests_by_name(model, definition, route, period, count - 1)
+    covers_by_name(model, definition, count - 1, period)
+    prove (flows[count - 1].source == flows[route].source)
+      == (routes[count - 1].source == routes[route].source)
+    prove model.movement(flows[count - 1].name, period) == movements[count - 1]
+  }
+}
+
+proof fn covered_requests_ignore_order(
+  model: Model,
+  definition: Definition,
+  flows: [Flow],
+  stock: Str,
+  period: Int,
+) {
+  require is_permutation(flows, definition.flows)
+  claim model.covered_requests(definition, flows, stock, period)
+    == model.covered_requests(definition, definition.flows, stock, period)
 }

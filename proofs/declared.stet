@@ -134,8 +134,8 @@ spec fn Model.total_rate(self, flow: Flow, count: Int) -> Int {
   range_list(0, count).sum(period => billionths(@value(flow.rate, period) else 0.0))
 }
 
-// A flow's requests add up to the total of its declared rate, rounded half up. No period is
-// computed in which that rate is an error.
+// A flow's requests, and the units that are put off and still due, add up to the total of its
+// declared rate, rounded half up. No period is computed in which that rate is an error.
 pub proof fn flow_asks_for_its_declared_rate(
   model: Model,
   definition: Definition,
@@ -146,7 +146,7 @@ pub proof fn flow_asks_for_its_declared_rate(
   require 0 <= count <= model.computed()
 
   spec flow = definition.flows[at]
-  claim model.total_requested(flow, count)
+  claim model.total_requested(flow, count) + model.movement(flow.name, count - 1).put_off
     == (model.total_rate(flow, count) + billion / 2) / billion
   claim count == 0 or model.value(flow.rate, count - 1) is not none
 
@@ -226,8 +226,8 @@ proof fn request_by_name(model: Model, definition: Definition, at: Int, period: 
   spec flow = definition.flows[at]
   spec now = model.movement(flow.name, period)
   claim model.value(flow.rate, period) is some(rate)
-    and now.requested * billion + now.carry
-      == model.movement(flow.name, period - 1).carry + billionths(rate)
+    and now.requested * billion + still_due(now)
+      == still_due(model.movement(flow.name, period - 1)) + billionths(rate)
 
   route = route_of(model, definition, at)
   prove follows_rates(
@@ -243,8 +243,8 @@ proof fn carry_is_what_is_left(model: Model, definition: Definition, at: Int, co
   require 0 <= count <= model.computed()
 
   spec flow = definition.flows[at]
-  claim model.total_requested(flow, count) * billion + model.movement(flow.name, count - 1).carry
-    == model.total_rate(flow, count) + billion / 2
+  claim still_due(model.movement(flow.name, count - 1))
+    == model.total_rate(flow, count) - model.total_requested(flow, count) * billion
 
   if count > 0 {
     carry_is_what_is_left(model, definition, at, count - 1)

@@ -1,0 +1,253 @@
+// The terms in which it's claimed how requests are rounded, and put off. None of this is compiled.
+
+import ./network { Network }
+import ./snapshot { Movement, Snapshot }
+import ./units { billion, full_request }
+import ./rules
+
+// All that a period's requests depend on. Each route has a rate, in billionths of a unit.
+pub spec data Opening { network: Network, last: Snapshot, rates: List<Int> }
+
+pub spec fn Opening.is_sound(self) -> Bool {
+  rules.is_sound(@network, @last)
+    and @rates.size == @network.routes.size
+    and every rate in @rates { rate >= 0 }
+}
+
+// The rates of those among the first `count` routes that leave a stock with this priority, or a
+// more urgent one.
+pub spec fn Opening.demand(self, stock: Int, priority: Int, count: Int) -> Int {
+  if not 0 < count <= min(@network.routes.size, @rates.size) { return 0 }
+  route = @network.routes[count - 1]
+  last = if route.source == stock and route.priority <= priority { @rates[count - 1] } else { 0 }
+  @demand(stock, priority, count - 1) + last
+}
+
+// The most demand that a stock covers.
+pub spec fn Opening.limit(self, stock: Int) -> Int {
+  (@last.levels.get(stock) else 0) * billion + billion / 1_000_000
+}
+
+pub spec fn Opening.covers(self, at: Int) -> Bool {
+  route = @network.routes.get(at) else return false
+  not @network.stocks[route.source].may_go_negative
+    and @demand(route.source, route.priority, @network.routes.size) <= @limit(route.source)
+}
+
+// What the covered ones among the first `count` routes ask of a stock.
+pub spec fn Opening.covered_requests(self, stock: Int, movements: [Movement], count: Int) -> Int {
+  if not 0 < count <= min(@network.routes.size, movements.size) { return 0 }
+  at = count - 1
+  is_counted = @network.routes[at].source == stock and @covers(at)
+  @covered_requests(stock, movements, at) + if is_counted { movements[at].requested } else { 0 }
+}
+
+// What a flow's rates so far exceed its requests by, in billionths.
+pub spec fn still_due(movement: Movement) -> Int {
+  movement.put_off * billion + movement.carry - billion / 2
+}
+
+pub spec fn Opening.due(self, at: Int) -> Int {
+  still_due(@last.movements.get(at) else Movement {}) + (@rates.get(at) else 0)
+}
+
+// What a route requests if nothing is put off.
+pub spec fn Opening.wanted(self, at: Int) -> Int { full_request(@due(at), @rates.get(at) else 0) }
+
+pub spec fn Opening.may_put_off(self, at: Int) -> Bool {
+  @covers(at) and @wanted(at) * billion > (@rates.get(at) else 0)
+}
+
+// Of a stock's routes, a later one is less urgent, or has a later name.
+pub spec fn Opening.is_ahead(self, at: Int, other: Int) -> Bool {
+  above = @wanted(at) * billion - @due(at)
+  other_above = @wanted(other) * billion - @due(other)
+  above > other_above or (above == other_above and at > other)
+}
+
+// Each route requests what it wants, less any unit that's put off, and the rest stays due. Just the
+// excess is put off, in the right order.
+pub spec fn Opening.leads_to(self, movements: [Movement]) -> Bool {
+  routes = @network.routes
+  @is_sound()
+    and movements.size == routes.size
+    and (every at, movement in movements {
+      source = routes[at].source
+      still_due(movement) == @due(at) - movement.requested * billion
+        and (movement.requested == @wanted(at)
+          or (movement.requested == @wanted(at) - 1
+            and @may_put_off(at)
+            and @covered_requests(source, movements, routes.size) == @last.levels[source]))
+    })
+    and (every at, stock in @network.stocks {
+      stock.may_go_negative or @covered_requests(at, movements, routes.size) <= @last.levels[at]
+    })
+    and every at in 0..routes.size {
+      every other in 0..routes.size {
+        is_spared = @may_put_off(other) and movements[other].requested == @wanted(other)
+        if movements[at].requested < @wanted(at)
+            and routes[other].source == routes[at].source
+            and is_spared {
+          @is_ahead(at, other)
+        }
+      }
+    }
+}
+
+// Requests that fit are sent in full.
+pub proof fn covered_route_is_served(opening: Opening, movements: [Movement], at: Int) {
+  require opening.leads_to(movements), opening.covers(at)
+  require rules.is_rationed(opening.network, opening.last.levels, movements)
+  claim movements[at].sent == movements[at].requested
+
+  routes = opening.network.routes
+  if movements[at].sent < movements[at].requested {
+    prove every other, route in routes {
+      if route.source == routes[at].source and route.priority <= routes[at].priority {
+        opening.covers(other)
+      }
+    } by {
+      demand_grows(
+        opening,
+        route.source,
+        route.priority,
+        routes[at].priority,
+        routes.size,
+        routes.size,
+      )
+    }
+
+    less_is_sent(opening, movements, at, routes.size)
+  }
+}
+
+// The rest of this file only serves the proofs.
+
+proof fn less_is_sent(opening: Opening, movements: [Movement], short: Int, count: Int) {
+  spec routes = opening.network.routes
+
+  require movements.size == routes.size, 0 <= short < routes.size, 0 <= count <= routes.size
+
+  spec stock = routes[short].source
+
+  require opening.covers(short), movements[short].sent < movements[short].requested
+  require every at, movement in movements {
+    movement.sent <= movement.requested
+      and (routes[at].source != stock or opening.covers(at) or movement.sent == 0)
+  }
+
+  claim rules.sent_from(stock, routes, movements, count) + Int(short < count)
+    <= opening.covered_requests(stock, movements, count)
+
+  if count > 0 { less_is_sent(opening, movements, short, count - 1) }
+}
+
+pub proof fn demand_grows(
+  opening: Opening,
+  stock: Int,
+  low: Int,
+  high: Int,
+  fewer: Int,
+  count: Int,
+) {
+  require opening.is_sound(), low <= high, 0 <= fewer <= count <= opening.rates.size
+  claim opening.demand(stock, low, fewer) <= opening.demand(stock, high, count)
+
+  if count > 0 {
+    demand_grows(opening, stock, low, high, min(fewer, count - 1), count - 1)
+  }
+}
+
+// Routes are in order of priority, so none before route `count` is less urgent than it.
+pub proof fn demand_so_far(opening: Opening, stock: Int, priority: Int, count: Int) {
+  require opening.is_sound(), 0 <= count <= opening.rates.size
+  require every at in 0..count { opening.network.routes[at].priority <= priority }
+  claim opening.demand(stock, priority, count) == opening.demand(stock, Int.max_value(), count)
+
+  if count > 0 { demand_so_far(opening, stock, priority, count - 1) }
+}
+
+// There are always enough units to put off, since covered requests fit once they're rounded down.
+pub proof fn rounded_down_fits(opening: Opening, stock: Int, movements: [Movement], count: Int) {
+  spec routes = opening.network.routes
+
+  require opening.is_sound(), movements.size == routes.size, 0 <= count <= routes.size
+  require 0 <= stock < opening.last.levels.size, opening.last.levels[stock] >= 0
+  require are_rounded_down(opening, stock, movements)
+
+  claim opening.covered_requests(stock, movements, count) <= opening.last.levels[stock]
+
+  if count > 0 {
+    rounded_down_fits(opening, stock, movements, count - 1)
+    priority = routes[count - 1].priority
+    within_demand(opening, stock, priority, movements, count)
+    demand_grows(opening, stock, priority, priority, count, routes.size)
+  }
+}
+
+pub spec fn are_rounded_down(opening: Opening, stock: Int, movements: [Movement]) -> Bool {
+  opening.is_sound() and movements.size == opening.rates.size and every at, movement in movements {
+    if opening.network.routes[at].source == stock and opening.covers(at) {
+      movement.requested * billion <= opening.rates[at]
+    }
+  }
+}
+
+proof fn within_demand(
+  opening: Opening,
+  stock: Int,
+  priority: Int,
+  movements: [Movement],
+  count: Int,
+) {
+  require are_rounded_down(opening, stock, movements), 0 <= count <= movements.size
+  require every at in 0..count { opening.network.routes[at].priority <= priority }
+  claim opening.covered_requests(stock, movements, count) * billion
+    <= opening.demand(stock, priority, count)
+
+  if count > 0 {
+    within_demand(opening, stock, priority, movements, count - 1)
+  }
+}
+
+// Changing route `at`'s request changes its own source's total alone.
+pub proof fn one_request_differs(
+  opening: Opening,
+  stock: Int,
+  a: [Movement],
+  b: [Movement],
+  at: Int,
+  count: Int,
+) {
+  spec routes = opening.network.routes
+
+  require a.size == routes.size, b.size == routes.size, 0 <= at < routes.size
+  require 0 <= count <= routes.size, opening.covers(at)
+  require every other in 0..routes.size { other == at or a[other].requested == b[other].requested }
+
+  claim opening.covered_requests(stock, a, count) - opening.covered_requests(stock, b, count)
+    == if at < count and routes[at].source == stock { a[at].requested - b[at].requested } else { 0 }
+
+  if count > 0 { one_request_differs(opening, stock, a, b, at, count - 1) }
+}
+
+// Rounding depends on nothing else in the movements.
+pub proof fn stays_rounded(opening: Opening, a: [Movement], b: [Movement]) {
+  require opening.leads_to(a), a.size == b.size
+  require every at in 0..a.size {
+    a[at].requested == b[at].requested and still_due(a[at]) == still_due(b[at])
+  }
+
+  claim opening.leads_to(b)
+
+  prove every stock in 0..opening.network.stocks.size {
+    opening.covered_requests(stock, a, a.size) == opening.covered_requests(stock, b, a.size)
+  } by {
+    same_requests(opening, stock, a, b, a.size)
+  }
+}
+
+proof fn same_requests(opening: Opening, stock: Int, a: [Movement], b: [Movement], count: Int) {
+  require a.size == b.size, every at in 0..a.size { a[at].requested == b[at].requested }
+  claim opening.covered_requests(stock, a, count) == opening.covered_requests(stock, b, count)
+}
