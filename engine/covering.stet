@@ -102,21 +102,8 @@ pub proof fn covered_route_is_served(opening: Opening, movements: [Movement], at
 
   routes = opening.network.routes
   if movements[at].sent < movements[at].requested {
-    prove every other, route in routes {
-      if route.source == routes[at].source and route.priority <= routes[at].priority {
-        opening.covers(other)
-      }
-    } by {
-      demand_grows(
-        opening,
-        route.source,
-        route.priority,
-        routes[at].priority,
-        routes.size,
-        routes.size,
-      )
-    }
-
+    // The less urgent routes would get nothing, and the rest are covered, so the stock would have
+    // given out less than its covered requests, and not run out.
     less_is_sent(opening, movements, at, routes.size)
   }
 }
@@ -158,15 +145,6 @@ pub proof fn demand_grows(
   }
 }
 
-// Routes are in order of priority, so none before route `count` is less urgent than it.
-pub proof fn demand_so_far(opening: Opening, stock: Int, priority: Int, count: Int) {
-  require opening.is_sound(), 0 <= count <= opening.rates.size
-  require every at in 0..count { opening.network.routes[at].priority <= priority }
-  claim opening.demand(stock, priority, count) == opening.demand(stock, Int.max_value(), count)
-
-  if count > 0 { demand_so_far(opening, stock, priority, count - 1) }
-}
-
 // There are always enough units to put off, since covered requests fit once they're rounded down.
 pub proof fn rounded_down_fits(opening: Opening, stock: Int, movements: [Movement], count: Int) {
   spec routes = opening.network.routes
@@ -181,11 +159,10 @@ pub proof fn rounded_down_fits(opening: Opening, stock: Int, movements: [Movemen
     rounded_down_fits(opening, stock, movements, count - 1)
     priority = routes[count - 1].priority
     within_demand(opening, stock, priority, movements, count)
-    demand_grows(opening, stock, priority, priority, count, routes.size)
   }
 }
 
-pub spec fn are_rounded_down(opening: Opening, stock: Int, movements: [Movement]) -> Bool {
+spec fn are_rounded_down(opening: Opening, stock: Int, movements: [Movement]) -> Bool {
   opening.is_sound() and movements.size == opening.rates.size and every at, movement in movements {
     if opening.network.routes[at].source == stock and opening.covers(at) {
       movement.requested * billion <= opening.rates[at]

@@ -96,10 +96,10 @@ fn ask(network: Network, inputs: [F64], history: [Snapshot]) -> List<Movement> {
 
   period = history.size - 1
   var stack = List<Value>(), rates = List<Billionths>(), movements = List<Movement>()
+  rates.reserve(network.routes.size)
 
   // The history keeps this list, so spare room would add up.
   movements.reserve(network.routes.size)
-  rates.reserve(network.routes.size)
   for at, route in network.routes {
     last = history[period].movements[at]
     rate = route.rate.evaluate(network.curves, inputs, history, edit stack)

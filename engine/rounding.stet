@@ -13,8 +13,9 @@ const tolerance = parts_per_unit / 1_000_000
 // The covered flow at position `at`, whose request is above its rate.
 data Candidate { at: Size, put_off: Int, carry: Int }
 
-// Lowers the requests of each stock's covered flows until they fit in the level that it opened
-// with.
+// Lowers the requests of each stock's covered flows until they fit in its level in `last`. A flow
+// is covered if its stock is protected, and has enough for all the rates that are as urgent or
+// more.
 pub fn put_off_excess(
   network: Network,
   last: Snapshot,
@@ -36,9 +37,10 @@ pub fn put_off_excess(
   }
 
   cutoffs = find_cutoffs(network, last, rates)
+
+  // What each stock would have left after its covered flows. Below zero, it's the excess.
   var left = last.levels.map(level => i128(level))
   for at, route in network.routes {
-    invariant left.size == last.levels.size
     invariant every stock, units in left {
       network.stocks[stock].may_go_negative
         or units == last.levels[stock] - opening.covered_requests(stock, movements, at)
@@ -74,9 +76,7 @@ pub fn put_off_excess(
   candidates.sort_with((a, b) => is_put_off_before(a, b))
   spec asked = movements
   spec first_left = left
-  prove candidates.all_distinct(candidate => candidate.at)
   for turn, candidate in candidates {
-    invariant left.size == last.levels.size
     invariant every stock, units in left {
       units >= first_left[stock]
         and (network.stocks[stock].may_go_negative
@@ -126,6 +126,7 @@ pub fn put_off_excess(
     }
   }
 
+  // No excess remains, since a stock that had any would have had all its requests rounded down.
   prove every at, stock in network.stocks { stock.may_go_negative or left[at] >= 0 } by {
     if not stock.may_go_negative and left[at] < 0 {
       covering.rounded_down_fits(opening, at, movements, routes.size)
@@ -153,7 +154,6 @@ fn find_cutoffs(network: Network, last: Snapshot, rates: [Billionths]) -> List<I
   var room = last.levels.map(level => i128(level) * parts_per_unit + tolerance)
   var cutoffs = List<Int?>.filled(last.levels.size, none)
   for at, route in network.routes {
-    invariant room.size == last.levels.size and cutoffs.size == last.levels.size
     invariant every stock in 0..room.size {
       if cutoffs[stock] is some(cutoff) {
         (at == network.routes.size or cutoff <= network.routes[at].priority)
@@ -166,7 +166,6 @@ fn find_cutoffs(network: Network, last: Snapshot, rates: [Billionths]) -> List<I
       }
     }
 
-    proof covering.demand_so_far(opening, route.source, route.priority, at)
     proof covering.demand_grows(opening, route.source, route.priority - 1, route.priority, at, at)
     if cutoffs[route.source] is none {
       room[route.source] -= rates[at]

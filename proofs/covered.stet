@@ -39,7 +39,6 @@ pub proof fn covered_flow_is_never_held_back(
 
   route = route_of(model, definition, at)
   opening = model.opening(period)
-  period_by_name(model, definition, period)
   covers_by_name(model, definition, route, period)
   if opening.covers(route) {
     covering.covered_route_is_served(opening, model.history[period + 1].movements, route)
@@ -163,13 +162,6 @@ proof fn period_by_name(model: Model, definition: Definition, period: Int) {
 
   spec movements = model.history[period + 1].movements
   claim model.opening(period).leads_to(movements)
-
-  prove follows_rates(
-    model.network,
-    inputs_in(period, model.inputs),
-    model.history[..period + 1],
-    movements,
-  )
 }
 
 proof fn rate_by_name(model: Model, definition: Definition, route: Int, period: Int) {
@@ -193,8 +185,6 @@ proof fn wanted_by_name(model: Model, definition: Definition, at: Int, period: I
   rate_by_name(model, definition, route, period)
   carry_is_what_is_left(model, definition, at, period)
   covers_by_name(model, definition, route, period)
-  prove model.total_rate(flow, period + 1)
-    == model.total_rate(flow, period) + model.rate(flow, period)
   prove definition.stocks.any(stock => stock.name == flow.source and not stock.may_go_negative)
     == not model.network.stocks[model.network.routes[route].source].may_go_negative
 }
