@@ -1,7 +1,9 @@
 # Notes
 
 ## Open questions
-None.
+- **Should the excess that's ignored grow with the level?** It's a millionth of a unit at any level.
+  Doubles are coarser than that for a very large one, so three thirds of 100,000,000,001 don't fit,
+  and one is reported as a unit short.
 
 ## Rules that must always hold
 1. No unit is ever made or lost. The stocks and what's in transit always add up to the same total.
@@ -22,8 +24,8 @@ None.
   isn't whole. If that ties, it goes to the name that sorts first by its bytes, so renaming a flow
   can change who gets it.
 - Names are compared exactly, case included. A stock, a flow, a curve and an input may share a name.
-- A shortfall is reported and dropped, even if it includes a unit that had been put off. A model that
-  wants back orders keeps them in a stock.
+- A shortfall is reported and dropped, even if it includes a unit that had been put off. A model
+  that wants back orders keeps them in a stock.
 - A unit that's put off waits for a period in which the flow's rate has a fraction. No call shows
   what's still due, and it may still be due when the run ends.
 - A delay is a fixed number of periods for each flow.

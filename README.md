@@ -57,7 +57,8 @@ of a unit is ignored, so that three thirds fit. A covered flow is never held bac
 If a stock's covered flows would request more than it opened with, the excess is *put off*, one unit
 each, from those whose request is above their rate. First comes the one whose request is furthest
 above what's due, then the less urgent, and then the name that sorts last by its bytes. That unit
-isn't in the request and isn't a shortfall, and it stays due. So two halves of 101 request 51 and 50.
+isn't in the request and isn't a shortfall, and it stays due. So two halves of 101 request 51
+and 50.
 
 ## The calls
 Each name begins with `stockflow_`.
@@ -148,5 +149,5 @@ These are only tested:
 - The C interface, whose tests test/hosts.sh builds and runs.
 
 In [tests/](tests), random models that are small, crowded, long or wide, or that split their stocks
-into shares, are compared with a plain simulator. Examples there go to a thousand curves, delays of a
-thousand periods, two thousand flows on one stock, and the ends of 64 bits.
+into shares, are compared with a plain simulator. Examples there go to a thousand curves, delays of
+a thousand periods, two thousand flows on one stock, and the ends of 64 bits.
