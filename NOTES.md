@@ -1,33 +1,41 @@
 # Notes
 
 ## Open questions
-- **Should the excess that's ignored grow with the level?** It's a millionth of a unit at any level.
-  Doubles are coarser than that for a very large one, so three thirds of 100,000,000,001 don't fit,
-  and one is reported as a unit short.
+- **Should a recipe take turns with plain flows of its priority?** Its share is rounded down to whole
+  batches, and they're served before it can make more. If a stock opens with 15 in every period, and
+  a plain flow asks for 10, a recipe that asks for one batch of 10 never makes it.
 
 ## Rules that must always hold
 1. No unit is ever made or lost. The stocks and what's in transit always add up to the same total.
 2. A protected stock never goes negative.
-3. The order in which I declared my flows never affects the result.
+3. The order in which I declare recipes, legs and flows never affects the result.
 4. Editing a future input leaves all earlier periods unchanged.
 5. After an edit, I get the same numbers as if I'd built the model again.
-6. A flow is only held back when its stock has run out, and never while a less urgent flow gets
-   some of that stock.
-7. I'm told of every period in which a flow was held back, and of no other.
-8. A flow is never held back while its stock covers its rate and those of the flows that are as
-   urgent or more.
-9. Every request is that period's rate, rounded down or up, and a unit that's put off is never
-   forgotten or asked for twice.
+6. A plain flow is only held back when its stock has run out, and never while a less urgent flow or
+   leg gets some of that stock.
+7. I'm told of every period in which a flow or a recipe was held back, and of no other.
+8. A plain flow is never held back while its stock covers its rate and those of the flows and legs
+   that are as urgent or more.
+9. Every request of a plain flow or a recipe is that period's rate, rounded down or up, and a unit
+   or a batch that's put off is never forgotten or asked for twice.
+10. A recipe's legs always send the same whole number of batches.
+11. A recipe is held back only if it has a bottleneck, and never while its protected sources all
+    cover it.
 
 ## Other rules
 - An odd unit goes to the flow that rounding has cost the most so far, of those whose exact share
   isn't whole. If that ties, it goes to the name that sorts first by its bytes, so renaming a flow
   can change who gets it.
-- Names are compared exactly, case included. A stock, a flow, a curve and an input may share a name.
+- Names are compared exactly, case included. A stock, a flow, a recipe, a curve and an input may
+  share a name. Legs are flows, so no two recipes may have legs of one name.
 - A shortfall is reported and dropped, even if it includes a unit that had been put off. A model
   that wants back orders keeps them in a stock.
-- A unit that's put off waits for a period in which the flow's rate has a fraction. No call shows
-  what's still due, and it may still be due when the run ends.
+- A unit or a batch that's put off waits for a period in which its rate has a fraction, so it may
+  still be due when the run ends. No call shows what's still due to a plain flow.
+- What's put off goes by requests. A covered leg's request counts in full, even if another stock
+  then holds its recipe back.
+- A recipe's rate is counted in billionths before it's rounded up and checked against 2^63.
+- A leg is held back whenever its recipe is, even if its own source is unprotected or has plenty.
 - A delay is a fixed number of periods for each flow.
 - Names are UTF-8, and the host sees to that.
 - A model's size has no limit, so the host caps its memory with a heap.
