@@ -1,11 +1,44 @@
-// The last stage of a period, in which units reach their targets.
+// The last stage of a period, in which units leave their sources and reach their targets.
 
 import ../definition { NameInPeriod, Problem }
 import ./network { Network, Route }
-import ./overflow { due_at, due_from, is_overfilled }
-import ./rules { are_protected, arrived_at, is_due, is_on_time, is_sound, sent_from }
+import ./overflow { due_at, due_from, is_overdrawn, is_overfilled }
+import ./rules { are_protected, arrived_at, is_affordable, is_due, is_on_time, is_sound, sent_from }
 import ./snapshot { Movement, Snapshot }
 import ./units { Units }
+
+// Takes what's sent out of the levels.
+pub fn withdraw(network: Network, period: Size, edit levels: [Int], movements: [Movement]) {
+  spec routes = network.routes
+  proved require is_affordable(network, levels, movements)
+  claim if fails problem {
+    is_overdrawn(problem, network, period, old levels, movements)
+  }
+
+  claim if succeeds {
+    levels.sum() + movements.sum(movement => movement.sent) == (old levels).sum()
+  }
+
+  claim if succeeds {
+    every stock in 0..levels.size {
+      levels[stock] == (old levels)[stock] - sent_from(stock, routes, movements, routes.size)
+    }
+  }
+
+  for at, route in network.routes {
+    invariant levels.sum() + movements[..at].sum(movement => movement.sent) == (old levels).sum()
+    invariant every stock in 0..levels.size {
+      levels[stock] == (old levels)[stock] - sent_from(stock, routes, movements, at)
+    }
+
+    proof overflow.all_send_no_less(route.source, routes, movements, at + 1, routes.size)
+    levels[route.source] = levels[route.source].checked_sub(movements[at].sent)
+      else fail Problem.stock_overflow(NameInPeriod {
+        name: network.stocks[route.source].name,
+        period,
+      })
+  }
+}
 
 // Puts what was sent in transit, and adds what's due to the levels.
 pub fn deliver(

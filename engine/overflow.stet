@@ -6,8 +6,8 @@ import ./network { Network, Route }
 import ./rules { follows_rates, is_rationed, sent_from }
 import ./snapshot { Movement, Snapshot }
 
-// In the period after `history`, `movements` follow the rules up to the problem, and what it names
-// is then out of range.
+// In the period after `history`, `movements` follow the rules, and what the problem names is
+// then out of range.
 pub spec fn leads_to_overflow(
   movements: [Movement],
   problem: Problem,
@@ -20,24 +20,26 @@ pub spec fn leads_to_overflow(
   routes = network.routes
   opening = history[history.size - 1]
   follows_rates(network, inputs, history, movements)
-    and (is_overdrawn(problem, network, opening.levels, movements)
-      or (is_rationed(network, opening.levels, movements)
-        and are_tiers_fair(routes, opening.movements, movements, routes.size)
-        and is_overfilled(problem, network, history, movements)))
+    and is_rationed(network, opening.levels, movements)
+    and are_tiers_fair(routes, opening.movements, movements, routes.size)
+    and (is_overdrawn(problem, network, history.size - 1, opening.levels, movements)
+      or is_overfilled(problem, network, history, movements))
 }
 
-// An unprotected stock gives all that it's asked for, and that takes it too low.
+// What's sent from an unprotected stock takes it too low.
 pub spec fn is_overdrawn(
   problem: Problem,
   network: Network,
+  period: Int,
   opening: [Int],
   movements: [Movement],
 ) -> Bool {
   :stock_overflow(blamed) = problem else return false
   opening.size == network.stocks.size and any at, stock in network.stocks {
     stock.name == blamed.name
+      and blamed.period == period
       and stock.may_go_negative
-      and opening[at] - requested_from(at, network.routes, movements, movements.size) < -(1 << 63)
+      and opening[at] - sent_from(at, network.routes, movements, movements.size) < -(1 << 63)
   }
 }
 
@@ -70,14 +72,7 @@ pub spec fn is_overfilled(
   }
 }
 
-// What the first `count` routes ask of a stock.
-pub spec fn requested_from(stock: Int, routes: [Route], movements: [Movement], count: Int) -> Int {
-  if not 0 < count <= min(routes.size, movements.size) { return 0 }
-  last = if routes[count - 1].source == stock { movements[count - 1].requested } else { 0 }
-  requested_from(stock, routes, movements, count - 1) + last
-}
-
-// What they're due to bring to it.
+// What the first `count` routes are due to bring to a stock.
 pub spec fn due_at(
   stock: Int,
   routes: [Route],
@@ -99,28 +94,17 @@ pub spec fn due_from(route: Route, at: Int, history: [Snapshot], sent: Int) -> I
   history[period - route.delay + 1].movements.get(at)?.sent else 0
 }
 
-// All the routes ask at least as much of a stock as those before a tier of its own, and that tier.
-pub proof fn all_ask_no_less(
+pub proof fn all_send_no_less(
+  stock: Int,
   routes: [Route],
-  asked: [Movement],
-  served: [Movement],
-  first: Int,
-  end: Int,
+  movements: [Movement],
+  fewer: Int,
   count: Int,
 ) {
-  require 0 <= first < end <= routes.size, 0 <= count <= routes.size
-  require asked.size == routes.size, served.size == routes.size
-  require every at in 0..first { served[at].sent <= asked[at].requested }
-  require every at in first..end { routes[at].source == routes[first].source }
+  require 0 <= fewer <= count <= routes.size, movements.size == routes.size
+  claim sent_from(stock, routes, movements, count) >= sent_from(stock, routes, movements, fewer)
 
-  spec stock = routes[first].source
-  claim requested_from(stock, routes, asked, count)
-    >= sent_from(stock, routes, served, min(first, count))
-      + asked[min(first, count)..min(end, count)].sum(movement => movement.requested)
-
-  if count > 0 {
-    all_ask_no_less(routes, asked, served, first, end, count - 1)
-  }
+  if count > fewer { all_send_no_less(stock, routes, movements, fewer, count - 1) }
 }
 
 pub proof fn all_bring_no_less(

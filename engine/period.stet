@@ -1,15 +1,15 @@
 // Advances every stock and flow by one period, in three stages:
 // 1. Each flow works out its request from the state in which the period opened. If rounding alone
 //    would make a stock short, the excess is put off.
-// 2. Units leave their sources, most urgent first, and protected stocks give only what they have.
-// 3. Units whose delay is over reach their targets.
+// 2. The flows are served, most urgent first, and protected stocks give only what they have.
+// 3. What's sent leaves its source, and units whose delay is over reach their targets.
 
 import ../definition { NameInPeriod, Problem }
-import ./delivery { deliver }
+import ./delivery { deliver, withdraw }
 import ./fairness { are_tiers_fair }
 import ./formula { Value }
 import ./network { Network }
-import ./overflow { is_overfilled }
+import ./overflow { is_overdrawn, is_overfilled }
 import ./rounding { put_off_excess }
 import ./rules {
   can_step, can_stop, follows_rates, has_put_off_at_most, is_balanced, is_on_time, is_rationed,
@@ -60,18 +60,20 @@ pub fn step(network: Network, inputs: [F64], history: [Snapshot]) -> Snapshot {
   period = history.size - 1
   var next = Snapshot { levels: history[period].levels, movements: ask(network, inputs, history) }
   spec asked = next.movements
-  send(network, period, edit next.levels, edit next.movements)
+  send(network, next.levels, edit next.movements)
   spec sent = next.movements
   proof fairness.stays_fair(network.routes, asked, sent, opening.movements, sent, sent.size)
   proof covering.stays_rounded(opening_after(network, inputs, history), asked, sent)
 
-  // What was sent follows the rules, so an overflow in delivering it is a real one.
+  // What was sent follows the rules, so an overflow in moving it is a real one.
   prove every problem: Problem {
-    if is_overfilled(problem, network, history, sent) {
+    if is_overdrawn(problem, network, period, opening.levels, sent)
+        or is_overfilled(problem, network, history, sent) {
       can_stop(problem, network, inputs, history)
     }
   }
 
+  withdraw(network, period, edit next.levels, next.movements)
   deliver(network, history, edit next.levels, edit next.movements)
   proof fairness.stays_fair(
     network.routes, asked, sent, opening.movements, next.movements, sent.size,

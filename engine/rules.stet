@@ -125,10 +125,19 @@ pub spec fn can_stop(
   }
 }
 
-// `opening` has the levels with which the period opened.
+// No protected stock gives out more than it has in `opening`, the levels when the period opened.
+pub spec fn is_affordable(network: Network, opening: [Int], movements: [Movement]) -> Bool {
+  routes = network.routes
+  movements.size == routes.size
+    and opening.size == network.stocks.size
+    and every at, stock in network.stocks {
+      stock.may_go_negative or sent_from(at, routes, movements, routes.size) <= opening[at]
+    }
+}
+
 pub spec fn is_rationed(network: Network, opening: [Int], movements: [Movement]) -> Bool {
   routes = network.routes
-  if movements.size != routes.size or opening.size != network.stocks.size { return false }
+  if not is_affordable(network, opening, movements) { return false }
 
   // No flow sends more than it asked for. One sends less only if its source is protected, and gave
   // out all that it had.

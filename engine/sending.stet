@@ -1,44 +1,26 @@
-// The second stage of a period, in which units leave their sources.
+// The second stage of a period, which decides what each flow sends.
 
-import ../definition { NameInPeriod, Problem }
 import ./fairness { are_tiers_fair, is_fair, is_tier }
 import ./network { Network, Route, are_rivals, are_rivals_together }
-import ./overflow { is_overdrawn }
 import ./rationing { Portion, share }
 import ./rules { are_protected, is_rationed, sent_from }
 import ./snapshot { Movement }
 
-// Decides what each flow sends, and takes that out of the levels.
-pub fn send(network: Network, period: Size, edit levels: [Int], edit movements: [Movement]) {
+// `opening` has the levels with which the period opened.
+pub fn send(network: Network, opening: [Int], edit movements: [Movement]) {
   spec routes = network.routes
-  proved require are_protected(network, levels) and movements.size == routes.size
-  claim if fails problem { is_overdrawn(problem, network, old levels, old movements) }
-  claim if succeeds { are_protected(network, levels) }
-  claim if succeeds { is_rationed(network, old levels, movements) }
-  claim if succeeds {
-    are_tiers_fair(routes, old movements, movements, routes.size)
-  }
+  proved require are_protected(network, opening) and movements.size == routes.size
+  claim is_rationed(network, opening, movements)
+  claim are_tiers_fair(routes, old movements, movements, routes.size)
+  claim every at in 0..routes.size { is_sending((old movements)[at], movements[at]) }
 
-  claim if succeeds {
-    levels.sum() + movements.sum(movement => movement.sent) == (old levels).sum()
-  }
-
-  claim if succeeds {
-    every stock in 0..levels.size {
-      levels[stock] == (old levels)[stock] - sent_from(stock, routes, movements, routes.size)
-    }
-  }
-
-  claim if succeeds {
-    every at in 0..routes.size { is_sending((old movements)[at], movements[at]) }
-  }
-
+  // What each protected stock has yet to give out.
+  var left = copy opening
   var first: Size = 0
   while first < network.routes.size {
-    invariant first <= routes.size and are_protected(network, levels)
-    invariant levels.sum() + movements[..first].sum(movement => movement.sent) == (old levels).sum()
-    invariant every at in 0..levels.size {
-      levels[at] == (old levels)[at] - sent_from(at, routes, movements, first)
+    invariant first <= routes.size and are_protected(network, left)
+    invariant every at, stock in network.stocks {
+      stock.may_go_negative or left[at] == opening[at] - sent_from(at, routes, movements, first)
     }
 
     invariant every at in 0..routes.size { is_sending((old movements)[at], movements[at]) }
@@ -46,7 +28,7 @@ pub fn send(network: Network, period: Size, edit levels: [Int], edit movements: 
     invariant every at in 0..first { movements[at].sent <= movements[at].requested }
     invariant every at in 0..first {
       if movements[at].sent < movements[at].requested {
-        levels[routes[at].source] == 0 and not network.stocks[routes[at].source].may_go_negative
+        left[routes[at].source] == 0 and not network.stocks[routes[at].source].may_go_negative
       }
     }
 
@@ -57,15 +39,12 @@ pub fn send(network: Network, period: Size, edit levels: [Int], edit movements: 
     spec before = movements
     end = tier_end(network.routes, first)
     source = network.routes[first].source
-    stock = network.stocks[source]
     prove before[first..end] == (old movements)[first..end]
-    proof overflow.all_ask_no_less(routes, old movements, movements, first, end, routes.size)
-    levels[source] = serve(levels[source], stock.may_go_negative, edit movements[first..end])
-      else fail Problem.stock_overflow(NameInPeriod { name: stock.name, period })
+    left[source] =
+      serve(left[source], network.stocks[source].may_go_negative, edit movements[first..end])
 
-    prove movements[..first] == before[..first]
-    prove every at in 0..levels.size {
-      levels[at] == (old levels)[at] - sent_from(at, routes, movements, end)
+    prove every at, stock in network.stocks {
+      stock.may_go_negative or left[at] == opening[at] - sent_from(at, routes, movements, end)
     } by {
       rules.same_sent(at, routes, before, movements, first)
       rules.tier_sent(at, routes, movements, first, end)
@@ -104,23 +83,16 @@ spec fn is_between_tiers(routes: [Route], at: Int) -> Bool {
   not (0 < at < routes.size and are_rivals(routes[at - 1], routes[at]))
 }
 
-// Decides what each flow of a tier sends. Returns what's left in the stock, or none if that's too
-// far below zero to count.
-fn serve(level: Int, may_go_negative: Bool, edit tier: [Movement]) -> Int? {
+// Decides what each flow of a tier sends. Returns what's left of `level`, which only counts if the
+// stock is protected.
+fn serve(level: Int, may_go_negative: Bool, edit tier: [Movement]) -> Int {
   proved require may_go_negative or level >= 0
   claim is_fair(old tier, tier)
   claim every at in 0..tier.size {
     tier[at].sent <= tier[at].requested and is_sending((old tier)[at], tier[at])
   }
 
-  claim if result is none {
-    may_go_negative and level - (old tier).sum(movement => movement.requested) < -(1 << 63)
-  }
-
-  claim if result is some(rest) {
-    rest == level - tier.sum(movement => movement.sent) and (may_go_negative or 0 <= rest <= level)
-  }
-
+  claim may_go_negative or 0 <= result == level - tier.sum(movement => movement.sent)
   claim every at in 0..tier.size {
     if tier[at].sent < tier[at].requested { result == 0 and not may_go_negative }
   }
@@ -138,7 +110,7 @@ fn serve(level: Int, may_go_negative: Bool, edit tier: [Movement]) -> Int? {
 
   if left >= 0 or may_go_negative {
     for edit movement in tier { movement.sent = movement.requested }
-    return Int.of(left)
+    return if may_go_negative { level } else { Int(left) }
   }
 
   bids = tier.map(movement => Portion { units: movement.requested, credit: movement.credit })
