@@ -7,9 +7,10 @@ part proofs/covered, proofs/declared, proofs/laws, proofs/rivals
 must only panic explicitly
 must terminate
 
-import ./definition { Definition, Flow, Input, NameInPeriod, Problem, Term }
+import ./definition { Definition, Input, NameInPeriod, Problem, Term }
 import ./engine/covering { Opening, still_due }
 import ./engine/fairness { are_tiers_fair }
+import ./engine/listing { Transfer, transfers_of }
 import ./engine/meaning { Scene }
 import ./engine/names { stays_within }
 import ./engine/network { Network }
@@ -80,7 +81,7 @@ export fn Model.new(definition: Definition) -> Model fails Problem {
   claim if succeeds {
     total_units(result.history[0])
       == definition.stocks.sum(stock => stock.initial)
-        + definition.flows.sum(flow => flow.under_way.sum())
+        + transfers_of(definition).sum(flow => flow.under_way.sum())
   }
 
   if definition.periods < 0 { fail :negative_periods }

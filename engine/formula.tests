@@ -1,11 +1,12 @@
-import ../definition { Curve, EarlierLevel, Flow, Input, Point, Stock }
+import ../definition { Curve, EarlierLevel, Input, Point, Stock }
+import ./listing { Transfer }
 import ./snapshot { Movement }
 
 // Evaluates a formula in period 2. The tank started with 100, and ended periods 0 and 1 with 90
 // and 70.
 fn value(terms: [Term]) -> Value {
   half = Curve { name: "half", points: [Point { x: 0.0, y: 0.0 }, Point { x: 128.0, y: 64.0 }] }
-  pipe = Flow { name: "pipe", source: "tank", target: "tank", rate: terms }
+  pipe = Transfer { name: "pipe", source: "tank", target: "tank", rate: terms, priority: 0 }
   names = Names.new([Stock { name: "tank" }], [pipe], [half], [Input { name: "rain", values: [] }])
   history = [
     Snapshot { levels: [100], movements: [Movement {}] },

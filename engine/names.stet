@@ -1,6 +1,7 @@
 // Finds the parts of a model by name. Each kind of part has names of its own.
 
-import ../definition { Curve, Flow, Input, Problem, Stock, Term }
+import ../definition { Curve, Input, Problem, Stock, Term }
+import ./listing { Transfer }
 import ./validity { Parts }
 
 pub type Names {
@@ -10,7 +11,7 @@ pub type Names {
   pub readonly inputs: Map<Text, Size>,
 }
 
-pub fn Names.new(stocks: [Stock], flows: [Flow], curves: [Curve], inputs: [Input]) -> Names {
+pub fn Names.new(stocks: [Stock], flows: [Transfer], curves: [Curve], inputs: [Input]) -> Names {
   claim succeeds == Parts { stocks, flows, curves, inputs }.has_distinct_names()
   claim if fails problem {
     problem is :duplicate_name(name) and Parts { stocks, flows, curves, inputs }.repeats(name)
@@ -61,7 +62,7 @@ fn positions(names: [Text]) -> Map<Text, Size> {
 pub spec fn Names.are_of(
   self,
   stocks: [Stock],
-  flows: [Flow],
+  flows: [Transfer],
   curves: [Curve],
   inputs: [Input],
 ) -> Bool {
@@ -81,7 +82,7 @@ pub spec fn stays_within(index: Map<Text, Size>, size: Int) -> Bool {
   every _, at in index { at < size }
 }
 
-pub spec fn Names.has_all_in(self, flow: Flow) -> Bool {
+pub spec fn Names.has_all_in(self, flow: Transfer) -> Bool {
   @stocks.has(flow.source) and @stocks.has(flow.target) and every term in flow.rate { @has(term) }
 }
 
@@ -106,7 +107,7 @@ pub spec fn Names.lacks(self, problem: Problem) -> Bool {
   }
 }
 
-pub proof fn has_what_is_declared(names: Names, parts: Parts, flow: Flow) {
+pub proof fn has_what_is_declared(names: Names, parts: Parts, flow: Transfer) {
   require names.are_of(parts.stocks, parts.flows, parts.curves, parts.inputs)
   claim names.has_all_in(flow) == parts.declares_all_in(flow)
 }

@@ -1,8 +1,9 @@
 // The part of a model that never changes: its definition, checked, with positions for names.
 
-import ../definition { Curve, Definition, Flow, Input, Problem, Stock }
+import ../definition { Curve, Definition, Input, Problem, Stock }
 import ./curve { Polyline }
 import ./formula { Formula }
+import ./listing { Transfer, list_transfers, transfers_of }
 import ./names { Names, has_what_is_declared, lacks_what_is_undeclared, stays_within }
 import ./units { Units }
 import ./validity { Parts, can_be_under_way, is_flow, is_flow_fault, parts_of, refers_to }
@@ -27,7 +28,7 @@ pub type Network {
   pub readonly routes: List<Route>,
   pub readonly curves: List<Polyline>,
   // The declaration of each route.
-  pub readonly flows: ProofOnly<List<Flow>>,
+  pub readonly flows: ProofOnly<List<Transfer>>,
 }
   claim every stock in @stocks { stock.may_go_negative or stock.initial >= 0 }
   claim every route in @routes { route.source < @stocks.size and route.target < @stocks.size }
@@ -49,16 +50,16 @@ pub fn Network.new(definition: Definition) -> Network {
   claim if succeeds { result.is_built_from(definition) }
   claim if succeeds {
     result.routes.sum(route => route.first_in_transit)
-      == definition.flows.sum(flow => flow.under_way.sum())
+      == transfers_of(definition).sum(flow => flow.under_way.sum())
   }
 
   // Nothing after this line sees the order in which the flows were declared.
-  flows = in_serving_order(definition.flows)
+  flows = in_serving_order(list_transfers(definition))
   proof validity.validity_ignores_order(parts_of(definition), flows)
   connect(definition.stocks, flows, definition.curves, definition.inputs)
 }
 
-fn connect(stocks: [Stock], flows: [Flow], curves: [Curve], inputs: [Input]) -> Network {
+fn connect(stocks: [Stock], flows: [Transfer], curves: [Curve], inputs: [Input]) -> Network {
   proved require flows.sorted((a, b) => is_served_before(a, b))
   spec parts = Parts { stocks, flows, curves, inputs }
   claim succeeds == parts.is_valid()
@@ -95,7 +96,7 @@ fn connect(stocks: [Stock], flows: [Flow], curves: [Curve], inputs: [Input]) -> 
 }
 
 // The most urgent flows come first, and those that draw on a stock as equals are side by side.
-pub fn in_serving_order(flows: [Flow]) -> List<Flow> {
+pub fn in_serving_order(flows: [Transfer]) -> List<Transfer> {
   claim is_permutation(result, flows)
 
   var sorted = copy flows
@@ -103,7 +104,7 @@ pub fn in_serving_order(flows: [Flow]) -> List<Flow> {
   sorted
 }
 
-fn is_served_before(a: Flow, b: Flow) -> Bool {
+fn is_served_before(a: Transfer, b: Transfer) -> Bool {
   if a.priority != b.priority { return a.priority < b.priority }
   if a.source != b.source { a.source < b.source } else { a.name < b.name }
 }
@@ -114,10 +115,10 @@ pub proof fn flow_order_is_ignored(a: Definition, b: Definition) {
   claim (Network.new(a) succeeds) == (Network.new(b) succeeds)
   claim if Network.new(a) fails one and Network.new(b) fails other { one == other }
 
-  if a.flows.all_distinct(flow => flow.name) {
-    serving_order_is_unique(a.flows, b.flows)
+  if transfers_of(a).all_distinct(flow => flow.name) {
+    serving_order_is_unique(transfers_of(a), transfers_of(b))
   } else {
-    repeats_are_found_in_one_order(a.flows, b.flows)
+    repeats_are_found_in_one_order(transfers_of(a), transfers_of(b))
   }
 }
 
@@ -127,7 +128,7 @@ pub proof fn input_values_are_ignored(a: Definition, b: Definition) {
   claim if Network.new(a) returns one and Network.new(b) returns other { identical(one, other) }
 }
 
-proof fn serving_order_is_unique(a: [Flow], b: [Flow]) {
+proof fn serving_order_is_unique(a: [Transfer], b: [Transfer]) {
   require is_permutation(a, b), a.all_distinct(flow => flow.name)
   claim identical(in_serving_order(a), in_serving_order(b))
 
@@ -139,7 +140,7 @@ proof fn serving_order_is_unique(a: [Flow], b: [Flow]) {
 }
 
 // Flows that share a name may tie, but the names still come out in one order.
-proof fn repeats_are_found_in_one_order(a: [Flow], b: [Flow]) {
+proof fn repeats_are_found_in_one_order(a: [Transfer], b: [Transfer]) {
   require is_permutation(a, b), not a.all_distinct(flow => flow.name)
   claim in_serving_order(a).map(flow => flow.name) == in_serving_order(b).map(flow => flow.name)
   claim not in_serving_order(a).map(flow => flow.name).all_distinct(name => name)
@@ -157,11 +158,11 @@ proof fn repeats_are_found_in_one_order(a: [Flow], b: [Flow]) {
 }
 
 // A flow with only what the serving order looks at.
-spec fn bare(flow: Flow) -> Flow {
-  Flow { name: flow.name, source: flow.source, target: "", rate: [], priority: flow.priority }
+spec fn bare(flow: Transfer) -> Transfer {
+  Transfer { name: flow.name, source: flow.source, target: "", rate: [], priority: flow.priority }
 }
 
-fn Route.new(flow: Flow, names: Names) -> Route {
+fn Route.new(flow: Transfer, names: Names) -> Route {
   claim succeeds == (is_flow(flow) and names.has_all_in(flow))
   claim if fails problem {
     is_flow_fault(flow, problem) or (refers_to(flow, problem) and names.lacks(problem))
@@ -184,7 +185,7 @@ fn Route.new(flow: Flow, names: Names) -> Route {
 }
 
 // Returns the shipments that a flow starts with, and their total.
-fn check_under_way(flow: Flow) -> (List<Units>, Units)? {
+fn check_under_way(flow: Transfer) -> (List<Units>, Units)? {
   claim (result is not none) == can_be_under_way(flow)
   claim if result is some((shipments, total)) {
     shipments == flow.under_way and total == shipments.sum() and shipments.size <= flow.delay
@@ -207,7 +208,7 @@ fn check_under_way(flow: Flow) -> (List<Units>, Units)? {
 
 // The network has just the parts that were declared, each as it was declared and under its name.
 pub spec fn Network.is_built_from(self, definition: Definition) -> Bool {
-  is_permutation(@flows, definition.flows)
+  is_permutation(@flows, transfers_of(definition))
     and @has_parts(definition.stocks, definition.curves, definition.inputs)
 }
 
@@ -219,7 +220,7 @@ spec fn Network.has_parts(self, stocks: [Stock], curves: [Curve], inputs: [Input
     and every at, route in @routes { route.is_built_from(@flows[at], @names) }
 }
 
-pub spec fn Route.is_built_from(self, flow: Flow, names: Names) -> Bool {
+pub spec fn Route.is_built_from(self, flow: Transfer, names: Names) -> Bool {
   @name == flow.name
     and names.stocks.get(flow.source) == @source
     and names.stocks.get(flow.target) == @target
@@ -250,7 +251,7 @@ pub spec fn are_rivals_together(routes: [Route]) -> Bool {
   }
 }
 
-proof fn rivals_are_together(routes: [Route], flows: [Flow], stocks: [Stock]) {
+proof fn rivals_are_together(routes: [Route], flows: [Transfer], stocks: [Stock]) {
   require flows.sorted((a, b) => is_served_before(a, b)), routes.size == flows.size
   require flows.all_distinct(flow => flow.name), stocks.all_distinct(stock => stock.name)
   require every at, route in routes {

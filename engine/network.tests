@@ -1,4 +1,4 @@
-import ../definition { Curve, Point }
+import ../definition { Curve, Flow, Point }
 
 const tanks: List<Stock> = [Stock { name: "upper" }, Stock { name: "lower" }]
 const drain = Flow { name: "drain", source: "upper", target: "lower", rate: [:number(1.0)] }

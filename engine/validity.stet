@@ -1,6 +1,7 @@
 // Which definitions have to be accepted, and what may be blamed for the rest. Only claims use this.
 
-import ../definition { Curve, Definition, Flow, Input, Point, Problem, Stock, Term }
+import ../definition { Curve, Definition, Input, Point, Problem, Stock, Term }
+import ./listing { Transfer, transfers_of }
 import ./meaning { is_formula }
 
 pub spec fn is_valid(definition: Definition) -> Bool {
@@ -15,7 +16,7 @@ pub spec fn is_complete(input: Input, periods: Int) -> Bool {
 
 pub spec data Parts {
   stocks: List<Stock>,
-  flows: List<Flow>,
+  flows: List<Transfer>,
   curves: List<Curve>,
   inputs: List<Input>,
 }
@@ -23,7 +24,7 @@ pub spec data Parts {
 pub spec fn parts_of(definition: Definition) -> Parts {
   Parts {
     stocks: definition.stocks,
-    flows: definition.flows,
+    flows: transfers_of(definition),
     curves: definition.curves,
     inputs: definition.inputs,
   }
@@ -43,7 +44,7 @@ pub spec fn Parts.has_distinct_names(self) -> Bool {
     and @inputs.all_distinct(input => input.name)
 }
 
-pub spec fn Parts.declares_all_in(self, flow: Flow) -> Bool {
+pub spec fn Parts.declares_all_in(self, flow: Transfer) -> Bool {
   @declares_stock(flow.source)
     and @declares_stock(flow.target)
     and every term in flow.rate { @declares(term) }
@@ -62,10 +63,10 @@ pub spec fn Parts.declares(self, term: Term) -> Bool {
   }
 }
 
-pub spec fn is_flow(flow: Flow) -> Bool { is_formula(flow.rate) and can_be_under_way(flow) }
+pub spec fn is_flow(flow: Transfer) -> Bool { is_formula(flow.rate) and can_be_under_way(flow) }
 
 // This rules out a negative delay too.
-pub spec fn can_be_under_way(flow: Flow) -> Bool {
+pub spec fn can_be_under_way(flow: Transfer) -> Bool {
   flow.under_way.size <= flow.delay
     and flow.under_way.all(units => units >= 0)
     and flow.under_way.sum() < 1 << 63
@@ -121,7 +122,7 @@ pub spec fn Parts.repeats(self, name: Str) -> Bool {
     or @inputs.count(input => input.name == name) > 1
 }
 
-pub spec fn is_flow_fault(flow: Flow, problem: Problem) -> Bool {
+pub spec fn is_flow_fault(flow: Transfer, problem: Problem) -> Bool {
   match problem {
     :bad_formula(name) => name == flow.name and not is_formula(flow.rate)
     :negative_delay(name) => name == flow.name and flow.delay < 0
@@ -142,7 +143,7 @@ pub spec fn Parts.lacks(self, problem: Problem) -> Bool {
 }
 
 // The flow uses what the problem calls unknown.
-pub spec fn refers_to(flow: Flow, problem: Problem) -> Bool {
+pub spec fn refers_to(flow: Transfer, problem: Problem) -> Bool {
   problem == :unknown_stock(flow.source)
     or problem == :unknown_stock(flow.target)
     or any term in flow.rate { reads(term, problem) }
@@ -159,7 +160,7 @@ pub spec fn reads(term: Term, problem: Problem) -> Bool {
   }
 }
 
-pub proof fn validity_ignores_order(parts: Parts, flows: [Flow]) {
+pub proof fn validity_ignores_order(parts: Parts, flows: [Transfer]) {
   require is_permutation(flows, parts.flows)
 
   spec reordered = Parts { ..parts, flows }

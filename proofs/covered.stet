@@ -3,12 +3,12 @@
 part of stockflow
 
 // A flow's rate in a period, in billionths of a unit.
-spec fn Model.rate(self, flow: Flow, period: Int) -> Int {
+spec fn Model.rate(self, flow: Transfer, period: Int) -> Int {
   billionths(@value(flow.rate, period) else 0.0)
 }
 
 // The rates of the flows that leave a stock with this priority, or a more urgent one.
-spec fn Model.demand(self, flows: [Flow], stock: Str, priority: Int, period: Int) -> Int {
+spec fn Model.demand(self, flows: [Transfer], stock: Str, priority: Int, period: Int) -> Int {
   flows.sum(flow => if flow.source == stock and flow.priority <= priority {
     @rate(flow, period)
   } else {
@@ -18,7 +18,7 @@ spec fn Model.demand(self, flows: [Flow], stock: Str, priority: Int, period: Int
 
 // The flow's source opened with enough for its rate and all that are as urgent or more, to within a
 // millionth of a unit.
-spec fn Model.covers(self, flows: [Flow], flow: Flow, period: Int) -> Bool {
+spec fn Model.covers(self, flows: [Transfer], flow: Transfer, period: Int) -> Bool {
   @demand(flows, flow.source, flow.priority, period)
     <= @level_after(flow.source, period) * billion + billion / 1_000_000
 }
@@ -30,12 +30,12 @@ pub proof fn covered_flow_is_never_held_back(
   at: Int,
   period: Int,
 ) {
-  require model.is_built_from(definition), 0 <= at < definition.flows.size
+  require model.is_built_from(definition), 0 <= at < transfers_of(definition).size
   require 0 <= period < model.computed()
 
-  spec flow = definition.flows[at]
+  spec flow = transfers_of(definition)[at]
   spec now = model.movement(flow.name, period)
-  claim if model.covers(definition.flows, flow, period) { now.sent == now.requested }
+  claim if model.covers(transfers_of(definition), flow, period) { now.sent == now.requested }
 
   route = route_of(model, definition, at)
   opening = model.opening(period)
@@ -46,18 +46,18 @@ pub proof fn covered_flow_is_never_held_back(
 }
 
 // A flow's rates up to and including this period's, less its earlier requests.
-spec fn Model.due(self, flow: Flow, period: Int) -> Int {
+spec fn Model.due(self, flow: Transfer, period: Int) -> Int {
   @total_rate(flow, period + 1) - @total_requested(flow, period) * billion
 }
 
 // What it requests if nothing is put off.
-spec fn Model.wanted(self, flow: Flow, period: Int) -> Int {
+spec fn Model.wanted(self, flow: Transfer, period: Int) -> Int {
   full_request(@due(flow, period), @rate(flow, period))
 }
 
-spec fn Model.may_put_off(self, definition: Definition, flow: Flow, period: Int) -> Bool {
+spec fn Model.may_put_off(self, definition: Definition, flow: Transfer, period: Int) -> Bool {
   definition.stocks.any(stock => stock.name == flow.source and not stock.may_go_negative)
-    and @covers(definition.flows, flow, period)
+    and @covers(transfers_of(definition), flow, period)
     and @wanted(flow, period) * billion > @rate(flow, period)
 }
 
@@ -65,11 +65,11 @@ spec fn Model.may_put_off(self, definition: Definition, flow: Flow, period: Int)
 spec fn Model.covered_requests(
   self,
   definition: Definition,
-  flows: [Flow],
+  flows: [Transfer],
   stock: Str,
   period: Int,
 ) -> Int {
-  flows.sum(flow => if flow.source == stock and @covers(definition.flows, flow, period) {
+  flows.sum(flow => if flow.source == stock and @covers(transfers_of(definition), flow, period) {
     @movement(flow.name, period).requested
   } else {
     0
@@ -85,16 +85,16 @@ pub proof fn only_the_excess_is_put_off(
   at: Int,
   period: Int,
 ) {
-  require model.is_built_from(definition), 0 <= at < definition.flows.size
+  require model.is_built_from(definition), 0 <= at < transfers_of(definition).size
   require 0 <= period < model.computed()
 
-  spec flow = definition.flows[at]
+  spec flow = transfers_of(definition)[at]
   spec now = model.movement(flow.name, period)
   spec wanted = model.wanted(flow, period)
   claim now.requested == wanted
     or (now.requested == wanted - 1
       and model.may_put_off(definition, flow, period)
-      and model.covered_requests(definition, definition.flows, flow.source, period)
+      and model.covered_requests(definition, transfers_of(definition), flow.source, period)
         == model.level_after(flow.source, period))
 
   // Every request is less than a unit from this period's rate.
@@ -124,10 +124,10 @@ pub proof fn units_are_put_off_in_order(
   period: Int,
 ) {
   require model.is_built_from(definition), 0 <= period < model.computed()
-  require 0 <= at < definition.flows.size, 0 <= other_at < definition.flows.size
+  require 0 <= at < transfers_of(definition).size, 0 <= other_at < transfers_of(definition).size
 
-  spec flow = definition.flows[at]
-  spec other = definition.flows[other_at]
+  spec flow = transfers_of(definition)[at]
+  spec other = transfers_of(definition)[other_at]
 
   require model.movement(flow.name, period).requested < model.wanted(flow, period)
   require other.source == flow.source, model.may_put_off(definition, other, period)
@@ -171,10 +171,10 @@ proof fn rate_by_name(model: Model, definition: Definition, route: Int, period: 
 }
 
 proof fn wanted_by_name(model: Model, definition: Definition, at: Int, period: Int) {
-  require model.is_built_from(definition), 0 <= at < definition.flows.size
+  require model.is_built_from(definition), 0 <= at < transfers_of(definition).size
   require 0 <= period < model.computed()
 
-  spec flow = definition.flows[at]
+  spec flow = transfers_of(definition)[at]
   spec route = route_of(model, definition, at)
   spec opening = model.opening(period)
   claim opening.rates[route] == model.rate(flow, period)
@@ -196,11 +196,11 @@ proof fn covers_by_name(model: Model, definition: Definition, route: Int, period
   spec flows = model.network.flows
   spec source = model.network.stocks[model.network.routes[route].source]
   claim model.opening(period).covers(route)
-    == (not source.may_go_negative and model.covers(definition.flows, flows[route], period))
+    == (not source.may_go_negative and model.covers(transfers_of(definition), flows[route], period))
 
   flow = flows[route]
   demand_by_name(model, definition, route, period, flows.size)
-  demand_ignores_order(model, flows, definition.flows, flow.source, flow.priority, period)
+  demand_ignores_order(model, flows, transfers_of(definition), flow.source, flow.priority, period)
 }
 
 proof fn demand_by_name(model: Model, definition: Definition, route: Int, period: Int, count: Int) {
@@ -224,8 +224,8 @@ proof fn demand_by_name(model: Model, definition: Definition, route: Int, period
 
 proof fn demand_ignores_order(
   model: Model,
-  a: [Flow],
-  b: [Flow],
+  a: [Transfer],
+  b: [Transfer],
   stock: Str,
   priority: Int,
   period: Int,
@@ -265,11 +265,11 @@ proof fn covered_requests_by_name(
 proof fn covered_requests_ignore_order(
   model: Model,
   definition: Definition,
-  flows: [Flow],
+  flows: [Transfer],
   stock: Str,
   period: Int,
 ) {
-  require is_permutation(flows, definition.flows)
+  require is_permutation(flows, transfers_of(definition))
   claim model.covered_requests(definition, flows, stock, period)
-    == model.covered_requests(definition, definition.flows, stock, period)
+    == model.covered_requests(definition, transfers_of(definition), stock, period)
 }

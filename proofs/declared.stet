@@ -2,11 +2,11 @@
 
 part of stockflow
 
-spec fn Model.outflow(self, flows: [Flow], stock: Str, period: Int) -> Int {
+spec fn Model.outflow(self, flows: [Transfer], stock: Str, period: Int) -> Int {
   flows.sum(flow => if flow.source == stock { @movement(flow.name, period).sent } else { 0 })
 }
 
-spec fn Model.inflow(self, flows: [Flow], stock: Str, period: Int) -> Int {
+spec fn Model.inflow(self, flows: [Transfer], stock: Str, period: Int) -> Int {
   flows.sum(flow => if flow.target == stock { @movement(flow.name, period).arrived } else { 0 })
 }
 
@@ -16,7 +16,7 @@ pub proof fn only_declared_names_are_known(model: Model, definition: Definition,
 
   spec names = model.network.names
   claim names.stocks.has(name) == definition.stocks.any(stock => stock.name == name)
-  claim names.flows.has(name) == definition.flows.any(flow => flow.name == name)
+  claim names.flows.has(name) == transfers_of(definition).any(flow => flow.name == name)
   claim names.inputs.has(name) == definition.inputs.any(input => input.name == name)
 }
 
@@ -44,8 +44,8 @@ pub proof fn flows_join_their_declared_ends(
   spec stock = definition.stocks[at].name
   claim model.level_after(stock, period + 1)
     == model.level_after(stock, period)
-      - model.outflow(definition.flows, stock, period)
-      + model.inflow(definition.flows, stock, period)
+      - model.outflow(transfers_of(definition), stock, period)
+      + model.inflow(transfers_of(definition), stock, period)
 
   totals_by_name(model, definition, at, period)
 }
@@ -57,10 +57,10 @@ pub proof fn flow_keeps_its_declared_delay(
   at: Int,
   period: Int,
 ) {
-  require model.is_built_from(definition), 0 <= at < definition.flows.size
+  require model.is_built_from(definition), 0 <= at < transfers_of(definition).size
   require 0 <= period < model.computed()
 
-  spec flow = definition.flows[at]
+  spec flow = transfers_of(definition)[at]
   spec now = model.movement(flow.name, period)
   claim now.arrived
     == if period < flow.delay {
@@ -86,20 +86,20 @@ pub proof fn flow_keeps_its_declared_priority(
   at: Int,
   period: Int,
 ) {
-  require model.is_built_from(definition), 0 <= at < definition.flows.size
+  require model.is_built_from(definition), 0 <= at < transfers_of(definition).size
   require 0 <= period < model.computed()
 
-  spec flow = definition.flows[at]
+  spec flow = transfers_of(definition)[at]
   spec now = model.movement(flow.name, period)
   claim now.sent <= now.requested
   claim if now.sent < now.requested {
     definition.stocks.any(stock => stock.name == flow.source and not stock.may_go_negative)
-      and model.outflow(definition.flows, flow.source, period)
+      and model.outflow(transfers_of(definition), flow.source, period)
         == model.level_after(flow.source, period)
   }
 
   claim if now.sent < now.requested {
-    every other in definition.flows {
+    every other in transfers_of(definition) {
       if other.source == flow.source and other.priority > flow.priority {
         model.movement(other.name, period).sent == 0
       }
@@ -125,12 +125,12 @@ spec fn Model.value(self, terms: [Term], period: Int) -> F64? {
 }
 
 // What a flow asked for in the first `count` periods.
-spec fn Model.total_requested(self, flow: Flow, count: Int) -> Int {
+spec fn Model.total_requested(self, flow: Transfer, count: Int) -> Int {
   range_list(0, count).sum(period => @movement(flow.name, period).requested)
 }
 
 // The total of its rates in those periods, in billionths of a unit.
-spec fn Model.total_rate(self, flow: Flow, count: Int) -> Int {
+spec fn Model.total_rate(self, flow: Transfer, count: Int) -> Int {
   range_list(0, count).sum(period => billionths(@value(flow.rate, period) else 0.0))
 }
 
@@ -142,10 +142,10 @@ pub proof fn flow_asks_for_its_declared_rate(
   at: Int,
   count: Int,
 ) {
-  require model.is_built_from(definition), 0 <= at < definition.flows.size
+  require model.is_built_from(definition), 0 <= at < transfers_of(definition).size
   require 0 <= count <= model.computed()
 
-  spec flow = definition.flows[at]
+  spec flow = transfers_of(definition)[at]
   claim model.total_requested(flow, count) + model.movement(flow.name, count - 1).put_off
     == (model.total_rate(flow, count) + billion / 2) / billion
   claim count == 0 or model.value(flow.rate, count - 1) is not none
@@ -161,12 +161,12 @@ pub proof fn flow_asks_for_its_declared_rate(
 
 // The position of the route that was built from the declared flow `at`.
 spec fn route_of(model: Model, definition: Definition, at: Int) -> Int {
-  require model.is_built_from(definition), 0 <= at < definition.flows.size
+  require model.is_built_from(definition), 0 <= at < transfers_of(definition).size
   claim 0 <= result < model.network.routes.size
-  claim identical(model.network.flows[result], definition.flows[at])
-  claim model.network.names.flows.get(definition.flows[at].name) == result
+  claim identical(model.network.flows[result], transfers_of(definition)[at])
+  claim model.network.names.flows.get(transfers_of(definition)[at].name) == result
 
-  model.network.names.flows.get(definition.flows[at].name) else 0
+  model.network.names.flows.get(transfers_of(definition)[at].name) else 0
 }
 
 proof fn totals_by_name(model: Model, definition: Definition, at: Int, period: Int) {
@@ -176,17 +176,17 @@ proof fn totals_by_name(model: Model, definition: Definition, at: Int, period: I
   spec stock = definition.stocks[at].name
   spec routes = model.network.routes
   spec movements = model.history[period + 1].movements
-  claim model.outflow(definition.flows, stock, period)
+  claim model.outflow(transfers_of(definition), stock, period)
     == rules.sent_from(at, routes, movements, routes.size)
-  claim model.inflow(definition.flows, stock, period)
+  claim model.inflow(transfers_of(definition), stock, period)
     == rules.arrived_at(at, routes, movements, routes.size)
 
   flows = model.network.flows
   first_totals_by_name(model, definition, at, period, routes.size)
-  totals_ignore_order(model, flows, definition.flows, stock, period)
+  totals_ignore_order(model, flows, transfers_of(definition), stock, period)
 }
 
-proof fn totals_ignore_order(model: Model, a: [Flow], b: [Flow], stock: Str, period: Int) {
+proof fn totals_ignore_order(model: Model, a: [Transfer], b: [Transfer], stock: Str, period: Int) {
   require is_permutation(a, b)
   claim model.outflow(a, stock, period) == model.outflow(b, stock, period)
   claim model.inflow(a, stock, period) == model.inflow(b, stock, period)
@@ -220,10 +220,10 @@ proof fn first_totals_by_name(
 }
 
 proof fn request_by_name(model: Model, definition: Definition, at: Int, period: Int) {
-  require model.is_built_from(definition), 0 <= at < definition.flows.size
+  require model.is_built_from(definition), 0 <= at < transfers_of(definition).size
   require 0 <= period < model.computed()
 
-  spec flow = definition.flows[at]
+  spec flow = transfers_of(definition)[at]
   spec now = model.movement(flow.name, period)
   claim model.value(flow.rate, period) is some(rate)
     and now.requested * billion + still_due(now)
@@ -239,10 +239,10 @@ proof fn request_by_name(model: Model, definition: Definition, at: Int, period: 
 }
 
 proof fn carry_is_what_is_left(model: Model, definition: Definition, at: Int, count: Int) {
-  require model.is_built_from(definition), 0 <= at < definition.flows.size
+  require model.is_built_from(definition), 0 <= at < transfers_of(definition).size
   require 0 <= count <= model.computed()
 
-  spec flow = definition.flows[at]
+  spec flow = transfers_of(definition)[at]
   claim still_due(model.movement(flow.name, count - 1))
     == model.total_rate(flow, count) - model.total_requested(flow, count) * billion
 

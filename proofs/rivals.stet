@@ -2,12 +2,12 @@
 
 part of stockflow
 
-spec fn are_declared_rivals(a: Flow, b: Flow) -> Bool {
+spec fn are_declared_rivals(a: Transfer, b: Transfer) -> Bool {
   a.source == b.source and a.priority == b.priority
 }
 
 // What a flow and all its rivals sent in a period.
-spec fn Model.tier_sent(self, flows: [Flow], flow: Flow, period: Int) -> Int {
+spec fn Model.tier_sent(self, flows: [Transfer], flow: Transfer, period: Int) -> Int {
   flows.sum(other => if are_declared_rivals(other, flow) {
     @movement(other.name, period).sent
   } else {
@@ -16,7 +16,7 @@ spec fn Model.tier_sent(self, flows: [Flow], flow: Flow, period: Int) -> Int {
 }
 
 // What they asked for.
-spec fn Model.tier_requested(self, flows: [Flow], flow: Flow, period: Int) -> Int {
+spec fn Model.tier_requested(self, flows: [Transfer], flow: Transfer, period: Int) -> Int {
   flows.sum(other => if are_declared_rivals(other, flow) {
     @movement(other.name, period).requested
   } else {
@@ -35,13 +35,13 @@ pub proof fn rivals_share_fairly(
   period: Int,
 ) {
   require model.is_built_from(definition), 0 <= period < model.computed()
-  require 0 <= at < definition.flows.size, 0 <= other_at < definition.flows.size
+  require 0 <= at < transfers_of(definition).size, 0 <= other_at < transfers_of(definition).size
 
-  spec flow = definition.flows[at]
-  spec other = definition.flows[other_at]
+  spec flow = transfers_of(definition)[at]
+  spec other = transfers_of(definition)[other_at]
   spec now = model.movement(flow.name, period)
-  spec given = model.tier_sent(definition.flows, flow, period)
-  spec asked = model.tier_requested(definition.flows, flow, period)
+  spec given = model.tier_sent(transfers_of(definition), flow, period)
+  spec asked = model.tier_requested(transfers_of(definition), flow, period)
   claim model.movement(flow.name, -1).credit == 0
   claim fairness.gets_its_share(model.movement(flow.name, period - 1).credit, now, given, asked)
   claim if are_declared_rivals(other, flow) {
@@ -75,27 +75,28 @@ proof fn tier_totals_by_name(
   end: Int,
 ) {
   require model.is_built_from(definition), 0 <= period < model.computed()
-  require 0 <= at < definition.flows.size
+  require 0 <= at < transfers_of(definition).size
   require fairness.is_tier(model.network.routes, first, end),
     first <= route_of(model, definition, at) < end
 
-  spec flow = definition.flows[at]
+  spec flow = transfers_of(definition)[at]
   spec tier = model.history[period + 1].movements[first..end]
-  claim model.tier_sent(definition.flows, flow, period) == tier.sum(movement => movement.sent)
-  claim model.tier_requested(definition.flows, flow, period)
+  claim model.tier_sent(transfers_of(definition), flow, period)
+    == tier.sum(movement => movement.sent)
+  claim model.tier_requested(transfers_of(definition), flow, period)
     == tier.sum(movement => movement.requested)
 
   flows = model.network.flows
   movements = model.history[period + 1].movements
   first_tier_totals(model, flows, movements, flow, period, first, end, flows.size)
-  tier_totals_ignore_order(model, flows, definition.flows, flow, period)
+  tier_totals_ignore_order(model, flows, transfers_of(definition), flow, period)
 }
 
 proof fn first_tier_totals(
   model: Model,
-  flows: [Flow],
+  flows: [Transfer],
   movements: [Movement],
-  flow: Flow,
+  flow: Transfer,
   period: Int,
   first: Int,
   end: Int,
@@ -115,7 +116,13 @@ proof fn first_tier_totals(
   }
 }
 
-proof fn tier_totals_ignore_order(model: Model, a: [Flow], b: [Flow], flow: Flow, period: Int) {
+proof fn tier_totals_ignore_order(
+  model: Model,
+  a: [Transfer],
+  b: [Transfer],
+  flow: Transfer,
+  period: Int,
+) {
   require is_permutation(a, b)
   claim model.tier_sent(a, flow, period) == model.tier_sent(b, flow, period)
   claim model.tier_requested(a, flow, period) == model.tier_requested(b, flow, period)
