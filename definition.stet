@@ -69,6 +69,26 @@ pub data Flow {
   under_way: List<Int> = [],
 }
 
+// A flow that moves with its recipe. It has `units` for each batch, in place of a rate and a
+// priority.
+pub data Leg {
+  name: Text,
+  source: Text,
+  target: Text,
+  units: Int,
+  delay: Int = 0,
+  under_way: List<Int> = [],
+}
+
+// One or more flows that move together, in whole batches.
+pub data Recipe {
+  name: Text,
+  // How many batches it asks for in a period. It's rounded as a flow's rate is.
+  rate: List<Term>,
+  priority: Int = 0,
+  legs: List<Leg>,
+}
+
 // A whole model. Its periods are numbered from 0.
 pub data Definition {
   periods: Int,
@@ -76,6 +96,7 @@ pub data Definition {
   flows: List<Flow>,
   curves: List<Curve> = [],
   inputs: List<Input> = [],
+  recipes: List<Recipe> = [],
 }
 
 pub data NameInPeriod { name: Text, period: Int }
@@ -94,7 +115,7 @@ pub type Problem =
   | input_not_finite(NameInPeriod)
   // A curve has no points, its x doesn't rise, or a point or a step between two isn't finite.
   | bad_curve(Text)
-  // A flow's terms don't leave exactly one value, have a number that isn't finite, or read the
+  // A rate's terms don't leave exactly one value, have a number that isn't finite, or read the
   // future.
   | bad_formula(Text)
   | negative_initial(Text)
@@ -102,12 +123,17 @@ pub type Problem =
   // A flow's `under_way` is longer than its delay, has a negative number, or adds up to 2^63 or
   // more.
   | bad_under_way(Text)
-  // A flow's rate isn't a number, or is 2^63 or more.
+  // A rate isn't a number, or is 2^63 or more. A recipe's also has to be below that when it's
+  // rounded up and multiplied by a leg's units.
   | bad_rate(NameInPeriod)
   // A stock's level doesn't fit in 64 bits.
   | stock_overflow(NameInPeriod)
   // What a flow has in transit doesn't fit in 64 bits.
   | transit_overflow(NameInPeriod)
+  | unknown_recipe(Text)
+  | no_legs(Text)
+  // A leg's units are below 1.
+  | bad_units(Text)
 
 pub Problem is Shown {
   fn text(self) -> Text {
@@ -130,6 +156,9 @@ pub Problem is Shown {
       :bad_rate(at) => "the rate of '{at.name}' is undefined or too large in period {at.period}"
       :stock_overflow(at) => "stock '{at.name}' overflows in period {at.period}"
       :transit_overflow(at) => "what '{at.name}' has in transit overflows in period {at.period}"
+      :unknown_recipe(name) => "there's no recipe named '{name}'"
+      :no_legs(name) => "recipe '{name}' has no legs"
+      :bad_units(name) => "leg '{name}' has to move at least one unit in a batch"
     }
   }
 }

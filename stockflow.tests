@@ -124,4 +124,7 @@ test message {
   :bad_rate(x_in_7)         => "the rate of 'x' is undefined or too large in period 7"
   :stock_overflow(x_in_7)   => "stock 'x' overflows in period 7"
   :transit_overflow(x_in_7) => "what 'x' has in transit overflows in period 7"
+  :unknown_recipe("x")      => "there's no recipe named 'x'"
+  :no_legs("x")             => "recipe 'x' has no legs"
+  :bad_units("x")           => "leg 'x' has to move at least one unit in a batch"
 }

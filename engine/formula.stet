@@ -33,11 +33,11 @@ data Reading { stock: Size, periods_ago: Int }
 // spreads to all that's computed from it, unless `choose` passes it over.
 pub type Value = F64?
 
-// Checks the terms of the rate of the flow that's named.
-pub fn Formula.new(flow: Str, terms: [Term], names: Names) -> Formula {
+// Checks the terms of the rate of the flow or the recipe that's named `owner`.
+pub fn Formula.new(owner: Str, terms: [Term], names: Names) -> Formula {
   claim succeeds == (is_formula(terms) and every term in terms { names.has(term) })
   claim if fails problem {
-    (problem is :bad_formula(name) and name == flow and not is_formula(terms))
+    (problem is :bad_formula(name) and name == owner and not is_formula(terms))
       or (names.lacks(problem) and any term in terms { reads(term, problem) })
   }
 
@@ -45,7 +45,7 @@ pub fn Formula.new(flow: Str, terms: [Term], names: Names) -> Formula {
     identical(result.terms, terms) and identical(result.names, names)
   }
 
-  if not is_well_formed(terms) { fail Problem.bad_formula(flow) }
+  if not is_well_formed(terms) { fail Problem.bad_formula(owner) }
   Formula {
     instructions: terms.map(term => resolve(term, names)),
     terms: proof_only(terms),

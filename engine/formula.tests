@@ -7,7 +7,8 @@ import ./snapshot { Movement }
 fn value(terms: [Term]) -> Value {
   half = Curve { name: "half", points: [Point { x: 0.0, y: 0.0 }, Point { x: 128.0, y: 64.0 }] }
   pipe = Transfer { name: "pipe", source: "tank", target: "tank", rate: terms, priority: 0 }
-  names = Names.new([Stock { name: "tank" }], [pipe], [half], [Input { name: "rain", values: [] }])
+  names =
+    Names.new([Stock { name: "tank" }], [pipe], [], [half], [Input { name: "rain", values: [] }])
   history = [
     Snapshot { levels: [100], movements: [Movement {}] },
     Snapshot { levels: [90], movements: [Movement { sent: 10, in_transit: 10 }] },

@@ -1,27 +1,36 @@
 // Finds the parts of a model by name. Each kind of part has names of its own.
 
 import ../definition { Curve, Input, Problem, Stock, Term }
-import ./listing { Transfer }
+import ./listing { Header, Transfer }
 import ./validity { Parts }
 
 pub type Names {
   pub readonly stocks: Map<Text, Size>,
   pub readonly flows: Map<Text, Size>,
+  pub readonly recipes: Map<Text, Size>,
   pub readonly curves: Map<Text, Size>,
   pub readonly inputs: Map<Text, Size>,
 }
 
-pub fn Names.new(stocks: [Stock], flows: [Transfer], curves: [Curve], inputs: [Input]) -> Names {
-  claim succeeds == Parts { stocks, flows, curves, inputs }.has_distinct_names()
+pub fn Names.new(
+  stocks: [Stock],
+  flows: [Transfer],
+  recipes: [Header],
+  curves: [Curve],
+  inputs: [Input],
+) -> Names {
+  claim succeeds == Parts { stocks, flows, recipes, curves, inputs }.has_distinct_names()
   claim if fails problem {
-    problem is :duplicate_name(name) and Parts { stocks, flows, curves, inputs }.repeats(name)
+    problem is :duplicate_name(name)
+      and Parts { stocks, flows, recipes, curves, inputs }.repeats(name)
   }
 
-  claim if succeeds { result.are_of(stocks, flows, curves, inputs) }
+  claim if succeeds { result.are_of(stocks, flows, recipes, curves, inputs) }
 
   Names {
     stocks: positions(stocks.map(stock => stock.name)),
     flows: positions(flows.map(flow => flow.name)),
+    recipes: positions(recipes.map(recipe => recipe.name)),
     curves: positions(curves.map(curve => curve.name)),
     inputs: positions(inputs.map(input => input.name)),
   }
@@ -32,6 +41,10 @@ pub fn Names.stock(self, name: Str) -> Size {
 }
 
 pub fn Names.flow(self, name: Str) -> Size { @flows.get(name) else fail Problem.unknown_flow(name) }
+
+pub fn Names.recipe(self, name: Str) -> Size {
+  @recipes.get(name) else fail Problem.unknown_recipe(name)
+}
 
 pub fn Names.curve(self, name: Str) -> Size {
   @curves.get(name) else fail Problem.unknown_curve(name)
@@ -63,11 +76,13 @@ pub spec fn Names.are_of(
   self,
   stocks: [Stock],
   flows: [Transfer],
+  recipes: [Header],
   curves: [Curve],
   inputs: [Input],
 ) -> Bool {
   is_index(@stocks, stocks.map(stock => stock.name))
     and is_index(@flows, flows.map(flow => flow.name))
+    and is_index(@recipes, recipes.map(recipe => recipe.name))
     and is_index(@curves, curves.map(curve => curve.name))
     and is_index(@inputs, inputs.map(input => input.name))
 }
@@ -101,6 +116,7 @@ pub spec fn Names.lacks(self, problem: Problem) -> Bool {
   match problem {
     :unknown_stock(name) => not @stocks.has(name)
     :unknown_flow(name) => not @flows.has(name)
+    :unknown_recipe(name) => not @recipes.has(name)
     :unknown_curve(name) => not @curves.has(name)
     :unknown_input(name) => not @inputs.has(name)
     else => false
@@ -108,11 +124,11 @@ pub spec fn Names.lacks(self, problem: Problem) -> Bool {
 }
 
 pub proof fn has_what_is_declared(names: Names, parts: Parts, flow: Transfer) {
-  require names.are_of(parts.stocks, parts.flows, parts.curves, parts.inputs)
+  require names.are_of(parts.stocks, parts.flows, parts.recipes, parts.curves, parts.inputs)
   claim names.has_all_in(flow) == parts.declares_all_in(flow)
 }
 
 pub proof fn lacks_what_is_undeclared(names: Names, parts: Parts, problem: Problem) {
-  require names.are_of(parts.stocks, parts.flows, parts.curves, parts.inputs)
+  require names.are_of(parts.stocks, parts.flows, parts.recipes, parts.curves, parts.inputs)
   claim if names.lacks(problem) { parts.lacks(problem) }
 }

@@ -1,34 +1,46 @@
 // The part of a model that never changes: its definition, checked, with positions for names.
 
 import ../definition { Curve, Definition, Input, Problem, Stock }
+import ./assembly { Assembly, assemble }
 import ./curve { Polyline }
 import ./formula { Formula }
-import ./listing { Transfer, list_transfers, transfers_of }
+import ./listing { Header, Transfer, headers_of, list_headers, list_transfers, transfers_of }
 import ./names { Names, has_what_is_declared, lacks_what_is_undeclared, stays_within }
 import ./units { Units }
 import ./validity { Parts, can_be_under_way, is_flow, is_flow_fault, parts_of, refers_to }
 
 pub type Delay = Int where it >= 0
 
+pub type BatchSize = Int where it >= 1
+
+// A plain flow has a rate of its own, and a leg follows the recipe at this position.
+pub type Pace = own(Formula) | recipe(Size)
+
 // A checked flow.
 pub data Route {
   name: Text,
   source: Size,
   target: Size,
-  rate: Formula,
+  pace: Pace,
+  // This is 1 for a plain flow.
+  units: BatchSize,
   priority: Int,
   delay: Delay,
   under_way: List<Units>,
   first_in_transit: Units,
 }
 
+pub fn Route.is_leg(self) -> Bool { @pace is :recipe(_) }
+
 pub type Network {
   pub readonly names: Names,
   pub readonly stocks: List<Stock>,
   pub readonly routes: List<Route>,
+  pub readonly recipes: List<Assembly>,
   pub readonly curves: List<Polyline>,
-  // The declaration of each route.
+  // The declaration of each route, and of each recipe.
   pub readonly flows: ProofOnly<List<Transfer>>,
+  pub readonly headers: ProofOnly<List<Header>>,
 }
   claim every stock in @stocks { stock.may_go_negative or stock.initial >= 0 }
   claim every route in @routes { route.source < @stocks.size and route.target < @stocks.size }
@@ -39,9 +51,13 @@ pub type Network {
     every at in 0..later { @routes[at].priority <= @routes[later].priority }
   }
   claim are_rivals_together(@routes)
-  claim every route in @routes { identical(route.rate.names, @names) }
+  claim every route in @routes {
+    if route.pace is :own(rate) { identical(rate.names, @names) }
+  }
+  claim every recipe in @recipes { identical(recipe.rate.names, @names) }
   claim stays_within(@names.stocks, @stocks.size)
     and stays_within(@names.flows, @routes.size)
+    and stays_within(@names.recipes, @recipes.size)
     and stays_within(@names.curves, @curves.size)
 
 pub fn Network.new(definition: Definition) -> Network {
@@ -53,27 +69,39 @@ pub fn Network.new(definition: Definition) -> Network {
       == transfers_of(definition).sum(flow => flow.under_way.sum())
   }
 
-  // Nothing after this line sees the order in which the flows were declared.
+  // Nothing after these lines sees the order in which the flows, legs and recipes were declared.
   flows = in_serving_order(list_transfers(definition))
-  proof validity.validity_ignores_order(parts_of(definition), flows)
-  connect(definition.stocks, flows, definition.curves, definition.inputs)
+  headers = in_queue_order(list_headers(definition))
+  proof validity.validity_ignores_order(parts_of(definition), flows, headers)
+  connect(definition.stocks, flows, headers, definition.curves, definition.inputs)
 }
 
-fn connect(stocks: [Stock], flows: [Transfer], curves: [Curve], inputs: [Input]) -> Network {
+fn connect(
+  stocks: [Stock],
+  flows: [Transfer],
+  headers: [Header],
+  curves: [Curve],
+  inputs: [Input],
+) -> Network {
   proved require flows.sorted((a, b) => is_served_before(a, b))
-  spec parts = Parts { stocks, flows, curves, inputs }
+  spec parts = Parts { stocks, flows, recipes: headers, curves, inputs }
   claim succeeds == parts.is_valid()
   claim if fails problem { parts.has_fault(problem) }
-  claim if Names.new(stocks, flows, curves, inputs) fails problem { fails own and own == problem }
+  claim if Names.new(stocks, flows, headers, curves, inputs) fails problem {
+    fails own and own == problem
+  }
+
   claim if succeeds {
-    identical(result.flows, flows) and result.has_parts(stocks, curves, inputs)
+    identical(result.flows, flows)
+      and identical(result.headers, headers)
+      and result.has_parts(stocks, curves, inputs)
   }
 
   claim if succeeds {
     result.routes.sum(route => route.first_in_transit) == flows.sum(flow => flow.under_way.sum())
   }
 
-  names = Names.new(stocks, flows, curves, inputs)
+  names = Names.new(stocks, flows, headers, curves, inputs)
   if stocks.first_where(stock => stock.initial < 0 and not stock.may_go_negative) is some(stock) {
     fail Problem.negative_initial(stock.name)
   }
@@ -92,10 +120,20 @@ fn connect(stocks: [Stock], flows: [Transfer], curves: [Curve], inputs: [Input])
 
   routes = flows.map(flow => Route.new(flow, names))
   proof rivals_are_together(routes, flows, stocks)
-  Network { names, stocks, routes, curves: polylines, flows: proof_only(flows) }
+  recipes = assemble(headers, routes, stocks, names)
+  Network {
+    names,
+    stocks,
+    routes,
+    recipes,
+    curves: polylines,
+    flows: proof_only(flows),
+    headers: proof_only(headers),
+  }
 }
 
 // The most urgent flows come first, and those that draw on a stock as equals are side by side.
+// Among those, the plain flows come before the legs.
 pub fn in_serving_order(flows: [Transfer]) -> List<Transfer> {
   claim is_permutation(result, flows)
 
@@ -106,7 +144,21 @@ pub fn in_serving_order(flows: [Transfer]) -> List<Transfer> {
 
 fn is_served_before(a: Transfer, b: Transfer) -> Bool {
   if a.priority != b.priority { return a.priority < b.priority }
-  if a.source != b.source { a.source < b.source } else { a.name < b.name }
+  if a.source != b.source { return a.source < b.source }
+  if (a.recipe is none) != (b.recipe is none) { a.recipe is none } else { a.name < b.name }
+}
+
+// The most urgent recipes come first, and equals are in the order in which their queue starts.
+fn in_queue_order(headers: [Header]) -> List<Header> {
+  claim is_permutation(result, headers)
+
+  var sorted = copy headers
+  sorted.sort_with((a, b) => is_queued_before(a, b))
+  sorted
+}
+
+fn is_queued_before(a: Header, b: Header) -> Bool {
+  if a.priority != b.priority { a.priority < b.priority } else { a.name < b.name }
 }
 
 pub proof fn flow_order_is_ignored(a: Definition, b: Definition) {
@@ -159,7 +211,13 @@ proof fn repeats_are_found_in_one_order(a: [Transfer], b: [Transfer]) {
 
 // A flow with only what the serving order looks at.
 spec fn bare(flow: Transfer) -> Transfer {
-  Transfer { name: flow.name, source: flow.source, target: "", rate: [], priority: flow.priority }
+  Transfer {
+    name: flow.name,
+    source: flow.source,
+    target: "",
+    recipe: if flow.recipe is none { none } else { "" },
+    priority: flow.priority,
+  }
 }
 
 fn Route.new(flow: Transfer, names: Names) -> Route {
@@ -170,13 +228,18 @@ fn Route.new(flow: Transfer, names: Names) -> Route {
 
   claim if succeeds { result.is_built_from(flow, names) }
 
+  units = BatchSize.of(flow.units) else fail Problem.bad_units(flow.name)
   delay = Delay.of(flow.delay) else fail Problem.negative_delay(flow.name)
   (under_way, first_in_transit) = check_under_way(flow) else fail Problem.bad_under_way(flow.name)
   Route {
     name: flow.name,
     source: names.stock(flow.source),
     target: names.stock(flow.target),
-    rate: Formula.new(flow.name, flow.rate, names),
+    pace: match flow.recipe {
+      some(recipe) => :recipe(names.recipe(recipe))
+      none => :own(Formula.new(flow.name, flow.rate, names))
+    },
+    units,
     priority: flow.priority,
     delay,
     under_way,
@@ -209,13 +272,16 @@ fn check_under_way(flow: Transfer) -> (List<Units>, Units)? {
 // The network has just the parts that were declared, each as it was declared and under its name.
 pub spec fn Network.is_built_from(self, definition: Definition) -> Bool {
   is_permutation(@flows, transfers_of(definition))
+    and is_permutation(@headers, headers_of(definition))
     and @has_parts(definition.stocks, definition.curves, definition.inputs)
 }
 
 spec fn Network.has_parts(self, stocks: [Stock], curves: [Curve], inputs: [Input]) -> Bool {
-  @names.are_of(stocks, @flows, curves, inputs)
+  @names.are_of(stocks, @flows, @headers, curves, inputs)
     and @stocks == stocks
     and identical(@curves.map(curve => curve.points), curves.map(curve => curve.points))
+    and @recipes.size == @headers.size
+    and (every at, recipe in @recipes { recipe.is_built_from(@headers[at], @names) })
     and @routes.size == @flows.size
     and every at, route in @routes { route.is_built_from(@flows[at], @names) }
 }
@@ -224,17 +290,21 @@ pub spec fn Route.is_built_from(self, flow: Transfer, names: Names) -> Bool {
   @name == flow.name
     and names.stocks.get(flow.source) == @source
     and names.stocks.get(flow.target) == @target
-    and identical(@rate.terms, flow.rate)
-    and identical(@rate.names, names)
+    and (match @pace {
+      :own(rate) =>
+        flow.recipe is none and identical(rate.terms, flow.rate) and identical(rate.names, names)
+      :recipe(at) => flow.recipe is some(recipe) and names.recipes.get(recipe) == at
+    })
+    and @units == flow.units
     and @priority == flow.priority
     and @delay == flow.delay
     and @under_way == flow.under_way
     and @first_in_transit == flow.under_way.sum()
 }
 
-// Rivals draw on one stock with the same priority.
+// Rivals draw on one stock with the same priority, and are both plain or both legs.
 pub spec fn are_rivals(a: Route, b: Route) -> Bool {
-  a.source == b.source and a.priority == b.priority
+  a.source == b.source and a.priority == b.priority and a.is_leg() == b.is_leg()
 }
 
 // Rivals are side by side, in the order of their names.
@@ -257,6 +327,7 @@ proof fn rivals_are_together(routes: [Route], flows: [Transfer], stocks: [Stock]
   require every at, route in routes {
     route.name == flows[at].name
       and route.priority == flows[at].priority
+      and route.is_leg() == (flows[at].recipe is not none)
       and route.source < stocks.size
       and stocks[route.source].name == flows[at].source
   }

@@ -104,7 +104,13 @@ fn ask(network: Network, inputs: [F64], history: [Snapshot]) -> List<Movement> {
   movements.reserve(network.routes.size)
   for at, route in network.routes {
     last = history[period].movements[at]
-    rate = route.rate.evaluate(network.curves, inputs, history, edit stack)
+    :own(formula) = route.pace else {
+      rates.push(0)
+      movements.push(Movement { in_transit: last.in_transit })
+      continue
+    }
+
+    rate = formula.evaluate(network.curves, inputs, history, edit stack)
       else fail Problem.bad_rate(NameInPeriod { name: route.name, period })
     wanted = request(rate, last.carry, last.put_off)
       else fail Problem.bad_rate(NameInPeriod { name: route.name, period })

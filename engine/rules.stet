@@ -2,6 +2,7 @@
 
 import ../definition { Problem }
 import ./covering { Opening }
+import ./formula { Formula }
 import ./meaning { Scene }
 import ./names { stays_within }
 import ./network { Network, Route }
@@ -75,32 +76,37 @@ pub spec fn follows_rates(
 ) -> Bool {
   require history.size > 0
 
-  opening_after(network, inputs, history).leads_to(movements)
-    and every route in network.routes { rate_of(route, network, inputs, history) is not none }
+  opening_after(network, inputs, history).leads_to(movements) and every route in network.routes {
+    if route.pace is :own(rate) { rate_of(rate, network, inputs, history) is not none }
+  }
 }
 
 pub spec fn opening_after(network: Network, inputs: [F64], history: [Snapshot]) -> Opening {
   require history.size > 0
 
-  rates = network.routes.map(route => billionths(rate_of(route, network, inputs, history) else 0.0))
+  rates = network.routes.map(route => match route.pace {
+    :own(rate) => billionths(rate_of(rate, network, inputs, history) else 0.0)
+    :recipe(_) => 0
+  })
+
   Opening { network, last: history[history.size - 1], rates }
 }
 
-pub spec fn rate_of(route: Route, network: Network, inputs: [F64], history: [Snapshot]) -> F64? {
+pub spec fn rate_of(rate: Formula, network: Network, inputs: [F64], history: [Snapshot]) -> F64? {
   require history.size > 0
 
   // No real history is this long, but a proof's may be.
   if history.size > Size.max_items() { return none }
 
   scene = Scene {
-    names: route.rate.names,
+    names: rate.names,
     curves: network.curves,
     inputs,
     history,
     period: history.size - 1,
   }
 
-  scene.value(route.rate.terms)
+  scene.value(rate.terms)
 }
 
 // What may stop the period after `history`. A stock or a flow is only blamed for a real fault.
@@ -115,7 +121,8 @@ pub spec fn can_stop(
   match problem {
     :bad_rate(at) => at.period == history.size - 1 and any route in network.routes {
       route.name == at.name
-        and not (rate_of(route, network, inputs, history) is some(rate) and is_countable(rate))
+        and route.pace is :own(formula)
+        and not (rate_of(formula, network, inputs, history) is some(rate) and is_countable(rate))
     }
     :stock_overflow(at) | :transit_overflow(at) => at.period == history.size - 1
       and any movements: [Movement] {

@@ -63,7 +63,8 @@ spec fn is_sending(before: Movement, after: Movement) -> Bool {
   after == Movement { ..before, sent: after.sent, credit: after.credit }
 }
 
-// A tier is a run of routes that draw on the same stock with the same priority.
+// A tier is a run of routes that draw on the same stock with the same priority, and are all plain
+// or all legs.
 fn tier_end(routes: [Route], first: Size) -> Size {
   require first < routes.size
   proved require are_rivals_together(routes) and is_between_tiers(routes, first)
@@ -71,7 +72,9 @@ fn tier_end(routes: [Route], first: Size) -> Size {
   claim is_tier(routes, first, result) and is_between_tiers(routes, result)
 
   for at in first + 1..routes.size {
-    if routes[at].source != routes[first].source or routes[at].priority != routes[first].priority {
+    if routes[at].source != routes[first].source
+        or routes[at].priority != routes[first].priority
+        or routes[at].is_leg() != routes[first].is_leg() {
       return at
     }
   }

@@ -1,7 +1,7 @@
 // Which definitions have to be accepted, and what may be blamed for the rest. Only claims use this.
 
 import ../definition { Curve, Definition, Input, Point, Problem, Stock, Term }
-import ./listing { Transfer, transfers_of }
+import ./listing { Header, Transfer, headers_of, transfers_of }
 import ./meaning { is_formula }
 
 pub spec fn is_valid(definition: Definition) -> Bool {
@@ -16,7 +16,9 @@ pub spec fn is_complete(input: Input, periods: Int) -> Bool {
 
 pub spec data Parts {
   stocks: List<Stock>,
+  // These include the legs.
   flows: List<Transfer>,
+  recipes: List<Header>,
   curves: List<Curve>,
   inputs: List<Input>,
 }
@@ -25,6 +27,7 @@ pub spec fn parts_of(definition: Definition) -> Parts {
   Parts {
     stocks: definition.stocks,
     flows: transfers_of(definition),
+    recipes: headers_of(definition),
     curves: definition.curves,
     inputs: definition.inputs,
   }
@@ -34,12 +37,16 @@ pub spec fn Parts.is_valid(self) -> Bool {
   @has_distinct_names()
     and (every stock in @stocks { stock.may_go_negative or stock.initial >= 0 })
     and (every curve in @curves { is_curve(curve.points) })
-    and every flow in @flows { is_flow(flow) and @declares_all_in(flow) }
+    and (every flow in @flows { is_flow(flow) and @declares_all_in(flow) })
+    and every recipe in @recipes {
+      is_recipe(recipe) and every term in recipe.rate { @declares(term) }
+    }
 }
 
 pub spec fn Parts.has_distinct_names(self) -> Bool {
   @stocks.all_distinct(stock => stock.name)
     and @flows.all_distinct(flow => flow.name)
+    and @recipes.all_distinct(recipe => recipe.name)
     and @curves.all_distinct(curve => curve.name)
     and @inputs.all_distinct(input => input.name)
 }
@@ -63,7 +70,11 @@ pub spec fn Parts.declares(self, term: Term) -> Bool {
   }
 }
 
-pub spec fn is_flow(flow: Transfer) -> Bool { is_formula(flow.rate) and can_be_under_way(flow) }
+pub spec fn is_flow(flow: Transfer) -> Bool {
+  (flow.recipe is not none or is_formula(flow.rate)) and flow.units >= 1 and can_be_under_way(flow)
+}
+
+pub spec fn is_recipe(recipe: Header) -> Bool { recipe.has_legs and is_formula(recipe.rate) }
 
 // This rules out a negative delay too.
 pub spec fn can_be_under_way(flow: Transfer) -> Bool {
@@ -109,9 +120,13 @@ pub spec fn Parts.has_fault(self, problem: Problem) -> Bool {
       stock.name == name and not stock.may_go_negative and stock.initial < 0
     }
     :bad_curve(name) => any curve in @curves { curve.name == name and not is_curve(curve.points) }
-    else => any flow in @flows {
+    else => (any flow in @flows {
       is_flow_fault(flow, problem) or (refers_to(flow, problem) and @lacks(problem))
-    }
+    })
+      or any recipe in @recipes {
+        is_recipe_fault(recipe, problem)
+          or (@lacks(problem) and any term in recipe.rate { reads(term, problem) })
+      }
   }
 }
 
@@ -124,9 +139,18 @@ pub spec fn Parts.repeats(self, name: Str) -> Bool {
 
 pub spec fn is_flow_fault(flow: Transfer, problem: Problem) -> Bool {
   match problem {
-    :bad_formula(name) => name == flow.name and not is_formula(flow.rate)
+    :bad_formula(name) => name == flow.name and flow.recipe is none and not is_formula(flow.rate)
+    :bad_units(name) => name == flow.name and flow.units < 1
     :negative_delay(name) => name == flow.name and flow.delay < 0
     :bad_under_way(name) => name == flow.name and flow.delay >= 0 and not can_be_under_way(flow)
+    else => false
+  }
+}
+
+pub spec fn is_recipe_fault(recipe: Header, problem: Problem) -> Bool {
+  match problem {
+    :bad_formula(name) => name == recipe.name and not is_formula(recipe.rate)
+    :no_legs(name) => name == recipe.name and not recipe.has_legs
     else => false
   }
 }
@@ -136,6 +160,7 @@ pub spec fn Parts.lacks(self, problem: Problem) -> Bool {
   match problem {
     :unknown_stock(name) => @stocks.all(stock => stock.name != name)
     :unknown_flow(name) => @flows.all(flow => flow.name != name)
+    :unknown_recipe(name) => @recipes.all(recipe => recipe.name != name)
     :unknown_curve(name) => @curves.all(curve => curve.name != name)
     :unknown_input(name) => @inputs.all(input => input.name != name)
     else => false
@@ -160,10 +185,10 @@ pub spec fn reads(term: Term, problem: Problem) -> Bool {
   }
 }
 
-pub proof fn validity_ignores_order(parts: Parts, flows: [Transfer]) {
-  require is_permutation(flows, parts.flows)
+pub proof fn validity_ignores_order(parts: Parts, flows: [Transfer], recipes: [Header]) {
+  require is_permutation(flows, parts.flows), is_permutation(recipes, parts.recipes)
 
-  spec reordered = Parts { ..parts, flows }
+  spec reordered = Parts { ..parts, flows, recipes }
   claim reordered.is_valid() == parts.is_valid()
 
   prove every flow in flows {
