@@ -63,6 +63,9 @@ pub data FlowPeriod { requested: Int, sent: Int, arrived: Int, in_transit: Int }
 // A period in which a flow sent `units` fewer than it asked for.
 pub data Shortfall { period: Int, units: Int }
 
+// What a recipe did in one period, in batches, and how many were put off and still due at the end.
+pub data RecipePeriod { requested: Int, made: Int, still_due: Int }
+
 // Checks and copies a definition. No period is computed until the model is run.
 export fn Model.new(definition: Definition) -> Model fails Problem {
   claim never panics
@@ -223,6 +226,23 @@ export fn Model.held_back(self, flow: Str, first: Int = 0) -> List<Shortfall> fa
   }
 
   shortfalls
+}
+
+// Returns what a recipe did in each computed period, from `first` on.
+export fn Model.recipe(self, recipe: Str, first: Int = 0) -> List<RecipePeriod> fails Problem {
+  claim never panics
+  claim succeeds == (@network.names.recipes.has(recipe) and 0 <= first <= @computed())
+  claim if fails problem { @is_read_fault(:unknown_recipe(recipe), first, problem) }
+
+  at = @network.names.recipe(recipe)
+  @results_from(first).map(snapshot => {
+    production = snapshot.productions[at]
+    RecipePeriod {
+      requested: production.requested,
+      made: production.made,
+      still_due: production.put_off,
+    }
+  })
 }
 
 // Describes a problem in English.

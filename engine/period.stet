@@ -1,23 +1,21 @@
 // Advances every stock and flow by one period, in three stages:
-// 1. Each flow works out its request from the state in which the period opened. If rounding alone
-//    would make a stock short, the excess is put off.
+// 1. Each flow and recipe works out its request from the state in which the period opened. If
+//    rounding alone would make a stock short, the excess is put off.
 // 2. The flows are served, most urgent first, and protected stocks give only what they have.
 // 3. What's sent leaves its source, and units whose delay is over reach their targets.
 
-import ../definition { NameInPeriod, Problem }
+import ../definition { Problem }
+import ./asking { ask }
 import ./delivery { deliver, withdraw }
 import ./fairness { are_tiers_fair }
-import ./formula { Value }
 import ./network { Network }
 import ./overflow { is_overdrawn, is_overfilled }
-import ./rounding { put_off_excess }
 import ./rules {
   can_step, can_stop, follows_rates, has_put_off_at_most, is_balanced, is_on_time, is_rationed,
   is_sound, opening_after, total_units,
 }
 import ./sending { send }
-import ./snapshot { Movement, Snapshot }
-import ./units { Billionths, request }
+import ./snapshot { Movement, Production, Snapshot }
 import ./covering
 
 // The state before the first period.
@@ -34,6 +32,7 @@ pub fn start(network: Network) -> Snapshot {
   Snapshot {
     levels: network.stocks.map(stock => stock.initial),
     movements: network.routes.map(route => Movement { in_transit: route.first_in_transit }),
+    productions: List.filled(network.recipes.size, Production {}),
   }
 }
 
@@ -58,9 +57,9 @@ pub fn step(network: Network, inputs: [F64], history: [Snapshot]) -> Snapshot {
   }
 
   period = history.size - 1
-  var next = Snapshot { levels: history[period].levels, movements: ask(network, inputs, history) }
-  spec asked = next.movements
-  send(network, next.levels, edit next.movements)
+  requests = ask(network, inputs, history)
+  spec asked = requests.movements
+  var next = send(network, requests)
   spec sent = next.movements
   proof fairness.stays_fair(network.routes, asked, sent, opening.movements, sent, sent.size)
   proof covering.stays_rounded(opening_after(network, inputs, history), asked, sent)
@@ -80,51 +79,4 @@ pub fn step(network: Network, inputs: [F64], history: [Snapshot]) -> Snapshot {
   )
   proof covering.stays_rounded(opening_after(network, inputs, history), asked, next.movements)
   next
-}
-
-fn ask(network: Network, inputs: [F64], history: [Snapshot]) -> List<Movement> {
-  require history.size > 0
-  spec previous = history[history.size - 1].movements
-  proved require can_step(network, inputs, history)
-  claim if fails problem { can_stop(problem, network, inputs, history) }
-  claim if succeeds { follows_rates(network, inputs, history, result) }
-  claim if succeeds {
-    every at, movement in result {
-      movement.in_transit == previous[at].in_transit
-        and movement.credit == previous[at].credit
-        and movement.put_off <= history.size
-    }
-  }
-
-  period = history.size - 1
-  var stack = List<Value>(), rates = List<Billionths>(), movements = List<Movement>()
-  rates.reserve(network.routes.size)
-
-  // The history keeps this list, so spare room would add up.
-  movements.reserve(network.routes.size)
-  for at, route in network.routes {
-    last = history[period].movements[at]
-    :own(formula) = route.pace else {
-      rates.push(0)
-      movements.push(Movement { in_transit: last.in_transit })
-      continue
-    }
-
-    rate = formula.evaluate(network.curves, inputs, history, edit stack)
-      else fail Problem.bad_rate(NameInPeriod { name: route.name, period })
-    wanted = request(rate, last.carry, last.put_off)
-      else fail Problem.bad_rate(NameInPeriod { name: route.name, period })
-    rates.push(wanted.rate)
-    movements.push(Movement {
-      requested: wanted.units,
-      in_transit: last.in_transit,
-      carry: wanted.carry,
-      put_off: wanted.put_off,
-      credit: last.credit,
-    })
-  }
-
-  prove rates == opening_after(network, inputs, history).rates
-  put_off_excess(network, history[period], rates, edit movements)
-  movements
 }

@@ -1,4 +1,4 @@
-import ../definition { Definition, Flow, Stock }
+import ../definition { Definition, Flow, NameInPeriod, Stock }
 
 fn flow(source: Str, target: Str, rate: F64, priority: Int = 0) -> Flow {
   Flow { name: "{source} to {target}", source, target, rate: [:number(rate)], priority }

@@ -1,58 +1,52 @@
 // The second stage of a period, which decides what each flow sends.
 
 import ./fairness { are_tiers_fair, is_fair, is_tier }
+import ./ledger { Ledger }
 import ./network { Network, Route, are_rivals, are_rivals_together }
 import ./rationing { Portion, share }
-import ./rules { are_protected, is_rationed, sent_from }
-import ./snapshot { Movement }
+import ./rules { is_rationed, is_sound }
+import ./snapshot { Movement, Snapshot }
 
-// `opening` has the levels with which the period opened.
-pub fn send(network: Network, opening: [Int], edit movements: [Movement]) {
+// `asked` has the period's requests, and the levels with which it opened.
+pub fn send(network: Network, take asked: Snapshot) -> Snapshot {
   spec routes = network.routes
-  proved require are_protected(network, opening) and movements.size == routes.size
-  claim is_rationed(network, opening, movements)
-  claim are_tiers_fair(routes, old movements, movements, routes.size)
-  claim every at in 0..routes.size { is_sending((old movements)[at], movements[at]) }
+  proved require is_sound(network, asked)
+  claim is_rationed(network, asked.levels, result.movements)
+  claim are_tiers_fair(routes, asked.movements, result.movements, routes.size)
+  claim every at in 0..routes.size { is_sending(asked.movements[at], result.movements[at]) }
 
-  // What each protected stock has yet to give out.
-  var left = copy opening
+  Snapshot { levels, movements, productions } = take asked
+  var ledger = Ledger { left: levels, movements, productions }
   var first: Size = 0
   while first < network.routes.size {
-    invariant first <= routes.size and are_protected(network, left)
-    invariant every at, stock in network.stocks {
-      stock.may_go_negative or left[at] == opening[at] - sent_from(at, routes, movements, first)
-    }
+    priority = network.routes[first].priority
+    end = network.routes.partition_point(route => route.priority <= priority)
+    first_recipe = network.recipes.partition_point(recipe => recipe.priority < priority)
+    end_recipe = network.recipes.partition_point(recipe => recipe.priority <= priority)
 
-    invariant every at in 0..routes.size { is_sending((old movements)[at], movements[at]) }
+    serve_plain(network, first, end, edit ledger.left, edit ledger.movements)
+    ledger.top_up(network, first_recipe, end_recipe)
+    first = end
+  }
 
-    invariant every at in 0..first { movements[at].sent <= movements[at].requested }
-    invariant every at in 0..first {
-      if movements[at].sent < movements[at].requested {
-        left[routes[at].source] == 0 and not network.stocks[routes[at].source].may_go_negative
-      }
-    }
+  Snapshot { levels, movements: ledger.movements, productions: ledger.productions }
+}
 
-    invariant rules.follows_priority(routes, movements, first)
-    invariant is_between_tiers(routes, first)
-    invariant are_tiers_fair(routes, old movements, movements, first)
-
-    spec before = movements
+// Serves the plain flows among the routes from `start` to `stop`.
+fn serve_plain(
+  network: Network,
+  start: Size,
+  stop: Size,
+  edit left: [Int],
+  edit movements: [Movement],
+) {
+  var first = start
+  while first < stop {
     end = tier_end(network.routes, first)
     source = network.routes[first].source
-    prove before[first..end] == (old movements)[first..end]
-    left[source] =
-      serve(left[source], network.stocks[source].may_go_negative, edit movements[first..end])
-
-    prove every at, stock in network.stocks {
-      stock.may_go_negative or left[at] == opening[at] - sent_from(at, routes, movements, end)
-    } by {
-      rules.same_sent(at, routes, before, movements, first)
-      rules.tier_sent(at, routes, movements, first, end)
-    }
-
-    prove are_tiers_fair(routes, old movements, movements, end) by {
-      fairness.stays_fair(routes, old movements, before, old movements, movements, first)
-      fairness.one_more_tier(routes, old movements, movements, first, end)
+    if not network.routes[first].is_leg() {
+      left[source] =
+        serve(left[source], network.stocks[source].may_go_negative, edit movements[first..end])
     }
 
     first = end

@@ -14,5 +14,19 @@ pub data Movement {
   credit: Int = 0,
 }
 
-// These are in the order of the network's stocks and routes.
-pub data Snapshot { levels: List<Int>, movements: List<Movement> }
+// What a recipe did in a period, in batches, and what it takes into the next.
+pub data Production {
+  requested: Units = 0,
+  made: Units = 0,
+  carry: Fraction = first_carry,
+  put_off: Units = 0,
+  // In its priority's queue, the lower place comes first, and then the earlier recipe.
+  place: Int = 0,
+}
+
+// These are in the order of the network's stocks, routes and recipes.
+pub data Snapshot {
+  levels: List<Int>,
+  movements: List<Movement>,
+  productions: List<Production> = [],
+}

@@ -1,8 +1,8 @@
 // Recipes, with answers worked out by hand.
 
-import ../definition { Definition, Leg, Recipe, Stock }
-import ../stockflow { Model }
-import ./workshop { finished, leg, plain, plan, recipe }
+import ../definition { Definition, Flow, Input, Leg, NameInPeriod, Recipe, Stock }
+import ../stockflow { FlowPeriod, Model, Shortfall }
+import ./workshop { finished, leg, made, plain, plan, recipe, sent, supply }
 
 fn cutting() -> Definition {
   legs: List<Leg> = [leg("good", "sheet", 19), leg("scrap", "sheet", 1), leg("wear", "blades", 1)]
@@ -49,4 +49,95 @@ test "legs share their names with the flows, and recipes have their own" {
   definition.recipes[0].legs[1].name = "cut"
   definition.stocks.push(Stock { name: "cut" })
   expect finished(definition).computed() == 1
+}
+
+test "the needs of legs that share a source add up" {
+  model = finished(cutting())
+  expect made(model, "cut") == [2] and model.levels("sheet") == [19]
+  expect ["good", "scrap", "wear"].map(name => sent(model, name)[0]) == [38, 2, 2]
+
+  var sharp = cutting()
+  sharp.stocks[1].initial = 9
+  expect made(finished(sharp), "cut") == [2]
+}
+
+test "a recipe is read by its own name, within the computed periods" {
+  model = finished(cutting())
+  expect model.recipe("cut", 1).is_empty()
+  expect model.recipe("good") fails :unknown_recipe("good")
+  expect model.recipe("cut", each(-1, 2)) fails :period_out_of_range(_)
+  expect model.flow("cut") fails :unknown_flow("cut")
+}
+
+test "a bike takes a frame and two wheels, between a more and a less urgent flow" {
+  var bike = recipe("bike", 40.0, [("frames", 1), ("wheels", 2)], 1)
+  bike.legs.push(Leg { name: "built", source: "well", target: "bikes", units: 1, delay: 1 })
+  flows = [plain("spares", "wheels", 25.0, 0), plain("export", "frames", 20.0, 2)]
+  model = finished(plan([("frames", 50), ("wheels", 100), ("bikes", 0)], [bike], flows, 2))
+
+  expect sent(model, "spares") == [25, 1] and sent(model, "export") == [13, 0]
+  expect made(model, "bike") == [37, 0]
+  expect model.flow("bike wheels")[0]
+    == FlowPeriod { requested: 80, sent: 74, arrived: 74, in_transit: 0 }
+  expect model.held_back("bike wheels")[0] == Shortfall { period: 0, units: 6 }
+  expect model.levels("frames") == [0, 0] and model.levels("wheels") == [1, 0]
+  expect model.levels("bikes") == [0, 37] and model.flow("built")[0].in_transit == 37
+}
+
+test "a leg has shipments under way, and formulas read it, like any flow" {
+  var pack = recipe("pack", 2.0, [("stock", 3)])
+  pack.legs[0] = Leg { ..pack.legs[0], delay: 2, under_way: [5] }
+  flows = [
+    Flow { ..plain("echo", "well", 0.0), rate: [:last_sent("pack stock")] },
+    Flow { ..plain("count", "well", 0.0), rate: [:in_transit("pack stock")] },
+  ]
+  model = finished(plan([("stock", 10)], [pack], flows, 4))
+  expect model.flow("pack stock").map(row => row.arrived) == [5, 0, 6, 3]
+  expect sent(model, "echo") == [0, 6, 3, 0] and sent(model, "count") == [5, 6, 9, 3]
+}
+
+test "short recipes take turns, and an edit keeps their queue" {
+  recipes = ["c", "a", "b"].map(name => recipe(name, 1.0, [("stock", 2)]))
+  var definition = plan([("stock", 4)], recipes, [supply("stock", 4.0)], 4)
+  definition.inputs = [Input { name: "unused", values: List.filled(4, 0.0) }]
+  var model = finished(definition)
+  model.set_input("unused", each(0..4), [1.0])
+  model.run()
+  expect made(model, "a") == [1, 1, 0, 1] and made(model, "b") == [1, 0, 1, 1]
+  expect made(model, "c") == [0, 1, 1, 0]
+}
+
+test "a recipe's rate stops a run, and the periods before can still be read" {
+  var soar = recipe("soar", 0.0, [("stock", 10)])
+  soar.rate = [:period, :number(each(1.0e18, 1.0e19)), :apply(:multiply)]
+  var model = Model(plan([("stock", 10)], [soar], [], 2))
+  expect model.run() fails :bad_rate(NameInPeriod { name: "soar", period: 1 })
+  expect made(model, "soar") == [0]
+
+  soar.rate = [:number(1.0), :period, :apply(:divide)]
+  expect finished(plan([("stock", 10)], [soar])) fails :bad_rate(NameInPeriod {
+    name: "soar",
+    period: 0,
+  })
+}
+
+test "it's the rate rounded up, times each leg's units, that has to be below 2^63" {
+  huge = [("stock", 1 << 62)]
+  expect made(finished(plan(huge, [recipe("a", 1.0, huge)])), "a") == [1]
+  expect finished(plan(huge, [recipe("a", 1.000_000_001, huge)])) fails :bad_rate(_)
+
+  // The needs may add up to more.
+  most = Int.max_value()
+  legs = List.filled_by(3, n => leg("{n}", "stock", most))
+  greedy = Recipe { name: "a", rate: [:number(1.0)], legs }
+  expect made(finished(plan([("stock", most)], [greedy])), "a") == [0]
+}
+
+test "an unprotected stock overflows by what a leg sends, and not by what it requests" {
+  var definition = plan([("stock", 1)], [recipe("a", 9.0, [("stock", 1), ("well", 5)])])
+  definition.stocks[2].initial = Int.min_value() + 5
+  expect finished(definition).levels("well") == [Int.min_value()]
+
+  definition.stocks[0].initial = 2
+  expect finished(definition) fails :stock_overflow(NameInPeriod { name: "well", period: 0 })
 }

@@ -38,3 +38,7 @@ pub fn finished(definition: Definition) -> Model {
   model.run()
   model
 }
+
+pub fn made(model: Model, name: Str) -> List<Int> { model.recipe(name).map(row => row.made) }
+
+pub fn sent(model: Model, name: Str) -> List<Int> { model.flow(name).map(row => row.sent) }
