@@ -5,6 +5,7 @@ import ./ledger { Ledger }
 import ./network { Network, Route, are_rivals, are_rivals_together }
 import ./rationing { Portion, share }
 import ./rules { is_rationed, is_sound }
+import ./scarcity { share_out }
 import ./snapshot { Movement, Snapshot }
 
 // `asked` has the period's requests, and the levels with which it opened.
@@ -24,6 +25,7 @@ pub fn send(network: Network, take asked: Snapshot) -> Snapshot {
     first_recipe = network.recipes.partition_point(recipe => recipe.priority < priority)
     end_recipe = network.recipes.partition_point(recipe => recipe.priority <= priority)
 
+    if first_recipe < end_recipe { share_out(network, first, end, edit ledger) }
     serve_plain(network, first, end, edit ledger.left, edit ledger.movements)
     ledger.top_up(network, first_recipe, end_recipe)
     first = end

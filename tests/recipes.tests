@@ -141,3 +141,52 @@ test "an unprotected stock overflows by what a leg sends, and not by what it req
   definition.stocks[0].initial = 2
   expect finished(definition) fails :stock_overflow(NameInPeriod { name: "well", period: 0 })
 }
+
+fn cycle_works(baskets: Int) -> Definition {
+  recipes = [
+    recipe("bike", 30.0, [("wheels", 2)]),
+    recipe("trike", 20.0, [("wheels", 3), ("baskets", 1)]),
+  ]
+  plan([("wheels", 75), ("baskets", baskets)], recipes, [plain("spares", "wheels", 30.0)])
+}
+
+test "recipes and plain flows share in proportion, from the scarcest stock on, in any order" {
+  (baskets, bikes, trikes, spares) = each((20, 15, 10, 15), (5, 20, 5, 20))
+  var definition = cycle_works(baskets)
+  if each(false, true) { definition.recipes[1].legs.reverse() }
+  if each(false, true) { definition.recipes.reverse() }
+  if each(false, true) { definition.stocks.reverse() }
+
+  model = finished(definition)
+  expect made(model, "bike") == [bikes] and made(model, "trike") == [trikes]
+  expect sent(model, "spares") == [spares]
+}
+
+test "of two stocks with the same fraction, the first name is shared first" {
+  // Half of one batch is none, so if `own` goes first, b's share is 20/22 of its request. Otherwise
+  // it's 20/40, or 5, and b then gets the 4 that are left.
+  (own, expected) = each(("a", 10), ("z", 9))
+  recipes = [recipe("a", 1.0, [(own, 2), ("m", 18)]), recipe("b", 11.0, [("m", 1)])]
+  model = finished(plan([("m", 20), (own, 1)], recipes, [plain("loose", "m", 11.0)]))
+  expect made(model, "b") == [expected]
+}
+
+test "a recipe that's short of nothing is served beside one that gets nothing" {
+  recipes = [recipe("a", 5.0, [("empty", 1), ("full", 1)]), recipe("b", 5.0, [("full", 1)])]
+  model = finished(plan([("empty", 0), ("full", 8)], recipes, [plain("loose", "full", 3.0)]))
+  expect made(model, "a") == [0] and made(model, "b") == [5] and sent(model, "loose") == [3]
+}
+
+test "shares are exact near the end of 64 bits" {
+  recipes = [recipe("a", 1.0e18, [("stock", 2)]), recipe("b", 1.0e18, [("stock", 6)])]
+  model = finished(plan([("stock", 4_000_000_000_000_000_003)], recipes))
+  expect made(model, "a") == [500_000_000_000_000_001]
+  expect made(model, "b") == [500_000_000_000_000_000] and model.levels("stock") == [1]
+}
+
+test "requests may add up to more than 64 bits hold" {
+  recipes = List.filled_by(40, n => recipe(n.zero_pad(2), 9.0e18, [("x", 1), ("y", 1)]))
+  level = 4_000_000_000_000_000_001
+  model = finished(plan([("x", level + 1), ("y", level)], recipes))
+  expect made(model, "00") == [level / 40 + 1] and made(model, "01") == [level / 40]
+}
