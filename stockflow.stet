@@ -66,6 +66,10 @@ pub data Shortfall { period: Int, units: Int }
 // What a recipe did in one period, in batches, and how many were put off and still due at the end.
 pub data RecipePeriod { requested: Int, made: Int, still_due: Int }
 
+// A period in which a recipe made `batches` fewer than it asked for. Its bottlenecks are the
+// protected sources that had too little for another once its priority was served, in name order.
+pub data RecipeShortfall { period: Int, batches: Int, bottlenecks: List<Text> }
+
 // Checks and copies a definition. No period is computed until the model is run.
 export fn Model.new(definition: Definition) -> Model fails Problem {
   claim never panics
@@ -243,6 +247,29 @@ export fn Model.recipe(self, recipe: Str, first: Int = 0) -> List<RecipePeriod> 
       still_due: production.put_off,
     }
   })
+}
+
+// Returns the computed periods, from `first` on, in which a recipe made less than it asked for.
+export fn Model.recipe_held_back(self, recipe: Str, first: Int = 0) -> List<RecipeShortfall>
+    fails Problem {
+  claim never panics
+  claim succeeds == (@network.names.recipes.has(recipe) and 0 <= first <= @computed())
+  claim if fails problem { @is_read_fault(:unknown_recipe(recipe), first, problem) }
+
+  at = @network.names.recipe(recipe)
+  var shortfalls = List<RecipeShortfall>()
+  for offset, snapshot in @results_from(first) {
+    production = snapshot.productions[at]
+    if production.made < production.requested {
+      shortfalls.push(RecipeShortfall {
+        period: first + offset,
+        batches: production.requested - production.made,
+        bottlenecks: production.bottlenecks.map(stock => @network.stocks[stock].name),
+      })
+    }
+  }
+
+  shortfalls
 }
 
 // Describes a problem in English.

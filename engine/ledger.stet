@@ -1,5 +1,6 @@
 // Keeps count while a period is served, and makes recipes' batches.
 
+import ./assembly { Need }
 import ./network { Network }
 import ./snapshot { Movement, Production }
 import ./units { Units }
@@ -30,4 +31,22 @@ pub fn Ledger.top_up(edit self, network: Network, first: Size, end: Size) {
     has_gained = @make_up_to(network, at, @productions[at].requested)
     @productions[at].place = if has_gained { queue.size + turn } else { turn }
   }
+}
+
+// Notes what held back the recipes from `first` to `end`, once their priority has been served.
+pub fn Ledger.note_bottlenecks(edit self, network: Network, first: Size, end: Size) {
+  for at in first..end {
+    if @productions[at].made < @productions[at].requested {
+      @productions[at].bottlenecks = unmet(network.recipes[at].needs, @left)
+    }
+  }
+}
+
+fn unmet(needs: [Need], left: [Int]) -> List<Size> {
+  var stocks = List<Size>()
+  for need in needs {
+    if left[need.stock] < need.units { stocks.push(need.stock) }
+  }
+
+  stocks
 }

@@ -28,6 +28,7 @@ pub fn send(network: Network, take asked: Snapshot) -> Snapshot {
     if first_recipe < end_recipe { share_out(network, first, end, edit ledger) }
     serve_plain(network, first, end, edit ledger.left, edit ledger.movements)
     ledger.top_up(network, first_recipe, end_recipe)
+    ledger.note_bottlenecks(network, first_recipe, end_recipe)
     first = end
   }
 

@@ -22,6 +22,8 @@ pub data Production {
   put_off: Units = 0,
   // In its priority's queue, the lower place comes first, and then the earlier recipe.
   place: Int = 0,
+  // The stocks that held it back, in the order of their names.
+  bottlenecks: List<Size> = [],
 }
 
 // These are in the order of the network's stocks, routes and recipes.

@@ -2,7 +2,7 @@
 
 import ../definition { Definition, Flow, Input, Leg, NameInPeriod, Recipe, Stock }
 import ../stockflow { FlowPeriod, Model, Shortfall }
-import ./workshop { finished, leg, made, plain, plan, recipe, sent, supply }
+import ./workshop { finished, leg, made, plain, plan, recipe, sent, shortfalls, supply }
 
 fn cutting() -> Definition {
   legs: List<Leg> = [leg("good", "sheet", 19), leg("scrap", "sheet", 1), leg("wear", "blades", 1)]
@@ -55,6 +55,7 @@ test "the needs of legs that share a source add up" {
   model = finished(cutting())
   expect made(model, "cut") == [2] and model.levels("sheet") == [19]
   expect ["good", "scrap", "wear"].map(name => sent(model, name)[0]) == [38, 2, 2]
+  expect shortfalls(model, "cut") == ["0: 3 short, blades sheet"]
 
   var sharp = cutting()
   sharp.stocks[1].initial = 9
@@ -66,6 +67,8 @@ test "a recipe is read by its own name, within the computed periods" {
   expect model.recipe("cut", 1).is_empty()
   expect model.recipe("good") fails :unknown_recipe("good")
   expect model.recipe("cut", each(-1, 2)) fails :period_out_of_range(_)
+  expect model.recipe_held_back("good") fails :unknown_recipe("good")
+  expect model.recipe_held_back("cut", each(-1, 2)) fails :period_out_of_range(_)
   expect model.flow("cut") fails :unknown_flow("cut")
 }
 
@@ -77,6 +80,8 @@ test "a bike takes a frame and two wheels, between a more and a less urgent flow
 
   expect sent(model, "spares") == [25, 1] and sent(model, "export") == [13, 0]
   expect made(model, "bike") == [37, 0]
+  expect shortfalls(model, "bike") == ["0: 3 short, wheels", "1: 40 short, frames wheels"]
+  expect shortfalls(model, "bike", 1) == ["1: 40 short, frames wheels"]
   expect model.flow("bike wheels")[0]
     == FlowPeriod { requested: 80, sent: 74, arrived: 74, in_transit: 0 }
   expect model.held_back("bike wheels")[0] == Shortfall { period: 0, units: 6 }
@@ -160,6 +165,11 @@ test "recipes and plain flows share in proportion, from the scarcest stock on, i
   model = finished(definition)
   expect made(model, "bike") == [bikes] and made(model, "trike") == [trikes]
   expect sent(model, "spares") == [spares]
+}
+
+test "a bottleneck goes by what's left once the whole priority is served" {
+  expect shortfalls(finished(cycle_works(5)), "trike") == ["0: 15 short, baskets wheels"]
+  expect shortfalls(finished(cycle_works(20)), "trike") == ["0: 10 short, wheels"]
 }
 
 test "of two stocks with the same fraction, the first name is shared first" {

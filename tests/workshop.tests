@@ -42,3 +42,10 @@ pub fn finished(definition: Definition) -> Model {
 pub fn made(model: Model, name: Str) -> List<Int> { model.recipe(name).map(row => row.made) }
 
 pub fn sent(model: Model, name: Str) -> List<Int> { model.flow(name).map(row => row.sent) }
+
+// Each held-back period, as "period: batches short, bottlenecks".
+pub fn shortfalls(model: Model, name: Str, first: Int = 0) -> List<Text> {
+  model.recipe_held_back(name, first).map(short => {
+    "{short.period}: {short.batches} short, {short.bottlenecks.join(" ")}"
+  })
+}
