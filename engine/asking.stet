@@ -51,7 +51,7 @@ pub fn ask(network: Network, inputs: [F64], history: [Snapshot]) -> Snapshot {
     })
   }
 
-  productions = List.filled_by(batches.size, at => Production {
+  var productions = List.filled_by(batches.size, at => Production {
     requested: batches[at].units,
     carry: batches[at].carry,
     put_off: batches[at].put_off,
@@ -59,7 +59,8 @@ pub fn ask(network: Network, inputs: [F64], history: [Snapshot]) -> Snapshot {
   })
 
   prove rates == opening_after(network, inputs, history).rates
-  put_off_excess(network, history[period], rates, edit movements)
+  batch_rates = batches.map(wanted => wanted.rate)
+  put_off_excess(network, history[period], rates, batch_rates, edit movements, edit productions)
   Snapshot { levels: history[period].levels, movements, productions }
 }
 

@@ -1,16 +1,17 @@
 // Keeps rounding from making a shortage. Each flow rounds its own request, so flows whose rates fit
-// in a stock may together ask for more than it has. The excess is put off to a later period.
+// in a stock may together ask for more than it has. The excess is put off to a later period:
+// first whole batches of recipes, and then units of plain flows.
 
 import ./covering { Opening, still_due }
 import ./network { Network, Route }
-import ./snapshot { Movement, Snapshot }
+import ./snapshot { Movement, Production, Snapshot }
 import ./units { Billionths, billion, parts_per_unit }
 
 // Rates may exceed a stock by a millionth of a unit. Each is rounded to a billionth, so without
 // this, three thirds of 2 wouldn't fit in 2.
 const tolerance = parts_per_unit / 1_000_000
 
-// The covered flow at position `at`, whose request is above its rate.
+// The recipe or the covered plain flow at position `at`, whose request is above its rate.
 data Candidate { at: Size, put_off: Int, carry: Int }
 
 // Lowers the requests of each stock's covered flows until they fit in its level in `last`. A flow
@@ -20,7 +21,9 @@ pub fn put_off_excess(
   network: Network,
   last: Snapshot,
   rates: [Billionths],
+  batch_rates: [Billionths],
   edit movements: [Movement],
+  edit productions: [Production],
 ) {
   spec routes = network.routes
   spec opening = Opening { network, last, rates }
@@ -51,6 +54,52 @@ pub fn put_off_excess(
     if is_before_cutoff(route, cutoffs) { left[route.source] -= movements[at].requested }
   }
 
+  put_off_batches(network, cutoffs, batch_rates, edit left, edit movements, edit productions)
+  put_off_units(network, cutoffs, rates, edit left, edit movements, proof_only(opening))
+}
+
+fn put_off_batches(
+  network: Network,
+  cutoffs: [Int?],
+  rates: [Billionths],
+  edit left: [i128],
+  edit movements: [Movement],
+  edit productions: [Production],
+) {
+  var candidates = List<Candidate>()
+  for at, production in productions {
+    if i128(production.requested) * parts_per_unit > rates[at] {
+      candidates.push(Candidate { at, put_off: production.put_off, carry: production.carry })
+    }
+  }
+
+  candidates.sort_with((a, b) => is_put_off_before(a, b))
+  for candidate in candidates {
+    legs = network.recipes[candidate.at].legs
+    is_in_excess =
+      legs.any(leg => is_covered(network, leg, cutoffs) and left[network.routes[leg].source] < 0)
+    if not is_in_excess { continue }
+
+    productions[candidate.at].requested -= 1
+    productions[candidate.at].put_off += 1
+    for leg in legs {
+      route = network.routes[leg]
+      movements[leg].requested -= route.units
+      if is_covered(network, leg, cutoffs) { left[route.source] += route.units }
+    }
+  }
+}
+
+fn put_off_units(
+  network: Network,
+  cutoffs: [Int?],
+  rates: [Billionths],
+  edit left: [i128],
+  edit movements: [Movement],
+  opening: ProofOnly<Opening>,
+) {
+  spec routes = network.routes
+
   var candidates = List<Candidate>()
   for at, route in network.routes {
     invariant every candidate in candidates {
@@ -66,15 +115,19 @@ pub fn put_off_excess(
       }
     }
 
-    if left[route.source] >= 0 or network.stocks[route.source].may_go_negative { continue }
+    if left[route.source] >= 0 or route.is_leg() or not is_covered(network, at, cutoffs) {
+      continue
+    }
+
     movement = movements[at]
-    if is_before_cutoff(route, cutoffs) and i128(movement.requested) * parts_per_unit > rates[at] {
+    if i128(movement.requested) * parts_per_unit > rates[at] {
       candidates.push(Candidate { at, put_off: movement.put_off, carry: movement.carry })
     }
   }
 
   candidates.sort_with((a, b) => is_put_off_before(a, b))
   spec asked = movements
+  spec last = opening.last
   spec first_left = left
   for turn, candidate in candidates {
     invariant every stock, units in left {
@@ -134,8 +187,8 @@ pub fn put_off_excess(
   }
 }
 
-// The request that's furthest above what's due leaves the least still due. Of a stock's routes, the
-// later one is less urgent, or has the later name.
+// The request that's furthest above what's due leaves the least still due. Of two recipes, or of a
+// stock's plain flows, the later one is less urgent, or has the later name.
 fn is_put_off_before(a: Candidate, b: Candidate) -> Bool {
   if a.put_off != b.put_off { return a.put_off < b.put_off }
   if a.carry != b.carry { a.carry < b.carry } else { a.at > b.at }
@@ -190,6 +243,13 @@ fn find_cutoffs(network: Network, last: Snapshot, rates: [Billionths]) -> List<I
   }
 
   cutoffs
+}
+
+fn is_covered(network: Network, at: Size, cutoffs: [Int?]) -> Bool {
+  proved require at < network.routes.size and cutoffs.size == network.stocks.size
+
+  route = network.routes[at]
+  not network.stocks[route.source].may_go_negative and is_before_cutoff(route, cutoffs)
 }
 
 fn is_before_cutoff(route: Route, cutoffs: [Int?]) -> Bool {
