@@ -2,9 +2,9 @@
 // name, takes the flows as they were declared, and keeps a list of the parcels in transit.
 
 import random
-import ../definition { Definition, Flow, Operator, Point, Term }
-import ../stockflow { FlowPeriod, Model }
-import ./samples { Shape }
+import ../definition { Definition, Flow, Operator, Point, Recipe, Term }
+import ../stockflow { FlowPeriod, Model, RecipePeriod, RecipeShortfall }
+import ./samples { Shape, all_flows }
 
 const billion = 1_000_000_000
 
@@ -20,39 +20,46 @@ type Simulator {
   // These two are in billionths of a unit. What's due to a flow is its rates less its requests.
   due: Map<Text, Int> = Map(),
   credits: Map<Text, Int> = Map(),
+  // The rest are by recipe. What's due is in billionths of a batch.
+  batches_due: Map<Text, Int> = Map(),
+  batches: Map<Text, Int> = Map(),
+  made: Map<Text, Int> = Map(),
+  bottlenecks: Map<Text, List<Text>> = Map(),
+  queue: List<Recipe>,
 }
 
 fn Simulator.new(definition: Definition) -> Simulator {
   var parcels = List<Parcel>()
-  for flow in definition.flows {
+  for flow in all_flows(definition) {
     for due_in, units in flow.under_way {
       parcels.push(Parcel { flow: flow.name, units, sent_in: none, due_in })
     }
   }
 
   levels = Map.of(definition.stocks, stock => (stock.name, stock.initial))
-  Simulator { definition, levels, parcels }
+  queue = definition.recipes.sorted_by(recipe => recipe.name[..])
+  Simulator { definition, levels, parcels, queue }
 }
 
 fn amount(amounts: Map<Text, Int>, name: Str) -> Int { amounts.get(name) else 0 }
 
 // Returns what each flow did, or none if a rate is undefined.
 fn Simulator.advance(edit self) -> Map<Text, FlowPeriod>? {
-  flows = copy @definition.flows
+  flows = all_flows(@definition)
   @openings.push(@levels)
 
   requested = try @requests()
   var sent = Map<Text, Int>()
-  for stock in copy @definition.stocks {
-    for priority in Set.of(flows.map(flow => flow.priority)).keys().sorted() {
-      rivals = flows.filter(flow => flow.source == stock.name and flow.priority == priority)
-      wanted = rivals.sum(flow => amount(requested, flow.name))
-      given = if stock.may_go_negative { wanted } else { min(wanted, amount(@levels, stock.name)) }
-      if wanted > 0 {
-        @divide(given, rivals.map(flow => flow.name), requested, edit sent)
-      }
-
-      @levels.get_or_insert(stock.name, 0) -= given
+  @made.clear()
+  for priority in Set.of(flows.map(flow => flow.priority)).keys().sorted() {
+    plain = @definition.flows.filter(flow => flow.priority == priority)
+    recipes = @queue.filter(recipe => recipe.priority == priority)
+    @share_out(recipes, plain, requested)
+    @serve_plain(plain, requested, edit sent)
+    @top_up(recipes)
+    for recipe in recipes {
+      @bottlenecks[recipe.name] = @lacking(recipe)
+      for leg in recipe.legs { sent[leg.name] = amount(@made, recipe.name) * leg.units }
     }
   }
 
@@ -79,42 +86,167 @@ fn Simulator.carried(self, flow: Str, counts: fn(Parcel) -> Bool) -> Int {
   @parcels.sum(parcel => if parcel.flow == flow and counts(parcel) { parcel.units } else { 0 })
 }
 
-// A flow asks for what's due, rounded half up, but for no more than its rate rounded up.
+fn need(recipe: Recipe, stock: Str) -> Int {
+  recipe.legs.sum(leg => if leg.source == stock { leg.units } else { 0 })
+}
+
+fn Simulator.protected(self) -> List<Text> {
+  @definition.stocks.filter(stock => not stock.may_go_negative).map(stock => stock.name).sorted()
+}
+
+// The stocks that have too little for one more batch.
+fn Simulator.lacking(self, recipe: Recipe) -> List<Text> {
+  @protected().filter(stock => amount(@levels, stock) < need(recipe, stock))
+}
+
+// Unlike the engine, this doesn't check that the batches fit.
+fn Simulator.make(edit self, recipe: Recipe, count: Int) {
+  @made.get_or_insert(recipe.name, 0) += count
+  for leg in recipe.legs { @levels.get_or_insert(leg.source, 0) -= count * leg.units }
+}
+
+fn Simulator.share_out(edit self, recipes: [Recipe], plain: [Flow], requested: Map<Text, Int>) {
+  var unserved = copy recipes
+  loop {
+    var scarcest: Text? = none, left = 1, asked = 1
+    for stock in @protected() {
+      by_recipes = unserved.sum(recipe => amount(@batches, recipe.name) * need(recipe, stock))
+      total = by_recipes
+        + plain.filter(flow => flow.source == stock).sum(flow => amount(requested, flow.name))
+      if by_recipes > 0 and amount(@levels, stock) * asked < left * total {
+        (scarcest, left, asked) = (stock, amount(@levels, stock), total)
+      }
+    }
+
+    stock = scarcest else break
+    for recipe in unserved.filter(each => need(each, stock) > 0) {
+      @make(recipe, amount(@batches, recipe.name) * left / asked)
+    }
+
+    unserved.retain(recipe => need(recipe, stock) == 0)
+  }
+
+  for recipe in unserved { @make(recipe, amount(@batches, recipe.name)) }
+}
+
+fn Simulator.serve_plain(
+  edit self,
+  plain: [Flow],
+  requested: Map<Text, Int>,
+  edit sent: Map<Text, Int>,
+) {
+  for stock in copy @definition.stocks {
+    rivals = plain.filter(flow => flow.source == stock.name)
+    wanted = rivals.sum(flow => amount(requested, flow.name))
+    given = if stock.may_go_negative { wanted } else { min(wanted, amount(@levels, stock.name)) }
+    if wanted > 0 {
+      @divide(given, rivals.map(flow => flow.name), requested, edit sent)
+    }
+
+    @levels.get_or_insert(stock.name, 0) -= given
+  }
+}
+
+fn Simulator.top_up(edit self, in_turn: [Recipe]) {
+  for recipe in in_turn {
+    while amount(@made, recipe.name) < amount(@batches, recipe.name)
+        and @lacking(recipe).is_empty() {
+      @make(recipe, 1)
+      @queue.retain(other => other.name != recipe.name)
+      @queue.push(recipe)
+    }
+  }
+}
+
+// Adds a rate to what's due. Asks for that, rounded half up, but no more than the rate rounded up.
+fn ask(edit due: Int, rate: Int) -> Int {
+  due += rate
+  min((due + billion / 2) / billion, rate.ceil_div(billion))
+}
+
 fn Simulator.requests(edit self) -> Map<Text, Int>? {
-  var rates = Map<Text, Int>(), requested = Map<Text, Int>()
+  var rates = Map<Text, Int>(), requested = Map<Text, Int>(), rounded_up = List<Recipe>()
   for flow in copy @definition.flows {
-    rate = try @rate(flow)
+    rate = try @rate(flow.rate)
     rates[flow.name] = rate
-    due = amount(@due, flow.name) + rate
-    @due[flow.name] = due
-    requested[flow.name] = min((due + billion / 2) / billion, rate.ceil_div(billion))
+    requested[flow.name] = ask(edit @due.get_or_insert(flow.name, 0), rate)
   }
 
-  for stock in @definition.stocks {
-    if not stock.may_go_negative { @put_off(stock.name, rates, edit requested) }
+  for recipe in copy @definition.recipes {
+    rate = try @rate(recipe.rate)
+    batches = ask(edit @batches_due.get_or_insert(recipe.name, 0), rate)
+    @batches[recipe.name] = batches
+    if batches * billion > rate { rounded_up.push(recipe) }
+    for leg in recipe.legs {
+      rates[leg.name] = leg.units * if rate % billion == 0 { rate } else { rate - 1 }
+      requested[leg.name] = leg.units * batches
+    }
   }
 
-  for name, units in requested { @due.get_or_insert(name, 0) -= units * billion }
+  covered = @covered(rates)
+  @put_off_batches(rounded_up, covered, edit requested)
+  for stock in @protected() { @put_off(stock, covered, rates, edit requested) }
+
+  for name in @due.keys() { @due[name] -= amount(requested, name) * billion }
+  for name, batches in @batches { @batches_due[name] -= batches * billion }
   requested
 }
 
-fn Simulator.rate(self, flow: Flow) -> Int? {
-  var terms = copy flow.rate
+fn Simulator.rate(self, formula: [Term]) -> Int? {
+  var terms = copy formula
   rate = max(try @evaluate_last(edit terms), 0.0)
-  (rate * 1.0e9).round().to_int() else panic("the samples' rates are small")
+
+  // Scaled as a whole, a rate just below half a billionth, such as 4.499999999 / 2, would round up.
+  fraction = ((rate - rate.floor()) * 1.0e9).round()
+  (rate.floor() * 1.0e9 + fraction).to_int() else panic("the samples' rates are small")
 }
 
-fn Simulator.put_off(self, stock: Str, rates: Map<Text, Int>, edit requested: Map<Text, Int>) {
-  level = amount(@levels, stock)
-  outflows = @definition.flows.filter(flow => flow.source == stock)
-  covered = outflows.filter(flow => {
-    as_urgent = outflows.filter(other => other.priority <= flow.priority)
-    as_urgent.sum(other => amount(rates, other.name)) <= level * billion + 1000
+fn Simulator.covered(self, rates: Map<Text, Int>) -> List<Flow> {
+  flows = all_flows(@definition)
+  @protected().flat_map(stock => {
+    outflows = flows.filter(flow => flow.source == stock)
+    outflows.filter(flow => {
+      as_urgent = outflows.filter(other => other.priority <= flow.priority)
+      as_urgent.sum(other => amount(rates, other.name)) <= amount(@levels, stock) * billion + 1000
+    })
+  })
+}
+
+fn Simulator.has_excess(self, stock: Str, covered: [Flow], requested: Map<Text, Int>) -> Bool {
+  covered.sum(flow => if flow.source == stock { amount(requested, flow.name) } else { 0 })
+    > amount(@levels, stock)
+}
+
+fn Simulator.put_off_batches(
+  edit self,
+  rounded_up: [Recipe],
+  covered: [Flow],
+  edit requested: Map<Text, Int>,
+) {
+  in_order = rounded_up.sorted_by(recipe => {
+    above = amount(@batches, recipe.name) * billion - amount(@batches_due, recipe.name)
+    (above, recipe.priority, recipe.name[..])
   })
 
-  while covered.sum(flow => amount(requested, flow.name)) > level {
-    above =
-      covered.filter(flow => amount(requested, flow.name) * billion > amount(rates, flow.name))
+  for recipe in reverse in_order {
+    own = covered.filter(flow => recipe.legs.any(leg => leg.name == flow.name))
+    if own.any(leg => @has_excess(leg.source, covered, requested)) {
+      @batches[recipe.name] -= 1
+      for leg in recipe.legs { requested[leg.name] -= leg.units }
+    }
+  }
+}
+
+fn Simulator.put_off(
+  self,
+  stock: Str,
+  covered: [Flow],
+  rates: Map<Text, Int>,
+  edit requested: Map<Text, Int>,
+) {
+  plain = covered.filter(flow => flow.source == stock and not flow.rate.is_empty())
+  while @has_excess(stock, covered, requested) {
+    above = plain.filter(flow => amount(requested, flow.name) * billion > amount(rates, flow.name))
     in_order = above.sorted_by(flow => {
       (
         amount(requested, flow.name) * billion - amount(@due, flow.name),
@@ -212,6 +344,15 @@ test "the engine agrees with the plain simulator" (seed: u64) {
     model.run_until(period + 1)
     for name, level in simulator.levels { expect model.levels(name, period) == [level] }
     for name, row in rows { expect model.flow(name, period) == [row] }
+    for name, requested in simulator.batches {
+      made = amount(simulator.made, name)
+      still_due = (simulator.batches_due[name] + billion / 2) / billion
+      expect model.recipe(name, period) == [RecipePeriod { requested, made, still_due }]
+
+      bottlenecks = simulator.bottlenecks[name]
+      gap = RecipeShortfall { period, batches: requested - made, bottlenecks }
+      expect model.recipe_held_back(name, period) == [gap].filter(short => short.batches != 0)
+    }
   }
 }
 
@@ -222,8 +363,22 @@ test "most samples run to their end, and hold a flow back" {
     definition = samples.definition(edit rng, shape)
     var model = Model(definition)
     model.run() catch _ { continue }
-    if definition.flows.any(flow => model.held_back(flow.name).size > 0) { useful += 1 }
+    if all_flows(definition).any(flow => model.held_back(flow.name).size > 0) { useful += 1 }
   }
 
   expect useful > 50
+}
+
+test "many samples make part of a recipe's request, and many put a batch off" {
+  var rng = random.new(1), partial = 0, put_off = 0
+  for n in 0..90 {
+    definition = samples.definition(edit rng, [Shape.workshop, :factory, :exact][n % 3])
+    var model = Model(definition)
+    model.run() catch _ { continue }
+    rows = definition.recipes.flat_map(recipe => model.recipe(recipe.name))
+    partial += Int(rows.any(row => 0 < row.made < row.requested))
+    put_off += Int(rows.any(row => row.still_due > 0))
+  }
+
+  expect partial > 30 and put_off > 20
 }

@@ -1,22 +1,34 @@
 // Tries the rules in NOTES.md on random models, through the calls that a host has.
 
 import random
-import ../definition { Definition, Flow, Problem }
-import ../stockflow { FlowPeriod, Model, Shortfall }
-import ./samples { Shape }
+import ../definition { Definition, Flow, Problem, Recipe }
+import ../stockflow { FlowPeriod, Model, RecipePeriod, RecipeShortfall, Shortfall }
+import ./samples { Shape, all_flows }
+import ./workshop
 
 // At the larger scale, many runs overflow.
 const scales: List<Int> = [1, Int.max_value() / 60]
 
 // All that a host can see of a period.
-data Row { levels: Map<Text, Int>, flows: Map<Text, FlowPeriod> }
+data Row {
+  levels: Map<Text, Int>,
+  flows: Map<Text, FlowPeriod>,
+  recipes: Map<Text, (RecipePeriod, List<RecipeShortfall>)>,
+}
 
 fn rows(model: Model, definition: Definition) -> List<Row> {
   levels = definition.stocks.map(stock => (stock.name, model.levels(stock.name)))
-  flows = definition.flows.map(flow => (flow.name, model.flow(flow.name)))
+  flows = all_flows(definition).map(flow => (flow.name, model.flow(flow.name)))
+  recipes = definition.recipes.map(recipe => {
+    (recipe.name, model.recipe(recipe.name), model.recipe_held_back(recipe.name))
+  })
+
   List.filled_by(model.computed(), period => Row {
     levels: Map.of(levels, ((name, series)) => (name, series[period])),
     flows: Map.of(flows, ((name, series)) => (name, series[period])),
+    recipes: Map.of(recipes, ((name, series, held)) => {
+      (name, (series[period], held.filter(short => short.period == period)))
+    }),
   })
 }
 
@@ -37,7 +49,7 @@ test "no unit is made or lost, and nothing protected or in transit is negative" 
   definition = samples.definition(edit rng, each(Shape.all), each(scales))
   var total: i128 = 0
   for stock in definition.stocks { total += stock.initial }
-  for flow in definition.flows { total += flow.under_way.sum() }
+  for flow in all_flows(definition) { total += flow.under_way.sum() }
 
   for row in outcome(definition).1 {
     var found: i128 = 0
@@ -54,6 +66,7 @@ test "the order of the declarations changes nothing, not even a run's problem" (
   var definition = samples.definition(edit rng, each(Shape.all), each(scales))
   expected = outcome(definition)
   rng.shuffle(edit definition.flows)
+  shuffle_recipes(edit rng, edit definition.recipes)
   rng.shuffle(edit definition.stocks)
   rng.shuffle(edit definition.curves)
   rng.shuffle(edit definition.inputs)
@@ -77,6 +90,32 @@ test "of several faulty flows, the same one is reported in any order" (seed: u64
   expected = refusal(definition)
   rng.shuffle(edit definition.flows)
   expect expected is not none and refusal(definition) == expected
+}
+
+test "so it is of several faulty recipes and legs" (seed: u64) {
+  var rng = random.new(seed)
+  var definition = samples.definition(edit rng, :workshop)
+  for n in 0..3 {
+    name = "extra {n}"
+    recipe = workshop.recipe(name, 1.0, [("part 0", 1)])
+    faults: List<List<Recipe>> = [
+      [workshop.recipe(name, 1.0, [("part 0", 0), ("part 1", 0), ("nowhere", 1)])],
+      [workshop.recipe(name, 1.0, [("part 0", 1), ("part 0", 2), ("part 1", 1), ("part 1", 0)])],
+      [Recipe { ..recipe, rate: [] }],
+      [Recipe { ..recipe, legs: [] }],
+      [recipe, Recipe { ..recipe, legs: [] }],
+    ]
+    definition.recipes += faults[rng.below(faults.size)]
+  }
+
+  expected = refusal(definition)
+  shuffle_recipes(edit rng, edit definition.recipes)
+  expect expected is not none and refusal(definition) == expected
+}
+
+fn shuffle_recipes(edit rng: random.Rng, edit recipes: [Recipe]) {
+  rng.shuffle(edit recipes)
+  for edit recipe in recipes { rng.shuffle(edit recipe.legs) }
 }
 
 fn refusal(definition: Definition) -> Problem? {
@@ -112,7 +151,7 @@ test "exactly the periods with a shortfall are reported" (seed: u64) {
   definition = samples.definition(edit rng, each(Shape.all), each(scales))
   var model = Model(definition)
   _ = finish(edit model)
-  for flow in definition.flows {
+  for flow in all_flows(definition) {
     series = model.flow(flow.name)
     gaps = List.filled_by(series.size, period => {
       Shortfall { period, units: series[period].requested - series[period].sent }

@@ -1,20 +1,25 @@
 // Makes valid models at random.
 
 import random { Rng }
-import ../definition { Curve, Definition, EarlierLevel, Flow, Input, Operator, Point, Stock, Term }
+import ../definition {
+  Curve, Definition, EarlierLevel, Flow, Input, Leg, Operator, Point, Recipe, Stock, Term,
+}
 
 // The most of each thing that a model has. `lag` limits delays and how far back a level is read,
 // and `tables` limits the curves, and the inputs. Each shape is large in just a few ways, so that
 // the plain simulator can keep up. With few stocks and priorities, flows often compete. In a
 // `split` model, each stock's outflows ask for about all of it between them, so rounding often
-// matters.
+// matters. The last three shapes have recipes, and `exact` is split too.
 pub table Shape | periods: Size | stocks: Size | flows: Size | priorities: Size | lag: Size
-    | tables: Size {
-  small   | 24  | 3  | 9  | 2 | 3  | 2
-  crowded | 8   | 2  | 70 | 2 | 1  | 2
-  long    | 120 | 2  | 6  | 2 | 60 | 2
-  wide    | 6   | 16 | 40 | 9 | 3  | 20
-  split   | 40  | 3  | 16 | 3 | 1  | 2
+    | tables: Size | recipes: Size {
+  small    | 24  | 3  | 9  | 2 | 3  | 2  | 0
+  crowded  | 8   | 2  | 70 | 2 | 1  | 2  | 0
+  long     | 120 | 2  | 6  | 2 | 60 | 2  | 0
+  wide     | 6   | 16 | 40 | 9 | 3  | 20 | 0
+  split    | 40  | 3  | 16 | 3 | 1  | 2  | 0
+  workshop | 40  | 3  | 20 | 4 | 3  | 2  | 8
+  factory  | 12  | 7  | 40 | 1 | 1  | 2  | 14
+  exact    | 40  | 3  | 24 | 3 | 1  | 2  | 20
 }
 
 // What a model's flows may refer to.
@@ -50,11 +55,50 @@ pub fn definition(edit rng: Rng, shape: Shape, scale: Int = 1) -> Definition {
     inputs: parts.inputs.map(name => Input { name, values: numbers(edit rng, periods, scale) }),
   }
 
-  if shape is :split {
+  if shape is :split | :exact {
     for stock in parts.stocks { split(edit rng, stock, edit model.flows) }
   }
 
+  if shape.recipes > 0 { bundle(edit rng, shape.recipes, scale, edit model) }
   model
+}
+
+// Turns most of the flows into legs. A recipe asks for as many batches as one of its legs' old
+// rates would fill, and most often the slowest.
+fn bundle(edit rng: Rng, count: Size, scale: Int, edit model: Definition) {
+  var recipes = names(edit rng, count).map(name => Recipe { name, rate: [], legs: [] })
+  for plain in replace(edit model.flows, []) {
+    if rng.below(3) == 0 {
+      model.flows.push(plain)
+      continue
+    }
+
+    Flow { name, source, target, rate, priority, delay, under_way } = plain
+    units = pick(edit rng, [1, 1, 2, 3, 7])
+    edit recipe = recipes[rng.below(count)]
+    recipe.rate += rate + [Term.number(F64(units)), Term.apply(:divide)]
+    if not recipe.legs.is_empty() {
+      recipe.rate.push(:apply(pick(edit rng, [Operator.min, :min, :max])))
+    }
+
+    recipe.priority = priority
+    recipe.legs.push(Leg { name, source, target, units, delay, under_way })
+  }
+
+  // Without a limit, a leg from an unprotected stock could multiply a level in every period.
+  for edit recipe in recipes {
+    recipe.rate += [Term.number(50.0 * F64(scale)), Term.apply(:min)]
+  }
+
+  model.recipes = recipes.filter(recipe => not recipe.legs.is_empty())
+}
+
+// The plain flows and the legs. A leg has its recipe's priority, and no rate.
+pub fn all_flows(model: Definition) -> List<Flow> {
+  model.flows + model.recipes.flat_map(recipe => recipe.legs.map(leg => {
+    Leg { name, source, target, delay, under_way, .. } = leg
+    Flow { name, source, target, rate: [], priority: recipe.priority, delay, under_way }
+  }))
 }
 
 // Has each of a stock's outflows ask for a share of its level. A few ask for no more than they did,
