@@ -25,5 +25,18 @@ computed from week 3
   shop: 50 short in week 4
 END
 
+compile assembly -g -fsanitize=address,undefined -fno-sanitize-recover=all
+dist/assembly > dist/assembly.txt
+diff - dist/assembly.txt <<'END'
+week 0: made 37 of 40
+week 1: made 0 of 40
+3 short in week 0, for lack of: wheels
+40 short in week 1, for lack of: frames wheels
+END
+
 compile large -O2
 dist/large 100 400 10000
+
+compile factory -O2
+dist/factory 2000 365 1
+dist/factory 2000 365 2000
