@@ -14,7 +14,7 @@ pub data Transfer {
   priority: Int,
   delay: Int = 0,
   under_way: List<Int> = [],
-}
+} where recipe is none or rate.size == 0
 
 // A recipe without its legs.
 pub data Header { name: Text, rate: List<Term>, priority: Int, has_legs: Bool }
@@ -54,9 +54,10 @@ pub fn list_headers(definition: Definition) -> List<Header> {
 pub spec fn transfers_of(definition: Definition) -> [Transfer] {
   opaque
 
-  definition.flows.map(flow => as_plain(flow))
-    + definition.recipes.flat_map(recipe => legs_of(recipe))
+  definition.flows.map(flow => as_plain(flow)) + all_legs(definition.recipes)
 }
+
+spec fn all_legs(recipes: [Recipe]) -> [Transfer] { recipes.flat_map(recipe => legs_of(recipe)) }
 
 pub spec fn legs_of(recipe: Recipe) -> [Transfer] { recipe.legs.map(leg => as_leg(leg, recipe)) }
 
@@ -96,4 +97,85 @@ pub spec fn header_of(recipe: Recipe) -> Header {
     priority: recipe.priority,
     has_legs: recipe.legs.size > 0,
   }
+}
+
+// Each leg has its recipe's priority, and a recipe's legs are all there.
+pub spec fn are_linked(flows: [Transfer], headers: [Header]) -> Bool {
+  opaque
+
+  (every flow in flows {
+    if flow.recipe is some(name) {
+      any header in headers { header.name == name and header.priority == flow.priority }
+    }
+  })
+    and every header in headers {
+      if header.has_legs {
+        any flow in flows { flow.recipe == header.name }
+      }
+    }
+}
+
+// Returns where a declared leg is listed.
+pub spec fn position_of_leg(definition: Definition, recipe: Int, leg: Int) -> Int {
+  opaque
+
+  require 0 <= recipe < definition.recipes.size, 0 <= leg < definition.recipes[recipe].legs.size
+  claim 0 <= result < transfers_of(definition).size
+  claim identical(
+    transfers_of(definition)[result],
+    as_leg(definition.recipes[recipe].legs[leg], definition.recipes[recipe]),
+  )
+
+  unfold transfers_of(definition)
+  leg_is_listed(definition.recipes, recipe, leg)
+  definition.flows.size + all_legs(definition.recipes[..recipe]).size + leg
+}
+
+proof fn leg_is_listed(recipes: [Recipe], recipe: Int, leg: Int) {
+  require 0 <= recipe < recipes.size, 0 <= leg < recipes[recipe].legs.size
+
+  spec at = all_legs(recipes[..recipe]).size + leg
+  claim at < all_legs(recipes).size
+  claim identical(all_legs(recipes)[at], as_leg(recipes[recipe].legs[leg], recipes[recipe]))
+
+  legs_around(recipes, recipe)
+}
+
+proof fn legs_around(recipes: [Recipe], at: Int) {
+  require 0 <= at < recipes.size
+  claim identical(
+    all_legs(recipes),
+    all_legs(recipes[..at]) + legs_of(recipes[at]) + all_legs(recipes[at + 1..]),
+  )
+
+  prove identical(recipes, recipes[..at] + [recipes[at]] + recipes[at + 1..])
+
+  flat_map_join(recipes[..at] + [recipes[at]], recipes[at + 1..], recipe => legs_of(recipe))
+  flat_map_join(recipes[..at], [recipes[at]], recipe => legs_of(recipe))
+}
+
+pub proof fn lists_are_linked(definition: Definition, flows: [Transfer], headers: [Header]) {
+  require is_permutation(flows, transfers_of(definition))
+  require is_permutation(headers, headers_of(definition))
+  claim are_linked(flows, headers)
+
+  prove every flow in transfers_of(definition) {
+    if flow.recipe is some(name) {
+      any header in headers_of(definition) {
+        header.name == name and header.priority == flow.priority
+      }
+    }
+  } by {
+    unfold transfers_of(definition)
+  }
+
+  prove every at, header in headers_of(definition) {
+    if header.has_legs {
+      any flow in transfers_of(definition) { flow.recipe == header.name }
+    }
+  } by {
+    prove transfers_of(definition)[position_of_leg(definition, at, 0)].recipe == header.name
+  }
+
+  unfold are_linked(flows, headers)
 }

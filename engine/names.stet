@@ -128,6 +128,11 @@ pub proof fn has_what_is_declared(names: Names, parts: Parts, flow: Transfer) {
   claim names.has_all_in(flow) == parts.declares_all_in(flow)
 }
 
+pub proof fn has_each_declared_term(names: Names, parts: Parts, term: Term) {
+  require names.are_of(parts.stocks, parts.flows, parts.recipes, parts.curves, parts.inputs)
+  claim names.has(term) == parts.declares(term)
+}
+
 pub proof fn lacks_what_is_undeclared(names: Names, parts: Parts, problem: Problem) {
   require names.are_of(parts.stocks, parts.flows, parts.recipes, parts.curves, parts.inputs)
   claim if names.lacks(problem) { parts.lacks(problem) }

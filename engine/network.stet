@@ -1,11 +1,15 @@
 // The part of a model that never changes: its definition, checked, with positions for names.
 
 import ../definition { Curve, Definition, Input, Problem, Stock }
-import ./assembly { Assembly, assemble }
+import ./assembly { Assembly, are_in_order, assemble, belong_to }
 import ./curve { Polyline }
 import ./formula { Formula }
-import ./listing { Header, Transfer, headers_of, list_headers, list_transfers, transfers_of }
-import ./names { Names, has_what_is_declared, lacks_what_is_undeclared, stays_within }
+import ./listing {
+  Header, Transfer, are_linked, headers_of, list_headers, list_transfers, transfers_of,
+}
+import ./names {
+  Names, has_each_declared_term, has_what_is_declared, lacks_what_is_undeclared, stays_within,
+}
 import ./units { Units }
 import ./validity { Parts, can_be_under_way, is_flow, is_flow_fault, parts_of, refers_to }
 
@@ -51,6 +55,16 @@ pub type Network {
     every at in 0..later { @routes[at].priority <= @routes[later].priority }
   }
   claim are_rivals_together(@routes)
+  claim every later in 0..@recipes.size {
+    every at in 0..later { @recipes[at].priority <= @recipes[later].priority }
+  }
+  claim are_in_queue_order(@headers)
+  claim every route in @routes {
+    if route.pace is :recipe(at) {
+      at < @recipes.size and @recipes[at].priority == route.priority
+    }
+  }
+  claim every at, recipe in @recipes { recipe.is_joined(at, @routes, @stocks) }
   claim every route in @routes {
     if route.pace is :own(rate) { identical(rate.names, @names) }
   }
@@ -73,6 +87,7 @@ pub fn Network.new(definition: Definition) -> Network {
   flows = in_serving_order(list_transfers(definition))
   headers = in_queue_order(list_headers(definition))
   proof validity.validity_ignores_order(parts_of(definition), flows, headers)
+  proof listing.lists_are_linked(definition, flows, headers)
   connect(definition.stocks, flows, headers, definition.curves, definition.inputs)
 }
 
@@ -84,6 +99,7 @@ fn connect(
   inputs: [Input],
 ) -> Network {
   proved require flows.sorted((a, b) => is_served_before(a, b))
+  proved require are_in_queue_order(headers) and are_linked(flows, headers)
   spec parts = Parts { stocks, flows, recipes: headers, curves, inputs }
   claim succeeds == parts.is_valid()
   claim if fails problem { parts.has_fault(problem) }
@@ -112,15 +128,24 @@ fn connect(
     has_what_is_declared(names, parts, flow)
   }
 
+  prove every header in headers {
+    every term in header.rate { names.has(term) == parts.declares(term) }
+  } by {
+    has_each_declared_term(names, parts, term)
+  }
+
   prove every problem: Problem {
     if names.lacks(problem) { parts.lacks(problem) }
   } by {
     lacks_what_is_undeclared(names, parts, problem)
   }
 
+  proof recipes_are_named(flows, headers, names, parts)
   routes = flows.map(flow => Route.new(flow, names))
   proof rivals_are_together(routes, flows, stocks)
+  proof routes_belong(routes, flows, headers, names, parts)
   recipes = assemble(headers, routes, stocks, names)
+  proof priorities_rise(headers)
   Network {
     names,
     stocks,
@@ -150,7 +175,7 @@ fn is_served_before(a: Transfer, b: Transfer) -> Bool {
 
 // The most urgent recipes come first, and equals are in the order in which their queue starts.
 fn in_queue_order(headers: [Header]) -> List<Header> {
-  claim is_permutation(result, headers)
+  claim is_permutation(result, headers) and are_in_queue_order(result)
 
   var sorted = copy headers
   sorted.sort_with((a, b) => is_queued_before(a, b))
@@ -166,6 +191,9 @@ pub proof fn flow_order_is_ignored(a: Definition, b: Definition) {
   claim if Network.new(a) returns one and Network.new(b) returns other { identical(one, other) }
   claim (Network.new(a) succeeds) == (Network.new(b) succeeds)
   claim if Network.new(a) fails one and Network.new(b) fails other { one == other }
+
+  // With more flows than a list holds, neither call returns.
+  if transfers_of(a).size > Size.max_items() { return }
 
   if transfers_of(a).all_distinct(flow => flow.name) {
     serving_order_is_unique(transfers_of(a), transfers_of(b))
@@ -221,6 +249,7 @@ spec fn bare(flow: Transfer) -> Transfer {
 }
 
 fn Route.new(flow: Transfer, names: Names) -> Route {
+  proved require if flow.recipe is some(recipe) { names.recipes.has(recipe) }
   claim succeeds == (is_flow(flow) and names.has_all_in(flow))
   claim if fails problem {
     is_flow_fault(flow, problem) or (refers_to(flow, problem) and names.lacks(problem))
@@ -302,6 +331,14 @@ pub spec fn Route.is_built_from(self, flow: Transfer, names: Names) -> Bool {
     and @first_in_transit == flow.under_way.sum()
 }
 
+pub spec fn Route.is_leg_of(self, recipe: Int) -> Bool { @pace is :recipe(at) and at == recipe }
+
+pub spec fn are_in_queue_order(headers: [Header]) -> Bool {
+  opaque
+
+  headers.sorted((a, b) => is_queued_before(a, b))
+}
+
 // Rivals draw on one stock with the same priority, and are both plain or both legs.
 pub spec fn are_rivals(a: Route, b: Route) -> Bool {
   a.source == b.source and a.priority == b.priority and a.is_leg() == b.is_leg()
@@ -332,5 +369,35 @@ proof fn rivals_are_together(routes: [Route], flows: [Transfer], stocks: [Stock]
       and stocks[route.source].name == flows[at].source
   }
 
-  claim are_rivals_together(routes)
+  claim are_rivals_together(routes) and are_in_order(routes, stocks)
+}
+
+proof fn priorities_rise(headers: [Header]) {
+  require are_in_queue_order(headers)
+  claim every later in 0..headers.size {
+    every at in 0..later { headers[at].priority <= headers[later].priority }
+  }
+}
+
+proof fn recipes_are_named(flows: [Transfer], headers: [Header], names: Names, parts: Parts) {
+  require are_linked(flows, headers)
+  require names.are_of(parts.stocks, flows, headers, parts.curves, parts.inputs)
+  claim every flow in flows {
+    if flow.recipe is some(recipe) { names.recipes.has(recipe) }
+  }
+}
+
+proof fn routes_belong(
+  routes: [Route],
+  flows: [Transfer],
+  headers: [Header],
+  names: Names,
+  parts: Parts,
+) {
+  require are_linked(flows, headers), routes.size == flows.size
+  require names.are_of(parts.stocks, flows, headers, parts.curves, parts.inputs)
+  require every at, route in routes { route.is_built_from(flows[at], names) }
+  claim belong_to(routes, headers)
+
+  unfold are_linked(flows, headers)
 }

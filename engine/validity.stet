@@ -133,6 +133,7 @@ pub spec fn Parts.has_fault(self, problem: Problem) -> Bool {
 pub spec fn Parts.repeats(self, name: Str) -> Bool {
   @stocks.count(stock => stock.name == name) > 1
     or @flows.count(flow => flow.name == name) > 1
+    or @recipes.count(recipe => recipe.name == name) > 1
     or @curves.count(curve => curve.name == name) > 1
     or @inputs.count(input => input.name == name) > 1
 }
