@@ -7,7 +7,7 @@ part proofs/covered, proofs/declared, proofs/laws, proofs/rivals
 must only panic explicitly
 must terminate
 
-import ./definition { Definition, Input, NameInPeriod, Problem, Term }
+import ./definition { Definition, Input, NameInPeriod, Problem, Recipe, Term }
 import ./engine/covering { Opening, still_due }
 import ./engine/fairness { are_tiers_fair }
 import ./engine/listing { Transfer, transfers_of }

@@ -99,6 +99,24 @@ pub spec fn header_of(recipe: Recipe) -> Header {
   }
 }
 
+// `b` is `a` with its flows in another order, its recipes in the order of `shuffled`, and then each
+// recipe's legs in another order.
+pub spec fn is_reordered(a: Definition, b: Definition, shuffled: [Recipe]) -> Bool {
+  identical(b, Definition { ..a, flows: b.flows, recipes: b.recipes })
+    and is_permutation(a.flows, b.flows)
+    and is_permutation(a.recipes, shuffled)
+    and have_legs_reordered(shuffled, b.recipes)
+}
+
+pub spec fn have_legs_reordered(a: [Recipe], b: [Recipe]) -> Bool {
+  opaque
+
+  a.size == b.size and every at, recipe in b {
+    identical(recipe, Recipe { ..a[at], legs: recipe.legs })
+      and is_permutation(a[at].legs, recipe.legs)
+  }
+}
+
 // Each leg has its recipe's priority, and a recipe's legs are all there.
 pub spec fn are_linked(flows: [Transfer], headers: [Header]) -> Bool {
   opaque
@@ -178,4 +196,55 @@ pub proof fn lists_are_linked(definition: Definition, flows: [Transfer], headers
   }
 
   unfold are_linked(flows, headers)
+}
+
+pub proof fn lists_are_reordered(a: Definition, b: Definition, shuffled: [Recipe]) {
+  require is_reordered(a, b, shuffled)
+  claim is_permutation(transfers_of(a), transfers_of(b))
+  claim is_permutation(headers_of(a), headers_of(b))
+
+  recipe_order_moves_legs(a.recipes, shuffled)
+  leg_order_moves_legs(shuffled, b.recipes)
+  permutation_transitive(all_legs(a.recipes), all_legs(shuffled), all_legs(b.recipes))
+  permutation_map(a.flows, b.flows, flow => as_plain(flow))
+  permutation_map(a.recipes, shuffled, recipe => header_of(recipe))
+  unfold transfers_of(a)
+  unfold transfers_of(b)
+}
+
+proof fn leg_order_moves_legs(a: [Recipe], b: [Recipe]) {
+  require have_legs_reordered(a, b)
+  claim is_permutation(all_legs(a), all_legs(b))
+  claim identical(a.map(recipe => header_of(recipe)), b.map(recipe => header_of(recipe)))
+
+  unfold have_legs_reordered(a, b)
+  prove every at in 0..a.size { is_permutation(legs_of(a[at]), legs_of(b[at])) } by {
+    permutation_map(a[at].legs, b[at].legs, leg => as_leg(leg, a[at]))
+    prove identical(b[at].legs.map(leg => as_leg(leg, a[at])), legs_of(b[at]))
+  }
+
+  permutation_flat_map(a, b, recipe => legs_of(recipe))
+}
+
+proof fn recipe_order_moves_legs(a: [Recipe], b: [Recipe]) {
+  require is_permutation(a, b)
+  decreases a.size
+  claim is_permutation(all_legs(a), all_legs(b))
+
+  // Take the first of `a` out of both.
+  permutation_has_same_items(a, b)
+  if a.size > 0 and b.find_where(recipe => identical(recipe, a[0])) is some(at) {
+    recipe_order_moves_legs(a.without(0), b.without(at))
+    legs_without(a, 0)
+    legs_without(b, at)
+  }
+}
+
+proof fn legs_without(recipes: [Recipe], at: Int) {
+  require 0 <= at < recipes.size
+  claim is_permutation(all_legs(recipes), legs_of(recipes[at]) + all_legs(recipes.without(at)))
+
+  legs_around(recipes, at)
+  prove identical(recipes.without(at), recipes[..at] + recipes[at + 1..])
+  flat_map_join(recipes[..at], recipes[at + 1..], recipe => legs_of(recipe))
 }

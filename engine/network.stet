@@ -1,6 +1,6 @@
 // The part of a model that never changes: its definition, checked, with positions for names.
 
-import ../definition { Curve, Definition, Input, Problem, Stock }
+import ../definition { Curve, Definition, Input, Problem, Recipe, Stock }
 import ./assembly { Assembly, are_in_order, assemble, belong_to }
 import ./curve { Polyline }
 import ./formula { Formula }
@@ -186,11 +186,13 @@ fn is_queued_before(a: Header, b: Header) -> Bool {
   if a.priority != b.priority { a.priority < b.priority } else { a.name < b.name }
 }
 
-pub proof fn flow_order_is_ignored(a: Definition, b: Definition) {
-  require identical(b, Definition { ..a, flows: b.flows }), is_permutation(a.flows, b.flows)
+pub proof fn flow_order_is_ignored(a: Definition, b: Definition, shuffled: [Recipe]) {
+  require listing.is_reordered(a, b, shuffled)
   claim if Network.new(a) returns one and Network.new(b) returns other { identical(one, other) }
   claim (Network.new(a) succeeds) == (Network.new(b) succeeds)
   claim if Network.new(a) fails one and Network.new(b) fails other { one == other }
+
+  listing.lists_are_reordered(a, b, shuffled)
 
   // With more flows than a list holds, neither call returns.
   if transfers_of(a).size > Size.max_items() { return }
@@ -199,6 +201,12 @@ pub proof fn flow_order_is_ignored(a: Definition, b: Definition) {
     serving_order_is_unique(transfers_of(a), transfers_of(b))
   } else {
     repeats_are_found_in_one_order(transfers_of(a), transfers_of(b))
+  }
+
+  if headers_of(a).all_distinct(header => header.name) {
+    queue_order_is_unique(headers_of(a), headers_of(b))
+  } else {
+    repeated_recipes_are_found_in_one_order(headers_of(a), headers_of(b))
   }
 }
 
@@ -247,6 +255,41 @@ spec fn bare(flow: Transfer) -> Transfer {
     priority: flow.priority,
   }
 }
+
+proof fn queue_order_is_unique(a: [Header], b: [Header]) {
+  require is_permutation(a, b), a.all_distinct(header => header.name)
+  claim identical(in_queue_order(a), in_queue_order(b))
+
+  one = in_queue_order(a)
+  other = in_queue_order(b)
+  unfold are_in_queue_order(one)
+  unfold are_in_queue_order(other)
+  permutation_distinct(one, a, header => header.name)
+  prove is_permutation(other, one)
+  permutation_sorted(other, one, (x, y) => is_queued_before(x, y))
+}
+
+proof fn repeated_recipes_are_found_in_one_order(a: [Header], b: [Header]) {
+  require is_permutation(a, b), not a.all_distinct(header => header.name)
+
+  spec one = in_queue_order(a)
+  spec other = in_queue_order(b)
+  claim one.map(header => header.name) == other.map(header => header.name)
+  claim not one.map(header => header.name).all_distinct(name => name)
+
+  unfold are_in_queue_order(one)
+  unfold are_in_queue_order(other)
+  permutation_distinct(one, a, header => header.name)
+  prove is_permutation(other, one)
+  permutation_map(other, one, header => bare_header(header))
+  permutation_sorted(
+    other.map(header => bare_header(header)),
+    one.map(header => bare_header(header)),
+    (x, y) => is_queued_before(x, y),
+  )
+}
+
+spec fn bare_header(header: Header) -> Header { Header { ..header, rate: [], has_legs: false } }
 
 fn Route.new(flow: Transfer, names: Names) -> Route {
   proved require if flow.recipe is some(recipe) { names.recipes.has(recipe) }

@@ -40,15 +40,16 @@ pub proof fn edits_agree_with_rebuilding(
   results_depend_only_on_earlier_inputs(edited, rebuilt, end)
 }
 
-// Declaring the flows in another order builds the very same model, so no call can tell the two
-// apart. A definition that's refused in one order is refused in all, with the same problem.
-pub proof fn flow_order_is_ignored(a: Definition, b: Definition) {
-  require identical(b, Definition { ..a, flows: b.flows }), is_permutation(a.flows, b.flows)
+// Declaring the flows, recipes and legs in another order builds the very same model, so no call can
+// tell the two apart. A definition that's refused in one order is refused in all, with the same
+// problem.
+pub proof fn flow_order_is_ignored(a: Definition, b: Definition, shuffled: [Recipe]) {
+  require listing.is_reordered(a, b, shuffled)
   claim if Model.new(a) returns one and Model.new(b) returns other { identical(one, other) }
   claim (Model.new(a) succeeds) == (Model.new(b) succeeds)
   claim if Model.new(a) fails one and Model.new(b) fails other { one == other }
 
-  network.flow_order_is_ignored(a, b)
+  network.flow_order_is_ignored(a, b, shuffled)
 }
 
 // Units arrive exactly a delay after they were sent.
