@@ -1,12 +1,15 @@
 // The terms in which it's claimed how requests are rounded, and put off. None of this is compiled.
 
-import ./network { Network }
-import ./snapshot { Movement, Snapshot }
+part batch_covering
+
+import ./network { Network, Route }
+import ./snapshot { Movement, Production, Snapshot }
 import ./units { billion, full_request }
 import ./rules
 
-// All that a period's requests depend on. Each route has a rate, in billionths of a unit.
-pub spec data Opening { network: Network, last: Snapshot, rates: List<Int> }
+// All that a period's requests depend on. Each route has a rate, in billionths of a unit, and each
+// recipe has one in billionths of a batch.
+pub spec data Opening { network: Network, last: Snapshot, rates: List<Int>, batch_rates: List<Int> }
 
 pub spec fn Opening.is_sound(self) -> Bool {
   rules.is_sound(@network, @last)
@@ -36,6 +39,8 @@ pub spec fn Opening.covers(self, at: Int) -> Bool {
 
 // What the covered ones among the first `count` routes ask of a stock.
 pub spec fn Opening.covered_requests(self, stock: Int, movements: [Movement], count: Int) -> Int {
+  claim result >= 0
+
   if not 0 < count <= min(@network.routes.size, movements.size) { return 0 }
   at = count - 1
   is_counted = @network.routes[at].source == stock and @covers(at)
@@ -51,33 +56,36 @@ pub spec fn Opening.due(self, at: Int) -> Int {
   still_due(@last.movements.get(at) else Movement {}) + (@rates.get(at) else 0)
 }
 
-// What a route requests if nothing is put off.
+// What a plain flow requests if nothing is put off.
 pub spec fn Opening.wanted(self, at: Int) -> Int { full_request(@due(at), @rates.get(at) else 0) }
 
 pub spec fn Opening.may_put_off(self, at: Int) -> Bool {
-  @covers(at) and @wanted(at) * billion > (@rates.get(at) else 0)
+  @covers(at)
+    and not @network.routes[at].is_leg()
+    and @wanted(at) * billion > (@rates.get(at) else 0)
 }
 
-// Of a stock's routes, a later one is less urgent, or has a later name.
+// Of a stock's plain flows, a later one is less urgent, or has a later name.
 pub spec fn Opening.is_ahead(self, at: Int, other: Int) -> Bool {
   above = @wanted(at) * billion - @due(at)
   other_above = @wanted(other) * billion - @due(other)
   above > other_above or (above == other_above and at > other)
 }
 
-// Each route requests what it wants, less any unit that's put off, and the rest stays due. Just the
-// excess is put off, in the right order.
+// Each plain flow requests what it wants, less any unit that's put off, and the rest stays due.
+// Just the excess is put off, in the right order.
 pub spec fn Opening.leads_to(self, movements: [Movement]) -> Bool {
   routes = @network.routes
   @is_sound()
     and movements.size == routes.size
     and (every at, movement in movements {
       source = routes[at].source
-      still_due(movement) == @due(at) - movement.requested * billion
-        and (movement.requested == @wanted(at)
-          or (movement.requested == @wanted(at) - 1
-            and @may_put_off(at)
-            and @covered_requests(source, movements, routes.size) == @last.levels[source]))
+      routes[at].is_leg()
+        or (still_due(movement) == @due(at) - movement.requested * billion
+          and (movement.requested == @wanted(at)
+            or (movement.requested == @wanted(at) - 1
+              and @may_put_off(at)
+              and @covered_requests(source, movements, routes.size) == @last.levels[source])))
     })
     and (every at, stock in @network.stocks {
       stock.may_go_negative or @covered_requests(at, movements, routes.size) <= @last.levels[at]
@@ -86,6 +94,7 @@ pub spec fn Opening.leads_to(self, movements: [Movement]) -> Bool {
       every other in 0..routes.size {
         is_spared = @may_put_off(other) and movements[other].requested == @wanted(other)
         if movements[at].requested < @wanted(at)
+            and not routes[at].is_leg()
             and routes[other].source == routes[at].source
             and is_spared {
           @is_ahead(at, other)
@@ -96,7 +105,7 @@ pub spec fn Opening.leads_to(self, movements: [Movement]) -> Bool {
 
 // Requests that fit are sent in full.
 pub proof fn covered_route_is_served(opening: Opening, movements: [Movement], at: Int) {
-  require opening.leads_to(movements), opening.covers(at)
+  require opening.leads_to(movements), opening.covers(at), not opening.network.routes[at].is_leg()
   require rules.is_rationed(opening.network, opening.last.levels, movements)
   claim movements[at].sent == movements[at].requested
 
@@ -199,11 +208,15 @@ pub proof fn one_request_differs(
   spec routes = opening.network.routes
 
   require a.size == routes.size, b.size == routes.size, 0 <= at < routes.size
-  require 0 <= count <= routes.size, opening.covers(at)
+  require 0 <= count <= routes.size
   require every other in 0..routes.size { other == at or a[other].requested == b[other].requested }
 
   claim opening.covered_requests(stock, a, count) - opening.covered_requests(stock, b, count)
-    == if at < count and routes[at].source == stock { a[at].requested - b[at].requested } else { 0 }
+    == if at < count and routes[at].source == stock and opening.covers(at) {
+      a[at].requested - b[at].requested
+    } else {
+      0
+    }
 
   if count > 0 { one_request_differs(opening, stock, a, b, at, count - 1) }
 }

@@ -3,13 +3,13 @@
 import ../definition { Problem }
 import ./fairness { are_tiers_fair }
 import ./network { Network, Route }
-import ./rules { follows_rates, is_rationed, sent_from }
+import ./rules { follows_batch_rates, follows_rates, is_rationed, sent_from }
 import ./snapshot { Movement, Snapshot }
 
-// In the period after `history`, `movements` follow the rules, and what the problem names is
-// then out of range.
+// In the period after `history`, the flows and recipes in `next` follow the rules, and what the
+// problem names is then out of range.
 pub spec fn leads_to_overflow(
-  movements: [Movement],
+  next: Snapshot,
   problem: Problem,
   network: Network,
   inputs: [F64],
@@ -19,7 +19,9 @@ pub spec fn leads_to_overflow(
 
   routes = network.routes
   opening = history[history.size - 1]
+  movements = next.movements
   follows_rates(network, inputs, history, movements)
+    and follows_batch_rates(network, inputs, history, next)
     and is_rationed(network, opening.levels, movements)
     and are_tiers_fair(routes, opening.movements, movements, routes.size)
     and (is_overdrawn(problem, network, history.size - 1, opening.levels, movements)

@@ -2,7 +2,10 @@
 // in a stock may together ask for more than it has. The excess is put off to a later period:
 // first whole batches of recipes, and then units of plain flows.
 
-import ./covering { Opening, still_due }
+part rounding_proofs
+
+import ./assembly { lists_legs }
+import ./covering { Opening, request_in_step }
 import ./network { Network, Route }
 import ./snapshot { Movement, Production, Snapshot }
 import ./units { Billionths, billion, parts_per_unit }
@@ -26,20 +29,18 @@ pub fn put_off_excess(
   edit productions: [Production],
 ) {
   spec routes = network.routes
-  spec opening = Opening { network, last, rates }
-  proved require opening.is_sound() and movements.size == routes.size
-  proved require every at, movement in movements {
-    movement.requested == opening.wanted(at)
-      and still_due(movement) == opening.due(at) - movement.requested * billion
-      and movement.put_off < Int.max_value()
-  }
-
-  claim opening.leads_to(movements)
+  spec opening = Opening { network, last, rates, batch_rates }
+  proved require opening.has_batch_rates() and request_in_step(routes, movements, productions)
+  proved require opening.wants_units(movements) and opening.wants(productions)
+  claim opening.leads_to(movements) and opening.leads_to_batches(productions)
+  claim request_in_step(routes, movements, productions)
   claim every at, movement in movements {
-    movement == (old movements)[at] or is_put_off((old movements)[at], movement)
+    differs_in_request((old movements)[at], movement) or is_put_off((old movements)[at], movement)
   }
 
-  cutoffs = find_cutoffs(network, last, rates)
+  claim every at, production in productions { may_follow((old productions)[at], production) }
+
+  cutoffs = find_cutoffs(network, last, rates, proof_only(opening))
 
   // What each stock would have left after its covered flows. Below zero, it's the excess.
   var left = last.levels.map(level => i128(level))
@@ -54,7 +55,15 @@ pub fn put_off_excess(
     if is_before_cutoff(route, cutoffs) { left[route.source] -= movements[at].requested }
   }
 
-  put_off_batches(network, cutoffs, batch_rates, edit left, edit movements, edit productions)
+  put_off_batches(
+    network,
+    cutoffs,
+    batch_rates,
+    edit left,
+    edit movements,
+    edit productions,
+    proof_only(opening),
+  )
   put_off_units(network, cutoffs, rates, edit left, edit movements, proof_only(opening))
 }
 
@@ -65,29 +74,141 @@ fn put_off_batches(
   edit left: [i128],
   edit movements: [Movement],
   edit productions: [Production],
+  opening: ProofOnly<Opening>,
 ) {
+  spec routes = network.routes
+  proved require identical(opening.network, network) and opening.batch_rates == rates
+  proved require opening.has_batch_rates() and are_cutoffs(opening, cutoffs)
+  proved require is_tally(opening, left, movements)
+    and request_in_step(routes, movements, productions)
+  proved require opening.wants_units(movements) and opening.wants(productions)
+  claim is_tally(opening, left, movements) and request_in_step(routes, movements, productions)
+  claim opening.leads_to_batches(productions) and are_legs_done(opening, left, movements)
+  claim only_legs_differ(routes, old movements, movements)
+  claim every at, production in productions { may_follow((old productions)[at], production) }
+
+  turns = rounded_up_in_order(rates, productions, opening)
+  proof no_turn_is_taken(opening, turns, productions, left)
+  for turn, recipe in turns {
+    invariant is_tally(opening, left, movements) and request_in_step(routes, movements, productions)
+    invariant only_legs_differ(routes, old movements, movements)
+    invariant have_had_turns(opening, turns, turn, old productions, productions, left)
+
+    spec before = productions
+    spec left_before = left
+    proof next_turn(opening, turns, turn, old productions, productions, left)
+    proof excess_is_tallied(opening, recipe, left, movements, productions)
+    if meets_excess(network, cutoffs, recipe, left) {
+      put_off_batch(network, cutoffs, recipe, edit left, edit movements, edit productions, opening)
+    }
+
+    proof turn_is_taken(
+      opening,
+      turns,
+      turn,
+      old productions,
+      before,
+      productions,
+      left_before,
+      left,
+    )
+  }
+
+  proof turns_are_over(opening, turns, old productions, productions, left, movements)
+}
+
+// Returns the recipes whose requests are above their rates, in the order for putting off.
+fn rounded_up_in_order(
+  rates: [Billionths],
+  productions: [Production],
+  opening: ProofOnly<Opening>,
+) -> List<Size> {
+  proved require opening.batch_rates == rates and rates.size == productions.size
+  proved require opening.wants(productions)
+  claim are_turns(opening, result)
+
   var candidates = List<Candidate>()
   for at, production in productions {
+    invariant every candidate in candidates {
+      candidate.at < at
+        and candidate.put_off == productions[candidate.at].put_off
+        and candidate.carry == productions[candidate.at].carry
+        and opening.is_rounded_up(candidate.at)
+    }
+
+    invariant candidates.all_distinct(candidate => candidate.at)
+    invariant every i in 0..at {
+      if opening.is_rounded_up(i) {
+        any candidate in candidates { candidate.at == i }
+      }
+    }
+
     if i128(production.requested) * parts_per_unit > rates[at] {
       candidates.push(Candidate { at, put_off: production.put_off, carry: production.carry })
     }
   }
 
   candidates.sort_with((a, b) => is_put_off_before(a, b))
-  for candidate in candidates {
-    legs = network.recipes[candidate.at].legs
-    is_in_excess =
-      legs.any(leg => is_covered(network, leg, cutoffs) and left[network.routes[leg].source] < 0)
-    if not is_in_excess { continue }
+  candidates.map(candidate => candidate.at)
+}
 
-    productions[candidate.at].requested -= 1
-    productions[candidate.at].put_off += 1
-    for leg in legs {
-      route = network.routes[leg]
-      movements[leg].requested -= route.units
-      if is_covered(network, leg, cutoffs) { left[route.source] += route.units }
-    }
+fn meets_excess(network: Network, cutoffs: [Int?], recipe: Size, left: [i128]) -> Bool {
+  proved require recipe < network.recipes.size
+  proved require cutoffs.size == network.stocks.size and left.size == network.stocks.size
+  claim result == any at, route in network.routes {
+    route.is_leg_of(recipe) and is_covered(network, at, cutoffs) and left[route.source] < 0
   }
+
+  proof unfold lists_legs(network.recipes[recipe].legs, recipe, network.routes)
+  for leg in network.recipes[recipe].legs {
+    if is_covered(network, leg, cutoffs) and left[network.routes[leg].source] < 0 { return true }
+  }
+
+  false
+}
+
+fn put_off_batch(
+  network: Network,
+  cutoffs: [Int?],
+  recipe: Size,
+  edit left: [i128],
+  edit movements: [Movement],
+  edit productions: [Production],
+  opening: ProofOnly<Opening>,
+) {
+  spec routes = network.routes
+  proved require identical(opening.network, network) and are_cutoffs(opening, cutoffs)
+  proved require is_tally(opening, left, movements)
+    and request_in_step(routes, movements, productions)
+  proved require productions.size == network.recipes.size and recipe < productions.size
+  proved require productions[recipe].requested > 0 and productions[recipe].put_off < Int.max_value()
+  claim is_tally(opening, left, movements) and request_in_step(routes, movements, productions)
+  claim only_legs_differ(routes, old movements, movements)
+  claim every stock, units in left { units >= (old left)[stock] }
+  claim is_batch_put_off((old productions)[recipe], productions[recipe])
+  claim every at, production in productions { at == recipe or production == (old productions)[at] }
+
+  legs = network.recipes[recipe].legs
+  proof unfold lists_legs(legs, recipe, routes)
+  for done, leg in legs {
+    invariant is_tally(opening, left, movements)
+    invariant every stock, units in left { units >= (old left)[stock] }
+    invariant every at, movement in movements {
+      is_done = routes[at].is_leg_of(recipe) and (done == legs.size or at < legs[done])
+      differs_in_request((old movements)[at], movement)
+        and movement.requested
+          == (old movements)[at].requested - if is_done { routes[at].units } else { 0 }
+    }
+
+    spec before = movements
+    route = network.routes[leg]
+    movements[leg].requested -= route.units
+    proof one_leg_asks_less(opening, left, before, movements, leg)
+    if is_covered(network, leg, cutoffs) { left[route.source] += route.units }
+  }
+
+  productions[recipe].requested -= 1
+  productions[recipe].put_off += 1
 }
 
 fn put_off_units(
@@ -99,6 +220,14 @@ fn put_off_units(
   opening: ProofOnly<Opening>,
 ) {
   spec routes = network.routes
+  proved require identical(opening.network, network) and opening.rates == rates
+  proved require are_cutoffs(opening, cutoffs) and is_tally(opening, left, movements)
+  proved require opening.wants_units(movements) and are_legs_done(opening, left, movements)
+  claim opening.leads_to(movements)
+  claim every at, movement in movements {
+    movement == (old movements)[at]
+      or (is_put_off((old movements)[at], movement) and not routes[at].is_leg())
+  }
 
   var candidates = List<Candidate>()
   for at, route in network.routes {
@@ -195,9 +324,14 @@ fn is_put_off_before(a: Candidate, b: Candidate) -> Bool {
 }
 
 // Returns, for each stock, the first priority at which its outflows' rates no longer fit in it.
-fn find_cutoffs(network: Network, last: Snapshot, rates: [Billionths]) -> List<Int?> {
-  spec opening = Opening { network, last, rates }
-  proved require opening.is_sound()
+fn find_cutoffs(
+  network: Network,
+  last: Snapshot,
+  rates: [Billionths],
+  opening: ProofOnly<Opening>,
+) -> List<Int?> {
+  proved require identical(opening.network, network) and identical(opening.last, last)
+  proved require opening.rates == rates and opening.is_sound()
   claim result.size == network.stocks.size
   claim every at, route in network.routes {
     opening.covers(at)
@@ -257,18 +391,4 @@ fn is_before_cutoff(route: Route, cutoffs: [Int?]) -> Bool {
 
   cutoff = cutoffs[route.source] else return true
   route.priority < cutoff
-}
-
-// The rest of this file is only for claims.
-
-spec fn is_put_off(asked: Movement, now: Movement) -> Bool {
-  now.requested == asked.requested - 1
-    and now.put_off == asked.put_off + 1
-    and now == Movement { ..asked, requested: now.requested, put_off: now.put_off }
-}
-
-spec fn candidate_at(at: Int, movements: [Movement]) -> Candidate {
-  require 0 <= at < movements.size, at <= Size.max_items()
-
-  Candidate { at, put_off: movements[at].put_off, carry: movements[at].carry }
 }

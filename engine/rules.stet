@@ -1,14 +1,14 @@
 // The terms in which the rules of NOTES.md are claimed. None of this is compiled.
 
 import ../definition { Problem }
-import ./covering { Opening }
+import ./covering { Opening, leg_rate, request_in_step }
 import ./formula { Formula }
 import ./meaning { Scene }
 import ./names { stays_within }
 import ./network { Network, Route }
 import ./overflow { leads_to_overflow }
 import ./snapshot { Movement, Snapshot }
-import ./units { billionths, is_countable }
+import ./units { billion, billionths, is_countable }
 
 // All the units in a model: those in stocks, and those in transit.
 pub spec fn total_units(snapshot: Snapshot) -> Int {
@@ -22,7 +22,9 @@ pub spec fn are_protected(network: Network, levels: [Int]) -> Bool {
 }
 
 pub spec fn is_sound(network: Network, snapshot: Snapshot) -> Bool {
-  snapshot.movements.size == network.routes.size and are_protected(network, snapshot.levels)
+  snapshot.movements.size == network.routes.size
+    and snapshot.productions.size == network.recipes.size
+    and are_protected(network, snapshot.levels)
 }
 
 // There's a value for each input, and all that a formula or a delay may look back to.
@@ -32,9 +34,10 @@ pub spec fn can_step(network: Network, inputs: [F64], history: [Snapshot]) -> Bo
     and every count, snapshot in history { has_put_off_at_most(count, snapshot) }
 }
 
-// A flow puts off at most one unit in a period, so what's still due can't overflow.
+// At most one unit or batch is put off in a period, so what's still due can't overflow.
 pub spec fn has_put_off_at_most(units: Int, snapshot: Snapshot) -> Bool {
-  every movement in snapshot.movements { movement.put_off <= units }
+  (every movement in snapshot.movements { movement.put_off <= units })
+    and every production in snapshot.productions { production.put_off <= units }
 }
 
 // What the first `count` routes took out of a stock.
@@ -67,7 +70,7 @@ pub spec fn is_balanced(network: Network, opening: Snapshot, closing: Snapshot) 
     }
 }
 
-// In the period after `history`, each route has a rate, and its request is rounded from that.
+// In the period after `history`, each plain flow has a rate, and its request is rounded from that.
 pub spec fn follows_rates(
   network: Network,
   inputs: [F64],
@@ -81,15 +84,54 @@ pub spec fn follows_rates(
   }
 }
 
+// So it is with each recipe, whose legs request what it does.
+pub spec fn follows_batch_rates(
+  network: Network,
+  inputs: [F64],
+  history: [Snapshot],
+  next: Snapshot,
+) -> Bool {
+  require history.size > 0
+
+  opening_after(network, inputs, history).leads_to_batches(next.productions)
+    and request_in_step(network.routes, next.movements, next.productions)
+    and every recipe in network.recipes {
+      rate_of(recipe.rate, network, inputs, history) is not none
+    }
+}
+
 pub spec fn opening_after(network: Network, inputs: [F64], history: [Snapshot]) -> Opening {
   require history.size > 0
 
-  rates = network.routes.map(route => match route.pace {
-    :own(rate) => billionths(rate_of(rate, network, inputs, history) else 0.0)
-    :recipe(_) => 0
-  })
+  Opening {
+    network,
+    last: history[history.size - 1],
+    rates: network.routes.map(route => route_rate(route, network, inputs, history)),
+    batch_rates: network.recipes.map(recipe => counted_rate(recipe.rate, network, inputs, history)),
+  }
+}
 
-  Opening { network, last: history[history.size - 1], rates }
+pub spec fn route_rate(route: Route, network: Network, inputs: [F64], history: [Snapshot]) -> Int {
+  require history.size > 0
+
+  match route.pace {
+    :own(rate) => counted_rate(rate, network, inputs, history)
+    :recipe(at) => {
+      recipe = network.recipes.get(at) else return 0
+      leg_rate(counted_rate(recipe.rate, network, inputs, history), route.units)
+    }
+  }
+}
+
+pub spec fn counted_rate(
+  rate: Formula,
+  network: Network,
+  inputs: [F64],
+  history: [Snapshot],
+) -> Int {
+  require history.size > 0
+
+  billionths(rate_of(rate, network, inputs, history) else 0.0)
 }
 
 pub spec fn rate_of(rate: Formula, network: Network, inputs: [F64], history: [Snapshot]) -> F64? {
@@ -109,7 +151,27 @@ pub spec fn rate_of(rate: Formula, network: Network, inputs: [F64], history: [Sn
   scene.value(rate.terms)
 }
 
-// What may stop the period after `history`. A stock or a flow is only blamed for a real fault.
+// The plain flow or the recipe with this name has a rate that's an error, or is too large.
+pub spec fn has_bad_rate(name: Str, network: Network, inputs: [F64], history: [Snapshot]) -> Bool {
+  require history.size > 0
+
+  (any route in network.routes {
+    route.name == name
+      and route.pace is :own(formula)
+      and not (rate_of(formula, network, inputs, history) is some(rate) and is_countable(rate))
+  })
+    or any at, recipe in network.recipes {
+      rounded_up = (counted_rate(recipe.rate, network, inputs, history) + billion - 1) / billion
+      recipe.name == name
+        and (not (rate_of(recipe.rate, network, inputs, history) is some(rate)
+            and is_countable(rate))
+          or any route in network.routes {
+            route.is_leg_of(at) and rounded_up * route.units >= 1 << 63
+          })
+    }
+}
+
+// What may stop the period after `history`. What it names is only blamed for a real fault.
 pub spec fn can_stop(
   problem: Problem,
   network: Network,
@@ -119,15 +181,10 @@ pub spec fn can_stop(
   require history.size > 0
 
   match problem {
-    :bad_rate(at) => at.period == history.size - 1 and any route in network.routes {
-      route.name == at.name
-        and route.pace is :own(formula)
-        and not (rate_of(formula, network, inputs, history) is some(rate) and is_countable(rate))
-    }
+    :bad_rate(at) =>
+      at.period == history.size - 1 and has_bad_rate(at.name, network, inputs, history)
     :stock_overflow(at) | :transit_overflow(at) => at.period == history.size - 1
-      and any movements: [Movement] {
-        leads_to_overflow(movements, problem, network, inputs, history)
-      }
+      and any next: Snapshot { leads_to_overflow(next, problem, network, inputs, history) }
     else => false
   }
 }

@@ -1,0 +1,293 @@
+// What holds while batches and units are put off, and why. None of this is compiled.
+
+part of rounding
+
+spec fn is_put_off(asked: Movement, now: Movement) -> Bool {
+  now.requested == asked.requested - 1
+    and now.put_off == asked.put_off + 1
+    and now == Movement { ..asked, requested: now.requested, put_off: now.put_off }
+}
+
+spec fn candidate_at(at: Int, movements: [Movement]) -> Candidate {
+  require 0 <= at < movements.size, at <= Size.max_items()
+
+  Candidate { at, put_off: movements[at].put_off, carry: movements[at].carry }
+}
+
+spec fn differs_in_request(asked: Movement, now: Movement) -> Bool {
+  now == Movement { ..asked, requested: now.requested }
+}
+
+spec fn only_legs_differ(routes: [Route], asked: [Movement], now: [Movement]) -> Bool {
+  asked.size == routes.size and now.size == routes.size and every at, route in routes {
+    differs_in_request(asked[at], now[at]) and (route.is_leg() or now[at] == asked[at])
+  }
+}
+
+spec fn is_batch_put_off(asked: Production, now: Production) -> Bool {
+  now.requested == asked.requested - 1
+    and now.put_off == asked.put_off + 1
+    and now.carry == asked.carry
+    and now.made == asked.made
+}
+
+spec fn may_follow(asked: Production, now: Production) -> Bool {
+  now == asked or is_batch_put_off(asked, now)
+}
+
+spec fn are_cutoffs(opening: Opening, cutoffs: [Int?]) -> Bool {
+  network = opening.network
+  cutoffs.size == network.stocks.size and every at in 0..network.routes.size {
+    opening.covers(at) == is_covered(network, at, cutoffs)
+  }
+}
+
+// `left` is what each protected stock would have after its covered flows.
+spec fn is_tally(opening: Opening, left: [i128], movements: [Movement]) -> Bool {
+  opening.is_sound()
+    and left.size == opening.network.stocks.size
+    and movements.size == opening.network.routes.size
+    and every stock, units in left {
+      opening.network.stocks[stock].may_go_negative
+        or units
+          == opening.last.levels[stock] - opening.covered_requests(stock, movements, movements.size)
+    }
+}
+
+// Where any excess remains, no covered leg asks for more than its rate.
+spec fn are_legs_done(opening: Opening, left: [i128], movements: [Movement]) -> Bool {
+  is_tally(opening, left, movements) and every at, route in opening.network.routes {
+    if route.is_leg() and opening.covers(at) and left[route.source] < 0 {
+      movements[at].requested * billion <= opening.rates[at]
+    }
+  }
+}
+
+spec fn has_leg_in_excess(opening: Opening, recipe: Int, left: [i128]) -> Bool {
+  left.size == opening.network.stocks.size and any at, route in opening.network.routes {
+    route.is_leg_of(recipe) and opening.covers(at) and left[route.source] < 0
+  }
+}
+
+spec fn are_turns(opening: Opening, turns: [Size]) -> Bool {
+  opaque
+
+  count = opening.network.recipes.size
+  (every recipe in turns { recipe < count and opening.is_rounded_up(recipe) })
+    and (every recipe in 0..count {
+      if opening.is_rounded_up(recipe) {
+        any other in turns { other == recipe }
+      }
+    })
+    and every later in 0..turns.size {
+      every turn in 0..later { opening.goes_first(turns[turn], turns[later]) }
+    }
+}
+
+// The recipe is among the first `count` of `turns`.
+spec fn has_had_turn(opening: Opening, turns: [Size], count: Int, recipe: Int) -> Bool {
+  opaque
+
+  opening.is_rounded_up(recipe)
+    and if turns.get(count) is some(next) { opening.goes_first(recipe, next) } else { true }
+}
+
+spec fn have_had_turns(
+  opening: Opening,
+  turns: [Size],
+  count: Int,
+  asked: [Production],
+  now: [Production],
+  left: [i128],
+) -> Bool {
+  opaque
+
+  now.size == asked.size and every at, production in now {
+    if not has_had_turn(opening, turns, count, at) {
+      production == asked[at]
+    } else if opening.meets_excess(at, now) {
+      is_batch_put_off(asked[at], production)
+    } else {
+      production == asked[at] and not has_leg_in_excess(opening, at, left)
+    }
+  }
+}
+
+proof fn one_more_has_had_turn(opening: Opening, turns: [Size], turn: Int, recipe: Int) {
+  require are_turns(opening, turns),
+    0 <= turn < turns.size,
+    0 <= recipe < opening.network.recipes.size
+  claim has_had_turn(opening, turns, turn + 1, recipe)
+    == (has_had_turn(opening, turns, turn, recipe) or recipe == turns[turn])
+  claim if has_had_turn(opening, turns, turn + 1, recipe) {
+    not opening.goes_first(turns[turn], recipe)
+  }
+
+  claim not has_had_turn(opening, turns, turn, turns[turn])
+
+  unfold are_turns(opening, turns)
+  unfold has_had_turn(opening, turns, turn, recipe)
+  unfold has_had_turn(opening, turns, turn + 1, recipe)
+}
+
+proof fn no_turn_is_taken(opening: Opening, turns: [Size], asked: [Production], left: [i128]) {
+  require are_turns(opening, turns), opening.wants(asked)
+  claim have_had_turns(opening, turns, 0, asked, asked, left)
+
+  unfold are_turns(opening, turns)
+  prove every at in 0..asked.size { not has_had_turn(opening, turns, 0, at) } by {
+    unfold has_had_turn(opening, turns, 0, at)
+  }
+}
+
+proof fn next_turn(
+  opening: Opening,
+  turns: [Size],
+  turn: Int,
+  asked: [Production],
+  now: [Production],
+  left: [i128],
+) {
+  require are_turns(opening, turns), 0 <= turn < turns.size, opening.wants(asked)
+  require have_had_turns(opening, turns, turn, asked, now, left), opening.has_batch_rates()
+
+  spec recipe = turns[turn]
+  claim now.size == asked.size and recipe < now.size
+  claim now[recipe].requested > 0 and now[recipe].put_off < Int.max_value()
+  claim every at, production in now {
+    opening.goes_first(at, recipe) or production.requested == opening.batches_wanted(at)
+  }
+
+  unfold are_turns(opening, turns)
+  unfold have_had_turns(opening, turns, turn, asked, now, left)
+}
+
+proof fn excess_is_tallied(
+  opening: Opening,
+  recipe: Int,
+  left: [i128],
+  movements: [Movement],
+  productions: [Production],
+) {
+  require is_tally(opening, left, movements), opening.wants_units(movements)
+  require productions.size == opening.network.recipes.size
+  require request_in_step(opening.network.routes, movements, productions)
+  require every at, production in productions {
+    opening.goes_first(at, recipe) or production.requested == opening.batches_wanted(at)
+  }
+
+  claim opening.meets_excess(recipe, productions) == has_leg_in_excess(opening, recipe, left)
+
+  prove every stock in 0..left.size {
+    opening.covered_in_turn(recipe, stock, productions, movements.size)
+      == opening.covered_requests(stock, movements, movements.size)
+  } by {
+    covering.turn_has_come(opening, recipe, stock, movements, productions, movements.size)
+  }
+
+  unfold opening.meets_excess(recipe, productions)
+}
+
+proof fn turn_is_taken(
+  opening: Opening,
+  turns: [Size],
+  turn: Int,
+  asked: [Production],
+  before: [Production],
+  now: [Production],
+  left_before: [i128],
+  left: [i128],
+) {
+  require are_turns(opening, turns), 0 <= turn < turns.size
+  require have_had_turns(opening, turns, turn, asked, before, left_before)
+  require left.size == left_before.size, every stock, units in left { units >= left_before[stock] }
+
+  spec recipe = turns[turn]
+
+  require now.size == before.size, recipe < now.size, now.size == opening.network.recipes.size
+  require every at, production in now { at == recipe or production == before[at] }
+  require if opening.meets_excess(recipe, before) {
+    is_batch_put_off(before[recipe], now[recipe])
+  } else {
+    now[recipe] == before[recipe] and not has_leg_in_excess(opening, recipe, left_before)
+  }
+
+  claim have_had_turns(opening, turns, turn + 1, asked, now, left)
+
+  prove every at in 0..now.size {
+    is_done = has_had_turn(opening, turns, turn + 1, at)
+    is_done == (has_had_turn(opening, turns, turn, at) or at == recipe)
+      and (not is_done or opening.meets_excess(at, now) == opening.meets_excess(at, before))
+  } by {
+    one_more_has_had_turn(opening, turns, turn, at)
+    if has_had_turn(opening, turns, turn + 1, at) {
+      covering.later_turns_are_ignored(opening, at, before, now)
+    }
+  }
+
+  prove every at in 0..now.size {
+    if has_leg_in_excess(opening, at, left) { has_leg_in_excess(opening, at, left_before) }
+  }
+
+  one_more_has_had_turn(opening, turns, turn, recipe)
+  unfold have_had_turns(opening, turns, turn, asked, before, left_before)
+  unfold have_had_turns(opening, turns, turn + 1, asked, now, left)
+}
+
+proof fn turns_are_over(
+  opening: Opening,
+  turns: [Size],
+  asked: [Production],
+  now: [Production],
+  left: [i128],
+  movements: [Movement],
+) {
+  require opening.has_batch_rates(), opening.wants(asked), is_tally(opening, left, movements)
+  require have_had_turns(opening, turns, turns.size, asked, now, left)
+  require request_in_step(opening.network.routes, movements, now)
+  claim now.size == asked.size and every at, production in now { may_follow(asked[at], production) }
+  claim opening.leads_to_batches(now)
+  claim are_legs_done(opening, left, movements)
+
+  unfold have_had_turns(opening, turns, turns.size, asked, now, left)
+  prove every at in 0..now.size {
+    has_had_turn(opening, turns, turns.size, at) == opening.is_rounded_up(at)
+  }
+
+  prove every at, route in opening.network.routes {
+    if route.is_leg() and opening.covers(at) and left[route.source] < 0 {
+      movements[at].requested * billion <= opening.rates[at]
+    }
+  } by {
+    if route.pace is :recipe(recipe) {
+      prove has_leg_in_excess(opening, recipe, left)
+      covering.leg_is_rounded_down(now[recipe].requested, opening.batch_rates[recipe], route.units)
+    }
+  }
+
+  unfold opening.leads_to_batches(now)
+}
+
+proof fn one_leg_asks_less(
+  opening: Opening,
+  left: [i128],
+  before: [Movement],
+  now: [Movement],
+  leg: Int,
+) {
+  require is_tally(opening, left, before), now.size == before.size, 0 <= leg < now.size
+  require every at in 0..now.size { at == leg or now[at].requested == before[at].requested }
+
+  spec source = opening.network.routes[leg].source
+  claim every stock in 0..left.size {
+    opening.covered_requests(stock, before, now.size)
+        - opening.covered_requests(stock, now, now.size)
+      == if stock == source and opening.covers(leg) {
+        before[leg].requested - now[leg].requested
+      } else {
+        0
+      }
+  } by {
+    covering.one_request_differs(opening, stock, before, now, leg, now.size)
+  }
+}
