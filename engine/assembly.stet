@@ -307,3 +307,10 @@ proof fn legs_take_the_need(
     }
   }
 }
+
+pub proof fn leg_has_a_need(recipe: Int, at: Int, routes: [Route], count: Int) {
+  require 0 <= at < count <= routes.size, routes[at].is_leg_of(recipe)
+  claim batch_need(recipe, routes[at].source, routes, count) > 0
+
+  if at < count - 1 { leg_has_a_need(recipe, at, routes, count - 1) }
+}

@@ -1,4 +1,4 @@
-// The terms in which it's claimed that flows of equal priority share fairly. None of this is
+// The terms in which it's claimed that plain flows of equal priority share fairly. None of this is
 // compiled.
 
 import ./network { Route, are_rivals, are_rivals_together }
@@ -12,7 +12,7 @@ pub spec fn is_tier(routes: [Route], first: Int, end: Int) -> Bool {
     and every at, route in routes { are_rivals(route, routes[first]) == (first <= at < end) }
 }
 
-// Each tier among the first `count` routes shared fairly. `before` has the period before.
+// Each plain tier among the first `count` routes shared fairly. `before` has the period before.
 pub spec fn are_tiers_fair(
   routes: [Route],
   before: [Movement],
@@ -21,7 +21,9 @@ pub spec fn are_tiers_fair(
 ) -> Bool {
   before.size == routes.size and now.size == routes.size and every end in 0..=count {
     every first in 0..end {
-      if is_tier(routes, first, end) { is_fair(before[first..end], now[first..end]) }
+      if is_tier(routes, first, end) and not routes[first].is_leg() {
+        is_fair(before[first..end], now[first..end])
+      }
     }
   }
 }
@@ -86,6 +88,7 @@ pub proof fn is_fair_to_each(
 ) {
   require are_rivals_together(routes), are_tiers_fair(routes, before, now, routes.size)
   require is_tier(routes, first, end), first <= at < end, 0 <= other < routes.size
+  require not routes[at].is_leg()
 
   spec tier = now[first..end]
   spec given = tier.sum(movement => movement.sent)
@@ -104,7 +107,7 @@ pub proof fn one_more_tier(
   end: Int,
 ) {
   require are_tiers_fair(routes, before, now, first), is_tier(routes, first, end)
-  require is_fair(before[first..end], now[first..end])
+  require routes[first].is_leg() or is_fair(before[first..end], now[first..end])
   claim are_tiers_fair(routes, before, now, end)
 }
 
@@ -120,14 +123,17 @@ pub proof fn stays_fair(
   require are_tiers_fair(routes, before, now, count), count <= routes.size
   require other_before.size == routes.size, other.size == routes.size
   require every at in 0..count {
-    other_before[at].credit == before[at].credit and is_same_share(other[at], now[at])
+    routes[at].is_leg()
+      or (other_before[at].credit == before[at].credit and is_same_share(other[at], now[at]))
   }
 
   claim are_tiers_fair(routes, other_before, other, count)
 
   prove every end in 0..=count {
     every first in 0..end {
-      if is_tier(routes, first, end) { is_fair(other_before[first..end], other[first..end]) }
+      if is_tier(routes, first, end) and not routes[first].is_leg() {
+        is_fair(other_before[first..end], other[first..end])
+      }
     }
   } by {
     tier_stays_fair(

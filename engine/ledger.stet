@@ -1,50 +1,185 @@
 // Keeps count while a period is served, and makes recipes' batches.
 
-import ./assembly { Need }
+part ledger_proofs
+
+import ./assembly { batch_need, lists_legs, lists_needs }
+import ./batching { are_by_name, are_in_step, is_explained }
+import ./fairness { are_tiers_fair }
 import ./network { Network }
-import ./snapshot { Movement, Production }
+import ./rules { are_protected, follows_priority, sent_from }
+import ./snapshot { Movement, Production, Snapshot }
 import ./units { Units }
 
-// `left` is what each protected stock has yet to give out.
-pub data Ledger { left: List<Int>, movements: List<Movement>, productions: List<Production> }
-
-// Brings what a recipe has made as near to `goal` as fits. Returns whether it gained. Nothing else
-// changes what a leg sends.
-pub fn Ledger.make_up_to(edit self, network: Network, at: Size, goal: Units) -> Bool {
-  recipe = network.recipes[at]
-  var more = goal - @productions[at].made
-  for need in recipe.needs { more = min(more, Int(@left[need.stock] / need.units)) }
-  if more <= 0 { return false }
-
-  @productions[at].made += more
-  for need in recipe.needs { @left[need.stock] -= Int(more * need.units) }
-  for leg in recipe.legs { @movements[leg].sent += more * network.routes[leg].units }
-  true
+pub data Ledger {
+  // What each protected stock has yet to give out.
+  left: List<Int>,
+  movements: List<Movement>,
+  productions: List<Production>,
+  // The period's requests, and the levels with which it opened.
+  asked: ProofOnly<Snapshot>,
 }
 
-// The recipes from `first` to `end` take turns to make the rest of their requests. Those that gain
-// go to the back of their queue.
-pub fn Ledger.top_up(edit self, network: Network, first: Size, end: Size) {
-  var queue = List.filled_by(end - first, offset => first + offset)
-  queue.sort_by_int(at => @productions[at].place)
-  for turn, at in queue {
-    has_gained = @make_up_to(network, at, @productions[at].requested)
-    @productions[at].place = if has_gained { queue.size + turn } else { turn }
+// The recipes from `first` to `end` are those with this priority.
+pub data Peers { priority: Int, first: Size, end: Size }
+
+pub fn Peers.new(network: Network, priority: Int) -> Peers {
+  claim result.priority == priority and result.are_in(network)
+
+  Peers {
+    priority,
+    first: network.recipes.partition_point(recipe => recipe.priority < priority),
+    end: network.recipes.partition_point(recipe => recipe.priority <= priority),
   }
 }
 
-// Notes what held back the recipes from `first` to `end`, once their priority has been served.
-pub fn Ledger.note_bottlenecks(edit self, network: Network, first: Size, end: Size) {
-  for at in first..end {
-    if @productions[at].made < @productions[at].requested {
-      @productions[at].bottlenecks = unmet(network.recipes[at].needs, @left)
+// Brings what a recipe has made as near to `goal` as fits. Returns whether it gained. Nothing else
+// changes what a leg sends.
+pub fn Ledger.make_up_to(edit self, network: Network, recipe: Size, goal: Units) -> Bool {
+  proved require @is_sound(network) and recipe < network.recipes.size
+  proved require goal <= @productions[recipe].requested
+  claim @is_sound(network) and @follows(old self, network, network.recipes[recipe].priority)
+  claim @productions[recipe].made >= goal or lacks(network, recipe, @left)
+
+  more = batches_that_fit(network, recipe, @left, goal - @productions[recipe].made)
+  if more <= 0 { return false }
+
+  proof legs_can_count(self, network, recipe, more)
+  take_needs(network, recipe, more, edit @left)
+  send_legs(network, recipe, more, edit @movements)
+  @productions[recipe].made += more
+  proof batches_are_made(old self, self, network, recipe, more)
+  true
+}
+
+fn batches_that_fit(network: Network, recipe: Size, left: [Int], most: Int) -> Int {
+  proved require are_protected(network, left) and recipe < network.recipes.size
+  claim result <= most and fits(network, recipe, result, left)
+  claim result == most or (result >= 0 and not fits(network, recipe, result + 1, left))
+
+  needs = network.recipes[recipe].needs
+  proof unfold lists_needs(needs, recipe, network.routes, network.stocks)
+  var count = most
+  for at, need in needs {
+    invariant count <= most and every i in 0..at { count * needs[i].units <= left[needs[i].stock] }
+    invariant count == most or (count >= 0 and not fits(network, recipe, count + 1, left))
+
+    count = min(count, Int(left[need.stock] / need.units))
+  }
+
+  count
+}
+
+fn take_needs(network: Network, recipe: Size, count: Units, edit left: [Int]) {
+  proved require are_protected(network, left) and recipe < network.recipes.size
+  proved require fits(network, recipe, count, left)
+  claim are_taken(network, recipe, count, old left, left)
+
+  needs = network.recipes[recipe].needs
+  proof unfold lists_needs(needs, recipe, network.routes, network.stocks)
+  for at, need in needs {
+    invariant every i, each in needs {
+      left[each.stock] == (old left)[each.stock] - if i < at { count * each.units } else { 0 }
+    }
+
+    invariant every stock, units in left {
+      units == (old left)[stock] or any each in needs { each.stock == stock }
+    }
+
+    left[need.stock] -= Int(count * need.units)
+  }
+}
+
+fn send_legs(network: Network, recipe: Size, count: Units, edit movements: [Movement]) {
+  spec routes = network.routes
+  proved require recipe < network.recipes.size and can_send(network, recipe, count, movements)
+  claim are_sent(network, recipe, count, old movements, movements)
+
+  legs = network.recipes[recipe].legs
+  proof unfold lists_legs(legs, recipe, routes)
+  for done, leg in legs {
+    invariant every at, movement in movements {
+      is_done = routes[at].is_leg_of(recipe) and (done == legs.size or at < legs[done])
+      sends_more((old movements)[at], movement, if is_done { count * routes[at].units } else { 0 })
+    }
+
+    movements[leg].sent += count * network.routes[leg].units
+  }
+}
+
+// The recipes of a priority take turns to make the rest of their requests. Those that gain go to
+// the back of their queue.
+pub fn Ledger.top_up(edit self, network: Network, peers: Peers) {
+  proved require @is_sound(network) and peers.are_in(network)
+  claim @is_sound(network) and @follows(old self, network, peers.priority)
+  claim every recipe in peers.first..peers.end { @is_settled(network, recipe) }
+
+  var queue = List.filled_by(peers.end - peers.first, offset => peers.first + offset)
+  prove every recipe in peers.first..peers.end {
+    queue[recipe - peers.first] == recipe and queue.has(recipe)
+  }
+
+  queue.sort_by_int(recipe => @productions[recipe].place)
+  proof follows_itself(self, network, peers.priority)
+  for turn, recipe in queue {
+    invariant @is_sound(network) and @follows(old self, network, peers.priority)
+    invariant every done in 0..turn { @is_settled(network, queue[done]) }
+
+    spec before = self
+    has_gained = @make_up_to(network, recipe, @productions[recipe].requested)
+    spec made = self
+    @productions[recipe].place = if has_gained { queue.size + turn } else { turn }
+    proof {
+      notes_are_free(made, self, network, recipe)
+      follows_on(before, made, self, network, peers.priority)
+      follows_on(old self, before, self, network, peers.priority)
+      stay_settled(before, self, network, peers.priority)
     }
   }
 }
 
-fn unmet(needs: [Need], left: [Int]) -> List<Size> {
+// Notes what held back the recipes of a priority, once that has been served.
+pub fn Ledger.note_bottlenecks(edit self, network: Network, peers: Peers) {
+  proved require @is_sound(network) and peers.are_in(network) and @stops_at(network, peers.priority)
+  proved require every recipe in peers.first..peers.end { @is_settled(network, recipe) }
+  claim @is_sound(network) and @follows(old self, network, peers.priority)
+  claim every recipe in peers.first..peers.end { @explains(network, recipe) }
+
+  proof follows_itself(self, network, peers.priority)
+  for recipe in peers.first..peers.end {
+    invariant @is_sound(network) and @follows(old self, network, peers.priority)
+    invariant every done in peers.first..recipe { @explains(network, done) }
+
+    spec before = self
+    proof stay_settled(old self, self, network, peers.priority)
+    if @productions[recipe].made < @productions[recipe].requested {
+      @productions[recipe].bottlenecks = unmet_needs(network, recipe, @left)
+    }
+
+    proof {
+      notes_are_free(before, self, network, recipe)
+      follows_on(old self, before, self, network, peers.priority)
+      unmet_needs_explain(self, network, recipe)
+    }
+  }
+}
+
+fn unmet_needs(network: Network, recipe: Size, left: [Int]) -> List<Size> {
+  proved require are_protected(network, left) and recipe < network.recipes.size
+  claim are_unmet(result, network, recipe, left)
+
+  needs = network.recipes[recipe].needs
+  proof unfold lists_needs(needs, recipe, network.routes, network.stocks)
   var stocks = List<Size>()
-  for need in needs {
+  for at, need in needs {
+    invariant are_by_name(stocks, network)
+    invariant every stock in stocks {
+      is_short(network, recipe, stock, left) and any i in 0..at { needs[i].stock == stock }
+    }
+
+    invariant every i in 0..at {
+      left[needs[i].stock] >= needs[i].units or stocks.has(needs[i].stock)
+    }
+
     if left[need.stock] < need.units { stocks.push(need.stock) }
   }
 

@@ -203,20 +203,22 @@ pub spec fn is_rationed(network: Network, opening: [Int], movements: [Movement])
   routes = network.routes
   if not is_affordable(network, opening, movements) { return false }
 
-  // No flow sends more than it asked for. One sends less only if its source is protected, and gave
-  // out all that it had.
+  // No flow sends more than it asked for. A plain one sends less only if its source is protected,
+  // and gave out all that it had.
   follows_priority(routes, movements, routes.size) and every at, movement in movements {
     source = routes[at].source
     ran_out = not network.stocks[source].may_go_negative
       and sent_from(source, routes, movements, routes.size) == opening[source]
-    movement.sent == movement.requested or (movement.sent < movement.requested and ran_out)
+    movement.sent == movement.requested
+      or (movement.sent < movement.requested and (ran_out or routes[at].is_leg()))
   }
 }
 
-// Among the first `count` routes, if one is held back, those less urgent get none of its source.
+// If a plain flow among the first `count` routes is held back, the less urgent flows and legs get
+// none of its source.
 pub spec fn follows_priority(routes: [Route], movements: [Movement], count: Int) -> Bool {
-  count <= min(routes.size, movements.size) and every at in 0..count {
-    every other in 0..count {
+  count <= routes.size and movements.size == routes.size and every at in 0..count {
+    routes[at].is_leg() or every other in 0..routes.size {
       is_behind =
         routes[other].source == routes[at].source and routes[other].priority > routes[at].priority
       if is_behind and movements[at].sent < movements[at].requested { movements[other].sent == 0 }
@@ -261,4 +263,9 @@ pub proof fn tier_sent(stock: Int, routes: [Route], movements: [Movement], first
       }
 
   if first < end - 1 { tier_sent(stock, routes, movements, first, end - 1) }
+}
+
+pub proof fn nothing_is_sent(stock: Int, routes: [Route], movements: [Movement], count: Int) {
+  require every movement in movements { movement.sent == 0 }
+  claim sent_from(stock, routes, movements, count) == 0
 }

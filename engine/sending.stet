@@ -1,7 +1,7 @@
 // The second stage of a period, which decides what each flow sends.
 
 import ./fairness { are_tiers_fair, is_fair, is_tier }
-import ./ledger { Ledger }
+import ./ledger { Ledger, Peers }
 import ./network { Network, Route, are_rivals, are_rivals_together }
 import ./rationing { Portion, share }
 import ./rules { is_rationed, is_sound }
@@ -17,18 +17,17 @@ pub fn send(network: Network, take asked: Snapshot) -> Snapshot {
   claim every at in 0..routes.size { is_sending(asked.movements[at], result.movements[at]) }
 
   Snapshot { levels, movements, productions } = take asked
-  var ledger = Ledger { left: levels, movements, productions }
+  var ledger = Ledger { left: levels, movements, productions, asked: proof_only(old asked) }
   var first: Size = 0
   while first < network.routes.size {
     priority = network.routes[first].priority
     end = network.routes.partition_point(route => route.priority <= priority)
-    first_recipe = network.recipes.partition_point(recipe => recipe.priority < priority)
-    end_recipe = network.recipes.partition_point(recipe => recipe.priority <= priority)
+    peers = Peers(network, priority)
 
-    if first_recipe < end_recipe { share_out(network, first, end, edit ledger) }
+    if peers.first < peers.end { share_out(network, first, end, edit ledger) }
     serve_plain(network, first, end, edit ledger.left, edit ledger.movements)
-    ledger.top_up(network, first_recipe, end_recipe)
-    ledger.note_bottlenecks(network, first_recipe, end_recipe)
+    ledger.top_up(network, peers)
+    ledger.note_bottlenecks(network, peers)
     first = end
   }
 
