@@ -382,6 +382,14 @@ pub spec fn are_in_queue_order(headers: [Header]) -> Bool {
   headers.sorted((a, b) => is_queued_before(a, b))
 }
 
+// The routes from `first` to `end` are all those of one priority.
+pub spec fn Network.is_priority(self, first: Int, end: Int) -> Bool {
+  0 <= first < end <= @routes.size and every at, route in @routes {
+    (route.priority < @routes[first].priority) == (at < first)
+      and (route.priority > @routes[first].priority) == (at >= end)
+  }
+}
+
 // Rivals draw on one stock with the same priority, and are both plain or both legs.
 pub spec fn are_rivals(a: Route, b: Route) -> Bool {
   a.source == b.source and a.priority == b.priority and a.is_leg() == b.is_leg()

@@ -1,7 +1,9 @@
 // Gives the recipes of one priority their shares, starting from the stock that's scarcest.
 
-import ./ledger { Ledger }
+import ./assembly { lists_legs }
+import ./ledger as ledgers { Ledger }
 import ./network { Network }
+import ./rules { are_protected }
 import ./units { Units }
 
 // The routes from `first` to `end` draw on one stock. `requested` leaves out the served recipes.
@@ -13,55 +15,54 @@ data Bid { pool: Size, units: Units }
 // A pool's fraction, when that was below 1. It's out of date once the pool's requests have fallen.
 data Shortage { pool: Size, left: Units, requested: i128 } where left < requested
 
-// Serves the recipes whose legs are among the routes from `first` to `end`, which are all those of
-// a priority.
+// The requests of one priority. There's a bid for each of its routes, which start at `first`.
+type Contest { first: Size, pools: List<Pool>, bids: List<Bid>, shortages: Heap<Shortage> }
+
+// Serves the recipes whose legs are among the routes from `first` to `end`.
 pub fn share_out(network: Network, first: Size, end: Size, edit ledger: Ledger) {
-  var (pools, bids) = pool_requests(network, first, end, ledger)
+  proved require network.is_priority(first, end) and ledger.is_sound(network)
+  spec priority = network.routes[first].priority
+  claim ledger.is_sound(network) and ledger.follows(old ledger, network, priority)
+
+  var contest = Contest(network, first, end, ledger)
+  proof ledgers.follows_itself(ledger, network, priority)
 
   // Each recipe may have a scarce stock of its own, so searching for the next would be quadratic.
-  var shortages = Heap<Shortage>()
-  for pool in 0..pools.size {
-    note_shortage(network, ledger.left, pools, pool, edit shortages)
-  }
+  while contest.shortages.pop(is_worse) is some(worst) {
+    invariant contest.is_sound(network, first, end)
+    invariant ledger.is_sound(network) and ledger.follows(old ledger, network, priority)
+    decreases (contest.unserved(), contest.shortages.size)
 
-  while shortages.pop(is_worse) is some(worst) {
-    pool = pools[worst.pool]
-    if worst.requested != pool.requested { continue }
-
-    for at in pool.first..pool.end {
-      :recipe(recipe) = network.routes[at].pace else continue
-      if bids[at - first].units == 0 { continue }
-
-      share = Int(worst.part_of(ledger.productions[recipe].requested))
-      _ = ledger.make_up_to(network, recipe, share)
-      for leg in network.recipes[recipe].legs {
-        bid = bids[leg - first]
-        pools[bid.pool].requested -= bid.units
-        bids[leg - first].units = 0
-        note_shortage(network, ledger.left, pools, bid.pool, edit shortages)
-      }
-    }
+    if worst.requested != contest.pools[worst.pool].requested { continue }
+    spec before = ledger
+    contest.share(network, worst, edit ledger)
+    proof ledgers.follows_on(old ledger, before, ledger, network, priority)
   }
 
   // The rest make their whole requests. Each is found by its first leg.
   for at in first..end {
-    if network.routes[at].pace is :recipe(recipe)
-        and network.recipes[recipe].legs.first() == at
-        and bids[at - first].units > 0 {
-      _ = ledger.make_up_to(network, recipe, ledger.productions[recipe].requested)
-    }
+    invariant ledger.is_sound(network) and ledger.follows(old ledger, network, priority)
+
+    :recipe(recipe) = network.routes[at].pace else continue
+    if network.recipes[recipe].legs[0] != at or contest.bids[at - first].units == 0 { continue }
+    spec before = ledger
+    _ = ledger.make_up_to(network, recipe, ledger.productions[recipe].requested)
+    proof ledgers.follows_on(old ledger, before, ledger, network, priority)
   }
 }
 
 // The pools come out in the order of their stocks' names, as the routes are.
-fn pool_requests(
-  network: Network,
-  first: Size,
-  end: Size,
-  ledger: Ledger,
-) -> (List<Pool>, List<Bid>) {
+fn Contest.new(network: Network, first: Size, end: Size, ledger: Ledger) -> Contest {
+  proved require network.is_priority(first, end) and ledger.is_sound(network)
+  claim result.is_sound(network, first, end)
+
   var pools = List<Pool>(), bids = List<Bid>()
   for at in first..end {
+    invariant bids.size == at - first and every bid in bids { bid.pool < pools.size }
+    invariant every pool in pools {
+      pool.is_within(network, first, at) and 0 <= pool.requested <= at * (1 << 63)
+    }
+
     stock = network.routes[at].source
     if pools.last()?.stock != stock { pools.push(Pool { stock, first: at, end: at, requested: 0 }) }
 
@@ -71,19 +72,74 @@ fn pool_requests(
     bids.push(bid)
   }
 
-  (pools, bids)
+  var contest = Contest { first, pools, bids, shortages: Heap() }
+  for pool in 0..contest.pools.size {
+    invariant contest.is_sound(network, first, end)
+
+    contest.note_shortage(network, pool, ledger.left)
+  }
+
+  contest
 }
 
-fn note_shortage(
-  network: Network,
-  left: [Int],
-  pools: [Pool],
-  pool: Size,
-  edit shortages: Heap<Shortage>,
-) {
-  Pool { stock, requested, .. } = pools[pool]
+// Serves each recipe that's still waiting for the pool that's short.
+fn Contest.share(edit self, network: Network, shortage: Shortage, edit ledger: Ledger) {
+  spec end = old @first + (old @bids).size
+  proved require @is_sound(network, @first, end) and network.is_priority(@first, end)
+  proved require shortage.pool < @pools.size and ledger.is_sound(network)
+  spec priority = network.routes[old @first].priority
+  claim @is_sound(network, old @first, end) and @gains_on(old self)
+  claim ledger.is_sound(network) and ledger.follows(old ledger, network, priority)
+
+  proof ledgers.follows_itself(ledger, network, priority)
+  pool = @pools[shortage.pool]
+  for at in pool.first..pool.end {
+    invariant @is_sound(network, old @first, end) and @gains_on(old self)
+    invariant ledger.is_sound(network) and ledger.follows(old ledger, network, priority)
+
+    :recipe(recipe) = network.routes[at].pace else continue
+    if @bids[at - @first].units == 0 { continue }
+
+    spec before = ledger
+    _ = ledger.make_up_to(
+      network,
+      recipe,
+      Int(shortage.part_of(ledger.productions[recipe].requested)),
+    )
+    proof ledgers.follows_on(old ledger, before, ledger, network, priority)
+    proof unfold lists_legs(network.recipes[recipe].legs, recipe, network.routes)
+    @drop_bids(network, network.recipes[recipe].legs, ledger.left)
+  }
+}
+
+fn Contest.drop_bids(edit self, network: Network, legs: [Size], left: [Int]) {
+  spec end = old @first + (old @bids).size
+  proved require @is_sound(network, @first, end) and are_protected(network, left)
+  proved require every leg in legs { @first <= leg < end }
+  claim @is_sound(network, old @first, end)
+  claim @unserved() < (old self).unserved()
+    or every leg in legs { (old @bids)[leg - @first].units == 0 }
+
+  for at, leg in legs {
+    invariant @is_sound(network, old @first, end)
+    invariant @unserved() < (old self).unserved()
+      or (@bids == old @bids and every i in 0..at { @bids[legs[i] - @first].units == 0 })
+
+    bid = @bids[leg - @first]
+    @pools[bid.pool].requested -= bid.units
+    @bids[leg - @first].units = 0
+    @note_shortage(network, bid.pool, left)
+  }
+}
+
+fn Contest.note_shortage(edit self, network: Network, pool: Size, left: [Int]) {
+  proved require are_protected(network, left)
+    and pool < @pools.size
+    and @pools[pool].stock < left.size
+
+  Pool { stock, requested, .. } = @pools[pool]
   if not network.stocks[stock].may_go_negative and left[stock] < requested {
-    shortages.push(Shortage { pool, left: left[stock], requested }, is_worse)
+    @shortages.push(Shortage { pool, left: left[stock], requested }, is_worse)
   }
 }
 
@@ -98,4 +154,28 @@ fn Shortage.part_of(self, whole: i128) -> i128 {
   claim 0 <= result <= whole
 
   whole.mul_div(@left, @requested, :floor) else panic("a shortage's fraction is below 1")
+}
+
+// The rest of this file only serves to prove that sharing ends, and doesn't panic.
+
+spec fn Contest.is_sound(self, network: Network, first: Int, end: Int) -> Bool {
+  @first == first
+    and @bids.size == end - first
+    and (every bid in @bids { bid.pool < @pools.size })
+    and (every shortage in @shortages.items() { shortage.pool < @pools.size })
+    and every pool in @pools {
+      pool.is_within(network, first, end) and pool.requested >= @unserved() - @bids.size * (1 << 63)
+    }
+}
+
+spec fn Pool.is_within(self, network: Network, first: Int, end: Int) -> Bool {
+  @stock < network.stocks.size and first <= @first and @end <= end
+}
+
+spec fn Contest.unserved(self) -> Int { @bids.sum(bid => bid.units) }
+
+// A shortage is only added when a recipe is served.
+spec fn Contest.gains_on(self, before: Contest) -> Bool {
+  @unserved() < before.unserved()
+    or (@unserved() == before.unserved() and @shortages.size == before.shortages.size)
 }
