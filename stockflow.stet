@@ -8,6 +8,7 @@ must only panic explicitly
 must terminate
 
 import ./definition { Definition, Input, NameInPeriod, Problem, Recipe, Term }
+import ./engine/batching { are_recipes_served }
 import ./engine/covering { Opening, still_due }
 import ./engine/fairness { are_tiers_fair }
 import ./engine/listing { Transfer, transfers_of }
@@ -17,8 +18,8 @@ import ./engine/network { Network }
 import ./engine/period { start, step }
 import ./engine/rationing { add_credit }
 import ./engine/rules {
-  can_step, can_stop, follows_rates, has_put_off_at_most, is_balanced, is_on_time, is_rationed,
-  is_sound, total_units,
+  can_step, can_stop, follows_batch_rates, follows_rates, has_put_off_at_most, is_balanced,
+  is_on_time, is_rationed, is_sound, total_units,
 }
 import ./engine/snapshot { Movement, Snapshot }
 import ./engine/units { billion, billionths, full_request }
@@ -46,9 +47,13 @@ pub type Model {
   claim every at in 1..@history.size { is_balanced(@network, @history[at - 1], @history[at]) }
   // A protected stock is never negative.
   claim every snapshot in @history { is_sound(@network, snapshot) }
-  // A flow is only held back by a stock that ran out, and never for a less urgent flow.
+  // A plain flow is only held back by a stock that ran out, and never for a less urgent flow.
   claim every at in 1..@history.size {
     is_rationed(@network, @history[at - 1].levels, @history[at].movements)
+  }
+  // A recipe's legs send the same whole batches, and it's only held back by a bottleneck.
+  claim every at in 1..@history.size {
+    are_recipes_served(@network, @history[at - 1].levels, @history[at])
   }
   claim every count, snapshot in @history { has_put_off_at_most(count, snapshot) }
   // No result is stale: each is what its period's inputs now give, after the results before it.
@@ -362,6 +367,7 @@ fn recompute(network: Network, inputs: [F64], history: [Snapshot]) -> Snapshot? 
   proved require history.size > 0 and can_step(network, inputs, history)
   claim if result is some(next) { is_on_time(network.routes, history, next.movements) }
   claim if result is some(next) { follows_rates(network, inputs, history, next.movements) }
+  claim if result is some(next) { follows_batch_rates(network, inputs, history, next) }
   claim if result is some(next) {
     are_tiers_fair(
       network.routes,

@@ -101,8 +101,12 @@ fn is_too_fast(network: Network, recipe: Size, rate: Billionths) -> Bool {
   }
 
   proof unfold lists_legs(network.recipes[recipe].legs, recipe, network.routes)
-  rounded_up = (rate + parts_per_unit - 1) / parts_per_unit
-  network.recipes[recipe].legs.any(leg => rounded_up * network.routes[leg].units > Int.max_value())
+  network.recipes[recipe].legs.any(leg => is_too_many(rate, network.routes[leg].units))
+}
+
+fn is_too_many(rate: Billionths, units: BatchSize) -> Bool {
+  rounded_up = u64((rate + parts_per_unit - 1) / parts_per_unit)
+  i128(rounded_up) * units > Int.max_value()
 }
 
 // Returns what each plain flow and leg wants, and lists their rates.
@@ -184,6 +188,7 @@ fn leg_request(rate: Billionths, batches: Units, units: BatchSize) -> Request {
   // The rate may have been rounded up to a billionth, and the units would multiply that error. Then
   // cash divided by a price wouldn't fit in the cash.
   lowered = rate - Int(rate % parts_per_unit != 0)
+  proof rate_fits(lowered, (rate + billion - 1) / billion, units)
   Request { rate: lowered * units, units: batches * units, carry: first_carry, put_off: 0 }
 }
 
@@ -211,4 +216,11 @@ pub spec fn are_unsent(movements: [Movement], previous: [Movement]) -> Bool {
       and movement.in_transit == previous[at].in_transit
       and movement.credit == previous[at].credit
   }
+}
+
+proof fn rate_fits(rate: Int, batches: Int, units: Int) {
+  require 0 <= rate <= batches * billion, units >= 1, batches * units < 1 << 63
+  claim 0 <= rate * units <= (1 << 63) * billion
+
+  prove rate * units <= batches * billion * units
 }

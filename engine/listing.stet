@@ -57,6 +57,8 @@ pub spec fn transfers_of(definition: Definition) -> [Transfer] {
   definition.flows.map(flow => as_plain(flow)) + all_legs(definition.recipes)
 }
 
+pub spec fn Transfer.is_plain(self) -> Bool { @recipe is none }
+
 spec fn all_legs(recipes: [Recipe]) -> [Transfer] { recipes.flat_map(recipe => legs_of(recipe)) }
 
 pub spec fn legs_of(recipe: Recipe) -> [Transfer] { recipe.legs.map(leg => as_leg(leg, recipe)) }

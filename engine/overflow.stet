@@ -1,6 +1,7 @@
 // When a run may report that a quantity has outgrown 64 bits. Only claims use this.
 
 import ../definition { Problem }
+import ./batching { are_recipes_served }
 import ./fairness { are_tiers_fair }
 import ./network { Network, Route }
 import ./rules { follows_batch_rates, follows_rates, is_rationed, sent_from }
@@ -17,15 +18,27 @@ pub spec fn leads_to_overflow(
 ) -> Bool {
   require history.size > 0
 
+  period = history.size - 1
+  follows_the_rules(next, network, inputs, history)
+    and (is_overdrawn(problem, network, period, history[period].levels, next.movements)
+      or is_overfilled(problem, network, history, next.movements))
+}
+
+pub spec fn follows_the_rules(
+  next: Snapshot,
+  network: Network,
+  inputs: [F64],
+  history: [Snapshot],
+) -> Bool {
+  require history.size > 0
+
   routes = network.routes
   opening = history[history.size - 1]
-  movements = next.movements
-  follows_rates(network, inputs, history, movements)
+  follows_rates(network, inputs, history, next.movements)
     and follows_batch_rates(network, inputs, history, next)
-    and is_rationed(network, opening.levels, movements)
-    and are_tiers_fair(routes, opening.movements, movements, routes.size)
-    and (is_overdrawn(problem, network, history.size - 1, opening.levels, movements)
-      or is_overfilled(problem, network, history, movements))
+    and is_rationed(network, opening.levels, next.movements)
+    and are_tiers_fair(routes, opening.movements, next.movements, routes.size)
+    and are_recipes_served(network, opening.levels, next)
 }
 
 // What's sent from an unprotected stock takes it too low.

@@ -6,17 +6,18 @@
 
 import ../definition { Problem }
 import ./asking { ask }
+import ./batching { are_recipes_served }
+import ./covering { batches_still_due, still_due }
 import ./delivery { deliver, withdraw }
 import ./fairness { are_tiers_fair }
 import ./network { Network }
-import ./overflow { is_overdrawn, is_overfilled }
+import ./overflow { follows_the_rules, is_overdrawn, is_overfilled }
 import ./rules {
-  can_step, can_stop, follows_rates, has_put_off_at_most, is_balanced, is_on_time, is_rationed,
-  is_sound, opening_after, total_units,
+  can_step, can_stop, follows_batch_rates, follows_rates, has_put_off_at_most, is_balanced,
+  is_on_time, is_rationed, is_sound, opening_after, sent_from, total_units,
 }
 import ./sending { send }
 import ./snapshot { Movement, Production, Snapshot }
-import ./covering
 
 // The state before the first period.
 pub fn start(network: Network) -> Snapshot {
@@ -48,6 +49,8 @@ pub fn step(network: Network, inputs: [F64], history: [Snapshot]) -> Snapshot {
   }
 
   claim if succeeds { follows_rates(network, inputs, history, result.movements) }
+  claim if succeeds { follows_batch_rates(network, inputs, history, result) }
+  claim if succeeds { are_recipes_served(network, opening.levels, result) }
   claim if succeeds { has_put_off_at_most(history.size, result) }
   claim if succeeds { is_balanced(network, opening, result) }
   claim if succeeds { is_on_time(network.routes, history, result.movements) }
@@ -57,26 +60,109 @@ pub fn step(network: Network, inputs: [F64], history: [Snapshot]) -> Snapshot {
   }
 
   period = history.size - 1
-  requests = ask(network, inputs, history)
-  spec asked = requests.movements
-  var next = send(network, requests)
-  spec sent = next.movements
-  proof fairness.stays_fair(network.routes, asked, sent, opening.movements, sent, sent.size)
-  proof covering.stays_rounded(opening_after(network, inputs, history), asked, sent)
+  asked = ask(network, inputs, history)
+  spec requests = asked
+  var next = send(network, asked)
+  spec sent = next
+  proof requests_stand(network, inputs, history, requests, sent)
+  proof fairness.stays_fair(
+    network.routes, requests.movements, sent.movements, opening.movements, sent.movements,
+    network.routes.size,
+  )
 
   // What was sent follows the rules, so an overflow in moving it is a real one.
   prove every problem: Problem {
-    if is_overdrawn(problem, network, period, opening.levels, sent)
-        or is_overfilled(problem, network, history, sent) {
+    if is_overdrawn(problem, network, period, opening.levels, sent.movements)
+        or is_overfilled(problem, network, history, sent.movements) {
       can_stop(problem, network, inputs, history)
     }
+  } by {
+    overflow_is_real(problem, network, inputs, history, sent)
   }
 
   withdraw(network, period, edit next.levels, next.movements)
   deliver(network, history, edit next.levels, edit next.movements)
-  proof fairness.stays_fair(
-    network.routes, asked, sent, opening.movements, next.movements, sent.size,
-  )
-  proof covering.stays_rounded(opening_after(network, inputs, history), asked, next.movements)
+  proof sending_stands(network, inputs, history, sent, next)
   next
+}
+
+// The rest of this file only serves the proofs.
+
+proof fn overflow_is_real(
+  problem: Problem,
+  network: Network,
+  inputs: [F64],
+  history: [Snapshot],
+  sent: Snapshot,
+) {
+  require history.size > 0, overflow.leads_to_overflow(sent, problem, network, inputs, history)
+  claim can_stop(problem, network, inputs, history)
+}
+
+spec fn have_same_requests(a: Snapshot, b: Snapshot) -> Bool {
+  a.movements.size == b.movements.size
+    and a.productions.size == b.productions.size
+    and (every at, movement in b.movements {
+      movement.requested == a.movements[at].requested
+        and still_due(movement) == still_due(a.movements[at])
+    })
+    and every at, production in b.productions {
+      production.requested == a.productions[at].requested
+        and batches_still_due(production) == batches_still_due(a.productions[at])
+    }
+}
+
+proof fn requests_stand(
+  network: Network,
+  inputs: [F64],
+  history: [Snapshot],
+  a: Snapshot,
+  b: Snapshot,
+) {
+  require history.size > 0, have_same_requests(a, b)
+  require follows_rates(network, inputs, history, a.movements)
+  require follows_batch_rates(network, inputs, history, a)
+  claim follows_rates(network, inputs, history, b.movements)
+  claim follows_batch_rates(network, inputs, history, b)
+
+  opening = opening_after(network, inputs, history)
+  covering.stays_rounded(opening, a.movements, b.movements)
+  covering.batches_stay_rounded(opening, a.productions, b.productions)
+}
+
+proof fn sending_stands(
+  network: Network,
+  inputs: [F64],
+  history: [Snapshot],
+  a: Snapshot,
+  b: Snapshot,
+) {
+  require history.size > 0, follows_the_rules(a, network, inputs, history)
+  require identical(a.productions, b.productions), a.movements.size == b.movements.size
+  require every at, movement in b.movements {
+    movement
+      == Movement { ..a.movements[at], arrived: movement.arrived, in_transit: movement.in_transit }
+  }
+
+  claim follows_the_rules(b, network, inputs, history)
+
+  routes = network.routes
+  opening = history[history.size - 1]
+  requests_stand(network, inputs, history, a, b)
+  fairness.stays_fair(
+    routes, opening.movements, a.movements, opening.movements, b.movements, routes.size,
+  )
+  batching.stays_in_step(routes, a.movements, a.productions, b.movements, b.productions)
+  prove every stock in 0..network.stocks.size {
+    sent_from(stock, routes, a.movements, routes.size)
+      == sent_from(stock, routes, b.movements, routes.size)
+  } by {
+    rules.same_sent(stock, routes, a.movements, b.movements, routes.size)
+  }
+
+  prove every at, production in b.productions {
+    batching.is_explained(at, production, network, opening.levels, b.movements)
+  } by {
+    batching.stays_explained(at, production, network, opening.levels, a.movements, b.movements)
+  }
 }

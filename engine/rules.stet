@@ -250,19 +250,29 @@ pub proof fn same_sent(stock: Int, routes: [Route], a: [Movement], b: [Movement]
   claim sent_from(stock, routes, a, count) == sent_from(stock, routes, b, count)
 }
 
-// A run of routes from one source adds to that stock's total alone.
-pub proof fn tier_sent(stock: Int, routes: [Route], movements: [Movement], first: Int, end: Int) {
-  require 0 <= first < end <= routes.size, movements.size == routes.size
+// What a run of routes from one source sends adds to that stock's total alone.
+pub proof fn tier_sent(
+  stock: Int,
+  routes: [Route],
+  before: [Movement],
+  now: [Movement],
+  first: Int,
+  end: Int,
+  count: Int,
+) {
+  require 0 <= first < end <= routes.size, 0 <= count <= routes.size
+  require before.size == routes.size, now.size == routes.size
   require every at in first..end { routes[at].source == routes[first].source }
-  claim sent_from(stock, routes, movements, end)
-    == sent_from(stock, routes, movements, first)
-      + if routes[first].source == stock {
-        movements[first..end].sum(movement => movement.sent)
-      } else {
-        0
-      }
+  require every at, movement in before {
+    movement.sent == if first <= at < end { 0 } else { now[at].sent }
+  }
 
-  if first < end - 1 { tier_sent(stock, routes, movements, first, end - 1) }
+  spec given = now[min(first, count)..min(end, count)].sum(movement => movement.sent)
+  claim sent_from(stock, routes, now, count)
+    == sent_from(stock, routes, before, count)
+      + if routes[first].source == stock { given } else { 0 }
+
+  if count > 0 { tier_sent(stock, routes, before, now, first, end, count - 1) }
 }
 
 pub proof fn nothing_is_sent(stock: Int, routes: [Route], movements: [Movement], count: Int) {

@@ -1,62 +1,112 @@
 // The second stage of a period, which decides what each flow sends.
 
+part sending_proofs
+
+import ./assembly
+import ./batching { are_in_step, are_recipes_served }
+import ./covering { request_in_step }
 import ./fairness { are_tiers_fair, is_fair, is_tier }
-import ./ledger { Ledger, Peers }
+import ./ledger as ledgers { Ledger, Peers, are_requests_kept, is_sending }
 import ./network { Network, Route, are_rivals, are_rivals_together }
 import ./rationing { Portion, share }
-import ./rules { is_rationed, is_sound }
+import ./rules { is_rationed, is_sound, sent_from }
 import ./scarcity { share_out }
 import ./snapshot { Movement, Snapshot }
 
 // `asked` has the period's requests, and the levels with which it opened.
 pub fn send(network: Network, take asked: Snapshot) -> Snapshot {
   spec routes = network.routes
-  proved require is_sound(network, asked)
-  claim is_rationed(network, asked.levels, result.movements)
-  claim are_tiers_fair(routes, asked.movements, result.movements, routes.size)
-  claim every at in 0..routes.size { is_sending(asked.movements[at], result.movements[at]) }
+  proved require is_unserved(network, asked)
+  claim result.levels == (old asked).levels
+  claim are_requests_kept(old asked, result.movements, result.productions)
+  claim is_rationed(network, result.levels, result.movements)
+  claim are_tiers_fair(routes, (old asked).movements, result.movements, routes.size)
+  claim are_recipes_served(network, result.levels, result)
 
   Snapshot { levels, movements, productions } = take asked
   var ledger = Ledger { left: levels, movements, productions, asked: proof_only(old asked) }
+  proof serving_starts(ledger, network)
   var first: Size = 0
   while first < network.routes.size {
-    priority = network.routes[first].priority
-    end = network.routes.partition_point(route => route.priority <= priority)
-    peers = Peers(network, priority)
+    invariant first <= routes.size and has_reached(ledger, network, first)
+    invariant identical(ledger.asked, old asked)
 
-    if peers.first < peers.end { share_out(network, first, end, edit ledger) }
-    serve_plain(network, first, end, edit ledger.left, edit ledger.movements)
-    ledger.top_up(network, peers)
-    ledger.note_bottlenecks(network, peers)
-    first = end
+    first = serve_priority(network, first, edit ledger)
   }
 
+  proof serving_ends(ledger, network)
   Snapshot { levels, movements: ledger.movements, productions: ledger.productions }
 }
 
-// Serves the plain flows among the routes from `start` to `stop`.
-fn serve_plain(
-  network: Network,
-  start: Size,
-  stop: Size,
-  edit left: [Int],
-  edit movements: [Movement],
-) {
+// Serves the priority that starts at route `first`, and returns where the next starts.
+fn serve_priority(network: Network, first: Size, edit ledger: Ledger) -> Size {
+  require first < network.routes.size
+  proved require has_reached(ledger, network, first)
+  claim first < result <= network.routes.size and has_reached(ledger, network, result)
+  claim identical(ledger.asked, (old ledger).asked)
+
+  priority = network.routes[first].priority
+  end = network.routes.partition_point(route => route.priority <= priority)
+  peers = Peers(network, priority)
+  proof priority_starts(ledger, network, first, end)
+
+  if peers.first < peers.end { share_out(network, first, end, edit ledger) }
+  proof ledgers.stays_served(old ledger, ledger, network, priority, first)
+
+  serve_plain(network, first, end, edit ledger)
+  spec served = ledger
+
+  ledger.top_up(network, peers)
+  proof ledgers.stays_served(served, ledger, network, priority, end)
+  spec topped_up = ledger
+
+  ledger.note_bottlenecks(network, peers)
+  proof ledgers.stays_served(topped_up, ledger, network, priority, end)
+  proof priority_ends(old ledger, ledger, network, first, end, peers)
+  end
+}
+
+// Serves the plain flows among the routes from `start` to `stop`, which are those of a priority.
+fn serve_plain(network: Network, start: Size, stop: Size, edit ledger: Ledger) {
+  spec routes = network.routes
+  proved require network.is_priority(start, stop)
+    and ledger.stops_at(network, routes[start].priority)
+  proved require ledger.is_sound(network) and ledger.has_served(network, start)
+  claim ledger.is_sound(network) and ledger.has_served(network, stop)
+  claim ledger.spares_others(old ledger, network, routes[start].priority)
+
   var first = start
   while first < stop {
-    end = tier_end(network.routes, first)
-    source = network.routes[first].source
-    if not network.routes[first].is_leg() {
-      left[source] =
-        serve(left[source], network.stocks[source].may_go_negative, edit movements[first..end])
-    }
+    invariant start <= first <= stop and is_between_tiers(routes, first)
+    invariant ledger.is_sound(network) and ledger.has_served(network, first)
+    invariant ledger.spares_others(old ledger, network, routes[start].priority)
 
+    end = tier_end(network.routes, first)
+    prove end <= stop by { prove are_rivals(routes[end - 1], routes[first]) }
+    serve_tier(network, first, end, edit ledger)
     first = end
   }
 }
 
-spec fn is_sending(before: Movement, after: Movement) -> Bool {
-  after == Movement { ..before, sent: after.sent, credit: after.credit }
+fn serve_tier(network: Network, first: Size, end: Size, edit ledger: Ledger) {
+  spec routes = network.routes
+  proved require is_tier(routes, first, end) and ledger.stops_at(network, routes[first].priority)
+  proved require ledger.is_sound(network) and ledger.has_served(network, first)
+  claim ledger.is_sound(network) and ledger.has_served(network, end)
+  claim ledger.spares_others(old ledger, network, routes[first].priority)
+
+  route = network.routes[first]
+  if route.is_leg() {
+    proof legs_are_passed(ledger, network, first, end)
+    return
+  }
+
+  may_go_negative = network.stocks[route.source].may_go_negative
+  ledger.left[route.source] =
+    serve(ledger.left[route.source], may_go_negative, edit ledger.movements[first..end])
+  prove serves_tier(old ledger, ledger, network, first, end)
+  proof tier_keeps_count(old ledger, ledger, network, first, end)
+  proof tier_is_served(old ledger, ledger, network, first, end)
 }
 
 // A tier is a run of routes that draw on the same stock with the same priority, and are all plain

@@ -2,15 +2,30 @@
 
 part of stockflow
 
-// A flow's rate in a period, in billionths of a unit.
-spec fn Model.rate(self, flow: Transfer, period: Int) -> Int {
-  billionths(@value(flow.rate, period) else 0.0)
+// A plain flow's or a leg's rate in a period, in billionths of a unit.
+spec fn Model.rate(self, definition: Definition, flow: Transfer, period: Int) -> Int {
+  opaque
+
+  name = flow.recipe else return @counted(flow.rate, period)
+  recipe = definition.recipes.first_where(each => each.name == name) else return 0
+  covering.leg_rate(@counted(recipe.rate, period), flow.units)
+}
+
+spec fn Model.counted(self, rate: [Term], period: Int) -> Int {
+  billionths(@value(rate, period) else 0.0)
 }
 
 // The rates of the flows that leave a stock with this priority, or a more urgent one.
-spec fn Model.demand(self, flows: [Transfer], stock: Str, priority: Int, period: Int) -> Int {
+spec fn Model.demand(
+  self,
+  definition: Definition,
+  flows: [Transfer],
+  stock: Str,
+  priority: Int,
+  period: Int,
+) -> Int {
   flows.sum(flow => if flow.source == stock and flow.priority <= priority {
-    @rate(flow, period)
+    @rate(definition, flow, period)
   } else {
     0
   })
@@ -18,8 +33,8 @@ spec fn Model.demand(self, flows: [Transfer], stock: Str, priority: Int, period:
 
 // The flow's source opened with enough for its rate and all that are as urgent or more, to within a
 // millionth of a unit.
-spec fn Model.covers(self, flows: [Transfer], flow: Transfer, period: Int) -> Bool {
-  @demand(flows, flow.source, flow.priority, period)
+spec fn Model.covers(self, definition: Definition, flow: Transfer, period: Int) -> Bool {
+  @demand(definition, transfers_of(definition), flow.source, flow.priority, period)
     <= @level_after(flow.source, period) * billion + billion / 1_000_000
 }
 
@@ -32,10 +47,11 @@ pub proof fn covered_flow_is_never_held_back(
 ) {
   require model.is_built_from(definition), 0 <= at < transfers_of(definition).size
   require 0 <= period < model.computed()
+  require transfers_of(definition)[at].is_plain()
 
   spec flow = transfers_of(definition)[at]
   spec now = model.movement(flow.name, period)
-  claim if model.covers(transfers_of(definition), flow, period) { now.sent == now.requested }
+  claim if model.covers(definition, flow, period) { now.sent == now.requested }
 
   route = route_of(model, definition, at)
   opening = model.opening(period)
@@ -51,14 +67,15 @@ spec fn Model.due(self, flow: Transfer, period: Int) -> Int {
 }
 
 // What it requests if nothing is put off.
-spec fn Model.wanted(self, flow: Transfer, period: Int) -> Int {
-  full_request(@due(flow, period), @rate(flow, period))
+spec fn Model.wanted(self, definition: Definition, flow: Transfer, period: Int) -> Int {
+  full_request(@due(flow, period), @rate(definition, flow, period))
 }
 
 spec fn Model.may_put_off(self, definition: Definition, flow: Transfer, period: Int) -> Bool {
-  definition.stocks.any(stock => stock.name == flow.source and not stock.may_go_negative)
-    and @covers(transfers_of(definition), flow, period)
-    and @wanted(flow, period) * billion > @rate(flow, period)
+  flow.is_plain()
+    and definition.stocks.any(stock => stock.name == flow.source and not stock.may_go_negative)
+    and @covers(definition, flow, period)
+    and @wanted(definition, flow, period) * billion > @rate(definition, flow, period)
 }
 
 // What those of `flows` that a stock covers ask of it.
@@ -69,16 +86,16 @@ spec fn Model.covered_requests(
   stock: Str,
   period: Int,
 ) -> Int {
-  flows.sum(flow => if flow.source == stock and @covers(transfers_of(definition), flow, period) {
+  flows.sum(flow => if flow.source == stock and @covers(definition, flow, period) {
     @movement(flow.name, period).requested
   } else {
     0
   })
 }
 
-// A flow requests what's due, rounded half up, but no more than its rate rounded up. One unit of
-// that may be put off, but only as far as its stock's covered flows then still take all that it
-// opened with.
+// A plain flow requests what's due, rounded half up, but no more than its rate rounded up. One unit
+// of that may be put off, but only as far as its stock's covered flows and legs then still ask for
+// all that it opened with.
 pub proof fn only_the_excess_is_put_off(
   model: Model,
   definition: Definition,
@@ -87,10 +104,11 @@ pub proof fn only_the_excess_is_put_off(
 ) {
   require model.is_built_from(definition), 0 <= at < transfers_of(definition).size
   require 0 <= period < model.computed()
+  require transfers_of(definition)[at].is_plain()
 
   spec flow = transfers_of(definition)[at]
   spec now = model.movement(flow.name, period)
-  spec wanted = model.wanted(flow, period)
+  spec wanted = model.wanted(definition, flow, period)
   claim now.requested == wanted
     or (now.requested == wanted - 1
       and model.may_put_off(definition, flow, period)
@@ -98,7 +116,7 @@ pub proof fn only_the_excess_is_put_off(
         == model.level_after(flow.source, period))
 
   // Every request is less than a unit from this period's rate.
-  claim -billion < now.requested * billion - model.rate(flow, period) < billion
+  claim -billion < now.requested * billion - model.rate(definition, flow, period) < billion
 
   // Nothing else is ever counted as put off.
   claim model.movement(flow.name, -1).put_off == 0
@@ -125,16 +143,17 @@ pub proof fn units_are_put_off_in_order(
 ) {
   require model.is_built_from(definition), 0 <= period < model.computed()
   require 0 <= at < transfers_of(definition).size, 0 <= other_at < transfers_of(definition).size
+  require transfers_of(definition)[at].is_plain()
 
   spec flow = transfers_of(definition)[at]
   spec other = transfers_of(definition)[other_at]
 
-  require model.movement(flow.name, period).requested < model.wanted(flow, period)
+  require model.movement(flow.name, period).requested < model.wanted(definition, flow, period)
   require other.source == flow.source, model.may_put_off(definition, other, period)
-  require model.movement(other.name, period).requested == model.wanted(other, period)
+  require model.movement(other.name, period).requested == model.wanted(definition, other, period)
 
-  spec above = model.wanted(flow, period) * billion - model.due(flow, period)
-  spec other_above = model.wanted(other, period) * billion - model.due(other, period)
+  spec above = model.wanted(definition, flow, period) * billion - model.due(flow, period)
+  spec other_above = model.wanted(definition, other, period) * billion - model.due(other, period)
   claim above >= other_above
   claim if above == other_above {
     flow.priority > other.priority or (flow.priority == other.priority and flow.name > other.name)
@@ -167,19 +186,31 @@ proof fn period_by_name(model: Model, definition: Definition, period: Int) {
 proof fn rate_by_name(model: Model, definition: Definition, route: Int, period: Int) {
   require model.is_built_from(definition), 0 <= period < model.computed()
   require 0 <= route < model.network.routes.size
-  claim model.opening(period).rates[route] == model.rate(model.network.flows[route], period)
+  claim model.opening(period).rates[route]
+    == model.rate(definition, model.network.flows[route], period)
+
+  flow = model.network.flows[route]
+  if flow.recipe is some(name) {
+    only_declared_names_are_known(model, definition, name)
+    if definition.recipes.find_where(each => each.name == name) is some(at) {
+      prove model.network.routes[route].is_leg_of(recipe_of(model, definition, at))
+    }
+  }
+
+  unfold model.rate(definition, flow, period)
 }
 
 proof fn wanted_by_name(model: Model, definition: Definition, at: Int, period: Int) {
   require model.is_built_from(definition), 0 <= at < transfers_of(definition).size
   require 0 <= period < model.computed()
+  require transfers_of(definition)[at].is_plain()
 
   spec flow = transfers_of(definition)[at]
   spec route = route_of(model, definition, at)
   spec opening = model.opening(period)
-  claim opening.rates[route] == model.rate(flow, period)
+  claim opening.rates[route] == model.rate(definition, flow, period)
   claim opening.due(route) == model.due(flow, period)
-  claim opening.wanted(route) == model.wanted(flow, period)
+  claim opening.wanted(route) == model.wanted(definition, flow, period)
   claim opening.may_put_off(route) == model.may_put_off(definition, flow, period)
 
   rate_by_name(model, definition, route, period)
@@ -196,11 +227,19 @@ proof fn covers_by_name(model: Model, definition: Definition, route: Int, period
   spec flows = model.network.flows
   spec source = model.network.stocks[model.network.routes[route].source]
   claim model.opening(period).covers(route)
-    == (not source.may_go_negative and model.covers(transfers_of(definition), flows[route], period))
+    == (not source.may_go_negative and model.covers(definition, flows[route], period))
 
   flow = flows[route]
   demand_by_name(model, definition, route, period, flows.size)
-  demand_ignores_order(model, flows, transfers_of(definition), flow.source, flow.priority, period)
+  demand_ignores_order(
+    model,
+    definition,
+    flows,
+    transfers_of(definition),
+    flow.source,
+    flow.priority,
+    period,
+  )
 }
 
 proof fn demand_by_name(model: Model, definition: Definition, route: Int, period: Int, count: Int) {
@@ -211,7 +250,7 @@ proof fn demand_by_name(model: Model, definition: Definition, route: Int, period
 
   require 0 <= route < routes.size, 0 <= count <= routes.size
 
-  claim model.demand(flows[..count], flows[route].source, flows[route].priority, period)
+  claim model.demand(definition, flows[..count], flows[route].source, flows[route].priority, period)
     == model.opening(period).demand(routes[route].source, routes[route].priority, count)
 
   if count > 0 {
@@ -224,6 +263,7 @@ proof fn demand_by_name(model: Model, definition: Definition, route: Int, period
 
 proof fn demand_ignores_order(
   model: Model,
+  definition: Definition,
   a: [Transfer],
   b: [Transfer],
   stock: Str,
@@ -231,7 +271,8 @@ proof fn demand_ignores_order(
   period: Int,
 ) {
   require is_permutation(a, b)
-  claim model.demand(a, stock, priority, period) == model.demand(b, stock, priority, period)
+  claim model.demand(definition, a, stock, priority, period)
+    == model.demand(definition, b, stock, priority, period)
 }
 
 proof fn covered_requests_by_name(
@@ -258,7 +299,7 @@ proof fn covered_requests_by_name(
     covers_by_name(model, definition, count - 1, period)
     prove (flows[count - 1].source == flows[route].source)
       == (routes[count - 1].source == routes[route].source)
-    prove model.movement(flows[count - 1].name, period) == movements[count - 1]
+    route_by_name(model, definition, count - 1, routes[route].source, period)
   }
 }
 

@@ -1,4 +1,5 @@
 // The rules as a host sees them: in terms of what it declared, and the names that it asks for.
+// A flow here may be a leg, unless it's called plain.
 
 part of stockflow
 
@@ -17,6 +18,7 @@ pub proof fn only_declared_names_are_known(model: Model, definition: Definition,
   spec names = model.network.names
   claim names.stocks.has(name) == definition.stocks.any(stock => stock.name == name)
   claim names.flows.has(name) == transfers_of(definition).any(flow => flow.name == name)
+  claim names.recipes.has(name) == definition.recipes.any(recipe => recipe.name == name)
   claim names.inputs.has(name) == definition.inputs.any(input => input.name == name)
 }
 
@@ -78,8 +80,8 @@ pub proof fn flow_keeps_its_declared_delay(
   transit_is_what_has_yet_to_arrive(model, route, period + 1)
 }
 
-// A flow is held back only if its declared source is protected and gave out all that it opened
-// with, and then none of that went to a flow with a higher priority number.
+// A plain flow is held back only if its declared source is protected and gave out all that it
+// opened with, and then none of that went to a flow with a higher priority number.
 pub proof fn flow_keeps_its_declared_priority(
   model: Model,
   definition: Definition,
@@ -92,13 +94,13 @@ pub proof fn flow_keeps_its_declared_priority(
   spec flow = transfers_of(definition)[at]
   spec now = model.movement(flow.name, period)
   claim now.sent <= now.requested
-  claim if now.sent < now.requested {
+  claim if flow.is_plain() and now.sent < now.requested {
     definition.stocks.any(stock => stock.name == flow.source and not stock.may_go_negative)
       and model.outflow(transfers_of(definition), flow.source, period)
         == model.level_after(flow.source, period)
   }
 
-  claim if now.sent < now.requested {
+  claim if flow.is_plain() and now.sent < now.requested {
     every other in transfers_of(definition) {
       if other.source == flow.source and other.priority > flow.priority {
         model.movement(other.name, period).sent == 0
@@ -134,7 +136,7 @@ spec fn Model.total_rate(self, flow: Transfer, count: Int) -> Int {
   range_list(0, count).sum(period => billionths(@value(flow.rate, period) else 0.0))
 }
 
-// A flow's requests, and the units that are put off and still due, add up to the total of its
+// A plain flow's requests, and the units that are put off and still due, add up to the total of its
 // declared rate, rounded half up. No period is computed in which that rate is an error.
 pub proof fn flow_asks_for_its_declared_rate(
   model: Model,
@@ -144,6 +146,7 @@ pub proof fn flow_asks_for_its_declared_rate(
 ) {
   require model.is_built_from(definition), 0 <= at < transfers_of(definition).size
   require 0 <= count <= model.computed()
+  require transfers_of(definition)[at].is_plain()
 
   spec flow = transfers_of(definition)[at]
   claim model.total_requested(flow, count) + model.movement(flow.name, count - 1).put_off
@@ -167,6 +170,35 @@ spec fn route_of(model: Model, definition: Definition, at: Int) -> Int {
   claim model.network.names.flows.get(transfers_of(definition)[at].name) == result
 
   model.network.names.flows.get(transfers_of(definition)[at].name) else 0
+}
+
+// The position of the recipe that was built from the declared recipe `at`.
+spec fn recipe_of(model: Model, definition: Definition, at: Int) -> Int {
+  require model.is_built_from(definition), 0 <= at < definition.recipes.size
+  claim 0 <= result < model.network.recipes.size
+  claim identical(model.network.headers[result], listing.header_of(definition.recipes[at]))
+  claim model.network.names.recipes.get(definition.recipes[at].name) == result
+
+  prove any header in model.network.headers {
+    identical(header, listing.headers_of(definition)[at])
+  }
+
+  model.network.names.recipes.get(definition.recipes[at].name) else 0
+}
+
+// A flow names a stock just if its route leads there.
+proof fn route_by_name(model: Model, definition: Definition, at: Int, stock: Int, period: Int) {
+  require model.is_built_from(definition), 0 <= period < model.computed()
+  require 0 <= at < model.network.routes.size, 0 <= stock < definition.stocks.size
+
+  spec flow = model.network.flows[at]
+  spec route = model.network.routes[at]
+  claim (flow.source == definition.stocks[stock].name) == (route.source == stock)
+  claim (flow.target == definition.stocks[stock].name) == (route.target == stock)
+  claim flow.priority == route.priority
+    and flow.units == route.units
+    and flow.is_plain() != route.is_leg()
+  claim model.movement(flow.name, period) == model.history[period + 1].movements[at]
 }
 
 proof fn totals_by_name(model: Model, definition: Definition, at: Int, period: Int) {
@@ -212,16 +244,14 @@ proof fn first_totals_by_name(
 
   if count > 0 {
     first_totals_by_name(model, definition, at, period, count - 1)
-
-    // The last of these flows names the stock just if its route leads there.
-    prove (flows[count - 1].target == stock) == (model.network.routes[count - 1].target == at)
-      and model.movement(flows[count - 1].name, period) == movements[count - 1]
+    route_by_name(model, definition, count - 1, at, period)
   }
 }
 
 proof fn request_by_name(model: Model, definition: Definition, at: Int, period: Int) {
   require model.is_built_from(definition), 0 <= at < transfers_of(definition).size
   require 0 <= period < model.computed()
+  require transfers_of(definition)[at].is_plain()
 
   spec flow = transfers_of(definition)[at]
   spec now = model.movement(flow.name, period)
@@ -241,6 +271,7 @@ proof fn request_by_name(model: Model, definition: Definition, at: Int, period: 
 proof fn carry_is_what_is_left(model: Model, definition: Definition, at: Int, count: Int) {
   require model.is_built_from(definition), 0 <= at < transfers_of(definition).size
   require 0 <= count <= model.computed()
+  require transfers_of(definition)[at].is_plain()
 
   spec flow = transfers_of(definition)[at]
   claim still_due(model.movement(flow.name, count - 1))

@@ -1,9 +1,9 @@
-// How flows of equal priority share a stock, in terms of what the host declared.
+// How plain flows of equal priority share a stock, in terms of what the host declared.
 
 part of stockflow
 
 spec fn are_declared_rivals(a: Transfer, b: Transfer) -> Bool {
-  a.source == b.source and a.priority == b.priority
+  a.source == b.source and a.priority == b.priority and a.is_plain() == b.is_plain()
 }
 
 // What a flow and all its rivals sent in a period.
@@ -24,9 +24,9 @@ spec fn Model.tier_requested(self, flows: [Transfer], flow: Transfer, period: In
   })
 }
 
-// However many flows declare one source and priority, they share in proportion to their requests.
-// An odd unit goes to the one that rounding has cost the most, and then to the name that sorts
-// first.
+// However many plain flows declare one source and priority, they share in proportion to their
+// requests. An odd unit goes to the one that rounding has cost the most, and then to the name that
+// sorts first.
 pub proof fn rivals_share_fairly(
   model: Model,
   definition: Definition,
@@ -36,6 +36,7 @@ pub proof fn rivals_share_fairly(
 ) {
   require model.is_built_from(definition), 0 <= period < model.computed()
   require 0 <= at < transfers_of(definition).size, 0 <= other_at < transfers_of(definition).size
+  require transfers_of(definition)[at].is_plain()
 
   spec flow = transfers_of(definition)[at]
   spec other = transfers_of(definition)[other_at]
