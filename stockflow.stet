@@ -1,13 +1,14 @@
 // A stock-and-flow engine for spreadsheets. The host builds a Model from a Definition, runs it, and
 // reads its time series. After an edit to an input, the next run starts from the edited period.
 
-part proofs/covered, proofs/declared, proofs/laws, proofs/rivals
+part proofs/covered, proofs/declared, proofs/laws, proofs/recipes, proofs/rivals
 
 // A panic would abort the spreadsheet, with its unsaved work.
 must only panic explicitly
 must terminate
 
 import ./definition { Definition, Input, NameInPeriod, Problem, Recipe, Term }
+import ./engine/assembly { batch_need }
 import ./engine/batching { are_recipes_served }
 import ./engine/covering { Opening, still_due }
 import ./engine/fairness { are_tiers_fair }
@@ -21,7 +22,7 @@ import ./engine/rules {
   can_step, can_stop, follows_batch_rates, follows_rates, has_put_off_at_most, is_balanced,
   is_on_time, is_rationed, is_sound, total_units,
 }
-import ./engine/snapshot { Movement, Snapshot }
+import ./engine/snapshot { Movement, Production, Snapshot }
 import ./engine/units { billion, billionths, full_request }
 import ./engine/validity { has_fault, is_complete, is_input_fault, is_valid, is_value_fault }
 
@@ -242,6 +243,12 @@ export fn Model.recipe(self, recipe: Str, first: Int = 0) -> List<RecipePeriod> 
   claim never panics
   claim succeeds == (@network.names.recipes.has(recipe) and 0 <= first <= @computed())
   claim if fails problem { @is_read_fault(:unknown_recipe(recipe), first, problem) }
+  claim if succeeds {
+    result.size == @computed() - first and every offset, row in result {
+      now = @production(recipe, first + offset)
+      (row.requested, row.made, row.still_due) == (now.requested, now.made, now.put_off)
+    }
+  }
 
   at = @network.names.recipe(recipe)
   @results_from(first).map(snapshot => {
@@ -260,10 +267,15 @@ export fn Model.recipe_held_back(self, recipe: Str, first: Int = 0) -> List<Reci
   claim never panics
   claim succeeds == (@network.names.recipes.has(recipe) and 0 <= first <= @computed())
   claim if fails problem { @is_read_fault(:unknown_recipe(recipe), first, problem) }
+  claim if succeeds { @lists_recipe_shortfalls(result, recipe, first, @computed()) }
 
   at = @network.names.recipe(recipe)
   var shortfalls = List<RecipeShortfall>()
   for offset, snapshot in @results_from(first) {
+    invariant @lists_recipe_shortfalls(shortfalls, recipe, first, first + offset)
+
+    proof bottlenecks_are_stocks(self, at, first + offset)
+    prove identical(snapshot.productions[at], @production(recipe, first + offset))
     production = snapshot.productions[at]
     if production.made < production.requested {
       shortfalls.push(RecipeShortfall {
@@ -349,6 +361,40 @@ spec fn Model.movement(self, flow: Str, period: Int) -> Movement {
   at = @network.names.flows.get(flow) else return Movement {}
   snapshot = @history.get(period + 1) else return Movement {}
   snapshot.movements.get(at) else Movement {}
+}
+
+// What a recipe did in a period. Period -1 is the start.
+spec fn Model.production(self, recipe: Str, period: Int) -> Production {
+  at = @network.names.recipes.get(recipe) else return Production {}
+  snapshot = @history.get(period + 1) else return Production {}
+  snapshot.productions.get(at) else Production {}
+}
+
+spec fn Model.bottlenecks(self, recipe: Str, period: Int) -> [Text] {
+  @production(recipe, period).bottlenecks.map(stock => @network.stocks.get(stock)?.name else "")
+}
+
+// These are just the periods from `first` to `end` in which a recipe was held back, in order.
+spec fn Model.lists_recipe_shortfalls(
+  self,
+  shortfalls: [RecipeShortfall],
+  recipe: Str,
+  first: Int,
+  end: Int,
+) -> Bool {
+  (every at in 1..shortfalls.size { shortfalls[at - 1].period < shortfalls[at].period })
+    and (every short in shortfalls {
+      now = @production(recipe, short.period)
+      first <= short.period < end
+        and 0 < short.batches == now.requested - now.made
+        and short.bottlenecks == @bottlenecks(recipe, short.period)
+    })
+    and every period in first..end {
+      now = @production(recipe, period)
+      if now.made < now.requested {
+        any short in shortfalls { short.period == period }
+      }
+    }
 }
 
 // `unknown` is what to report if the name that's being read wasn't declared.

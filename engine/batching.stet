@@ -89,6 +89,36 @@ pub spec fn are_recipes_served(network: Network, opening: [Int], next: Snapshot)
     }
 }
 
+// A stock that covers a leg has enough for all that its recipe requests.
+pub proof fn covered_source_is_no_bottleneck(
+  opening: Opening,
+  next: Snapshot,
+  recipe: Int,
+  leg: Int,
+) {
+  spec network = opening.network
+  spec routes = network.routes
+
+  require opening.leads_to(next.movements),
+    is_rationed(network, opening.last.levels, next.movements)
+  require are_in_step(routes, next.movements, next.productions)
+  require opening.covers(leg), routes[leg].is_leg_of(recipe), recipe < next.productions.size
+  require next.productions[recipe].made < next.productions[recipe].requested
+
+  spec stock = routes[leg].source
+  claim not is_bottleneck(stock, recipe, network, opening.last.levels, next.movements)
+
+  priority = routes[leg].priority
+  prove every at, route in routes {
+    if route.source == stock and route.priority <= priority { opening.covers(at) }
+  } by {
+    covering.demand_grows(opening, stock, route.priority, priority, routes.size, routes.size)
+  }
+
+  legs_are_short(recipe, routes, next.movements, next.productions)
+  another_batch_fits(opening, next.movements, recipe, stock, priority, routes.size)
+}
+
 // The rest of this file only serves the proofs.
 
 pub proof fn more_is_sent(
@@ -207,4 +237,85 @@ proof fn same_sent_up_to(
   require agree_up_to(priority, routes, a, b)
   claim sent_up_to(priority, stock, routes, a, count)
     == sent_up_to(priority, stock, routes, b, count)
+}
+
+spec fn are_a_batch_short(recipe: Int, routes: [Route], movements: [Movement]) -> Bool {
+  movements.size == routes.size and every at, route in routes {
+    if route.is_leg_of(recipe) { movements[at].sent + route.units <= movements[at].requested }
+  }
+}
+
+proof fn legs_are_short(
+  recipe: Int,
+  routes: [Route],
+  movements: [Movement],
+  productions: [Production],
+) {
+  require are_in_step(routes, movements, productions), 0 <= recipe < productions.size
+  require productions[recipe].made < productions[recipe].requested
+  claim are_a_batch_short(recipe, routes, movements)
+
+  unfold are_in_step(routes, movements, productions)
+}
+
+proof fn another_batch_fits(
+  opening: Opening,
+  movements: [Movement],
+  recipe: Int,
+  stock: Int,
+  priority: Int,
+  count: Int,
+) {
+  spec routes = opening.network.routes
+
+  require are_a_batch_short(recipe, routes, movements), 0 <= count <= routes.size
+  require every at, route in routes {
+    movements[at].sent <= movements[at].requested
+      and (route.source != stock or route.priority > priority or opening.covers(at))
+      and (route.priority == priority or not route.is_leg_of(recipe))
+  }
+
+  claim sent_up_to(priority, stock, routes, movements, count)
+      + batch_need(recipe, stock, routes, count)
+    <= opening.covered_requests(stock, movements, count)
+
+  if count > 0 {
+    another_batch_fits(opening, movements, recipe, stock, priority, count - 1)
+  }
+}
+
+pub proof fn bottleneck_is_a_source(
+  stock: Int,
+  recipe: Int,
+  network: Network,
+  opening: [Int],
+  movements: [Movement],
+) {
+  require is_bottleneck(stock, recipe, network, opening, movements),
+    is_rationed(network, opening, movements)
+  claim any route in network.routes { route.is_leg_of(recipe) and route.source == stock }
+
+  routes = network.routes
+  all_send_as_much(network.recipes[recipe].priority, stock, routes, movements, routes.size)
+  need_has_a_leg(recipe, stock, routes, routes.size)
+}
+
+proof fn all_send_as_much(
+  priority: Int,
+  stock: Int,
+  routes: [Route],
+  movements: [Movement],
+  count: Int,
+) {
+  claim sent_up_to(priority, stock, routes, movements, count)
+    <= sent_from(stock, routes, movements, count)
+}
+
+proof fn need_has_a_leg(recipe: Int, stock: Int, routes: [Route], count: Int) {
+  require batch_need(recipe, stock, routes, count) > 0
+  claim any route in routes { route.is_leg_of(recipe) and route.source == stock }
+
+  if batch_need(recipe, stock, routes, count - 1) > 0 {
+    need_has_a_leg(recipe, stock, routes, count - 1)
+  }
 }

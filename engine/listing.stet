@@ -250,3 +250,40 @@ proof fn legs_without(recipes: [Recipe], at: Int) {
   prove identical(recipes.without(at), recipes[..at] + recipes[at + 1..])
   flat_map_join(recipes[..at], recipes[at + 1..], recipe => legs_of(recipe))
 }
+
+// What a batch of the recipe with this name takes from a stock.
+pub spec fn need_in(flows: [Transfer], recipe: Str, stock: Str) -> Int {
+  flows.sum(flow => if flow.recipe == recipe and flow.source == stock { flow.units } else { 0 })
+}
+
+pub spec fn declared_need(recipe: Recipe, stock: Str) -> Int {
+  recipe.legs.sum(leg => if leg.source == stock { leg.units } else { 0 })
+}
+
+pub proof fn need_is_as_declared(definition: Definition, flows: [Transfer], at: Int, stock: Str) {
+  spec recipes = definition.recipes
+
+  require is_permutation(flows, transfers_of(definition)), 0 <= at < recipes.size
+  require recipes.all_distinct(recipe => recipe.name)
+
+  spec name = recipes[at].name
+  claim need_in(flows, name, stock) == declared_need(recipes[at], stock)
+
+  prove need_in(flows, name, stock) == need_in(transfers_of(definition), name, stock)
+  prove need_in(transfers_of(definition), name, stock)
+      == need_in(all_legs(recipes), name, stock) by {
+    unfold transfers_of(definition)
+  }
+
+  prove need_in(legs_of(recipes[at]), name, stock) == declared_need(recipes[at], stock)
+  legs_around(recipes, at)
+  others_need_nothing(recipes[..at], name, stock)
+  others_need_nothing(recipes[at + 1..], name, stock)
+}
+
+proof fn others_need_nothing(others: [Recipe], name: Str, stock: Str) {
+  require every other in others { other.name != name }
+  claim need_in(all_legs(others), name, stock) == 0
+
+  prove every flow in all_legs(others) { flow.recipe != name }
+}
