@@ -1,7 +1,7 @@
 // A stock-and-flow engine for spreadsheets. The host builds a Model from a Definition, runs it, and
 // reads its time series. After an edit to an input, the next run starts from the edited period.
 
-part proofs/covered, proofs/declared, proofs/laws, proofs/recipes, proofs/rivals
+part proofs/batches, proofs/covered, proofs/declared, proofs/laws, proofs/recipes, proofs/rivals
 
 // A panic would abort the spreadsheet, with its unsaved work.
 must only panic explicitly
@@ -10,7 +10,7 @@ must terminate
 import ./definition { Definition, Input, NameInPeriod, Problem, Recipe, Term }
 import ./engine/assembly { batch_need }
 import ./engine/batching { are_recipes_served }
-import ./engine/covering { Opening, still_due }
+import ./engine/covering { Opening, batches_still_due, still_due }
 import ./engine/fairness { are_tiers_fair }
 import ./engine/listing { Transfer, transfers_of }
 import ./engine/meaning { Scene }

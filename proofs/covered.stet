@@ -6,9 +6,14 @@ part of stockflow
 spec fn Model.rate(self, definition: Definition, flow: Transfer, period: Int) -> Int {
   opaque
 
-  name = flow.recipe else return @counted(flow.rate, period)
-  recipe = definition.recipes.first_where(each => each.name == name) else return 0
-  covering.leg_rate(@counted(recipe.rate, period), flow.units)
+  if flow.is_plain() { return @counted(flow.rate, period) }
+  at = find_recipe(definition, flow) else return 0
+  covering.leg_rate(@counted(definition.recipes[at].rate, period), flow.units)
+}
+
+// Where a leg's recipe was declared.
+spec fn find_recipe(definition: Definition, leg: Transfer) -> Int? {
+  definition.recipes.find_where(recipe => leg.recipe == recipe.name)
 }
 
 spec fn Model.counted(self, rate: [Term], period: Int) -> Int {
@@ -189,15 +194,19 @@ proof fn rate_by_name(model: Model, definition: Definition, route: Int, period: 
   claim model.opening(period).rates[route]
     == model.rate(definition, model.network.flows[route], period)
 
-  flow = model.network.flows[route]
-  if flow.recipe is some(name) {
-    only_declared_names_are_known(model, definition, name)
-    if definition.recipes.find_where(each => each.name == name) is some(at) {
-      prove model.network.routes[route].is_leg_of(recipe_of(model, definition, at))
-    }
-  }
+  recipe_by_name(model, definition, route)
+  unfold model.rate(definition, model.network.flows[route], period)
+}
 
-  unfold model.rate(definition, flow, period)
+proof fn recipe_by_name(model: Model, definition: Definition, route: Int) {
+  require model.is_built_from(definition), 0 <= route < model.network.routes.size
+
+  spec flow = model.network.flows[route]
+  claim flow.is_plain()
+    or (find_recipe(definition, flow) is some(at)
+      and model.network.routes[route].is_leg_of(recipe_of(model, definition, at)))
+
+  if flow.recipe is some(name) { only_declared_names_are_known(model, definition, name) }
 }
 
 proof fn wanted_by_name(model: Model, definition: Definition, at: Int, period: Int) {
