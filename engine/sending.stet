@@ -46,11 +46,17 @@ fn serve_priority(network: Network, first: Size, edit ledger: Ledger) -> Size {
   claim identical(ledger.asked, (old ledger).asked)
 
   priority = network.routes[first].priority
-  end = network.routes.partition_point(route => route.priority <= priority)
+  end = priority_end(network, first)
   peers = Peers(network, priority)
   proof priority_starts(ledger, network, first, end)
 
-  if peers.first < peers.end { share_out(network, first, end, edit ledger) }
+  if peers.first == peers.end {
+    serve_plain(network, first, end, edit ledger)
+    proof priority_ends(old ledger, ledger, network, first, end, peers)
+    return end
+  }
+
+  share_out(network, first, end, edit ledger)
   proof ledgers.stays_served(old ledger, ledger, network, priority, first)
 
   serve_plain(network, first, end, edit ledger)
@@ -64,6 +70,19 @@ fn serve_priority(network: Network, first: Size, edit ledger: Ledger) -> Size {
   proof ledgers.stays_served(topped_up, ledger, network, priority, end)
   proof priority_ends(old ledger, ledger, network, first, end, peers)
   end
+}
+
+fn priority_end(network: Network, first: Size) -> Size {
+  require first < network.routes.size
+  claim first < result <= network.routes.size and every at, route in network.routes {
+    (route.priority <= network.routes[first].priority) == (at < result)
+  }
+
+  for at in first + 1..network.routes.size {
+    if network.routes[at].priority != network.routes[first].priority { return at }
+  }
+
+  network.routes.size
 }
 
 // Serves the plain flows among the routes from `start` to `stop`, which are those of a priority.
