@@ -275,7 +275,6 @@ export fn Model.recipe_held_back(self, recipe: Str, first: Int = 0) -> List<Reci
     invariant @lists_recipe_shortfalls(shortfalls, recipe, first, first + offset)
 
     proof bottlenecks_are_stocks(self, at, first + offset)
-    prove identical(snapshot.productions[at], @production(recipe, first + offset))
     production = snapshot.productions[at]
     if production.made < production.requested {
       shortfalls.push(RecipeShortfall {

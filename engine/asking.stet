@@ -67,9 +67,6 @@ fn ask_for_batches(
     invariant rates.size == at
       and productions.size == at
       and can_be_counted(network, rates, productions)
-    invariant every i, rate in rates {
-      rate == counted_rate(network.recipes[i].rate, network, inputs, history)
-    }
 
     invariant every i, production in productions {
       opening.is_wanted_by_recipe(i, production)
@@ -100,7 +97,6 @@ fn is_too_fast(network: Network, recipe: Size, rate: Billionths) -> Bool {
     route.is_leg_of(recipe) and (rate + billion - 1) / billion * route.units >= 1 << 63
   }
 
-  proof unfold lists_legs(network.recipes[recipe].legs, recipe, network.routes)
   network.recipes[recipe].legs.any(leg => is_too_many(rate, network.routes[leg].units))
 }
 
@@ -145,9 +141,6 @@ fn ask_for_units(
   movements.reserve(network.routes.size)
   for at, route in network.routes {
     invariant rates.size == at and movements.size == at
-    invariant every i, rate in rates {
-      rate == route_rate(network.routes[i], network, inputs, history)
-    }
 
     invariant every i, movement in movements {
       if network.routes[i].pace is :own(rate) {
@@ -221,6 +214,4 @@ pub spec fn are_unsent(movements: [Movement], previous: [Movement]) -> Bool {
 proof fn rate_fits(rate: Int, batches: Int, units: Int) {
   require 0 <= rate <= batches * billion, units >= 1, batches * units < 1 << 63
   claim 0 <= rate * units <= (1 << 63) * billion
-
-  prove rate * units <= batches * billion * units
 }

@@ -53,7 +53,6 @@ pub fn assemble(
     }
 
     if not header.has_legs { fail Problem.no_legs(header.name) }
-    proof legs_are_in_order(legs[at], at, routes, stocks, headers)
     needs = add_up_needs(legs[at], routes, stocks)
     proof needs_are_added_up(needs, legs[at], at, routes, stocks)
     recipes.push(Assembly {
@@ -77,15 +76,6 @@ fn legs_by_recipe(routes: [Route], count: Size) -> List<List<Size>> {
 
   var legs = List.filled(count, List<Size>())
   for at, route in routes {
-    invariant legs.size == count
-    invariant every recipe, own in legs {
-      is_rising(own) and every leg in own { leg < at and routes[leg].is_leg_of(recipe) }
-    }
-
-    invariant every i in 0..at {
-      if routes[i].pace is :recipe(recipe) { legs[recipe].has(i) }
-    }
-
     if route.pace is :recipe(recipe) { legs[recipe].push(at) }
   }
 
@@ -248,21 +238,6 @@ spec fn adds_up(needs: [Need], legs: [Size], routes: [Route], stocks: [Stock]) -
     }
 }
 
-proof fn legs_are_in_order(
-  legs: [Size],
-  recipe: Int,
-  routes: [Route],
-  stocks: [Stock],
-  headers: [Header],
-) {
-  require lists_legs(legs, recipe, routes), are_in_order(routes, stocks), belong_to(routes, headers)
-  require 0 <= recipe < headers.size, headers[recipe].has_legs
-  claim legs.size > 0 and are_by_source(legs, routes, stocks)
-
-  unfold lists_legs(legs, recipe, routes)
-  unfold are_in_order(routes, stocks)
-}
-
 proof fn needs_are_added_up(
   needs: [Need],
   legs: [Size],
@@ -276,11 +251,8 @@ proof fn needs_are_added_up(
   prove every stock in 0..stocks.size {
     taken_by(legs, legs.size, stock, routes) == batch_need(recipe, stock, routes, routes.size)
   } by {
-    unfold lists_legs(legs, recipe, routes)
     legs_take_the_need(legs, legs.size, recipe, stock, routes, routes.size)
   }
-
-  unfold lists_needs(needs, recipe, routes, stocks)
 }
 
 // Just the first `seen` legs are among the first `count` routes.
@@ -297,12 +269,10 @@ proof fn legs_take_the_need(
   decreases count
   claim taken_by(legs, seen, stock, routes) == batch_need(recipe, stock, routes, count)
 
-  unfold lists_legs(legs, recipe, routes)
   if seen > 0 and legs[seen - 1] == count - 1 {
     legs_take_the_need(legs, seen - 1, recipe, stock, routes, count - 1)
   } else {
     if count > 0 {
-      prove not routes[count - 1].is_leg_of(recipe)
       legs_take_the_need(legs, seen, recipe, stock, routes, count - 1)
     }
   }

@@ -133,29 +133,6 @@ pub spec fn Opening.is_wanted_by_flow(self, at: Int, movement: Movement) -> Bool
     and movement.put_off < Int.max_value()
 }
 
-pub proof fn turn_has_come(
-  opening: Opening,
-  turn: Int,
-  stock: Int,
-  movements: [Movement],
-  productions: [Production],
-  count: Int,
-) {
-  require opening.wants_units(movements), productions.size == opening.network.recipes.size
-  require request_in_step(opening.network.routes, movements, productions)
-  require every at, production in productions {
-    opening.goes_first(at, turn) or production.requested == opening.batches_wanted(at)
-  }
-
-  claim opening.covered_in_turn(turn, stock, productions, count)
-    == opening.covered_requests(stock, movements, count)
-
-  if 0 < count <= movements.size {
-    turn_has_come(opening, turn, stock, movements, productions, count - 1)
-    prove opening.request_in_turn(turn, count - 1, productions) == movements[count - 1].requested
-  }
-}
-
 pub proof fn later_turns_are_ignored(
   opening: Opening,
   turn: Int,
@@ -168,38 +145,6 @@ pub proof fn later_turns_are_ignored(
   }
 
   claim opening.meets_excess(turn, a) == opening.meets_excess(turn, b)
-
-  count = opening.network.routes.size
-  prove every stock in 0..opening.network.stocks.size {
-    opening.covered_in_turn(turn, stock, a, count) == opening.covered_in_turn(turn, stock, b, count)
-  } by {
-    same_in_turn(opening, turn, stock, a, b, count)
-  }
-
-  unfold opening.meets_excess(turn, a)
-  unfold opening.meets_excess(turn, b)
-}
-
-proof fn same_in_turn(
-  opening: Opening,
-  turn: Int,
-  stock: Int,
-  a: [Production],
-  b: [Production],
-  count: Int,
-) {
-  require a.size == b.size
-  require every at in 0..a.size {
-    a[at].requested == b[at].requested or not opening.goes_first(at, turn)
-  }
-
-  claim opening.covered_in_turn(turn, stock, a, count)
-    == opening.covered_in_turn(turn, stock, b, count)
-
-  if count > 0 {
-    same_in_turn(opening, turn, stock, a, b, count - 1)
-    prove opening.request_in_turn(turn, count - 1, a) == opening.request_in_turn(turn, count - 1, b)
-  }
 }
 
 pub proof fn leg_is_rounded_down(batches: Int, rate: Int, units: Int) {
@@ -218,7 +163,4 @@ pub proof fn batches_stay_rounded(opening: Opening, a: [Production], b: [Product
   prove every at in 0..a.size { opening.meets_excess(at, a) == opening.meets_excess(at, b) } by {
     later_turns_are_ignored(opening, at, a, b)
   }
-
-  unfold opening.leads_to_batches(a)
-  unfold opening.leads_to_batches(b)
 }

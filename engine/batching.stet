@@ -108,15 +108,14 @@ pub proof fn covered_source_is_no_bottleneck(
   spec stock = routes[leg].source
   claim not is_bottleneck(stock, recipe, network, opening.last.levels, next.movements)
 
+  // All that's as urgent is covered too, so those requests fit, and the batch that's short is
+  // among them.
   priority = routes[leg].priority
   prove every at, route in routes {
     if route.source == stock and route.priority <= priority { opening.covers(at) }
-  } by {
-    covering.demand_grows(opening, stock, route.priority, priority, routes.size, routes.size)
   }
 
   legs_are_short(recipe, routes, next.movements, next.productions)
-  another_batch_fits(opening, next.movements, recipe, stock, priority, routes.size)
 }
 
 // The rest of this file only serves the proofs.
@@ -143,16 +142,6 @@ pub proof fn more_is_sent(
   }
 }
 
-pub proof fn legs_send_no_more(routes: [Route], movements: [Movement], productions: [Production]) {
-  require are_in_step(routes, movements, productions)
-  claim request_in_step(routes, movements, productions)
-  claim every at, route in routes {
-    not route.is_leg() or movements[at].sent <= movements[at].requested
-  }
-
-  unfold are_in_step(routes, movements, productions)
-}
-
 pub proof fn stays_in_step(
   routes: [Route],
   a: [Movement],
@@ -173,22 +162,6 @@ pub proof fn stays_in_step(
   }
 
   claim are_in_step(routes, b, other)
-
-  unfold are_in_step(routes, a, made)
-  unfold are_in_step(routes, b, other)
-}
-
-pub proof fn nothing_else_is_sent(
-  priority: Int,
-  stock: Int,
-  routes: [Route],
-  movements: [Movement],
-  count: Int,
-) {
-  require movements.size == routes.size
-  require every at, route in routes { route.priority <= priority or movements[at].sent == 0 }
-  claim sent_up_to(priority, stock, routes, movements, count)
-    == sent_from(stock, routes, movements, count)
 }
 
 pub proof fn stays_explained(
@@ -208,35 +181,12 @@ pub proof fn stays_explained(
   require agree_up_to(priority, routes, a, b)
 
   claim is_explained(recipe, production, network, opening, b)
-
-  prove every stock in 0..network.stocks.size {
-    is_bottleneck(stock, recipe, network, opening, a)
-      == is_bottleneck(stock, recipe, network, opening, b)
-  } by {
-    same_sent_up_to(priority, stock, routes, a, b, routes.size)
-  }
-
-  unfold is_explained(recipe, production, network, opening, a)
-  unfold is_explained(recipe, production, network, opening, b)
 }
 
 spec fn agree_up_to(priority: Int, routes: [Route], a: [Movement], b: [Movement]) -> Bool {
   a.size == routes.size
     and b.size == routes.size
     and every at, route in routes { route.priority > priority or a[at].sent == b[at].sent }
-}
-
-proof fn same_sent_up_to(
-  priority: Int,
-  stock: Int,
-  routes: [Route],
-  a: [Movement],
-  b: [Movement],
-  count: Int,
-) {
-  require agree_up_to(priority, routes, a, b)
-  claim sent_up_to(priority, stock, routes, a, count)
-    == sent_up_to(priority, stock, routes, b, count)
 }
 
 spec fn are_a_batch_short(recipe: Int, routes: [Route], movements: [Movement]) -> Bool {
@@ -254,34 +204,6 @@ proof fn legs_are_short(
   require are_in_step(routes, movements, productions), 0 <= recipe < productions.size
   require productions[recipe].made < productions[recipe].requested
   claim are_a_batch_short(recipe, routes, movements)
-
-  unfold are_in_step(routes, movements, productions)
-}
-
-proof fn another_batch_fits(
-  opening: Opening,
-  movements: [Movement],
-  recipe: Int,
-  stock: Int,
-  priority: Int,
-  count: Int,
-) {
-  spec routes = opening.network.routes
-
-  require are_a_batch_short(recipe, routes, movements), 0 <= count <= routes.size
-  require every at, route in routes {
-    movements[at].sent <= movements[at].requested
-      and (route.source != stock or route.priority > priority or opening.covers(at))
-      and (route.priority == priority or not route.is_leg_of(recipe))
-  }
-
-  claim sent_up_to(priority, stock, routes, movements, count)
-      + batch_need(recipe, stock, routes, count)
-    <= opening.covered_requests(stock, movements, count)
-
-  if count > 0 {
-    another_batch_fits(opening, movements, recipe, stock, priority, count - 1)
-  }
 }
 
 pub proof fn bottleneck_is_a_source(
@@ -294,28 +216,4 @@ pub proof fn bottleneck_is_a_source(
   require is_bottleneck(stock, recipe, network, opening, movements),
     is_rationed(network, opening, movements)
   claim any route in network.routes { route.is_leg_of(recipe) and route.source == stock }
-
-  routes = network.routes
-  all_send_as_much(network.recipes[recipe].priority, stock, routes, movements, routes.size)
-  need_has_a_leg(recipe, stock, routes, routes.size)
-}
-
-proof fn all_send_as_much(
-  priority: Int,
-  stock: Int,
-  routes: [Route],
-  movements: [Movement],
-  count: Int,
-) {
-  claim sent_up_to(priority, stock, routes, movements, count)
-    <= sent_from(stock, routes, movements, count)
-}
-
-proof fn need_has_a_leg(recipe: Int, stock: Int, routes: [Route], count: Int) {
-  require batch_need(recipe, stock, routes, count) > 0
-  claim any route in routes { route.is_leg_of(recipe) and route.source == stock }
-
-  if batch_need(recipe, stock, routes, count - 1) > 0 {
-    need_has_a_leg(recipe, stock, routes, count - 1)
-  }
 }

@@ -229,15 +229,4 @@ pub proof fn stays_rounded(opening: Opening, a: [Movement], b: [Movement]) {
   }
 
   claim opening.leads_to(b)
-
-  prove every stock in 0..opening.network.stocks.size {
-    opening.covered_requests(stock, a, a.size) == opening.covered_requests(stock, b, a.size)
-  } by {
-    same_requests(opening, stock, a, b, a.size)
-  }
-}
-
-proof fn same_requests(opening: Opening, stock: Int, a: [Movement], b: [Movement], count: Int) {
-  require a.size == b.size, every at in 0..a.size { a[at].requested == b[at].requested }
-  claim opening.covered_requests(stock, a, count) == opening.covered_requests(stock, b, count)
 }

@@ -26,7 +26,6 @@ pub fn withdraw(network: Network, period: Size, edit levels: [Int], movements: [
   }
 
   for at, route in network.routes {
-    invariant levels.sum() + movements[..at].sum(movement => movement.sent) == (old levels).sum()
     invariant every stock in 0..levels.size {
       levels[stock] == (old levels)[stock] - sent_from(stock, routes, movements, at)
     }

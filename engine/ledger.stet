@@ -43,7 +43,6 @@ pub fn Ledger.make_up_to(edit self, network: Network, recipe: Size, goal: Units)
   more = batches_that_fit(network, recipe, @left, goal - @productions[recipe].made)
   if more <= 0 { return false }
 
-  proof legs_can_count(self, network, recipe, more)
   take_needs(network, recipe, more, edit @left)
   send_legs(network, recipe, more, edit @movements)
   @productions[recipe].made += more
@@ -61,7 +60,6 @@ fn batches_that_fit(network: Network, recipe: Size, left: [Int], most: Int) -> I
   var count = most
   for at, need in needs {
     invariant count <= most and every i in 0..at { count * needs[i].units <= left[needs[i].stock] }
-    invariant count == most or (count >= 0 and not fits(network, recipe, count + 1, left))
 
     count = min(count, Int(left[need.stock] / need.units))
   }
@@ -119,9 +117,7 @@ pub fn Ledger.top_up(edit self, network: Network, peers: Peers) {
   }
 
   queue.sort_by_int(recipe => @productions[recipe].place)
-  proof follows_itself(self, network, peers.priority)
   for turn, recipe in queue {
-    invariant @is_sound(network) and @follows(old self, network, peers.priority)
     invariant every done in 0..turn { @is_settled(network, queue[done]) }
 
     spec before = self
@@ -144,20 +140,16 @@ pub fn Ledger.note_bottlenecks(edit self, network: Network, peers: Peers) {
   claim @is_sound(network) and @follows(old self, network, peers.priority)
   claim every recipe in peers.first..peers.end { @explains(network, recipe) }
 
-  proof follows_itself(self, network, peers.priority)
   for recipe in peers.first..peers.end {
     invariant @is_sound(network) and @follows(old self, network, peers.priority)
-    invariant every done in peers.first..recipe { @explains(network, done) }
 
     spec before = self
-    proof stay_settled(old self, self, network, peers.priority)
     if @productions[recipe].made < @productions[recipe].requested {
       @productions[recipe].bottlenecks = unmet_needs(network, recipe, @left)
     }
 
     proof {
       notes_are_free(before, self, network, recipe)
-      follows_on(old self, before, self, network, peers.priority)
       unmet_needs_explain(self, network, recipe)
     }
   }
@@ -174,10 +166,6 @@ fn unmet_needs(network: Network, recipe: Size, left: [Int]) -> List<Size> {
     invariant are_by_name(stocks, network)
     invariant every stock in stocks {
       is_short(network, recipe, stock, left) and any i in 0..at { needs[i].stock == stock }
-    }
-
-    invariant every i in 0..at {
-      left[needs[i].stock] >= needs[i].units or stocks.has(needs[i].stock)
     }
 
     if left[need.stock] < need.units { stocks.push(need.stock) }

@@ -176,14 +176,6 @@ spec fn are_sent(
     }
 }
 
-proof fn legs_can_count(ledger: Ledger, network: Network, recipe: Int, more: Int) {
-  require ledger.is_sound(network), 0 <= recipe < network.recipes.size
-  require ledger.productions[recipe].made + more <= ledger.productions[recipe].requested
-  claim can_send(network, recipe, more, ledger.movements)
-
-  unfold are_in_step(network.routes, ledger.movements, ledger.productions)
-}
-
 proof fn batches_are_made(before: Ledger, now: Ledger, network: Network, recipe: Int, more: Int) {
   require before.is_sound(network), 0 <= recipe < network.recipes.size, more > 0
   require identical(now.asked, before.asked), fits(network, recipe, more, before.left)
@@ -218,22 +210,7 @@ proof fn batches_are_made(before: Ledger, now: Ledger, network: Network, recipe:
     assembly.leg_has_a_need(recipe, at, routes, routes.size)
   }
 
-  prove now.is_balanced(network) by {
-    unfold before.is_balanced(network)
-    unfold now.is_balanced(network)
-  }
-
-  prove now.keeps_requests() by {
-    unfold before.keeps_requests()
-    unfold now.keeps_requests()
-  }
-
-  prove are_in_step(routes, now.movements, now.productions) by {
-    unfold are_in_step(routes, before.movements, before.productions)
-    unfold are_in_step(routes, now.movements, now.productions)
-  }
-
-  unfold now.follows(before, network, network.recipes[recipe].priority)
+  prove are_in_step(routes, now.movements, now.productions)
 }
 
 // A recipe's place and its bottlenecks play no part in the rules above.
@@ -254,24 +231,11 @@ proof fn notes_are_free(before: Ledger, now: Ledger, network: Network, recipe: I
   }
 
   claim now.is_sound(network) and now.follows(before, network, network.recipes[recipe].priority)
-
-  batching.stays_in_step(
-    network.routes, before.movements, before.productions, now.movements, now.productions,
-  )
-}
-
-pub proof fn follows_itself(ledger: Ledger, network: Network, priority: Int) {
-  require ledger.is_sound(network)
-  claim ledger.follows(ledger, network, priority)
 }
 
 pub proof fn follows_on(a: Ledger, b: Ledger, c: Ledger, network: Network, priority: Int) {
   require b.follows(a, network, priority), c.follows(b, network, priority)
   claim c.follows(a, network, priority)
-
-  unfold b.follows(a, network, priority)
-  unfold c.follows(b, network, priority)
-  unfold c.follows(a, network, priority)
 }
 
 proof fn stay_settled(before: Ledger, now: Ledger, network: Network, priority: Int) {
@@ -279,8 +243,6 @@ proof fn stay_settled(before: Ledger, now: Ledger, network: Network, priority: I
   claim every recipe in 0..network.recipes.size {
     if before.is_settled(network, recipe) { now.is_settled(network, recipe) }
   }
-
-  unfold now.follows(before, network, priority)
 }
 
 proof fn unmet_needs_explain(ledger: Ledger, network: Network, recipe: Int) {
@@ -294,18 +256,6 @@ proof fn unmet_needs_explain(ledger: Ledger, network: Network, recipe: Int) {
     or are_unmet(production.bottlenecks, network, recipe, ledger.left)
 
   claim ledger.explains(network, recipe)
-
-  unfold ledger.is_balanced(network)
-  prove every stock in 0..network.stocks.size {
-    batching.is_bottleneck(stock, recipe, network, ledger.asked.levels, ledger.movements)
-      == is_short(network, recipe, stock, ledger.left)
-  } by {
-    batching.nothing_else_is_sent(
-      priority, stock, network.routes, ledger.movements, network.routes.size,
-    )
-  }
-
-  unfold is_explained(recipe, production, network, ledger.asked.levels, ledger.movements)
 }
 
 // Serving recipes undoes nothing that's known of the plain flows.
@@ -321,13 +271,10 @@ pub proof fn stays_served(
   claim now.has_served(network, count) and now.stops_at(network, priority)
   claim now.spares_others(before, network, priority)
 
-  unfold now.follows(before, network, priority)
-  unfold before.has_served(network, count)
   fairness.stays_fair(
     network.routes, now.asked.movements, before.movements, now.asked.movements, now.movements,
     count,
   )
-  unfold now.has_served(network, count)
 }
 
 // Since `before`, nothing of another priority has changed.

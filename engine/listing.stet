@@ -157,8 +157,6 @@ proof fn leg_is_listed(recipes: [Recipe], recipe: Int, leg: Int) {
   spec at = all_legs(recipes[..recipe]).size + leg
   claim at < all_legs(recipes).size
   claim identical(all_legs(recipes)[at], as_leg(recipes[recipe].legs[leg], recipes[recipe]))
-
-  legs_around(recipes, recipe)
 }
 
 proof fn legs_around(recipes: [Recipe], at: Int) {
@@ -167,11 +165,6 @@ proof fn legs_around(recipes: [Recipe], at: Int) {
     all_legs(recipes),
     all_legs(recipes[..at]) + legs_of(recipes[at]) + all_legs(recipes[at + 1..]),
   )
-
-  prove identical(recipes, recipes[..at] + [recipes[at]] + recipes[at + 1..])
-
-  flat_map_join(recipes[..at] + [recipes[at]], recipes[at + 1..], recipe => legs_of(recipe))
-  flat_map_join(recipes[..at], [recipes[at]], recipe => legs_of(recipe))
 }
 
 pub proof fn lists_are_linked(definition: Definition, flows: [Transfer], headers: [Header]) {
@@ -196,8 +189,6 @@ pub proof fn lists_are_linked(definition: Definition, flows: [Transfer], headers
   } by {
     prove transfers_of(definition)[position_of_leg(definition, at, 0)].recipe == header.name
   }
-
-  unfold are_linked(flows, headers)
 }
 
 pub proof fn lists_are_reordered(a: Definition, b: Definition, shuffled: [Recipe]) {
@@ -207,11 +198,6 @@ pub proof fn lists_are_reordered(a: Definition, b: Definition, shuffled: [Recipe
 
   recipe_order_moves_legs(a.recipes, shuffled)
   leg_order_moves_legs(shuffled, b.recipes)
-  permutation_transitive(all_legs(a.recipes), all_legs(shuffled), all_legs(b.recipes))
-  permutation_map(a.flows, b.flows, flow => as_plain(flow))
-  permutation_map(a.recipes, shuffled, recipe => header_of(recipe))
-  unfold transfers_of(a)
-  unfold transfers_of(b)
 }
 
 proof fn leg_order_moves_legs(a: [Recipe], b: [Recipe]) {
@@ -219,7 +205,6 @@ proof fn leg_order_moves_legs(a: [Recipe], b: [Recipe]) {
   claim is_permutation(all_legs(a), all_legs(b))
   claim identical(a.map(recipe => header_of(recipe)), b.map(recipe => header_of(recipe)))
 
-  unfold have_legs_reordered(a, b)
   prove every at in 0..a.size { is_permutation(legs_of(a[at]), legs_of(b[at])) } by {
     permutation_map(a[at].legs, b[at].legs, leg => as_leg(leg, a[at]))
     prove identical(b[at].legs.map(leg => as_leg(leg, a[at])), legs_of(b[at]))
@@ -238,7 +223,6 @@ proof fn recipe_order_moves_legs(a: [Recipe], b: [Recipe]) {
   if a.size > 0 and b.find_where(recipe => identical(recipe, a[0])) is some(at) {
     recipe_order_moves_legs(a.without(0), b.without(at))
     legs_without(a, 0)
-    legs_without(b, at)
   }
 }
 
@@ -247,8 +231,6 @@ proof fn legs_without(recipes: [Recipe], at: Int) {
   claim is_permutation(all_legs(recipes), legs_of(recipes[at]) + all_legs(recipes.without(at)))
 
   legs_around(recipes, at)
-  prove identical(recipes.without(at), recipes[..at] + recipes[at + 1..])
-  flat_map_join(recipes[..at], recipes[at + 1..], recipe => legs_of(recipe))
 }
 
 // What a batch of the recipe with this name takes from a stock.
@@ -270,10 +252,6 @@ pub proof fn need_is_as_declared(definition: Definition, flows: [Transfer], at: 
   claim need_in(flows, name, stock) == declared_need(recipes[at], stock)
 
   prove need_in(flows, name, stock) == need_in(transfers_of(definition), name, stock)
-  prove need_in(transfers_of(definition), name, stock)
-      == need_in(all_legs(recipes), name, stock) by {
-    unfold transfers_of(definition)
-  }
 
   prove need_in(legs_of(recipes[at]), name, stock) == declared_need(recipes[at], stock)
   legs_around(recipes, at)
@@ -284,6 +262,4 @@ pub proof fn need_is_as_declared(definition: Definition, flows: [Transfer], at: 
 proof fn others_need_nothing(others: [Recipe], name: Str, stock: Str) {
   require every other in others { other.name != name }
   claim need_in(all_legs(others), name, stock) == 0
-
-  prove every flow in all_legs(others) { flow.recipe != name }
 }

@@ -260,13 +260,7 @@ proof fn queue_order_is_unique(a: [Header], b: [Header]) {
   require is_permutation(a, b), a.all_distinct(header => header.name)
   claim identical(in_queue_order(a), in_queue_order(b))
 
-  one = in_queue_order(a)
-  other = in_queue_order(b)
-  unfold are_in_queue_order(one)
-  unfold are_in_queue_order(other)
-  permutation_distinct(one, a, header => header.name)
-  prove is_permutation(other, one)
-  permutation_sorted(other, one, (x, y) => is_queued_before(x, y))
+  unfold are_in_queue_order(in_queue_order(a))
 }
 
 proof fn repeated_recipes_are_found_in_one_order(a: [Header], b: [Header]) {
@@ -277,8 +271,6 @@ proof fn repeated_recipes_are_found_in_one_order(a: [Header], b: [Header]) {
   claim one.map(header => header.name) == other.map(header => header.name)
   claim not one.map(header => header.name).all_distinct(name => name)
 
-  unfold are_in_queue_order(one)
-  unfold are_in_queue_order(other)
   permutation_distinct(one, a, header => header.name)
   prove is_permutation(other, one)
   permutation_map(other, one, header => bare_header(header))
@@ -449,6 +441,4 @@ proof fn routes_belong(
   require names.are_of(parts.stocks, flows, headers, parts.curves, parts.inputs)
   require every at, route in routes { route.is_built_from(flows[at], names) }
   claim belong_to(routes, headers)
-
-  unfold are_linked(flows, headers)
 }

@@ -153,12 +153,6 @@ proof fn sending_stands(
     routes, opening.movements, a.movements, opening.movements, b.movements, routes.size,
   )
   batching.stays_in_step(routes, a.movements, a.productions, b.movements, b.productions)
-  prove every stock in 0..network.stocks.size {
-    sent_from(stock, routes, a.movements, routes.size)
-      == sent_from(stock, routes, b.movements, routes.size)
-  } by {
-    rules.same_sent(stock, routes, a.movements, b.movements, routes.size)
-  }
 
   prove every at, production in b.productions {
     batching.is_explained(at, production, network, opening.levels, b.movements)

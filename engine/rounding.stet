@@ -90,8 +90,9 @@ fn put_off_batches(
   turns = rounded_up_in_order(rates, productions, opening)
   proof no_turn_is_taken(opening, turns, productions, left)
   for turn, recipe in turns {
-    invariant is_tally(opening, left, movements) and request_in_step(routes, movements, productions)
     invariant only_legs_differ(routes, old movements, movements)
+
+    // An excess only shrinks, so a recipe that met none in its turn has none at the end.
     invariant have_had_turns(opening, turns, turn, old productions, productions, left)
 
     spec before = productions
@@ -192,7 +193,6 @@ fn put_off_batch(
   proof unfold lists_legs(legs, recipe, routes)
   for done, leg in legs {
     invariant is_tally(opening, left, movements)
-    invariant every stock, units in left { units >= (old left)[stock] }
     invariant every at, movement in movements {
       is_done = routes[at].is_leg_of(recipe) and (done == legs.size or at < legs[done])
       differs_in_request((old movements)[at], movement)

@@ -124,20 +124,11 @@ proof fn one_more_has_had_turn(opening: Opening, turns: [Size], turn: Int, recip
   }
 
   claim not has_had_turn(opening, turns, turn, turns[turn])
-
-  unfold are_turns(opening, turns)
-  unfold has_had_turn(opening, turns, turn, recipe)
-  unfold has_had_turn(opening, turns, turn + 1, recipe)
 }
 
 proof fn no_turn_is_taken(opening: Opening, turns: [Size], asked: [Production], left: [i128]) {
   require are_turns(opening, turns), opening.wants(asked)
   claim have_had_turns(opening, turns, 0, asked, asked, left)
-
-  unfold are_turns(opening, turns)
-  prove every at in 0..asked.size { not has_had_turn(opening, turns, 0, at) } by {
-    unfold has_had_turn(opening, turns, 0, at)
-  }
 }
 
 proof fn next_turn(
@@ -157,9 +148,6 @@ proof fn next_turn(
   claim every at, production in now {
     opening.goes_first(at, recipe) or production.requested == opening.batches_wanted(at)
   }
-
-  unfold are_turns(opening, turns)
-  unfold have_had_turns(opening, turns, turn, asked, now, left)
 }
 
 proof fn excess_is_tallied(
@@ -181,11 +169,7 @@ proof fn excess_is_tallied(
   prove every stock in 0..left.size {
     opening.covered_in_turn(recipe, stock, productions, movements.size)
       == opening.covered_requests(stock, movements, movements.size)
-  } by {
-    covering.turn_has_come(opening, recipe, stock, movements, productions, movements.size)
   }
-
-  unfold opening.meets_excess(recipe, productions)
 }
 
 proof fn turn_is_taken(
@@ -224,14 +208,6 @@ proof fn turn_is_taken(
       covering.later_turns_are_ignored(opening, at, before, now)
     }
   }
-
-  prove every at in 0..now.size {
-    if has_leg_in_excess(opening, at, left) { has_leg_in_excess(opening, at, left_before) }
-  }
-
-  one_more_has_had_turn(opening, turns, turn, recipe)
-  unfold have_had_turns(opening, turns, turn, asked, before, left_before)
-  unfold have_had_turns(opening, turns, turn + 1, asked, now, left)
 }
 
 proof fn turns_are_over(
@@ -249,23 +225,15 @@ proof fn turns_are_over(
   claim opening.leads_to_batches(now)
   claim are_legs_done(opening, left, movements)
 
-  unfold have_had_turns(opening, turns, turns.size, asked, now, left)
-  prove every at in 0..now.size {
-    has_had_turn(opening, turns, turns.size, at) == opening.is_rounded_up(at)
-  }
-
   prove every at, route in opening.network.routes {
     if route.is_leg() and opening.covers(at) and left[route.source] < 0 {
       movements[at].requested * billion <= opening.rates[at]
     }
   } by {
     if route.pace is :recipe(recipe) {
-      prove has_leg_in_excess(opening, recipe, left)
       covering.leg_is_rounded_down(now[recipe].requested, opening.batch_rates[recipe], route.units)
     }
   }
-
-  unfold opening.leads_to_batches(now)
 }
 
 proof fn one_leg_asks_less(

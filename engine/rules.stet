@@ -244,12 +244,6 @@ pub spec fn is_due(route: Route, at: Int, history: [Snapshot], movement: Movemen
   history[sent_in + 1].movements.get(at) is some(earlier) and movement.arrived == earlier.sent
 }
 
-// What a stock has sent depends on nothing else in the movements.
-pub proof fn same_sent(stock: Int, routes: [Route], a: [Movement], b: [Movement], count: Int) {
-  require a.size == b.size, count <= a.size, every at in 0..count { a[at].sent == b[at].sent }
-  claim sent_from(stock, routes, a, count) == sent_from(stock, routes, b, count)
-}
-
 // What a run of routes from one source sends adds to that stock's total alone.
 pub proof fn tier_sent(
   stock: Int,
@@ -273,9 +267,4 @@ pub proof fn tier_sent(
       + if routes[first].source == stock { given } else { 0 }
 
   if count > 0 { tier_sent(stock, routes, before, now, first, end, count - 1) }
-}
-
-pub proof fn nothing_is_sent(stock: Int, routes: [Route], movements: [Movement], count: Int) {
-  require every movement in movements { movement.sent == 0 }
-  claim sent_from(stock, routes, movements, count) == 0
 }

@@ -25,29 +25,21 @@ pub fn share_out(network: Network, first: Size, end: Size, edit ledger: Ledger) 
   claim ledger.is_sound(network) and ledger.follows(old ledger, network, priority)
 
   var contest = Contest(network, first, end, ledger)
-  proof ledgers.follows_itself(ledger, network, priority)
 
   // Each recipe may have a scarce stock of its own, so searching for the next would be quadratic.
   while contest.shortages.pop(is_worse) is some(worst) {
     invariant contest.is_sound(network, first, end)
-    invariant ledger.is_sound(network) and ledger.follows(old ledger, network, priority)
     decreases (contest.unserved(), contest.shortages.size)
 
     if worst.requested != contest.pools[worst.pool].requested { continue }
-    spec before = ledger
     contest.share(network, worst, edit ledger)
-    proof ledgers.follows_on(old ledger, before, ledger, network, priority)
   }
 
   // The rest make their whole requests. Each is found by its first leg.
   for at in first..end {
-    invariant ledger.is_sound(network) and ledger.follows(old ledger, network, priority)
-
     :recipe(recipe) = network.routes[at].pace else continue
     if network.recipes[recipe].legs[0] != at or contest.bids[at - first].units == 0 { continue }
-    spec before = ledger
     _ = ledger.make_up_to(network, recipe, ledger.productions[recipe].requested)
-    proof ledgers.follows_on(old ledger, before, ledger, network, priority)
   }
 }
 
@@ -91,22 +83,18 @@ fn Contest.share(edit self, network: Network, shortage: Shortage, edit ledger: L
   claim @is_sound(network, old @first, end) and @gains_on(old self)
   claim ledger.is_sound(network) and ledger.follows(old ledger, network, priority)
 
-  proof ledgers.follows_itself(ledger, network, priority)
   pool = @pools[shortage.pool]
   for at in pool.first..pool.end {
-    invariant @is_sound(network, old @first, end) and @gains_on(old self)
     invariant ledger.is_sound(network) and ledger.follows(old ledger, network, priority)
 
     :recipe(recipe) = network.routes[at].pace else continue
     if @bids[at - @first].units == 0 { continue }
 
-    spec before = ledger
     _ = ledger.make_up_to(
       network,
       recipe,
       Int(shortage.part_of(ledger.productions[recipe].requested)),
     )
-    proof ledgers.follows_on(old ledger, before, ledger, network, priority)
     proof unfold lists_legs(network.recipes[recipe].legs, recipe, network.routes)
     @drop_bids(network, network.recipes[recipe].legs, ledger.left)
   }

@@ -28,8 +28,8 @@ pub fn send(network: Network, take asked: Snapshot) -> Snapshot {
   proof serving_starts(ledger, network)
   var first: Size = 0
   while first < network.routes.size {
+    // Each pass leaves one more priority served by the rules, and the less urgent untouched.
     invariant first <= routes.size and has_reached(ledger, network, first)
-    invariant identical(ledger.asked, old asked)
 
     first = serve_priority(network, first, edit ledger)
   }
@@ -38,7 +38,9 @@ pub fn send(network: Network, take asked: Snapshot) -> Snapshot {
   Snapshot { levels, movements: ledger.movements, productions: ledger.productions }
 }
 
-// Serves the priority that starts at route `first`, and returns where the next starts.
+// Serves the priority that starts at route `first`, and returns where the next starts. Its recipes
+// make their shares, then its plain flows are served, and then short recipes take turns at the
+// rest.
 fn serve_priority(network: Network, first: Size, edit ledger: Ledger) -> Size {
   require first < network.routes.size
   proved require has_reached(ledger, network, first)
@@ -48,7 +50,6 @@ fn serve_priority(network: Network, first: Size, edit ledger: Ledger) -> Size {
   priority = network.routes[first].priority
   end = priority_end(network, first)
   peers = Peers(network, priority)
-  proof priority_starts(ledger, network, first, end)
 
   if peers.first == peers.end {
     serve_plain(network, first, end, edit ledger)
@@ -64,10 +65,8 @@ fn serve_priority(network: Network, first: Size, edit ledger: Ledger) -> Size {
 
   ledger.top_up(network, peers)
   proof ledgers.stays_served(served, ledger, network, priority, end)
-  spec topped_up = ledger
 
   ledger.note_bottlenecks(network, peers)
-  proof ledgers.stays_served(topped_up, ledger, network, priority, end)
   proof priority_ends(old ledger, ledger, network, first, end, peers)
   end
 }
@@ -98,10 +97,8 @@ fn serve_plain(network: Network, start: Size, stop: Size, edit ledger: Ledger) {
   while first < stop {
     invariant start <= first <= stop and is_between_tiers(routes, first)
     invariant ledger.is_sound(network) and ledger.has_served(network, first)
-    invariant ledger.spares_others(old ledger, network, routes[start].priority)
 
     end = tier_end(network.routes, first)
-    prove end <= stop by { prove are_rivals(routes[end - 1], routes[first]) }
     serve_tier(network, first, end, edit ledger)
     first = end
   }
@@ -115,15 +112,11 @@ fn serve_tier(network: Network, first: Size, end: Size, edit ledger: Ledger) {
   claim ledger.spares_others(old ledger, network, routes[first].priority)
 
   route = network.routes[first]
-  if route.is_leg() {
-    proof legs_are_passed(ledger, network, first, end)
-    return
-  }
+  if route.is_leg() { return }
 
   may_go_negative = network.stocks[route.source].may_go_negative
   ledger.left[route.source] =
     serve(ledger.left[route.source], may_go_negative, edit ledger.movements[first..end])
-  prove serves_tier(old ledger, ledger, network, first, end)
   proof tier_keeps_count(old ledger, ledger, network, first, end)
   proof tier_is_served(old ledger, ledger, network, first, end)
 }

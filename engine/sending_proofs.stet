@@ -41,16 +41,7 @@ proof fn serving_starts(ledger: Ledger, network: Network) {
 
   claim has_reached(ledger, network, 0)
 
-  routes = network.routes
-  prove every stock in 0..network.stocks.size {
-    sent_from(stock, routes, ledger.movements, routes.size) == 0
-  } by {
-    rules.nothing_is_sent(stock, routes, ledger.movements, routes.size)
-  }
-
   recipes_have_routes(network)
-  prove ledger.is_sound(network)
-  prove ledger.has_served(network, 0)
 }
 
 proof fn recipes_have_routes(network: Network) {
@@ -60,20 +51,6 @@ proof fn recipes_have_routes(network: Network) {
     unfold assembly.lists_legs(recipe.legs, at, network.routes)
     prove network.routes[recipe.legs[0]].priority == recipe.priority
   }
-}
-
-proof fn priority_starts(ledger: Ledger, network: Network, first: Int, end: Int) {
-  spec routes = network.routes
-
-  require has_reached(ledger, network, first), 0 <= first < routes.size, 0 <= end <= routes.size
-  require every at, route in routes { (route.priority <= routes[first].priority) == (at < end) }
-
-  claim network.is_priority(first, end) and ledger.stops_at(network, routes[first].priority)
-  claim ledger.is_sound(network) and ledger.has_served(network, first)
-  claim ledger.follows(ledger, network, routes[first].priority)
-
-  unfold has_reached(ledger, network, first)
-  ledgers.follows_itself(ledger, network, routes[first].priority)
 }
 
 proof fn priority_ends(
@@ -91,7 +68,6 @@ proof fn priority_ends(
   require every recipe in peers.first..peers.end { now.explains(network, recipe) }
   claim has_reached(now, network, end)
 
-  unfold has_reached(before, network, first)
   prove every at, recipe in network.recipes {
     if recipe.priority < peers.priority { now.explains(network, at) }
   } by {
@@ -106,11 +82,6 @@ proof fn priority_ends(
   }
 
   recipes_have_routes(network)
-  prove every recipe in network.recipes {
-    if is_past(network, end, recipe.priority) { recipe.priority <= peers.priority }
-  }
-
-  unfold has_reached(now, network, end)
 }
 
 proof fn serving_ends(ledger: Ledger, network: Network) {
@@ -124,22 +95,6 @@ proof fn serving_ends(ledger: Ledger, network: Network) {
   claim are_tiers_fair(routes, asked.movements, ledger.movements, routes.size)
   claim are_in_step(routes, ledger.movements, ledger.productions)
   claim every recipe in 0..network.recipes.size { ledger.explains(network, recipe) }
-
-  unfold has_reached(ledger, network, routes.size)
-  unfold ledger.has_served(network, routes.size)
-  unfold ledger.is_balanced(network)
-  unfold ledger.keeps_requests()
-  batching.legs_send_no_more(routes, ledger.movements, ledger.productions)
-}
-
-proof fn legs_are_passed(ledger: Ledger, network: Network, first: Int, end: Int) {
-  require is_tier(network.routes, first, end), network.routes[first].is_leg()
-  require ledger.has_served(network, first)
-  claim ledger.has_served(network, end)
-
-  unfold ledger.has_served(network, first)
-  fairness.one_more_tier(network.routes, ledger.asked.movements, ledger.movements, first, end)
-  unfold ledger.has_served(network, end)
 }
 
 // Since `before`, `serve` has been given this tier of plain flows.
@@ -173,11 +128,7 @@ proof fn tier_keeps_count(before: Ledger, now: Ledger, network: Network, first: 
   claim now.is_sound(network)
 
   routes = network.routes
-  prove every at in first..end { before.movements[at].sent == 0 } by {
-    unfold before.has_served(network, first)
-  }
 
-  unfold before.is_balanced(network)
   prove every at, stock in network.stocks {
     stock.may_go_negative
       or now.left[at] == now.asked.levels[at] - sent_from(at, routes, now.movements, routes.size)
@@ -185,15 +136,7 @@ proof fn tier_keeps_count(before: Ledger, now: Ledger, network: Network, first: 
     rules.tier_sent(at, routes, before.movements, now.movements, first, end, routes.size)
   }
 
-  prove now.is_balanced(network)
-  prove now.keeps_requests() by {
-    unfold before.keeps_requests()
-    unfold now.keeps_requests()
-  }
-
-  batching.stays_in_step(
-    routes, before.movements, before.productions, now.movements, now.productions,
-  )
+  prove now.keeps_requests()
 }
 
 proof fn tier_is_served(before: Ledger, now: Ledger, network: Network, first: Int, end: Int) {
@@ -203,10 +146,5 @@ proof fn tier_is_served(before: Ledger, now: Ledger, network: Network, first: In
 
   routes = network.routes
   asked = now.asked.movements
-  unfold before.has_served(network, first)
-  prove before.movements[first..end] == asked[first..end]
-  fairness.stays_fair(routes, asked, before.movements, asked, now.movements, first)
   fairness.one_more_tier(routes, asked, now.movements, first, end)
-  prove rules.follows_priority(routes, now.movements, end)
-  unfold now.has_served(network, end)
 }

@@ -191,7 +191,6 @@ proof fn batches_wanted_by_name(model: Model, definition: Definition, at: Int, p
 
   batch_carry_is_what_is_left(model, definition, at, period)
   batch_request_by_name(model, definition, at, period)
-  unfold model.batches_due(recipe, period)
 }
 
 proof fn turn_order_by_name(
@@ -229,7 +228,6 @@ proof fn request_in_turn_by_name(
     == model.opening(period).request_in_turn(recipe_of(model, definition, at), route, productions)
 
   recipe_by_name(model, definition, route)
-  unfold model.request_in_turn(definition, definition.recipes[at], flow, period)
   if find_recipe(definition, flow) is some(own) {
     turn_order_by_name(model, definition, own, at, period)
     batches_wanted_by_name(model, definition, own, period)
@@ -317,8 +315,6 @@ proof fn excess_by_name(model: Model, definition: Definition, at: Int, route: In
     covered_in_turn_by_name(model, definition, at, source, period, flows.size)
     turn_ignores_order(model, definition, recipe, flows, flows[route].source, period)
   }
-
-  unfold model.meets_excess(definition, recipe, flows[route], period)
 }
 
 proof fn any_excess_by_name(model: Model, definition: Definition, at: Int, period: Int) {

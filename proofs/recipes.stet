@@ -164,14 +164,6 @@ proof fn bottlenecks_are_stocks(model: Model, recipe: Int, period: Int) {
         now.bottlenecks.has(stock) == model.is_bottleneck(stock, recipe, period)
       }
   }
-
-  unfold batching.is_explained(
-    recipe,
-    now,
-    model.network,
-    model.history[period].levels,
-    next.movements,
-  )
 }
 
 proof fn bottleneck_by_name(
