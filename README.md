@@ -22,13 +22,15 @@ Start your own caller from [hosts/c/demo.c](hosts/c/demo.c). out/stockflow.h doc
 and call.
 
 ## A model
-A `stockflow_Definition` has a number of periods, counted from 0, and four kinds of named parts
+A `stockflow_Definition` has a number of periods, counted from 0, and five kinds of named parts
 ([definition.stet](definition.stet)).
 
 - A **stock** holds whole units. It's protected unless you set `may_go_negative`. The world outside
   is made of stocks too: a supplier is an unprotected one, and a sink is one with no outflow.
 - A **flow** moves units from one stock to another. It has a rate, a priority and a delay, and may
   start with shipments under way.
+- A **recipe** has flows, its *legs*, that move together in whole batches. The other flows are
+  *plain*. See [Recipes](#recipes).
 - An **input** has a number for each period, and can be edited.
 - A **curve** is a lookup table, straight between its points and flat beyond them.
 
@@ -52,13 +54,58 @@ up.
 
 A flow from a protected stock is *covered* if its rate, and those of the stock's other outflows that
 are as urgent or more, add up to no more than the stock opened with. An excess of up to a millionth
-of a unit is ignored, so that three thirds fit. A covered flow is never held back.
+of a unit is ignored, so that three thirds fit. A covered plain flow is never held back.
 
 If a stock's covered flows would request more than it opened with, the excess is *put off*, one unit
 each, from those whose request is above their rate. First comes the one whose request is furthest
 above what's due, then the less urgent, and then the name that sorts last by its bytes. That unit
 isn't in the request and isn't a shortfall, and it stays due. So two halves of 101 request 51
 and 50.
+
+### Recipes
+A recipe has a priority, a rate in batches, and one or more legs. A leg is a flow with whole `units`
+for each batch, in place of its own rate and priority. It requests and sends its recipe's batches
+times its units, and you and your formulas read it like any flow.
+
+A bike takes a frame and two wheels, and a week to build. Units are never made or lost, so the parts
+go to a sink, and the bike comes from an unprotected stock:
+```c
+.recipes = LIST(stockflow_Recipe,
+    {.name = TEXT("bike"), .rate = FORMULA(NUMBER(40)), .priority = 2,
+     .legs = LIST(stockflow_Leg,
+         {.name = TEXT("frame"), .source = TEXT("frames"), .target = TEXT("used"), .units = 1},
+         {.name = TEXT("wheel"), .source = TEXT("wheels"), .target = TEXT("used"), .units = 2},
+         {.name = TEXT("built"), .source = TEXT("workshop"), .target = TEXT("bikes"),
+          .units = 1, .delay = 1})}),
+```
+That's from [hosts/c/assembly.c](hosts/c/assembly.c), which builds as the demo does. It has 50 frames
+and 100 wheels, and a more urgent flow asks for 25 spare wheels a week:
+```text
+week 0: made 37 of 40
+week 1: made 0 of 40
+3 short in week 0, for lack of: wheels
+40 short in week 1, for lack of: frames wheels
+```
+
+A recipe rounds its rate to batches as a flow does to units. Legs count in deciding what's covered.
+There, a leg's rate is its units times its recipe's rate, which is first lowered a billionth unless
+it's whole, so that cash divided by a price fits. Batches are put off before units are, and in the
+same order. A recipe whose request is above its rate puts off one batch if it has a covered leg at a
+stock whose covered flows still request more than it opened with. Any excess that remains is put off
+from plain flows.
+
+Each priority is served in three steps, in which unprotected stocks limit nothing:
+1. A stock's *fraction* is what it has left, over what this priority's plain flows and unserved
+   recipes request of it. The stock with the smallest goes first, and then the first name. Each
+   unserved recipe that draws on it makes that fraction of its request, rounded down. That's
+   repeated while the smallest is below 1, and the rest make their whole requests.
+2. Plain flows share what's left.
+3. Each recipe that's still short, in turn, makes as much more as fits. The queue starts in name
+   order and lasts across periods. Whoever gains here goes to its back.
+
+A shortfall is reported and dropped. Its *bottlenecks* are the protected sources that were left with
+too little for another batch once the recipe's priority was served. If legs share a source, their
+needs add up.
 
 ## The calls
 Each name begins with `stockflow_`.
@@ -72,11 +119,13 @@ Each name begins with `stockflow_`.
 | `Model_levels(&model, name, first)` | Returns a stock's closing levels, from period `first` on. |
 | `Model_flow(&model, name, first)` | Returns what a flow requested, sent, delivered and had in transit. |
 | `Model_held_back(&model, name, first)` | Returns the periods in which a flow fell short, and by how much. |
+| `Model_recipe(&model, name, first)` | Returns a recipe's batches requested, made, and put off and still due. |
+| `Model_recipe_held_back(&model, name, first)` | Returns the periods in which a recipe fell short, by how many batches, and its bottlenecks in name order. |
 | `message(&problem)` | Describes a failure in English. |
 
 A mistake in a model comes back as a `stockflow_Problem`. A division by zero, or a quantity that
 outgrows 64 bits, stops the run at that period. The earlier periods can still be read, and an edit
-can mend it.
+can mend it. So it is with a recipe whose rate, rounded up and times a leg's units, is 2^63 or more.
 
 Free each model, list, message and problem with its `stockflow_drop_` function. Nothing else may use
 a model while a call runs or edits it.
@@ -89,43 +138,51 @@ unless the call is inside `stockflow_TRY`, as [hosts/c/tests.c](hosts/c/tests.c)
 - A call that's stopped loses every model and result in its heap, so give each model its own. With
   NULL, it loses just a model that it was running or editing. Don't use or free what's lost.
 
-A model keeps its whole history, at about 56 bytes for each flow and 8 for each stock in each
-period. 400 flows over 10,000 periods took about half a second, and recomputing the last 100 periods
-took 4 ms.
+A model keeps its whole history, at about 56 bytes for each flow or leg, 64 for each recipe and 8
+for each stock in each period, and a little more for bottlenecks. 400 flows over 10,000 periods took
+about 0.3 s, and recomputing the last 100 periods took 3 ms. 2,000 short recipes over 365 periods
+took 0.35 s. Time doesn't grow with the number of batches.
 
 ## What's proved, and what's tested
 These are proved for every model and every series of runs and edits. They speak of the names, ends,
-delays and priorities that the host declared ([proofs/](proofs)).
+delays and priorities that the host declared ([proofs/](proofs)). A flow may be a leg, unless it's
+called plain.
 - **Units.** None is made or lost. The stocks and what's in transit add up to what the definition
   began with. Each stock starts as declared, and changes by just what's sent and delivered by the
   flows that name it. A protected stock is never negative, and nor is what's in transit.
 - **Delays.** A flow delivers what it had under way, and then what it sent exactly its delay ago.
-- **Requests.** Each request is that period's rate, rounded down or up. A flow's requests, and the
-  units that are put off and still due, add up to the total of its rates, rounded half up. Each rate
-  is the value of its formula, to the nearest billionth, or 0 if that's negative. The formula reads
-  the very input, stock, flow, curve and earlier period that it names.
-- **Rounding.** A covered flow is never held back. Requests are exactly as [Rounding](#rounding)
-  says: just the excess is put off, from those flows and in that order, and none at an unprotected
-  stock.
-- **Priority.** No flow sends more than it requested. One sends less only if its source is protected
-  and gave out all that it opened with, and none of that went to a less urgent flow.
-- **Sharing.** However many flows have one source and priority, each gets within a unit of its
-  proportion. Among those whose exact share isn't whole, odd units go to the ones that rounding has
-  cost the most, and then to the names that sort first.
-- **Order.** Two definitions that differ only in the order of their flows build identical models, or
-  are both refused with the same problem.
+- **Requests.** Each request of a plain flow or a recipe is that period's rate, rounded down or up.
+  Its requests, and the units or batches that are put off and still due, add up to the total of its
+  rates, rounded half up. Each rate is the value of its formula, to the nearest billionth, or 0 if
+  that's negative. The formula reads the very input, stock, flow, curve and earlier period that it
+  names.
+- **Rounding.** A covered plain flow is never held back, and nor is a recipe whose protected sources
+  all cover it. Requests are exactly as [Rounding](#rounding) and [Recipes](#recipes) say: just
+  those batches and units are put off, in that order, and none for an unprotected stock.
+- **Batches.** A recipe's legs all request the same whole number of batches, and all send the same.
+- **Bottlenecks.** A recipe is held back only if it has a bottleneck. Those that are listed are just
+  the protected sources that had too little for another batch once its priority was served, in name
+  order.
+- **Priority.** No flow sends more than it requested. A plain one sends less only if its source is
+  protected and gave out all that it opened with, and none of that went to a less urgent flow.
+- **Sharing.** However many plain flows have one source and priority, each gets within a unit of its
+  proportion of what they get together. Among those whose exact share isn't whole, odd units go to
+  the ones that rounding has cost the most, and then to the names that sort first.
+- **Order.** Two definitions that differ only in the order of their flows, recipes and legs build
+  identical models, or are both refused with the same problem.
 - **Edits.** An edit changes just the values that it names, and keeps the results of all periods
   before the first value that differs. A refused edit changes nothing. An edited model agrees with a
   new one that has the same inputs, in every period that both have computed.
-- **Series.** They show the results of the stock or flow that's named, and the held-back periods are
-  exactly those in which a flow sent less than it requested.
+- **Series.** They show the results of the stock, flow or recipe that's named, and the held-back
+  periods are exactly those in which it sent or made less than it requested.
 - **Refusals.** A definition is accepted just if it's valid, as
   [engine/validity.stet](engine/validity.stet) spells out. An edit or a read is refused just for an
   undeclared name, periods out of range or a value that isn't finite. The problem that's reported is
   a real one, with the right name and period.
 - **Runs.** A run to a period in range gets there, unless a rate is an error or 2^63 or more, or a
-  level or what's in transit really outgrows 64 bits. It names that stock or flow, and the period. A
-  level has to fit after its outflows too, before what arrives is added.
+  recipe's is that much when it's rounded up and times a leg's units, or a level or what's in
+  transit really outgrows 64 bits. It names that stock, flow or recipe, and the period. A level has
+  to fit after its outflows too, before what arrives is added.
 - **Crashes.** Every call ends, and none panics, with one exception: the record of what rounding has
   cost a flow is checked for overflow as it runs. That would take nine billion periods.
 
@@ -140,14 +197,20 @@ Where the proofs stop:
 - Whether a flow is covered goes by the rates as they're computed and counted. Shares that add up to
   the level on paper can exceed it by more than a millionth, if it's in the billions or there are
   thousands of them. That counts as a real shortage.
+- Where recipes are short, a reported overflow is proved real for some sharing that keeps the rules
+  above. That it's the one that the three steps give is only tested.
 
 These are only tested:
+- How a short stock is divided among the recipes and plain flows of one priority: step 1's fractions
+  and step 3's queue. That a share fits in its stocks is checked each time that batches are made.
+- That a recipe's rate does stop a run if it's too large for a leg.
 - That curves and operators give the numbers that you'd work out by hand, and that a curve stays
   between its points.
 - The wording of the messages.
 - That the order of the stocks, curves and inputs doesn't affect the results.
 - The C interface, whose tests test/hosts.sh builds and runs.
 
-In [tests/](tests), random models that are small, crowded, long or wide, or that split their stocks
-into shares, are compared with a plain simulator. Examples there go to a thousand curves, delays of
-a thousand periods, two thousand flows on one stock, and the ends of 64 bits.
+In [tests/](tests), random models that are small, crowded, long or wide, that split their stocks into
+shares, or that have recipes, are compared with a plain simulator. Examples there go to a thousand
+curves, delays of a thousand periods, two thousand flows on one stock, and the ends of 64 bits.
+test/hosts.sh runs two thousand recipes against the clock.

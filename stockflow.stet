@@ -199,7 +199,7 @@ export fn Model.levels(self, stock: Str, first: Int = 0) -> List<Int> fails Prob
   @results_from(first).map(snapshot => snapshot.levels[at])
 }
 
-// Returns what a flow did in each computed period, from `first` on.
+// Returns what a flow or a leg did in each computed period, from `first` on.
 export fn Model.flow(self, flow: Str, first: Int = 0) -> List<FlowPeriod> fails Problem {
   claim never panics
   claim succeeds == (@network.names.flows.has(flow) and 0 <= first <= @computed())
