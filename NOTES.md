@@ -1,9 +1,9 @@
 # Notes
 
 ## Open questions
-- **Should a recipe take turns with plain flows of its priority?** Its share is rounded down to whole
-  batches, and they're served before it can make more. If a stock opens with 15 in every period, and
-  a plain flow asks for 10, a recipe that asks for one batch of 10 never makes it.
+- **Should a recipe take turns with plain flows of its priority?** Its share is rounded down to
+  whole batches, and they're served before it can make more. If a stock opens with 15 in every
+  period, and a plain flow asks for 10, a recipe that asks for one batch of 10 never makes it.
 
 ## Rules that must always hold
 1. No unit is ever made or lost. The stocks and what's in transit always add up to the same total.
