@@ -1,9 +1,8 @@
 # Notes
 
 ## Open questions
-- **Should a recipe take turns with plain flows of its priority?** Its share is rounded down to
-  whole batches, and they're served before it can make more. If a stock opens with 15 in every
-  period, and a plain flow asks for 10, a recipe that asks for one batch of 10 never makes it.
+- **May a shipment overtake an earlier one?** Each takes the time that applied when it was sent, so
+  when a shift falls, later shipments can arrive first, or together with earlier ones. I allow that.
 
 ## Rules that must always hold
 1. No unit is ever made or lost. The stocks and what's in transit always add up to the same total.
@@ -21,6 +20,8 @@
 10. A recipe's legs always send the same whole number of batches.
 11. A recipe is held back only if it has a bottleneck, and never while its protected sources all
     cover it.
+12. A shipment takes the time that applied when it was sent.
+13. A shift that's 0 throughout gives the same results as no shift.
 
 ## Other rules
 - An odd unit goes to the flow that rounding has cost the most so far, of those whose exact share
@@ -36,7 +37,12 @@
   then holds its recipe back.
 - A recipe's rate is counted in billionths before it's rounded up and checked against 2^63.
 - A leg is held back whenever its recipe is, even if its own source is unprotected or has plenty.
-- A delay is a fixed number of periods for each flow.
+- A shift has to be exactly whole, so the host rounds a computed cell such as 0.1 * 3 * 10.
+- A shift's values are only judged when a run reaches them, so building or editing a model accepts
+  any that are finite. If a period has a bad rate and a bad shift, the rate is reported.
+- What a flow has under way is limited by its declared delay, whatever its shift.
+- If shipments that arrive together add up to 2^63 or more, and their target could hold them, the
+  run stops with that flow's `transit_overflow`.
 - Names are UTF-8, and the host sees to that.
 - A model's size has no limit, so the host caps its memory with a heap.
 - Formulas use plain doubles, so 0.1 + 0.2 doesn't equal 0.3, and 0 to the power of 0 is 1.
