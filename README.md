@@ -107,6 +107,11 @@ A shortfall is reported and dropped. Its *bottlenecks* are the protected sources
 too little for another batch once the recipe's priority was served. If legs share a source, their
 needs add up.
 
+**A recipe can go without for as long as a shortage lasts,** since it doesn't take turns with the
+plain flows of its priority. If a stock opens with 15 in every period, and a plain flow asks for 10,
+a recipe that asks for one batch of 10 never makes it. To prevent that, give the recipe a more
+urgent priority than those flows.
+
 ## The calls
 Each name begins with `stockflow_`.
 

@@ -200,3 +200,12 @@ test "requests may add up to more than 64 bits hold" {
   model = finished(plan([("x", level + 1), ("y", level)], recipes))
   expect made(model, "00") == [level / 40 + 1] and made(model, "01") == [level / 40]
 }
+
+test "a recipe goes without beside an equally urgent plain flow, but not if it's more urgent" {
+  (priority, refill, batches) = each((0, 10.0, 0), (-1, 15.0, 1))
+  flows: List<Flow> = [plain("loose", "flour", 10.0), supply("flour", refill)]
+  model =
+    finished(plan([("flour", 15)], [recipe("bake", 1.0, [("flour", 10)], priority)], flows, 50))
+  expect model.levels("flour") == List.filled(50, 15)
+  expect made(model, "bake") == List.filled(50, batches)
+}
