@@ -67,6 +67,9 @@ pub data Flow {
   // Units that are in transit at the start, to arrive in periods 0, 1 and so on. There's at most
   // one number for each period of the delay.
   under_way: List<Int> = [],
+  // The name of an input, whose value in period t is added to the delay of what's sent then. It has
+  // to be whole, and mustn't take the delay below 0.
+  shift: Text? = none,
 }
 
 // A flow that moves with its recipe. It has `units` for each batch, in place of a rate and a
@@ -78,6 +81,7 @@ pub data Leg {
   units: Int,
   delay: Int = 0,
   under_way: List<Int> = [],
+  shift: Text? = none,
 }
 
 // One or more flows that move together, in whole batches.
@@ -128,12 +132,14 @@ pub type Problem =
   | bad_rate(NameInPeriod)
   // A stock's level doesn't fit in 64 bits.
   | stock_overflow(NameInPeriod)
-  // What a flow has in transit doesn't fit in 64 bits.
+  // What a flow has in transit, or delivers from there at once, doesn't fit in 64 bits.
   | transit_overflow(NameInPeriod)
   | unknown_recipe(Text)
   | no_legs(Text)
   // A leg's units are below 1.
   | bad_units(Text)
+  // A flow's or a leg's shift isn't whole, or takes its delay below 0.
+  | bad_shift(NameInPeriod)
 
 pub Problem is Shown {
   fn text(self) -> Text {
@@ -159,6 +165,8 @@ pub Problem is Shown {
       :unknown_recipe(name) => "there's no recipe named '{name}'"
       :no_legs(name) => "recipe '{name}' has no legs"
       :bad_units(name) => "leg '{name}' has to move at least one unit in a batch"
+      :bad_shift(at) =>
+        "the delay of '{at.name}', with its shift, is negative or isn't whole in period {at.period}"
     }
   }
 }

@@ -20,9 +20,10 @@ import ./engine/period { start, step }
 import ./engine/rationing { add_credit }
 import ./engine/rules {
   can_step, can_stop, follows_batch_rates, follows_rates, has_put_off_at_most, is_balanced,
-  is_on_time, is_rationed, is_sound, total_units,
+  is_rationed, is_sound, total_units,
 }
 import ./engine/snapshot { Movement, Production, Snapshot }
+import ./engine/timing { is_on_time, is_scheduled }
 import ./engine/units { billion, billionths, full_request }
 import ./engine/validity { has_fault, is_complete, is_input_fault, is_valid, is_value_fault }
 
@@ -410,7 +411,14 @@ spec fn Model.is_stopped_by(self, problem: Problem) -> Bool {
 
 fn recompute(network: Network, inputs: [F64], history: [Snapshot]) -> Snapshot? {
   proved require history.size > 0 and can_step(network, inputs, history)
-  claim if result is some(next) { is_on_time(network.routes, history, next.movements) }
+  claim if result is some(next) {
+    is_scheduled(network.routes, inputs, history.size - 1, next.due_in)
+  }
+
+  claim if result is some(next) {
+    is_on_time(network.routes, history, next.due_in, next.movements)
+  }
+
   claim if result is some(next) { follows_rates(network, inputs, history, next.movements) }
   claim if result is some(next) { follows_batch_rates(network, inputs, history, next) }
   claim if result is some(next) {

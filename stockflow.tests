@@ -127,4 +127,5 @@ test message {
   :unknown_recipe("x")      => "there's no recipe named 'x'"
   :no_legs("x")             => "recipe 'x' has no legs"
   :bad_units("x")           => "leg 'x' has to move at least one unit in a batch"
+  :bad_shift(x_in_7)        => "the delay of 'x', with its shift, is negative or isn't whole in period 7"
 }

@@ -1,11 +1,43 @@
 // The last stage of a period, in which units leave their sources and reach their targets.
 
 import ../definition { NameInPeriod, Problem }
+import ./names { stays_within }
 import ./network { Network, Route }
-import ./overflow { due_at, due_from, is_overdrawn, is_overfilled }
-import ./rules { are_protected, arrived_at, is_affordable, is_due, is_on_time, is_sound, sent_from }
+import ./overflow { due_at, is_overdrawn, is_overfilled }
+import ./rules { are_protected, arrived_at, is_affordable, is_sound, sent_from }
 import ./snapshot { Movement, Snapshot }
+import ./timing { due_from, has_bad_shift, is_on_time, is_scheduled }
 import ./units { Units }
+
+// Settles when what's sent in `period` will arrive, for the routes that have a shift.
+pub fn schedule(network: Network, inputs: [F64], period: Size) -> List<Int?> {
+  proved require stays_within(network.names.inputs, inputs.size)
+  claim if succeeds { is_scheduled(network.routes, inputs, period, result) }
+  claim if fails problem {
+    problem is :bad_shift(at)
+      and at.period == period
+      and any route in network.routes { route.name == at.name and has_bad_shift(route, inputs) }
+  }
+
+  if network.routes.all(route => route.shift is none) { return [] }
+  network.routes.map(route => arrival(route, inputs[try route.shift], period))
+}
+
+// Returns none for a period that's too far off to count, which no run reaches.
+fn arrival(route: Route, shift: F64, period: Size) -> Int? {
+  if shift != shift.floor() { fail bad_shift(route, period) }
+  periods = shift.to_int() else {
+    if shift < 0.0 { fail bad_shift(route, period) }
+    return none
+  }
+
+  if periods < -route.delay { fail bad_shift(route, period) }
+  Int.of(i128(period) + route.delay + periods)
+}
+
+fn bad_shift(route: Route, period: Int) -> Problem {
+  :bad_shift(NameInPeriod { name: route.name, period })
+}
 
 // Takes what's sent out of the levels.
 pub fn withdraw(network: Network, period: Size, edit levels: [Int], movements: [Movement]) {
@@ -43,6 +75,7 @@ pub fn withdraw(network: Network, period: Size, edit levels: [Int], movements: [
 pub fn deliver(
   network: Network,
   history: [Snapshot],
+  due_in: [Int?],
   edit levels: [Int],
   edit movements: [Movement],
 ) {
@@ -51,9 +84,13 @@ pub fn deliver(
   proved require are_protected(network, levels) and movements.size == routes.size
   proved require every snapshot in history { is_sound(network, snapshot) }
   proved require has_sent(network, history[history.size - 1], levels, movements)
-  claim if fails problem { is_overfilled(problem, network, history, old movements) }
+  proved require every at, route in routes { route.shift is none or at < due_in.size }
+  claim if fails problem {
+    is_overfilled(problem, network, history, due_in, old movements)
+  }
+
   claim if succeeds {
-    are_protected(network, levels) and is_on_time(routes, history, movements)
+    are_protected(network, levels) and is_on_time(routes, history, due_in, movements)
   }
 
   claim if succeeds {
@@ -74,30 +111,46 @@ pub fn deliver(
   for at, route in network.routes {
     invariant levels.sum() == (old levels).sum() + movements[..at].sum(each => each.arrived)
     invariant every stock in 0..levels.size {
-      levels[stock] == (old levels)[stock] + due_at(stock, routes, history, old movements, at)
+      levels[stock]
+        == (old levels)[stock] + due_at(stock, routes, history, due_in, old movements, at)
     }
 
     movement = movements[at]
-    arrived = if route.delay == 0 { movement.sent } else { due(route, at, history) }
-    prove arrived == due_from(route, at, history, (old movements)[at].sent)
+    arriving: i128 = if route.shift is not none {
+      at_once = if due_in[at] == period { movement.sent } else { 0 }
+      booked(at, history) + (route.under_way.get(period) else 0) + at_once
+    } else if route.delay == 0 {
+      movement.sent
+    } else {
+      due(route, at, history)
+    }
+
+    prove arriving == due_from(route, at, history, due_in, (old movements)[at].sent)
     proof overflow.all_bring_no_less(
       route.target,
       routes,
       history,
+      due_in,
       old movements,
       at + 1,
       routes.size,
     )
-    in_transit = movement.in_transit.checked_add(movement.sent - arrived)
-      else fail Problem.transit_overflow(NameInPeriod { name: route.name, period })
-    levels[route.target] = levels[route.target].checked_add(arrived)
+    in_transit = Int.of(i128(movement.in_transit) + movement.sent - arriving)
+      else fail transit_overflow(route, period)
+    levels[route.target] = Int.of(levels[route.target] + arriving)
       else fail Problem.stock_overflow(NameInPeriod {
         name: network.stocks[route.target].name,
         period,
       })
 
+    // A target that's far enough below zero has room for more than a flow can report.
+    arrived = Units.of(arriving) else fail transit_overflow(route, period)
     movements[at] = Movement { ..movement, arrived, in_transit }
   }
+}
+
+fn transit_overflow(route: Route, period: Int) -> Problem {
+  :transit_overflow(NameInPeriod { name: route.name, period })
 }
 
 // Since `opening`, what's sent has left its sources, and nothing else has moved.
@@ -122,8 +175,8 @@ spec fn is_delivery(before: Movement, after: Movement) -> Bool {
     and after.in_transit == before.in_transit + after.sent - after.arrived
 }
 
-// Returns what a route with a delay delivers in the next period. The history serves as its queue,
-// so a model can go back to any period just by cutting the history short.
+// Returns what a route with a fixed delay delivers in the next period. The history serves as its
+// queue, so a model can go back to any period just by cutting the history short.
 fn due(route: Route, at: Size, history: [Snapshot]) -> Units {
   require route.delay > 0
   proved require every snapshot in history { at < snapshot.movements.size }
@@ -131,4 +184,14 @@ fn due(route: Route, at: Size, history: [Snapshot]) -> Units {
   period = history.size - 1
   if period < route.delay { return route.under_way.get(period) else 0 }
   history[history.size - route.delay].movements[at].sent
+}
+
+// Returns what a route with a shift has sent so far that's due in the next period.
+fn booked(at: Size, history: [Snapshot]) -> i128 {
+  var total: i128 = 0
+  for snapshot in history[1..] {
+    if snapshot.due_in[at] == history.size - 1 { total += snapshot.movements[at].sent }
+  }
+
+  total
 }

@@ -14,6 +14,7 @@ pub data Transfer {
   priority: Int,
   delay: Int = 0,
   under_way: List<Int> = [],
+  shift: Text? = none,
 } where recipe is none or rate.size == 0
 
 // A recipe without its legs.
@@ -23,8 +24,8 @@ pub fn list_transfers(definition: Definition) -> List<Transfer> {
   claim identical(result, transfers_of(definition))
 
   plain = definition.flows.map(flow => {
-    Flow { name, source, target, rate, priority, delay, under_way } = flow
-    Transfer { name, source, target, rate, priority, delay, under_way }
+    Flow { name, source, target, rate, priority, delay, under_way, shift } = flow
+    Transfer { name, source, target, rate, priority, delay, under_way, shift }
   })
 
   plain + definition.recipes.flat_map(recipe => list_legs(recipe))
@@ -35,8 +36,8 @@ fn list_legs(recipe: Recipe) -> List<Transfer> {
 
   priority = recipe.priority
   recipe.legs.map(leg => {
-    Leg { name, source, target, units, delay, under_way } = leg
-    Transfer { name, source, target, recipe: recipe.name, units, priority, delay, under_way }
+    Leg { name, source, target, units, delay, under_way, shift } = leg
+    Transfer { name, source, target, recipe: recipe.name, units, priority, delay, under_way, shift }
   })
 }
 
@@ -72,6 +73,7 @@ pub spec fn as_plain(flow: Flow) -> Transfer {
     priority: flow.priority,
     delay: flow.delay,
     under_way: flow.under_way,
+    shift: flow.shift,
   }
 }
 
@@ -85,6 +87,7 @@ pub spec fn as_leg(leg: Leg, recipe: Recipe) -> Transfer {
     priority: recipe.priority,
     delay: leg.delay,
     under_way: leg.under_way,
+    shift: leg.shift,
   }
 }
 

@@ -98,7 +98,10 @@ pub spec fn stays_within(index: Map<Text, Size>, size: Int) -> Bool {
 }
 
 pub spec fn Names.has_all_in(self, flow: Transfer) -> Bool {
-  @stocks.has(flow.source) and @stocks.has(flow.target) and every term in flow.rate { @has(term) }
+  @stocks.has(flow.source)
+    and @stocks.has(flow.target)
+    and (if flow.shift is some(input) { @inputs.has(input) })
+    and every term in flow.rate { @has(term) }
 }
 
 pub spec fn Names.has(self, term: Term) -> Bool {

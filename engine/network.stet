@@ -32,6 +32,8 @@ pub data Route {
   delay: Delay,
   under_way: List<Units>,
   first_in_transit: Units,
+  // The position of the input that shifts its delay.
+  shift: Size?,
 }
 
 pub fn Route.is_leg(self) -> Bool { @pace is :recipe(_) }
@@ -48,6 +50,11 @@ pub type Network {
 }
   claim every stock in @stocks { stock.may_go_negative or stock.initial >= 0 }
   claim every route in @routes { route.source < @stocks.size and route.target < @stocks.size }
+  claim every route in @routes {
+    if route.shift is some(input) {
+      any _, at in @names.inputs { at == input }
+    }
+  }
   claim every route in @routes {
     route.under_way.size <= route.delay and route.first_in_transit == route.under_way.sum()
   }
@@ -308,6 +315,7 @@ fn Route.new(flow: Transfer, names: Names) -> Route {
     delay,
     under_way,
     first_in_transit,
+    shift: if flow.shift is some(input) { names.input(input) } else { none },
   }
 }
 
@@ -364,6 +372,10 @@ pub spec fn Route.is_built_from(self, flow: Transfer, names: Names) -> Bool {
     and @delay == flow.delay
     and @under_way == flow.under_way
     and @first_in_transit == flow.under_way.sum()
+    and match flow.shift {
+      some(input) => @shift is some(at) and names.inputs.get(input) == at
+      none => @shift is none
+    }
 }
 
 pub spec fn Route.is_leg_of(self, recipe: Int) -> Bool { @pace is :recipe(at) and at == recipe }

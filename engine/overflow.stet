@@ -6,6 +6,7 @@ import ./fairness { are_tiers_fair }
 import ./network { Network, Route }
 import ./rules { follows_batch_rates, follows_rates, is_rationed, sent_from }
 import ./snapshot { Movement, Snapshot }
+import ./timing { due_from, is_scheduled }
 
 // In the period after `history`, the flows and recipes in `next` follow the rules, and what the
 // problem names is then out of range.
@@ -21,7 +22,7 @@ pub spec fn leads_to_overflow(
   period = history.size - 1
   follows_the_rules(next, network, inputs, history)
     and (is_overdrawn(problem, network, period, history[period].levels, next.movements)
-      or is_overfilled(problem, network, history, next.movements))
+      or is_overfilled(problem, network, history, next.due_in, next.movements))
 }
 
 pub spec fn follows_the_rules(
@@ -36,6 +37,7 @@ pub spec fn follows_the_rules(
   opening = history[history.size - 1]
   follows_rates(network, inputs, history, next.movements)
     and follows_batch_rates(network, inputs, history, next)
+    and is_scheduled(routes, inputs, history.size - 1, next.due_in)
     and is_rationed(network, opening.levels, next.movements)
     and are_tiers_fair(routes, opening.movements, next.movements, routes.size)
     and are_recipes_served(network, opening.levels, next)
@@ -58,11 +60,13 @@ pub spec fn is_overdrawn(
   }
 }
 
-// A stock, or what a flow has in transit, would close out of range.
+// A stock, or what a flow has in transit, would close out of range. With a shift, shipments that
+// arrive together can be too much to count, too.
 pub spec fn is_overfilled(
   problem: Problem,
   network: Network,
   history: [Snapshot],
+  due_in: [Int?],
   movements: [Movement],
 ) -> Bool {
   require history.size > 0
@@ -74,14 +78,15 @@ pub spec fn is_overfilled(
       left = opening.levels[at] - sent_from(at, routes, movements, routes.size)
       stock.name == blamed.name
         and blamed.period == history.size - 1
-        and left + due_at(at, routes, history, movements, routes.size) >= 1 << 63
+        and left + due_at(at, routes, history, due_in, movements, routes.size) >= 1 << 63
     }
     :transit_overflow(blamed) => any at, route in routes {
       sent = movements[at].sent
-      closing = opening.movements[at].in_transit + sent - due_from(route, at, history, sent)
+      due = due_from(route, at, history, due_in, sent)
+      closing = opening.movements[at].in_transit + sent - due
       route.name == blamed.name
         and blamed.period == history.size - 1
-        and not -(1 << 63) <= closing < 1 << 63
+        and (not -(1 << 63) <= closing < 1 << 63 or due >= 1 << 63)
     }
     else => false
   }
@@ -92,21 +97,15 @@ pub spec fn due_at(
   stock: Int,
   routes: [Route],
   history: [Snapshot],
+  due_in: [Int?],
   movements: [Movement],
   count: Int,
 ) -> Int {
   if not 0 < count <= min(routes.size, movements.size) { return 0 }
   at = count - 1
-  last = due_from(routes[at], at, history, movements[at].sent)
-  due_at(stock, routes, history, movements, at) + if routes[at].target == stock { last } else { 0 }
-}
-
-// What a route is due to deliver in the period after `history`, in which it sends `sent`.
-pub spec fn due_from(route: Route, at: Int, history: [Snapshot], sent: Int) -> Int {
-  period = history.size - 1
-  if route.delay == 0 { return sent }
-  if period < route.delay { return route.under_way.get(period) else 0 }
-  history[period - route.delay + 1].movements.get(at)?.sent else 0
+  last = due_from(routes[at], at, history, due_in, movements[at].sent)
+  due_at(stock, routes, history, due_in, movements, at)
+    + if routes[at].target == stock { last } else { 0 }
 }
 
 pub proof fn all_send_no_less(
@@ -126,15 +125,16 @@ pub proof fn all_bring_no_less(
   stock: Int,
   routes: [Route],
   history: [Snapshot],
+  due_in: [Int?],
   movements: [Movement],
   fewer: Int,
   count: Int,
 ) {
   require 0 <= fewer <= count <= routes.size, movements.size == routes.size
-  claim due_at(stock, routes, history, movements, count)
-    >= due_at(stock, routes, history, movements, fewer)
+  claim due_at(stock, routes, history, due_in, movements, count)
+    >= due_at(stock, routes, history, due_in, movements, fewer)
 
   if count > fewer {
-    all_bring_no_less(stock, routes, history, movements, fewer, count - 1)
+    all_bring_no_less(stock, routes, history, due_in, movements, fewer, count - 1)
   }
 }

@@ -2,22 +2,24 @@
 // 1. Each flow and recipe works out its request from the state in which the period opened. If
 //    rounding alone would make a stock short, the excess is put off.
 // 2. The flows are served, most urgent first, and protected stocks give only what they have.
-// 3. What's sent leaves its source, and units whose delay is over reach their targets.
+// 3. What's sent leaves its source, and units whose delay is over reach their targets. A shift
+//    changes the delay of just what's sent in this period.
 
 import ../definition { Problem }
 import ./asking { ask }
 import ./batching { are_recipes_served }
 import ./covering { batches_still_due, still_due }
-import ./delivery { deliver, withdraw }
+import ./delivery { deliver, schedule, withdraw }
 import ./fairness { are_tiers_fair }
 import ./network { Network }
 import ./overflow { follows_the_rules, is_overdrawn, is_overfilled }
 import ./rules {
   can_step, can_stop, follows_batch_rates, follows_rates, has_put_off_at_most, is_balanced,
-  is_on_time, is_rationed, is_sound, opening_after, sent_from, total_units,
+  is_rationed, is_sound, opening_after, sent_from, total_units,
 }
 import ./sending { send }
 import ./snapshot { Movement, Production, Snapshot }
+import ./timing { is_on_time, is_scheduled }
 
 // The state before the first period.
 pub fn start(network: Network) -> Snapshot {
@@ -53,7 +55,14 @@ pub fn step(network: Network, inputs: [F64], history: [Snapshot]) -> Snapshot {
   claim if succeeds { are_recipes_served(network, opening.levels, result) }
   claim if succeeds { has_put_off_at_most(history.size, result) }
   claim if succeeds { is_balanced(network, opening, result) }
-  claim if succeeds { is_on_time(network.routes, history, result.movements) }
+  claim if succeeds {
+    is_scheduled(network.routes, inputs, history.size - 1, result.due_in)
+  }
+
+  claim if succeeds {
+    is_on_time(network.routes, history, result.due_in, result.movements)
+  }
+
   claim if succeeds { is_rationed(network, opening.levels, result.movements) }
   claim if succeeds {
     are_tiers_fair(network.routes, opening.movements, result.movements, network.routes.size)
@@ -63,6 +72,7 @@ pub fn step(network: Network, inputs: [F64], history: [Snapshot]) -> Snapshot {
   asked = ask(network, inputs, history)
   spec requests = asked
   var next = send(network, asked)
+  next.due_in = schedule(network, inputs, period)
   spec sent = next
   proof requests_stand(network, inputs, history, requests, sent)
   proof fairness.stays_fair(
@@ -73,7 +83,7 @@ pub fn step(network: Network, inputs: [F64], history: [Snapshot]) -> Snapshot {
   // What was sent follows the rules, so an overflow in moving it is a real one.
   prove every problem: Problem {
     if is_overdrawn(problem, network, period, opening.levels, sent.movements)
-        or is_overfilled(problem, network, history, sent.movements) {
+        or is_overfilled(problem, network, history, sent.due_in, sent.movements) {
       can_stop(problem, network, inputs, history)
     }
   } by {
@@ -81,7 +91,7 @@ pub fn step(network: Network, inputs: [F64], history: [Snapshot]) -> Snapshot {
   }
 
   withdraw(network, period, edit next.levels, next.movements)
-  deliver(network, history, edit next.levels, edit next.movements)
+  deliver(network, history, next.due_in, edit next.levels, edit next.movements)
   proof sending_stands(network, inputs, history, sent, next)
   next
 }
@@ -138,7 +148,9 @@ proof fn sending_stands(
   b: Snapshot,
 ) {
   require history.size > 0, follows_the_rules(a, network, inputs, history)
-  require identical(a.productions, b.productions), a.movements.size == b.movements.size
+  require identical(a.productions, b.productions),
+    a.due_in == b.due_in,
+    a.movements.size == b.movements.size
   require every at, movement in b.movements {
     movement
       == Movement { ..a.movements[at], arrived: movement.arrived, in_transit: movement.in_transit }

@@ -8,6 +8,7 @@ import ./names { stays_within }
 import ./network { Network, Route }
 import ./overflow { leads_to_overflow }
 import ./snapshot { Movement, Snapshot }
+import ./timing { has_bad_shift }
 import ./units { billion, billionths, is_countable }
 
 // All the units in a model: those in stocks, and those in transit.
@@ -183,6 +184,8 @@ pub spec fn can_stop(
   match problem {
     :bad_rate(at) =>
       at.period == history.size - 1 and has_bad_rate(at.name, network, inputs, history)
+    :bad_shift(at) => at.period == history.size - 1
+      and any route in network.routes { route.name == at.name and has_bad_shift(route, inputs) }
     :stock_overflow(at) | :transit_overflow(at) => at.period == history.size - 1
       and any next: Snapshot { leads_to_overflow(next, problem, network, inputs, history) }
     else => false
@@ -224,24 +227,6 @@ pub spec fn follows_priority(routes: [Route], movements: [Movement], count: Int)
       if is_behind and movements[at].sent < movements[at].requested { movements[other].sent == 0 }
     }
   }
-}
-
-// In the period after `history`, each route delivers what it sent a delay ago, or else what was
-// under way.
-pub spec fn is_on_time(routes: [Route], history: [Snapshot], movements: [Movement]) -> Bool {
-  movements.size == routes.size
-    and every at, route in routes { is_due(route, at, history, movements[at]) }
-}
-
-pub spec fn is_due(route: Route, at: Int, history: [Snapshot], movement: Movement) -> Bool {
-  period = history.size - 1
-  sent_in = period - route.delay
-  if sent_in == period { return movement.arrived == movement.sent }
-  if sent_in < 0 {
-    return movement.arrived == (route.under_way.get(period) else 0)
-  }
-
-  history[sent_in + 1].movements.get(at) is some(earlier) and movement.arrived == earlier.sent
 }
 
 // What a run of routes from one source sends adds to that stock's total alone.

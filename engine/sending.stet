@@ -23,7 +23,7 @@ pub fn send(network: Network, take asked: Snapshot) -> Snapshot {
   claim are_tiers_fair(routes, (old asked).movements, result.movements, routes.size)
   claim are_recipes_served(network, result.levels, result)
 
-  Snapshot { levels, movements, productions } = take asked
+  Snapshot { levels, movements, productions, due_in: _ } = take asked
   var ledger = Ledger { left: levels, movements, productions, asked: proof_only(old asked) }
   proof serving_starts(ledger, network)
   var first: Size = 0

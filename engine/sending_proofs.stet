@@ -34,6 +34,7 @@ spec fn is_past(network: Network, first: Int, priority: Int) -> Bool {
 proof fn serving_starts(ledger: Ledger, network: Network) {
   require is_unserved(network, ledger.asked)
   require identical(ledger.asked, Snapshot {
+    ..ledger.asked,
     levels: ledger.left,
     movements: ledger.movements,
     productions: ledger.productions,

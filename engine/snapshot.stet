@@ -31,4 +31,7 @@ pub data Snapshot {
   levels: List<Int>,
   movements: List<Movement>,
   productions: List<Production> = [],
+  // For each route with a shift, the period in which what it sent arrives, unless that's too far
+  // off to count. It's empty if no route has one.
+  due_in: List<Int?> = [],
 }

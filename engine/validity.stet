@@ -54,6 +54,7 @@ pub spec fn Parts.has_distinct_names(self) -> Bool {
 pub spec fn Parts.declares_all_in(self, flow: Transfer) -> Bool {
   @declares_stock(flow.source)
     and @declares_stock(flow.target)
+    and (if flow.shift is some(input) { @declares(:input(input)) })
     and every term in flow.rate { @declares(term) }
 }
 
@@ -172,6 +173,7 @@ pub spec fn Parts.lacks(self, problem: Problem) -> Bool {
 pub spec fn refers_to(flow: Transfer, problem: Problem) -> Bool {
   problem == :unknown_stock(flow.source)
     or problem == :unknown_stock(flow.target)
+    or (flow.shift is some(input) and problem == :unknown_input(input))
     or any term in flow.rate { reads(term, problem) }
 }
 

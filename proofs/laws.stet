@@ -58,6 +58,7 @@ pub proof fn deliveries_are_on_time(model: Model, period: Int) {
   claim is_on_time(
     model.network.routes,
     model.history[..period + 1],
+    model.history[period + 1].due_in,
     model.history[period + 1].movements,
   )
 }

@@ -73,7 +73,7 @@ fn bundle(edit rng: Rng, count: Size, scale: Int, edit model: Definition) {
       continue
     }
 
-    Flow { name, source, target, rate, priority, delay, under_way } = plain
+    Flow { name, source, target, rate, priority, delay, under_way, shift } = plain
     units = pick(edit rng, [1, 1, 2, 3, 7])
     edit recipe = recipes[rng.below(count)]
     recipe.rate += rate + [Term.number(F64(units)), Term.apply(:divide)]
@@ -82,7 +82,7 @@ fn bundle(edit rng: Rng, count: Size, scale: Int, edit model: Definition) {
     }
 
     recipe.priority = priority
-    recipe.legs.push(Leg { name, source, target, units, delay, under_way })
+    recipe.legs.push(Leg { name, source, target, units, delay, under_way, shift })
   }
 
   // Without a limit, a leg from an unprotected stock could multiply a level in every period.
@@ -96,8 +96,8 @@ fn bundle(edit rng: Rng, count: Size, scale: Int, edit model: Definition) {
 // The plain flows and the legs. A leg has its recipe's priority, and no rate.
 pub fn all_flows(model: Definition) -> List<Flow> {
   model.flows + model.recipes.flat_map(recipe => recipe.legs.map(leg => {
-    Leg { name, source, target, delay, under_way, .. } = leg
-    Flow { name, source, target, rate: [], priority: recipe.priority, delay, under_way }
+    Leg { name, source, target, delay, under_way, shift, .. } = leg
+    Flow { name, source, target, rate: [], priority: recipe.priority, delay, under_way, shift }
   }))
 }
 
