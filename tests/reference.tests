@@ -2,13 +2,13 @@
 // name, takes the flows as they were declared, and keeps a list of the parcels in transit.
 
 import random
-import ../definition { Definition, Flow, Operator, Point, Recipe, Term }
+import ../definition { Definition, Flow, Operator, Point, Problem, Recipe, Term }
 import ../stockflow { FlowPeriod, Model, RecipePeriod, RecipeShortfall }
 import ./samples { Shape, all_flows }
 
 const billion = 1_000_000_000
 
-data Parcel { flow: Text, units: Int, sent_in: Int?, due_in: Int }
+data Parcel { flow: Text, units: Int, sent_in: Int?, due_in: F64 }
 
 type Simulator {
   definition: Definition,
@@ -32,7 +32,7 @@ fn Simulator.new(definition: Definition) -> Simulator {
   var parcels = List<Parcel>()
   for flow in all_flows(definition) {
     for due_in, units in flow.under_way {
-      parcels.push(Parcel { flow: flow.name, units, sent_in: none, due_in })
+      parcels.push(Parcel { flow: flow.name, units, sent_in: none, due_in: F64(due_in) })
     }
   }
 
@@ -66,9 +66,16 @@ fn Simulator.advance(edit self) -> Map<Text, FlowPeriod>? {
   var rows = Map<Text, FlowPeriod>()
   for flow in flows {
     units = amount(sent, flow.name)
-    @parcels.push(Parcel { flow: flow.name, units, sent_in: @period, due_in: @period + flow.delay })
-    arrived = @carried(flow.name, parcel => parcel.due_in == @period)
-    in_transit = @carried(flow.name, parcel => parcel.due_in > @period)
+    now = F64(@period)
+    @parcels.push(Parcel {
+      flow: flow.name,
+      units,
+      sent_in: @period,
+      due_in: now + @lead_time(flow),
+    })
+
+    arrived = @carried(flow.name, parcel => parcel.due_in == now)
+    in_transit = @carried(flow.name, parcel => parcel.due_in > now)
     @levels.get_or_insert(flow.target, 0) += arrived
     rows[flow.name] = FlowPeriod {
       requested: amount(requested, flow.name),
@@ -80,6 +87,21 @@ fn Simulator.advance(edit self) -> Map<Text, FlowPeriod>? {
 
   @period += 1
   rows
+}
+
+fn Simulator.input(self, name: Str) -> F64 {
+  @definition.inputs.filter(input => input.name == name)[0].values[@period]
+}
+
+fn Simulator.lead_time(self, flow: Flow) -> F64 {
+  F64(flow.delay) + if flow.shift is some(name) { @input(name) } else { 0.0 }
+}
+
+// The flows and legs whose lead times stop the run in this period.
+fn Simulator.mistimed(self) -> List<Text> {
+  all_flows(@definition)
+    .filter(flow => @lead_time(flow) < 0.0 or @lead_time(flow).round() != @lead_time(flow))
+    .map(flow => flow.name)
 }
 
 fn Simulator.carried(self, flow: Str, counts: fn(Parcel) -> Bool) -> Int {
@@ -286,11 +308,11 @@ fn Simulator.evaluate_last(self, edit terms: List<Term>) -> F64? {
   value = match terms.pop() else panic("the samples' formulas are whole") {
     :number(number) => number
     :period => F64(@period)
-    :input(name) => @definition.inputs.filter(input => input.name == name)[0].values[@period]
+    :input(name) => @input(name)
     :level(stock) => F64(amount(@levels, stock))
     :earlier_level(earlier) =>
       F64(amount(@openings[max(0, @period - earlier.periods_ago)], earlier.stock))
-    :in_transit(flow) => F64(@carried(flow, parcel => parcel.due_in >= @period))
+    :in_transit(flow) => F64(@carried(flow, parcel => parcel.due_in >= F64(@period)))
     :last_sent(flow) => F64(@carried(flow, parcel => parcel.sent_in == @period - 1))
     :lookup(name) => {
       curve = @definition.curves.filter(each => each.name == name)[0]
@@ -331,13 +353,26 @@ fn interpolate(points: [Point], x: F64) -> F64 {
   a.y + (x - a.x) / (b.x - a.x) * (b.y - a.y)
 }
 
+fn problem_of(edit model: Model) -> Problem? {
+  model.run() catch problem { return problem }
+  none
+}
+
 test "the engine agrees with the plain simulator" (seed: u64) {
   var rng = random.new(seed)
   definition = samples.definition(edit rng, each(Shape.all))
   var model = Model(definition), simulator = Simulator(definition)
   for period in 0..definition.periods {
+    mistimed = simulator.mistimed()
     rows = simulator.advance() else {
       expect model.run_until(period + 1) fails :bad_rate(_)
+      return
+    }
+
+    if not mistimed.is_empty() {
+      expect problem_of(edit model) is some(:bad_shift(at))
+        and at.period == period
+        and mistimed.has(at.name)
       return
     }
 
@@ -381,4 +416,15 @@ test "many samples make part of a recipe's request, and many put a batch off" {
   }
 
   expect partial > 30 and put_off > 20
+}
+
+test "some samples stop at a shift" {
+  shape = each(Shape.shipping, :voyage)
+  var rng = random.new(1), stopped = 0
+  for _ in 0..100 {
+    var model = Model(samples.definition(edit rng, shape))
+    stopped += Int(problem_of(edit model) is some(:bad_shift(_)))
+  }
+
+  expect stopped > 3
 }

@@ -1,7 +1,7 @@
 // Tries the rules in NOTES.md on random models, through the calls that a host has.
 
 import random
-import ../definition { Definition, Flow, Problem, Recipe }
+import ../definition { Definition, Flow, Input, Problem, Recipe }
 import ../stockflow { FlowPeriod, Model, RecipePeriod, RecipeShortfall, Shortfall }
 import ./samples { Shape, all_flows }
 import ./workshop
@@ -81,6 +81,7 @@ test "of several faulty flows, the same one is reported in any order" (seed: u64
     faults: List<List<Flow>> = [
       [Flow { ..flow, target: "nowhere {n}" }],
       [Flow { ..flow, rate: [] }],
+      [Flow { ..flow, shift: "never {n}" }],
       [Flow { ..flow, under_way: [1] }],
       [flow, Flow { ..flow, delay: -1 }],
     ]
@@ -124,16 +125,23 @@ fn refusal(definition: Definition) -> Problem? {
 }
 
 test "edits keep the past, and give what a new model would" (seed: u64) {
+  shape = each(Shape.all)
   scale = each(scales)
   var rng = random.new(seed)
-  var definition = samples.definition(edit rng, each(Shape.all), scale)
+  var definition = samples.definition(edit rng, shape, scale)
   var model = Model(definition)
   for _ in 0..6 {
     if rng.below(3) > 0 { _ = finish(edit model) }
     before = rows(model, definition)
     first = rng.below(definition.periods + 1)
-    values = samples.numbers(edit rng, rng.below(definition.periods - first + 1), scale)
+    count = rng.below(definition.periods - first + 1)
     edit input = definition.inputs[rng.below(definition.inputs.size)]
+    values = if input.name.starts_with("late") {
+      samples.shifts(edit rng, count, shape)
+    } else {
+      samples.numbers(edit rng, count, scale)
+    }
+
     model.set_input(input.name, first, values)
     for offset, value in values { input.values[first + offset] = value }
 
@@ -144,6 +152,20 @@ test "edits keep the past, and give what a new model would" (seed: u64) {
     expect after[..past] == before[..past]
     expect (ending, after) == outcome(definition)
   }
+}
+
+test "a shift that's 0 throughout changes nothing, not even a run's problem" (seed: u64) {
+  var rng = random.new(seed)
+  var definition = samples.definition(edit rng, each(Shape.all), each(scales))
+  expected = outcome(definition)
+  values = List.filled_by(definition.periods, _ => [0.0, -0.0][rng.below(2)])
+  definition.inputs.push(Input { name: "zero", values })
+  for edit flow in definition.flows { flow.shift = flow.shift else "zero" }
+  for edit recipe in definition.recipes {
+    for edit leg in recipe.legs { leg.shift = leg.shift else "zero" }
+  }
+
+  expect outcome(definition) == expected
 }
 
 test "exactly the periods with a shortfall are reported" (seed: u64) {

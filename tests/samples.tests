@@ -9,17 +9,20 @@ import ../definition {
 // and `tables` limits the curves, and the inputs. Each shape is large in just a few ways, so that
 // the plain simulator can keep up. With few stocks and priorities, flows often compete. In a
 // `split` model, each stock's outflows ask for about all of it between them, so rounding often
-// matters. The last three shapes have recipes, and `exact` is split too.
+// matters. `exact` is split too. `shifts` is how many inputs there are for flows to name as their
+// shifts.
 pub table Shape | periods: Size | stocks: Size | flows: Size | priorities: Size | lag: Size
-    | tables: Size | recipes: Size {
-  small    | 24  | 3  | 9  | 2 | 3  | 2  | 0
-  crowded  | 8   | 2  | 70 | 2 | 1  | 2  | 0
-  long     | 120 | 2  | 6  | 2 | 60 | 2  | 0
-  wide     | 6   | 16 | 40 | 9 | 3  | 20 | 0
-  split    | 40  | 3  | 16 | 3 | 1  | 2  | 0
-  workshop | 40  | 3  | 20 | 4 | 3  | 2  | 8
-  factory  | 12  | 7  | 40 | 1 | 1  | 2  | 14
-  exact    | 40  | 3  | 24 | 3 | 1  | 2  | 20
+    | tables: Size | recipes: Size | shifts: Size {
+  small    | 24  | 3  | 9  | 2 | 3  | 2  | 0  | 0
+  crowded  | 8   | 2  | 70 | 2 | 1  | 2  | 0  | 0
+  long     | 120 | 2  | 6  | 2 | 60 | 2  | 0  | 0
+  wide     | 6   | 16 | 40 | 9 | 3  | 20 | 0  | 0
+  split    | 40  | 3  | 16 | 3 | 1  | 2  | 0  | 0
+  workshop | 40  | 3  | 20 | 4 | 3  | 2  | 8  | 0
+  factory  | 12  | 7  | 40 | 1 | 1  | 2  | 14 | 0
+  exact    | 40  | 3  | 24 | 3 | 1  | 2  | 20 | 0
+  shipping | 30  | 3  | 12 | 2 | 4  | 2  | 3  | 2
+  voyage   | 120 | 2  | 6  | 2 | 40 | 2  | 0  | 3
 }
 
 // What a model's flows may refer to.
@@ -59,8 +62,31 @@ pub fn definition(edit rng: Rng, shape: Shape, scale: Int = 1) -> Definition {
     for stock in parts.stocks { split(edit rng, stock, edit model.flows) }
   }
 
+  if shape.shifts > 0 { add_shifts(edit rng, shape, edit model) }
   if shape.recipes > 0 { bundle(edit rng, shape.recipes, scale, edit model) }
   model
+}
+
+// Gives most of the flows a shift, and most of those the delay that it may take away.
+fn add_shifts(edit rng: Rng, shape: Shape, edit model: Definition) {
+  for n in 0..shape.shifts {
+    model.inputs.push(Input { name: "late {n}", values: shifts(edit rng, model.periods, shape) })
+  }
+
+  for edit flow in model.flows {
+    if rng.below(4) == 0 { continue }
+    flow.shift = "late {rng.below(shape.shifts)}"
+    if rng.below(20) > 0 { flow.delay = max(flow.delay, shape.lag / 2) }
+  }
+}
+
+// A few of these are huge, and fewer aren't whole.
+pub fn shifts(edit rng: Rng, count: Size, shape: Shape) -> List<F64> {
+  List.filled_by(count, _ => {
+    if rng.below(10 * shape.periods) == 0 { return 0.5 }
+    if rng.below(30) == 0 { return 1.0e300 }
+    F64(rng.below(2 * shape.lag) - shape.lag / 2)
+  })
 }
 
 // Turns most of the flows into legs. A recipe asks for as many batches as one of its legs' old
