@@ -10,6 +10,7 @@ must terminate
 import ./definition { Definition, Input, NameInPeriod, Problem, Recipe, Term }
 import ./engine/assembly { batch_need }
 import ./engine/batching { are_recipes_served }
+import ./engine/calendar { Calendar }
 import ./engine/covering { Opening, batches_still_due, still_due }
 import ./engine/fairness { are_tiers_fair }
 import ./engine/listing { Transfer, transfers_of }
@@ -23,7 +24,7 @@ import ./engine/rules {
   is_rationed, is_sound, total_units,
 }
 import ./engine/snapshot { Movement, Production, Snapshot }
-import ./engine/timing { is_on_time, is_scheduled }
+import ./engine/timing { bookings, is_on_time, is_scheduled }
 import ./engine/units { billion, billionths, full_request }
 import ./engine/validity { has_fault, is_complete, is_input_fault, is_valid, is_value_fault }
 
@@ -35,6 +36,7 @@ pub type Model {
   inputs: List<List<F64>>,
   // The state at the start, and then at the end of each computed period.
   history: List<Snapshot>,
+  calendar: Calendar,
 } where history.size > 0
   // Runs and edits leave the model's structure and its start alone.
   claim every method {
@@ -58,10 +60,13 @@ pub type Model {
     are_recipes_served(@network, @history[at - 1].levels, @history[at])
   }
   claim every count, snapshot in @history { has_put_off_at_most(count, snapshot) }
+  claim @calendar.is_of(@history)
   // No result is stale: each is what its period's inputs now give, after the results before it.
   claim @history.size - 1 <= @periods and every series in @inputs { series.size == @periods }
   claim every period in 0..@history.size - 1 {
-    recompute(@network, inputs_in(period, @inputs), @history[..period + 1]) == @history[period + 1]
+    past = @history[..period + 1]
+    recompute(@network, inputs_in(period, @inputs), past, bookings(@network, past))
+      == @history[period + 1]
   }
 
 // What a flow did in one period, and what it had in transit at the end.
@@ -104,7 +109,7 @@ export fn Model.new(definition: Definition) -> Model fails Problem {
 
   inputs = definition.inputs.map(input => input.values)
   history: List<Snapshot> = [start(network)]
-  Model { network, periods: definition.periods, inputs, history }
+  Model { network, periods: definition.periods, inputs, history, calendar: Calendar() }
 }
 
 // Returns how many periods have results. They're always the first ones.
@@ -134,8 +139,10 @@ export fn Model.run_until(edit self, end: Int) fails Problem {
     inputs = @inputs.map(series => series[period])
     prove identical(inputs, inputs_in(period, @inputs))
     spec before = @history
-    @history.push(step(@network, inputs, @history))
-    prove recompute(@network, inputs, before) == @history[period + 1]
+    booked = @calendar.due_after(@history, @network)
+    @history.push(step(@network, inputs, @history, booked))
+    @calendar.book(@history)
+    prove recompute(@network, inputs, before, bookings(@network, before)) == @history[period + 1]
   }
 }
 
@@ -183,6 +190,7 @@ export fn Model.set_input(edit self, input: Str, first: Int, values: [F64]) fail
   check_finite(input, first, values)
 
   changed = overwrite(edit @inputs[at], first, values) else return
+  @calendar.rewind(@history, changed + 1)
   @history.truncate(changed + 1)
 }
 
@@ -409,8 +417,9 @@ spec fn Model.is_stopped_by(self, problem: Problem) -> Bool {
   can_stop(problem, @network, inputs_in(@computed(), @inputs), @history)
 }
 
-fn recompute(network: Network, inputs: [F64], history: [Snapshot]) -> Snapshot? {
+fn recompute(network: Network, inputs: [F64], history: [Snapshot], booked: [i128]) -> Snapshot? {
   proved require history.size > 0 and can_step(network, inputs, history)
+  proved require booked == bookings(network, history)
   claim if result is some(next) {
     is_scheduled(network.routes, inputs, history.size - 1, next.due_in)
   }
@@ -430,7 +439,7 @@ fn recompute(network: Network, inputs: [F64], history: [Snapshot]) -> Snapshot? 
     )
   }
 
-  step(network, inputs, history) catch _ { none }
+  step(network, inputs, history, booked) catch _ { none }
 }
 
 spec fn inputs_in(period: Int, inputs: [List<F64>]) -> [F64] {

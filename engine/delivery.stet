@@ -6,20 +6,21 @@ import ./network { Network, Route }
 import ./overflow { due_at, is_overdrawn, is_overfilled }
 import ./rules { are_protected, arrived_at, is_affordable, is_sound, sent_from }
 import ./snapshot { Movement, Snapshot }
-import ./timing { due_from, has_bad_shift, is_on_time, is_scheduled }
+import ./timing { bookings, due_from, has_bad_shift, is_on_time, is_scheduled }
 import ./units { Units }
 
 // Settles when what's sent in `period` will arrive, for the routes that have a shift.
 pub fn schedule(network: Network, inputs: [F64], period: Size) -> List<Int?> {
   proved require stays_within(network.names.inputs, inputs.size)
   claim if succeeds { is_scheduled(network.routes, inputs, period, result) }
+  claim if succeeds { result.size <= network.routes.size }
   claim if fails problem {
     problem is :bad_shift(at)
       and at.period == period
       and any route in network.routes { route.name == at.name and has_bad_shift(route, inputs) }
   }
 
-  if network.routes.all(route => route.shift is none) { return [] }
+  if not network.has_shifts { return [] }
   network.routes.map(route => arrival(route, inputs[try route.shift], period))
 }
 
@@ -75,6 +76,7 @@ pub fn withdraw(network: Network, period: Size, edit levels: [Int], movements: [
 pub fn deliver(
   network: Network,
   history: [Snapshot],
+  booked: [i128],
   due_in: [Int?],
   edit levels: [Int],
   edit movements: [Movement],
@@ -84,6 +86,7 @@ pub fn deliver(
   proved require are_protected(network, levels) and movements.size == routes.size
   proved require every snapshot in history { is_sound(network, snapshot) }
   proved require has_sent(network, history[history.size - 1], levels, movements)
+  proved require booked == bookings(network, history)
   proved require every at, route in routes { route.shift is none or at < due_in.size }
   claim if fails problem {
     is_overfilled(problem, network, history, due_in, old movements)
@@ -118,7 +121,7 @@ pub fn deliver(
     movement = movements[at]
     arriving: i128 = if route.shift is not none {
       at_once = if due_in[at] == period { movement.sent } else { 0 }
-      booked(at, history) + (route.under_way.get(period) else 0) + at_once
+      booked[at] + (route.under_way.get(period) else 0) + at_once
     } else if route.delay == 0 {
       movement.sent
     } else {
@@ -184,14 +187,4 @@ fn due(route: Route, at: Size, history: [Snapshot]) -> Units {
   period = history.size - 1
   if period < route.delay { return route.under_way.get(period) else 0 }
   history[history.size - route.delay].movements[at].sent
-}
-
-// Returns what a route with a shift has sent so far that's due in the next period.
-fn booked(at: Size, history: [Snapshot]) -> i128 {
-  var total: i128 = 0
-  for snapshot in history[1..] {
-    if snapshot.due_in[at] == history.size - 1 { total += snapshot.movements[at].sent }
-  }
-
-  total
 }

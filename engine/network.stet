@@ -44,6 +44,7 @@ pub type Network {
   pub readonly routes: List<Route>,
   pub readonly recipes: List<Assembly>,
   pub readonly curves: List<Polyline>,
+  pub readonly has_shifts: Bool,
   // The declaration of each route, and of each recipe.
   pub readonly flows: ProofOnly<List<Transfer>>,
   pub readonly headers: ProofOnly<List<Header>>,
@@ -55,6 +56,7 @@ pub type Network {
       any _, at in @names.inputs { at == input }
     }
   }
+  claim @has_shifts == any route in @routes { route.shift is not none }
   claim every route in @routes {
     route.under_way.size <= route.delay and route.first_in_transit == route.under_way.sum()
   }
@@ -153,12 +155,14 @@ fn connect(
   proof routes_belong(routes, flows, headers, names, parts)
   recipes = assemble(headers, routes, stocks, names)
   proof priorities_rise(headers)
+  has_shifts = routes.any(route => route.shift is not none)
   Network {
     names,
     stocks,
     routes,
     recipes,
     curves: polylines,
+    has_shifts,
     flows: proof_only(flows),
     headers: proof_only(headers),
   }

@@ -19,7 +19,7 @@ import ./rules {
 }
 import ./sending { send }
 import ./snapshot { Movement, Production, Snapshot }
-import ./timing { is_on_time, is_scheduled }
+import ./timing { bookings, is_on_time, is_scheduled }
 
 // The state before the first period.
 pub fn start(network: Network) -> Snapshot {
@@ -40,11 +40,11 @@ pub fn start(network: Network) -> Snapshot {
 }
 
 // Returns the state at the end of the next period, given its inputs. `history` has the start, and
-// then the end of each period so far.
-pub fn step(network: Network, inputs: [F64], history: [Snapshot]) -> Snapshot {
+// then the end of each period so far. `booked` is what's due from those by the routes with shifts.
+pub fn step(network: Network, inputs: [F64], history: [Snapshot], booked: [i128]) -> Snapshot {
   require history.size > 0
   spec opening = history[history.size - 1]
-  proved require can_step(network, inputs, history)
+  proved require can_step(network, inputs, history) and booked == bookings(network, history)
   claim if fails problem { can_stop(problem, network, inputs, history) }
   claim if succeeds {
     is_sound(network, result) and total_units(result) == total_units(opening)
@@ -53,6 +53,7 @@ pub fn step(network: Network, inputs: [F64], history: [Snapshot]) -> Snapshot {
   claim if succeeds { follows_rates(network, inputs, history, result.movements) }
   claim if succeeds { follows_batch_rates(network, inputs, history, result) }
   claim if succeeds { are_recipes_served(network, opening.levels, result) }
+  claim if succeeds { result.due_in.size <= result.movements.size }
   claim if succeeds { has_put_off_at_most(history.size, result) }
   claim if succeeds { is_balanced(network, opening, result) }
   claim if succeeds {
@@ -91,7 +92,7 @@ pub fn step(network: Network, inputs: [F64], history: [Snapshot]) -> Snapshot {
   }
 
   withdraw(network, period, edit next.levels, next.movements)
-  deliver(network, history, next.due_in, edit next.levels, edit next.movements)
+  deliver(network, history, booked, next.due_in, edit next.levels, edit next.movements)
   proof sending_stands(network, inputs, history, sent, next)
   next
 }

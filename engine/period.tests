@@ -12,7 +12,7 @@ fn stocks_with(initial: Int, may_go_negative: Bool = false) -> List<Stock> {
 fn history_of(periods: Size, take stocks: List<Stock>, take flows: List<Flow>) -> List<Snapshot> {
   network = Network.new(Definition { periods, stocks, flows })
   var history: List<Snapshot> = [start(network)]
-  for _ in 0..periods { history.push(step(network, [], history)) }
+  for _ in 0..periods { history.push(step(network, [], history, [])) }
   history
 }
 

@@ -1,6 +1,6 @@
 // When shipments have to arrive. Only claims use this.
 
-import ./network { Route }
+import ./network { Network, Route }
 import ./snapshot { Movement, Snapshot }
 
 // A shift is whole, and doesn't take the delay below 0.
@@ -54,6 +54,15 @@ pub spec fn booked_for(period: Int, at: Int, history: [Snapshot]) -> Int {
   claim 0 <= result <= history.size * (1 << 63)
 
   history.sum(snapshot => sent_for(period, at, snapshot))
+}
+
+// What each route with a shift has sent that's due in the period after `history`.
+pub spec fn bookings(network: Network, history: [Snapshot]) -> [Int] {
+  if not network.has_shifts { return [] }
+  routes = network.routes
+  range_list(0, routes.size).map(at => {
+    if routes[at].shift is none { 0 } else { booked_for(history.size - 1, at, history) }
+  })
 }
 
 // What a route is due to deliver in the period after `history`, in which it sends `sent`.

@@ -40,3 +40,7 @@ dist/large 100 400 10000
 compile factory -O2
 dist/factory 2000 365 1
 dist/factory 2000 365 2000
+
+compile fleet -O2
+dist/fleet 400 3650 > dist/fleet.txt
+grep -x 'growing: 3590 delivered, 60 in transit' dist/fleet.txt

@@ -11,6 +11,7 @@
 #define TEXT(literal) {.data = literal, .size = sizeof literal - 1}
 #define LIST(type, ...) \
   {.data = (type[]){__VA_ARGS__}, .size = sizeof((type[]){__VA_ARGS__}) / sizeof(type)}
+#define SHIFT(input) {.is_some = true, .value = TEXT(input)}
 
 #define FORMULA(...) LIST(stockflow_Term, __VA_ARGS__)
 #define NUMBER(value) {.kind = stockflow_Term_number, .number = value}
