@@ -28,7 +28,7 @@ A `stockflow_Definition` has a number of periods, counted from 0, and five kinds
 - A **stock** holds whole units. It's protected unless you set `may_go_negative`. The world outside
   is made of stocks too: a supplier is an unprotected one, and a sink is one with no outflow.
 - A **flow** moves units from one stock to another. It has a rate, a priority and a delay, and may
-  start with shipments under way.
+  start with shipments under way. An input may [shift](#shifts) its delay.
 - A **recipe** has flows, its *legs*, that move together in whole batches. The other flows are
   *plain*. See [Recipes](#recipes).
 - An **input** has a number for each period, and can be edited.
@@ -44,8 +44,33 @@ In each period:
    Rounding alone never makes a shortage, as described below.
 2. A protected stock gives out at most what it opened with, lowest priority number first. Equal
    priorities share in proportion to their requests, and take turns at the odd units.
-3. Units that were sent `delay` periods ago reach their target. They count in its closing level, and
-   can leave in the next period.
+3. Units whose delay is over reach their target. They count in its closing level, and can leave in
+   the next period.
+
+### Shifts
+A flow or a leg may name one input as its *shift*: the periods to add to its delay, such as 2 for a
+congested port, or -1 for air freight. What it sends in period t arrives at the end of period t,
+plus its delay, plus that input's value in period t.
+```c
+.inputs = LIST(stockflow_Input,
+    {.name = TEXT("late"), .values = LIST(double, 0, 0, 0, 0, 0, 0, 0)}),
+.flows = LIST(stockflow_Flow,
+    {.name = TEXT("ship"), .source = TEXT("supplier"), .target = TEXT("shop"),
+     .rate = FORMULA(NUMBER(10)), .delay = 1, .shift = SHIFT("late")}),
+```
+That's from [hosts/c/port.c](hosts/c/port.c), which builds as the demo does. It runs the model, sets
+`late` to 2 from week 2 on, and runs it again:
+```text
+delivered: 0 10 10 10 10 10 10
+delivered: 0 10 10 0 0 10 10
+```
+- `shift` is optional, and a flow or a leg that leaves it zeroed has none. Its input is an ordinary
+  one, which other flows may name and formulas may read.
+- A shipment's arrival is settled when it's sent, so a later one may overtake it or arrive with it.
+  Those under way at the start arrive as declared.
+- What's due after the last period stays in transit, however large the shift.
+- A value that isn't whole, or that takes the delay below 0, stops the run at that period with
+  `bad_shift`, even if nothing is sent.
 
 ### Rounding
 Rates are counted in billionths. What's *due* to a flow is the total of its rates so far, less its
@@ -128,9 +153,10 @@ Each name begins with `stockflow_`.
 | `Model_recipe_held_back(&model, name, first)` | Returns the periods in which a recipe fell short, by how many batches, and its bottlenecks in name order. |
 | `message(&problem)` | Describes a failure in English. |
 
-A mistake in a model comes back as a `stockflow_Problem`. A division by zero, or a quantity that
-outgrows 64 bits, stops the run at that period. The earlier periods can still be read, and an edit
-can mend it. So it is with a recipe whose rate, rounded up and times a leg's units, is 2^63 or more.
+A mistake in a model comes back as a `stockflow_Problem`. A division by zero, a shift that can't be
+used, or a quantity that outgrows 64 bits, stops the run at that period. The earlier periods can
+still be read, and an edit can mend it. So it is with a recipe whose rate, rounded up and times a
+leg's units, is 2^63 or more.
 
 Free each model, list, message and problem with its `stockflow_drop_` function. Nothing else may use
 a model while a call runs or edits it.

@@ -34,6 +34,13 @@ week 1: made 0 of 40
 40 short in week 1, for lack of: frames wheels
 END
 
+compile port -g -fsanitize=address,undefined -fno-sanitize-recover=all
+dist/port > dist/port.txt
+diff - dist/port.txt <<'END'
+delivered: 0 10 10 10 10 10 10
+delivered: 0 10 10 0 0 10 10
+END
+
 compile large -O2
 dist/large 100 400 10000
 

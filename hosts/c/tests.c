@@ -130,6 +130,27 @@ static void test_an_edit_recomputes_from_its_period(void) {
   stockflow_drop_Model(&model);
 }
 
+static void test_a_bad_shift_is_explained_and_mended(void) {
+  stockflow_Flow barge = canal;
+  barge.delay = 1;
+  barge.shift = (stockflow_TextOrNone)SHIFT("tide");
+  stockflow_Model model = build(&(stockflow_Definition){
+      .periods = 3, .stocks = stocks, .flows = LIST(stockflow_Flow, barge),
+      .inputs = LIST(stockflow_Input, {.name = TEXT("tide"), .values = LIST(double, 0, -2, 1e300)})});
+  stockflow_NothingOrProblem ran = stockflow_Model_run(&model);
+  assert(ran.kind == stockflow_NothingOrProblem_failed);
+  assert(ran.failed.kind == stockflow_Problem_bad_shift && ran.failed.bad_shift.period == 1);
+  assert(has_message(&ran.failed,
+      "the delay of 'canal', with its shift, is negative or isn't whole in period 1"));
+  stockflow_drop_Problem(&ran.failed);
+  EXPECT_LEVELS(&model, "farm", 0);
+
+  set_input(&model, STR("tide"), 1, -1);
+  run(&model);
+  EXPECT_LEVELS(&model, "farm", 0, 12, 12);
+  stockflow_drop_Model(&model);
+}
+
 static void test_a_bad_definition_is_explained(void) {
   stockflow_ModelOrProblem built = stockflow_Model_new(&(stockflow_Definition){
       .periods = 4, .stocks = stocks, .flows = LIST(stockflow_Flow, taps, taps)});
@@ -195,6 +216,7 @@ int main(void) {
   test_feedback_through_a_curve_and_a_delay();
   test_a_formula_that_looks_back();
   test_an_edit_recomputes_from_its_period();
+  test_a_bad_shift_is_explained_and_mended();
   test_a_bad_definition_is_explained();
   test_the_definition_is_copied();
   test_the_host_survives_a_model_that_is_too_large();
