@@ -2,6 +2,7 @@
 // reads its time series. After an edit to an input, the next run starts from the edited period.
 
 part proofs/batches, proofs/covered, proofs/declared, proofs/laws, proofs/recipes, proofs/rivals
+part proofs/shifts
 
 // A panic would abort the spreadsheet, with its unsaved work.
 must only panic explicitly
@@ -24,7 +25,7 @@ import ./engine/rules {
   is_rationed, is_sound, total_units,
 }
 import ./engine/snapshot { Movement, Production, Snapshot }
-import ./engine/timing { bookings, is_on_time, is_scheduled }
+import ./engine/timing { booked_for, bookings, is_on_time, is_scheduled, is_usable, periods_in }
 import ./engine/units { billion, billionths, full_request }
 import ./engine/validity { has_fault, is_complete, is_input_fault, is_valid, is_value_fault }
 

@@ -28,6 +28,7 @@ pub fn Calendar.due_after(self, history: [Snapshot], network: Network) -> List<i
 // Adds the shipments of the last period in `history`.
 pub fn Calendar.book(edit self, history: [Snapshot]) {
   proved require history.size > 0 and @is_of(history[..history.size - 1])
+  proved require history[history.size - 1].due_in.size <= history[history.size - 1].movements.size
   claim @is_of(history)
 
   @enter(history[history.size - 1], 1)

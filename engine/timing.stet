@@ -15,6 +15,11 @@ pub spec fn periods_in(shift: F64) -> Int {
   if shift > 0.0 { 1 << 63 } else { -(1 << 63) - 1 }
 }
 
+pub proof fn zero_adds_nothing(shift: F64) {
+  require shift == 0.0
+  claim periods_in(shift) == 0
+}
+
 pub spec fn has_bad_shift(route: Route, inputs: [F64]) -> Bool {
   route.shift is some(input)
     and inputs.get(input) is some(shift)
@@ -53,7 +58,8 @@ pub spec fn sent_for(period: Int, at: Int, snapshot: Snapshot) -> Int {
 pub spec fn booked_for(period: Int, at: Int, history: [Snapshot]) -> Int {
   claim 0 <= result <= history.size * (1 << 63)
 
-  history.sum(snapshot => sent_for(period, at, snapshot))
+  last = history.last() else return 0
+  booked_for(period, at, history[..history.size - 1]) + sent_for(period, at, last)
 }
 
 // What each route with a shift has sent that's due in the period after `history`.

@@ -52,7 +52,8 @@ pub proof fn flows_join_their_declared_ends(
   totals_by_name(model, definition, at, period)
 }
 
-// A flow delivers what it declared as under way, and then what it sent its declared delay ago.
+// A flow delivers what it declared as under way, and then what it sent its declared delay ago, if
+// it has no shift or one that has been 0 throughout. shifts.stet has the rule for any shift.
 pub proof fn flow_keeps_its_declared_delay(
   model: Model,
   definition: Definition,
@@ -64,20 +65,23 @@ pub proof fn flow_keeps_its_declared_delay(
 
   spec flow = transfers_of(definition)[at]
   spec now = model.movement(flow.name, period)
-  claim now.arrived
-    == if period < flow.delay {
-      flow.under_way.get(period) else 0
-    } else {
-      model.movement(flow.name, period - flow.delay).sent
-    }
+  claim if flow.shift is none or model.is_unshifted(flow, period + 1) {
+    now.arrived
+      == if period < flow.delay {
+        flow.under_way.get(period) else 0
+      } else {
+        model.movement(flow.name, period - flow.delay).sent
+      }
+  }
 
   claim model.movement(flow.name, -1).in_transit == flow.under_way.sum()
   claim now.in_transit == model.movement(flow.name, period - 1).in_transit + now.sent - now.arrived
   claim now.in_transit >= 0
 
   route = route_of(model, definition, at)
-  deliveries_are_on_time(model, period)
-  transit_is_what_has_yet_to_arrive(model, route, period + 1)
+  shipments_take_their_time(model, definition, at, period)
+  unshifted_arrivals(model, flow, period, period + 1)
+  transit_is_what_has_yet_to_arrive(model, definition, at, period + 1)
 }
 
 // A plain flow is held back only if its declared source is protected and gave out all that it

@@ -52,44 +52,12 @@ pub proof fn flow_order_is_ignored(a: Definition, b: Definition, shuffled: [Reci
   network.flow_order_is_ignored(a, b, shuffled)
 }
 
-// Units arrive exactly a delay after they were sent.
+// What's sent in a period is scheduled by that period's inputs, and what's due is delivered.
 pub proof fn deliveries_are_on_time(model: Model, period: Int) {
   require 0 <= period < model.history.size - 1
-  claim is_on_time(
-    model.network.routes,
-    model.history[..period + 1],
-    model.history[period + 1].due_in,
-    model.history[period + 1].movements,
-  )
-}
 
-// What's in transit after `count` periods is what's still under way from the start, and what was
-// sent within the delay. It's never negative, so it can't hide units that were made from nothing.
-pub proof fn transit_is_what_has_yet_to_arrive(model: Model, at: Int, count: Int) {
-  require 0 <= at < model.network.routes.size, 0 <= count < model.history.size
-
-  spec route = model.network.routes[at]
-  spec in_transit = model.history[count].movements[at].in_transit
-  claim in_transit
-    == route.under_way[min(count, route.under_way.size)..].sum()
-      + total_sent(model.history, at, count)
-      - total_sent(model.history, at, count - route.delay)
-  claim in_transit >= 0
-
-  if count > 0 {
-    transit_is_what_has_yet_to_arrive(model, at, count - 1)
-    deliveries_are_on_time(model, count - 1)
-  }
-}
-
-// What a route sent in the first `count` periods.
-spec fn total_sent(history: [Snapshot], at: Int, count: Int) -> Int {
-  if count <= 0 { return 0 }
-  last = if count < history.size and history[count].movements.get(at) is some(movement) {
-    movement.sent
-  } else {
-    0
-  }
-
-  total_sent(history, at, count - 1) + last
+  spec routes = model.network.routes
+  spec closing = model.history[period + 1]
+  claim is_scheduled(routes, inputs_in(period, model.inputs), period, closing.due_in)
+  claim is_on_time(routes, model.history[..period + 1], closing.due_in, closing.movements)
 }
