@@ -88,8 +88,6 @@ pub proof fn transit_is_what_has_yet_to_arrive(
       + model.sent_for_later(flow, count, count)
   claim in_transit >= 0
 
-  route = route_of(model, definition, at)
-  prove flow.under_way == model.network.routes[route].under_way
   prove every units in flow.under_way { units >= 0 }
   prove flow.under_way[min(count, flow.under_way.size)..].sum() >= 0
   if count > 0 {
@@ -139,7 +137,6 @@ proof fn schedule_by_name(model: Model, definition: Definition, at: Int, period:
     and timing.is_counted(model.arrival(transfers_of(definition)[at], period), due_in[route])
 
   deliveries_are_on_time(model, period)
-  unfold model.arrival(transfers_of(definition)[at], period)
 }
 
 proof fn bookings_by_name(model: Model, definition: Definition, at: Int, period: Int, count: Int) {
