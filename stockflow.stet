@@ -37,6 +37,7 @@ pub type Model {
   inputs: List<List<F64>>,
   // The state at the start, and then at the end of each computed period.
   history: List<Snapshot>,
+  // The shifted shipments in that history, by when they're due.
   calendar: Calendar,
 } where history.size > 0
   // Runs and edits leave the model's structure and its start alone.
