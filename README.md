@@ -174,14 +174,21 @@ for each stock in each period, and a little more for bottlenecks. 400 flows over
 about 0.3 s, and recomputing the last 100 periods took 3 ms. 2,000 short recipes over 365 periods
 took 0.35 s. Time doesn't grow with the number of batches.
 
+A flow or leg with a shift takes about 65 bytes more in each period, and the others in its model 16.
+400 shifted flows over 3,650 periods took 0.4 s, whether the shift was steady or erratic.
+
 ## What's proved, and what's tested
 These are proved for every model and every series of runs and edits. They speak of the names, ends,
-delays and priorities that the host declared ([proofs/](proofs)). A flow may be a leg, unless it's
-called plain.
+delays, shifts and priorities that the host declared ([proofs/](proofs)). A flow may be a leg, unless
+it's called plain.
 - **Units.** None is made or lost. The stocks and what's in transit add up to what the definition
   began with. Each stock starts as declared, and changes by just what's sent and delivered by the
   flows that name it. A protected stock is never negative, and nor is what's in transit.
-- **Delays.** A flow delivers what it had under way, and then what it sent exactly its delay ago.
+- **Delays.** A shipment takes the time that applied when it was sent: its flow's delay, plus that
+  period's value of any shift. A flow delivers just what's due by that rule, and what it had under
+  way as declared. All the rest is in transit. With no shift, or one that has been 0 throughout, it
+  delivers what it had under way, and then what it sent exactly its delay ago.
+- **Shifts.** No period is computed in which a shift isn't whole or takes its delay below 0.
 - **Requests.** Each request of a plain flow or a recipe is that period's rate, rounded down or up.
   Its requests, and the units or batches that are put off and still due, add up to the total of its
   rates, rounded half up. Each rate is the value of its formula, to the nearest billionth, or 0 if
@@ -211,9 +218,10 @@ called plain.
   undeclared name, periods out of range or a value that isn't finite. The problem that's reported is
   a real one, with the right name and period.
 - **Runs.** A run to a period in range gets there, unless a rate is an error or 2^63 or more, or a
-  recipe's is that much when it's rounded up and times a leg's units, or a level or what's in
-  transit really outgrows 64 bits. It names that stock, flow or recipe, and the period. A level has
-  to fit after its outflows too, before what arrives is added.
+  recipe's is that much when it's rounded up and times a leg's units, or a shift can't be used, or a
+  level, what's in transit or what a flow delivers at once really outgrows 64 bits. It names that
+  stock, flow or recipe, and the period. A level has to fit after its outflows too, before what
+  arrives is added.
 - **Crashes.** Every call ends, and none panics, with one exception: the record of what rounding has
   cost a flow is checked for overflow as it runs. That would take nine billion periods.
 
@@ -234,6 +242,8 @@ Where the proofs stop:
 These are only tested:
 - How a short stock is divided among the recipes and plain flows of one priority: step 1's fractions
   and step 3's queue. That a share fits in its stocks is checked each time that batches are made.
+- That a whole model gives the same results with a shift that's 0 throughout as with none. What's
+  proved is that such a flow delivers by the same rule.
 - That a recipe's rate does stop a run if it's too large for a leg.
 - That curves and operators give the numbers that you'd work out by hand, and that a curve stays
   between its points.
@@ -242,6 +252,6 @@ These are only tested:
 - The C interface, whose tests test/hosts.sh builds and runs.
 
 In [tests/](tests), random models that are small, crowded, long or wide, that split their stocks into
-shares, or that have recipes, are compared with a plain simulator. Examples there go to a thousand
-curves, delays of a thousand periods, two thousand flows on one stock, and the ends of 64 bits.
-test/hosts.sh runs two thousand recipes against the clock.
+shares, or that have recipes or shifts, are compared with a plain simulator. Examples there go to a
+thousand curves, delays of a thousand periods, two thousand flows on one stock, and the ends of 64
+bits. test/hosts.sh runs two thousand recipes, and 400 shifted flows, against the clock.
