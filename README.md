@@ -178,9 +178,8 @@ A flow or leg with a shift takes about 65 bytes more in each period, and the oth
 400 shifted flows over 3,650 periods took 0.4 s, whether the shift was steady or erratic.
 
 ## What's proved, and what's tested
-These are proved for every model and every series of runs and edits. They speak of the names, ends,
-delays, shifts and priorities that the host declared ([proofs/](proofs)). A flow may be a leg, unless
-it's called plain.
+These are proved for every model, as the host declared it, and every series of runs and edits
+([proofs/](proofs)). A flow may be a leg, unless it's called plain.
 - **Units.** None is made or lost. The stocks and what's in transit add up to what the definition
   began with. Each stock starts as declared, and changes by just what's sent and delivered by the
   flows that name it. A protected stock is never negative, and nor is what's in transit.
@@ -189,14 +188,15 @@ it's called plain.
   way as declared. All the rest is in transit. With no shift, or one that has been 0 throughout, it
   delivers what it had under way, and then what it sent exactly its delay ago.
 - **Shifts.** No period is computed in which a shift isn't whole or takes its delay below 0.
+- **Rates.** A rate below 2^63 is the value of its formula, to the nearest billionth, or 0 if that's
+  negative. The formula reads the very input, stock, flow, curve and earlier period that it names.
+  No period is computed in which a rate is an error.
 - **Requests.** Each request of a plain flow or a recipe is that period's rate, rounded down or up.
   Its requests, and the units or batches that are put off and still due, add up to the total of its
-  rates, rounded half up. Each rate is the value of its formula, to the nearest billionth, or 0 if
-  that's negative. The formula reads the very input, stock, flow, curve and earlier period that it
-  names.
-- **Rounding.** A covered plain flow is never held back, and nor is a recipe whose protected sources
-  all cover it. Requests are exactly as [Rounding](#rounding) and [Recipes](#recipes) say: just
-  those batches and units are put off, in that order, and none for an unprotected stock.
+  rates, rounded half up.
+- **Rounding.** A covered plain flow gets all that it requests, and so does a recipe whose protected
+  sources all cover it. A request leaves out any unit or batch that's put off. Those are put off
+  exactly as [Rounding](#rounding) and [Recipes](#recipes) say, and never for an unprotected stock.
 - **Batches.** A recipe's legs all request the same whole number of batches, and all send the same.
 - **Bottlenecks.** A recipe is held back only if it has a bottleneck. Those that are listed are just
   the protected sources that had too little for another batch once its priority was served, in name
@@ -217,34 +217,42 @@ it's called plain.
   [engine/validity.stet](engine/validity.stet) spells out. An edit or a read is refused just for an
   undeclared name, periods out of range or a value that isn't finite. The problem that's reported is
   a real one, with the right name and period.
-- **Runs.** A run to a period in range gets there, unless a rate is an error or 2^63 or more, or a
-  recipe's is that much when it's rounded up and times a leg's units, or a shift can't be used, or a
-  level, what's in transit or what a flow delivers at once really outgrows 64 bits. It names that
-  stock, flow or recipe, and the period. A level has to fit after its outflows too, before what
-  arrives is added.
+- **Runs.** A run to a period in range stops early only for one of these faults, and names the
+  period and the stock, flow or recipe that has it:
+  - A rate is an error, or is 2^63 or more.
+  - A recipe's rate, rounded up and times a leg's units, is 2^63 or more.
+  - A shift can't be used.
+  - A level, what's in transit or what a flow delivers at once outgrows 64 bits. A level has to fit
+    after its outflows too, before what arrives is added.
 - **Crashes.** Every call ends, and none panics, with one exception: the record of what rounding has
   cost a flow is checked for overflow as it runs. That would take nine billion periods.
 
 Where the proofs stop:
-- The other rules are about calls that return. Nothing is proved about running out of memory, or
-  about the arguments that abort a C call, above.
+- **What's put off may never be sent or made, and isn't reported as held back.** Priority doesn't
+  prevent that. The most urgent recipe, at a rate of 0.5, can put its batch off in every period for
+  less urgent requests, even ones that go unused. So check a recipe's `still_due` as well as its
+  held-back periods. [REVIEWS.md](REVIEWS.md) has examples.
+- Nothing is proved about running out of memory, or about the arguments that
+  [abort a C call](#the-calls).
 - Formulas and curves are proved to match definitions that also compute in doubles
   ([engine/meaning.stet](engine/meaning.stet) and `height`), and the one for curves repeats the
-  code's arithmetic. How near those are to exact arithmetic isn't proved.
+  code's arithmetic. How near those are to exact arithmetic isn't proved. A curve can be far out
+  if both points around x are very distant: the line y = x from -1e18 to 1e18 reads 100.3 as 128.
 - The nearest billionth is measured in doubles too. A rate that's within a millionth of a billionth
   of halfway between two may go either way.
 - Whether a flow is covered goes by the rates as they're computed and counted. Shares that add up to
   the level on paper can exceed it by more than a millionth, if it's in the billions or there are
-  thousands of them. That counts as a real shortage.
-- Where recipes are short, a reported overflow is proved real for some sharing that keeps the rules
-  above. That it's the one that the three steps give is only tested.
+  thousands of them. Cash divided by a price in the billions may not fit either. Both count as real
+  shortages.
 
 These are only tested:
 - How a short stock is divided among the recipes and plain flows of one priority: step 1's fractions
   and step 3's queue. That a share fits in its stocks is checked each time that batches are made.
+  If an overflow is reported in such a period, what's proved is that some division that keeps the
+  rules above would overflow.
 - That a whole model gives the same results with a shift that's 0 throughout as with none. What's
   proved is that such a flow delivers by the same rule.
-- That a recipe's rate does stop a run if it's too large for a leg.
+- That a rate does stop a run if it's 2^63 or more, or too large for a recipe's leg.
 - That curves and operators give the numbers that you'd work out by hand, and that a curve stays
   between its points.
 - The wording of the messages.
