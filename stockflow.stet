@@ -71,8 +71,9 @@ pub type Model {
       == @history[period + 1]
   }
 
-// What a flow did in one period, and what it had in transit at the end.
-pub data FlowPeriod { requested: Int, sent: Int, arrived: Int, in_transit: Int }
+// What a flow did in one period, and what it had in transit at the end. `still_due` counts the
+// units that were put off and still due then. It's 0 for a leg, whose recipe counts batches.
+pub data FlowPeriod { requested: Int, sent: Int, arrived: Int, in_transit: Int, still_due: Int = 0 }
 
 // A period in which a flow sent `units` fewer than it asked for.
 pub data Shortfall { period: Int, units: Int }

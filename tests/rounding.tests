@@ -113,6 +113,22 @@ test "a unit that's put off waits for a rate with a fraction, before and after a
   expect served(model, "a") == [1, 0, 1, 0, 1] and served(model, "b") == [0, 0, 3, 0, 0]
 }
 
+// Two flows, whose rates are 0.5 in the first of ten periods, and then 1.
+fn halves_and_then_ones() -> Definition {
+  values = List.filled_by(10, period => if period == 0 { 0.5 } else { 1.0 })
+  Definition {
+    ..line(1, [flow("a", [:input("a")]), flow("b", [:input("b")])], 10, 9.0),
+    inputs: [Input { name: "a", values }, Input { name: "b", values }],
+  }
+}
+
+test "a flow's series shows a unit that's still due" {
+  model = finished(halves_and_then_ones())
+  expect served(model, "a") == List.filled(10, 1) and served(model, "b") == [0] + List.filled(9, 1)
+  expect model.flow("a").map(row => row.still_due) == List.filled(10, 0)
+  expect model.flow("b").map(row => row.still_due) == List.filled(10, 1)
+}
+
 test "an excess of a millionth of a unit is ignored, and no more" {
   within = finished(line(1, [fixed("a", 0.5), fixed("b", 0.500_001)]))
   expect served(within, "a") == [0] and served(within, "b") == [1]
