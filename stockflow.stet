@@ -1,8 +1,8 @@
 // A stock-and-flow engine for spreadsheets. The host builds a Model from a Definition, runs it, and
 // reads its time series. After an edit to an input, the next run starts from the edited period.
 
-part proofs/batches, proofs/covered, proofs/declared, proofs/laws, proofs/recipes, proofs/rivals
-part proofs/shifts
+part proofs/accounts, proofs/batches, proofs/covered, proofs/declared, proofs/laws, proofs/recipes
+part proofs/rivals, proofs/shifts
 
 // A panic would abort the spreadsheet, with its unsaved work.
 must only panic explicitly
@@ -237,6 +237,10 @@ export fn Model.flow(self, flow: Str, first: Int = 0) -> List<FlowPeriod> fails 
 export fn Model.held_back(self, flow: Str, first: Int = 0) -> List<Shortfall> fails Problem {
   claim never panics
   claim if @flow(flow, first) returns rows { succeeds and lists_shortfalls(result, rows, first) }
+  claim if @flow(flow, first) returns rows {
+    succeeds and result.sum(short => short.units) == rows.sum(row => units_short(row))
+  }
+
   claim succeeds == (@network.names.flows.has(flow) and 0 <= first <= @computed())
   claim if fails problem { @is_read_fault(:unknown_flow(flow), first, problem) }
 
@@ -280,11 +284,16 @@ export fn Model.recipe_held_back(self, recipe: Str, first: Int = 0) -> List<Reci
   claim succeeds == (@network.names.recipes.has(recipe) and 0 <= first <= @computed())
   claim if fails problem { @is_read_fault(:unknown_recipe(recipe), first, problem) }
   claim if succeeds { @lists_recipe_shortfalls(result, recipe, first, @computed()) }
+  claim if succeeds {
+    result.sum(short => short.batches) == @batches_short(recipe, first, @computed())
+  }
 
   at = @network.names.recipe(recipe)
   var shortfalls = List<RecipeShortfall>()
   for offset, snapshot in @results_from(first) {
     invariant @lists_recipe_shortfalls(shortfalls, recipe, first, first + offset)
+    invariant shortfalls.sum(short => short.batches)
+      == @batches_short(recipe, first, first + offset)
 
     proof bottlenecks_are_stocks(self, at, first + offset)
     production = snapshot.productions[at]
@@ -456,8 +465,17 @@ spec fn is_overwritten(after: [F64], before: [F64], first: Int, values: [F64]) -
 }
 
 spec fn shows(row: FlowPeriod, movement: Movement) -> Bool {
-  (row.requested, row.sent, row.arrived, row.in_transit)
-    == (movement.requested, movement.sent, movement.arrived, movement.in_transit)
+  (row.requested, row.sent, row.arrived, row.in_transit, row.still_due)
+    == (movement.requested, movement.sent, movement.arrived, movement.in_transit, movement.put_off)
+}
+
+spec fn units_short(row: FlowPeriod) -> Int { max(row.requested - row.sent, 0) }
+
+// What a recipe fell short by in the periods from `first` to `end`.
+spec fn Model.batches_short(self, recipe: Str, first: Int, end: Int) -> Int {
+  range_list(first, end).sum(period => {
+    max(@production(recipe, period).requested - @production(recipe, period).made, 0)
+  })
 }
 
 // Each shortfall is a real one, they're in order of period, and there are as many as there are

@@ -123,7 +123,11 @@ pub spec fn Opening.is_wanted_by_recipe(self, at: Int, production: Production) -
 // No plain flow has put anything off yet.
 pub spec fn Opening.wants_units(self, movements: [Movement]) -> Bool {
   movements.size == @network.routes.size and every at, movement in movements {
-    @network.routes[at].is_leg() or @is_wanted_by_flow(at, movement)
+    if @network.routes[at].is_leg() {
+      movement.put_off == 0
+    } else {
+      @is_wanted_by_flow(at, movement)
+    }
   }
 }
 

@@ -80,12 +80,15 @@ pub spec fn Opening.leads_to(self, movements: [Movement]) -> Bool {
     and movements.size == routes.size
     and (every at, movement in movements {
       source = routes[at].source
-      routes[at].is_leg()
-        or (still_due(movement) == @due(at) - movement.requested * billion
+      if routes[at].is_leg() {
+        movement.put_off == 0
+      } else {
+        still_due(movement) == @due(at) - movement.requested * billion
           and (movement.requested == @wanted(at)
             or (movement.requested == @wanted(at) - 1
               and @may_put_off(at)
-              and @covered_requests(source, movements, routes.size) == @last.levels[source])))
+              and @covered_requests(source, movements, routes.size) == @last.levels[source]))
+      }
     })
     and (every at, stock in @network.stocks {
       stock.may_go_negative or @covered_requests(at, movements, routes.size) <= @last.levels[at]

@@ -82,6 +82,7 @@ fn Simulator.advance(edit self) -> Map<Text, FlowPeriod>? {
       sent: units,
       arrived,
       in_transit,
+      still_due: (amount(@due, flow.name) + billion / 2) / billion,
     }
   }
 
