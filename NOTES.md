@@ -22,6 +22,8 @@
     cover it.
 12. A shipment takes the time that applied when it was sent.
 13. A shift that's 0 throughout gives the same results as no shift.
+14. What a plain flow or a recipe got, what it was held back by and what's still due add up to the
+    total of its rates, rounded half up.
 
 ## Other rules
 - An odd unit goes to the flow that rounding has cost the most so far, of those whose exact share
@@ -32,7 +34,7 @@
 - A shortfall is reported and dropped, even if it includes a unit that had been put off. A model
   that wants back orders keeps them in a stock.
 - A unit or a batch that's put off waits for a period in which its rate has a fraction, so it may
-  still be due when the run ends. No call shows what's still due to a plain flow.
+  still be due when the run ends.
 - What's put off goes by requests. A covered leg's request counts in full, even if another stock
   then holds its recipe back.
 - A recipe's rate is counted in billionths before it's rounded up and checked against 2^63.

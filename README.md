@@ -147,7 +147,7 @@ Each name begins with `stockflow_`.
 | `Model_set_input(&model, name, first, values)` | Edits an input, and discards results from the first value that differs. |
 | `Model_computed(&model)` | Says how many periods have results. |
 | `Model_levels(&model, name, first)` | Returns a stock's closing levels, from period `first` on. |
-| `Model_flow(&model, name, first)` | Returns what a flow requested, sent, delivered and had in transit. |
+| `Model_flow(&model, name, first)` | Returns what a flow requested, sent, delivered and had in transit, and its units put off and still due. A leg has none still due. |
 | `Model_held_back(&model, name, first)` | Returns the periods in which a flow fell short, and by how much. |
 | `Model_recipe(&model, name, first)` | Returns a recipe's batches requested, made, and put off and still due. |
 | `Model_recipe_held_back(&model, name, first)` | Returns the periods in which a recipe fell short, by how many batches, and its bottlenecks in name order. |
@@ -212,7 +212,9 @@ These are proved for every model, as the host declared it, and every series of r
   before the first value that differs. A refused edit changes nothing. An edited model agrees with a
   new one that has the same inputs, in every period that both have computed.
 - **Series.** They show the results of the stock, flow or recipe that's named, and the held-back
-  periods are exactly those in which it sent or made less than it requested.
+  periods are exactly those in which it sent or made less than it requested. What a plain flow or a
+  recipe got, what it was held back by and what's still due add up to the total of its rates,
+  rounded half up. A leg shows 0 still due.
 - **Refusals.** A definition is accepted just if it's valid, as
   [engine/validity.stet](engine/validity.stet) spells out. An edit or a read is refused just for an
   undeclared name, periods out of range or a value that isn't finite. The problem that's reported is

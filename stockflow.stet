@@ -229,6 +229,7 @@ export fn Model.flow(self, flow: Str, first: Int = 0) -> List<FlowPeriod> fails 
       sent: movement.sent,
       arrived: movement.arrived,
       in_transit: movement.in_transit,
+      still_due: movement.put_off,
     }
   })
 }
