@@ -190,7 +190,8 @@ These are proved for every model, as the host declared it, and every series of r
 - **Shifts.** No period is computed in which a shift isn't whole or takes its delay below 0.
 - **Rates.** A rate below 2^63 is the value of its formula, to the nearest billionth, or 0 if that's
   negative. The formula reads the very input, stock, flow, curve and earlier period that it names.
-  No period is computed in which a rate is an error.
+  No period is computed in which a rate is an error or is 2^63 or more, or in which a recipe's,
+  rounded up and times a leg's units, is 2^63 or more.
 - **Requests.** Each request of a plain flow or a recipe is that period's rate, rounded down or up.
   Its requests, and the units or batches that are put off and still due, add up to the total of its
   rates, rounded half up.
@@ -254,7 +255,6 @@ These are only tested:
   rules above would overflow.
 - That a whole model gives the same results with a shift that's 0 throughout as with none. What's
   proved is that such a flow delivers by the same rule.
-- That a rate does stop a run if it's 2^63 or more, or too large for a recipe's leg.
 - That curves and operators give the numbers that you'd work out by hand, and that a curve stays
   between its points.
 - The wording of the messages.

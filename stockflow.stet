@@ -26,7 +26,7 @@ import ./engine/rules {
 }
 import ./engine/snapshot { Movement, Production, Snapshot }
 import ./engine/timing { booked_for, bookings, is_on_time, is_scheduled, is_usable, periods_in }
-import ./engine/units { billion, billionths, full_request }
+import ./engine/units { billion, billionths, full_request, is_countable }
 import ./engine/validity { has_fault, is_complete, is_input_fault, is_valid, is_value_fault }
 
 // A model, and the periods of it that have been computed.

@@ -7,8 +7,8 @@ import ./formula { Value }
 import ./network { BatchSize, Network }
 import ./rounding { put_off_excess }
 import ./rules {
-  can_step, can_stop, counted_rate, follows_batch_rates, follows_rates, has_put_off_at_most,
-  is_sound, opening_after, rate_of, route_rate,
+  can_count, can_count_batches, can_step, can_stop, counted_rate, follows_batch_rates,
+  follows_rates, has_put_off_at_most, is_sound, opening_after, route_rate,
 }
 import ./snapshot { Movement, Production, Snapshot }
 import ./units { Billionths, Request, Units, billion, first_carry, parts_per_unit, request }
@@ -56,9 +56,7 @@ fn ask_for_batches(
     every production in result { production.made == 0 and production.put_off < history.size }
   }
 
-  claim if succeeds {
-    every recipe in network.recipes { rate_of(recipe.rate, network, inputs, history) is not none }
-  }
+  claim if succeeds { can_count_batches(network, inputs, history) }
 
   period = history.size - 1
   var stack = List<Value>(), productions = List<Production>()
@@ -70,7 +68,7 @@ fn ask_for_batches(
 
     invariant every i, production in productions {
       opening.is_wanted_by_recipe(i, production)
-        and rate_of(network.recipes[i].rate, network, inputs, history) is not none
+        and can_count(network.recipes[i].rate, network, inputs, history)
     }
 
     last = history[period].productions[at]
@@ -129,7 +127,7 @@ fn ask_for_units(
 
   claim if succeeds {
     every route in network.routes {
-      if route.pace is :own(rate) { rate_of(rate, network, inputs, history) is not none }
+      if route.pace is :own(rate) { can_count(rate, network, inputs, history) }
     }
   }
 
@@ -144,8 +142,7 @@ fn ask_for_units(
 
     invariant every i, movement in movements {
       if network.routes[i].pace is :own(rate) {
-        opening.is_wanted_by_flow(i, movement)
-          and rate_of(rate, network, inputs, history) is not none
+        opening.is_wanted_by_flow(i, movement) and can_count(rate, network, inputs, history)
       }
     }
 

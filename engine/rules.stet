@@ -81,7 +81,7 @@ pub spec fn follows_rates(
   require history.size > 0
 
   opening_after(network, inputs, history).leads_to(movements) and every route in network.routes {
-    if route.pace is :own(rate) { rate_of(rate, network, inputs, history) is not none }
+    if route.pace is :own(rate) { can_count(rate, network, inputs, history) }
   }
 }
 
@@ -96,8 +96,26 @@ pub spec fn follows_batch_rates(
 
   opening_after(network, inputs, history).leads_to_batches(next.productions)
     and request_in_step(network.routes, next.movements, next.productions)
-    and every recipe in network.recipes {
-      rate_of(recipe.rate, network, inputs, history) is not none
+    and can_count_batches(network, inputs, history)
+}
+
+// The rate isn't an error, and is below 2^63.
+pub spec fn can_count(rate: Formula, network: Network, inputs: [F64], history: [Snapshot]) -> Bool {
+  require history.size > 0
+
+  rate_of(rate, network, inputs, history) is some(value) and is_countable(value)
+}
+
+// So is each recipe's, even when it's rounded up and multiplied by a leg's units.
+pub spec fn can_count_batches(network: Network, inputs: [F64], history: [Snapshot]) -> Bool {
+  require history.size > 0
+
+  (every recipe in network.recipes { can_count(recipe.rate, network, inputs, history) })
+    and every route in network.routes {
+      if route.pace is :recipe(at) {
+        rate = counted_rate(network.recipes[at].rate, network, inputs, history)
+        (rate + billion - 1) / billion * route.units < 1 << 63
+      }
     }
 }
 
@@ -159,16 +177,14 @@ pub spec fn has_bad_rate(name: Str, network: Network, inputs: [F64], history: [S
   (any route in network.routes {
     route.name == name
       and route.pace is :own(formula)
-      and not (rate_of(formula, network, inputs, history) is some(rate) and is_countable(rate))
+      and not can_count(formula, network, inputs, history)
   })
     or any at, recipe in network.recipes {
       rounded_up = (counted_rate(recipe.rate, network, inputs, history) + billion - 1) / billion
       recipe.name == name
-        and (not (rate_of(recipe.rate, network, inputs, history) is some(rate)
-            and is_countable(rate))
-          or any route in network.routes {
-            route.is_leg_of(at) and rounded_up * route.units >= 1 << 63
-          })
+        and (not can_count(recipe.rate, network, inputs, history) or any route in network.routes {
+          route.is_leg_of(at) and rounded_up * route.units >= 1 << 63
+        })
     }
 }
 

@@ -13,7 +13,8 @@ spec fn Model.total_batch_rate(self, recipe: Recipe, count: Int) -> Int {
 }
 
 // A recipe's requests, and the batches that are put off and still due, add up to the total of its
-// declared rate, rounded half up. No period is computed in which that rate is an error.
+// declared rate, rounded half up. No period is computed in which that rate is an error, or is 2^63
+// or more.
 pub proof fn recipe_asks_for_its_declared_rate(
   model: Model,
   definition: Definition,
@@ -26,10 +27,34 @@ pub proof fn recipe_asks_for_its_declared_rate(
   spec recipe = definition.recipes[at]
   claim model.total_batches(recipe, count) + model.production(recipe.name, count - 1).put_off
     == (model.total_batch_rate(recipe, count) + billion / 2) / billion
-  claim count == 0 or model.value(recipe.rate, count - 1) is not none
+  claim count == 0 or (model.value(recipe.rate, count - 1) is some(rate) and is_countable(rate))
 
   batch_carry_is_what_is_left(model, definition, at, count)
   if count > 0 { batch_request_by_name(model, definition, at, count - 1) }
+}
+
+// Nor is one computed in which that rate, rounded up and times a leg's units, is 2^63 or more.
+pub proof fn legs_can_count_their_units(
+  model: Model,
+  definition: Definition,
+  at: Int,
+  leg_at: Int,
+  period: Int,
+) {
+  require model.is_built_from(definition), 0 <= period < model.computed()
+  require 0 <= at < definition.recipes.size, 0 <= leg_at < definition.recipes[at].legs.size
+
+  spec recipe = definition.recipes[at]
+  spec rounded_up = (model.counted(recipe.rate, period) + billion - 1) / billion
+  claim rounded_up * recipe.legs[leg_at].units < 1 << 63
+
+  route = route_of(model, definition, listing.position_of_leg(definition, at, leg_at))
+  prove model.network.routes[route].is_leg_of(recipe_of(model, definition, at))
+  prove rules.can_count_batches(
+    model.network,
+    inputs_in(period, model.inputs),
+    model.history[..period + 1],
+  )
 }
 
 // A recipe's rates up to and including this period's, less its earlier requests.
@@ -146,7 +171,7 @@ proof fn batch_request_by_name(model: Model, definition: Definition, at: Int, pe
   spec opening = model.opening(period)
   spec next = model.history[period + 1]
   spec now = model.production(recipe.name, period)
-  claim model.value(recipe.rate, period) is not none
+  claim model.value(recipe.rate, period) is some(rate) and is_countable(rate)
   claim opening.batch_rate(built) == model.counted(recipe.rate, period) >= 0
   claim opening.batches_due(built)
     == batches_still_due(model.production(recipe.name, period - 1)) + opening.batch_rate(built)

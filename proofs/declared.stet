@@ -141,7 +141,8 @@ spec fn Model.total_rate(self, flow: Transfer, count: Int) -> Int {
 }
 
 // A plain flow's requests, and the units that are put off and still due, add up to the total of its
-// declared rate, rounded half up. No period is computed in which that rate is an error.
+// declared rate, rounded half up. No period is computed in which that rate is an error, or is 2^63
+// or more.
 pub proof fn flow_asks_for_its_declared_rate(
   model: Model,
   definition: Definition,
@@ -155,7 +156,7 @@ pub proof fn flow_asks_for_its_declared_rate(
   spec flow = transfers_of(definition)[at]
   claim model.total_requested(flow, count) + model.movement(flow.name, count - 1).put_off
     == (model.total_rate(flow, count) + billion / 2) / billion
-  claim count == 0 or model.value(flow.rate, count - 1) is not none
+  claim count == 0 or (model.value(flow.rate, count - 1) is some(rate) and is_countable(rate))
 
   // This is what `last_sent` reads in the first period.
   claim model.movement(flow.name, -1).sent == 0
@@ -260,6 +261,7 @@ proof fn request_by_name(model: Model, definition: Definition, at: Int, period: 
   spec flow = transfers_of(definition)[at]
   spec now = model.movement(flow.name, period)
   claim model.value(flow.rate, period) is some(rate)
+    and is_countable(rate)
     and now.requested * billion + still_due(now)
       == still_due(model.movement(flow.name, period - 1)) + billionths(rate)
 

@@ -1,7 +1,7 @@
 // Rounding alone never makes a shortage.
 
 import random { Rng }
-import ../definition { Definition, Flow, Input, Stock, Term }
+import ../definition { Definition, Flow, Input, NameInPeriod, Stock, Term }
 import ../stockflow { Model, Shortfall }
 
 const billion = 1_000_000_000
@@ -127,6 +127,12 @@ test "a flow's series shows a unit that's still due" {
   expect served(model, "a") == List.filled(10, 1) and served(model, "b") == [0] + List.filled(9, 1)
   expect model.flow("a").map(row => row.still_due) == List.filled(10, 0)
   expect model.flow("b").map(row => row.still_due) == List.filled(10, 1)
+}
+
+test "a rate of 2^63 stops the run" {
+  var definition = halves_and_then_ones()
+  definition.flows[0].rate = [:number(9_223_372_036_854_775_808.0)]
+  expect finished(definition) fails :bad_rate(NameInPeriod { name: "a", period: 0 })
 }
 
 test "an excess of a millionth of a unit is ignored, and no more" {
