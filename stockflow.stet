@@ -267,6 +267,11 @@ export fn Model.recipe(self, recipe: Str, first: Int = 0) -> List<RecipePeriod> 
     }
   }
 
+  // A recipe never has more than two batches still due.
+  claim if succeeds {
+    every row in result { row.still_due <= 2 }
+  }
+
   at = @network.names.recipe(recipe)
   @results_from(first).map(snapshot => {
     production = snapshot.productions[at]

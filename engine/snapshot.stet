@@ -14,12 +14,18 @@ pub data Movement {
   credit: Int = 0,
 }
 
+pub const max_batches_due = 2
+
+// Batches that were put off, and are still due. Nobody is told of them as a shortfall, so they
+// mustn't pile up.
+pub type Backlog = Int where 0 <= it <= max_batches_due
+
 // What a recipe did in a period, in batches, and what it takes into the next.
 pub data Production {
   requested: Units = 0,
   made: Units = 0,
   carry: Fraction = first_carry,
-  put_off: Units = 0,
+  put_off: Backlog = 0,
   // In its priority's queue, the lower place comes first, and then the earlier recipe.
   place: Int = 0,
   // The stocks that held it back, in the order of their names.
