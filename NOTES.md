@@ -14,7 +14,7 @@
    leg gets some of that stock.
 7. I'm told of every period in which a flow or a recipe was held back, and of no other.
 8. A plain flow is never held back while its stock covers its rate and those of the flows and legs
-   that are as urgent or more.
+   that are as urgent or more. Here and in rule 11, an overdue recipe's rate is rounded up.
 9. Every request of a plain flow or a recipe is that period's rate, rounded down or up, and a unit
    or a batch that's put off is never forgotten or asked for twice.
 10. A recipe's legs always send the same whole number of batches.
@@ -24,6 +24,7 @@
 13. A shift that's 0 throughout gives the same results as no shift.
 14. What a plain flow or a recipe got, what it was held back by and what's still due add up to the
     total of its rates, rounded half up.
+15. A recipe never has more than two batches still due.
 
 ## Other rules
 - An odd unit goes to the flow that rounding has cost the most so far, of those whose exact share

@@ -119,6 +119,10 @@ same order. A recipe whose request is above its rate puts off one batch if it ha
 stock whose covered flows still request more than it opened with. Any excess that remains is put off
 from plain flows.
 
+A recipe that opens a period with two batches still due is *overdue*, and puts off none. In deciding
+what's covered, its rate is rounded up. That goes for any rate, even cash divided by a price, so
+such a recipe can be held back by the batch that it can't afford.
+
 Each priority is served in three steps, in which unprotected stocks limit nothing:
 1. A stock's *fraction* is what it has left, over what this priority's plain flows and unserved
    recipes request of it. The stock with the smallest goes first, and then the first name. Each
@@ -199,6 +203,7 @@ These are proved for every model, as the host declared it, and every series of r
   sources all cover it. A request leaves out any unit or batch that's put off. Those are put off
   exactly as [Rounding](#rounding) and [Recipes](#recipes) say, and never for an unprotected stock.
 - **Batches.** A recipe's legs all request the same whole number of batches, and all send the same.
+  It never has more than two batches still due.
 - **Bottlenecks.** A recipe is held back only if it has a bottleneck. Those that are listed are just
   the protected sources that had too little for another batch once its priority was served, in name
   order.
@@ -231,10 +236,8 @@ These are proved for every model, as the host declared it, and every series of r
   cost a flow is checked for overflow as it runs. That would take nine billion periods.
 
 Where the proofs stop:
-- **What's put off may never be sent or made, and isn't reported as held back.** Priority doesn't
-  prevent that. The most urgent recipe, at a rate of 0.5, can put its batch off in every period for
-  less urgent requests, even ones that go unused. So check a recipe's `still_due` as well as its
-  held-back periods. [REVIEWS.md](REVIEWS.md) has examples.
+- **What's put off may never be sent or made, and isn't reported as held back.** So check
+  `still_due` as well as the held-back periods. Only a recipe's has a limit.
 - Nothing is proved about running out of memory, or about the arguments that
   [abort a C call](#the-calls).
 - Formulas and curves are proved to match definitions that also compute in doubles

@@ -153,8 +153,10 @@ fn ask_for_units(
           else fail bad_rate(route.name, period)
         request(rate, last.carry, last.put_off) else fail bad_rate(route.name, period)
       }
-      :recipe(recipe) =>
-        leg_request(batch_rates[recipe], productions[recipe].requested, route.units)
+      :recipe(recipe) => {
+        is_overdue = history[period].productions[recipe].is_overdue()
+        leg_request(batch_rates[recipe], is_overdue, productions[recipe].requested, route.units)
+      }
     }
 
     rates.push(wanted.rate)
@@ -170,16 +172,22 @@ fn ask_for_units(
   movements
 }
 
-fn leg_request(rate: Billionths, batches: Units, units: BatchSize) -> Request {
+fn leg_request(rate: Billionths, is_overdue: Bool, batches: Units, units: BatchSize) -> Request {
   proved require fits_a_leg(rate, batches, units)
-  claim result.rate == leg_rate(rate, units) and result.units == batches * units
+  claim result.rate == leg_rate(rate, is_overdue, units) and result.units == batches * units
   claim result.put_off == 0
 
-  // The rate may have been rounded up to a billionth, and the units would multiply that error. Then
-  // cash divided by a price wouldn't fit in the cash.
-  lowered = rate - Int(rate % parts_per_unit != 0)
-  proof rate_fits(lowered, (rate + billion - 1) / billion, units)
-  Request { rate: lowered * units, units: batches * units, carry: first_carry, put_off: 0 }
+  counted = if is_overdue {
+    // It can't put a batch off, so a stock only covers it if there's room for that batch.
+    (rate + parts_per_unit - 1) / parts_per_unit * parts_per_unit
+  } else {
+    // The rate may have been rounded up to a billionth, and the units would multiply that error.
+    // Then cash divided by a price wouldn't fit in the cash.
+    rate - Int(rate % parts_per_unit != 0)
+  }
+
+  proof rate_fits(counted, (rate + billion - 1) / billion, units)
+  Request { rate: counted * units, units: batches * units, carry: first_carry, put_off: 0 }
 }
 
 fn bad_rate(name: Str, period: Int) -> Problem { :bad_rate(NameInPeriod { name, period }) }

@@ -2,9 +2,19 @@
 
 part of covering
 
-// A leg's rate is its units times its recipe's, which is lowered a billionth unless it's whole.
-pub spec fn leg_rate(batch_rate: Int, units: Int) -> Int {
+// A leg's rate is its units times its recipe's. That's rounded up if the recipe is overdue, and is
+// otherwise lowered a billionth unless it's whole.
+pub spec fn leg_rate(batch_rate: Int, is_overdue: Bool, units: Int) -> Int {
+  if is_overdue {
+    return units * ((batch_rate + billion - 1) / billion * billion)
+  }
+
   units * if batch_rate % billion == 0 { batch_rate } else { batch_rate - 1 }
+}
+
+// The recipe has two batches still due in `last`.
+pub spec fn is_overdue(recipe: Int, last: Snapshot) -> Bool {
+  (last.productions.get(recipe)?.put_off else 0) >= 2
 }
 
 pub spec fn Opening.has_batch_rates(self) -> Bool {
@@ -12,7 +22,9 @@ pub spec fn Opening.has_batch_rates(self) -> Bool {
     and @batch_rates.size == @network.recipes.size
     and (every rate in @batch_rates { rate >= 0 })
     and every at, route in @network.routes {
-      if route.pace is :recipe(recipe) { @rates[at] == leg_rate(@batch_rates[recipe], route.units) }
+      if route.pace is :recipe(recipe) {
+        @rates[at] == leg_rate(@batch_rates[recipe], is_overdue(recipe, @last), route.units)
+      }
     }
 }
 
@@ -32,8 +44,8 @@ pub spec fn Opening.batches_wanted(self, recipe: Int) -> Int {
   full_request(@batches_due(recipe), @batch_rate(recipe))
 }
 
-pub spec fn Opening.is_rounded_up(self, recipe: Int) -> Bool {
-  @batches_wanted(recipe) * billion > @batch_rate(recipe)
+pub spec fn Opening.may_put_off_batch(self, recipe: Int) -> Bool {
+  @batches_wanted(recipe) * billion > @batch_rate(recipe) and not is_overdue(recipe, @last)
 }
 
 // A later recipe is less urgent, or has a later name.
@@ -78,15 +90,15 @@ pub spec fn Opening.meets_excess(self, recipe: Int, productions: [Production]) -
   }
 }
 
-// Each recipe requests what it wants, less a batch if that's above its rate and it meets an excess
-// in its turn. The rest stays due.
+// Each recipe requests what it wants, less a batch if it may put one off and meets an excess in its
+// turn. The rest stays due.
 pub spec fn Opening.leads_to_batches(self, productions: [Production]) -> Bool {
   opaque
 
   @has_batch_rates()
     and productions.size == @network.recipes.size
     and every at, production in productions {
-      puts_off = @is_rounded_up(at) and @meets_excess(at, productions)
+      puts_off = @may_put_off_batch(at) and @meets_excess(at, productions)
       production.requested == @batches_wanted(at) - Int(puts_off)
         and batches_still_due(production) == @batches_due(at) - production.requested * billion
     }
@@ -117,7 +129,6 @@ pub spec fn Opening.wants(self, productions: [Production]) -> Bool {
 pub spec fn Opening.is_wanted_by_recipe(self, at: Int, production: Production) -> Bool {
   production.requested == @batches_wanted(at)
     and batches_still_due(production) == @batches_due(at) - production.requested * billion
-    and production.put_off < Int.max_value()
 }
 
 // No plain flow has put anything off yet.
@@ -151,9 +162,10 @@ pub proof fn later_turns_are_ignored(
   claim opening.meets_excess(turn, a) == opening.meets_excess(turn, b)
 }
 
-pub proof fn leg_is_rounded_down(batches: Int, rate: Int, units: Int) {
-  require 0 <= batches * billion <= rate, units >= 1
-  claim batches * units * billion <= leg_rate(rate, units)
+pub proof fn leg_is_within_its_rate(batches: Int, rate: Int, is_late: Bool, units: Int) {
+  require batches >= 0, rate >= 0, units >= 1
+  require batches * billion <= rate or (is_late and batches <= (rate + billion - 1) / billion)
+  claim batches * units * billion <= leg_rate(rate, is_late, units)
 }
 
 pub proof fn batches_stay_rounded(opening: Opening, a: [Production], b: [Production]) {

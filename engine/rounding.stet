@@ -57,6 +57,7 @@ pub fn put_off_excess(
 
   put_off_batches(
     network,
+    last,
     cutoffs,
     batch_rates,
     edit left,
@@ -69,6 +70,7 @@ pub fn put_off_excess(
 
 fn put_off_batches(
   network: Network,
+  last: Snapshot,
   cutoffs: [Int?],
   rates: [Billionths],
   edit left: [i128],
@@ -77,8 +79,10 @@ fn put_off_batches(
   opening: ProofOnly<Opening>,
 ) {
   spec routes = network.routes
-  proved require identical(opening.network, network) and opening.batch_rates == rates
-  proved require opening.has_batch_rates() and are_cutoffs(opening, cutoffs)
+  proved require identical(opening.network, network) and identical(opening.last, last)
+  proved require opening.batch_rates == rates
+    and opening.has_batch_rates()
+    and are_cutoffs(opening, cutoffs)
   proved require is_tally(opening, left, movements)
     and request_in_step(routes, movements, productions)
   proved require opening.wants_units(movements) and opening.wants(productions)
@@ -87,7 +91,7 @@ fn put_off_batches(
   claim only_legs_differ(routes, old movements, movements)
   claim every at, production in productions { may_follow((old productions)[at], production) }
 
-  turns = rounded_up_in_order(rates, productions, opening)
+  turns = recipes_in_turn(last, rates, productions, opening)
   proof no_turn_is_taken(opening, turns, productions, left)
   for turn, recipe in turns {
     invariant only_legs_differ(routes, old movements, movements)
@@ -118,14 +122,16 @@ fn put_off_batches(
   proof turns_are_over(opening, turns, old productions, productions, left, movements)
 }
 
-// Returns the recipes whose requests are above their rates, in the order for putting off.
-fn rounded_up_in_order(
+// Returns the recipes whose requests are above their rates, and that aren't overdue, in the order
+// for putting off.
+fn recipes_in_turn(
+  last: Snapshot,
   rates: [Billionths],
   productions: [Production],
   opening: ProofOnly<Opening>,
 ) -> List<Size> {
   proved require opening.batch_rates == rates and rates.size == productions.size
-  proved require opening.wants(productions)
+  proved require identical(opening.last, last) and opening.is_sound() and opening.wants(productions)
   claim are_turns(opening, result)
 
   var candidates = List<Candidate>()
@@ -134,16 +140,17 @@ fn rounded_up_in_order(
       candidate.at < at
         and candidate.put_off == productions[candidate.at].put_off
         and candidate.carry == productions[candidate.at].carry
-        and opening.is_rounded_up(candidate.at)
+        and opening.may_put_off_batch(candidate.at)
     }
 
     invariant candidates.all_distinct(candidate => candidate.at)
     invariant every i in 0..at {
-      if opening.is_rounded_up(i) {
+      if opening.may_put_off_batch(i) {
         any candidate in candidates { candidate.at == i }
       }
     }
 
+    if last.productions[at].is_overdue() { continue }
     if i128(production.requested) * parts_per_unit > rates[at] {
       candidates.push(Candidate { at, put_off: production.put_off, carry: production.carry })
     }
@@ -182,7 +189,7 @@ fn put_off_batch(
   proved require is_tally(opening, left, movements)
     and request_in_step(routes, movements, productions)
   proved require productions.size == network.recipes.size and recipe < productions.size
-  proved require productions[recipe].requested > 0 and productions[recipe].put_off < Int.max_value()
+  proved require productions[recipe].requested > 0 and productions[recipe].put_off < 2
   claim is_tally(opening, left, movements) and request_in_step(routes, movements, productions)
   claim only_legs_differ(routes, old movements, movements)
   claim every stock, units in left { units >= (old left)[stock] }

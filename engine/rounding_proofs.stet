@@ -73,9 +73,9 @@ spec fn are_turns(opening: Opening, turns: [Size]) -> Bool {
   opaque
 
   count = opening.network.recipes.size
-  (every recipe in turns { recipe < count and opening.is_rounded_up(recipe) })
+  (every recipe in turns { recipe < count and opening.may_put_off_batch(recipe) })
     and (every recipe in 0..count {
-      if opening.is_rounded_up(recipe) {
+      if opening.may_put_off_batch(recipe) {
         any other in turns { other == recipe }
       }
     })
@@ -88,7 +88,7 @@ spec fn are_turns(opening: Opening, turns: [Size]) -> Bool {
 spec fn has_had_turn(opening: Opening, turns: [Size], count: Int, recipe: Int) -> Bool {
   opaque
 
-  opening.is_rounded_up(recipe)
+  opening.may_put_off_batch(recipe)
     and if turns.get(count) is some(next) { opening.goes_first(recipe, next) } else { true }
 }
 
@@ -144,7 +144,7 @@ proof fn next_turn(
 
   spec recipe = turns[turn]
   claim now.size == asked.size and recipe < now.size
-  claim now[recipe].requested > 0 and now[recipe].put_off < Int.max_value()
+  claim now[recipe].requested > 0 and now[recipe].put_off < 2
   claim every at, production in now {
     opening.goes_first(at, recipe) or production.requested == opening.batches_wanted(at)
   }
@@ -231,7 +231,12 @@ proof fn turns_are_over(
     }
   } by {
     if route.pace is :recipe(recipe) {
-      covering.leg_is_rounded_down(now[recipe].requested, opening.batch_rates[recipe], route.units)
+      covering.leg_is_within_its_rate(
+        now[recipe].requested,
+        opening.batch_rates[recipe],
+        covering.is_overdue(recipe, opening.last),
+        route.units,
+      )
     }
   }
 }

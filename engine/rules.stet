@@ -1,7 +1,7 @@
 // The terms in which the rules of NOTES.md are claimed. None of this is compiled.
 
 import ../definition { Problem }
-import ./covering { Opening, leg_rate, request_in_step }
+import ./covering { Opening, is_overdue, leg_rate, request_in_step }
 import ./formula { Formula }
 import ./meaning { Scene }
 import ./names { stays_within }
@@ -137,7 +137,8 @@ pub spec fn route_rate(route: Route, network: Network, inputs: [F64], history: [
     :own(rate) => counted_rate(rate, network, inputs, history)
     :recipe(at) => {
       recipe = network.recipes.get(at) else return 0
-      leg_rate(counted_rate(recipe.rate, network, inputs, history), route.units)
+      rate = counted_rate(recipe.rate, network, inputs, history)
+      leg_rate(rate, is_overdue(at, history[history.size - 1]), route.units)
     }
   }
 }

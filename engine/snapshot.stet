@@ -32,6 +32,9 @@ pub data Production {
   bottlenecks: List<Size> = [],
 }
 
+// A recipe that opens a period in this state puts off no batch.
+pub fn Production.is_overdue(self) -> Bool { @put_off == max_batches_due }
+
 // These are in the order of the network's stocks, routes and recipes.
 pub data Snapshot {
   levels: List<Int>,

@@ -132,7 +132,8 @@ spec fn Model.meets_excess(
 }
 
 // A recipe requests what's due, rounded half up, but no more than its rate rounded up. It puts off
-// one batch of that just if it's above the rate, and one of its legs meets an excess.
+// one batch of that just if it's above the rate, it isn't overdue, and one of its legs meets an
+// excess.
 pub proof fn batches_are_put_off_in_turn(
   model: Model,
   definition: Definition,
@@ -150,7 +151,9 @@ pub proof fn batches_are_put_off_in_turn(
     model.meets_excess(definition, recipe, flow, period)
   }
 
-  claim requested == wanted - Int(wanted * billion > rate and meets_excess)
+  claim requested
+    == wanted
+      - Int(wanted * billion > rate and not model.is_overdue(recipe, period) and meets_excess)
 
   // Every request is less than a batch from this period's rate.
   claim -billion < requested * billion - rate < billion
@@ -173,12 +176,13 @@ proof fn batch_request_by_name(model: Model, definition: Definition, at: Int, pe
   spec now = model.production(recipe.name, period)
   claim model.value(recipe.rate, period) is some(rate) and is_countable(rate)
   claim opening.batch_rate(built) == model.counted(recipe.rate, period) >= 0
+  claim covering.is_overdue(built, opening.last) == model.is_overdue(recipe, period)
   claim opening.batches_due(built)
     == batches_still_due(model.production(recipe.name, period - 1)) + opening.batch_rate(built)
   claim now.requested * billion + batches_still_due(now) == opening.batches_due(built)
   claim now.requested
     == opening.batches_wanted(built)
-      - Int(opening.is_rounded_up(built) and opening.meets_excess(built, next.productions))
+      - Int(opening.may_put_off_batch(built) and opening.meets_excess(built, next.productions))
 
   prove follows_batch_rates(
     model.network,

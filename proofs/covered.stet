@@ -8,7 +8,13 @@ spec fn Model.rate(self, definition: Definition, flow: Transfer, period: Int) ->
 
   if flow.is_plain() { return @counted(flow.rate, period) }
   at = find_recipe(definition, flow) else return 0
-  covering.leg_rate(@counted(definition.recipes[at].rate, period), flow.units)
+  recipe = definition.recipes[at]
+  covering.leg_rate(@counted(recipe.rate, period), @is_overdue(recipe, period), flow.units)
+}
+
+// The recipe opened the period with two batches still due.
+spec fn Model.is_overdue(self, recipe: Recipe, period: Int) -> Bool {
+  @production(recipe.name, period - 1).put_off >= 2
 }
 
 // Where a leg's recipe was declared.

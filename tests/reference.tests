@@ -43,6 +43,8 @@ fn Simulator.new(definition: Definition) -> Simulator {
 
 fn amount(amounts: Map<Text, Int>, name: Str) -> Int { amounts.get(name) else 0 }
 
+fn still_due(billionths: Int) -> Int { (billionths + billion / 2) / billion }
+
 // Returns what each flow did, or none if a rate is undefined.
 fn Simulator.advance(edit self) -> Map<Text, FlowPeriod>? {
   flows = all_flows(@definition)
@@ -82,7 +84,7 @@ fn Simulator.advance(edit self) -> Map<Text, FlowPeriod>? {
       sent: units,
       arrived,
       in_transit,
-      still_due: (amount(@due, flow.name) + billion / 2) / billion,
+      still_due: still_due(amount(@due, flow.name)),
     }
   }
 
@@ -197,11 +199,13 @@ fn Simulator.requests(edit self) -> Map<Text, Int>? {
 
   for recipe in copy @definition.recipes {
     rate = try @rate(recipe.rate)
+    is_overdue = still_due(amount(@batches_due, recipe.name)) == 2
     batches = ask(edit @batches_due.get_or_insert(recipe.name, 0), rate)
     @batches[recipe.name] = batches
-    if batches * billion > rate { rounded_up.push(recipe) }
+    if batches * billion > rate and not is_overdue { rounded_up.push(recipe) }
+    lowered = if rate % billion == 0 { rate } else { rate - 1 }
     for leg in recipe.legs {
-      rates[leg.name] = leg.units * if rate % billion == 0 { rate } else { rate - 1 }
+      rates[leg.name] = leg.units * if is_overdue { rate.round_up(billion) } else { lowered }
       requested[leg.name] = leg.units * batches
     }
   }
@@ -382,8 +386,8 @@ test "the engine agrees with the plain simulator" (seed: u64) {
     for name, row in rows { expect model.flow(name, period) == [row] }
     for name, requested in simulator.batches {
       made = amount(simulator.made, name)
-      still_due = (simulator.batches_due[name] + billion / 2) / billion
-      expect model.recipe(name, period) == [RecipePeriod { requested, made, still_due }]
+      expect model.recipe(name, period)
+        == [RecipePeriod { requested, made, still_due: still_due(simulator.batches_due[name]) }]
 
       bottlenecks = simulator.bottlenecks[name]
       gap = RecipeShortfall { period, batches: requested - made, bottlenecks }
@@ -405,8 +409,8 @@ test "most samples run to their end, and hold a flow back" {
   expect useful > 50
 }
 
-test "many samples make part of a recipe's request, and many put a batch off" {
-  var rng = random.new(1), partial = 0, put_off = 0
+test "many samples make part of a recipe's request, put a batch off, or have one overdue" {
+  var rng = random.new(1), partial = 0, put_off = 0, overdue = 0
   for n in 0..90 {
     definition = samples.definition(edit rng, [Shape.workshop, :factory, :exact][n % 3])
     var model = Model(definition)
@@ -414,9 +418,10 @@ test "many samples make part of a recipe's request, and many put a batch off" {
     rows = definition.recipes.flat_map(recipe => model.recipe(recipe.name))
     partial += Int(rows.any(row => 0 < row.made < row.requested))
     put_off += Int(rows.any(row => row.still_due > 0))
+    overdue += Int(rows.any(row => row.still_due == 2))
   }
 
-  expect partial > 30 and put_off > 20
+  expect partial > 30 and put_off > 20 and overdue > 5
 }
 
 test "some samples stop at a shift" {
