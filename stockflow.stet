@@ -2,7 +2,7 @@
 // reads its time series. After an edit to an input, the next run starts from the edited period.
 
 part proofs/accounts, proofs/batches, proofs/covered, proofs/declared, proofs/laws, proofs/recipes
-part proofs/rivals, proofs/shifts
+part proofs/rivals, proofs/shifts, proofs/waits
 
 // A panic would abort the spreadsheet, with its unsaved work.
 must only panic explicitly

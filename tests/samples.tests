@@ -9,8 +9,8 @@ import ../definition {
 // and `tables` limits the curves, and the inputs. Each shape is large in just a few ways, so that
 // the plain simulator can keep up. With few stocks and priorities, flows often compete. In a
 // `split` model, each stock's outflows ask for about all of it between them, so rounding often
-// matters. `exact` is split too. `shifts` is how many inputs there are for flows to name as their
-// shifts.
+// matters. `exact` is split too. In a `trickle`, a few units go round at rates that are mostly
+// below 1. `shifts` is how many inputs there are for flows to name as their shifts.
 pub table Shape | periods: Size | stocks: Size | flows: Size | priorities: Size | lag: Size
     | tables: Size | recipes: Size | shifts: Size {
   small    | 24  | 3  | 9  | 2 | 3  | 2  | 0  | 0
@@ -21,6 +21,7 @@ pub table Shape | periods: Size | stocks: Size | flows: Size | priorities: Size 
   workshop | 40  | 3  | 20 | 4 | 3  | 2  | 8  | 0
   factory  | 12  | 7  | 40 | 1 | 1  | 2  | 14 | 0
   exact    | 40  | 3  | 24 | 3 | 1  | 2  | 20 | 0
+  trickle  | 60  | 3  | 20 | 4 | 1  | 2  | 8  | 0
   shipping | 30  | 3  | 12 | 2 | 4  | 2  | 3  | 2
   voyage   | 120 | 2  | 6  | 2 | 40 | 2  | 0  | 3
 }
@@ -60,6 +61,11 @@ pub fn definition(edit rng: Rng, shape: Shape, scale: Int = 1) -> Definition {
 
   if shape is :split | :exact {
     for stock in parts.stocks { split(edit rng, stock, edit model.flows) }
+  }
+
+  if shape is :trickle {
+    for edit stock in model.stocks { stock.initial /= 8 }
+    for edit flow in model.flows { flow.rate += [Term.number(16.0), Term.apply(:divide)] }
   }
 
   if shape.shifts > 0 { add_shifts(edit rng, shape, edit model) }

@@ -1,5 +1,6 @@
 // A request that's rounded up waits out a shortage, and doesn't leave the stock to the less urgent.
 
+import random
 import ../definition { Flow, Input, Recipe }
 import ../stockflow { Model, RecipePeriod, Shortfall }
 import ./workshop { finished, made, plain, plan, recipe, sent, shortfalls, supply }
@@ -110,4 +111,21 @@ test "a recipe waits if any of its sources is crowded, and that frees the others
   model = finished(plan([("frames", 0), ("wheels", 2)], recipes, flows))
   expect model.recipe("bike") == [RecipePeriod { requested: 0, made: 0, still_due: 1 }]
   expect shortfalls(model, "bike").is_empty() and sent(model, "spares") == [2]
+}
+
+test "what's denied to an urgent flow ahead of its rate stays due" (seed: u64) {
+  var rng = random.new(seed)
+  quarters = List.filled_by(1 + rng.below(8), _ => rng.below(12))
+  flows = List.filled_by(quarters.size, n => {
+    plain("{n}", "depot", F64(quarters[n]) / 4.0, rng.below(3))
+  })
+
+  box = recipe("box", F64(rng.below(8)) / 4.0, [("depot", 1 + rng.below(3))], rng.below(3))
+  others: List<Flow> = [plain("shop", "depot", 5.0, 3), supply("depot", F64(rng.below(40)) / 4.0)]
+  model = finished(plan([("depot", rng.below(5))], [box], flows + others, 30))
+  for n, rate in quarters {
+    for row in model.flow("{n}") {
+      expect row.sent == row.requested or row.requested * 4 <= rate or row.still_due > 0
+    }
+  }
 }
