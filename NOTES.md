@@ -1,8 +1,7 @@
 # Notes
 
 ## Open questions
-- **May a shipment overtake an earlier one?** Each takes the time that applied when it was sent, so
-  when a shift falls, later shipments can arrive first, or together with earlier ones. I allow that.
+None.
 
 ## Rules that must always hold
 1. No unit is ever made or lost. The stocks and what's in transit always add up to the same total.
@@ -25,6 +24,8 @@
 14. What a plain flow or a recipe got, what it was held back by and what's still due add up to the
     total of its rates, rounded half up.
 15. A recipe never has more than two batches still due.
+16. If its stock has a less urgent outflow, a plain flow that's held back either requested no more
+    than its rate, or has a unit still due.
 
 ## Other rules
 - An odd unit goes to the flow that rounding has cost the most so far, of those whose exact share
@@ -36,8 +37,9 @@
   that wants back orders keeps them in a stock.
 - A unit or a batch that's put off waits for a period in which its rate has a fraction, so it may
   still be due when the run ends.
-- What's put off goes by requests. A covered leg's request counts in full, even if another stock
-  then holds its recipe back.
+- What's put off, and what's crowded, go by requests. A leg's request counts in full, even if another
+  stock then holds its recipe back.
+- A batch that waits doesn't give back a unit or a batch that was put off to make room for it.
 - A recipe's rate is counted in billionths before it's rounded up and checked against 2^63.
 - A leg is held back whenever its recipe is, even if its own source is unprotected or has plenty.
 - A shift has to be exactly whole, so the host rounds a computed cell such as 0.1 * 3 * 10.

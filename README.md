@@ -41,7 +41,8 @@ arithmetic, comparisons, curves and `choose`, which is IF.
 In each period:
 1. Every rate is computed from the state in which the period opened. Fractions carry over, so a rate
    of 2.5 asks for 3, 2, 3, 2. A negative rate asks for nothing.
-   Rounding alone never makes a shortage, as described below.
+   Rounding alone never makes a shortage, and in a real one a request that was rounded up may
+   [wait](#waiting).
 2. A protected stock gives out at most what it opened with, lowest priority number first. Equal
    priorities share in proportion to their requests, and take turns at the odd units.
 3. Units whose delay is over reach their target. They count in its closing level, and can leave in
@@ -140,6 +141,26 @@ needs add up.
 plain flows of its priority. If a stock opens with 15 in every period, and a plain flow asks for 10,
 a recipe that asks for one batch of 10 never makes it. To prevent that, give the recipe a more
 urgent priority than those flows.
+
+### Waiting
+A shortfall is dropped, so small flows that all request in one period would leave a short stock to
+the less urgent in the periods between. Instead they wait. After any excess is put off, the
+priorities are taken in turn, most urgent first.
+- A protected stock is *crowded* while its requests of this priority and the more urgent exceed what
+  it opened with, provided that it has a less urgent flow or leg, whatever that one's rate.
+- A recipe or plain flow of this priority *may wait* if its request is above its rate, and would
+  leave nothing still due.
+- Those that may wait go in the order for putting off, recipes before plain flows. Each puts off one
+  batch or unit if a stock that it draws on is crowded in its turn.
+
+Say that a depot has and gets 9 in each of 100 periods. A hundred clinics each have a rate of 0.1,
+and a less urgent shop 10. The clinics get 864, and the shop just the 36 from before they first ask.
+
+These limits remain:
+- **What waits isn't reported as held back.** It shows in `still_due`.
+- **Ties go by name,** so in a long shortage identical flows can get different totals.
+- **Small flows that all request in one period can get far less than their proportion** beside an
+  equally urgent large one. If that shop is as urgent as the clinics, they get 82, and it gets 818.
 
 ## The calls
 Each name begins with `stockflow_`.

@@ -12,6 +12,7 @@ import ./rules {
 }
 import ./snapshot { Movement, Production, Snapshot }
 import ./units { Billionths, Request, Units, billion, first_carry, parts_per_unit, request }
+import ./waiting { wait_if_crowded }
 
 // Returns the requests for the period after `history`, and the levels with which it opens.
 pub fn ask(network: Network, inputs: [F64], history: [Snapshot]) -> Snapshot {
@@ -36,6 +37,17 @@ pub fn ask(network: Network, inputs: [F64], history: [Snapshot]) -> Snapshot {
   var productions = ask_for_batches(network, inputs, history, edit batch_rates)
   var movements = ask_for_units(network, inputs, history, batch_rates, productions, edit rates)
   put_off_excess(network, last, rates, batch_rates, edit movements, edit productions)
+
+  spec queue = opening_after(network, inputs, history).queue(movements, productions)
+  wait_if_crowded(
+    network,
+    last.levels,
+    rates,
+    batch_rates,
+    edit movements,
+    edit productions,
+    proof_only(queue),
+  )
   Snapshot { levels: last.levels, movements, productions }
 }
 

@@ -90,8 +90,12 @@ pub spec fn Opening.meets_excess(self, recipe: Int, productions: [Production]) -
   }
 }
 
-// Each recipe requests what it wants, less a batch if it may put one off and meets an excess in its
-// turn. The rest stays due.
+// What it wants, less a batch if it may put one off and meets an excess in its turn.
+pub spec fn Opening.batches_before_waiting(self, recipe: Int, productions: [Production]) -> Int {
+  @batches_wanted(recipe) - Int(@may_put_off_batch(recipe) and @meets_excess(recipe, productions))
+}
+
+// Each recipe requests that, less any batch that waits. The rest stays due.
 pub spec fn Opening.leads_to_batches(self, productions: [Production]) -> Bool {
   opaque
 

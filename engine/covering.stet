@@ -1,6 +1,6 @@
 // The terms in which it's claimed how requests are rounded, and put off. None of this is compiled.
 
-part batch_covering
+part batch_covering, crowding
 
 import ./network { Network, Route }
 import ./snapshot { Movement, Production, Snapshot }

@@ -100,6 +100,19 @@ pub fn Network.new(definition: Definition) -> Network {
   connect(definition.stocks, flows, headers, definition.curves, definition.inputs)
 }
 
+// Returns where the routes of route `first`'s priority stop.
+pub fn Network.priority_end(self, first: Size) -> Size {
+  require first < @routes.size
+  claim first < result <= @routes.size
+    and every at, route in @routes { (route.priority <= @routes[first].priority) == (at < result) }
+
+  for at in first + 1..@routes.size {
+    if @routes[at].priority != @routes[first].priority { return at }
+  }
+
+  @routes.size
+}
+
 fn connect(
   stocks: [Stock],
   flows: [Transfer],

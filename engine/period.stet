@@ -1,6 +1,7 @@
 // Advances every stock and flow by one period, in three stages:
 // 1. Each flow and recipe works out its request from the state in which the period opened. If
-//    rounding alone would make a stock short, the excess is put off.
+//    rounding alone would make a stock short, the excess is put off. In a real shortage, a request
+//    that was rounded up may wait.
 // 2. The flows are served, most urgent first, and protected stocks give only what they have.
 // 3. What's sent leaves its source, and units whose delay is over reach their targets. A shift
 //    changes the delay of just what's sent in this period.

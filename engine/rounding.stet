@@ -14,8 +14,8 @@ import ./units { Billionths, billion, parts_per_unit }
 // this, three thirds of 2 wouldn't fit in 2.
 const tolerance = parts_per_unit / 1_000_000
 
-// The recipe or the covered plain flow at position `at`, whose request is above its rate.
-data Candidate { at: Size, put_off: Int, carry: Int }
+// The recipe or the plain flow at position `at`, whose request is above its rate.
+pub data Candidate { at: Size, put_off: Int, carry: Int }
 
 // Lowers the requests of each stock's covered flows until they fit in its level in `last`. A flow
 // is covered if its stock is protected, and has enough for all the rates that are as urgent or
@@ -325,7 +325,7 @@ fn put_off_units(
 
 // The request that's furthest above what's due leaves the least still due. Of two recipes, or of a
 // stock's plain flows, the later one is less urgent, or has the later name.
-fn is_put_off_before(a: Candidate, b: Candidate) -> Bool {
+pub fn is_put_off_before(a: Candidate, b: Candidate) -> Bool {
   if a.put_off != b.put_off { return a.put_off < b.put_off }
   if a.carry != b.carry { a.carry < b.carry } else { a.at > b.at }
 }

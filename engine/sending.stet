@@ -48,7 +48,7 @@ fn serve_priority(network: Network, first: Size, edit ledger: Ledger) -> Size {
   claim identical(ledger.asked, (old ledger).asked)
 
   priority = network.routes[first].priority
-  end = priority_end(network, first)
+  end = network.priority_end(first)
   peers = Peers(network, priority)
 
   if peers.first == peers.end {
@@ -69,19 +69,6 @@ fn serve_priority(network: Network, first: Size, edit ledger: Ledger) -> Size {
   ledger.note_bottlenecks(network, peers)
   proof priority_ends(old ledger, ledger, network, first, end, peers)
   end
-}
-
-fn priority_end(network: Network, first: Size) -> Size {
-  require first < network.routes.size
-  claim first < result <= network.routes.size and every at, route in network.routes {
-    (route.priority <= network.routes[first].priority) == (at < result)
-  }
-
-  for at in first + 1..network.routes.size {
-    if network.routes[at].priority != network.routes[first].priority { return at }
-  }
-
-  network.routes.size
 }
 
 // Serves the plain flows among the routes from `start` to `stop`, which are those of a priority.

@@ -51,3 +51,6 @@ dist/factory 2000 365 2000
 compile fleet -O2
 dist/fleet 400 3650 > dist/fleet.txt
 grep -x 'growing: 3590 delivered, 60 in transit' dist/fleet.txt
+
+compile clinics -O2
+dist/clinics 10000

@@ -43,6 +43,10 @@ fn Simulator.new(definition: Definition) -> Simulator {
 
 fn amount(amounts: Map<Text, Int>, name: Str) -> Int { amounts.get(name) else 0 }
 
+fn priorities(definition: Definition) -> List<Int> {
+  Set.of(all_flows(definition).map(flow => flow.priority)).keys().sorted()
+}
+
 fn still_due(billionths: Int) -> Int { (billionths + billion / 2) / billion }
 
 // Returns what each flow did, or none if a rate is undefined.
@@ -53,7 +57,7 @@ fn Simulator.advance(edit self) -> Map<Text, FlowPeriod>? {
   requested = try @requests()
   var sent = Map<Text, Int>()
   @made.clear()
-  for priority in Set.of(flows.map(flow => flow.priority)).keys().sorted() {
+  for priority in priorities(@definition) {
     plain = @definition.flows.filter(flow => flow.priority == priority)
     recipes = @queue.filter(recipe => recipe.priority == priority)
     @share_out(recipes, plain, requested)
@@ -191,6 +195,7 @@ fn ask(edit due: Int, rate: Int) -> Int {
 
 fn Simulator.requests(edit self) -> Map<Text, Int>? {
   var rates = Map<Text, Int>(), requested = Map<Text, Int>(), rounded_up = List<Recipe>()
+  var batch_rates = Map<Text, Int>()
   for flow in copy @definition.flows {
     rate = try @rate(flow.rate)
     rates[flow.name] = rate
@@ -201,6 +206,7 @@ fn Simulator.requests(edit self) -> Map<Text, Int>? {
     rate = try @rate(recipe.rate)
     is_overdue = still_due(amount(@batches_due, recipe.name)) == 2
     batches = ask(edit @batches_due.get_or_insert(recipe.name, 0), rate)
+    batch_rates[recipe.name] = rate
     @batches[recipe.name] = batches
     if batches * billion > rate and not is_overdue { rounded_up.push(recipe) }
     lowered = if rate % billion == 0 { rate } else { rate - 1 }
@@ -213,6 +219,10 @@ fn Simulator.requests(edit self) -> Map<Text, Int>? {
   covered = @covered(rates)
   @put_off_batches(rounded_up, covered, edit requested)
   for stock in @protected() { @put_off(stock, covered, rates, edit requested) }
+  for priority in priorities(@definition) {
+    @let_batches_wait(priority, batch_rates, edit requested)
+    @let_units_wait(priority, rates, edit requested)
+  }
 
   for name in @due.keys() { @due[name] -= amount(requested, name) * billion }
   for name, batches in @batches { @batches_due[name] -= batches * billion }
@@ -283,6 +293,57 @@ fn Simulator.put_off(
     })
 
     requested.get_or_insert(in_order[above.size - 1].name, 0) -= 1
+  }
+}
+
+fn Simulator.is_crowded(self, stock: Str, priority: Int, requested: Map<Text, Int>) -> Bool {
+  outflows = all_flows(@definition).filter(flow => flow.source == stock)
+  as_urgent = outflows.filter(flow => flow.priority <= priority)
+  @protected().has(stock)
+    and as_urgent.size < outflows.size
+    and as_urgent.sum(flow => amount(requested, flow.name)) > amount(@levels, stock)
+}
+
+// Of these names, returns those that may wait, in the order for putting off.
+fn may_wait(
+  names: [Text],
+  requests: Map<Text, Int>,
+  rates: Map<Text, Int>,
+  due: Map<Text, Int>,
+) -> List<Text> {
+  names
+    .filter(name => requests[name] * billion > rates[name])
+    .filter(name => still_due(due[name] - requests[name] * billion) == 0)
+    .sorted_by(name => (requests[name] * billion - due[name], name[..]))
+    .reversed()
+}
+
+fn Simulator.let_batches_wait(
+  edit self,
+  priority: Int,
+  rates: Map<Text, Int>,
+  edit requested: Map<Text, Int>,
+) {
+  recipes = @definition.recipes.filter(recipe => recipe.priority == priority)
+  for name in may_wait(recipes.map(recipe => recipe.name), @batches, rates, @batches_due) {
+    legs = recipes.filter(recipe => recipe.name == name)[0].legs
+    if legs.any(leg => @is_crowded(leg.source, priority, requested)) {
+      @batches[name] -= 1
+      for leg in legs { requested[leg.name] -= leg.units }
+    }
+  }
+}
+
+fn Simulator.let_units_wait(
+  self,
+  priority: Int,
+  rates: Map<Text, Int>,
+  edit requested: Map<Text, Int>,
+) {
+  plain = @definition.flows.filter(flow => flow.priority == priority)
+  for name in may_wait(plain.map(flow => flow.name), requested, rates, @due) {
+    source = plain.filter(flow => flow.name == name)[0].source
+    if @is_crowded(source, priority, requested) { requested[name] -= 1 }
   }
 }
 

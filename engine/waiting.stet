@@ -1,0 +1,311 @@
+// Lets a request that was rounded up wait out a shortage. A shortfall is dropped, so small flows
+// that all asked in one period would otherwise leave the stock to the less urgent in the next ones.
+
+part waiting_proofs
+
+import ./assembly { lists_legs }
+import ./covering { Queue, has_less_urgent, move_together, request_in_step }
+import ./network { Network, Route }
+import ./rounding { Candidate, is_put_off_before }
+import ./snapshot { Movement, Production }
+import ./units { Billionths, billion, parts_per_unit }
+
+// The turn of a plain flow, or of a recipe, which goes by its first leg's route.
+data Turn { route: Size, is_plain: Bool, candidate: Candidate }
+
+// `least_urgent` is the last priority that draws on each protected stock, and `left` is what a
+// stock would have after the priorities so far.
+data Room { least_urgent: List<Int>, left: List<i128> }
+
+// Gives a turn to each recipe and plain flow that may wait, most urgent first. It puts off one
+// batch or unit if a stock that it draws on is crowded then.
+pub fn wait_if_crowded(
+  network: Network,
+  levels: [Int],
+  rates: [Billionths],
+  batch_rates: [Billionths],
+  edit movements: [Movement],
+  edit productions: [Production],
+  queue: ProofOnly<Queue>,
+) {
+  proved require is_of(queue, network, rates, batch_rates) and queue.opening.last.levels == levels
+  proved require queue.starts_with(movements, productions)
+  claim queue.leads_to(movements, productions) and queue.allows(movements, productions)
+  claim only_requests_differ(old movements, movements, old productions, productions)
+
+  var room = Room {
+    least_urgent: least_urgent_outflows(network),
+    left: levels.map(level => i128(level)),
+  }
+
+  var first: Size = 0
+  proof waiting_starts(queue, movements, productions)
+  while first < network.routes.size {
+    invariant first <= network.routes.size and is_between_priorities(network.routes, first)
+    invariant is_tally(queue, room, movements, first)
+    invariant queue.allows(movements, productions)
+      and has_reached(queue, first, movements, productions)
+    invariant only_requests_differ(old movements, movements, old productions, productions)
+
+    end = network.priority_end(first)
+    room.count(network, first, end, movements, queue)
+    turns = list_turns(network, first, end, room, rates, batch_rates, movements, productions, queue)
+    take_turns(network, turns, edit room, edit movements, edit productions, queue, proof_only(end))
+    first = end
+  }
+
+  proof waiting_ends(queue, movements, productions)
+}
+
+fn least_urgent_outflows(network: Network) -> List<Int> {
+  claim are_least_urgent(result, network)
+
+  var priorities = List.filled(network.stocks.size, Int.min_value())
+  for at, route in network.routes {
+    invariant priorities.size == network.stocks.size
+    invariant every stock, priority in priorities {
+      priority == Int.min_value()
+        or (not network.stocks[stock].may_go_negative and any i in 0..at {
+          network.routes[i].source == stock and network.routes[i].priority == priority
+        })
+    }
+
+    invariant every i in 0..at {
+      source = network.routes[i].source
+      network.stocks[source].may_go_negative or network.routes[i].priority <= priorities[source]
+    }
+
+    if not network.stocks[route.source].may_go_negative {
+      priorities[route.source] = route.priority
+    }
+  }
+
+  priorities
+}
+
+// Adds the requests of the routes from `first` to `end`.
+fn Room.count(
+  edit self,
+  network: Network,
+  first: Size,
+  end: Size,
+  movements: [Movement],
+  queue: ProofOnly<Queue>,
+) {
+  proved require identical(queue.opening.network, network) and first <= end <= network.routes.size
+  proved require is_tally(queue, self, movements, first)
+  claim is_tally(queue, self, movements, end)
+
+  for at in first..end {
+    invariant is_tally(queue, self, movements, at)
+
+    @left[network.routes[at].source] -= movements[at].requested
+  }
+}
+
+fn Room.is_crowded(self, route: Route) -> Bool {
+  proved require route.source < @left.size and route.source < @least_urgent.size
+
+  route.priority < @least_urgent[route.source] and @left[route.source] < 0
+}
+
+// Whether this route's source is crowded, or that of another leg of its recipe.
+fn Room.meets_crowd(self, network: Network, at: Size) -> Bool {
+  proved require at < network.routes.size and has_shape(self, network)
+  claim result == meets_crowd(self, network, at)
+
+  :recipe(recipe) = network.routes[at].pace else return @is_crowded(network.routes[at])
+  proof unfold lists_legs(network.recipes[recipe].legs, recipe, network.routes)
+  for leg in network.recipes[recipe].legs {
+    if @is_crowded(network.routes[leg]) { return true }
+  }
+
+  false
+}
+
+// Returns the routes of those in a priority that may wait, in turn. It leaves out any that meet no
+// crowd now, since a stock only gets less crowded as the turns are taken.
+fn list_turns(
+  network: Network,
+  first: Size,
+  end: Size,
+  room: Room,
+  rates: [Billionths],
+  batch_rates: [Billionths],
+  movements: [Movement],
+  productions: [Production],
+  queue: ProofOnly<Queue>,
+) -> List<Size> {
+  proved require is_of(queue, network, rates, batch_rates) and network.is_priority(first, end)
+  proved require is_tally(queue, room, movements, end) and queue.allows(movements, productions)
+  proved require has_reached(queue, first, movements, productions)
+  claim are_turns(queue, result, end) and are_pending(queue, result, 0, end, movements, productions)
+
+  var turns = List<Turn>()
+  for at in first..end {
+    invariant every turn in turns { first <= turn.route < at and is_turn(queue, turn) }
+    invariant turns.all_distinct(turn => turn.route)
+    invariant every i in first..at {
+      if leads(network, i) and queue.may_wait(i) and meets_crowd(room, network, i) {
+        any turn in turns { turn.route == i }
+      }
+    }
+
+    turn =
+      turn_to_wait(network, at, rates, batch_rates, movements, productions, queue) else continue
+    if room.meets_crowd(network, at) { turns.push(turn) }
+  }
+
+  turns.sort_with((a, b) => waits_before(a, b))
+  in_turn = turns.map(turn => turn.route)
+  proof turns_are_in_order(queue, turns, in_turn, first, end)
+  proof turns_are_listed(queue, in_turn, first, end, room, movements, productions)
+  in_turn
+}
+
+// Returns the turn that goes by this route, if its request is above its rate, and would leave
+// nothing still due.
+fn turn_to_wait(
+  network: Network,
+  route: Size,
+  rates: [Billionths],
+  batch_rates: [Billionths],
+  movements: [Movement],
+  productions: [Production],
+  queue: ProofOnly<Queue>,
+) -> Turn? {
+  proved require is_of(queue, network, rates, batch_rates) and route < network.routes.size
+  proved require queue.allows(movements, productions)
+    and queue.cut(route, movements, productions) == 0
+  claim (result is not none) == (leads(network, route) and queue.may_wait(route))
+  claim if result is some(turn) { turn.route == route and is_turn(queue, turn) }
+
+  (at, requested, rate, put_off, carry) = match network.routes[route].pace {
+    :own(_) => {
+      own = movements[route]
+      (route, own.requested, rates[route], Int(own.put_off), own.carry)
+    }
+    :recipe(recipe) => {
+      if network.recipes[recipe].legs[0] != route { return none }
+      own = productions[recipe]
+      (recipe, own.requested, batch_rates[recipe], Int(own.put_off), own.carry)
+    }
+  }
+
+  if put_off > 0 or i128(requested) * parts_per_unit <= rate { return none }
+  Turn {
+    route,
+    is_plain: not network.routes[route].is_leg(),
+    candidate: Candidate { at, put_off, carry },
+  }
+}
+
+fn waits_before(a: Turn, b: Turn) -> Bool {
+  if a.is_plain != b.is_plain { b.is_plain } else { is_put_off_before(a.candidate, b.candidate) }
+}
+
+// The turns are those of the priority that stops at route `end`.
+fn take_turns(
+  network: Network,
+  turns: [Size],
+  edit room: Room,
+  edit movements: [Movement],
+  edit productions: [Production],
+  queue: ProofOnly<Queue>,
+  end: ProofOnly<Size>,
+) {
+  proved require identical(queue.opening.network, network) and are_turns(queue, turns, end)
+  proved require is_tally(queue, room, movements, end) and queue.allows(movements, productions)
+  proved require are_pending(queue, turns, 0, end, movements, productions)
+  claim is_tally(queue, room, movements, end) and queue.allows(movements, productions)
+  claim has_reached(queue, end, movements, productions)
+  claim only_requests_differ(old movements, movements, old productions, productions)
+
+  for done, at in turns {
+    invariant is_tally(queue, room, movements, end) and queue.allows(movements, productions)
+    invariant are_pending(queue, turns, done, end, movements, productions)
+    invariant only_requests_differ(old movements, movements, old productions, productions)
+
+    spec before = movements
+    spec made = productions
+    proof turn_starts(queue, turns, done, end, room, movements, productions)
+    if room.meets_crowd(network, at) {
+      put_off_one(network, at, edit room, edit movements, edit productions, queue, end)
+    }
+
+    proof turn_ends(queue, turns, done, end, before, made, movements, productions)
+  }
+
+  proof turns_are_over(queue, turns, end, movements, productions)
+}
+
+// Puts off a unit of a plain flow, or a batch of a leg's recipe.
+fn put_off_one(
+  network: Network,
+  at: Size,
+  edit room: Room,
+  edit movements: [Movement],
+  edit productions: [Production],
+  queue: ProofOnly<Queue>,
+  end: ProofOnly<Size>,
+) {
+  spec routes = network.routes
+  proved require identical(queue.opening.network, network) and at < end
+  proved require is_tally(queue, room, movements, end) and is_between_priorities(routes, end)
+  proved require queue.allows(movements, productions) and queue.may_wait(at)
+  proved require queue.cut(at, movements, productions) == 0
+  claim is_tally(queue, room, movements, end) and queue.allows(movements, productions)
+  claim only_requests_differ(old movements, movements, old productions, productions)
+  claim every other in 0..routes.size {
+    queue.cut(other, movements, productions)
+      == queue.cut(other, old movements, old productions) + Int(move_together(routes, at, other))
+  }
+
+  :recipe(recipe) = network.routes[at].pace else {
+    room.lower(network, at, 1, edit movements, queue, end)
+    spec lowered = movements
+    movements[at].put_off += 1
+    proof tally_stands(queue, room, lowered, movements, end)
+    return
+  }
+
+  legs = network.recipes[recipe].legs
+  proof unfold lists_legs(legs, recipe, routes)
+  for done, leg in legs {
+    invariant is_tally(queue, room, movements, end)
+    invariant every i, movement in movements {
+      is_done = routes[i].is_leg_of(recipe) and (done == legs.size or i < legs[done])
+      movement == Movement { ..(old movements)[i], requested: movement.requested }
+        and movement.requested
+          == (old movements)[i].requested - if is_done { routes[i].units } else { 0 }
+    }
+
+    room.lower(network, leg, network.routes[leg].units, edit movements, queue, end)
+  }
+
+  productions[recipe].requested -= 1
+  productions[recipe].put_off += 1
+}
+
+// Lowers the request of a route that has been counted.
+fn Room.lower(
+  edit self,
+  network: Network,
+  at: Size,
+  units: Int,
+  edit movements: [Movement],
+  queue: ProofOnly<Queue>,
+  end: ProofOnly<Size>,
+) {
+  proved require identical(queue.opening.network, network) and at < end
+  proved require is_tally(queue, self, movements, end) and 0 <= units <= movements[at].requested
+  claim is_tally(queue, self, movements, end)
+  claim every i, movement in movements {
+    movement == Movement { ..(old movements)[i], requested: movement.requested }
+      and movement.requested == (old movements)[i].requested - if i == at { units } else { 0 }
+  }
+
+  movements[at].requested -= units
+  proof one_asks_less(queue, old movements, movements, at, end)
+  @left[network.routes[at].source] += units
+}
