@@ -38,7 +38,10 @@ pub fn ask(network: Network, inputs: [F64], history: [Snapshot]) -> Snapshot {
   var movements = ask_for_units(network, inputs, history, batch_rates, productions, edit rates)
   put_off_excess(network, last, rates, batch_rates, edit movements, edit productions)
 
-  spec queue = opening_after(network, inputs, history).queue(movements, productions)
+  spec opening = opening_after(network, inputs, history)
+  spec asked = movements
+  spec batches = productions
+  proof covering.queue_starts(opening, asked, batches)
   wait_if_crowded(
     network,
     last.levels,
@@ -46,8 +49,10 @@ pub fn ask(network: Network, inputs: [F64], history: [Snapshot]) -> Snapshot {
     batch_rates,
     edit movements,
     edit productions,
-    proof_only(queue),
+    proof_only(opening.queue(asked, batches)),
   )
+
+  proof covering.waiting_keeps_the_rules(opening, asked, batches, movements, productions)
   Snapshot { levels: last.levels, movements, productions }
 }
 

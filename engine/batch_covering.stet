@@ -102,8 +102,9 @@ pub spec fn Opening.leads_to_batches(self, productions: [Production]) -> Bool {
   @has_batch_rates()
     and productions.size == @network.recipes.size
     and every at, production in productions {
-      puts_off = @may_put_off_batch(at) and @meets_excess(at, productions)
-      production.requested == @batches_wanted(at) - Int(puts_off)
+      asked = @batches_before_waiting(at, productions)
+      (production.requested == asked
+          or (production.requested == asked - 1 and asked * billion > @batch_rate(at)))
         and batches_still_due(production) == @batches_due(at) - production.requested * billion
     }
 }

@@ -1,7 +1,8 @@
 // The terms in which it's claimed how requests are rounded, and put off. None of this is compiled.
 
-part batch_covering, crowding
+part batch_covering, crowding, crowding_proofs
 
+import ./assembly
 import ./network { Network, Route }
 import ./snapshot { Movement, Production, Snapshot }
 import ./units { billion, full_request }
@@ -73,7 +74,7 @@ pub spec fn Opening.is_ahead(self, at: Int, other: Int) -> Bool {
 }
 
 // Each plain flow requests what it wants, less any unit that's put off, and the rest stays due.
-// Just the excess is put off, in the right order.
+// Of the covered ones, just the excess is put off, in the right order. Another's unit may wait.
 pub spec fn Opening.leads_to(self, movements: [Movement]) -> Bool {
   routes = @network.routes
   @is_sound()
@@ -86,8 +87,9 @@ pub spec fn Opening.leads_to(self, movements: [Movement]) -> Bool {
         still_due(movement) == @due(at) - movement.requested * billion
           and (movement.requested == @wanted(at)
             or (movement.requested == @wanted(at) - 1
-              and @may_put_off(at)
-              and @covered_requests(source, movements, routes.size) == @last.levels[source]))
+              and @wanted(at) * billion > @rates[at]
+              and (not @covers(at)
+                or @covered_requests(source, movements, routes.size) == @last.levels[source])))
       }
     })
     and (every at, stock in @network.stocks {
@@ -97,7 +99,7 @@ pub spec fn Opening.leads_to(self, movements: [Movement]) -> Bool {
       every other in 0..routes.size {
         is_spared = @may_put_off(other) and movements[other].requested == @wanted(other)
         if movements[at].requested < @wanted(at)
-            and not routes[at].is_leg()
+            and @may_put_off(at)
             and routes[other].source == routes[at].source
             and is_spared {
           @is_ahead(at, other)

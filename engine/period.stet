@@ -140,6 +140,7 @@ proof fn requests_stand(
   opening = opening_after(network, inputs, history)
   covering.stays_rounded(opening, a.movements, b.movements)
   covering.batches_stay_rounded(opening, a.productions, b.productions)
+  covering.waits_stand(opening, a, b)
 }
 
 proof fn sending_stands(

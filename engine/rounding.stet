@@ -32,8 +32,7 @@ pub fn put_off_excess(
   spec opening = Opening { network, last, rates, batch_rates }
   proved require opening.has_batch_rates() and request_in_step(routes, movements, productions)
   proved require opening.wants_units(movements) and opening.wants(productions)
-  claim opening.leads_to(movements) and opening.leads_to_batches(productions)
-  claim request_in_step(routes, movements, productions)
+  claim opening.is_before_waiting(movements, productions)
   claim every at, movement in movements {
     differs_in_request((old movements)[at], movement) or is_put_off((old movements)[at], movement)
   }
@@ -87,7 +86,8 @@ fn put_off_batches(
     and request_in_step(routes, movements, productions)
   proved require opening.wants_units(movements) and opening.wants(productions)
   claim is_tally(opening, left, movements) and request_in_step(routes, movements, productions)
-  claim opening.leads_to_batches(productions) and are_legs_done(opening, left, movements)
+  claim opening.leads_to_batches(productions) and opening.no_batch_waits(productions)
+  claim are_legs_done(opening, left, movements)
   claim only_legs_differ(routes, old movements, movements)
   claim every at, production in productions { may_follow((old productions)[at], production) }
 
@@ -233,7 +233,7 @@ fn put_off_units(
   claim opening.leads_to(movements)
   claim every at, movement in movements {
     movement == (old movements)[at]
-      or (is_put_off((old movements)[at], movement) and not routes[at].is_leg())
+      or (is_put_off((old movements)[at], movement) and opening.may_put_off(at))
   }
 
   var candidates = List<Candidate>()

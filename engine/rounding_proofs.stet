@@ -222,7 +222,7 @@ proof fn turns_are_over(
   require have_had_turns(opening, turns, turns.size, asked, now, left)
   require request_in_step(opening.network.routes, movements, now)
   claim now.size == asked.size and every at, production in now { may_follow(asked[at], production) }
-  claim opening.leads_to_batches(now)
+  claim opening.leads_to_batches(now) and opening.no_batch_waits(now)
   claim are_legs_done(opening, left, movements)
 
   prove every at, route in opening.network.routes {

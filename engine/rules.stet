@@ -85,7 +85,8 @@ pub spec fn follows_rates(
   }
 }
 
-// So it is with each recipe, whose legs request what it does.
+// So it is with each recipe, whose legs request what it does. Recipes and plain flows wait just
+// when they should.
 pub spec fn follows_batch_rates(
   network: Network,
   inputs: [F64],
@@ -94,7 +95,9 @@ pub spec fn follows_batch_rates(
 ) -> Bool {
   require history.size > 0
 
-  opening_after(network, inputs, history).leads_to_batches(next.productions)
+  opening = opening_after(network, inputs, history)
+  opening.leads_to_batches(next.productions)
+    and opening.queue(next.movements, next.productions).leads_to(next.movements, next.productions)
     and request_in_step(network.routes, next.movements, next.productions)
     and can_count_batches(network, inputs, history)
 }
