@@ -197,7 +197,8 @@ unless the call is inside `stockflow_TRY`, as [hosts/c/tests.c](hosts/c/tests.c)
 A model keeps its whole history, at about 56 bytes for each flow or leg, 64 for each recipe and 8
 for each stock in each period, and a little more for bottlenecks. 400 flows over 10,000 periods took
 about 0.3 s, and recomputing the last 100 periods took 3 ms. 2,000 short recipes over 365 periods
-took 0.35 s. Time doesn't grow with the number of batches.
+took 0.35 s. Time doesn't grow with the number of batches. 10,000 flows and 10,000 recipes that wait
+at one stock, each with a priority of its own, took 0.8 s over 100 periods.
 
 A flow or leg with a shift takes about 65 bytes more in each period, and the others in its model 16.
 400 shifted flows over 3,650 periods took 0.4 s, whether the shift was steady or erratic.
@@ -223,6 +224,9 @@ These are proved for every model, as the host declared it, and every series of r
 - **Rounding.** A covered plain flow gets all that it requests, and so does a recipe whose protected
   sources all cover it. A request leaves out any unit or batch that's put off. Those are put off
   exactly as [Rounding](#rounding) and [Recipes](#recipes) say, and never for an unprotected stock.
+- **Waiting.** Units and batches wait exactly as [Waiting](#waiting) says. If its stock has a less
+  urgent outflow, a plain flow that's held back either requested no more than its rate, or has a unit
+  still due. So it is with a recipe, if one of its bottlenecks has a less urgent outflow.
 - **Batches.** A recipe's legs all request the same whole number of batches, and all send the same.
   It never has more than two batches still due.
 - **Bottlenecks.** A recipe is held back only if it has a bottleneck. Those that are listed are just
@@ -257,8 +261,10 @@ These are proved for every model, as the host declared it, and every series of r
   cost a flow is checked for overflow as it runs. That would take nine billion periods.
 
 Where the proofs stop:
-- **What's put off may never be sent or made, and isn't reported as held back.** So check
+- **What's put off, or waits, may never be sent or made, and isn't reported as held back.** So check
   `still_due` as well as the held-back periods. Only a recipe's has a limit.
+- Priority is proved of each period's requests. What that comes to over a long shortage, as for the
+  clinics above, is only tested.
 - Nothing is proved about running out of memory, or about the arguments that
   [abort a C call](#the-calls).
 - Formulas and curves are proved to match definitions that also compute in doubles
@@ -286,6 +292,7 @@ These are only tested:
 - The C interface, whose tests test/hosts.sh builds and runs.
 
 In [tests/](tests), random models that are small, crowded, long or wide, that split their stocks into
-shares, or that have recipes or shifts, are compared with a plain simulator. Examples there go to a
-thousand curves, delays of a thousand periods, two thousand flows on one stock, and the ends of 64
-bits. test/hosts.sh runs two thousand recipes, and 400 shifted flows, against the clock.
+shares, or that have small rates, recipes or shifts, are compared with a plain simulator. Examples
+there go to a thousand curves, delays of a thousand periods, two thousand flows on one stock, and
+the ends of 64 bits. test/hosts.sh runs two thousand recipes, 400 shifted flows, and 20,000 flows
+and recipes that wait, against the clock.

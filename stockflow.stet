@@ -12,7 +12,7 @@ import ./definition { Definition, Input, NameInPeriod, Problem, Recipe, Term }
 import ./engine/assembly { batch_need }
 import ./engine/batching { are_recipes_served }
 import ./engine/calendar { Calendar }
-import ./engine/covering { Opening, batches_still_due, still_due }
+import ./engine/covering { Opening, Queue, batches_still_due, still_due }
 import ./engine/fairness { are_tiers_fair }
 import ./engine/listing { Transfer, transfers_of }
 import ./engine/meaning { Scene }

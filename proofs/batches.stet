@@ -131,9 +131,17 @@ spec fn Model.meets_excess(
       > @level_after(flow.source, period)
 }
 
-// A recipe requests what's due, rounded half up, but no more than its rate rounded up. It puts off
-// one batch of that just if it's above the rate, it isn't overdue, and one of its legs meets an
-// excess.
+// The recipe wants more than its rate, isn't overdue, and has a leg that meets an excess.
+spec fn Model.puts_off_batch(self, definition: Definition, recipe: Recipe, period: Int) -> Bool {
+  opaque
+
+  @batches_wanted(recipe, period) * billion > @counted(recipe.rate, period)
+    and not @is_overdue(recipe, period)
+    and any flow in transfers_of(definition) { @meets_excess(definition, recipe, flow, period) }
+}
+
+// A recipe requests what's due, rounded half up, but no more than its rate rounded up. It's one
+// batch less just if that's put off for an excess, or waits.
 pub proof fn batches_are_put_off_in_turn(
   model: Model,
   definition: Definition,
@@ -147,20 +155,16 @@ pub proof fn batches_are_put_off_in_turn(
   spec requested = model.production(recipe.name, period).requested
   spec wanted = model.batches_wanted(recipe, period)
   spec rate = model.counted(recipe.rate, period)
-  spec meets_excess = any flow in transfers_of(definition) {
-    model.meets_excess(definition, recipe, flow, period)
-  }
-
   claim requested
     == wanted
-      - Int(wanted * billion > rate and not model.is_overdue(recipe, period) and meets_excess)
+      - Int(model.puts_off_batch(definition, recipe, period))
+      - Int(model.recipe_waits(definition, recipe, period))
 
   // Every request is less than a batch from this period's rate.
   claim -billion < requested * billion - rate < billion
 
-  batches_wanted_by_name(model, definition, at, period)
   batch_request_by_name(model, definition, at, period)
-  any_excess_by_name(model, definition, at, period)
+  batches_wait_in_turn(model, definition, at, period)
 }
 
 // The rest of this file only serves those proofs.
@@ -180,9 +184,7 @@ proof fn batch_request_by_name(model: Model, definition: Definition, at: Int, pe
   claim opening.batches_due(built)
     == batches_still_due(model.production(recipe.name, period - 1)) + opening.batch_rate(built)
   claim now.requested * billion + batches_still_due(now) == opening.batches_due(built)
-  claim now.requested
-    == opening.batches_wanted(built)
-      - Int(opening.may_put_off_batch(built) and opening.meets_excess(built, next.productions))
+  claim -billion < now.requested * billion - opening.batch_rate(built) < billion
 
   prove follows_batch_rates(
     model.network,
@@ -365,4 +367,20 @@ proof fn any_excess_by_name(model: Model, definition: Definition, at: Int, perio
 
   period_by_name(model, definition, period)
   unfold model.opening(period).meets_excess(built, productions)
+}
+
+proof fn putting_off_by_name(model: Model, definition: Definition, at: Int, period: Int) {
+  require model.is_built_from(definition), 0 <= period < model.computed()
+  require 0 <= at < definition.recipes.size
+
+  spec built = recipe_of(model, definition, at)
+  spec opening = model.opening(period)
+  claim model.puts_off_batch(definition, definition.recipes[at], period)
+    == (opening.may_put_off_batch(built)
+      and opening.meets_excess(built, model.history[period + 1].productions))
+
+  batches_wanted_by_name(model, definition, at, period)
+  batch_request_by_name(model, definition, at, period)
+  any_excess_by_name(model, definition, at, period)
+  unfold model.puts_off_batch(definition, definition.recipes[at], period)
 }

@@ -105,8 +105,8 @@ spec fn Model.covered_requests(
 }
 
 // A plain flow requests what's due, rounded half up, but no more than its rate rounded up. One unit
-// of that may be put off, but only as far as its stock's covered flows and legs then still ask for
-// all that it opened with.
+// of that may wait. Or it may be put off, but only as far as its stock's covered flows and legs
+// then still ask for all that it opened with.
 pub proof fn only_the_excess_is_put_off(
   model: Model,
   definition: Definition,
@@ -121,6 +121,7 @@ pub proof fn only_the_excess_is_put_off(
   spec now = model.movement(flow.name, period)
   spec wanted = model.wanted(definition, flow, period)
   claim now.requested == wanted
+    or (now.requested == wanted - 1 and model.flow_waits(definition, flow, period))
     or (now.requested == wanted - 1
       and model.may_put_off(definition, flow, period)
       and model.covered_requests(definition, transfers_of(definition), flow.source, period)
@@ -136,6 +137,10 @@ pub proof fn only_the_excess_is_put_off(
   route = route_of(model, definition, at)
   period_by_name(model, definition, period)
   wanted_by_name(model, definition, at, period)
+  units_wait_in_turn(model, definition, at, period)
+  covers_by_name(model, definition, route, period)
+  prove is_protected(definition, flow.source)
+    == not definition.stocks[model.network.routes[route].source].may_go_negative
   if model.opening(period).covers(route) {
     flows = model.network.flows
     covered_requests_by_name(model, definition, route, period, flows.size)
@@ -143,8 +148,8 @@ pub proof fn only_the_excess_is_put_off(
   }
 }
 
-// A unit is put off first from the flow whose request is furthest above what's due, then from the
-// less urgent, and then from the name that sorts last.
+// An excess is put off first from the flow whose request is furthest above what's due, then from
+// the less urgent, and then from the name that sorts last.
 pub proof fn units_are_put_off_in_order(
   model: Model,
   definition: Definition,
@@ -160,6 +165,7 @@ pub proof fn units_are_put_off_in_order(
   spec other = transfers_of(definition)[other_at]
 
   require model.movement(flow.name, period).requested < model.wanted(definition, flow, period)
+  require model.may_put_off(definition, flow, period)
   require other.source == flow.source, model.may_put_off(definition, other, period)
   require model.movement(other.name, period).requested == model.wanted(definition, other, period)
 

@@ -6,6 +6,139 @@ spec fn has_less_urgent(definition: Definition, stock: Str, priority: Int) -> Bo
   any other in transfers_of(definition) { other.source == stock and other.priority > priority }
 }
 
+// What a plain flow or a recipe requests once any excess is put off, and before any has waited. Its
+// rate and what's due to it are in billionths.
+spec data Bid { name: Text, priority: Int, is_plain: Bool, request: Int, rate: Int, due: Int }
+
+// Only a covered flow puts off an excess, and its request then stands.
+spec fn Model.flow_bid(self, definition: Definition, flow: Transfer, period: Int) -> Bid {
+  is_covered = is_protected(definition, flow.source) and @covers(definition, flow, period)
+  Bid {
+    name: flow.name,
+    priority: flow.priority,
+    is_plain: true,
+    request: if is_covered {
+      @movement(flow.name, period).requested
+    } else {
+      @wanted(definition, flow, period)
+    },
+    rate: @rate(definition, flow, period),
+    due: @due(flow, period),
+  }
+}
+
+spec fn Model.recipe_bid(self, definition: Definition, recipe: Recipe, period: Int) -> Bid {
+  Bid {
+    name: recipe.name,
+    priority: recipe.priority,
+    is_plain: false,
+    request: @batches_wanted(recipe, period) - Int(@puts_off_batch(definition, recipe, period)),
+    rate: @counted(recipe.rate, period),
+    due: @batches_due(recipe, period),
+  }
+}
+
+// A leg has its recipe's.
+spec fn Model.bid(self, definition: Definition, flow: Transfer, period: Int) -> Bid {
+  opaque
+
+  at = find_recipe(definition, flow) else return @flow_bid(definition, flow, period)
+  @recipe_bid(definition, definition.recipes[at], period)
+}
+
+// The request is above the rate, and would leave nothing still due.
+spec fn Bid.may_wait(self) -> Bool {
+  @request * billion > @rate and @due - @request * billion < billion / 2
+}
+
+// The more urgent goes first, then a recipe, then the request that's furthest above what's due, and
+// then the name that sorts last.
+spec fn Bid.is_before(self, other: Bid) -> Bool {
+  if @priority != other.priority { return @priority < other.priority }
+  if @is_plain != other.is_plain { return other.is_plain }
+  above = @request * billion - @due
+  other_above = other.request * billion - other.due
+  if above != other_above { above > other_above } else { @name > other.name }
+}
+
+// What a flow requests when a bid's turn comes. Only those before that have had their own.
+spec fn Model.request_at(
+  self,
+  definition: Definition,
+  turn: Bid,
+  flow: Transfer,
+  period: Int,
+) -> Int {
+  opaque
+
+  own = @bid(definition, flow, period)
+  if own.is_before(turn) { return @movement(flow.name, period).requested }
+  if flow.is_plain() { own.request } else { own.request * flow.units }
+}
+
+// What those of `flows` that are as urgent or more then ask of a stock.
+spec fn Model.asked_at(
+  self,
+  definition: Definition,
+  turn: Bid,
+  flows: [Transfer],
+  stock: Str,
+  period: Int,
+) -> Int {
+  flows.sum(flow => if flow.source == stock and flow.priority <= turn.priority {
+    @request_at(definition, turn, flow, period)
+  } else {
+    0
+  })
+}
+
+spec fn Model.is_crowded(self, definition: Definition, turn: Bid, stock: Str, period: Int) -> Bool {
+  opaque
+
+  is_protected(definition, stock)
+    and has_less_urgent(definition, stock, turn.priority)
+    and @asked_at(definition, turn, transfers_of(definition), stock, period)
+      > @level_after(stock, period)
+}
+
+spec fn Model.flow_waits(self, definition: Definition, flow: Transfer, period: Int) -> Bool {
+  opaque
+
+  bid = @flow_bid(definition, flow, period)
+  bid.may_wait() and @is_crowded(definition, bid, flow.source, period)
+}
+
+spec fn Model.recipe_waits(self, definition: Definition, recipe: Recipe, period: Int) -> Bool {
+  opaque
+
+  bid = @recipe_bid(definition, recipe, period)
+  bid.may_wait() and any leg in transfers_of(definition) {
+    leg.recipe == recipe.name and @is_crowded(definition, bid, leg.source, period)
+  }
+}
+
+// A plain flow puts off one more unit just if it may wait, and its source is crowded in its turn.
+// batches.stet has the rule for a recipe.
+pub proof fn units_wait_in_turn(model: Model, definition: Definition, at: Int, period: Int) {
+  require model.is_built_from(definition), 0 <= period < model.computed()
+  require 0 <= at < transfers_of(definition).size, transfers_of(definition)[at].is_plain()
+
+  spec flow = transfers_of(definition)[at]
+  claim model.movement(flow.name, period).requested
+    == model.flow_bid(definition, flow, period).request
+      - Int(model.flow_waits(definition, flow, period))
+
+  route = route_of(model, definition, at)
+  queue = model.queue(period)
+  movements = model.history[period + 1].movements
+  route_waits(model, route, period)
+  flow_bid_by_name(model, definition, at, period)
+  crowding_by_name(model, definition, route, period)
+  unfold model.bid(definition, flow, period)
+  unfold model.flow_waits(definition, flow, period)
+  unfold queue.waits(route, movements)
+}
+
 // A flow that asks ahead of its rate, and is denied, doesn't then leave its stock to the less
 // urgent. If the stock has such an outflow, a plain flow that's held back either requested no more
 // than its rate, or has a unit still due.
@@ -19,6 +152,15 @@ pub proof fn denied_unit_stays_due(model: Model, definition: Definition, at: Int
   require has_less_urgent(definition, flow.source, flow.priority), now.sent < now.requested
 
   claim now.requested * billion <= model.counted(flow.rate, period) or now.put_off > 0
+
+  route = route_of(model, definition, at)
+  next = model.history[period + 1]
+  period_by_name(model, definition, period)
+  route_waits(model, route, period)
+  rate_by_name(model, definition, route, period)
+  less_urgent_by_name(model, definition, route)
+  unfold model.rate(definition, flow, period)
+  batching.denied_flow_stays_due(model.opening(period), next, route)
 }
 
 // So it is with a recipe, if one of its bottlenecks has a less urgent outflow.
@@ -39,4 +181,297 @@ pub proof fn denied_batch_stays_due(
   require has_less_urgent(definition, stock, recipe.priority)
 
   claim now.requested * billion <= model.counted(recipe.rate, period) or now.put_off > 0
+
+  built = recipe_of(model, definition, at)
+  next = model.history[period + 1]
+  routes = model.network.routes
+  bottlenecks_are_stocks(model, built, period)
+  batch_request_by_name(model, definition, at, period)
+  period_by_name(model, definition, period)
+  if now.bottlenecks.first_where(each => definition.stocks[each].name == stock) is some(source) {
+    batching.bottleneck_is_a_source(
+      source,
+      built,
+      model.network,
+      model.history[period].levels,
+      next.movements,
+    )
+    if routes.find_where(route => route.is_leg_of(built) and route.source == source) is some(leg) {
+      route_waits(model, leg, period)
+      route_by_name(model, definition, leg, source, period)
+      less_urgent_by_name(model, definition, leg)
+      batching.denied_recipe_stays_due(model.opening(period), next, built, leg)
+    }
+  }
+}
+
+// The rest of this file only serves those proofs.
+
+spec fn Model.queue(self, period: Int) -> Queue {
+  require 0 <= period < @computed()
+
+  @opening(period).queue(@history[period + 1].movements, @history[period + 1].productions)
+}
+
+proof fn route_waits(model: Model, route: Int, period: Int) {
+  require 0 <= period < model.computed(), 0 <= route < model.network.routes.size
+
+  spec next = model.history[period + 1]
+  spec queue = model.queue(period)
+  claim queue.leads_to(next.movements, next.productions)
+    and model.opening(period).leads_to_batches(next.productions)
+  claim queue.cut(route, next.movements, next.productions)
+    == Int(queue.waits(route, next.movements))
+
+  prove follows_batch_rates(
+    model.network,
+    inputs_in(period, model.inputs),
+    model.history[..period + 1],
+    next,
+  )
+  unfold queue.leads_to(next.movements, next.productions)
+}
+
+// The bid says what the queue does of this route.
+spec fn Model.is_bid_of(self, bid: Bid, at: Int, period: Int) -> Bool {
+  require 0 <= period < @computed(), 0 <= at < @network.routes.size
+
+  queue = @queue(period)
+  route = @network.routes[at]
+  (bid.request, bid.rate, bid.due) == (queue.request(at), queue.rate(at), queue.due(at))
+    and bid.priority == route.priority
+    and bid.is_plain != route.is_leg()
+    and bid.name
+      == if route.pace is :recipe(recipe) { @network.recipes[recipe].name } else { route.name }
+}
+
+proof fn flow_bid_by_name(model: Model, definition: Definition, at: Int, period: Int) {
+  require model.is_built_from(definition), 0 <= period < model.computed()
+  require 0 <= at < transfers_of(definition).size, transfers_of(definition)[at].is_plain()
+
+  spec flow = transfers_of(definition)[at]
+  spec route = route_of(model, definition, at)
+  claim model.is_bid_of(model.flow_bid(definition, flow, period), route, period)
+
+  source = model.network.routes[route].source
+  wanted_by_name(model, definition, at, period)
+  covers_by_name(model, definition, route, period)
+  route_by_name(model, definition, route, source, period)
+  prove is_protected(definition, flow.source) == not definition.stocks[source].may_go_negative
+}
+
+proof fn recipe_bid_by_name(model: Model, definition: Definition, at: Int, leg: Int, period: Int) {
+  require model.is_built_from(definition), 0 <= period < model.computed()
+  require 0 <= at < definition.recipes.size, 0 <= leg < model.network.routes.size
+  require model.network.routes[leg].is_leg_of(recipe_of(model, definition, at))
+  claim model.is_bid_of(model.recipe_bid(definition, definition.recipes[at], period), leg, period)
+
+  batches_wanted_by_name(model, definition, at, period)
+  batch_request_by_name(model, definition, at, period)
+  putting_off_by_name(model, definition, at, period)
+}
+
+proof fn bid_by_name(model: Model, definition: Definition, route: Int, period: Int) {
+  require model.is_built_from(definition), 0 <= period < model.computed()
+  require 0 <= route < model.network.routes.size
+
+  spec flow = model.network.flows[route]
+  claim model.is_bid_of(model.bid(definition, flow, period), route, period)
+
+  recipe_by_name(model, definition, route)
+  unfold model.bid(definition, flow, period)
+  if find_recipe(definition, flow) is some(own) {
+    recipe_bid_by_name(model, definition, own, route, period)
+    return
+  }
+
+  if transfers_of(definition).find_where(each => identical(each, flow)) is some(listed) {
+    flow_bid_by_name(model, definition, listed, period)
+    prove route_of(model, definition, listed) == route
+  }
+}
+
+proof fn recipes_are_by_name(model: Model, definition: Definition, a: Int, b: Int) {
+  spec recipes = model.network.recipes
+
+  require model.is_built_from(definition), 0 <= a < recipes.size, 0 <= b < recipes.size
+  require recipes[a].priority == recipes[b].priority
+
+  claim (recipes[a].name > recipes[b].name) == (a > b)
+
+  unfold network.are_in_queue_order(model.network.headers)
+}
+
+proof fn bids_are_in_order(
+  model: Model,
+  definition: Definition,
+  bid: Bid,
+  a: Int,
+  turn: Bid,
+  b: Int,
+  period: Int,
+) {
+  spec routes = model.network.routes
+
+  require model.is_built_from(definition), 0 <= period < model.computed()
+  require 0 <= a < routes.size, 0 <= b < routes.size, routes[a].source == routes[b].source
+  require model.is_bid_of(bid, a, period), model.is_bid_of(turn, b, period)
+
+  claim bid.is_before(turn) == model.queue(period).place(a).is_before(model.queue(period).place(b))
+
+  if routes[a].priority != routes[b].priority { return }
+  if routes[a].pace is :recipe(one) and routes[b].pace is :recipe(other) {
+    recipes_are_by_name(model, definition, one, other)
+  } else {
+    unfold network.are_rivals_together(routes)
+  }
+}
+
+proof fn asked_by_name(
+  model: Model,
+  definition: Definition,
+  turn: Bid,
+  route: Int,
+  period: Int,
+  count: Int,
+) {
+  spec routes = model.network.routes
+  spec flows = model.network.flows
+
+  require model.is_built_from(definition), 0 <= period < model.computed()
+  require 0 <= route < routes.size, 0 <= count <= routes.size, model.is_bid_of(turn, route, period)
+
+  spec queue = model.queue(period)
+  claim model.asked_at(definition, turn, flows[..count], flows[route].source, period)
+    == queue.asked_in_turn(
+      queue.place(route),
+      routes[route].source,
+      model.history[period + 1].movements,
+      count,
+    )
+
+  if count > 0 {
+    at = count - 1
+    asked_by_name(model, definition, turn, route, period, at)
+    route_by_name(model, definition, at, routes[route].source, period)
+    route_by_name(model, definition, route, routes[route].source, period)
+    if routes[at].source == routes[route].source {
+      bid_by_name(model, definition, at, period)
+      bids_are_in_order(
+        model,
+        definition,
+        model.bid(definition, flows[at], period),
+        at,
+        turn,
+        route,
+        period,
+      )
+      unfold model.request_at(definition, turn, flows[at], period)
+    }
+  }
+}
+
+proof fn asked_ignores_order(
+  model: Model,
+  definition: Definition,
+  turn: Bid,
+  flows: [Transfer],
+  stock: Str,
+  period: Int,
+) {
+  require is_permutation(flows, transfers_of(definition))
+  claim model.asked_at(definition, turn, flows, stock, period)
+    == model.asked_at(definition, turn, transfers_of(definition), stock, period)
+}
+
+proof fn less_urgent_by_name(model: Model, definition: Definition, route: Int) {
+  spec routes = model.network.routes
+  spec flows = model.network.flows
+
+  require model.is_built_from(definition), 0 <= route < routes.size
+
+  claim has_less_urgent(definition, flows[route].source, flows[route].priority)
+    == covering.has_less_urgent(routes, routes[route])
+
+  prove every at, flow in flows {
+    (flow.source == flows[route].source) == (routes[at].source == routes[route].source)
+      and flow.priority == routes[at].priority
+  }
+}
+
+proof fn crowding_by_name(model: Model, definition: Definition, route: Int, period: Int) {
+  require model.is_built_from(definition), 0 <= period < model.computed()
+  require 0 <= route < model.network.routes.size
+
+  spec flows = model.network.flows
+  spec flow = flows[route]
+  spec bid = model.bid(definition, flow, period)
+  claim model.is_crowded(definition, bid, flow.source, period)
+    == model.queue(period).is_crowded(route, model.history[period + 1].movements)
+
+  source = model.network.routes[route].source
+  bid_by_name(model, definition, route, period)
+  route_by_name(model, definition, route, source, period)
+  less_urgent_by_name(model, definition, route)
+  asked_by_name(model, definition, bid, route, period, flows.size)
+  asked_ignores_order(model, definition, bid, flows, flow.source, period)
+  prove is_protected(definition, flow.source) == not definition.stocks[source].may_go_negative
+}
+
+proof fn leg_crowding_by_name(
+  model: Model,
+  definition: Definition,
+  at: Int,
+  route: Int,
+  period: Int,
+) {
+  require model.is_built_from(definition), 0 <= period < model.computed()
+  require 0 <= at < definition.recipes.size, 0 <= route < model.network.routes.size
+
+  spec recipe = definition.recipes[at]
+  spec flow = model.network.flows[route]
+  spec is_leg = model.network.routes[route].is_leg_of(recipe_of(model, definition, at))
+  claim (flow.recipe == recipe.name) == is_leg
+  claim if is_leg {
+    model.is_crowded(definition, model.recipe_bid(definition, recipe, period), flow.source, period)
+      == model.queue(period).is_crowded(route, model.history[period + 1].movements)
+  }
+
+  if is_leg {
+    crowding_by_name(model, definition, route, period)
+    bid_by_name(model, definition, route, period)
+    recipe_bid_by_name(model, definition, at, route, period)
+    prove model.bid(definition, flow, period) == model.recipe_bid(definition, recipe, period)
+  }
+}
+
+proof fn batches_wait_in_turn(model: Model, definition: Definition, at: Int, period: Int) {
+  require model.is_built_from(definition), 0 <= period < model.computed()
+  require 0 <= at < definition.recipes.size
+
+  spec recipe = definition.recipes[at]
+  claim model.production(recipe.name, period).requested
+    == model.recipe_bid(definition, recipe, period).request
+      - Int(model.recipe_waits(definition, recipe, period))
+
+  built = recipe_of(model, definition, at)
+  routes = model.network.routes
+  queue = model.queue(period)
+  movements = model.history[period + 1].movements
+  bid = model.recipe_bid(definition, recipe, period)
+  leg = model.network.recipes[built].legs[0]
+  unfold assembly.lists_legs(model.network.recipes[built].legs, built, routes)
+  route_waits(model, leg, period)
+  recipe_bid_by_name(model, definition, at, leg, period)
+  prove every route, flow in model.network.flows {
+    (flow.recipe == recipe.name and model.is_crowded(definition, bid, flow.source, period))
+      == (covering.move_together(routes, leg, route) and queue.is_crowded(route, movements))
+  } by {
+    leg_crowding_by_name(model, definition, at, route, period)
+  }
+
+  prove model.recipe_waits(definition, recipe, period) == queue.waits(leg, movements) by {
+    unfold model.recipe_waits(definition, recipe, period)
+    unfold queue.waits(leg, movements)
+  }
 }
