@@ -203,7 +203,6 @@ fn leg_request(rate: Billionths, is_overdue: Bool, batches: Units, units: BatchS
     rate - Int(rate % parts_per_unit != 0)
   }
 
-  proof rate_fits(counted, (rate + billion - 1) / billion, units)
   Request { rate: counted * units, units: batches * units, carry: first_carry, put_off: 0 }
 }
 
@@ -231,9 +230,4 @@ pub spec fn are_unsent(movements: [Movement], previous: [Movement]) -> Bool {
       and movement.in_transit == previous[at].in_transit
       and movement.credit == previous[at].credit
   }
-}
-
-proof fn rate_fits(rate: Int, batches: Int, units: Int) {
-  require 0 <= rate <= batches * billion, units >= 1, batches * units < 1 << 63
-  claim 0 <= rate * units <= (1 << 63) * billion
 }

@@ -191,8 +191,6 @@ proof fn spared_route_fits(opening: Opening, next: Snapshot, at: Int) {
   claim asked_in_turn_of(at, opening, next, routes.size) <= opening.last.levels[routes[at].source]
 
   unfold queue.leads_to(next.movements, next.productions)
-  unfold queue.waits(at, next.movements)
-  unfold queue.is_crowded(at, next.movements)
 }
 
 proof fn waiting_only_lowers(opening: Opening, next: Snapshot, at: Int) {
@@ -201,7 +199,6 @@ proof fn waiting_only_lowers(opening: Opening, next: Snapshot, at: Int) {
     <= next.movements[at].requested
     <= opening.queue(next.movements, next.productions).units(at)
 
-  unfold opening.leads_to_batches(next.productions)
   unfold are_in_step(opening.network.routes, next.movements, next.productions)
 }
 

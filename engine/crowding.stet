@@ -195,15 +195,6 @@ pub proof fn cut_is_in_units(
     == queue.units(at) - if queue.cut(at, movements, productions) == 0 { 0 } else { units }
 }
 
-pub proof fn legs_are_alike(queue: Queue, at: Int, other: Int, movements: [Movement]) {
-  require queue.has_legs_alike(), move_together(queue.opening.network.routes, at, other)
-  claim queue.place(at) == queue.place(other) and queue.may_wait(at) == queue.may_wait(other)
-  claim queue.waits(at, movements) == queue.waits(other, movements)
-
-  unfold queue.has_legs_alike()
-}
-
-// No request has risen, so neither has a total in any turn. It's the same if no earlier one fell.
 spec fn asks_no_more(before: [Movement], now: [Movement]) -> Bool {
   now.size == before.size and every at in 0..now.size { now[at].requested <= before[at].requested }
 }
@@ -214,6 +205,7 @@ spec fn Queue.agree_before(self, turn: Place, before: [Movement], now: [Movement
   }
 }
 
+// If no request has risen, nor has the total in any turn. It's the same if no earlier one fell.
 proof fn less_is_asked(
   queue: Queue,
   turn: Place,
@@ -246,7 +238,6 @@ pub proof fn less_is_no_more_crowded(queue: Queue, at: Int, before: [Movement], 
           and not queue.agree_before(queue.place(at), before, now))
     }
   } by {
-    legs_are_alike(queue, at, other, now)
     less_is_asked(queue, queue.place(at), route.source, before, now, routes.size)
   }
 }

@@ -118,8 +118,6 @@ proof fn batches_do_follow(stages: Stages) {
 
   opening = stages.opening
   queue = stages.queue()
-  unfold stages.follow()
-  unfold opening.leads_to_batches(stages.batches)
   unfold opening.no_batch_waits(stages.batches)
   prove every at, now in stages.productions {
     asked = stages.batches[at].requested
@@ -130,10 +128,8 @@ proof fn batches_do_follow(stages: Stages) {
   } by {
     leg = opening.network.recipes[at].legs[0]
     unfold assembly.lists_legs(opening.network.recipes[at].legs, at, opening.network.routes)
-    unfold queue.leads_to(stages.movements, stages.productions)
     prove queue.cut(leg, stages.movements, stages.productions)
       == Int(queue.waits(leg, stages.movements))
-    unfold queue.waits(leg, stages.movements)
   }
 }
 
@@ -213,11 +209,7 @@ proof fn excess_shrinks(stages: Stages, first: Int, later: Int, stock: Int, coun
   claim opening.covered_in_turn(later, stock, stages.batches, count)
     <= opening.covered_in_turn(first, stock, stages.batches, count)
 
-  if count > 0 {
-    excess_shrinks(stages, first, later, stock, count - 1)
-    prove opening.request_in_turn(later, count - 1, stages.batches)
-      <= opening.request_in_turn(first, count - 1, stages.batches)
-  }
+  if count > 0 { excess_shrinks(stages, first, later, stock, count - 1) }
 }
 
 // No recipe that waits has a covered leg at a stock that has an excess in a later turn.
@@ -236,11 +228,8 @@ proof fn excess_is_the_same(stages: Stages, turn: Int, stock: Int, count: Int) {
 
   if count > 0 {
     excess_is_the_same(stages, turn, stock, count - 1)
-    prove opening.request_in_turn(turn, count - 1, stages.productions)
-      <= opening.request_in_turn(turn, count - 1, stages.batches)
     if routes[count - 1].pace is :recipe(recipe) and opening.goes_first(recipe, turn) {
       excess_shrinks(stages, recipe, turn, stock, routes.size)
-      unfold opening.meets_excess(recipe, stages.batches)
     }
   }
 }
@@ -263,9 +252,6 @@ proof fn batches_stay_put_off(stages: Stages) {
   }
 
   claim opening.leads_to_batches(stages.productions)
-
-  unfold stages.follow()
-  unfold opening.no_batch_waits(stages.batches)
 }
 
 // If a plain flow put off a unit, its stock had an excess in every recipe's turn.
@@ -281,11 +267,7 @@ proof fn excess_outlasts_the_recipes(stages: Stages, turn: Int, at: Int, count: 
   claim opening.covered_requests(routes[at].source, stages.asked, count) + Int(at < count)
     <= opening.covered_in_turn(turn, routes[at].source, stages.batches, count)
 
-  if count > 0 {
-    excess_outlasts_the_recipes(stages, turn, at, count - 1)
-    prove stages.asked[count - 1].requested
-      <= opening.request_in_turn(turn, count - 1, stages.batches)
-  }
+  if count > 0 { excess_outlasts_the_recipes(stages, turn, at, count - 1) }
 }
 
 // So nothing that it covers waits.
@@ -375,7 +357,6 @@ pub proof fn waits_stand(opening: Opening, a: Snapshot, b: Snapshot) {
   }
 
   prove opening.queue(b.movements, b.productions).requests == queue.requests
-  prove queue.has_legs_alike()
   prove every at in 0..opening.network.routes.size {
     queue.waits(at, a.movements) == queue.waits(at, b.movements)
   } by {

@@ -120,16 +120,10 @@ pub fn Ledger.top_up(edit self, network: Network, peers: Peers) {
   for turn, recipe in queue {
     invariant every done in 0..turn { @is_settled(network, queue[done]) }
 
-    spec before = self
     has_gained = @make_up_to(network, recipe, @productions[recipe].requested)
     spec made = self
     @productions[recipe].place = if has_gained { queue.size + turn } else { turn }
-    proof {
-      notes_are_free(made, self, network, recipe)
-      follows_on(before, made, self, network, peers.priority)
-      follows_on(old self, before, self, network, peers.priority)
-      stay_settled(before, self, network, peers.priority)
-    }
+    proof { notes_are_free(made, self, network, recipe) }
   }
 }
 
@@ -163,7 +157,6 @@ fn unmet_needs(network: Network, recipe: Size, left: [Int]) -> List<Size> {
   proof unfold lists_needs(needs, recipe, network.routes, network.stocks)
   var stocks = List<Size>()
   for at, need in needs {
-    invariant are_by_name(stocks, network)
     invariant every stock in stocks {
       is_short(network, recipe, stock, left) and any i in 0..at { needs[i].stock == stock }
     }

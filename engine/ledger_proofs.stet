@@ -233,18 +233,6 @@ proof fn notes_are_free(before: Ledger, now: Ledger, network: Network, recipe: I
   claim now.is_sound(network) and now.follows(before, network, network.recipes[recipe].priority)
 }
 
-pub proof fn follows_on(a: Ledger, b: Ledger, c: Ledger, network: Network, priority: Int) {
-  require b.follows(a, network, priority), c.follows(b, network, priority)
-  claim c.follows(a, network, priority)
-}
-
-proof fn stay_settled(before: Ledger, now: Ledger, network: Network, priority: Int) {
-  require now.follows(before, network, priority)
-  claim every recipe in 0..network.recipes.size {
-    if before.is_settled(network, recipe) { now.is_settled(network, recipe) }
-  }
-}
-
 proof fn unmet_needs_explain(ledger: Ledger, network: Network, recipe: Int) {
   require ledger.is_sound(network), 0 <= recipe < network.recipes.size
 

@@ -181,8 +181,6 @@ pub proof fn lists_are_linked(definition: Definition, flows: [Transfer], headers
         header.name == name and header.priority == flow.priority
       }
     }
-  } by {
-    unfold transfers_of(definition)
   }
 
   prove every at, header in headers_of(definition) {
@@ -232,8 +230,6 @@ proof fn recipe_order_moves_legs(a: [Recipe], b: [Recipe]) {
 proof fn legs_without(recipes: [Recipe], at: Int) {
   require 0 <= at < recipes.size
   claim is_permutation(all_legs(recipes), legs_of(recipes[at]) + all_legs(recipes.without(at)))
-
-  legs_around(recipes, at)
 }
 
 // What a batch of the recipe with this name takes from a stock.

@@ -247,7 +247,6 @@ proof fn serving_order_is_unique(a: [Transfer], b: [Transfer]) {
   one = in_serving_order(a)
   other = in_serving_order(b)
   permutation_distinct(one, a, flow => flow.name)
-  prove is_permutation(other, one)
   permutation_sorted(other, one, (x, y) => is_served_before(x, y))
 }
 

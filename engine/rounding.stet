@@ -167,7 +167,6 @@ fn meets_excess(network: Network, cutoffs: [Int?], recipe: Size, left: [i128]) -
     route.is_leg_of(recipe) and is_covered(network, at, cutoffs) and left[route.source] < 0
   }
 
-  proof unfold lists_legs(network.recipes[recipe].legs, recipe, network.routes)
   for leg in network.recipes[recipe].legs {
     if is_covered(network, leg, cutoffs) and left[network.routes[leg].source] < 0 { return true }
   }
@@ -378,8 +377,6 @@ fn find_cutoffs(
       } else {
         covering.demand_grows(opening, route.source, cutoff, route.priority, count, count)
       }
-    } else {
-      covering.demand_grows(opening, route.source, route.priority, Int.max_value(), count, count)
     }
   }
 

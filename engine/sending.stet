@@ -83,7 +83,6 @@ fn serve_plain(network: Network, start: Size, stop: Size, edit ledger: Ledger) {
   var first = start
   while first < stop {
     invariant start <= first <= stop and is_between_tiers(routes, first)
-    invariant ledger.is_sound(network) and ledger.has_served(network, first)
 
     end = tier_end(network.routes, first)
     serve_tier(network, first, end, edit ledger)

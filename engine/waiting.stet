@@ -39,13 +39,12 @@ pub fn wait_if_crowded(
   }
 
   var first: Size = 0
-  proof waiting_starts(queue, movements, productions)
   while first < network.routes.size {
     invariant first <= network.routes.size and is_between_priorities(network.routes, first)
+
+    // Each pass counts one more priority, and leaves the less urgent untouched.
     invariant is_tally(queue, room, movements, first)
-    invariant queue.allows(movements, productions)
       and has_reached(queue, first, movements, productions)
-    invariant only_requests_differ(old movements, movements, old productions, productions)
 
     end = network.priority_end(first)
     room.count(network, first, end, movements, queue)
@@ -53,8 +52,6 @@ pub fn wait_if_crowded(
     take_turns(network, turns, edit room, edit movements, edit productions, queue, proof_only(end))
     first = end
   }
-
-  proof waiting_ends(queue, movements, productions)
 }
 
 fn least_urgent_outflows(network: Network) -> List<Int> {
@@ -62,17 +59,11 @@ fn least_urgent_outflows(network: Network) -> List<Int> {
 
   var priorities = List.filled(network.stocks.size, Int.min_value())
   for at, route in network.routes {
-    invariant priorities.size == network.stocks.size
     invariant every stock, priority in priorities {
       priority == Int.min_value()
         or (not network.stocks[stock].may_go_negative and any i in 0..at {
           network.routes[i].source == stock and network.routes[i].priority == priority
         })
-    }
-
-    invariant every i in 0..at {
-      source = network.routes[i].source
-      network.stocks[source].may_go_negative or network.routes[i].priority <= priorities[source]
     }
 
     if not network.stocks[route.source].may_go_negative {
@@ -222,9 +213,8 @@ fn take_turns(
   claim only_requests_differ(old movements, movements, old productions, productions)
 
   for done, at in turns {
-    invariant is_tally(queue, room, movements, end) and queue.allows(movements, productions)
+    // A turn changes nothing that an earlier one went by, so those that have waited stay right.
     invariant are_pending(queue, turns, done, end, movements, productions)
-    invariant only_requests_differ(old movements, movements, old productions, productions)
 
     spec before = movements
     spec made = productions
@@ -235,8 +225,6 @@ fn take_turns(
 
     proof turn_ends(queue, turns, done, end, before, made, movements, productions)
   }
-
-  proof turns_are_over(queue, turns, end, movements, productions)
 }
 
 // Puts off a unit of a plain flow, or a batch of a leg's recipe.
@@ -263,9 +251,7 @@ fn put_off_one(
 
   :recipe(recipe) = network.routes[at].pace else {
     room.lower(network, at, 1, edit movements, queue, end)
-    spec lowered = movements
     movements[at].put_off += 1
-    proof tally_stands(queue, room, lowered, movements, end)
     return
   }
 

@@ -151,16 +151,6 @@ spec fn are_pending(
   }
 }
 
-proof fn waiting_starts(queue: Queue, movements: [Movement], productions: [Production]) {
-  require queue.starts_with(movements, productions)
-  claim has_reached(queue, 0, movements, productions)
-}
-
-proof fn waiting_ends(queue: Queue, movements: [Movement], productions: [Production]) {
-  require has_reached(queue, queue.opening.network.routes.size, movements, productions)
-  claim queue.leads_to(movements, productions)
-}
-
 proof fn one_asks_less(queue: Queue, before: [Movement], now: [Movement], at: Int, count: Int) {
   spec routes = queue.opening.network.routes
 
@@ -180,14 +170,6 @@ proof fn one_asks_less(queue: Queue, before: [Movement], now: [Movement], at: In
   }
 
   if count > 0 { one_asks_less(queue, before, now, at, count - 1) }
-}
-
-proof fn tally_stands(queue: Queue, room: Room, before: [Movement], now: [Movement], count: Int) {
-  require is_tally(queue, room, before, count), now.size == before.size, count > 0
-  require every at in 0..now.size { now[at].requested == before[at].requested }
-  claim is_tally(queue, room, now, count)
-
-  one_asks_less(queue, before, now, 0, count)
 }
 
 // The route has the priority that stops at `end`, and only those before it have waited.
@@ -246,13 +228,8 @@ proof fn crowd_is_tallied(
       queue.is_crowded(other, movements) == room.is_crowded(route)
     }
   } by {
-    covering.legs_are_alike(queue, at, other, movements)
     turn_is_tallied(queue, at, route.source, end, movements, productions, movements.size)
-    unfold are_least_urgent(room.least_urgent, network)
-    unfold queue.is_crowded(other, movements)
   }
-
-  unfold queue.waits(at, movements)
 }
 
 proof fn turns_are_in_order(queue: Queue, turns: [Turn], routes: [Size], first: Int, end: Int) {
@@ -260,15 +237,6 @@ proof fn turns_are_in_order(queue: Queue, turns: [Turn], routes: [Size], first: 
   require every turn in turns { first <= turn.route < end and is_turn(queue, turn) }
   require turns.all_distinct(turn => turn.route), turns.sorted((a, b) => waits_before(a, b))
   claim are_turns(queue, routes, end)
-
-  prove every later in 0..turns.size {
-    every turn in 0..later {
-      queue.place(routes[turn]).is_before(queue.place(routes[later]))
-    }
-  } by {
-    prove not waits_before(turns[later], turns[turn]) and turns[later].route != turns[turn].route
-    prove is_turn(queue, turns[later]) and is_turn(queue, turns[turn])
-  }
 }
 
 // The route by which this one's turn goes.
@@ -306,14 +274,12 @@ proof fn turns_are_listed(
 
   claim are_pending(queue, turns, 0, end, movements, productions)
 
-  unfold has_reached(queue, first, movements, productions)
   prove every at in first..end {
     if queue.waits(at, movements) {
       any turn in 0..turns.size { move_together(routes, turns[turn], at) }
     }
   } by {
     lead = leader(network, at)
-    covering.legs_are_alike(queue, lead, at, movements)
     crowd_is_tallied(queue, lead, end, room, movements, productions)
   }
 }
@@ -338,8 +304,6 @@ proof fn turn_starts(
   claim queue.may_wait(at) and queue.cut(at, movements, productions) == 0
   claim queue.waits(at, movements) == meets_crowd(room, network, at)
 
-  unfold are_turns(queue, turns, end)
-  unfold are_pending(queue, turns, done, end, movements, productions)
   crowd_is_tallied(queue, at, end, room, movements, productions)
 }
 
@@ -369,23 +333,12 @@ proof fn turn_ends(
 
   claim are_pending(queue, turns, done + 1, end, movements, productions)
 
-  unfold are_turns(queue, turns, end)
   prove every at in 0..routes.size {
     if move_together(routes, next, at) {
       at < end
         and queue.place(at) == queue.place(next)
         and queue.waits(at, before) == queue.waits(next, before)
     }
-  } by {
-    covering.legs_are_alike(queue, next, at, before)
-  }
-
-  prove every at in 0..routes.size {
-    movements[at].requested <= before[at].requested
-      and (movements[at].requested == before[at].requested or queue.place(at) == queue.place(next))
-  } by {
-    covering.cut_is_in_units(queue, at, before, batches)
-    covering.cut_is_in_units(queue, at, movements, productions)
   }
 
   prove every at in 0..routes.size {
@@ -394,18 +347,4 @@ proof fn turn_ends(
   } by {
     covering.less_is_no_more_crowded(queue, at, before, movements)
   }
-
-  unfold are_pending(queue, turns, done, end, before, batches)
-}
-
-proof fn turns_are_over(
-  queue: Queue,
-  turns: [Size],
-  end: Int,
-  movements: [Movement],
-  productions: [Production],
-) {
-  require queue.allows(movements, productions)
-  require are_pending(queue, turns, turns.size, end, movements, productions)
-  claim has_reached(queue, end, movements, productions)
 }

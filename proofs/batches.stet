@@ -382,5 +382,4 @@ proof fn putting_off_by_name(model: Model, definition: Definition, at: Int, peri
   batches_wanted_by_name(model, definition, at, period)
   batch_request_by_name(model, definition, at, period)
   any_excess_by_name(model, definition, at, period)
-  unfold model.puts_off_batch(definition, definition.recipes[at], period)
 }

@@ -135,7 +135,6 @@ pub proof fn units_wait_in_turn(model: Model, definition: Definition, at: Int, p
   flow_bid_by_name(model, definition, at, period)
   crowding_by_name(model, definition, route, period)
   unfold model.bid(definition, flow, period)
-  unfold model.flow_waits(definition, flow, period)
   unfold queue.waits(route, movements)
 }
 
@@ -279,7 +278,6 @@ proof fn bid_by_name(model: Model, definition: Definition, route: Int, period: I
   claim model.is_bid_of(model.bid(definition, flow, period), route, period)
 
   recipe_by_name(model, definition, route)
-  unfold model.bid(definition, flow, period)
   if find_recipe(definition, flow) is some(own) {
     recipe_bid_by_name(model, definition, own, route, period)
     return
@@ -460,7 +458,6 @@ proof fn batches_wait_in_turn(model: Model, definition: Definition, at: Int, per
   movements = model.history[period + 1].movements
   bid = model.recipe_bid(definition, recipe, period)
   leg = model.network.recipes[built].legs[0]
-  unfold assembly.lists_legs(model.network.recipes[built].legs, built, routes)
   route_waits(model, leg, period)
   recipe_bid_by_name(model, definition, at, leg, period)
   prove every route, flow in model.network.flows {
@@ -470,8 +467,5 @@ proof fn batches_wait_in_turn(model: Model, definition: Definition, at: Int, per
     leg_crowding_by_name(model, definition, at, route, period)
   }
 
-  prove model.recipe_waits(definition, recipe, period) == queue.waits(leg, movements) by {
-    unfold model.recipe_waits(definition, recipe, period)
-    unfold queue.waits(leg, movements)
-  }
+  prove model.recipe_waits(definition, recipe, period) == queue.waits(leg, movements)
 }
