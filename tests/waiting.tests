@@ -113,6 +113,16 @@ test "a recipe waits if any of its sources is crowded, and that frees the others
   expect shortfalls(model, "bike").is_empty() and sent(model, "spares") == [2]
 }
 
+test "a stock is crowded by exact counts, at the ends of the priorities and of 64 bits" {
+  whole = 9_000_000_000_000_000_000
+  (urgent, last) = (Int.min_value(), Int.max_value())
+  (level, count, request) = each((whole + 1, 1, 1), (whole, 1, 0), (Int.max_value(), 40, 0))
+  flows = List.filled_by(count, n => plain("{n}", "stock", F64(whole), urgent))
+    + [plain("half", "stock", 0.5, last - 1), plain("idle", "stock", 0.0, last)]
+  model = finished(plan([("stock", level)], [], flows))
+  expect requested(model, "half") == [request] and still_due(model, "half") == [1 - request]
+}
+
 test "what's denied to an urgent flow ahead of its rate stays due" (seed: u64) {
   var rng = random.new(seed)
   quarters = List.filled_by(1 + rng.below(8), _ => rng.below(12))
@@ -120,12 +130,18 @@ test "what's denied to an urgent flow ahead of its rate stays due" (seed: u64) {
     plain("{n}", "depot", F64(quarters[n]) / 4.0, rng.below(3))
   })
 
-  box = recipe("box", F64(rng.below(8)) / 4.0, [("depot", 1 + rng.below(3))], rng.below(3))
+  box_rate = rng.below(8)
+  box = recipe("box", F64(box_rate) / 4.0, [("depot", 1 + rng.below(3))], rng.below(3))
   others: List<Flow> = [plain("shop", "depot", 5.0, 3), supply("depot", F64(rng.below(40)) / 4.0)]
   model = finished(plan([("depot", rng.below(5))], [box], flows + others, 30))
   for n, rate in quarters {
     for row in model.flow("{n}") {
       expect row.sent == row.requested or row.requested * 4 <= rate or row.still_due > 0
     }
+  }
+
+  for row in model.recipe("box") {
+    expect row.made == row.requested or row.requested * 4 <= box_rate or row.still_due > 0
+    expect row.still_due <= 2
   }
 }
