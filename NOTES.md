@@ -35,11 +35,11 @@ None.
   share a name. Legs are flows, so no two recipes may have legs of one name.
 - A shortfall is reported and dropped, even if it includes a unit that had been put off. A model
   that wants back orders keeps them in a stock.
-- A unit or a batch that's put off waits for a period in which its rate has a fraction, so it may
-  still be due when the run ends.
-- What's put off, and what's crowded, go by requests. A leg's request counts in full, even if another
-  stock then holds its recipe back.
-- A batch that waits doesn't give back a unit or a batch that was put off to make room for it.
+- A unit or a batch that's put off, or waits, is only asked for in a period in which its rate has a
+  fraction, so it may still be due when the run ends.
+- What's put off, and what's crowded, go by requests. A leg's request counts in full, even if
+  another stock then holds its recipe back.
+- A turn is never taken back. A batch that's put off stays so, even if a later turn leaves room.
 - A recipe's rate is counted in billionths before it's rounded up and checked against 2^63.
 - A leg is held back whenever its recipe is, even if its own source is unprotected or has plenty.
 - A shift has to be exactly whole, so the host rounds a computed cell such as 0.1 * 3 * 10.

@@ -41,8 +41,8 @@ arithmetic, comparisons, curves and `choose`, which is IF.
 In each period:
 1. Every rate is computed from the state in which the period opened. Fractions carry over, so a rate
    of 2.5 asks for 3, 2, 3, 2. A negative rate asks for nothing.
-   Rounding alone never makes a shortage, and in a real one a request that was rounded up may
-   [wait](#waiting).
+   Rounding alone never makes a shortage, unless a recipe is [overdue](#recipes). In a real one, a
+   request that was rounded up may [wait](#waiting).
 2. A protected stock gives out at most what it opened with, lowest priority number first. Equal
    priorities share in proportion to their requests, and take turns at the odd units.
 3. Units whose delay is over reach their target. They count in its closing level, and can leave in
@@ -223,12 +223,13 @@ These are proved for every model, as the host declared it, and every series of r
   rates, rounded half up.
 - **Rounding.** A covered plain flow gets all that it requests, and so does a recipe whose protected
   sources all cover it. A request leaves out any unit or batch that's put off. Those are put off
-  exactly as [Rounding](#rounding) and [Recipes](#recipes) say, and never for an unprotected stock.
-- **Waiting.** Units and batches wait exactly as [Waiting](#waiting) says. If its stock has a less
-  urgent outflow, a plain flow that's held back either requested no more than its rate, or has a unit
-  still due. So it is with a recipe, if one of its bottlenecks has a less urgent outflow.
+  exactly as [Rounding](#rounding), [Recipes](#recipes) and [Waiting](#waiting) say, and never for
+  an unprotected stock.
+- **Waiting.** If its stock has a less urgent outflow, a plain flow that's held back either
+  requested no more than its rate, or has a unit still due. So it is with a recipe, if one of its
+  bottlenecks has a less urgent outflow.
 - **Batches.** A recipe's legs all request the same whole number of batches, and all send the same.
-  It never has more than two batches still due.
+  A recipe never has more than two batches still due.
 - **Bottlenecks.** A recipe is held back only if it has a bottleneck. Those that are listed are just
   the protected sources that had too little for another batch once its priority was served, in name
   order.

@@ -1,6 +1,6 @@
 // Keeps rounding from making a shortage. Each flow rounds its own request, so flows whose rates fit
 // in a stock may together ask for more than it has. The excess is put off to a later period:
-// first whole batches of recipes, and then units of plain flows.
+// first whole batches of recipes, and then units of plain flows. An overdue recipe puts off none.
 
 part rounding_proofs
 

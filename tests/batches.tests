@@ -1,4 +1,4 @@
-// Rounding a recipe's rate to whole batches never makes a shortage.
+// Rounding a recipe's rate to whole batches never makes a shortage, until it's overdue.
 
 import ../definition { Input, Recipe }
 import ../stockflow { RecipePeriod, Shortfall }
