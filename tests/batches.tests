@@ -2,7 +2,7 @@
 
 import ../definition { Input, Recipe }
 import ../stockflow { RecipePeriod, Shortfall }
-import ./workshop { finished, made, plain, plan, recipe, sent, shortfalls, supply }
+import ./shorthand { finished, made, plain, plan, recipe, sent, shortfalls, supply }
 
 const put_off = RecipePeriod { requested: 0, made: 0, still_due: 1 }
 const served = RecipePeriod { requested: 1, made: 1, still_due: 0 }

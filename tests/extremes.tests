@@ -3,23 +3,14 @@
 import ../definition {
   Curve, Definition, EarlierLevel, Flow, Input, NameInPeriod, Point, Stock, Term,
 }
-import ../stockflow { Model, Shortfall }
+import ../stockflow { Shortfall }
+import ./shorthand { finished, requested, sent }
 
 const well = Stock { name: "from", may_go_negative: true }
 const sink = Stock { name: "to" }
 
 fn flow(number: Int, take rate: List<Term>) -> Flow {
   Flow { name: "{number}", source: "from", target: "to", rate }
-}
-
-fn finished(definition: Definition) -> Model {
-  var model = Model(definition)
-  model.run()
-  model
-}
-
-fn requests(model: Model, number: Int) -> List<Int> {
-  model.flow("{number}").map(row => row.requested)
 }
 
 test "each of a thousand curves and inputs is found by its name" {
@@ -32,7 +23,7 @@ test "each of a thousand curves and inputs is found by its name" {
     inputs: numbers.reversed().map(n => Input { name: "{n}", values: [F64(n)] }),
   })
 
-  for n in numbers { expect requests(model, n) == [1001 * n] }
+  for n in numbers { expect requested(model, "{n}") == [1001 * n] }
 }
 
 test "each of a curve's thousand segments is straight" {
@@ -44,7 +35,7 @@ test "each of a curve's thousand segments is straight" {
     curves: [Curve { name: "bowl", points }],
   })
 
-  expect requests(model, 0) == List.filled_by(1000, n => n * n + (n + 1) * (n + 1))
+  expect requested(model, "0") == List.filled_by(1000, n => n * n + (n + 1) * (n + 1))
 }
 
 test "an order that a curve meets in full never counts as more than its capacity" {
@@ -70,7 +61,7 @@ test "a curve may start at a huge number that stands for no limit" {
     curves: [Curve { name: "reorder", points }],
   })
 
-  expect requests(model, 0) == [105]
+  expect requested(model, "0") == [105]
 }
 
 test "each delay up to a thousand periods is kept exactly" {
@@ -113,8 +104,7 @@ test "equal flows take turns at a single unit, in the order of their names' byte
   })
 
   for turn, name in in_turn {
-    expect model.flow(name).map(row => row.sent)
-      == List.filled_by(in_turn.size, period => Int(period == turn))
+    expect sent(model, name) == List.filled_by(in_turn.size, period => Int(period == turn))
   }
 }
 
@@ -126,7 +116,7 @@ fn requests_at(rates: [F64]) -> List<Int> {
     inputs: [Input { name: "rate", values: rates }],
   })
 
-  requests(model, 0)
+  requested(model, "0")
 }
 
 test "a rate is rounded to the nearest billionth, and no finer" {

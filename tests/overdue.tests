@@ -1,7 +1,7 @@
 // A recipe with two batches still due puts off no more.
 
 import ../definition { Flow, Input }
-import ./workshop { finished, made, plain, plan, recipe, sent, shortfalls, supply }
+import ./shorthand { finished, made, plain, plan, recipe, sent, shortfalls, supply }
 
 const bike = recipe("bike", 0.5, [("wheels", 2)])
 

@@ -2,7 +2,7 @@
 
 import ../definition { Definition, Flow, Input, Leg, NameInPeriod, Recipe, Stock }
 import ../stockflow { FlowPeriod, Model, Shortfall }
-import ./workshop { finished, leg, made, plain, plan, recipe, sent, shortfalls, supply }
+import ./shorthand { arrived, finished, leg, made, plain, plan, recipe, sent, shortfalls, supply }
 
 fn cutting() -> Definition {
   legs: List<Leg> = [leg("good", "sheet", 19), leg("scrap", "sheet", 1), leg("wear", "blades", 1)]
@@ -97,7 +97,7 @@ test "a leg has shipments under way, and formulas read it, like any flow" {
     Flow { ..plain("count", "well", 0.0), rate: [:in_transit("pack stock")] },
   ]
   model = finished(plan([("stock", 10)], [pack], flows, 4))
-  expect model.flow("pack stock").map(row => row.arrived) == [5, 0, 6, 3]
+  expect arrived(model, "pack stock") == [5, 0, 6, 3]
   expect sent(model, "echo") == [0, 6, 3, 0] and sent(model, "count") == [5, 6, 9, 3]
 }
 

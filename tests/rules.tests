@@ -4,7 +4,7 @@ import random
 import ../definition { Definition, Flow, Input, Problem, Recipe }
 import ../stockflow { FlowPeriod, Model, RecipePeriod, RecipeShortfall, Shortfall }
 import ./samples { Shape, all_flows }
-import ./workshop
+import ./shorthand
 
 // At the larger scale, many runs overflow.
 const scales: List<Int> = [1, Int.max_value() / 60]
@@ -98,10 +98,10 @@ test "so it is of several faulty recipes and legs" (seed: u64) {
   var definition = samples.definition(edit rng, :workshop)
   for n in 0..3 {
     name = "extra {n}"
-    recipe = workshop.recipe(name, 1.0, [("part 0", 1)])
+    recipe = shorthand.recipe(name, 1.0, [("part 0", 1)])
     faults: List<List<Recipe>> = [
-      [workshop.recipe(name, 1.0, [("part 0", 0), ("part 1", 0), ("nowhere", 1)])],
-      [workshop.recipe(name, 1.0, [("part 0", 1), ("part 0", 2), ("part 1", 1), ("part 1", 0)])],
+      [shorthand.recipe(name, 1.0, [("part 0", 0), ("part 1", 0), ("nowhere", 1)])],
+      [shorthand.recipe(name, 1.0, [("part 0", 1), ("part 0", 2), ("part 1", 1), ("part 1", 0)])],
       [Recipe { ..recipe, rate: [] }],
       [Recipe { ..recipe, legs: [] }],
       [recipe, Recipe { ..recipe, legs: [] }],

@@ -2,7 +2,7 @@
 
 import ../definition { Definition, Flow, Input, Leg, NameInPeriod, Stock }
 import ../stockflow { Model }
-import ./workshop { finished, made, plan, recipe, sent }
+import ./shorthand { arrived, finished, made, plan, recipe, sent }
 
 // The flow ship takes 10 in each period from a supplier to a shop.
 fn shipping(late: [F64], delay: Int = 1) -> Definition {
@@ -23,55 +23,52 @@ fn shipping(late: [F64], delay: Int = 1) -> Definition {
   }
 }
 
-fn arrived(model: Model, name: Str = "ship") -> List<Int> {
-  model.flow(name).map(row => row.arrived)
-}
-
-fn in_transit(model: Model, name: Str = "ship") -> List<Int> {
-  model.flow(name).map(row => row.in_transit)
-}
+fn in_transit(model: Model, name: Str) -> List<Int> { model.flow(name).map(row => row.in_transit) }
 
 fn ship_in(period: Int) -> NameInPeriod { NameInPeriod { name: "ship", period } }
 
 test "a longer lead time leaves a gap, and an edit only moves what's sent from then on" {
   var model = finished(shipping([0.0, 0.0, 2.0, 2.0, 2.0, 2.0, 2.0]))
-  expect arrived(model) == [0, 10, 10, 0, 0, 10, 10]
-  expect in_transit(model) == [10, 10, 10, 20, 30, 30, 30]
+  expect arrived(model, "ship") == [0, 10, 10, 0, 0, 10, 10]
+  expect in_transit(model, "ship") == [10, 10, 10, 20, 30, 30, 30]
   expect model.levels("shop", 6) == [40] and model.held_back("ship").is_empty()
 
   model.set_input("late", 3, [3.0, 3.0, 3.0, 3.0])
   expect model.computed() == 3
   model.run()
-  expect arrived(model) == [0, 10, 10, 0, 0, 10, 0] and in_transit(model)[6] == 40
+  expect arrived(model, "ship") == [0, 10, 10, 0, 0, 10, 0] and in_transit(model, "ship")[6] == 40
 }
 
 test "a negative shift shortens the delay, down to none" {
   model = finished(shipping([-2.0, -1.0, 0.0, 0.0, 0.0], delay: 2))
-  expect arrived(model) == [10, 0, 10, 0, 10] and in_transit(model) == [0, 10, 10, 20, 20]
+  expect arrived(model, "ship") == [10, 0, 10, 0, 10]
+    and in_transit(model, "ship") == [0, 10, 10, 20, 20]
 }
 
 test "what's under way at the start isn't shifted" {
   var definition = shipping(List.filled(6, 3.0), delay: 2)
   definition.flows[0].under_way = [4, 5]
   model = finished(definition)
-  expect arrived(model) == [4, 5, 0, 0, 0, 10] and in_transit(model) == [15, 20, 30, 40, 50, 50]
+  expect arrived(model, "ship") == [4, 5, 0, 0, 0, 10]
+    and in_transit(model, "ship") == [15, 20, 30, 40, 50, 50]
 }
 
 test "shipments may overtake others, or arrive with them and with what was under way" {
   var definition = shipping([1.0, -1.0, -2.0, -2.0, 0.0], delay: 2)
   definition.flows[0].rate = [:number(10.0), :period, :apply(:power)]
-  expect arrived(finished(definition)) == [0, 0, 110, 1001, 0]
+  expect arrived(finished(definition), "ship") == [0, 0, 110, 1001, 0]
 
   definition.flows[0].under_way = [4, 5]
   definition.inputs[0].values[..2].fill(-2.0)
-  expect arrived(finished(definition)) == [5, 15, 100, 1000, 0]
+  expect arrived(finished(definition), "ship") == [5, 15, 100, 1000, 0]
 }
 
 test "a formula sees a late shipment in transit" {
   var definition = shipping([0.0, 0.0, 2.0, 2.0, 2.0, 2.0])
   definition.flows[0].rate = [:number(20.0), :in_transit("ship"), :apply(:subtract)]
   model = finished(definition)
-  expect sent(model, "ship") == [20, 0, 20, 0, 0, 0] and arrived(model) == [0, 20, 0, 0, 0, 20]
+  expect sent(model, "ship") == [20, 0, 20, 0, 0, 0]
+    and arrived(model, "ship") == [0, 20, 0, 0, 0, 20]
 }
 
 test "several flows may name one shift, and a formula may read it" {
@@ -84,7 +81,7 @@ test "several flows may name one shift, and a formula may read it" {
   })
 
   model = finished(definition)
-  expect arrived(model) == [0, 0, 10, 10] and arrived(model, "air") == [0, 1, 0, 2]
+  expect arrived(model, "ship") == [0, 0, 10, 10] and arrived(model, "air") == [0, 1, 0, 2]
 }
 
 fn bikes(late: [F64]) -> Definition {
@@ -116,7 +113,7 @@ test "a shift that can't be used stops the run, even if nothing is sent, until i
   definition.flows[0].rate = [:number(0.0)]
   var model = Model(definition)
   expect model.run() fails :bad_shift(ship_in(2))
-  expect arrived(model) == [0, 0]
+  expect arrived(model, "ship") == [0, 0]
   model.set_input("late", 2, [1.0])
   model.run()
   expect model.computed() == 4
@@ -136,13 +133,13 @@ const two_to_the_63 = 9_223_372_036_854_775_808.0
 test "what's due after the last period stays in transit, however large the shift" {
   far = each(1.0e300, F64.max_value(), two_to_the_63, two_to_the_63 - 1024.0, 1.0e12, 1.0)
   model = finished(shipping([0.0, far, far]))
-  expect arrived(model) == [0, 10, 0] and in_transit(model) == [10, 10, 20]
+  expect arrived(model, "ship") == [0, 10, 0] and in_transit(model, "ship") == [10, 10, 20]
 }
 
 test "a huge delay and a huge shift add up exactly" {
   back = 1024.0 - two_to_the_63
   delay = Int.max_value() - 1022
-  expect arrived(finished(shipping([back, -back, 0.0], delay))) == [0, 10, 0]
+  expect arrived(finished(shipping([back, -back, 0.0], delay)), "ship") == [0, 10, 0]
   expect finished(shipping([back], delay - 2)) fails :bad_shift(ship_in(0))
   expect finished(shipping([-two_to_the_63], Int.max_value())) fails :bad_shift(ship_in(0))
 }

@@ -3,7 +3,9 @@
 import random
 import ../definition { Flow, Input, Recipe }
 import ../stockflow { Model, RecipePeriod, Shortfall }
-import ./workshop { finished, made, plain, plan, recipe, sent, shortfalls, supply }
+import ./shorthand {
+  finished, made, plain, plan, recipe, requested, sent, shortfalls, still_due, supply,
+}
 
 const clinics = List.filled_by(100, n => "clinic {n}")
 
@@ -11,10 +13,6 @@ fn depot_with(recipes: [Recipe], flows: [Flow], shop_priority: Int = 1) -> Model
   others: List<Flow> = [plain("shop", "depot", 10.0, shop_priority), supply("depot", 9.0)]
   finished(plan([("depot", 9)], recipes, flows + others, 100))
 }
-
-fn requested(model: Model, name: Str) -> List<Int> { model.flow(name).map(row => row.requested) }
-
-fn still_due(model: Model, name: Str) -> List<Int> { model.flow(name).map(row => row.still_due) }
 
 fn short_periods(model: Model, name: Str) -> List<Int> {
   model.held_back(name).map(short => short.period)

@@ -1,4 +1,4 @@
-// Shorthand for models with recipes.
+// Shorthand for building the tests' models, and for reading their results.
 
 import ../definition { Definition, Flow, Leg, Recipe, Stock }
 import ../stockflow { Model }
@@ -29,6 +29,11 @@ pub fn plain(name: Str, source: Str, rate: F64, priority: Int = 0) -> Flow {
   Flow { name, source, target: "sink", rate: [:number(rate)], priority }
 }
 
+// A plain flow whose rate is the input with its own name.
+pub fn driven(name: Str, source: Str, priority: Int = 0) -> Flow {
+  Flow { ..plain(name, source, 0.0, priority), rate: [:input(name)] }
+}
+
 pub fn supply(target: Str, rate: F64) -> Flow {
   Flow { ..plain("{target} supply", "well", rate), target }
 }
@@ -39,9 +44,19 @@ pub fn finished(definition: Definition) -> Model {
   model
 }
 
-pub fn made(model: Model, name: Str) -> List<Int> { model.recipe(name).map(row => row.made) }
+pub fn requested(model: Model, name: Str) -> List<Int> {
+  model.flow(name).map(row => row.requested)
+}
 
 pub fn sent(model: Model, name: Str) -> List<Int> { model.flow(name).map(row => row.sent) }
+
+pub fn arrived(model: Model, name: Str) -> List<Int> { model.flow(name).map(row => row.arrived) }
+
+pub fn still_due(model: Model, name: Str) -> List<Int> {
+  model.flow(name).map(row => row.still_due)
+}
+
+pub fn made(model: Model, name: Str) -> List<Int> { model.recipe(name).map(row => row.made) }
 
 // Each held-back period, as "period: batches short, bottlenecks".
 pub fn shortfalls(model: Model, name: Str, first: Int = 0) -> List<Text> {
