@@ -25,7 +25,7 @@ test "a name is declared once for each kind of part" {
   expect network([Flow { ..drain, name: "upper" }]).routes.size == 1
 }
 
-test "that goes for curves and inputs too" {
+test "a curve or an input that's declared twice is refused" {
   empty = Definition { periods: 0, stocks: [], flows: [] }
   flat = Curve { name: "flat", points: [Point { x: 0.0, y: 0.0 }] }
   rain = Input { name: "rain", values: [] }

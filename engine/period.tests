@@ -51,7 +51,7 @@ test "a level that's too large to count is reported with its period" {
   )
 }
 
-test "so is a rate" {
+test "a rate that's too large to count is reported with its period" {
   expect levels_after(1, stocks_with(1), [flow("a", "b", 1.0e19)]) fails :bad_rate(NameInPeriod {
     name: "a to b",
     period: 0,

@@ -38,7 +38,7 @@ test "a batch is put off for a less urgent flow, but only if that's covered" {
   expect uncovered.held_back("loose") == [Shortfall { period: 0, units: 6 }]
 }
 
-test "a recipe that isn't covered puts nothing off" {
+test "an uncovered recipe is held back at once, if its stock has no less urgent outflow" {
   model = finished(plan([("stock", 4)], [box()]))
   expect model.recipe("box") == [short] and shortfalls(model, "box") == ["0: 1 short, stock"]
 }
@@ -52,7 +52,7 @@ test "of two equal recipes, the later name is put off" {
   expect outcomes(10, box("a"), box("b")) == [served, put_off]
 }
 
-test "before that comes the request that's furthest above what's due, and then the less urgent" {
+test "the batch that's furthest above what's due is put off first, and then the less urgent" {
   expect outcomes(11, box("a"), box("b", 0.6, 1)) == [put_off, served]
   expect outcomes(10, box("a", 0.5, 1), box("b")) == [put_off, served]
 }
@@ -64,14 +64,14 @@ test "batches are put off before units are" {
   expect model.held_back("loose").is_empty()
 }
 
-test "the excess that remains is put off from plain flows" {
+test "an excess that remains after the recipes' turns is put off from plain flows" {
   flows = ["a", "b", "c"].map(name => plain(name, "stock", 0.5))
   model = finished(plan([("stock", 2)], [recipe("box", 0.5, [("stock", 1)])], flows))
   expect model.recipe("box") == [put_off]
   expect flows.map(flow => model.flow(flow.name)[0].requested) == [1, 1, 0]
 }
 
-test "one covered leg is enough, and the batch that's put off frees every source" {
+test "one covered leg is enough to put a batch off, which frees every source" {
   both = recipe("b", 0.5, [("stock", 10), ("tape", 2), ("empty", 1)])
   model = finished(plan([("stock", 10), ("tape", 1), ("empty", 0)], [box("a"), both]))
   expect model.recipe("b") == [put_off] and model.recipe("a") == [served]
@@ -84,7 +84,7 @@ test "cash divided by a price fits" {
   expect model.recipe("buy") == [RecipePeriod { requested: 2, made: 2, still_due: 1 }]
 }
 
-test "a whole rate isn't lowered" {
+test "a recipe's whole rate isn't lowered in deciding what's covered" {
   // Lowered, the leg's rate would leave room for both halves.
   whole = recipe("whole", 1.0, [("stock", 1_000_000_000)])
   flows = ["a", "b"].map(name => plain(name, "stock", 0.5, 1))

@@ -146,7 +146,7 @@ test "a level may reach either end of 64 bits, and one more unit stops the run" 
   expect finished(trickle(0, most - 1)) fails :stock_overflow(to)
 }
 
-test "so may what's in transit" {
+test "what's in transit may reach the end of 64 bits, and one more unit stops the run" {
   var definition = trickle(0, 0)
   definition.flows[0].delay = 3
   definition.flows[0].under_way = [0, 0, Int.max_value() - 2]

@@ -16,7 +16,7 @@ test "an urgent recipe doesn't stop beside an idle stock" {
   expect rows.map(row => row.still_due) == [0, 0, 1, 1, 2, 1, 1, 0, 0, 0]
 }
 
-test "a less urgent flow doesn't keep a recipe waiting for good" {
+test "a less urgent flow doesn't have a recipe put its batch off for good" {
   flows: List<Flow> = [plain("loose", "stock", 10.0, 1), supply("stock", 10.0)]
   model = finished(plan([("stock", 15)], [recipe("box", 0.5, [("stock", 10)])], flows, 100))
   expect made(model, "box").sum() == 50 and made(model, "box").find(1) == 3
@@ -37,7 +37,7 @@ test "a recipe that's left with an odd part is held back, and piles up no back o
   expect made(model, "bike")[60..].sum() == 21
 }
 
-test "even cash divided by a price is rounded up" {
+test "an overdue recipe's rate is rounded up, even if it's cash divided by a price" {
   var buy = recipe("buy", 0.0, [("cash", 30)])
   buy.rate = [:level("cash"), :number(30.0), :apply(:divide)]
   model = finished(plan([("cash", 80)], [buy], [supply("cash", 60.0)], 4))

@@ -126,7 +126,7 @@ test "a recipe's rate stops a run, and the periods before can still be read" {
   })
 }
 
-test "it's the rate rounded up, times each leg's units, that has to be below 2^63" {
+test "a recipe's rate, rounded up and times each leg's units, has to be below 2^63" {
   huge = [("stock", 1 << 62)]
   expect made(finished(plan(huge, [recipe("a", 1.0, huge)])), "a") == [1]
   expect finished(plan(huge, [recipe("a", 1.000_000_001, huge)])) fails :bad_rate(_)
@@ -194,7 +194,7 @@ test "shares are exact near the end of 64 bits" {
   expect made(model, "b") == [500_000_000_000_000_000] and model.levels("stock") == [1]
 }
 
-test "requests may add up to more than 64 bits hold" {
+test "recipes' requests may add up to more than 64 bits hold" {
   recipes = List.filled_by(40, n => recipe(n.zero_pad(2), 9.0e18, [("x", 1), ("y", 1)]))
   level = 4_000_000_000_000_000_001
   model = finished(plan([("x", level + 1), ("y", level)], recipes))

@@ -69,7 +69,7 @@ test "equal flows whose rates don't fit are all rationed" {
   }
 }
 
-test "three thirds fit" {
+test "three thirds of a stock fit in it" {
   third: List<Term> = [:level("stock"), :number(3.0), :apply(:divide)]
   flows = ["a", "b", "c"].map(name => Flow { ..plain(name, "stock", 0.0), rate: third })
   model = finished(plan([("stock", 2)], [], flows + [supply("stock", 2.0)], 3))
@@ -84,7 +84,7 @@ test "the request that's furthest above what's due is put off, however urgent" {
   expect served(model, "a") == [0] and served(model, "b") == [1] and served(model, "c") == [1]
 }
 
-test "a unit that's put off waits for a rate with a fraction, before and after an edit" {
+test "a unit that's put off stays due until its rate has a fraction, before and after an edit" {
   flows: List<Flow> = [plain("a", "stock", 0.5), driven("b", "stock"), supply("stock", 5.0)]
   var definition = plan([("stock", 1)], [], flows, 5)
   definition.inputs = [Input { name: "b", values: [0.5, 0.0, 2.0, 0.25, 0.25] }]

@@ -93,7 +93,7 @@ test "of several faulty flows, the same one is reported in any order" (seed: u64
   expect expected is not none and refusal(definition) == expected
 }
 
-test "so it is of several faulty recipes and legs" (seed: u64) {
+test "of several faulty recipes and legs, the same one is reported in any order" (seed: u64) {
   var rng = random.new(seed)
   var definition = samples.definition(edit rng, :workshop)
   for n in 0..3 {

@@ -29,7 +29,7 @@ test "many small urgent flows get nearly all of a short stock" {
   expect held.all(short => short.period >= 14 and short.period % 10 == 4)
 }
 
-test "so do many small urgent recipes" {
+test "many small urgent recipes get nearly all of a short stock" {
   model = depot_with(clinics.map(name => recipe(name, 0.1, [("depot", 1)])), [])
   expect sent(model, "shop") == List.filled(4, 9) + List.filled(96, 0)
   expect clinics.sum(name => made(model, name).sum()) == 864
@@ -40,7 +40,7 @@ test "so do many small urgent recipes" {
   expect held.all(short => short.period >= 14 and short.period % 10 == 4)
 }
 
-test "they don't wait beside an equally urgent flow" {
+test "small flows don't wait beside an equally urgent flow" {
   model = depot_with([], clinics.map(name => plain(name, "depot", 0.1)), 0)
   expect clinics.sum(name => sent(model, name).sum()) == 82 and sent(model, "shop").sum() == 818
 }
