@@ -1,4 +1,5 @@
 import ./definition { Flow, Input, Stock }
+import ./tests/shorthand { arrived, finished, sent }
 
 const shop = Definition {
   periods: 4,
@@ -15,6 +16,15 @@ test "a run gives time series, and the periods that were held back" {
     == [(4, 4), (4, 4), (4, 2), (4, 0)]
   expect model.held_back("sales")
     == [Shortfall { period: 2, units: 2 }, Shortfall { period: 3, units: 4 }]
+}
+
+test "a flow may lead back to its own source" {
+  repair = Flow { name: "repair", source: "vans", target: "vans", rate: [:number(4.0)], delay: 2 }
+  stocks: List<Stock> = [Stock { name: "vans", initial: 10 }]
+  model = finished(Definition { periods: 5, stocks, flows: [repair] })
+  expect sent(model, "repair") == [4, 4, 2, 4, 4] and arrived(model, "repair") == [0, 0, 4, 4, 2]
+  expect model.held_back("repair") == [Shortfall { period: 2, units: 2 }]
+  expect model.levels("vans") == [6, 2, 4, 4, 2]
 }
 
 test "a model can be run and read in parts" {
@@ -47,14 +57,8 @@ test "a run that stops keeps the periods before its problem" {
   expect model.levels("shelf") == [6, 2]
 }
 
-fn finished_shop() -> Model {
-  var model = Model(shop)
-  model.run()
-  model
-}
-
 test "an edit discards results from its period on, and a run brings them back" {
-  var model = finished_shop()
+  var model = finished(shop)
   model.set_input("demand", 2, [1.0])
   expect model.levels("shelf") == [6, 2]
   model.run()
@@ -63,7 +67,7 @@ test "an edit discards results from its period on, and a run brings them back" {
 }
 
 test "a whole column may be passed, and only what differs counts as an edit" {
-  var model = finished_shop()
+  var model = finished(shop)
   model.set_input("demand", 0, [4.0, 4.0, 4.0, 4.0])
   model.set_input("demand", each(0, 4), [])
   expect model.computed() == 4
@@ -74,7 +78,7 @@ test "a whole column may be passed, and only what differs counts as an edit" {
 }
 
 test "a refused edit changes nothing" {
-  var model = finished_shop()
+  var model = finished(shop)
   expect model.set_input("supply", 0, [1.0]) fails :unknown_input("supply")
   expect model.set_input("demand", each(-1, 5, Int.max_value()), [1.0]) fails :period_out_of_range(
     _
@@ -85,7 +89,7 @@ test "a refused edit changes nothing" {
     period: 2,
   })
 
-  expect model.computed() == 4 and model.inputs == finished_shop().inputs
+  expect model.computed() == 4 and model.inputs == finished(shop).inputs
 }
 
 test "an input needs a finite value for each period" {
@@ -96,7 +100,7 @@ test "an input needs a finite value for each period" {
 }
 
 test "an edit can mend a run that stopped" {
-  var model = finished_shop()
+  var model = finished(shop)
   model.set_input("demand", 1, [1.0e30])
   expect model.run() fails :bad_rate(NameInPeriod { name: "sales", period: 1 })
   model.set_input("demand", 1, [0.0])

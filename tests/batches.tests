@@ -91,3 +91,13 @@ test "a recipe's whole rate isn't lowered in deciding what's covered" {
   model = finished(plan([("stock", 1_000_000_000)], [whole], flows))
   expect model.held_back("a") == [Shortfall { period: 0, units: 1 }]
 }
+
+test "a batch that's put off stays so, even if a later turn leaves room for it" {
+  small = recipe("b", 0.5, [("stock", 1)])
+  model = finished(plan([("stock", 6)], [box("a"), small]))
+  for name in ["a", "b"] {
+    expect model.recipe(name) == [put_off] and shortfalls(model, name).is_empty()
+  }
+
+  expect outcomes(10, box("a"), small) == [served, put_off]
+}

@@ -209,3 +209,33 @@ test "a recipe goes without beside an equally urgent plain flow, but not if it's
   expect model.levels("flour") == List.filled(50, 15)
   expect made(model, "bake") == List.filled(50, batches)
 }
+
+test "nothing is kept back for a more urgent recipe whose stock opens with less than a batch" {
+  flows: List<Flow> = [plain("loose", "stock", 5.0, 1), supply("stock", 5.0)]
+  model = finished(plan([("stock", 10)], [recipe("box", 0.5, [("stock", 10)])], flows, 100))
+  rows = model.recipe("box")[..6]
+  expect rows.map(row => row.requested) == [0, 0, 0, 1, 0, 1]
+  expect rows.map(row => row.still_due) == [1, 1, 2, 1, 2, 1]
+  expect made(model, "box") == List.filled_by(100, period => Int(period == 3))
+  expect shortfalls(model, "box") == List.filled_by(48, n => "{5 + 2 * n}: 1 short, stock")
+  expect model.held_back("loose") == [Shortfall { period: 3, units: 5 }]
+  expect sent(model, "loose").sum() == 495
+}
+
+test "equal recipes take turns at what's left, where plain flows share in proportion" {
+  refill = supply("stock", 1.0)
+  recipes = [recipe("a", 9.0, [("stock", 1)]), recipe("b", 1.0, [("stock", 1)])]
+  in_turn = finished(plan([("stock", 1)], recipes, [refill], 100))
+  expect made(in_turn, "a").sum() == 50 and made(in_turn, "b").sum() == 50
+
+  flows = [plain("a", "stock", 9.0), plain("b", "stock", 1.0), refill]
+  in_proportion = finished(plan([("stock", 1)], [], flows, 100))
+  expect sent(in_proportion, "a").sum() == 90 and sent(in_proportion, "b").sum() == 10
+}
+
+test "a recipe with a large batch goes without beside an equally urgent one with a small batch" {
+  recipes = [recipe("big", 1.0, [("stock", 10)]), recipe("small", 10.0, [("stock", 1)])]
+  model = finished(plan([("stock", 15)], recipes, [supply("stock", 10.0)], 100))
+  expect made(model, "small").sum() == 1000 and made(model, "big").sum() == 0
+  expect shortfalls(model, "big") == List.filled_by(100, period => "{period}: 1 short, stock")
+}

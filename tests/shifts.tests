@@ -2,7 +2,7 @@
 
 import ../definition { Definition, Flow, Input, Leg, NameInPeriod, Stock }
 import ../stockflow { Model }
-import ./shorthand { arrived, finished, made, plan, recipe, sent }
+import ./shorthand { arrived, finished, made, plain, plan, recipe, sent }
 
 // The flow ship takes 10 in each period from a supplier to a shop.
 fn shipping(late: [F64], delay: Int = 1) -> Definition {
@@ -117,6 +117,26 @@ test "a shift that can't be used stops the run, even if nothing is sent, until i
   model.set_input("late", 2, [1.0])
   model.run()
   expect model.computed() == 4
+}
+
+test "a period's bad rate is reported before its bad shift, and edits mend each in turn" {
+  a = Flow { ..plain("a", "well", 1.0), shift: "late" }
+  z = Flow { ..plain("z", "well", 0.0), rate: [:number(6.0), :input("price"), :apply(:divide)] }
+  var model = Model(Definition {
+    ..plan([], [], [a, z], 3),
+    inputs: [
+      Input { name: "late", values: [0.0, 0.5, 0.0] },
+      Input { name: "price", values: [2.0, 0.0, 2.0] },
+    ],
+  })
+
+  expect model.run() fails :bad_rate(NameInPeriod { name: "z", period: 1 })
+  model.set_input("price", 1, [3.0])
+  expect model.run() fails :bad_shift(NameInPeriod { name: "a", period: 1 })
+  model.set_input("late", 1, [1.0])
+  model.run()
+  expect arrived(model, "a") == [1, 0, 2] and arrived(model, "z") == [3, 2, 3]
+  expect model.levels("sink") == [4, 6, 11]
 }
 
 test "a shift has to name a declared input" {
