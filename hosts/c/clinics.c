@@ -1,27 +1,14 @@
 // Times small flows and recipes that wait at an empty stock, each with a priority of its own, and
 // checks when they're held back: clinics COUNT
-#undef NDEBUG
-#include <assert.h>
-#include <stdio.h>
-#include <stdlib.h>
-#include <string.h>
-#include <time.h>
+#include "timing.h"
 
-#include "literals.h"
-
-enum { PERIODS = 100, FIRST_SHORT = 14, SHORT_PERIODS = 9, MAX_SECONDS = 10 };
+enum { PERIODS = 100, FIRST_SHORT = 14, SHORT_PERIODS = 9 };
 
 // There are this many flows, and as many recipes.
 static size_t count;
 
 // Each is named by its priority, and so is a recipe's leg. The flows have the even ones.
-static char (*names)[24];
-
-static stockflow_Text text(size_t n) {
-  return (stockflow_Text){.data = names[n], .size = sprintf(names[n], "%zu", n)};
-}
-
-static stockflow_Str name(size_t n) { return (stockflow_Str){names[n], strlen(names[n])}; }
+static stockflow_Text *names;
 
 static stockflow_Model build(void) {
   stockflow_Flow *flows = calloc(count + 1, sizeof *flows);
@@ -33,8 +20,9 @@ static stockflow_Model build(void) {
   stockflow_TermList rate = FORMULA(NUMBER(0.1));
   for (size_t i = 0; i < count; i++) {
     flows[i] = (stockflow_Flow){
-        .name = text(2 * i), .source = depot, .target = sink, .rate = rate, .priority = 2 * i};
-    legs[i] = (stockflow_Leg){.name = text(2 * i + 1), .source = depot, .target = sink, .units = 1};
+        .name = names[2 * i], .source = depot, .target = sink, .rate = rate, .priority = 2 * i};
+    legs[i] = (stockflow_Leg){
+        .name = names[2 * i + 1], .source = depot, .target = sink, .units = 1};
     recipes[i] = (stockflow_Recipe){
         .name = legs[i].name, .rate = rate, .priority = 2 * i + 1,
         .legs = {.data = &legs[i], .size = 1}};
@@ -57,8 +45,9 @@ static stockflow_Model build(void) {
 
 // A recipe is held back whenever its leg is.
 static void check_flow(const stockflow_Model *model, size_t n, int64_t still_due) {
-  stockflow_FlowPeriodListOrProblem rows = stockflow_Model_flow(model, name(n), PERIODS - 1);
-  stockflow_ShortfallListOrProblem held = stockflow_Model_held_back(model, name(n), 0);
+  stockflow_Str name = borrowed(names[n]);
+  stockflow_FlowPeriodListOrProblem rows = stockflow_Model_flow(model, name, PERIODS - 1);
+  stockflow_ShortfallListOrProblem held = stockflow_Model_held_back(model, name, 0);
   assert(rows.kind == stockflow_FlowPeriodListOrProblem_ok && rows.ok.size == 1);
   assert(held.kind == stockflow_ShortfallListOrProblem_ok && held.ok.size == SHORT_PERIODS);
   assert(rows.ok.data[0].still_due == still_due);
@@ -70,7 +59,8 @@ static void check_flow(const stockflow_Model *model, size_t n, int64_t still_due
 }
 
 static void check_recipe(const stockflow_Model *model, size_t n) {
-  stockflow_RecipePeriodListOrProblem rows = stockflow_Model_recipe(model, name(n), PERIODS - 1);
+  stockflow_Str name = borrowed(names[n]);
+  stockflow_RecipePeriodListOrProblem rows = stockflow_Model_recipe(model, name, PERIODS - 1);
   assert(rows.kind == stockflow_RecipePeriodListOrProblem_ok && rows.ok.size == 1);
   assert(rows.ok.data[0].still_due == 1);
   stockflow_drop_RecipePeriodList(&rows.ok);
@@ -83,14 +73,11 @@ int main(int argc, char **argv) {
     return 2;
   }
   count = atol(argv[1]);
-  names = calloc(2 * count, sizeof *names);
-  assert(names);
+  names = numbered_names("", 2 * count);
 
   stockflow_Model model = build();
   assert(stockflow_Model_run(&model).kind == stockflow_NothingOrProblem_ok);
-  double seconds = (double)clock() / CLOCKS_PER_SEC;
-  printf("built and ran %zu flows and as many recipes in %.2f s\n", count, seconds);
-  assert(seconds < MAX_SECONDS);
+  assert(end_lap("build and run") < MAX_SECONDS);
 
   for (size_t i = 0; i < count; i++) {
     check_flow(&model, 2 * i, 1);

@@ -1,22 +1,13 @@
 // Times many recipes that each lack a stock of their own, and checks what they make:
 // factory RECIPES PERIODS PRIORITIES
-#undef NDEBUG
-#include <assert.h>
-#include <stdio.h>
-#include <stdlib.h>
-#include <string.h>
-#include <time.h>
+#include "timing.h"
 
-#include "literals.h"
-
-enum { RATE = 10000, MAX_SECONDS = 10 };
+enum { RATE = 10000 };
 
 static size_t count, periods, priorities;
 
-// Recipe n, its stock and its leg from that stock are all named by the number.
-static struct { char own[24], shared[32], supply[32]; } *names;
-
-static stockflow_Text text(char *name) { return (stockflow_Text){.data = name, .size = strlen(name)}; }
+// Recipe n, its stock and its leg from that stock are all named by the number, which starts at 1.
+static stockflow_Text *names;
 
 static stockflow_Model build(void) {
   stockflow_Stock *stocks = calloc(count + 3, sizeof *stocks);
@@ -25,6 +16,8 @@ static stockflow_Model build(void) {
   stockflow_Leg (*legs)[2] = calloc(count, sizeof *legs);
   stockflow_Recipe *recipes = calloc(count, sizeof *recipes);
   assert(stocks && flows && supplies && legs && recipes);
+  stockflow_Text *shared_names = numbered_names("shared ", count + 1);
+  stockflow_Text *supply_names = numbered_names("supply ", count + 1);
 
   stockflow_Text shared = TEXT("shared"), well = TEXT("well"), sink = TEXT("sink");
   stocks[count] = (stockflow_Stock){.name = shared, .initial = 1000000000000};
@@ -34,18 +27,15 @@ static stockflow_Model build(void) {
   stockflow_TermList rate = FORMULA(NUMBER(RATE));
   for (size_t i = 0; i < count; i++) {
     size_t n = i + 1;
-    sprintf(names[i].own, "%zu", n);
-    sprintf(names[i].shared, "shared %zu", n);
-    sprintf(names[i].supply, "supply %zu", n);
-    stockflow_Text own = text(names[i].own);
+    stockflow_Text own = names[n];
     stocks[i] = (stockflow_Stock){.name = own, .initial = n};
     supplies[i] = (stockflow_Term)NUMBER(n);
     flows[i] = (stockflow_Flow){
-        .name = text(names[i].supply), .source = well, .target = own,
+        .name = supply_names[n], .source = well, .target = own,
         .rate = {.data = &supplies[i], .size = 1}};
     legs[i][0] = (stockflow_Leg){.name = own, .source = own, .target = sink, .units = 1};
     legs[i][1] = (stockflow_Leg){
-        .name = text(names[i].shared), .source = shared, .target = sink, .units = 1};
+        .name = shared_names[n], .source = shared, .target = sink, .units = 1};
     recipes[i] = (stockflow_Recipe){
         .name = own, .rate = rate, .priority = i % priorities, .legs = {.data = legs[i], .size = 2}};
   }
@@ -61,11 +51,13 @@ static stockflow_Model build(void) {
   free(supplies);
   free(legs);
   free(recipes);
+  free(shared_names);
+  free(supply_names);
   return built.ok;
 }
 
 static void check_recipe(const stockflow_Model *model, int64_t n) {
-  stockflow_Str name = {names[n - 1].own, strlen(names[n - 1].own)};
+  stockflow_Str name = borrowed(names[n]);
   stockflow_RecipePeriodListOrProblem rows = stockflow_Model_recipe(model, name, 0);
   stockflow_RecipeShortfallListOrProblem held = stockflow_Model_recipe_held_back(model, name, 0);
   assert(rows.kind == stockflow_RecipePeriodListOrProblem_ok && rows.ok.size == periods);
@@ -88,14 +80,11 @@ int main(int argc, char **argv) {
   count = atol(argv[1]);
   periods = atol(argv[2]);
   priorities = atol(argv[3]);
-  names = calloc(count, sizeof *names);
-  assert(names);
+  names = numbered_names("", count + 1);
 
   stockflow_Model model = build();
   assert(stockflow_Model_run(&model).kind == stockflow_NothingOrProblem_ok);
-  double seconds = (double)clock() / CLOCKS_PER_SEC;
-  printf("built and ran %zu recipes in %.2f s\n", count, seconds);
-  assert(seconds < MAX_SECONDS);
+  assert(end_lap("build and run") < MAX_SECONDS);
 
   for (size_t n = 1; n <= count; n++) check_recipe(&model, n);
   stockflow_drop_Model(&model);

@@ -1,24 +1,12 @@
 // Times many flows that each send one unit a period and share a shift, and checks what they deliver.
 // The lead time grows in steps, and is then edited to be erratic: fleet FLOWS PERIODS
-#undef NDEBUG
-#include <assert.h>
-#include <stdio.h>
-#include <stdlib.h>
-#include <time.h>
-
-#include "literals.h"
-
-enum { MAX_SECONDS = 10 };
+#include "timing.h"
 
 static size_t count, periods;
 static double *late;
 
 // Flows are named by their numbers.
-static char (*names)[24];
-
-static stockflow_Text name(size_t number) {
-  return (stockflow_Text){.data = names[number], .size = sprintf(names[number], "%zu", number)};
-}
+static stockflow_Text *names;
 
 static stockflow_Model build(void) {
   stockflow_Flow *flows = calloc(count, sizeof *flows);
@@ -26,7 +14,7 @@ static stockflow_Model build(void) {
   stockflow_TermList rate = FORMULA(NUMBER(1));
   for (size_t i = 0; i < count; i++) {
     flows[i] = (stockflow_Flow){
-        .name = name(i), .source = TEXT("supplier"), .target = TEXT("shop"),
+        .name = names[i], .source = TEXT("supplier"), .target = TEXT("shop"),
         .rate = rate, .delay = 1, .shift = SHIFT("late")};
   }
 
@@ -52,9 +40,7 @@ static int64_t check(const stockflow_Model *model) {
   }
 
   for (size_t i = 0; i < count; i++) {
-    stockflow_Text flow = name(i);
-    stockflow_FlowPeriodListOrProblem rows =
-        stockflow_Model_flow(model, (stockflow_Str){flow.data, flow.size}, 0);
+    stockflow_FlowPeriodListOrProblem rows = stockflow_Model_flow(model, borrowed(names[i]), 0);
     assert(rows.kind == stockflow_FlowPeriodListOrProblem_ok && rows.ok.size == periods);
     delivered = 0;
     for (size_t period = 0; period < periods; period++) {
@@ -68,11 +54,9 @@ static int64_t check(const stockflow_Model *model) {
   return delivered;
 }
 
-static void run_and_check(stockflow_Model *model, const char *label, clock_t start) {
+static void run_and_check(stockflow_Model *model, const char *label) {
   assert(stockflow_Model_run(model).kind == stockflow_NothingOrProblem_ok);
-  double seconds = (double)(clock() - start) / CLOCKS_PER_SEC;
-  fprintf(stderr, "%s: %.2f s\n", label, seconds);
-  assert(seconds < MAX_SECONDS);
+  assert(end_lap(label) < MAX_SECONDS);
 
   size_t delivered = check(model);
   printf("%s: %zu delivered, %zu in transit\n", label, delivered, periods - delivered);
@@ -85,22 +69,22 @@ int main(int argc, char **argv) {
   }
   count = atol(argv[1]);
   periods = atol(argv[2]);
-  names = calloc(count, sizeof *names);
+  names = numbered_names("", count);
   late = calloc(periods, sizeof *late);
-  assert(names && late);
+  assert(late);
 
   for (size_t period = 0; period < periods; period++) late[period] = period / 60;
-  clock_t start = clock();
+  start_lap();
   stockflow_Model model = build();
-  run_and_check(&model, "growing", start);
+  run_and_check(&model, "growing");
 
   for (size_t period = 0; period < periods; period++) {
     late[period] = (double)(period * period * 7919 % periods) - 1;
   }
-  start = clock();
+  start_lap();
   stockflow_F64Slice values = {.data = late, .size = periods};
   assert(stockflow_Model_set_input(&model, STR("late"), 0, values).kind == stockflow_NothingOrProblem_ok);
-  run_and_check(&model, "erratic", start);
+  run_and_check(&model, "erratic");
 
   stockflow_drop_Model(&model);
   free(names);
