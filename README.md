@@ -248,7 +248,7 @@ These are proved for every model, as the host declared it, and every series of r
   recipe got, what it was held back by and what's still due add up to the total of its rates,
   rounded half up. A leg shows 0 still due.
 - **Refusals.** A definition is accepted just if it's valid, as
-  [engine/validity.stet](engine/validity.stet) spells out. An edit or a read is refused just for an
+  [engine/claims/validity.stet](engine/claims/validity.stet) spells out. An edit or a read is refused just for an
   undeclared name, periods out of range or a value that isn't finite. The problem that's reported is
   a real one, with the right name and period.
 - **Runs.** A run to a period in range stops early only for one of these faults, and names the
@@ -269,7 +269,7 @@ Where the proofs stop:
 - Nothing is proved about running out of memory, or about the arguments that
   [abort a C call](#the-calls).
 - Formulas and curves are proved to match definitions that also compute in doubles
-  ([engine/meaning.stet](engine/meaning.stet) and `height`), and the one for curves repeats the
+  ([engine/claims/meaning.stet](engine/claims/meaning.stet) and `height`), and the one for curves repeats the
   code's arithmetic. How near those are to exact arithmetic isn't proved. A curve can be far out
   if both points around x are very distant: the line y = x from -1e18 to 1e18 reads 100.3 as 128.
 - The nearest billionth is measured in doubles too. A rate that's within a millionth of a billionth

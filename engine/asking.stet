@@ -2,11 +2,11 @@
 
 import ../definition { NameInPeriod, Problem }
 import ./assembly { lists_legs }
-import ./covering { leg_rate, request_in_step }
+import ./claims/covering { leg_rate, request_in_step }
 import ./formula { Value }
 import ./network { BatchSize, Network }
 import ./rounding { put_off_excess }
-import ./rules {
+import ./claims/rules {
   can_count, can_count_batches, can_step, can_stop, counted_rate, follows_batch_rates,
   follows_rates, has_put_off_at_most, is_sound, opening_after, route_rate,
 }

@@ -5,7 +5,7 @@ import ./formula { Formula }
 import ./listing { Header }
 import ./names { Names }
 import ./network { Route }
-import ./validity { is_recipe, is_recipe_fault, reads }
+import ./claims/validity { is_recipe, is_recipe_fault, reads }
 
 // What a batch takes from a stock, over all the legs that draw on it.
 pub data Need { stock: Size, units: i128 } where units >= 1

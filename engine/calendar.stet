@@ -3,7 +3,7 @@
 
 import ./network { Network }
 import ./snapshot { Snapshot }
-import ./timing { booked_for, bookings, sent_for }
+import ./claims/timing { booked_for, bookings, sent_for }
 
 // The keys are a period and a route. Past periods are kept, since an edit may go back to them.
 pub type Calendar { totals: Map<(Int, Int), i128> }

@@ -1,7 +1,7 @@
 // Lookup curves, which join their points with straight lines, and are flat beyond the ends.
 
 import ../definition { Point }
-import ./validity { is_curve }
+import ./claims/validity { is_curve }
 
 pub type Polyline { pub readonly points: List<Point> } where points.size > 0
   claim every at in 1..@points.size { @points[at - 1].x < @points[at].x }

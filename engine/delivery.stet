@@ -3,10 +3,10 @@
 import ../definition { NameInPeriod, Problem }
 import ./names { stays_within }
 import ./network { Network, Route }
-import ./overflow { due_at, is_overdrawn, is_overfilled }
-import ./rules { are_protected, arrived_at, is_affordable, is_sound, sent_from }
+import ./claims/overflow { due_at, is_overdrawn, is_overfilled }
+import ./claims/rules { are_protected, arrived_at, is_affordable, is_sound, sent_from }
 import ./snapshot { Movement, Snapshot }
-import ./timing { bookings, due_from, has_bad_shift, is_on_time, is_scheduled }
+import ./claims/timing { bookings, due_from, has_bad_shift, is_on_time, is_scheduled }
 import ./units { Units }
 
 // Settles when what's sent in `period` will arrive, for the routes that have a shift.

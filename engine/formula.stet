@@ -2,10 +2,10 @@
 
 import ../definition { Operator, Problem, Term }
 import ./curve { Polyline }
-import ./meaning { Scene, depth_after, is_formula }
+import ./claims/meaning { Scene, depth_after, is_formula }
 import ./names { Names, stays_within }
 import ./snapshot { Snapshot }
-import ./validity { reads }
+import ./claims/validity { reads }
 
 pub type Formula {
   instructions: List<Instruction>,

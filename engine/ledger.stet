@@ -1,12 +1,12 @@
 // Keeps count while a period is served, and makes recipes' batches.
 
-part ledger_proofs
+part claims/ledger_proofs
 
 import ./assembly { batch_need, lists_legs, lists_needs }
-import ./batching { are_by_name, are_in_step, is_explained }
-import ./fairness { are_tiers_fair }
+import ./claims/batching { are_by_name, are_in_step, is_explained }
+import ./claims/fairness { are_tiers_fair }
 import ./network { Network }
-import ./rules { are_protected, follows_priority, sent_from }
+import ./claims/rules { are_protected, follows_priority, sent_from }
 import ./snapshot { Movement, Production, Snapshot }
 import ./units { Units }
 

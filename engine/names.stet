@@ -2,7 +2,7 @@
 
 import ../definition { Curve, Input, Problem, Stock, Term }
 import ./listing { Header, Transfer }
-import ./validity { Parts }
+import ./claims/validity { Parts }
 
 pub type Names {
   pub readonly stocks: Map<Text, Size>,

@@ -11,7 +11,7 @@ import ./names {
   Names, has_each_declared_term, has_what_is_declared, lacks_what_is_undeclared, stays_within,
 }
 import ./units { Units }
-import ./validity { Parts, can_be_under_way, is_flow, is_flow_fault, parts_of, refers_to }
+import ./claims/validity { Parts, can_be_under_way, is_flow, is_flow_fault, parts_of, refers_to }
 
 pub type Delay = Int where it >= 0
 

@@ -2,10 +2,10 @@
 // in a stock may together ask for more than it has. The excess is put off to a later period:
 // first whole batches of recipes, and then units of plain flows. An overdue recipe puts off none.
 
-part rounding_proofs
+part claims/rounding_proofs
 
 import ./assembly { lists_legs }
-import ./covering { Opening, request_in_step }
+import ./claims/covering { Opening, request_in_step }
 import ./network { Network, Route }
 import ./snapshot { Movement, Production, Snapshot }
 import ./units { Billionths, billion, parts_per_unit }

@@ -3,7 +3,7 @@
 import ./assembly { lists_legs }
 import ./ledger as ledgers { Ledger }
 import ./network { Network }
-import ./rules { are_protected }
+import ./claims/rules { are_protected }
 import ./units { Units }
 
 // The routes from `first` to `end` draw on one stock. `requested` leaves out the served recipes.

@@ -1,15 +1,15 @@
 // The second stage of a period, which decides what each flow sends.
 
-part sending_proofs
+part claims/sending_proofs
 
 import ./assembly
-import ./batching { are_in_step, are_recipes_served }
-import ./covering { request_in_step }
-import ./fairness { are_tiers_fair, is_fair, is_tier }
+import ./claims/batching { are_in_step, are_recipes_served }
+import ./claims/covering { request_in_step }
+import ./claims/fairness { are_tiers_fair, is_fair, is_tier }
 import ./ledger as ledgers { Ledger, Peers, are_requests_kept, is_sending }
 import ./network { Network, Route, are_rivals, are_rivals_together }
 import ./rationing { Portion, share }
-import ./rules { is_rationed, is_sound, sent_from }
+import ./claims/rules { is_rationed, is_sound, sent_from }
 import ./scarcity { share_out }
 import ./snapshot { Movement, Snapshot }
 

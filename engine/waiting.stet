@@ -1,10 +1,10 @@
 // Lets a request that was rounded up wait out a shortage. A shortfall is dropped, so small flows
 // that all asked in one period would otherwise leave the stock to the less urgent in the next ones.
 
-part waiting_proofs
+part claims/waiting_proofs
 
 import ./assembly { lists_legs }
-import ./covering { Queue, has_less_urgent, move_together, request_in_step }
+import ./claims/covering { Queue, has_less_urgent, move_together, request_in_step }
 import ./network { Network, Route }
 import ./rounding { Candidate, is_put_off_before }
 import ./snapshot { Movement, Production }

@@ -2,10 +2,10 @@
 
 part batch_covering, crowding, crowding_proofs
 
-import ./assembly
-import ./network { Network, Route }
-import ./snapshot { Movement, Production, Snapshot }
-import ./units { billion, full_request }
+import ../assembly
+import ../network { Network, Route }
+import ../snapshot { Movement, Production, Snapshot }
+import ../units { billion, full_request }
 import ./rules
 
 // All that a period's requests depend on. Each route has a rate, in billionths of a unit, and each

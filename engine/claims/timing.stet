@@ -1,7 +1,7 @@
 // When shipments have to arrive. Only claims use this.
 
-import ./network { Network, Route }
-import ./snapshot { Movement, Snapshot }
+import ../network { Network, Route }
+import ../snapshot { Movement, Snapshot }
 
 // A shift is whole, and doesn't take the delay below 0.
 pub spec fn is_usable(shift: F64, delay: Int) -> Bool {

@@ -1,7 +1,7 @@
 // Which definitions have to be accepted, and what may be blamed for the rest. Only claims use this.
 
-import ../definition { Curve, Definition, Input, Point, Problem, Stock, Term }
-import ./listing { Header, Transfer, headers_of, transfers_of }
+import ../../definition { Curve, Definition, Input, Point, Problem, Stock, Term }
+import ../listing { Header, Transfer, headers_of, transfers_of }
 import ./meaning { is_formula }
 
 pub spec fn is_valid(definition: Definition) -> Bool {

@@ -1,10 +1,10 @@
 // What a formula means, in terms of what the host wrote. Only claims use this, and it shares no
 // code with the evaluator, so that one slip can't change both.
 
-import ../definition { Operator, Term }
-import ./curve { Polyline, height }
-import ./names { Names }
-import ./snapshot { Movement, Snapshot }
+import ../../definition { Operator, Term }
+import ../curve { Polyline, height }
+import ../names { Names }
+import ../snapshot { Movement, Snapshot }
 
 // All that a formula can read in the period that follows `history`.
 pub spec data Scene {

@@ -1,10 +1,10 @@
 // The terms in which it's claimed that plain flows of equal priority share fairly. None of this is
 // compiled.
 
-import ./network { Route, are_rivals, are_rivals_together }
-import ./rationing { Portion, is_credited }
-import ./snapshot { Movement }
-import ./units { billion }
+import ../network { Route, are_rivals, are_rivals_together }
+import ../rationing { Portion, is_credited }
+import ../snapshot { Movement }
+import ../units { billion }
 
 // The routes from `first` to `end` are rivals, and no other route is one of theirs.
 pub spec fn is_tier(routes: [Route], first: Int, end: Int) -> Bool {
