@@ -10,25 +10,26 @@ must terminate
 
 import ./definition { Definition, Input, NameInPeriod, Problem, Recipe, Term }
 import ./engine/assembly { batch_need }
-import ./engine/claims/batching { are_recipes_served }
 import ./engine/calendar { Calendar }
-import ./engine/claims/covering { Opening, Queue, batches_still_due, still_due }
-import ./engine/claims/fairness { are_tiers_fair }
 import ./engine/listing { Transfer, transfers_of }
-import ./engine/claims/meaning { Scene }
 import ./engine/names { stays_within }
 import ./engine/network { Network }
 import ./engine/period { start, step }
 import ./engine/rationing { add_credit }
+import ./engine/rounding { billionths, full_request, is_countable }
+import ./engine/snapshot { Movement, Production, Snapshot }
+import ./engine/units { billion }
+import ./engine/claims/batching { are_recipes_served }
+import ./engine/claims/covering { Opening, Queue, batches_still_due, still_due }
+import ./engine/claims/fairness { are_tiers_fair }
+import ./engine/claims/meaning { Scene }
 import ./engine/claims/rules {
   can_step, can_stop, follows_batch_rates, follows_rates, has_put_off_at_most, is_balanced,
   is_rationed, is_sound, total_units,
 }
-import ./engine/snapshot { Movement, Production, Snapshot }
 import ./engine/claims/timing {
   booked_for, bookings, is_on_time, is_scheduled, is_usable, periods_in,
 }
-import ./engine/units { billion, billionths, full_request, is_countable }
 import ./engine/claims/validity { has_fault, is_complete, is_input_fault, is_valid, is_value_fault }
 
 // A model, and the periods of it that have been computed.

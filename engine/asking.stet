@@ -2,17 +2,18 @@
 
 import ../definition { NameInPeriod, Problem }
 import ./assembly { lists_legs }
-import ./claims/covering { leg_rate, request_in_step }
+import ./excess { put_off_excess }
 import ./formula { Value }
 import ./network { BatchSize, Network }
-import ./rounding { put_off_excess }
+import ./rounding { Request, first_carry, request }
+import ./snapshot { Movement, Production, Snapshot }
+import ./units { Billionths, Units, billion, parts_per_unit }
+import ./waiting { wait_if_crowded }
+import ./claims/covering { leg_rate, request_in_step }
 import ./claims/rules {
   can_count, can_count_batches, can_step, can_stop, counted_rate, follows_batch_rates,
   follows_rates, has_put_off_at_most, is_sound, opening_after, route_rate,
 }
-import ./snapshot { Movement, Production, Snapshot }
-import ./units { Billionths, Request, Units, billion, first_carry, parts_per_unit, request }
-import ./waiting { wait_if_crowded }
 
 // Returns the requests for the period after `history`, and the levels with which it opens.
 pub fn ask(network: Network, inputs: [F64], history: [Snapshot]) -> Snapshot {

@@ -3,11 +3,11 @@
 import ../definition { NameInPeriod, Problem }
 import ./names { stays_within }
 import ./network { Network, Route }
+import ./snapshot { Movement, Snapshot }
+import ./units { Units }
 import ./claims/overflow { due_at, is_overdrawn, is_overfilled }
 import ./claims/rules { are_protected, arrived_at, is_affordable, is_sound, sent_from }
-import ./snapshot { Movement, Snapshot }
 import ./claims/timing { bookings, due_from, has_bad_shift, is_on_time, is_scheduled }
-import ./units { Units }
 
 // Settles when what's sent in `period` will arrive, for the routes that have a shift.
 pub fn schedule(network: Network, inputs: [F64], period: Size) -> List<Int?> {

@@ -2,9 +2,9 @@
 
 import ../definition { Operator, Problem, Term }
 import ./curve { Polyline }
-import ./claims/meaning { Scene, depth_after, is_formula }
 import ./names { Names, stays_within }
 import ./snapshot { Snapshot }
+import ./claims/meaning { Scene, depth_after, is_formula }
 import ./claims/validity { reads }
 
 pub type Formula {

@@ -3,12 +3,12 @@
 part claims/ledger_proofs
 
 import ./assembly { batch_need, lists_legs, lists_needs }
-import ./claims/batching { are_by_name, are_in_step, is_explained }
-import ./claims/fairness { are_tiers_fair }
 import ./network { Network }
-import ./claims/rules { are_protected, follows_priority, sent_from }
 import ./snapshot { Movement, Production, Snapshot }
 import ./units { Units }
+import ./claims/batching { are_by_name, are_in_step, is_explained }
+import ./claims/fairness { are_tiers_fair }
+import ./claims/rules { are_protected, follows_priority, sent_from }
 
 pub data Ledger {
   // What each protected stock has yet to give out.

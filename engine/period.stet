@@ -8,18 +8,18 @@
 
 import ../definition { Problem }
 import ./asking { ask }
+import ./delivery { deliver, schedule, withdraw }
+import ./network { Network }
+import ./sending { send }
+import ./snapshot { Movement, Production, Snapshot }
 import ./claims/batching { are_recipes_served }
 import ./claims/covering { batches_still_due, still_due }
-import ./delivery { deliver, schedule, withdraw }
 import ./claims/fairness { are_tiers_fair }
-import ./network { Network }
 import ./claims/overflow { follows_the_rules, is_overdrawn, is_overfilled }
 import ./claims/rules {
   can_step, can_stop, follows_batch_rates, follows_rates, has_put_off_at_most, is_balanced,
   is_rationed, is_sound, opening_after, sent_from, total_units,
 }
-import ./sending { send }
-import ./snapshot { Movement, Production, Snapshot }
 import ./claims/timing { bookings, is_on_time, is_scheduled }
 
 // The state before the first period.

@@ -3,8 +3,8 @@
 import ./assembly { lists_legs }
 import ./ledger as ledgers { Ledger }
 import ./network { Network }
-import ./claims/rules { are_protected }
 import ./units { Units }
+import ./claims/rules { are_protected }
 
 // The routes from `first` to `end` draw on one stock. `requested` leaves out the served recipes.
 data Pool { stock: Size, first: Size, end: Size, requested: i128 }

@@ -3,15 +3,15 @@
 part claims/sending_proofs
 
 import ./assembly
-import ./claims/batching { are_in_step, are_recipes_served }
-import ./claims/covering { request_in_step }
-import ./claims/fairness { are_tiers_fair, is_fair, is_tier }
 import ./ledger as ledgers { Ledger, Peers, are_requests_kept, is_sending }
 import ./network { Network, Route, are_rivals, are_rivals_together }
 import ./rationing { Portion, share }
-import ./claims/rules { is_rationed, is_sound, sent_from }
 import ./scarcity { share_out }
 import ./snapshot { Movement, Snapshot }
+import ./claims/batching { are_in_step, are_recipes_served }
+import ./claims/covering { request_in_step }
+import ./claims/fairness { are_tiers_fair, is_fair, is_tier }
+import ./claims/rules { is_rationed, is_sound, sent_from }
 
 // `asked` has the period's requests, and the levels with which it opened.
 pub fn send(network: Network, take asked: Snapshot) -> Snapshot {

@@ -1,6 +1,7 @@
 // The state of a model between two periods.
 
-import ./units { Fraction, Units, first_carry }
+import ./rounding { first_carry }
+import ./units { Fraction, Units }
 
 // What a flow did in a period, and the rounding that it takes into the next.
 pub data Movement {

@@ -1,4 +1,4 @@
-// Turns rates, which may be fractions, into requests for whole units.
+// Whole units, and the billionths in which fractions of one are counted.
 
 pub type Units = Int where it >= 0
 
@@ -10,84 +10,8 @@ pub type Fraction = Int where 0 <= it < parts_per_unit
 // A rate, counted in those parts. It's at most 2^63 units.
 pub type Billionths = i128 where 0 <= it <= 9_223_372_036_854_775_808_000_000_000
 
-// Starting at a half rounds a flow's running total to the nearest unit. From 0, three periods at a
-// rate of 1/3 would fall just short of one unit.
-pub const first_carry = parts_per_unit / 2
-
-// `carry` is the fraction that's left for the next period, and `put_off` the whole units.
-pub data Request { rate: Billionths, units: Units, carry: Fraction, put_off: Units }
-
-// Asks for what's due, but for no more than the rate rounded up. Returns none if the rate is too
-// large to count, or isn't a number.
-pub fn request(rate: F64, carry: Fraction, put_off: Units) -> Request? {
-  claim (result is not none) == is_countable(rate)
-  claim if result is some(asked) {
-    due = put_off * billion + carry - billion / 2 + billionths(rate)
-    asked.rate == billionths(rate) and asked.units == full_request(due, asked.rate)
-  }
-
-  claim if result is some(asked) { asked.put_off <= put_off }
-  claim if result is some(asked) {
-    (asked.units + asked.put_off) * billion + asked.carry
-      == put_off * billion + carry + billionths(rate)
-  }
-
-  // A flow never runs backward.
-  if rate <= 0.0 { return Request { rate: 0, units: 0, carry, put_off } }
-
-  whole = try rate.floor().to_int(0, Int.max_value())
-  prove 0.0 < rate < 1.0e19
-  prove 0.0 <= rate - rate.floor() <= 1.0
-  prove 0.0 <= (rate - rate.floor()) * F64(parts_per_unit) <= 1.0e9
-  fraction = ((rate - rate.floor()) * F64(parts_per_unit)).round().to_int(0, parts_per_unit)
-    else panic("a number is within 1 of its floor")
-  parts = carry + fraction
-
-  // A unit that was put off is asked for when the rate would otherwise be rounded down.
-  caught_up = Int(put_off > 0 and fraction > 0 and parts < parts_per_unit)
-  Request {
-    rate: i128(whole) * parts_per_unit + fraction,
-    units: try whole.checked_add(parts / parts_per_unit + caught_up),
-    carry: parts % parts_per_unit,
-    put_off: put_off - caught_up,
-  }
-}
-
 // The rest of this file is only for claims.
 
-// This is from NOTES.md. It stands apart from `parts_per_unit`, so that a change to that is
-// noticed.
+// README.md says that rates are counted in billionths. This stands apart from `parts_per_unit`, so
+// that a change to that is noticed.
 pub const billion = 1_000_000_000
-
-// A rate, to the nearest billionth of a unit. A negative one counts as 0.
-pub spec fn billionths(rate: F64) -> Int {
-  if rate <= 0.0 { return 0 }
-  whole = rate.floor().to_int() else 0
-  fraction = ((rate - rate.floor()) * 1.0e9).round().to_int() else 0
-  whole * billion + fraction
-}
-
-// What's due, rounded half up, but no more than the rate rounded up. Both are in billionths.
-pub spec fn full_request(due: Int, rate: Int) -> Int {
-  min((due + billion / 2) / billion, (rate + billion - 1) / billion)
-}
-
-// A rate has to be below 2^63.
-pub spec fn is_countable(rate: F64) -> Bool { rate < 9_223_372_036_854_775_808.0 }
-
-// The bound is just over a half, since the claim's own floats round too.
-pub proof fn billionths_are_nearest(rate: F64) {
-  require rate > 0.0, is_countable(rate)
-
-  spec counted = billionths(rate) - (rate.floor().to_int() else 0) * billion
-  spec unrounded = (rate - rate.floor()) * 1.0e9
-  claim 0 <= counted <= billion and (F64(counted) - unrounded).abs() <= 0.500_001
-
-  prove 0.0 <= rate - rate.floor() <= 1.0
-  rounding_is_near(unrounded)
-}
-
-proof fn rounding_is_near(x: F64) {
-  require 0.0 <= x <= 1.0e9
-  claim x.round().to_int() is some(n) and 0 <= n <= billion and (F64(n) - x).abs() <= 0.500_001
-}

@@ -4,11 +4,11 @@
 part claims/waiting_proofs
 
 import ./assembly { lists_legs }
-import ./claims/covering { Queue, has_less_urgent, move_together, request_in_step }
+import ./excess { Candidate, is_put_off_before }
 import ./network { Network, Route }
-import ./rounding { Candidate, is_put_off_before }
 import ./snapshot { Movement, Production }
 import ./units { Billionths, billion, parts_per_unit }
+import ./claims/covering { Queue, has_less_urgent, move_together, request_in_step }
 
 // The turn of a plain flow, or of a recipe, which goes by its first leg's route.
 data Turn { route: Size, is_plain: Bool, candidate: Candidate }

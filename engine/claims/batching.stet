@@ -1,11 +1,11 @@
 // The terms in which it's claimed how recipes are served. None of this is compiled.
 
 import ../assembly { batch_need }
-import ./covering { Opening, has_less_urgent, request_in_step }
 import ../network { Network, Route }
-import ./rules { is_rationed, sent_from }
 import ../snapshot { Movement, Production, Snapshot }
 import ../units { billion }
+import ./covering { Opening, has_less_urgent, request_in_step }
+import ./rules { is_rationed, sent_from }
 
 // A recipe makes no more than it requested, and each of its legs sends just those batches.
 pub spec fn are_in_step(routes: [Route], movements: [Movement], productions: [Production]) -> Bool {

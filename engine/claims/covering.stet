@@ -4,8 +4,9 @@ part batch_covering, crowding, crowding_proofs
 
 import ../assembly
 import ../network { Network, Route }
+import ../rounding { full_request }
 import ../snapshot { Movement, Production, Snapshot }
-import ../units { billion, full_request }
+import ../units { billion }
 import ./rules
 
 // All that a period's requests depend on. Each route has a rate, in billionths of a unit, and each

@@ -1,11 +1,11 @@
 // When a run may report that a quantity has outgrown 64 bits. Only claims use this.
 
 import ../../definition { Problem }
+import ../network { Network, Route }
+import ../snapshot { Movement, Snapshot }
 import ./batching { are_recipes_served }
 import ./fairness { are_tiers_fair }
-import ../network { Network, Route }
 import ./rules { follows_batch_rates, follows_rates, is_rationed, sent_from }
-import ../snapshot { Movement, Snapshot }
 import ./timing { due_from, is_scheduled }
 
 // In the period after `history`, the flows and recipes in `next` follow the rules, and what the

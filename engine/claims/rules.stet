@@ -1,15 +1,16 @@
 // The terms in which the rules of NOTES.md are claimed. None of this is compiled.
 
 import ../../definition { Problem }
-import ./covering { Opening, is_overdue, leg_rate, request_in_step }
 import ../formula { Formula }
-import ./meaning { Scene }
 import ../names { stays_within }
 import ../network { Network, Route }
-import ./overflow { leads_to_overflow }
+import ../rounding { billionths, is_countable }
 import ../snapshot { Movement, Snapshot }
+import ../units { billion }
+import ./covering { Opening, is_overdue, leg_rate, request_in_step }
+import ./meaning { Scene }
+import ./overflow { leads_to_overflow }
 import ./timing { has_bad_shift }
-import ../units { billion, billionths, is_countable }
 
 // All the units in a model: those in stocks, and those in transit.
 pub spec fn total_units(snapshot: Snapshot) -> Int {

@@ -1,6 +1,6 @@
 // What holds while batches and units are put off, and why. None of this is compiled.
 
-part of rounding
+part of excess
 
 spec fn is_put_off(asked: Movement, now: Movement) -> Bool {
   now.requested == asked.requested - 1
