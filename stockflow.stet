@@ -21,6 +21,7 @@ import ./engine/snapshot { Movement, Production, Snapshot }
 import ./engine/units { billion }
 import ./engine/claims/batching { are_recipes_served }
 import ./engine/claims/covering { Opening, Queue, batches_still_due, still_due }
+import ./engine/claims/denial
 import ./engine/claims/fairness { are_tiers_fair }
 import ./engine/claims/meaning { Scene }
 import ./engine/claims/rules {

@@ -159,7 +159,7 @@ pub proof fn denied_unit_stays_due(model: Model, definition: Definition, at: Int
   rate_by_name(model, definition, route, period)
   less_urgent_by_name(model, definition, route)
   unfold model.rate(definition, flow, period)
-  batching.denied_flow_stays_due(model.opening(period), next, route)
+  denial.denied_flow_stays_due(model.opening(period), next, route)
 }
 
 // So it is with a recipe, if one of its bottlenecks has a less urgent outflow.
@@ -199,7 +199,7 @@ pub proof fn denied_batch_stays_due(
       route_waits(model, leg, period)
       route_by_name(model, definition, leg, source, period)
       less_urgent_by_name(model, definition, leg)
-      batching.denied_recipe_stays_due(model.opening(period), next, built, leg)
+      denial.denied_recipe_stays_due(model.opening(period), next, built, leg)
     }
   }
 }
