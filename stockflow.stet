@@ -26,7 +26,7 @@ import ./engine/claims/fairness { are_tiers_fair }
 import ./engine/claims/meaning { Scene }
 import ./engine/claims/rules {
   can_step, can_stop, follows_batch_rates, follows_rates, has_put_off_at_most, is_balanced,
-  is_rationed, is_sound, total_units,
+  is_rationed, is_sound, total_units, waits_in_turn,
 }
 import ./engine/claims/timing {
   booked_for, bookings, is_on_time, is_scheduled, is_usable, periods_in,
@@ -452,6 +452,7 @@ fn recompute(network: Network, inputs: [F64], history: [Snapshot], booked: [i128
 
   claim if result is some(next) { follows_rates(network, inputs, history, next.movements) }
   claim if result is some(next) { follows_batch_rates(network, inputs, history, next) }
+  claim if result is some(next) { waits_in_turn(network, inputs, history, next) }
   claim if result is some(next) {
     are_tiers_fair(
       network.routes,

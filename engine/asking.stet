@@ -12,7 +12,7 @@ import ./waiting { wait_if_crowded }
 import ./claims/covering { leg_rate, request_in_step }
 import ./claims/rules {
   can_count, can_count_batches, can_step, can_stop, counted_rate, follows_batch_rates,
-  follows_rates, has_put_off_at_most, is_sound, opening_after, route_rate,
+  follows_rates, has_put_off_at_most, is_sound, opening_after, route_rate, waits_in_turn,
 }
 
 // Returns the requests for the period after `history`, and the levels with which it opens.
@@ -27,6 +27,7 @@ pub fn ask(network: Network, inputs: [F64], history: [Snapshot]) -> Snapshot {
 
   claim if succeeds { follows_rates(network, inputs, history, result.movements) }
   claim if succeeds { follows_batch_rates(network, inputs, history, result) }
+  claim if succeeds { waits_in_turn(network, inputs, history, result) }
   claim if succeeds { has_put_off_at_most(history.size, result) }
   claim if succeeds { are_unsent(result.movements, previous.movements) }
   claim if succeeds {

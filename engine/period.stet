@@ -18,7 +18,7 @@ import ./claims/fairness { are_tiers_fair }
 import ./claims/overflow { follows_the_rules, is_overdrawn, is_overfilled }
 import ./claims/rules {
   can_step, can_stop, follows_batch_rates, follows_rates, has_put_off_at_most, is_balanced,
-  is_rationed, is_sound, opening_after, sent_from, total_units,
+  is_rationed, is_sound, opening_after, sent_from, total_units, waits_in_turn,
 }
 import ./claims/timing { bookings, is_on_time, is_scheduled }
 
@@ -53,6 +53,7 @@ pub fn step(network: Network, inputs: [F64], history: [Snapshot], booked: [i128]
 
   claim if succeeds { follows_rates(network, inputs, history, result.movements) }
   claim if succeeds { follows_batch_rates(network, inputs, history, result) }
+  claim if succeeds { waits_in_turn(network, inputs, history, result) }
   claim if succeeds { are_recipes_served(network, opening.levels, result) }
   claim if succeeds { result.due_in.size <= result.movements.size }
   claim if succeeds { has_put_off_at_most(history.size, result) }
@@ -134,8 +135,10 @@ proof fn requests_stand(
   require history.size > 0, have_same_requests(a, b)
   require follows_rates(network, inputs, history, a.movements)
   require follows_batch_rates(network, inputs, history, a)
+  require waits_in_turn(network, inputs, history, a)
   claim follows_rates(network, inputs, history, b.movements)
   claim follows_batch_rates(network, inputs, history, b)
+  claim waits_in_turn(network, inputs, history, b)
 
   opening = opening_after(network, inputs, history)
   covering.stays_rounded(opening, a.movements, b.movements)

@@ -222,12 +222,9 @@ proof fn route_waits(model: Model, route: Int, period: Int) {
   claim queue.cut(route, next.movements, next.productions)
     == Int(queue.waits(route, next.movements))
 
-  prove follows_batch_rates(
-    model.network,
-    inputs_in(period, model.inputs),
-    model.history[..period + 1],
-    next,
-  )
+  inputs = inputs_in(period, model.inputs)
+  prove follows_batch_rates(model.network, inputs, model.history[..period + 1], next)
+  prove waits_in_turn(model.network, inputs, model.history[..period + 1], next)
   unfold queue.leads_to(next.movements, next.productions)
 }
 

@@ -5,7 +5,7 @@ import ../network { Network, Route }
 import ../snapshot { Movement, Snapshot }
 import ./batching { are_recipes_served }
 import ./fairness { are_tiers_fair }
-import ./rules { follows_batch_rates, follows_rates, is_rationed, sent_from }
+import ./rules { follows_batch_rates, follows_rates, is_rationed, sent_from, waits_in_turn }
 import ./timing { due_from, is_scheduled }
 
 // In the period after `history`, the flows and recipes in `next` follow the rules, and what the
@@ -37,6 +37,7 @@ pub spec fn follows_the_rules(
   opening = history[history.size - 1]
   follows_rates(network, inputs, history, next.movements)
     and follows_batch_rates(network, inputs, history, next)
+    and waits_in_turn(network, inputs, history, next)
     and is_scheduled(routes, inputs, history.size - 1, next.due_in)
     and is_rationed(network, opening.levels, next.movements)
     and are_tiers_fair(routes, opening.movements, next.movements, routes.size)

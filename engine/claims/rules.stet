@@ -86,8 +86,7 @@ pub spec fn follows_rates(
   }
 }
 
-// So it is with each recipe, whose legs request what it does. Recipes and plain flows wait just
-// when they should.
+// So it is with each recipe, whose legs request what it does.
 pub spec fn follows_batch_rates(
   network: Network,
   inputs: [F64],
@@ -96,11 +95,22 @@ pub spec fn follows_batch_rates(
 ) -> Bool {
   require history.size > 0
 
-  opening = opening_after(network, inputs, history)
-  opening.leads_to_batches(next.productions)
-    and opening.queue(next.movements, next.productions).leads_to(next.movements, next.productions)
+  opening_after(network, inputs, history).leads_to_batches(next.productions)
     and request_in_step(network.routes, next.movements, next.productions)
     and can_count_batches(network, inputs, history)
+}
+
+// Recipes and plain flows wait just when they should.
+pub spec fn waits_in_turn(
+  network: Network,
+  inputs: [F64],
+  history: [Snapshot],
+  next: Snapshot,
+) -> Bool {
+  require history.size > 0
+
+  opening = opening_after(network, inputs, history)
+  opening.queue(next.movements, next.productions).leads_to(next.movements, next.productions)
 }
 
 // The rate isn't an error, and is below 2^63.
