@@ -20,7 +20,7 @@ import ./engine/rounding { billionths, full_request, is_countable }
 import ./engine/snapshot { Movement, Production, Snapshot }
 import ./engine/units { billion }
 import ./engine/claims/batching { are_recipes_served }
-import ./engine/claims/covering { Opening, Queue, batches_still_due, still_due }
+import ./engine/claims/covering { Opening, Queue, batches_unrequested, unrequested }
 import ./engine/claims/denial
 import ./engine/claims/fairness { are_tiers_fair }
 import ./engine/claims/meaning { Scene }
@@ -233,7 +233,7 @@ export fn Model.flow(self, flow: Str, first: Int = 0) -> List<FlowPeriod> fails 
       sent: movement.sent,
       arrived: movement.arrived,
       in_transit: movement.in_transit,
-      still_due: movement.put_off,
+      still_due: movement.still_due,
     }
   })
 }
@@ -267,7 +267,7 @@ export fn Model.recipe(self, recipe: Str, first: Int = 0) -> List<RecipePeriod> 
   claim if succeeds {
     result.size == @computed() - first and every offset, row in result {
       now = @production(recipe, first + offset)
-      (row.requested, row.made, row.still_due) == (now.requested, now.made, now.put_off)
+      (row.requested, row.made, row.still_due) == (now.requested, now.made, now.still_due)
     }
   }
 
@@ -282,7 +282,7 @@ export fn Model.recipe(self, recipe: Str, first: Int = 0) -> List<RecipePeriod> 
     RecipePeriod {
       requested: production.requested,
       made: production.made,
-      still_due: production.put_off,
+      still_due: production.still_due,
     }
   })
 }
@@ -477,7 +477,13 @@ spec fn is_overwritten(after: [F64], before: [F64], first: Int, values: [F64]) -
 
 spec fn shows(row: FlowPeriod, movement: Movement) -> Bool {
   (row.requested, row.sent, row.arrived, row.in_transit, row.still_due)
-    == (movement.requested, movement.sent, movement.arrived, movement.in_transit, movement.put_off)
+    == (
+      movement.requested,
+      movement.sent,
+      movement.arrived,
+      movement.in_transit,
+      movement.still_due,
+    )
 }
 
 spec fn units_short(row: FlowPeriod) -> Int { max(row.requested - row.sent, 0) }

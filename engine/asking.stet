@@ -72,7 +72,7 @@ fn ask_for_batches(
   claim if succeeds { rates == opening.batch_rates and opening.wants(result) }
   claim if succeeds { can_be_counted(network, rates, result) }
   claim if succeeds {
-    every production in result { production.made == 0 and production.put_off < history.size }
+    every production in result { production.made == 0 and production.still_due < history.size }
   }
 
   claim if succeeds { can_count_batches(network, inputs, history) }
@@ -93,14 +93,14 @@ fn ask_for_batches(
     last = history[period].productions[at]
     rate = recipe.rate.evaluate(network.curves, inputs, history, edit stack)
       else fail bad_rate(recipe.name, period)
-    wanted = request(rate, last.carry, last.put_off) else fail bad_rate(recipe.name, period)
+    wanted = request(rate, last.carry, last.still_due) else fail bad_rate(recipe.name, period)
     if is_too_fast(network, at, wanted.rate) { fail bad_rate(recipe.name, period) }
 
     rates.push(wanted.rate)
     productions.push(Production {
       requested: wanted.units,
       carry: wanted.carry,
-      put_off: wanted.put_off,
+      still_due: wanted.still_due,
       place: last.place,
     })
   }
@@ -141,7 +141,7 @@ fn ask_for_units(
   claim if succeeds { request_in_step(network.routes, result, productions) }
   claim if succeeds { are_unsent(result, opening.last.movements) }
   claim if succeeds {
-    every movement in result { movement.put_off < history.size }
+    every movement in result { movement.still_due < history.size }
   }
 
   claim if succeeds {
@@ -170,7 +170,7 @@ fn ask_for_units(
       :own(formula) => {
         rate = formula.evaluate(network.curves, inputs, history, edit stack)
           else fail bad_rate(route.name, period)
-        request(rate, last.carry, last.put_off) else fail bad_rate(route.name, period)
+        request(rate, last.carry, last.still_due) else fail bad_rate(route.name, period)
       }
       :recipe(recipe) => {
         is_overdue = history[period].productions[recipe].is_overdue()
@@ -183,7 +183,7 @@ fn ask_for_units(
       requested: wanted.units,
       in_transit: last.in_transit,
       carry: wanted.carry,
-      put_off: wanted.put_off,
+      still_due: wanted.still_due,
       credit: last.credit,
     })
   }
@@ -194,7 +194,7 @@ fn ask_for_units(
 fn leg_request(rate: Billionths, is_overdue: Bool, batches: Units, units: BatchSize) -> Request {
   proved require fits_a_leg(rate, batches, units)
   claim result.rate == leg_rate(rate, is_overdue, units) and result.units == batches * units
-  claim result.put_off == 0
+  claim result.still_due == 0
 
   counted = if is_overdue {
     // It can't put a batch off, so a stock only covers it if there's room for that batch.
@@ -205,7 +205,7 @@ fn leg_request(rate: Billionths, is_overdue: Bool, batches: Units, units: BatchS
     rate - Int(rate % parts_per_unit != 0)
   }
 
-  Request { rate: counted * units, units: batches * units, carry: first_carry, put_off: 0 }
+  Request { rate: counted * units, units: batches * units, carry: first_carry, still_due: 0 }
 }
 
 fn bad_rate(name: Str, period: Int) -> Problem { :bad_rate(NameInPeriod { name, period }) }

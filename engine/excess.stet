@@ -15,7 +15,7 @@ import ./claims/covering { Opening, request_in_step }
 const tolerance = parts_per_unit / 1_000_000
 
 // The recipe or the plain flow at position `at`, whose request is above its rate.
-pub data Candidate { at: Size, put_off: Int, carry: Int }
+pub data Candidate { at: Size, still_due: Int, carry: Int }
 
 // Lowers the requests of each stock's covered flows until they fit in its level in `last`. A flow
 // is covered if its stock is protected, and has enough for all the rates that are as urgent or
@@ -138,7 +138,7 @@ fn recipes_in_turn(
   for at, production in productions {
     invariant every candidate in candidates {
       candidate.at < at
-        and candidate.put_off == productions[candidate.at].put_off
+        and candidate.still_due == productions[candidate.at].still_due
         and candidate.carry == productions[candidate.at].carry
         and opening.may_put_off_batch(candidate.at)
     }
@@ -152,7 +152,7 @@ fn recipes_in_turn(
 
     if last.productions[at].is_overdue() { continue }
     if i128(production.requested) * parts_per_unit > rates[at] {
-      candidates.push(Candidate { at, put_off: production.put_off, carry: production.carry })
+      candidates.push(Candidate { at, still_due: production.still_due, carry: production.carry })
     }
   }
 
@@ -188,7 +188,7 @@ fn put_off_batch(
   proved require is_tally(opening, left, movements)
     and request_in_step(routes, movements, productions)
   proved require productions.size == network.recipes.size and recipe < productions.size
-  proved require productions[recipe].requested > 0 and productions[recipe].put_off < 2
+  proved require productions[recipe].requested > 0 and productions[recipe].still_due < 2
   claim is_tally(opening, left, movements) and request_in_step(routes, movements, productions)
   claim only_legs_differ(routes, old movements, movements)
   claim every stock, units in left { units >= (old left)[stock] }
@@ -214,7 +214,7 @@ fn put_off_batch(
   }
 
   productions[recipe].requested -= 1
-  productions[recipe].put_off += 1
+  productions[recipe].still_due += 1
 }
 
 fn put_off_units(
@@ -256,7 +256,7 @@ fn put_off_units(
 
     movement = movements[at]
     if i128(movement.requested) * parts_per_unit > rates[at] {
-      candidates.push(Candidate { at, put_off: movement.put_off, carry: movement.carry })
+      candidates.push(Candidate { at, still_due: movement.still_due, carry: movement.carry })
     }
   }
 
@@ -304,7 +304,7 @@ fn put_off_units(
       spec before = movements
       left[source] += 1
       movements[candidate.at].requested -= 1
-      movements[candidate.at].put_off += 1
+      movements[candidate.at].still_due += 1
       prove every stock in 0..left.size {
         opening.covered_requests(stock, before, routes.size)
           == opening.covered_requests(stock, movements, routes.size) + Int(stock == source)
@@ -325,7 +325,7 @@ fn put_off_units(
 // The request that's furthest above what's due leaves the least still due. Of two recipes, or of a
 // stock's plain flows, the later one is less urgent, or has the later name.
 pub fn is_put_off_before(a: Candidate, b: Candidate) -> Bool {
-  if a.put_off != b.put_off { return a.put_off < b.put_off }
+  if a.still_due != b.still_due { return a.still_due < b.still_due }
   if a.carry != b.carry { a.carry < b.carry } else { a.at > b.at }
 }
 

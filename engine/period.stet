@@ -13,7 +13,7 @@ import ./network { Network }
 import ./sending { send }
 import ./snapshot { Movement, Production, Snapshot }
 import ./claims/batching { are_recipes_served }
-import ./claims/covering { batches_still_due, still_due }
+import ./claims/covering { batches_unrequested, unrequested }
 import ./claims/fairness { are_tiers_fair }
 import ./claims/overflow { follows_the_rules, is_overdrawn, is_overfilled }
 import ./claims/rules {
@@ -117,11 +117,11 @@ spec fn have_same_requests(a: Snapshot, b: Snapshot) -> Bool {
     and a.productions.size == b.productions.size
     and (every at, movement in b.movements {
       movement.requested == a.movements[at].requested
-        and still_due(movement) == still_due(a.movements[at])
+        and unrequested(movement) == unrequested(a.movements[at])
     })
     and every at, production in b.productions {
       production.requested == a.productions[at].requested
-        and batches_still_due(production) == batches_still_due(a.productions[at])
+        and batches_unrequested(production) == batches_unrequested(a.productions[at])
     }
 }
 

@@ -6,26 +6,27 @@ import ./units { Billionths, Fraction, Units, billion, parts_per_unit }
 // rate of 1/3 would fall just short of one unit.
 pub const first_carry = parts_per_unit / 2
 
-// `carry` is the fraction that's left for the next period, and `put_off` the whole units.
-pub data Request { rate: Billionths, units: Units, carry: Fraction, put_off: Units }
+// `carry` is the fraction that's left for the next period, and `still_due` the whole units that
+// were put off.
+pub data Request { rate: Billionths, units: Units, carry: Fraction, still_due: Units }
 
 // Asks for what's due, but for no more than the rate rounded up. Returns none if the rate is too
 // large to count, or isn't a number.
-pub fn request(rate: F64, carry: Fraction, put_off: Units) -> Request? {
+pub fn request(rate: F64, carry: Fraction, still_due: Units) -> Request? {
   claim (result is not none) == is_countable(rate)
   claim if result is some(asked) {
-    due = put_off * billion + carry - billion / 2 + billionths(rate)
+    due = still_due * billion + carry - billion / 2 + billionths(rate)
     asked.rate == billionths(rate) and asked.units == full_request(due, asked.rate)
   }
 
-  claim if result is some(asked) { asked.put_off <= put_off }
+  claim if result is some(asked) { asked.still_due <= still_due }
   claim if result is some(asked) {
-    (asked.units + asked.put_off) * billion + asked.carry
-      == put_off * billion + carry + billionths(rate)
+    (asked.units + asked.still_due) * billion + asked.carry
+      == still_due * billion + carry + billionths(rate)
   }
 
   // A flow never runs backward.
-  if rate <= 0.0 { return Request { rate: 0, units: 0, carry, put_off } }
+  if rate <= 0.0 { return Request { rate: 0, units: 0, carry, still_due } }
 
   whole = try rate.floor().to_int(0, Int.max_value())
   prove 0.0 < rate < 1.0e19
@@ -36,12 +37,12 @@ pub fn request(rate: F64, carry: Fraction, put_off: Units) -> Request? {
   parts = carry + fraction
 
   // A unit that was put off is asked for when the rate would otherwise be rounded down.
-  caught_up = Int(put_off > 0 and fraction > 0 and parts < parts_per_unit)
+  caught_up = Int(still_due > 0 and fraction > 0 and parts < parts_per_unit)
   Request {
     rate: i128(whole) * parts_per_unit + fraction,
     units: try whole.checked_add(parts / parts_per_unit + caught_up),
     carry: parts % parts_per_unit,
-    put_off: put_off - caught_up,
+    still_due: still_due - caught_up,
   }
 }
 

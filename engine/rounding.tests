@@ -33,12 +33,12 @@ test "a rate with ten decimal places counts as the nearest billionth" (whole: u1
   nearest = Int(whole) * 1_000_000_000 + Int(digits)
   rate = F64(nearest * 10 + each(-4, 0, 4)) / 1.0e10
   (units, carry) = (nearest / 1_000_000_000, nearest % 1_000_000_000)
-  expect request(rate, 0, 0) == Request { rate: nearest, units, carry, put_off: 0 }
+  expect request(rate, 0, 0) == Request { rate: nearest, units, carry, still_due: 0 }
 }
 
 test "units that were put off never lift a request above its rate, rounded up" {
-  expect request(2.25, 0, 5)?.units == 3 and request(2.25, 0, 5)?.put_off == 4
-  expect request(2.25, 900_000_000, 5)?.units == 3 and request(2.25, 900_000_000, 5)?.put_off == 5
+  expect request(2.25, 0, 5)?.units == 3 and request(2.25, 0, 5)?.still_due == 4
+  expect request(2.25, 900_000_000, 5)?.units == 3 and request(2.25, 900_000_000, 5)?.still_due == 5
   expect request(each(3.0, 2.999_999_999_6, 3.000_000_000_4), 0, 5)?.units == 3
   expect request(each(0.0, -1.5, 0.4e-9), 0, 5)?.units == 0
 }

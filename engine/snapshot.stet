@@ -11,7 +11,7 @@ pub data Movement {
   in_transit: Int = 0,
   carry: Fraction = first_carry,
   // Units that were put off, and are still due.
-  put_off: Units = 0,
+  still_due: Units = 0,
   credit: Int = 0,
 }
 
@@ -26,7 +26,7 @@ pub data Production {
   requested: Units = 0,
   made: Units = 0,
   carry: Fraction = first_carry,
-  put_off: Backlog = 0,
+  still_due: Backlog = 0,
   // In its priority's queue, the lower place comes first, and then the earlier recipe.
   place: Int = 0,
   // The stocks that held it back, in the order of their names.
@@ -34,7 +34,7 @@ pub data Production {
 }
 
 // A recipe that opens a period in this state puts off no batch.
-pub fn Production.is_overdue(self) -> Bool { @put_off == max_batches_due }
+pub fn Production.is_overdue(self) -> Bool { @still_due == max_batches_due }
 
 // These are in the order of the network's stocks, routes and recipes.
 pub data Snapshot {

@@ -171,23 +171,23 @@ fn turn_to_wait(
   claim (result is not none) == (leads(network, route) and queue.may_wait(route))
   claim if result is some(turn) { turn.route == route and is_turn(queue, turn) }
 
-  (at, requested, rate, put_off, carry) = match network.routes[route].pace {
+  (at, requested, rate, still_due, carry) = match network.routes[route].pace {
     :own(_) => {
       own = movements[route]
-      (route, own.requested, rates[route], Int(own.put_off), own.carry)
+      (route, own.requested, rates[route], Int(own.still_due), own.carry)
     }
     :recipe(recipe) => {
       if network.recipes[recipe].legs[0] != route { return none }
       own = productions[recipe]
-      (recipe, own.requested, batch_rates[recipe], Int(own.put_off), own.carry)
+      (recipe, own.requested, batch_rates[recipe], Int(own.still_due), own.carry)
     }
   }
 
-  if put_off > 0 or i128(requested) * parts_per_unit <= rate { return none }
+  if still_due > 0 or i128(requested) * parts_per_unit <= rate { return none }
   Turn {
     route,
     is_plain: not network.routes[route].is_leg(),
-    candidate: Candidate { at, put_off, carry },
+    candidate: Candidate { at, still_due, carry },
   }
 }
 
@@ -251,7 +251,7 @@ fn put_off_one(
 
   :recipe(recipe) = network.routes[at].pace else {
     room.lower(network, at, 1, edit movements, queue, end)
-    movements[at].put_off += 1
+    movements[at].still_due += 1
     return
   }
 
@@ -270,7 +270,7 @@ fn put_off_one(
   }
 
   productions[recipe].requested -= 1
-  productions[recipe].put_off += 1
+  productions[recipe].still_due += 1
 }
 
 // Lowers the request of a route that has been counted.

@@ -44,7 +44,7 @@ pub proof fn recipe_series_add_up(model: Model, definition: Definition, at: Int)
 pub proof fn leg_has_nothing_due(model: Model, definition: Definition, at: Int, period: Int) {
   require model.is_built_from(definition), 0 <= at < transfers_of(definition).size
   require 0 <= period < model.computed(), not transfers_of(definition)[at].is_plain()
-  claim model.movement(transfers_of(definition)[at].name, period).put_off == 0
+  claim model.movement(transfers_of(definition)[at].name, period).still_due == 0
 
   route = route_of(model, definition, at)
   period_by_name(model, definition, period)

@@ -25,7 +25,7 @@ pub proof fn recipe_asks_for_its_declared_rate(
   require 0 <= count <= model.computed()
 
   spec recipe = definition.recipes[at]
-  claim model.total_batches(recipe, count) + model.production(recipe.name, count - 1).put_off
+  claim model.total_batches(recipe, count) + model.production(recipe.name, count - 1).still_due
     == (model.total_batch_rate(recipe, count) + billion / 2) / billion
   claim count == 0 or (model.value(recipe.rate, count - 1) is some(rate) and is_countable(rate))
 
@@ -182,8 +182,8 @@ proof fn batch_request_by_name(model: Model, definition: Definition, at: Int, pe
   claim opening.batch_rate(built) == model.counted(recipe.rate, period) >= 0
   claim covering.is_overdue(built, opening.last) == model.is_overdue(recipe, period)
   claim opening.batches_due(built)
-    == batches_still_due(model.production(recipe.name, period - 1)) + opening.batch_rate(built)
-  claim now.requested * billion + batches_still_due(now) == opening.batches_due(built)
+    == batches_unrequested(model.production(recipe.name, period - 1)) + opening.batch_rate(built)
+  claim now.requested * billion + batches_unrequested(now) == opening.batches_due(built)
   claim -billion < now.requested * billion - opening.batch_rate(built) < billion
 
   prove follows_batch_rates(
@@ -200,7 +200,7 @@ proof fn batch_carry_is_what_is_left(model: Model, definition: Definition, at: I
   require 0 <= count <= model.computed()
 
   spec recipe = definition.recipes[at]
-  claim batches_still_due(model.production(recipe.name, count - 1))
+  claim batches_unrequested(model.production(recipe.name, count - 1))
     == model.total_batch_rate(recipe, count) - model.total_batches(recipe, count) * billion
 
   built = recipe_of(model, definition, at)

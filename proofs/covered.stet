@@ -14,7 +14,7 @@ spec fn Model.rate(self, definition: Definition, flow: Transfer, period: Int) ->
 
 // The recipe opened the period with two batches still due.
 spec fn Model.is_overdue(self, recipe: Recipe, period: Int) -> Bool {
-  @production(recipe.name, period - 1).put_off >= 2
+  @production(recipe.name, period - 1).still_due >= 2
 }
 
 // Where a leg's recipe was declared.
@@ -131,8 +131,8 @@ pub proof fn only_the_excess_is_put_off(
   claim -billion < now.requested * billion - model.rate(definition, flow, period) < billion
 
   // Nothing else is ever counted as put off.
-  claim model.movement(flow.name, -1).put_off == 0
-  claim now.put_off <= model.movement(flow.name, period - 1).put_off + wanted - now.requested
+  claim model.movement(flow.name, -1).still_due == 0
+  claim now.still_due <= model.movement(flow.name, period - 1).still_due + wanted - now.requested
 
   route = route_of(model, definition, at)
   period_by_name(model, definition, period)

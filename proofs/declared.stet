@@ -154,7 +154,7 @@ pub proof fn flow_asks_for_its_declared_rate(
   require transfers_of(definition)[at].is_plain()
 
   spec flow = transfers_of(definition)[at]
-  claim model.total_requested(flow, count) + model.movement(flow.name, count - 1).put_off
+  claim model.total_requested(flow, count) + model.movement(flow.name, count - 1).still_due
     == (model.total_rate(flow, count) + billion / 2) / billion
   claim count == 0 or (model.value(flow.rate, count - 1) is some(rate) and is_countable(rate))
 
@@ -262,8 +262,8 @@ proof fn request_by_name(model: Model, definition: Definition, at: Int, period: 
   spec now = model.movement(flow.name, period)
   claim model.value(flow.rate, period) is some(rate)
     and is_countable(rate)
-    and now.requested * billion + still_due(now)
-      == still_due(model.movement(flow.name, period - 1)) + billionths(rate)
+    and now.requested * billion + unrequested(now)
+      == unrequested(model.movement(flow.name, period - 1)) + billionths(rate)
 
   route = route_of(model, definition, at)
   prove follows_rates(
@@ -280,7 +280,7 @@ proof fn carry_is_what_is_left(model: Model, definition: Definition, at: Int, co
   require transfers_of(definition)[at].is_plain()
 
   spec flow = transfers_of(definition)[at]
-  claim still_due(model.movement(flow.name, count - 1))
+  claim unrequested(model.movement(flow.name, count - 1))
     == model.total_rate(flow, count) - model.total_requested(flow, count) * billion
 
   if count > 0 {

@@ -150,7 +150,7 @@ pub proof fn denied_unit_stays_due(model: Model, definition: Definition, at: Int
 
   require has_less_urgent(definition, flow.source, flow.priority), now.sent < now.requested
 
-  claim now.requested * billion <= model.counted(flow.rate, period) or now.put_off > 0
+  claim now.requested * billion <= model.counted(flow.rate, period) or now.still_due > 0
 
   route = route_of(model, definition, at)
   next = model.history[period + 1]
@@ -179,7 +179,7 @@ pub proof fn denied_batch_stays_due(
   require now.made < now.requested, model.bottlenecks(recipe.name, period).has(stock)
   require has_less_urgent(definition, stock, recipe.priority)
 
-  claim now.requested * billion <= model.counted(recipe.rate, period) or now.put_off > 0
+  claim now.requested * billion <= model.counted(recipe.rate, period) or now.still_due > 0
 
   built = recipe_of(model, definition, at)
   next = model.history[period + 1]

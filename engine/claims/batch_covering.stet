@@ -14,7 +14,7 @@ pub spec fn leg_rate(batch_rate: Int, is_overdue: Bool, units: Int) -> Int {
 
 // The recipe has two batches still due in `last`.
 pub spec fn is_overdue(recipe: Int, last: Snapshot) -> Bool {
-  (last.productions.get(recipe)?.put_off else 0) >= 2
+  (last.productions.get(recipe)?.still_due else 0) >= 2
 }
 
 pub spec fn Opening.has_batch_rates(self) -> Bool {
@@ -29,14 +29,14 @@ pub spec fn Opening.has_batch_rates(self) -> Bool {
 }
 
 // What a recipe's rates so far exceed its requests by, in billionths of a batch.
-pub spec fn batches_still_due(production: Production) -> Int {
-  production.put_off * billion + production.carry - billion / 2
+pub spec fn batches_unrequested(production: Production) -> Int {
+  production.still_due * billion + production.carry - billion / 2
 }
 
 pub spec fn Opening.batch_rate(self, recipe: Int) -> Int { @batch_rates.get(recipe) else 0 }
 
 pub spec fn Opening.batches_due(self, recipe: Int) -> Int {
-  batches_still_due(@last.productions.get(recipe) else Production {}) + @batch_rate(recipe)
+  batches_unrequested(@last.productions.get(recipe) else Production {}) + @batch_rate(recipe)
 }
 
 // What a recipe requests if nothing is put off.
@@ -105,7 +105,7 @@ pub spec fn Opening.leads_to_batches(self, productions: [Production]) -> Bool {
       asked = @batches_before_waiting(at, productions)
       (production.requested == asked
           or (production.requested == asked - 1 and asked * billion > @batch_rate(at)))
-        and batches_still_due(production) == @batches_due(at) - production.requested * billion
+        and batches_unrequested(production) == @batches_due(at) - production.requested * billion
     }
 }
 
@@ -133,14 +133,14 @@ pub spec fn Opening.wants(self, productions: [Production]) -> Bool {
 
 pub spec fn Opening.is_wanted_by_recipe(self, at: Int, production: Production) -> Bool {
   production.requested == @batches_wanted(at)
-    and batches_still_due(production) == @batches_due(at) - production.requested * billion
+    and batches_unrequested(production) == @batches_due(at) - production.requested * billion
 }
 
 // No plain flow has put anything off yet.
 pub spec fn Opening.wants_units(self, movements: [Movement]) -> Bool {
   movements.size == @network.routes.size and every at, movement in movements {
     if @network.routes[at].is_leg() {
-      movement.put_off == 0
+      movement.still_due == 0
     } else {
       @is_wanted_by_flow(at, movement)
     }
@@ -149,8 +149,8 @@ pub spec fn Opening.wants_units(self, movements: [Movement]) -> Bool {
 
 pub spec fn Opening.is_wanted_by_flow(self, at: Int, movement: Movement) -> Bool {
   movement.requested == @wanted(at)
-    and still_due(movement) == @due(at) - movement.requested * billion
-    and movement.put_off < Int.max_value()
+    and unrequested(movement) == @due(at) - movement.requested * billion
+    and movement.still_due < Int.max_value()
 }
 
 pub proof fn later_turns_are_ignored(
@@ -176,7 +176,7 @@ pub proof fn leg_is_within_its_rate(batches: Int, rate: Int, is_late: Bool, unit
 pub proof fn batches_stay_rounded(opening: Opening, a: [Production], b: [Production]) {
   require opening.leads_to_batches(a), a.size == b.size
   require every at in 0..a.size {
-    a[at].requested == b[at].requested and batches_still_due(a[at]) == batches_still_due(b[at])
+    a[at].requested == b[at].requested and batches_unrequested(a[at]) == batches_unrequested(b[at])
   }
 
   claim opening.leads_to_batches(b)

@@ -50,12 +50,12 @@ pub spec fn Opening.covered_requests(self, stock: Int, movements: [Movement], co
 }
 
 // What a flow's rates so far exceed its requests by, in billionths.
-pub spec fn still_due(movement: Movement) -> Int {
-  movement.put_off * billion + movement.carry - billion / 2
+pub spec fn unrequested(movement: Movement) -> Int {
+  movement.still_due * billion + movement.carry - billion / 2
 }
 
 pub spec fn Opening.due(self, at: Int) -> Int {
-  still_due(@last.movements.get(at) else Movement {}) + (@rates.get(at) else 0)
+  unrequested(@last.movements.get(at) else Movement {}) + (@rates.get(at) else 0)
 }
 
 // What a plain flow requests if nothing is put off.
@@ -83,9 +83,9 @@ pub spec fn Opening.leads_to(self, movements: [Movement]) -> Bool {
     and (every at, movement in movements {
       source = routes[at].source
       if routes[at].is_leg() {
-        movement.put_off == 0
+        movement.still_due == 0
       } else {
-        still_due(movement) == @due(at) - movement.requested * billion
+        unrequested(movement) == @due(at) - movement.requested * billion
           and (movement.requested == @wanted(at)
             or (movement.requested == @wanted(at) - 1
               and @wanted(at) * billion > @rates[at]
@@ -231,7 +231,7 @@ pub proof fn one_request_differs(
 pub proof fn stays_rounded(opening: Opening, a: [Movement], b: [Movement]) {
   require opening.leads_to(a), a.size == b.size
   require every at in 0..a.size {
-    a[at].requested == b[at].requested and still_due(a[at]) == still_due(b[at])
+    a[at].requested == b[at].requested and unrequested(a[at]) == unrequested(b[at])
   }
 
   claim opening.leads_to(b)

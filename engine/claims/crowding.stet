@@ -152,14 +152,14 @@ pub spec fn Queue.allows(self, movements: [Movement], productions: [Production])
     and request_in_step(routes, movements, productions)
     and productions.size == @opening.network.recipes.size
     and (every at, production in productions {
-      batches_still_due(production) == @opening.batches_due(at) - production.requested * billion
+      batches_unrequested(production) == @opening.batches_due(at) - production.requested * billion
     })
     and every at, movement in movements {
       0 <= @cut(at, movements, productions) <= 1
         and if routes[at].is_leg() {
-          movement.put_off == 0
+          movement.still_due == 0
         } else {
-          still_due(movement) == @opening.due(at) - movement.requested * billion
+          unrequested(movement) == @opening.due(at) - movement.requested * billion
         }
     }
     and @has_legs_alike()

@@ -19,9 +19,9 @@ pub proof fn denied_flow_stays_due(opening: Opening, next: Snapshot, at: Int) {
 
   require now.sent < now.requested
 
-  claim now.requested * billion <= opening.rates[at] or now.put_off > 0
+  claim now.requested * billion <= opening.rates[at] or now.still_due > 0
 
-  if now.requested * billion > opening.rates[at] and now.put_off == 0 {
+  if now.requested * billion > opening.rates[at] and now.still_due == 0 {
     spared_route_fits(opening, next, at)
     denied_flow_asks_for_more(opening, next, at, routes.size)
   }
@@ -40,10 +40,10 @@ pub proof fn denied_recipe_stays_due(opening: Opening, next: Snapshot, recipe: I
 
   require now.made < now.requested
 
-  claim now.requested * billion <= opening.batch_rate(recipe) or now.put_off > 0
+  claim now.requested * billion <= opening.batch_rate(recipe) or now.still_due > 0
 
   unfold opening.leads_to_batches(next.productions)
-  if now.requested * billion > opening.batch_rate(recipe) and now.put_off == 0 {
+  if now.requested * billion > opening.batch_rate(recipe) and now.still_due == 0 {
     spared_route_fits(opening, next, leg)
     legs_are_short(recipe, routes, next.movements, next.productions)
     denied_recipe_asks_for_more(opening, next, recipe, leg, routes.size)

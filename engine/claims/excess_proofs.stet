@@ -4,14 +4,14 @@ part of excess
 
 spec fn is_put_off(asked: Movement, now: Movement) -> Bool {
   now.requested == asked.requested - 1
-    and now.put_off == asked.put_off + 1
-    and now == Movement { ..asked, requested: now.requested, put_off: now.put_off }
+    and now.still_due == asked.still_due + 1
+    and now == Movement { ..asked, requested: now.requested, still_due: now.still_due }
 }
 
 spec fn candidate_at(at: Int, movements: [Movement]) -> Candidate {
   require 0 <= at < movements.size, at <= Size.max_items()
 
-  Candidate { at, put_off: movements[at].put_off, carry: movements[at].carry }
+  Candidate { at, still_due: movements[at].still_due, carry: movements[at].carry }
 }
 
 spec fn differs_in_request(asked: Movement, now: Movement) -> Bool {
@@ -26,7 +26,7 @@ spec fn only_legs_differ(routes: [Route], asked: [Movement], now: [Movement]) ->
 
 spec fn is_batch_put_off(asked: Production, now: Production) -> Bool {
   now.requested == asked.requested - 1
-    and now.put_off == asked.put_off + 1
+    and now.still_due == asked.still_due + 1
     and now.carry == asked.carry
     and now.made == asked.made
 }
@@ -144,7 +144,7 @@ proof fn next_turn(
 
   spec recipe = turns[turn]
   claim now.size == asked.size and recipe < now.size
-  claim now[recipe].requested > 0 and now[recipe].put_off < 2
+  claim now[recipe].requested > 0 and now[recipe].still_due < 2
   claim every at, production in now {
     opening.goes_first(at, recipe) or production.requested == opening.batches_wanted(at)
   }

@@ -49,7 +49,7 @@ pub spec fn are_requests_kept(
       before = asked.productions[at]
       now.requested == before.requested
         and now.carry == before.carry
-        and now.put_off == before.put_off
+        and now.still_due == before.still_due
     }
 }
 

@@ -38,8 +38,8 @@ pub spec fn can_step(network: Network, inputs: [F64], history: [Snapshot]) -> Bo
 
 // At most one unit or batch is put off in a period, so what's still due can't overflow.
 pub spec fn has_put_off_at_most(units: Int, snapshot: Snapshot) -> Bool {
-  (every movement in snapshot.movements { movement.put_off <= units })
-    and every production in snapshot.productions { production.put_off <= units }
+  (every movement in snapshot.movements { movement.still_due <= units })
+    and every production in snapshot.productions { production.still_due <= units }
 }
 
 // What the first `count` routes took out of a stock.

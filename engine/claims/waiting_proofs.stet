@@ -23,11 +23,11 @@ pub spec fn only_requests_differ(
   movements.size == asked.size
     and productions.size == batches.size
     and (every at, now in movements {
-      now == Movement { ..asked[at], requested: now.requested, put_off: now.put_off }
-        and now.put_off <= max(asked[at].put_off, 1)
+      now == Movement { ..asked[at], requested: now.requested, still_due: now.still_due }
+        and now.still_due <= max(asked[at].still_due, 1)
     })
     and every at, now in productions {
-      now.made == batches[at].made and now.put_off <= max(batches[at].put_off, 1)
+      now.made == batches[at].made and now.still_due <= max(batches[at].still_due, 1)
     }
 }
 
@@ -90,7 +90,7 @@ spec fn is_turn(queue: Queue, turn: Turn) -> Bool {
   place = queue.place(turn.route)
   leads(queue.opening.network, turn.route)
     and queue.may_wait(turn.route)
-    and turn.candidate.put_off == 0
+    and turn.candidate.still_due == 0
     and (place.is_plain, place.above, place.at)
       == (turn.is_plain, billion / 2 - turn.candidate.carry, turn.candidate.at)
 }
