@@ -156,21 +156,16 @@ fn transit_overflow(route: Route, period: Int) -> Problem {
   :transit_overflow(NameInPeriod { name: route.name, period })
 }
 
-// Since `opening`, what's sent has left its sources, and nothing else has moved.
-spec fn has_sent(
-  network: Network,
-  opening: Snapshot,
-  levels: [Int],
-  movements: [Movement],
-) -> Bool {
+// Since `last`, what's sent has left its sources, and nothing else has moved.
+spec fn has_sent(network: Network, last: Snapshot, levels: [Int], movements: [Movement]) -> Bool {
   routes = network.routes
-  is_sound(network, opening)
-    and levels.size == opening.levels.size
+  is_sound(network, last)
+    and levels.size == last.levels.size
     and movements.size == routes.size
     and (every stock, level in levels {
-      level == opening.levels[stock] - sent_from(stock, routes, movements, routes.size)
+      level == last.levels[stock] - sent_from(stock, routes, movements, routes.size)
     })
-    and every at, movement in movements { movement.in_transit == opening.movements[at].in_transit }
+    and every at, movement in movements { movement.in_transit == last.movements[at].in_transit }
 }
 
 spec fn is_delivery(before: Movement, after: Movement) -> Bool {

@@ -44,20 +44,20 @@ pub fn start(network: Network) -> Snapshot {
 // then the end of each period so far. `booked` is what's due from those by the routes with shifts.
 pub fn step(network: Network, inputs: [F64], history: [Snapshot], booked: [i128]) -> Snapshot {
   require history.size > 0
-  spec opening = history[history.size - 1]
+  spec last = history[history.size - 1]
   proved require can_step(network, inputs, history) and booked == bookings(network, history)
   claim if fails problem { can_stop(problem, network, inputs, history) }
   claim if succeeds {
-    is_sound(network, result) and total_units(result) == total_units(opening)
+    is_sound(network, result) and total_units(result) == total_units(last)
   }
 
   claim if succeeds { follows_rates(network, inputs, history, result.movements) }
   claim if succeeds { follows_batch_rates(network, inputs, history, result) }
   claim if succeeds { waits_in_turn(network, inputs, history, result) }
-  claim if succeeds { are_recipes_served(network, opening.levels, result) }
+  claim if succeeds { are_recipes_served(network, last.levels, result) }
   claim if succeeds { result.due_in.size <= result.movements.size }
   claim if succeeds { has_put_off_at_most(history.size, result) }
-  claim if succeeds { is_balanced(network, opening, result) }
+  claim if succeeds { is_balanced(network, last, result) }
   claim if succeeds {
     is_scheduled(network.routes, inputs, history.size - 1, result.due_in)
   }
@@ -66,9 +66,9 @@ pub fn step(network: Network, inputs: [F64], history: [Snapshot], booked: [i128]
     is_on_time(network.routes, history, result.due_in, result.movements)
   }
 
-  claim if succeeds { is_rationed(network, opening.levels, result.movements) }
+  claim if succeeds { is_rationed(network, last.levels, result.movements) }
   claim if succeeds {
-    are_tiers_fair(network.routes, opening.movements, result.movements, network.routes.size)
+    are_tiers_fair(network.routes, last.movements, result.movements, network.routes.size)
   }
 
   period = history.size - 1
@@ -79,13 +79,13 @@ pub fn step(network: Network, inputs: [F64], history: [Snapshot], booked: [i128]
   spec sent = next
   proof requests_stand(network, inputs, history, requests, sent)
   proof fairness.stays_fair(
-    network.routes, requests.movements, sent.movements, opening.movements, sent.movements,
+    network.routes, requests.movements, sent.movements, last.movements, sent.movements,
     network.routes.size,
   )
 
   // What was sent follows the rules, so an overflow in moving it is a real one.
   prove every problem: Problem {
-    if is_overdrawn(problem, network, period, opening.levels, sent.movements)
+    if is_overdrawn(problem, network, period, last.levels, sent.movements)
         or is_overfilled(problem, network, history, sent.due_in, sent.movements) {
       can_stop(problem, network, inputs, history)
     }
@@ -165,16 +165,14 @@ proof fn sending_stands(
   claim follows_the_rules(b, network, inputs, history)
 
   routes = network.routes
-  opening = history[history.size - 1]
+  last = history[history.size - 1]
   requests_stand(network, inputs, history, a, b)
-  fairness.stays_fair(
-    routes, opening.movements, a.movements, opening.movements, b.movements, routes.size,
-  )
+  fairness.stays_fair(routes, last.movements, a.movements, last.movements, b.movements, routes.size)
   batching.stays_in_step(routes, a.movements, a.productions, b.movements, b.productions)
 
   prove every at, production in b.productions {
-    batching.is_explained(at, production, network, opening.levels, b.movements)
+    batching.is_explained(at, production, network, last.levels, b.movements)
   } by {
-    batching.stays_explained(at, production, network, opening.levels, a.movements, b.movements)
+    batching.stays_explained(at, production, network, last.levels, a.movements, b.movements)
   }
 }

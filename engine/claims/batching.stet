@@ -40,19 +40,19 @@ pub spec fn sent_up_to(
 }
 
 // The stock is protected, and had too little for another batch once the recipe's priority was
-// served. `opening` has the levels with which the period opened.
+// served. `levels` are those with which the period opened.
 pub spec fn is_bottleneck(
   stock: Int,
   recipe: Int,
   network: Network,
-  opening: [Int],
+  levels: [Int],
   movements: [Movement],
 ) -> Bool {
   routes = network.routes
   priority = network.recipes.get(recipe)?.priority else return false
-  0 <= stock < min(opening.size, network.stocks.size)
+  0 <= stock < min(levels.size, network.stocks.size)
     and not network.stocks[stock].may_go_negative
-    and opening[stock] - sent_up_to(priority, stock, routes, movements, routes.size)
+    and levels[stock] - sent_up_to(priority, stock, routes, movements, routes.size)
       < batch_need(recipe, stock, routes, routes.size)
 }
 
@@ -61,7 +61,7 @@ pub spec fn is_explained(
   recipe: Int,
   production: Production,
   network: Network,
-  opening: [Int],
+  levels: [Int],
   movements: [Movement],
 ) -> Bool {
   opaque
@@ -69,7 +69,7 @@ pub spec fn is_explained(
   listed = production.bottlenecks
   if production.made >= production.requested { return true }
   listed.size > 0 and are_by_name(listed, network) and every stock in 0..network.stocks.size {
-    listed.has(stock) == is_bottleneck(stock, recipe, network, opening, movements)
+    listed.has(stock) == is_bottleneck(stock, recipe, network, levels, movements)
   }
 }
 
@@ -81,11 +81,11 @@ pub spec fn are_by_name(stocks: [Size], network: Network) -> Bool {
   }
 }
 
-pub spec fn are_recipes_served(network: Network, opening: [Int], next: Snapshot) -> Bool {
+pub spec fn are_recipes_served(network: Network, levels: [Int], next: Snapshot) -> Bool {
   next.productions.size == network.recipes.size
     and are_in_step(network.routes, next.movements, next.productions)
     and every at, production in next.productions {
-      is_explained(at, production, network, opening, next.movements)
+      is_explained(at, production, network, levels, next.movements)
     }
 }
 
@@ -168,19 +168,19 @@ pub proof fn stays_explained(
   recipe: Int,
   production: Production,
   network: Network,
-  opening: [Int],
+  levels: [Int],
   a: [Movement],
   b: [Movement],
 ) {
   spec routes = network.routes
 
-  require is_explained(recipe, production, network, opening, a), 0 <= recipe < network.recipes.size
+  require is_explained(recipe, production, network, levels, a), 0 <= recipe < network.recipes.size
 
   spec priority = network.recipes[recipe].priority
 
   require agree_up_to(priority, routes, a, b)
 
-  claim is_explained(recipe, production, network, opening, b)
+  claim is_explained(recipe, production, network, levels, b)
 }
 
 spec fn agree_up_to(priority: Int, routes: [Route], a: [Movement], b: [Movement]) -> Bool {
@@ -210,10 +210,10 @@ pub proof fn bottleneck_is_a_source(
   stock: Int,
   recipe: Int,
   network: Network,
-  opening: [Int],
+  levels: [Int],
   movements: [Movement],
 ) {
-  require is_bottleneck(stock, recipe, network, opening, movements),
-    is_rationed(network, opening, movements)
+  require is_bottleneck(stock, recipe, network, levels, movements),
+    is_rationed(network, levels, movements)
   claim any route in network.routes { route.is_leg_of(recipe) and route.source == stock }
 }

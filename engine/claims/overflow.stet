@@ -34,14 +34,14 @@ pub spec fn follows_the_rules(
   require history.size > 0
 
   routes = network.routes
-  opening = history[history.size - 1]
+  last = history[history.size - 1]
   follows_rates(network, inputs, history, next.movements)
     and follows_batch_rates(network, inputs, history, next)
     and waits_in_turn(network, inputs, history, next)
     and is_scheduled(routes, inputs, history.size - 1, next.due_in)
-    and is_rationed(network, opening.levels, next.movements)
-    and are_tiers_fair(routes, opening.movements, next.movements, routes.size)
-    and are_recipes_served(network, opening.levels, next)
+    and is_rationed(network, last.levels, next.movements)
+    and are_tiers_fair(routes, last.movements, next.movements, routes.size)
+    and are_recipes_served(network, last.levels, next)
 }
 
 // What's sent from an unprotected stock takes it too low.
@@ -49,15 +49,15 @@ pub spec fn is_overdrawn(
   problem: Problem,
   network: Network,
   period: Int,
-  opening: [Int],
+  levels: [Int],
   movements: [Movement],
 ) -> Bool {
   :stock_overflow(blamed) = problem else return false
-  opening.size == network.stocks.size and any at, stock in network.stocks {
+  levels.size == network.stocks.size and any at, stock in network.stocks {
     stock.name == blamed.name
       and blamed.period == period
       and stock.may_go_negative
-      and opening[at] - sent_from(at, network.routes, movements, movements.size) < -(1 << 63)
+      and levels[at] - sent_from(at, network.routes, movements, movements.size) < -(1 << 63)
   }
 }
 
@@ -73,10 +73,10 @@ pub spec fn is_overfilled(
   require history.size > 0
 
   routes = network.routes
-  opening = history[history.size - 1]
-  rules.is_sound(network, opening) and movements.size == routes.size and match problem {
+  last = history[history.size - 1]
+  rules.is_sound(network, last) and movements.size == routes.size and match problem {
     :stock_overflow(blamed) => any at, stock in network.stocks {
-      left = opening.levels[at] - sent_from(at, routes, movements, routes.size)
+      left = last.levels[at] - sent_from(at, routes, movements, routes.size)
       stock.name == blamed.name
         and blamed.period == history.size - 1
         and left + due_at(at, routes, history, due_in, movements, routes.size) >= 1 << 63
@@ -84,7 +84,7 @@ pub spec fn is_overfilled(
     :transit_overflow(blamed) => any at, route in routes {
       sent = movements[at].sent
       due = due_from(route, at, history, due_in, sent)
-      closing = opening.movements[at].in_transit + sent - due
+      closing = last.movements[at].in_transit + sent - due
       route.name == blamed.name
         and blamed.period == history.size - 1
         and (not -(1 << 63) <= closing < 1 << 63 or due >= 1 << 63)

@@ -57,18 +57,18 @@ pub spec fn arrived_at(stock: Int, routes: [Route], movements: [Movement], count
 }
 
 // Each stock, and what each flow has in transit, changes by exactly what went in and came out.
-pub spec fn is_balanced(network: Network, opening: Snapshot, closing: Snapshot) -> Bool {
+pub spec fn is_balanced(network: Network, last: Snapshot, next: Snapshot) -> Bool {
   routes = network.routes
-  is_sound(network, opening)
-    and is_sound(network, closing)
+  is_sound(network, last)
+    and is_sound(network, next)
     and (every stock in 0..network.stocks.size {
-      closing.levels[stock]
-        == opening.levels[stock]
-          - sent_from(stock, routes, closing.movements, routes.size)
-          + arrived_at(stock, routes, closing.movements, routes.size)
+      next.levels[stock]
+        == last.levels[stock]
+          - sent_from(stock, routes, next.movements, routes.size)
+          + arrived_at(stock, routes, next.movements, routes.size)
     })
-    and every at, movement in closing.movements {
-      movement.in_transit == opening.movements[at].in_transit + movement.sent - movement.arrived
+    and every at, movement in next.movements {
+      movement.in_transit == last.movements[at].in_transit + movement.sent - movement.arrived
     }
 }
 
@@ -223,26 +223,26 @@ pub spec fn can_stop(
   }
 }
 
-// No protected stock gives out more than it has in `opening`, the levels when the period opened.
-pub spec fn is_affordable(network: Network, opening: [Int], movements: [Movement]) -> Bool {
+// No protected stock gives out more than it has in `levels`, with which the period opened.
+pub spec fn is_affordable(network: Network, levels: [Int], movements: [Movement]) -> Bool {
   routes = network.routes
   movements.size == routes.size
-    and opening.size == network.stocks.size
+    and levels.size == network.stocks.size
     and every at, stock in network.stocks {
-      stock.may_go_negative or sent_from(at, routes, movements, routes.size) <= opening[at]
+      stock.may_go_negative or sent_from(at, routes, movements, routes.size) <= levels[at]
     }
 }
 
-pub spec fn is_rationed(network: Network, opening: [Int], movements: [Movement]) -> Bool {
+pub spec fn is_rationed(network: Network, levels: [Int], movements: [Movement]) -> Bool {
   routes = network.routes
-  if not is_affordable(network, opening, movements) { return false }
+  if not is_affordable(network, levels, movements) { return false }
 
   // No flow sends more than it asked for. A plain one sends less only if its source is protected,
   // and gave out all that it had.
   follows_priority(routes, movements, routes.size) and every at, movement in movements {
     source = routes[at].source
     ran_out = not network.stocks[source].may_go_negative
-      and sent_from(source, routes, movements, routes.size) == opening[source]
+      and sent_from(source, routes, movements, routes.size) == levels[source]
     movement.sent == movement.requested
       or (movement.sent < movement.requested and (ran_out or routes[at].is_leg()))
   }
