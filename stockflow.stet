@@ -20,7 +20,7 @@ import ./engine/rounding { billionths, full_request, is_countable }
 import ./engine/snapshot { Movement, Production, Snapshot }
 import ./engine/units { billion }
 import ./engine/claims/batching { are_recipes_served }
-import ./engine/claims/covering { Opening, Queue, batches_unrequested, unrequested }
+import ./engine/claims/covering { Lineup, Opening, batches_unrequested, unrequested }
 import ./engine/claims/denial
 import ./engine/claims/fairness { are_tiers_fair }
 import ./engine/claims/meaning { Scene }

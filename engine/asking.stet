@@ -43,7 +43,7 @@ pub fn ask(network: Network, inputs: [F64], history: [Snapshot]) -> Snapshot {
   spec opening = opening_after(network, inputs, history)
   spec asked = movements
   spec batches = productions
-  proof covering.queue_starts(opening, asked, batches)
+  proof covering.lineup_starts(opening, asked, batches)
   wait_if_crowded(
     network,
     last.levels,
@@ -51,7 +51,7 @@ pub fn ask(network: Network, inputs: [F64], history: [Snapshot]) -> Snapshot {
     batch_rates,
     edit movements,
     edit productions,
-    proof_only(opening.queue(asked, batches)),
+    proof_only(opening.lineup(asked, batches)),
   )
 
   proof covering.waiting_keeps_the_rules(opening, asked, batches, movements, productions)

@@ -173,8 +173,8 @@ spec fn is_delivery(before: Movement, after: Movement) -> Bool {
     and after.in_transit == before.in_transit + after.sent - after.arrived
 }
 
-// Returns what a route with a fixed delay delivers in the next period. The history serves as its
-// queue, so a model can go back to any period just by cutting the history short.
+// Returns what a route with a fixed delay delivers in the next period. That's read from the
+// history, so a model can go back to any period just by cutting the history short.
 fn due(route: Route, at: Size, history: [Snapshot]) -> Units {
   require route.delay > 0
   proved require every snapshot in history { at < snapshot.movements.size }

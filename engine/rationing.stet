@@ -9,7 +9,7 @@ pub data Portion { units: Units, credit: Int = 0 }
 // An exact share, which is `units` and `remainder` over the total that was asked for.
 data Quota { units: Units, remainder: i128 }
 
-// The bid at position `at`, in the queue for an odd unit.
+// The bid at position `at`, which may get an odd unit.
 data Candidate { at: Size, credit: Int }
 
 // Gives each bid its proportion of `available`, rounded down. The odd units go to the bids that

@@ -74,7 +74,7 @@ fn Contest.new(network: Network, first: Size, end: Size, ledger: Ledger) -> Cont
   contest
 }
 
-// Serves each recipe that's still waiting for the pool that's short.
+// Serves each unserved recipe that draws on the pool that's short.
 fn Contest.share(edit self, network: Network, shortage: Shortage, edit ledger: Ledger) {
   spec end = old @first + (old @bids).size
   proved require @is_sound(network, @first, end) and network.is_priority(@first, end)

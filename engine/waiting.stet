@@ -8,7 +8,7 @@ import ./excess { Candidate, is_put_off_before }
 import ./network { Network, Route }
 import ./snapshot { Movement, Production }
 import ./units { Billionths, billion, parts_per_unit }
-import ./claims/covering { Queue, has_less_urgent, move_together, request_in_step }
+import ./claims/covering { Lineup, has_less_urgent, move_together, request_in_step }
 
 // The turn of a plain flow, or of a recipe, which goes by its first leg's route.
 data Turn { route: Size, is_plain: Bool, candidate: Candidate }
@@ -26,11 +26,11 @@ pub fn wait_if_crowded(
   batch_rates: [Billionths],
   edit movements: [Movement],
   edit productions: [Production],
-  queue: ProofOnly<Queue>,
+  lineup: ProofOnly<Lineup>,
 ) {
-  proved require is_of(queue, network, rates, batch_rates) and queue.opening.last.levels == levels
-  proved require queue.starts_with(movements, productions)
-  claim queue.leads_to(movements, productions) and queue.allows(movements, productions)
+  proved require is_of(lineup, network, rates, batch_rates) and lineup.opening.last.levels == levels
+  proved require lineup.starts_with(movements, productions)
+  claim lineup.leads_to(movements, productions) and lineup.allows(movements, productions)
   claim only_requests_differ(old movements, movements, old productions, productions)
 
   var room = Room {
@@ -43,13 +43,14 @@ pub fn wait_if_crowded(
     invariant first <= network.routes.size and is_between_priorities(network.routes, first)
 
     // Each pass counts one more priority, and leaves the less urgent untouched.
-    invariant is_tally(queue, room, movements, first)
-      and has_reached(queue, first, movements, productions)
+    invariant is_tally(lineup, room, movements, first)
+      and has_reached(lineup, first, movements, productions)
 
     end = network.priority_end(first)
-    room.count(network, first, end, movements, queue)
-    turns = list_turns(network, first, end, room, rates, batch_rates, movements, productions, queue)
-    take_turns(network, turns, edit room, edit movements, edit productions, queue, proof_only(end))
+    room.count(network, first, end, movements, lineup)
+    turns =
+      list_turns(network, first, end, room, rates, batch_rates, movements, productions, lineup)
+    take_turns(network, turns, edit room, edit movements, edit productions, lineup, proof_only(end))
     first = end
   }
 }
@@ -81,14 +82,14 @@ fn Room.count(
   first: Size,
   end: Size,
   movements: [Movement],
-  queue: ProofOnly<Queue>,
+  lineup: ProofOnly<Lineup>,
 ) {
-  proved require identical(queue.opening.network, network) and first <= end <= network.routes.size
-  proved require is_tally(queue, self, movements, first)
-  claim is_tally(queue, self, movements, end)
+  proved require identical(lineup.opening.network, network) and first <= end <= network.routes.size
+  proved require is_tally(lineup, self, movements, first)
+  claim is_tally(lineup, self, movements, end)
 
   for at in first..end {
-    invariant is_tally(queue, self, movements, at)
+    invariant is_tally(lineup, self, movements, at)
 
     @left[network.routes[at].source] -= movements[at].requested
   }
@@ -125,32 +126,33 @@ fn list_turns(
   batch_rates: [Billionths],
   movements: [Movement],
   productions: [Production],
-  queue: ProofOnly<Queue>,
+  lineup: ProofOnly<Lineup>,
 ) -> List<Size> {
-  proved require is_of(queue, network, rates, batch_rates) and network.is_priority(first, end)
-  proved require is_tally(queue, room, movements, end) and queue.allows(movements, productions)
-  proved require has_reached(queue, first, movements, productions)
-  claim are_turns(queue, result, end) and are_pending(queue, result, 0, end, movements, productions)
+  proved require is_of(lineup, network, rates, batch_rates) and network.is_priority(first, end)
+  proved require is_tally(lineup, room, movements, end) and lineup.allows(movements, productions)
+  proved require has_reached(lineup, first, movements, productions)
+  claim are_turns(lineup, result, end)
+    and are_pending(lineup, result, 0, end, movements, productions)
 
   var turns = List<Turn>()
   for at in first..end {
-    invariant every turn in turns { first <= turn.route < at and is_turn(queue, turn) }
+    invariant every turn in turns { first <= turn.route < at and is_turn(lineup, turn) }
     invariant turns.all_distinct(turn => turn.route)
     invariant every i in first..at {
-      if leads(network, i) and queue.may_wait(i) and meets_crowd(room, network, i) {
+      if leads(network, i) and lineup.may_wait(i) and meets_crowd(room, network, i) {
         any turn in turns { turn.route == i }
       }
     }
 
     turn =
-      turn_to_wait(network, at, rates, batch_rates, movements, productions, queue) else continue
+      turn_to_wait(network, at, rates, batch_rates, movements, productions, lineup) else continue
     if room.meets_crowd(network, at) { turns.push(turn) }
   }
 
   turns.sort_with((a, b) => waits_before(a, b))
   in_turn = turns.map(turn => turn.route)
-  proof turns_are_in_order(queue, turns, in_turn, first, end)
-  proof turns_are_listed(queue, in_turn, first, end, room, movements, productions)
+  proof turns_are_in_order(lineup, turns, in_turn, first, end)
+  proof turns_are_listed(lineup, in_turn, first, end, room, movements, productions)
   in_turn
 }
 
@@ -163,13 +165,13 @@ fn turn_to_wait(
   batch_rates: [Billionths],
   movements: [Movement],
   productions: [Production],
-  queue: ProofOnly<Queue>,
+  lineup: ProofOnly<Lineup>,
 ) -> Turn? {
-  proved require is_of(queue, network, rates, batch_rates) and route < network.routes.size
-  proved require queue.allows(movements, productions)
-    and queue.cut(route, movements, productions) == 0
-  claim (result is not none) == (leads(network, route) and queue.may_wait(route))
-  claim if result is some(turn) { turn.route == route and is_turn(queue, turn) }
+  proved require is_of(lineup, network, rates, batch_rates) and route < network.routes.size
+  proved require lineup.allows(movements, productions)
+    and lineup.cut(route, movements, productions) == 0
+  claim (result is not none) == (leads(network, route) and lineup.may_wait(route))
+  claim if result is some(turn) { turn.route == route and is_turn(lineup, turn) }
 
   (at, requested, rate, still_due, carry) = match network.routes[route].pace {
     :own(_) => {
@@ -202,28 +204,28 @@ fn take_turns(
   edit room: Room,
   edit movements: [Movement],
   edit productions: [Production],
-  queue: ProofOnly<Queue>,
+  lineup: ProofOnly<Lineup>,
   end: ProofOnly<Size>,
 ) {
-  proved require identical(queue.opening.network, network) and are_turns(queue, turns, end)
-  proved require is_tally(queue, room, movements, end) and queue.allows(movements, productions)
-  proved require are_pending(queue, turns, 0, end, movements, productions)
-  claim is_tally(queue, room, movements, end) and queue.allows(movements, productions)
-  claim has_reached(queue, end, movements, productions)
+  proved require identical(lineup.opening.network, network) and are_turns(lineup, turns, end)
+  proved require is_tally(lineup, room, movements, end) and lineup.allows(movements, productions)
+  proved require are_pending(lineup, turns, 0, end, movements, productions)
+  claim is_tally(lineup, room, movements, end) and lineup.allows(movements, productions)
+  claim has_reached(lineup, end, movements, productions)
   claim only_requests_differ(old movements, movements, old productions, productions)
 
   for done, at in turns {
     // A turn changes nothing that an earlier one went by, so those that have waited stay right.
-    invariant are_pending(queue, turns, done, end, movements, productions)
+    invariant are_pending(lineup, turns, done, end, movements, productions)
 
     spec before = movements
     spec made = productions
-    proof turn_starts(queue, turns, done, end, room, movements, productions)
+    proof turn_starts(lineup, turns, done, end, room, movements, productions)
     if room.meets_crowd(network, at) {
-      put_off_one(network, at, edit room, edit movements, edit productions, queue, end)
+      put_off_one(network, at, edit room, edit movements, edit productions, lineup, end)
     }
 
-    proof turn_ends(queue, turns, done, end, before, made, movements, productions)
+    proof turn_ends(lineup, turns, done, end, before, made, movements, productions)
   }
 }
 
@@ -234,23 +236,23 @@ fn put_off_one(
   edit room: Room,
   edit movements: [Movement],
   edit productions: [Production],
-  queue: ProofOnly<Queue>,
+  lineup: ProofOnly<Lineup>,
   end: ProofOnly<Size>,
 ) {
   spec routes = network.routes
-  proved require identical(queue.opening.network, network) and at < end
-  proved require is_tally(queue, room, movements, end) and is_between_priorities(routes, end)
-  proved require queue.allows(movements, productions) and queue.may_wait(at)
-  proved require queue.cut(at, movements, productions) == 0
-  claim is_tally(queue, room, movements, end) and queue.allows(movements, productions)
+  proved require identical(lineup.opening.network, network) and at < end
+  proved require is_tally(lineup, room, movements, end) and is_between_priorities(routes, end)
+  proved require lineup.allows(movements, productions) and lineup.may_wait(at)
+  proved require lineup.cut(at, movements, productions) == 0
+  claim is_tally(lineup, room, movements, end) and lineup.allows(movements, productions)
   claim only_requests_differ(old movements, movements, old productions, productions)
   claim every other in 0..routes.size {
-    queue.cut(other, movements, productions)
-      == queue.cut(other, old movements, old productions) + Int(move_together(routes, at, other))
+    lineup.cut(other, movements, productions)
+      == lineup.cut(other, old movements, old productions) + Int(move_together(routes, at, other))
   }
 
   :recipe(recipe) = network.routes[at].pace else {
-    room.lower(network, at, 1, edit movements, queue, end)
+    room.lower(network, at, 1, edit movements, lineup, end)
     movements[at].still_due += 1
     return
   }
@@ -258,7 +260,7 @@ fn put_off_one(
   legs = network.recipes[recipe].legs
   proof unfold lists_legs(legs, recipe, routes)
   for done, leg in legs {
-    invariant is_tally(queue, room, movements, end)
+    invariant is_tally(lineup, room, movements, end)
     invariant every i, movement in movements {
       is_done = routes[i].is_leg_of(recipe) and (done == legs.size or i < legs[done])
       movement == Movement { ..(old movements)[i], requested: movement.requested }
@@ -266,7 +268,7 @@ fn put_off_one(
           == (old movements)[i].requested - if is_done { routes[i].units } else { 0 }
     }
 
-    room.lower(network, leg, network.routes[leg].units, edit movements, queue, end)
+    room.lower(network, leg, network.routes[leg].units, edit movements, lineup, end)
   }
 
   productions[recipe].requested -= 1
@@ -280,18 +282,18 @@ fn Room.lower(
   at: Size,
   units: Int,
   edit movements: [Movement],
-  queue: ProofOnly<Queue>,
+  lineup: ProofOnly<Lineup>,
   end: ProofOnly<Size>,
 ) {
-  proved require identical(queue.opening.network, network) and at < end
-  proved require is_tally(queue, self, movements, end) and 0 <= units <= movements[at].requested
-  claim is_tally(queue, self, movements, end)
+  proved require identical(lineup.opening.network, network) and at < end
+  proved require is_tally(lineup, self, movements, end) and 0 <= units <= movements[at].requested
+  claim is_tally(lineup, self, movements, end)
   claim every i, movement in movements {
     movement == Movement { ..(old movements)[i], requested: movement.requested }
       and movement.requested == (old movements)[i].requested - if i == at { units } else { 0 }
   }
 
   movements[at].requested -= units
-  proof one_asks_less(queue, old movements, movements, at, end)
+  proof one_asks_less(lineup, old movements, movements, at, end)
   @left[network.routes[at].source] += units
 }

@@ -46,7 +46,7 @@ pub proof fn rivals_share_fairly(
   claim model.movement(flow.name, -1).credit == 0
   claim fairness.gets_its_share(model.movement(flow.name, period - 1).credit, now, given, asked)
   claim if are_declared_rivals(other, flow) {
-    not fairness.jumps_the_queue(
+    not fairness.goes_out_of_turn(
       now,
       model.movement(other.name, period),
       flow.name < other.name,

@@ -6,14 +6,14 @@ spec fn has_less_urgent(definition: Definition, stock: Str, priority: Int) -> Bo
   any other in transfers_of(definition) { other.source == stock and other.priority > priority }
 }
 
-// What a plain flow or a recipe requests once any excess is put off, and before any has waited. Its
-// rate and what's due to it are in billionths.
-spec data Bid { name: Text, priority: Int, is_plain: Bool, request: Int, rate: Int, due: Int }
+// A plain flow or a recipe in the lineup for waiting. Its request is as it stands once any excess
+// is put off, and before any has waited. Its rate and what's due to it are in billionths.
+spec data Entry { name: Text, priority: Int, is_plain: Bool, request: Int, rate: Int, due: Int }
 
 // Only a covered flow puts off an excess, and its request then stands.
-spec fn Model.flow_bid(self, definition: Definition, flow: Transfer, period: Int) -> Bid {
+spec fn Model.flow_entry(self, definition: Definition, flow: Transfer, period: Int) -> Entry {
   is_covered = is_protected(definition, flow.source) and @covers(definition, flow, period)
-  Bid {
+  Entry {
     name: flow.name,
     priority: flow.priority,
     is_plain: true,
@@ -27,8 +27,8 @@ spec fn Model.flow_bid(self, definition: Definition, flow: Transfer, period: Int
   }
 }
 
-spec fn Model.recipe_bid(self, definition: Definition, recipe: Recipe, period: Int) -> Bid {
-  Bid {
+spec fn Model.recipe_entry(self, definition: Definition, recipe: Recipe, period: Int) -> Entry {
+  Entry {
     name: recipe.name,
     priority: recipe.priority,
     is_plain: false,
@@ -39,21 +39,21 @@ spec fn Model.recipe_bid(self, definition: Definition, recipe: Recipe, period: I
 }
 
 // A leg has its recipe's.
-spec fn Model.bid(self, definition: Definition, flow: Transfer, period: Int) -> Bid {
+spec fn Model.entry(self, definition: Definition, flow: Transfer, period: Int) -> Entry {
   opaque
 
-  at = find_recipe(definition, flow) else return @flow_bid(definition, flow, period)
-  @recipe_bid(definition, definition.recipes[at], period)
+  at = find_recipe(definition, flow) else return @flow_entry(definition, flow, period)
+  @recipe_entry(definition, definition.recipes[at], period)
 }
 
 // The request is above the rate, and would leave nothing still due.
-spec fn Bid.may_wait(self) -> Bool {
+spec fn Entry.may_wait(self) -> Bool {
   @request * billion > @rate and @due - @request * billion < billion / 2
 }
 
 // The more urgent goes first, then a recipe, then the request that's furthest above what's due, and
 // then the name that sorts last.
-spec fn Bid.is_before(self, other: Bid) -> Bool {
+spec fn Entry.is_before(self, other: Entry) -> Bool {
   if @priority != other.priority { return @priority < other.priority }
   if @is_plain != other.is_plain { return other.is_plain }
   above = @request * billion - @due
@@ -61,17 +61,17 @@ spec fn Bid.is_before(self, other: Bid) -> Bool {
   if above != other_above { above > other_above } else { @name > other.name }
 }
 
-// What a flow requests when a bid's turn comes. Only those before that have had their own.
+// What a flow requests when an entry's turn comes. Only those before that have had their own.
 spec fn Model.request_at(
   self,
   definition: Definition,
-  turn: Bid,
+  turn: Entry,
   flow: Transfer,
   period: Int,
 ) -> Int {
   opaque
 
-  own = @bid(definition, flow, period)
+  own = @entry(definition, flow, period)
   if own.is_before(turn) { return @movement(flow.name, period).requested }
   if flow.is_plain() { own.request } else { own.request * flow.units }
 }
@@ -80,7 +80,7 @@ spec fn Model.request_at(
 spec fn Model.asked_at(
   self,
   definition: Definition,
-  turn: Bid,
+  turn: Entry,
   flows: [Transfer],
   stock: Str,
   period: Int,
@@ -92,7 +92,13 @@ spec fn Model.asked_at(
   })
 }
 
-spec fn Model.is_crowded(self, definition: Definition, turn: Bid, stock: Str, period: Int) -> Bool {
+spec fn Model.is_crowded(
+  self,
+  definition: Definition,
+  turn: Entry,
+  stock: Str,
+  period: Int,
+) -> Bool {
   opaque
 
   is_protected(definition, stock)
@@ -104,16 +110,16 @@ spec fn Model.is_crowded(self, definition: Definition, turn: Bid, stock: Str, pe
 spec fn Model.flow_waits(self, definition: Definition, flow: Transfer, period: Int) -> Bool {
   opaque
 
-  bid = @flow_bid(definition, flow, period)
-  bid.may_wait() and @is_crowded(definition, bid, flow.source, period)
+  entry = @flow_entry(definition, flow, period)
+  entry.may_wait() and @is_crowded(definition, entry, flow.source, period)
 }
 
 spec fn Model.recipe_waits(self, definition: Definition, recipe: Recipe, period: Int) -> Bool {
   opaque
 
-  bid = @recipe_bid(definition, recipe, period)
-  bid.may_wait() and any leg in transfers_of(definition) {
-    leg.recipe == recipe.name and @is_crowded(definition, bid, leg.source, period)
+  entry = @recipe_entry(definition, recipe, period)
+  entry.may_wait() and any leg in transfers_of(definition) {
+    leg.recipe == recipe.name and @is_crowded(definition, entry, leg.source, period)
   }
 }
 
@@ -125,17 +131,17 @@ pub proof fn units_wait_in_turn(model: Model, definition: Definition, at: Int, p
 
   spec flow = transfers_of(definition)[at]
   claim model.movement(flow.name, period).requested
-    == model.flow_bid(definition, flow, period).request
+    == model.flow_entry(definition, flow, period).request
       - Int(model.flow_waits(definition, flow, period))
 
   route = route_of(model, definition, at)
-  queue = model.queue(period)
+  lineup = model.lineup(period)
   movements = model.history[period + 1].movements
   route_waits(model, route, period)
-  flow_bid_by_name(model, definition, at, period)
+  flow_entry_by_name(model, definition, at, period)
   crowding_by_name(model, definition, route, period)
-  unfold model.bid(definition, flow, period)
-  unfold queue.waits(route, movements)
+  unfold model.entry(definition, flow, period)
+  unfold lineup.waits(route, movements)
 }
 
 // A flow that asks ahead of its rate, and is denied, doesn't then leave its stock to the less
@@ -206,48 +212,48 @@ pub proof fn denied_batch_stays_due(
 
 // The rest of this file only serves those proofs.
 
-spec fn Model.queue(self, period: Int) -> Queue {
+spec fn Model.lineup(self, period: Int) -> Lineup {
   require 0 <= period < @computed()
 
-  @opening(period).queue(@history[period + 1].movements, @history[period + 1].productions)
+  @opening(period).lineup(@history[period + 1].movements, @history[period + 1].productions)
 }
 
 proof fn route_waits(model: Model, route: Int, period: Int) {
   require 0 <= period < model.computed(), 0 <= route < model.network.routes.size
 
   spec next = model.history[period + 1]
-  spec queue = model.queue(period)
-  claim queue.leads_to(next.movements, next.productions)
+  spec lineup = model.lineup(period)
+  claim lineup.leads_to(next.movements, next.productions)
     and model.opening(period).leads_to_batches(next.productions)
-  claim queue.cut(route, next.movements, next.productions)
-    == Int(queue.waits(route, next.movements))
+  claim lineup.cut(route, next.movements, next.productions)
+    == Int(lineup.waits(route, next.movements))
 
   inputs = inputs_in(period, model.inputs)
   prove follows_batch_rates(model.network, inputs, model.history[..period + 1], next)
   prove waits_in_turn(model.network, inputs, model.history[..period + 1], next)
-  unfold queue.leads_to(next.movements, next.productions)
+  unfold lineup.leads_to(next.movements, next.productions)
 }
 
-// The bid says what the queue does of this route.
-spec fn Model.is_bid_of(self, bid: Bid, at: Int, period: Int) -> Bool {
+// The entry says what the lineup does of this route.
+spec fn Model.is_entry_of(self, entry: Entry, at: Int, period: Int) -> Bool {
   require 0 <= period < @computed(), 0 <= at < @network.routes.size
 
-  queue = @queue(period)
+  lineup = @lineup(period)
   route = @network.routes[at]
-  (bid.request, bid.rate, bid.due) == (queue.request(at), queue.rate(at), queue.due(at))
-    and bid.priority == route.priority
-    and bid.is_plain != route.is_leg()
-    and bid.name
+  (entry.request, entry.rate, entry.due) == (lineup.request(at), lineup.rate(at), lineup.due(at))
+    and entry.priority == route.priority
+    and entry.is_plain != route.is_leg()
+    and entry.name
       == if route.pace is :recipe(recipe) { @network.recipes[recipe].name } else { route.name }
 }
 
-proof fn flow_bid_by_name(model: Model, definition: Definition, at: Int, period: Int) {
+proof fn flow_entry_by_name(model: Model, definition: Definition, at: Int, period: Int) {
   require model.is_built_from(definition), 0 <= period < model.computed()
   require 0 <= at < transfers_of(definition).size, transfers_of(definition)[at].is_plain()
 
   spec flow = transfers_of(definition)[at]
   spec route = route_of(model, definition, at)
-  claim model.is_bid_of(model.flow_bid(definition, flow, period), route, period)
+  claim model.is_entry_of(model.flow_entry(definition, flow, period), route, period)
 
   source = model.network.routes[route].source
   wanted_by_name(model, definition, at, period)
@@ -256,32 +262,42 @@ proof fn flow_bid_by_name(model: Model, definition: Definition, at: Int, period:
   prove is_protected(definition, flow.source) == not definition.stocks[source].may_go_negative
 }
 
-proof fn recipe_bid_by_name(model: Model, definition: Definition, at: Int, leg: Int, period: Int) {
+proof fn recipe_entry_by_name(
+  model: Model,
+  definition: Definition,
+  at: Int,
+  leg: Int,
+  period: Int,
+) {
   require model.is_built_from(definition), 0 <= period < model.computed()
   require 0 <= at < definition.recipes.size, 0 <= leg < model.network.routes.size
   require model.network.routes[leg].is_leg_of(recipe_of(model, definition, at))
-  claim model.is_bid_of(model.recipe_bid(definition, definition.recipes[at], period), leg, period)
+  claim model.is_entry_of(
+    model.recipe_entry(definition, definition.recipes[at], period),
+    leg,
+    period,
+  )
 
   batches_wanted_by_name(model, definition, at, period)
   batch_request_by_name(model, definition, at, period)
   putting_off_by_name(model, definition, at, period)
 }
 
-proof fn bid_by_name(model: Model, definition: Definition, route: Int, period: Int) {
+proof fn entry_by_name(model: Model, definition: Definition, route: Int, period: Int) {
   require model.is_built_from(definition), 0 <= period < model.computed()
   require 0 <= route < model.network.routes.size
 
   spec flow = model.network.flows[route]
-  claim model.is_bid_of(model.bid(definition, flow, period), route, period)
+  claim model.is_entry_of(model.entry(definition, flow, period), route, period)
 
   recipe_by_name(model, definition, route)
   if find_recipe(definition, flow) is some(own) {
-    recipe_bid_by_name(model, definition, own, route, period)
+    recipe_entry_by_name(model, definition, own, route, period)
     return
   }
 
   if transfers_of(definition).find_where(each => identical(each, flow)) is some(listed) {
-    flow_bid_by_name(model, definition, listed, period)
+    flow_entry_by_name(model, definition, listed, period)
     prove route_of(model, definition, listed) == route
   }
 }
@@ -297,12 +313,12 @@ proof fn recipes_are_by_name(model: Model, definition: Definition, a: Int, b: In
   unfold network.are_in_queue_order(model.network.headers)
 }
 
-proof fn bids_are_in_order(
+proof fn entries_are_in_order(
   model: Model,
   definition: Definition,
-  bid: Bid,
+  entry: Entry,
   a: Int,
-  turn: Bid,
+  turn: Entry,
   b: Int,
   period: Int,
 ) {
@@ -310,9 +326,10 @@ proof fn bids_are_in_order(
 
   require model.is_built_from(definition), 0 <= period < model.computed()
   require 0 <= a < routes.size, 0 <= b < routes.size, routes[a].source == routes[b].source
-  require model.is_bid_of(bid, a, period), model.is_bid_of(turn, b, period)
+  require model.is_entry_of(entry, a, period), model.is_entry_of(turn, b, period)
 
-  claim bid.is_before(turn) == model.queue(period).place(a).is_before(model.queue(period).place(b))
+  claim entry.is_before(turn)
+    == model.lineup(period).rank(a).is_before(model.lineup(period).rank(b))
 
   if routes[a].priority != routes[b].priority { return }
   if routes[a].pace is :recipe(one) and routes[b].pace is :recipe(other) {
@@ -325,7 +342,7 @@ proof fn bids_are_in_order(
 proof fn asked_by_name(
   model: Model,
   definition: Definition,
-  turn: Bid,
+  turn: Entry,
   route: Int,
   period: Int,
   count: Int,
@@ -334,12 +351,14 @@ proof fn asked_by_name(
   spec flows = model.network.flows
 
   require model.is_built_from(definition), 0 <= period < model.computed()
-  require 0 <= route < routes.size, 0 <= count <= routes.size, model.is_bid_of(turn, route, period)
+  require 0 <= route < routes.size,
+    0 <= count <= routes.size,
+    model.is_entry_of(turn, route, period)
 
-  spec queue = model.queue(period)
+  spec lineup = model.lineup(period)
   claim model.asked_at(definition, turn, flows[..count], flows[route].source, period)
-    == queue.asked_in_turn(
-      queue.place(route),
+    == lineup.asked_in_turn(
+      lineup.rank(route),
       routes[route].source,
       model.history[period + 1].movements,
       count,
@@ -351,11 +370,11 @@ proof fn asked_by_name(
     route_by_name(model, definition, at, routes[route].source, period)
     route_by_name(model, definition, route, routes[route].source, period)
     if routes[at].source == routes[route].source {
-      bid_by_name(model, definition, at, period)
-      bids_are_in_order(
+      entry_by_name(model, definition, at, period)
+      entries_are_in_order(
         model,
         definition,
-        model.bid(definition, flows[at], period),
+        model.entry(definition, flows[at], period),
         at,
         turn,
         route,
@@ -369,7 +388,7 @@ proof fn asked_by_name(
 proof fn asked_ignores_order(
   model: Model,
   definition: Definition,
-  turn: Bid,
+  turn: Entry,
   flows: [Transfer],
   stock: Str,
   period: Int,
@@ -400,16 +419,16 @@ proof fn crowding_by_name(model: Model, definition: Definition, route: Int, peri
 
   spec flows = model.network.flows
   spec flow = flows[route]
-  spec bid = model.bid(definition, flow, period)
-  claim model.is_crowded(definition, bid, flow.source, period)
-    == model.queue(period).is_crowded(route, model.history[period + 1].movements)
+  spec entry = model.entry(definition, flow, period)
+  claim model.is_crowded(definition, entry, flow.source, period)
+    == model.lineup(period).is_crowded(route, model.history[period + 1].movements)
 
   source = model.network.routes[route].source
-  bid_by_name(model, definition, route, period)
+  entry_by_name(model, definition, route, period)
   route_by_name(model, definition, route, source, period)
   less_urgent_by_name(model, definition, route)
-  asked_by_name(model, definition, bid, route, period, flows.size)
-  asked_ignores_order(model, definition, bid, flows, flow.source, period)
+  asked_by_name(model, definition, entry, route, period, flows.size)
+  asked_ignores_order(model, definition, entry, flows, flow.source, period)
   prove is_protected(definition, flow.source) == not definition.stocks[source].may_go_negative
 }
 
@@ -428,15 +447,19 @@ proof fn leg_crowding_by_name(
   spec is_leg = model.network.routes[route].is_leg_of(recipe_of(model, definition, at))
   claim (flow.recipe == recipe.name) == is_leg
   claim if is_leg {
-    model.is_crowded(definition, model.recipe_bid(definition, recipe, period), flow.source, period)
-      == model.queue(period).is_crowded(route, model.history[period + 1].movements)
+    model.is_crowded(
+      definition,
+      model.recipe_entry(definition, recipe, period),
+      flow.source,
+      period,
+    ) == model.lineup(period).is_crowded(route, model.history[period + 1].movements)
   }
 
   if is_leg {
     crowding_by_name(model, definition, route, period)
-    bid_by_name(model, definition, route, period)
-    recipe_bid_by_name(model, definition, at, route, period)
-    prove model.bid(definition, flow, period) == model.recipe_bid(definition, recipe, period)
+    entry_by_name(model, definition, route, period)
+    recipe_entry_by_name(model, definition, at, route, period)
+    prove model.entry(definition, flow, period) == model.recipe_entry(definition, recipe, period)
   }
 }
 
@@ -446,23 +469,23 @@ proof fn batches_wait_in_turn(model: Model, definition: Definition, at: Int, per
 
   spec recipe = definition.recipes[at]
   claim model.production(recipe.name, period).requested
-    == model.recipe_bid(definition, recipe, period).request
+    == model.recipe_entry(definition, recipe, period).request
       - Int(model.recipe_waits(definition, recipe, period))
 
   built = recipe_of(model, definition, at)
   routes = model.network.routes
-  queue = model.queue(period)
+  lineup = model.lineup(period)
   movements = model.history[period + 1].movements
-  bid = model.recipe_bid(definition, recipe, period)
+  entry = model.recipe_entry(definition, recipe, period)
   leg = model.network.recipes[built].legs[0]
   route_waits(model, leg, period)
-  recipe_bid_by_name(model, definition, at, leg, period)
+  recipe_entry_by_name(model, definition, at, leg, period)
   prove every route, flow in model.network.flows {
-    (flow.recipe == recipe.name and model.is_crowded(definition, bid, flow.source, period))
-      == (covering.move_together(routes, leg, route) and queue.is_crowded(route, movements))
+    (flow.recipe == recipe.name and model.is_crowded(definition, entry, flow.source, period))
+      == (covering.move_together(routes, leg, route) and lineup.is_crowded(route, movements))
   } by {
     leg_crowding_by_name(model, definition, at, route, period)
   }
 
-  prove model.recipe_waits(definition, recipe, period) == queue.waits(leg, movements)
+  prove model.recipe_waits(definition, recipe, period) == lineup.waits(leg, movements)
 }

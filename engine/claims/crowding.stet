@@ -3,12 +3,13 @@
 
 part of covering
 
-// `requests` has each route's own request once any excess is put off, and before any has waited.
-pub spec data Queue { opening: Opening, requests: List<Int> }
+// Those that line up for their turns to wait. `requests` has each route's own request once any
+// excess is put off, and before any has waited.
+pub spec data Lineup { opening: Opening, requests: List<Int> }
 
-pub spec fn Opening.queue(self, movements: [Movement], productions: [Production]) -> Queue {
+pub spec fn Opening.lineup(self, movements: [Movement], productions: [Production]) -> Lineup {
   routes = range_list(0, @network.routes.size)
-  Queue { opening: self, requests: routes.map(at => @before_waiting(at, movements, productions)) }
+  Lineup { opening: self, requests: routes.map(at => @before_waiting(at, movements, productions)) }
 }
 
 // A plain flow only puts off an excess if it's covered, and only waits if it isn't.
@@ -23,16 +24,16 @@ pub spec fn Opening.before_waiting(
   if @covers(at) { movements.get(at)?.requested else 0 } else { @wanted(at) }
 }
 
-pub spec fn Queue.request(self, at: Int) -> Int { @requests.get(at) else 0 }
+pub spec fn Lineup.request(self, at: Int) -> Int { @requests.get(at) else 0 }
 
 // The same, in units.
-pub spec fn Queue.units(self, at: Int) -> Int {
+pub spec fn Lineup.units(self, at: Int) -> Int {
   route = @opening.network.routes.get(at) else return 0
   if route.is_leg() { @request(at) * route.units } else { @request(at) }
 }
 
 // A route's own rate, and what's due to it, in billionths.
-pub spec fn Queue.rate(self, at: Int) -> Int {
+pub spec fn Lineup.rate(self, at: Int) -> Int {
   route = @opening.network.routes.get(at) else return 0
   if route.pace is :recipe(recipe) {
     @opening.batch_rate(recipe)
@@ -41,24 +42,24 @@ pub spec fn Queue.rate(self, at: Int) -> Int {
   }
 }
 
-pub spec fn Queue.due(self, at: Int) -> Int {
+pub spec fn Lineup.due(self, at: Int) -> Int {
   route = @opening.network.routes.get(at) else return 0
   if route.pace is :recipe(recipe) { @opening.batches_due(recipe) } else { @opening.due(at) }
 }
 
 // Its request is above its rate, and would leave nothing still due.
-pub spec fn Queue.may_wait(self, at: Int) -> Bool {
+pub spec fn Lineup.may_wait(self, at: Int) -> Bool {
   @request(at) * billion > @rate(at) and @due(at) - @request(at) * billion < billion / 2
 }
 
-// `above` is how far a request is above what's due, and `at` is a plain flow's position, or a
-// recipe's.
-pub spec data Place { priority: Int, is_plain: Bool, above: Int, at: Int }
+// Where a route stands in the lineup. `above` is how far its request is above what's due, and `at`
+// is a plain flow's position, or a recipe's.
+pub spec data Rank { priority: Int, is_plain: Bool, above: Int, at: Int }
 
-pub spec fn Queue.place(self, at: Int) -> Place {
+pub spec fn Lineup.rank(self, at: Int) -> Rank {
   route = @opening.network.routes.get(at)
-    else return Place { priority: 0, is_plain: true, above: 0, at }
-  Place {
+    else return Rank { priority: 0, is_plain: true, above: 0, at }
+  Rank {
     priority: route.priority,
     is_plain: not route.is_leg(),
     above: @request(at) * billion - @due(at),
@@ -67,17 +68,17 @@ pub spec fn Queue.place(self, at: Int) -> Place {
 }
 
 // Of a priority's recipes, or of a stock's plain flows there, the later one has the later name.
-pub spec fn Place.is_before(self, other: Place) -> Bool {
+pub spec fn Rank.is_before(self, other: Rank) -> Bool {
   if @priority != other.priority { return @priority < other.priority }
   if @is_plain != other.is_plain { return other.is_plain }
   if @above != other.above { @above > other.above } else { @at > other.at }
 }
 
 // What those among the first `count` routes that are as urgent or more ask of a stock, when the
-// turn of this place comes. Those before it have had theirs, and their requests are in `movements`.
-pub spec fn Queue.asked_in_turn(
+// turn of this rank comes. Those before it have had theirs, and their requests are in `movements`.
+pub spec fn Lineup.asked_in_turn(
   self,
-  turn: Place,
+  turn: Rank,
   stock: Int,
   movements: [Movement],
   count: Int,
@@ -85,7 +86,7 @@ pub spec fn Queue.asked_in_turn(
   if not 0 < count <= min(@opening.network.routes.size, movements.size) { return 0 }
   at = count - 1
   route = @opening.network.routes[at]
-  asked = if @place(at).is_before(turn) { movements[at].requested } else { @units(at) }
+  asked = if @rank(at).is_before(turn) { movements[at].requested } else { @units(at) }
   is_counted = route.source == stock and route.priority <= turn.priority
   @asked_in_turn(turn, stock, movements, at) + if is_counted { asked } else { 0 }
 }
@@ -97,14 +98,14 @@ pub spec fn has_less_urgent(routes: [Route], route: Route) -> Bool {
 }
 
 // The route's source is crowded in its turn.
-pub spec fn Queue.is_crowded(self, at: Int, movements: [Movement]) -> Bool {
+pub spec fn Lineup.is_crowded(self, at: Int, movements: [Movement]) -> Bool {
   opaque
 
   network = @opening.network
   route = network.routes.get(at) else return false
   not network.stocks[route.source].may_go_negative
     and has_less_urgent(network.routes, route)
-    and @asked_in_turn(@place(at), route.source, movements, network.routes.size)
+    and @asked_in_turn(@rank(at), route.source, movements, network.routes.size)
       > (@opening.last.levels.get(route.source) else 0)
 }
 
@@ -115,7 +116,7 @@ pub spec fn move_together(routes: [Route], at: Int, other: Int) -> Bool {
     and (at == other or (routes[at].pace is :recipe(recipe) and routes[other].is_leg_of(recipe)))
 }
 
-pub spec fn Queue.waits(self, at: Int, movements: [Movement]) -> Bool {
+pub spec fn Lineup.waits(self, at: Int, movements: [Movement]) -> Bool {
   opaque
 
   routes = @opening.network.routes
@@ -125,7 +126,7 @@ pub spec fn Queue.waits(self, at: Int, movements: [Movement]) -> Bool {
 }
 
 // How far a route's own request has been lowered.
-pub spec fn Queue.cut(self, at: Int, movements: [Movement], productions: [Production]) -> Int {
+pub spec fn Lineup.cut(self, at: Int, movements: [Movement], productions: [Production]) -> Int {
   route = @opening.network.routes.get(at) else return 0
   @request(at) - match route.pace {
     :own(_) => movements.get(at)?.requested else 0
@@ -134,7 +135,7 @@ pub spec fn Queue.cut(self, at: Int, movements: [Movement], productions: [Produc
 }
 
 // Just those that should wait have put off one unit or batch more.
-pub spec fn Queue.leads_to(self, movements: [Movement], productions: [Production]) -> Bool {
+pub spec fn Lineup.leads_to(self, movements: [Movement], productions: [Production]) -> Bool {
   opaque
 
   every at in 0..@opening.network.routes.size {
@@ -146,7 +147,7 @@ pub spec fn Queue.leads_to(self, movements: [Movement], productions: [Production
 
 // A recipe's legs agree, each request is lowered by at most one, and what isn't requested stays
 // due.
-pub spec fn Queue.allows(self, movements: [Movement], productions: [Production]) -> Bool {
+pub spec fn Lineup.allows(self, movements: [Movement], productions: [Production]) -> Bool {
   routes = @opening.network.routes
   @opening.has_batch_rates()
     and request_in_step(routes, movements, productions)
@@ -165,7 +166,7 @@ pub spec fn Queue.allows(self, movements: [Movement], productions: [Production])
     and @has_legs_alike()
 }
 
-pub spec fn Queue.has_legs_alike(self) -> Bool {
+pub spec fn Lineup.has_legs_alike(self) -> Bool {
   opaque
 
   routes = @opening.network.routes
@@ -176,39 +177,39 @@ pub spec fn Queue.has_legs_alike(self) -> Bool {
   }
 }
 
-pub spec fn Queue.starts_with(self, movements: [Movement], productions: [Production]) -> Bool {
+pub spec fn Lineup.starts_with(self, movements: [Movement], productions: [Production]) -> Bool {
   @allows(movements, productions)
     and every at in 0..movements.size { @cut(at, movements, productions) == 0 }
 }
 
 pub proof fn cut_is_in_units(
-  queue: Queue,
+  lineup: Lineup,
   at: Int,
   movements: [Movement],
   productions: [Production],
 ) {
-  require queue.allows(movements, productions), 0 <= at < movements.size
+  require lineup.allows(movements, productions), 0 <= at < movements.size
 
-  spec route = queue.opening.network.routes[at]
+  spec route = lineup.opening.network.routes[at]
   spec units = if route.is_leg() { Int(route.units) } else { 1 }
   claim movements[at].requested
-    == queue.units(at) - if queue.cut(at, movements, productions) == 0 { 0 } else { units }
+    == lineup.units(at) - if lineup.cut(at, movements, productions) == 0 { 0 } else { units }
 }
 
 spec fn asks_no_more(before: [Movement], now: [Movement]) -> Bool {
   now.size == before.size and every at in 0..now.size { now[at].requested <= before[at].requested }
 }
 
-spec fn Queue.agree_before(self, turn: Place, before: [Movement], now: [Movement]) -> Bool {
+spec fn Lineup.agree_before(self, turn: Rank, before: [Movement], now: [Movement]) -> Bool {
   now.size == before.size and every at in 0..now.size {
-    now[at].requested == before[at].requested or not @place(at).is_before(turn)
+    now[at].requested == before[at].requested or not @rank(at).is_before(turn)
   }
 }
 
 // If no request has risen, nor has the total in any turn. It's the same if no earlier one fell.
 proof fn less_is_asked(
-  queue: Queue,
-  turn: Place,
+  lineup: Lineup,
+  turn: Rank,
   stock: Int,
   before: [Movement],
   now: [Movement],
@@ -217,27 +218,27 @@ proof fn less_is_asked(
   require asks_no_more(before, now)
 
   spec fall =
-    queue.asked_in_turn(turn, stock, before, count) - queue.asked_in_turn(turn, stock, now, count)
-  claim fall >= 0 and (fall == 0 or not queue.agree_before(turn, before, now))
+    lineup.asked_in_turn(turn, stock, before, count) - lineup.asked_in_turn(turn, stock, now, count)
+  claim fall >= 0 and (fall == 0 or not lineup.agree_before(turn, before, now))
 
-  if count > 0 { less_is_asked(queue, turn, stock, before, now, count - 1) }
+  if count > 0 { less_is_asked(lineup, turn, stock, before, now, count - 1) }
 }
 
-pub proof fn less_is_no_more_crowded(queue: Queue, at: Int, before: [Movement], now: [Movement]) {
-  spec routes = queue.opening.network.routes
+pub proof fn less_is_no_more_crowded(lineup: Lineup, at: Int, before: [Movement], now: [Movement]) {
+  spec routes = lineup.opening.network.routes
 
-  require queue.has_legs_alike(), asks_no_more(before, now)
+  require lineup.has_legs_alike(), asks_no_more(before, now)
 
-  claim queue.waits(at, now) == queue.waits(at, before)
-    or (queue.waits(at, before) and not queue.agree_before(queue.place(at), before, now))
+  claim lineup.waits(at, now) == lineup.waits(at, before)
+    or (lineup.waits(at, before) and not lineup.agree_before(lineup.rank(at), before, now))
 
   prove every other, route in routes {
     if move_together(routes, at, other) {
-      queue.is_crowded(other, now) == queue.is_crowded(other, before)
-        or (queue.is_crowded(other, before)
-          and not queue.agree_before(queue.place(at), before, now))
+      lineup.is_crowded(other, now) == lineup.is_crowded(other, before)
+        or (lineup.is_crowded(other, before)
+          and not lineup.agree_before(lineup.rank(at), before, now))
     }
   } by {
-    less_is_asked(queue, queue.place(at), route.source, before, now, routes.size)
+    less_is_asked(lineup, lineup.rank(at), route.source, before, now, routes.size)
   }
 }

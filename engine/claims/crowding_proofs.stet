@@ -25,15 +25,15 @@ pub spec fn Opening.no_batch_waits(self, productions: [Production]) -> Bool {
   }
 }
 
-pub proof fn queue_starts(opening: Opening, movements: [Movement], productions: [Production]) {
+pub proof fn lineup_starts(opening: Opening, movements: [Movement], productions: [Production]) {
   require opening.is_before_waiting(movements, productions)
 
-  spec queue = opening.queue(movements, productions)
-  claim queue.starts_with(movements, productions)
+  spec lineup = opening.lineup(movements, productions)
+  claim lineup.starts_with(movements, productions)
 
   unfold opening.leads_to_batches(productions)
   unfold opening.no_batch_waits(productions)
-  prove queue.has_legs_alike()
+  prove lineup.has_legs_alike()
 }
 
 // The requests before anything waited, and after.
@@ -45,14 +45,14 @@ spec data Stages {
   productions: List<Production>,
 }
 
-spec fn Stages.queue(self) -> Queue { @opening.queue(@asked, @batches) }
+spec fn Stages.lineup(self) -> Lineup { @opening.lineup(@asked, @batches) }
 
 spec fn Stages.follow(self) -> Bool {
   opaque
 
   @opening.is_before_waiting(@asked, @batches)
-    and @queue().allows(@movements, @productions)
-    and @queue().leads_to(@movements, @productions)
+    and @lineup().allows(@movements, @productions)
+    and @lineup().leads_to(@movements, @productions)
 }
 
 spec fn Stages.have_shape(self) -> Bool {
@@ -98,10 +98,10 @@ pub proof fn waiting_keeps_the_rules(
   productions: [Production],
 ) {
   require opening.is_before_waiting(asked, batches)
-  require opening.queue(asked, batches).allows(movements, productions)
-  require opening.queue(asked, batches).leads_to(movements, productions)
+  require opening.lineup(asked, batches).allows(movements, productions)
+  require opening.lineup(asked, batches).leads_to(movements, productions)
   claim opening.leads_to(movements) and opening.leads_to_batches(productions)
-  claim opening.queue(movements, productions).leads_to(movements, productions)
+  claim opening.lineup(movements, productions).leads_to(movements, productions)
 
   stages = Stages { opening, asked, batches, movements, productions }
   prove stages.follow()
@@ -109,7 +109,7 @@ pub proof fn waiting_keeps_the_rules(
   units_do_follow(stages)
   units_stay_put_off(stages)
   batches_stay_put_off(stages)
-  prove opening.queue(movements, productions).requests == opening.queue(asked, batches).requests
+  prove opening.lineup(movements, productions).requests == opening.lineup(asked, batches).requests
 }
 
 proof fn batches_do_follow(stages: Stages) {
@@ -117,7 +117,7 @@ proof fn batches_do_follow(stages: Stages) {
   claim stages.batches_follow()
 
   opening = stages.opening
-  queue = stages.queue()
+  lineup = stages.lineup()
   unfold opening.no_batch_waits(stages.batches)
   prove every at, now in stages.productions {
     asked = stages.batches[at].requested
@@ -128,8 +128,8 @@ proof fn batches_do_follow(stages: Stages) {
   } by {
     leg = opening.network.recipes[at].legs[0]
     unfold assembly.lists_legs(opening.network.recipes[at].legs, at, opening.network.routes)
-    prove queue.cut(leg, stages.movements, stages.productions)
-      == Int(queue.waits(leg, stages.movements))
+    prove lineup.cut(leg, stages.movements, stages.productions)
+      == Int(lineup.waits(leg, stages.movements))
   }
 }
 
@@ -139,40 +139,40 @@ proof fn units_do_follow(stages: Stages) {
 
   opening = stages.opening
   routes = opening.network.routes
-  queue = stages.queue()
+  lineup = stages.lineup()
   unfold stages.follow()
-  queue_starts(opening, stages.asked, stages.batches)
+  lineup_starts(opening, stages.asked, stages.batches)
   prove every at in 0..routes.size {
-    stages.movements[at].requested <= stages.asked[at].requested == queue.units(at)
+    stages.movements[at].requested <= stages.asked[at].requested == lineup.units(at)
   } by {
-    cut_is_in_units(queue, at, stages.asked, stages.batches)
-    cut_is_in_units(queue, at, stages.movements, stages.productions)
+    cut_is_in_units(lineup, at, stages.asked, stages.batches)
+    cut_is_in_units(lineup, at, stages.movements, stages.productions)
   }
 
   prove every at, route in routes {
     if not route.is_leg() and stages.movements[at].requested != stages.asked[at].requested {
-      queue.may_wait(at) and not opening.covers(at)
+      lineup.may_wait(at) and not opening.covers(at)
     }
   } by {
-    unfold queue.leads_to(stages.movements, stages.productions)
-    prove queue.waits(at, stages.movements)
-    unfold queue.waits(at, stages.movements)
-    unfold queue.is_crowded(at, stages.movements)
+    unfold lineup.leads_to(stages.movements, stages.productions)
+    prove lineup.waits(at, stages.movements)
+    unfold lineup.waits(at, stages.movements)
+    unfold lineup.is_crowded(at, stages.movements)
     if opening.covers(at) {
-      turn_is_within_covered(queue, at, stages.asked, stages.movements, routes.size)
+      turn_is_within_covered(lineup, at, stages.asked, stages.movements, routes.size)
     }
   }
 }
 
 // All that's as urgent as a covered route is covered too.
 proof fn turn_is_within_covered(
-  queue: Queue,
+  lineup: Lineup,
   at: Int,
   asked: [Movement],
   movements: [Movement],
   count: Int,
 ) {
-  spec opening = queue.opening
+  spec opening = lineup.opening
   spec routes = opening.network.routes
 
   require opening.is_sound(),
@@ -180,13 +180,13 @@ proof fn turn_is_within_covered(
     0 <= count <= routes.size,
     asked.size == routes.size
   require asks_no_more(asked, movements),
-    every i in 0..routes.size { asked[i].requested == queue.units(i) }
+    every i in 0..routes.size { asked[i].requested == lineup.units(i) }
 
-  claim queue.asked_in_turn(queue.place(at), routes[at].source, movements, count)
+  claim lineup.asked_in_turn(lineup.rank(at), routes[at].source, movements, count)
     <= opening.covered_requests(routes[at].source, asked, count)
 
   if count > 0 {
-    turn_is_within_covered(queue, at, asked, movements, count - 1)
+    turn_is_within_covered(lineup, at, asked, movements, count - 1)
     if routes[count - 1].priority <= routes[at].priority {
       demand_grows(
         opening,
@@ -340,26 +340,26 @@ proof fn units_stay_put_off(stages: Stages) {
 
 // Waiting depends on nothing but the requests.
 pub proof fn waits_stand(opening: Opening, a: Snapshot, b: Snapshot) {
-  require opening.queue(a.movements, a.productions).leads_to(a.movements, a.productions)
+  require opening.lineup(a.movements, a.productions).leads_to(a.movements, a.productions)
   require a.movements.size == b.movements.size, a.productions.size == b.productions.size
   require every at in 0..a.movements.size { a.movements[at].requested == b.movements[at].requested }
   require every at in 0..a.productions.size {
     a.productions[at].requested == b.productions[at].requested
   }
 
-  claim opening.queue(b.movements, b.productions).leads_to(b.movements, b.productions)
+  claim opening.lineup(b.movements, b.productions).leads_to(b.movements, b.productions)
 
-  queue = opening.queue(a.movements, a.productions)
+  lineup = opening.lineup(a.movements, a.productions)
   prove every recipe in 0..opening.network.recipes.size {
     opening.meets_excess(recipe, a.productions) == opening.meets_excess(recipe, b.productions)
   } by {
     later_turns_are_ignored(opening, recipe, a.productions, b.productions)
   }
 
-  prove opening.queue(b.movements, b.productions).requests == queue.requests
+  prove opening.lineup(b.movements, b.productions).requests == lineup.requests
   prove every at in 0..opening.network.routes.size {
-    queue.waits(at, a.movements) == queue.waits(at, b.movements)
+    lineup.waits(at, a.movements) == lineup.waits(at, b.movements)
   } by {
-    less_is_no_more_crowded(queue, at, a.movements, b.movements)
+    less_is_no_more_crowded(lineup, at, a.movements, b.movements)
   }
 }

@@ -57,36 +57,36 @@ pub spec fn has_waited(opening: Opening, next: Snapshot) -> Bool {
   opening.leads_to(next.movements)
     and opening.leads_to_batches(next.productions)
     and next.productions.size == opening.network.recipes.size
-    and opening.queue(next.movements, next.productions).leads_to(next.movements, next.productions)
+    and opening.lineup(next.movements, next.productions).leads_to(next.movements, next.productions)
     and is_rationed(opening.network, opening.last.levels, next.movements)
     and are_in_step(opening.network.routes, next.movements, next.productions)
 }
 
 // What's asked of the route's source in its turn, by the first `count` routes.
 spec fn asked_in_turn_of(at: Int, opening: Opening, next: Snapshot, count: Int) -> Int {
-  queue = opening.queue(next.movements, next.productions)
+  lineup = opening.lineup(next.movements, next.productions)
   route = opening.network.routes.get(at) else return 0
-  queue.asked_in_turn(queue.place(at), route.source, next.movements, count)
+  lineup.asked_in_turn(lineup.rank(at), route.source, next.movements, count)
 }
 
 proof fn spared_route_fits(opening: Opening, next: Snapshot, at: Int) {
   spec routes = opening.network.routes
-  spec queue = opening.queue(next.movements, next.productions)
+  spec lineup = opening.lineup(next.movements, next.productions)
 
   require has_waited(opening, next), 0 <= at < routes.size, has_less_urgent(routes, routes[at])
   require not opening.network.stocks[routes[at].source].may_go_negative
-  require queue.cut(at, next.movements, next.productions) == 0, queue.may_wait(at)
+  require lineup.cut(at, next.movements, next.productions) == 0, lineup.may_wait(at)
 
   claim asked_in_turn_of(at, opening, next, routes.size) <= opening.last.levels[routes[at].source]
 
-  unfold queue.leads_to(next.movements, next.productions)
+  unfold lineup.leads_to(next.movements, next.productions)
 }
 
 proof fn waiting_only_lowers(opening: Opening, next: Snapshot, at: Int) {
   require has_waited(opening, next), 0 <= at < opening.network.routes.size
   claim next.movements[at].sent
     <= next.movements[at].requested
-    <= opening.queue(next.movements, next.productions).units(at)
+    <= opening.lineup(next.movements, next.productions).units(at)
 
   unfold are_in_step(opening.network.routes, next.movements, next.productions)
 }

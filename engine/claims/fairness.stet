@@ -36,7 +36,7 @@ pub spec fn is_fair(before: [Movement], tier: [Movement]) -> Bool {
   before.size == tier.size
     and (every at in 0..tier.size { gets_its_share(before[at].credit, tier[at], given, asked) })
     and every a in 0..tier.size {
-      every b in 0..tier.size { not jumps_the_queue(tier[a], tier[b], a < b, given, asked) }
+      every b in 0..tier.size { not goes_out_of_turn(tier[a], tier[b], a < b, given, asked) }
     }
 }
 
@@ -51,7 +51,7 @@ pub spec fn gets_its_share(credit: Int, now: Movement, given: Int, asked: Int) -
 }
 
 // `a` got an odd unit, while `b` was rounded down and had the better claim to it.
-pub spec fn jumps_the_queue(
+pub spec fn goes_out_of_turn(
   a: Movement,
   b: Movement,
   a_wins_ties: Bool,
@@ -95,7 +95,7 @@ pub proof fn is_fair_to_each(
   spec asked = tier.sum(movement => movement.requested)
   claim gets_its_share(before[at].credit, now[at], given, asked)
   claim if first <= other < end {
-    not jumps_the_queue(now[at], now[other], routes[at].name < routes[other].name, given, asked)
+    not goes_out_of_turn(now[at], now[other], routes[at].name < routes[other].name, given, asked)
   }
 }
 

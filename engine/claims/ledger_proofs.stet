@@ -78,7 +78,7 @@ pub spec fn Ledger.follows(self, before: Ledger, network: Network, priority: Int
 }
 
 // The plain flows among the first `count` routes have been served by their rules, and the others
-// are still waiting.
+// have yet to be.
 pub spec fn Ledger.has_served(self, network: Network, count: Int) -> Bool {
   opaque
 

@@ -110,7 +110,7 @@ pub spec fn waits_in_turn(
   require history.size > 0
 
   opening = opening_after(network, inputs, history)
-  opening.queue(next.movements, next.productions).leads_to(next.movements, next.productions)
+  opening.lineup(next.movements, next.productions).leads_to(next.movements, next.productions)
 }
 
 // The rate isn't an error, and is below 2^63.

@@ -3,14 +3,14 @@
 part of waiting
 
 spec fn is_of(
-  queue: Queue,
+  lineup: Lineup,
   network: Network,
   rates: [Billionths],
   batch_rates: [Billionths],
 ) -> Bool {
-  identical(queue.opening.network, network)
-    and queue.opening.rates == rates
-    and queue.opening.batch_rates == batch_rates
+  identical(lineup.opening.network, network)
+    and lineup.opening.rates == rates
+    and lineup.opening.batch_rates == batch_rates
 }
 
 // Nothing else changes, and only one that had nothing still due gets more.
@@ -61,15 +61,15 @@ spec fn requested_of(stock: Int, routes: [Route], movements: [Movement], count: 
 }
 
 // The room has counted the first `count` routes.
-spec fn is_tally(queue: Queue, room: Room, movements: [Movement], count: Int) -> Bool {
-  network = queue.opening.network
-  queue.opening.is_sound()
+spec fn is_tally(lineup: Lineup, room: Room, movements: [Movement], count: Int) -> Bool {
+  network = lineup.opening.network
+  lineup.opening.is_sound()
     and has_shape(room, network)
     and are_least_urgent(room.least_urgent, network)
     and count <= movements.size == network.routes.size
     and every stock, units in room.left {
       units
-        == queue.opening.last.levels[stock] - requested_of(stock, network.routes, movements, count)
+        == lineup.opening.last.levels[stock] - requested_of(stock, network.routes, movements, count)
     }
 }
 
@@ -86,41 +86,41 @@ spec fn leads(network: Network, at: Int) -> Bool {
   network.recipes[recipe].legs[0] == at
 }
 
-spec fn is_turn(queue: Queue, turn: Turn) -> Bool {
-  place = queue.place(turn.route)
-  leads(queue.opening.network, turn.route)
-    and queue.may_wait(turn.route)
+spec fn is_turn(lineup: Lineup, turn: Turn) -> Bool {
+  rank = lineup.rank(turn.route)
+  leads(lineup.opening.network, turn.route)
+    and lineup.may_wait(turn.route)
     and turn.candidate.still_due == 0
-    and (place.is_plain, place.above, place.at)
+    and (rank.is_plain, rank.above, rank.at)
       == (turn.is_plain, billion / 2 - turn.candidate.carry, turn.candidate.at)
 }
 
 // The routes before `first` have waited just if they should, and the others haven't.
 spec fn has_reached(
-  queue: Queue,
+  lineup: Lineup,
   first: Int,
   movements: [Movement],
   productions: [Production],
 ) -> Bool {
   opaque
 
-  every at in 0..queue.opening.network.routes.size {
-    queue.cut(at, movements, productions) == Int(at < first and queue.waits(at, movements))
+  every at in 0..lineup.opening.network.routes.size {
+    lineup.cut(at, movements, productions) == Int(at < first and lineup.waits(at, movements))
   }
 }
 
 // These routes may wait, are in order, and have the priority that stops at route `end`.
-spec fn are_turns(queue: Queue, turns: [Size], end: Int) -> Bool {
+spec fn are_turns(lineup: Lineup, turns: [Size], end: Int) -> Bool {
   opaque
 
-  routes = queue.opening.network.routes
+  routes = lineup.opening.network.routes
   is_between_priorities(routes, end)
     and (every at in turns {
-      at < end and routes[at].priority == routes[end - 1].priority and queue.may_wait(at)
+      at < end and routes[at].priority == routes[end - 1].priority and lineup.may_wait(at)
     })
     and every later in 0..turns.size {
       every turn in 0..later {
-        queue.place(turns[turn]).is_before(queue.place(turns[later]))
+        lineup.rank(turns[turn]).is_before(lineup.rank(turns[later]))
       }
     }
 }
@@ -128,7 +128,7 @@ spec fn are_turns(queue: Queue, turns: [Size], end: Int) -> Bool {
 // All that have waited should have, and come before the turns from `done` on. Any other route
 // before `end` that should wait has one of those turns.
 spec fn are_pending(
-  queue: Queue,
+  lineup: Lineup,
   turns: [Size],
   done: Int,
   end: Int,
@@ -137,13 +137,13 @@ spec fn are_pending(
 ) -> Bool {
   opaque
 
-  routes = queue.opening.network.routes
+  routes = lineup.opening.network.routes
   done >= 0 and every at in 0..routes.size {
-    if queue.cut(at, movements, productions) != 0 {
+    if lineup.cut(at, movements, productions) != 0 {
       at < end
-        and queue.waits(at, movements)
-        and (done >= turns.size or queue.place(at).is_before(queue.place(turns[done])))
-    } else if at < end and queue.waits(at, movements) {
+        and lineup.waits(at, movements)
+        and (done >= turns.size or lineup.rank(at).is_before(lineup.rank(turns[done])))
+    } else if at < end and lineup.waits(at, movements) {
       any turn in done..turns.size { move_together(routes, turns[turn], at) }
     } else {
       true
@@ -151,8 +151,8 @@ spec fn are_pending(
   }
 }
 
-proof fn one_asks_less(queue: Queue, before: [Movement], now: [Movement], at: Int, count: Int) {
-  spec routes = queue.opening.network.routes
+proof fn one_asks_less(lineup: Lineup, before: [Movement], now: [Movement], at: Int, count: Int) {
+  spec routes = lineup.opening.network.routes
 
   require before.size == routes.size, now.size == routes.size, 0 <= at < routes.size
   require 0 <= count <= routes.size
@@ -160,7 +160,7 @@ proof fn one_asks_less(queue: Queue, before: [Movement], now: [Movement], at: In
     other == at or now[other].requested == before[other].requested
   }
 
-  claim every stock in 0..queue.opening.network.stocks.size {
+  claim every stock in 0..lineup.opening.network.stocks.size {
     requested_of(stock, routes, before, count) - requested_of(stock, routes, now, count)
       == if at < count and routes[at].source == stock {
         before[at].requested - now[at].requested
@@ -169,29 +169,30 @@ proof fn one_asks_less(queue: Queue, before: [Movement], now: [Movement], at: In
       }
   }
 
-  if count > 0 { one_asks_less(queue, before, now, at, count - 1) }
+  if count > 0 { one_asks_less(lineup, before, now, at, count - 1) }
 }
 
 // The route has the priority that stops at `end`, and only those before it have waited.
 spec fn is_next(
-  queue: Queue,
+  lineup: Lineup,
   at: Int,
   end: Int,
   movements: [Movement],
   productions: [Production],
 ) -> Bool {
-  routes = queue.opening.network.routes
-  queue.allows(movements, productions)
+  routes = lineup.opening.network.routes
+  lineup.allows(movements, productions)
     and is_between_priorities(routes, end)
     and 0 <= at < end
     and routes[at].priority == routes[end - 1].priority
     and every other in 0..routes.size {
-      queue.cut(other, movements, productions) == 0 or queue.place(other).is_before(queue.place(at))
+      lineup.cut(other, movements, productions) == 0
+        or lineup.rank(other).is_before(lineup.rank(at))
     }
 }
 
 proof fn turn_is_tallied(
-  queue: Queue,
+  lineup: Lineup,
   at: Int,
   stock: Int,
   end: Int,
@@ -199,44 +200,44 @@ proof fn turn_is_tallied(
   productions: [Production],
   count: Int,
 ) {
-  require is_next(queue, at, end, movements, productions), 0 <= count <= movements.size
-  claim queue.asked_in_turn(queue.place(at), stock, movements, count)
-    == requested_of(stock, queue.opening.network.routes, movements, min(count, end))
+  require is_next(lineup, at, end, movements, productions), 0 <= count <= movements.size
+  claim lineup.asked_in_turn(lineup.rank(at), stock, movements, count)
+    == requested_of(stock, lineup.opening.network.routes, movements, min(count, end))
 
   if count > 0 {
-    turn_is_tallied(queue, at, stock, end, movements, productions, count - 1)
-    covering.cut_is_in_units(queue, count - 1, movements, productions)
+    turn_is_tallied(lineup, at, stock, end, movements, productions, count - 1)
+    covering.cut_is_in_units(lineup, count - 1, movements, productions)
   }
 }
 
 proof fn crowd_is_tallied(
-  queue: Queue,
+  lineup: Lineup,
   at: Int,
   end: Int,
   room: Room,
   movements: [Movement],
   productions: [Production],
 ) {
-  spec network = queue.opening.network
+  spec network = lineup.opening.network
 
-  require is_next(queue, at, end, movements, productions), is_tally(queue, room, movements, end)
+  require is_next(lineup, at, end, movements, productions), is_tally(lineup, room, movements, end)
 
-  claim queue.waits(at, movements) == (queue.may_wait(at) and meets_crowd(room, network, at))
+  claim lineup.waits(at, movements) == (lineup.may_wait(at) and meets_crowd(room, network, at))
 
   prove every other, route in network.routes {
     if move_together(network.routes, at, other) {
-      queue.is_crowded(other, movements) == room.is_crowded(route)
+      lineup.is_crowded(other, movements) == room.is_crowded(route)
     }
   } by {
-    turn_is_tallied(queue, at, route.source, end, movements, productions, movements.size)
+    turn_is_tallied(lineup, at, route.source, end, movements, productions, movements.size)
   }
 }
 
-proof fn turns_are_in_order(queue: Queue, turns: [Turn], routes: [Size], first: Int, end: Int) {
-  require queue.opening.network.is_priority(first, end), routes == turns.map(turn => turn.route)
-  require every turn in turns { first <= turn.route < end and is_turn(queue, turn) }
+proof fn turns_are_in_order(lineup: Lineup, turns: [Turn], routes: [Size], first: Int, end: Int) {
+  require lineup.opening.network.is_priority(first, end), routes == turns.map(turn => turn.route)
+  require every turn in turns { first <= turn.route < end and is_turn(lineup, turn) }
   require turns.all_distinct(turn => turn.route), turns.sorted((a, b) => waits_before(a, b))
-  claim are_turns(queue, routes, end)
+  claim are_turns(lineup, routes, end)
 }
 
 // The route by which this one's turn goes.
@@ -252,7 +253,7 @@ spec fn leader(network: Network, at: Int) -> Int {
 }
 
 proof fn turns_are_listed(
-  queue: Queue,
+  lineup: Lineup,
   turns: [Size],
   first: Int,
   end: Int,
@@ -260,32 +261,32 @@ proof fn turns_are_listed(
   movements: [Movement],
   productions: [Production],
 ) {
-  spec network = queue.opening.network
+  spec network = lineup.opening.network
   spec routes = network.routes
 
-  require network.is_priority(first, end), is_tally(queue, room, movements, end)
-  require queue.allows(movements, productions), has_reached(queue, first, movements, productions)
+  require network.is_priority(first, end), is_tally(lineup, room, movements, end)
+  require lineup.allows(movements, productions), has_reached(lineup, first, movements, productions)
   require every at in turns { first <= at < end }
   require every at in first..end {
-    if leads(network, at) and queue.may_wait(at) and meets_crowd(room, network, at) {
+    if leads(network, at) and lineup.may_wait(at) and meets_crowd(room, network, at) {
       any listed in turns { listed == at }
     }
   }
 
-  claim are_pending(queue, turns, 0, end, movements, productions)
+  claim are_pending(lineup, turns, 0, end, movements, productions)
 
   prove every at in first..end {
-    if queue.waits(at, movements) {
+    if lineup.waits(at, movements) {
       any turn in 0..turns.size { move_together(routes, turns[turn], at) }
     }
   } by {
     lead = leader(network, at)
-    crowd_is_tallied(queue, lead, end, room, movements, productions)
+    crowd_is_tallied(lineup, lead, end, room, movements, productions)
   }
 }
 
 proof fn turn_starts(
-  queue: Queue,
+  lineup: Lineup,
   turns: [Size],
   done: Int,
   end: Int,
@@ -293,22 +294,22 @@ proof fn turn_starts(
   movements: [Movement],
   productions: [Production],
 ) {
-  spec network = queue.opening.network
+  spec network = lineup.opening.network
 
-  require are_turns(queue, turns, end), 0 <= done < turns.size
-  require is_tally(queue, room, movements, end), queue.allows(movements, productions)
-  require are_pending(queue, turns, done, end, movements, productions)
+  require are_turns(lineup, turns, end), 0 <= done < turns.size
+  require is_tally(lineup, room, movements, end), lineup.allows(movements, productions)
+  require are_pending(lineup, turns, done, end, movements, productions)
 
   spec at = turns[done]
   claim at < end and is_between_priorities(network.routes, end)
-  claim queue.may_wait(at) and queue.cut(at, movements, productions) == 0
-  claim queue.waits(at, movements) == meets_crowd(room, network, at)
+  claim lineup.may_wait(at) and lineup.cut(at, movements, productions) == 0
+  claim lineup.waits(at, movements) == meets_crowd(room, network, at)
 
-  crowd_is_tallied(queue, at, end, room, movements, productions)
+  crowd_is_tallied(lineup, at, end, room, movements, productions)
 }
 
 proof fn turn_ends(
-  queue: Queue,
+  lineup: Lineup,
   turns: [Size],
   done: Int,
   end: Int,
@@ -317,34 +318,34 @@ proof fn turn_ends(
   movements: [Movement],
   productions: [Production],
 ) {
-  spec routes = queue.opening.network.routes
+  spec routes = lineup.opening.network.routes
 
-  require are_turns(queue, turns, end), 0 <= done < turns.size
-  require queue.allows(before, batches), queue.allows(movements, productions)
-  require are_pending(queue, turns, done, end, before, batches)
+  require are_turns(lineup, turns, end), 0 <= done < turns.size
+  require lineup.allows(before, batches), lineup.allows(movements, productions)
+  require are_pending(lineup, turns, done, end, before, batches)
 
   spec next = turns[done]
 
   require every at in 0..routes.size {
-    queue.cut(at, movements, productions)
-      == queue.cut(at, before, batches)
-        + Int(queue.waits(next, before) and move_together(routes, next, at))
+    lineup.cut(at, movements, productions)
+      == lineup.cut(at, before, batches)
+        + Int(lineup.waits(next, before) and move_together(routes, next, at))
   }
 
-  claim are_pending(queue, turns, done + 1, end, movements, productions)
+  claim are_pending(lineup, turns, done + 1, end, movements, productions)
 
   prove every at in 0..routes.size {
     if move_together(routes, next, at) {
       at < end
-        and queue.place(at) == queue.place(next)
-        and queue.waits(at, before) == queue.waits(next, before)
+        and lineup.rank(at) == lineup.rank(next)
+        and lineup.waits(at, before) == lineup.waits(next, before)
     }
   }
 
   prove every at in 0..routes.size {
-    queue.waits(at, movements) == queue.waits(at, before)
-      or (queue.waits(at, before) and queue.place(next).is_before(queue.place(at)))
+    lineup.waits(at, movements) == lineup.waits(at, before)
+      or (lineup.waits(at, before) and lineup.rank(next).is_before(lineup.rank(at)))
   } by {
-    covering.less_is_no_more_crowded(queue, at, before, movements)
+    covering.less_is_no_more_crowded(lineup, at, before, movements)
   }
 }
