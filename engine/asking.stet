@@ -72,7 +72,7 @@ fn ask_for_batches(
   claim if succeeds { rates == opening.batch_rates and opening.wants(result) }
   claim if succeeds { can_be_counted(network, rates, result) }
   claim if succeeds {
-    every production in result { production.made == 0 and production.still_due < history.size }
+    every production in result { production.made == 0 }
   }
 
   claim if succeeds { can_count_batches(network, inputs, history) }

@@ -84,7 +84,7 @@ spec fn Model.wanted(self, definition: Definition, flow: Transfer, period: Int) 
 
 spec fn Model.may_put_off(self, definition: Definition, flow: Transfer, period: Int) -> Bool {
   flow.is_plain()
-    and definition.stocks.any(stock => stock.name == flow.source and not stock.may_go_negative)
+    and is_protected(definition, flow.source)
     and @covers(definition, flow, period)
     and @wanted(definition, flow, period) * billion > @rate(definition, flow, period)
 }
@@ -237,7 +237,7 @@ proof fn wanted_by_name(model: Model, definition: Definition, at: Int, period: I
   rate_by_name(model, definition, route, period)
   carry_is_what_is_left(model, definition, at, period)
   covers_by_name(model, definition, route, period)
-  prove definition.stocks.any(stock => stock.name == flow.source and not stock.may_go_negative)
+  prove is_protected(definition, flow.source)
     == not model.network.stocks[model.network.routes[route].source].may_go_negative
 }
 

@@ -3,6 +3,10 @@
 
 part of stockflow
 
+spec fn is_protected(definition: Definition, name: Str) -> Bool {
+  definition.stocks.any(stock => stock.name == name and not stock.may_go_negative)
+}
+
 spec fn Model.outflow(self, flows: [Transfer], stock: Str, period: Int) -> Int {
   flows.sum(flow => if flow.source == stock { @movement(flow.name, period).sent } else { 0 })
 }
@@ -99,7 +103,7 @@ pub proof fn flow_keeps_its_declared_priority(
   spec now = model.movement(flow.name, period)
   claim now.sent <= now.requested
   claim if flow.is_plain() and now.sent < now.requested {
-    definition.stocks.any(stock => stock.name == flow.source and not stock.may_go_negative)
+    is_protected(definition, flow.source)
       and model.outflow(transfers_of(definition), flow.source, period)
         == model.level_after(flow.source, period)
   }

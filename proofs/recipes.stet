@@ -135,10 +135,6 @@ pub proof fn covered_recipe_is_never_held_back(
   }
 }
 
-spec fn is_protected(definition: Definition, name: Str) -> Bool {
-  definition.stocks.any(stock => stock.name == name and not stock.may_go_negative)
-}
-
 // The rest of this file only serves those proofs.
 
 spec fn Model.is_bottleneck(self, stock: Int, recipe: Int, period: Int) -> Bool {

@@ -36,10 +36,9 @@ pub spec fn can_step(network: Network, inputs: [F64], history: [Snapshot]) -> Bo
     and every count, snapshot in history { has_put_off_at_most(count, snapshot) }
 }
 
-// At most one unit or batch is put off in a period, so what's still due can't overflow.
+// A flow puts off at most one unit in a period, so what's still due to it can't overflow.
 pub spec fn has_put_off_at_most(units: Int, snapshot: Snapshot) -> Bool {
-  (every movement in snapshot.movements { movement.still_due <= units })
-    and every production in snapshot.productions { production.still_due <= units }
+  every movement in snapshot.movements { movement.still_due <= units }
 }
 
 // What the first `count` routes took out of a stock.

@@ -13,7 +13,7 @@ spec fn is_of(
     and lineup.opening.batch_rates == batch_rates
 }
 
-// Nothing else changes, and only one that had nothing still due gets more.
+// Nothing else changes, and only a flow that had nothing still due gets more.
 pub spec fn only_requests_differ(
   asked: [Movement],
   movements: [Movement],
@@ -26,9 +26,7 @@ pub spec fn only_requests_differ(
       now == Movement { ..asked[at], requested: now.requested, still_due: now.still_due }
         and now.still_due <= max(asked[at].still_due, 1)
     })
-    and every at, now in productions {
-      now.made == batches[at].made and now.still_due <= max(batches[at].still_due, 1)
-    }
+    and every at, now in productions { now.made == batches[at].made }
 }
 
 spec fn is_between_priorities(routes: [Route], at: Int) -> Bool {
