@@ -6,6 +6,7 @@ part claims/excess_proofs
 
 import ./assembly { lists_legs }
 import ./network { Network, Route }
+import ./putting_off { Turn }
 import ./snapshot { Movement, Production, Snapshot }
 import ./units { Billionths, billion, parts_per_unit }
 import ./claims/covering { Opening, request_in_step }
@@ -13,9 +14,6 @@ import ./claims/covering { Opening, request_in_step }
 // Rates may exceed a stock by a millionth of a unit. Each is rounded to a billionth, so without
 // this, three thirds of 2 wouldn't fit in 2.
 const tolerance = parts_per_unit / 1_000_000
-
-// The recipe or the plain flow at position `at`, whose request is above its rate.
-pub data Candidate { at: Size, still_due: Int, carry: Int }
 
 // Lowers the requests of each stock's covered flows until they fit in its level in `last`. A flow
 // is covered if its stock is protected, and has enough for all the rates that are as urgent or
@@ -134,30 +132,29 @@ fn recipes_in_turn(
   proved require identical(opening.last, last) and opening.is_sound() and opening.wants(productions)
   claim are_turns(opening, result)
 
-  var candidates = List<Candidate>()
+  var turns = List<Turn>()
   for at, production in productions {
-    invariant every candidate in candidates {
-      candidate.at < at
-        and candidate.still_due == productions[candidate.at].still_due
-        and candidate.carry == productions[candidate.at].carry
-        and opening.may_put_off_batch(candidate.at)
+    invariant every turn in turns {
+      turn.at < at
+        and not turn.is_plain
+        and turn.still_due == productions[turn.at].still_due
+        and turn.carry == productions[turn.at].carry
+        and opening.may_put_off_batch(turn.at)
     }
 
-    invariant candidates.all_distinct(candidate => candidate.at)
+    invariant turns.all_distinct(turn => turn.at)
     invariant every i in 0..at {
       if opening.may_put_off_batch(i) {
-        any candidate in candidates { candidate.at == i }
+        any turn in turns { turn.at == i }
       }
     }
 
     if last.productions[at].is_overdue() { continue }
-    if i128(production.requested) * parts_per_unit > rates[at] {
-      candidates.push(Candidate { at, still_due: production.still_due, carry: production.carry })
-    }
+    if Turn.of_recipe(at, production, rates[at]) is some(turn) { turns.push(turn) }
   }
 
-  candidates.sort_with((a, b) => is_put_off_before(a, b))
-  candidates.map(candidate => candidate.at)
+  turns.sort_with((a, b) => a.is_before(b))
+  turns.map(turn => turn.at)
 }
 
 fn meets_excess(network: Network, cutoffs: [Int?], recipe: Size, left: [i128]) -> Bool {
@@ -235,18 +232,16 @@ fn put_off_units(
       or (is_put_off((old movements)[at], movement) and opening.may_put_off(at))
   }
 
-  var candidates = List<Candidate>()
+  var turns = List<Turn>()
   for at, route in network.routes {
-    invariant every candidate in candidates {
-      candidate.at < at
-        and candidate == candidate_at(candidate.at, movements)
-        and opening.may_put_off(candidate.at)
+    invariant every turn in turns {
+      turn.at < at and turn == flow_turn(turn.at, movements) and opening.may_put_off(turn.at)
     }
 
-    invariant candidates.all_distinct(candidate => candidate.at)
+    invariant turns.all_distinct(turn => turn.at)
     invariant every i in 0..at {
       if opening.may_put_off(i) and left[routes[i].source] < 0 {
-        candidates.has(candidate_at(i, movements))
+        turns.has(flow_turn(i, movements))
       }
     }
 
@@ -254,37 +249,34 @@ fn put_off_units(
       continue
     }
 
-    movement = movements[at]
-    if i128(movement.requested) * parts_per_unit > rates[at] {
-      candidates.push(Candidate { at, still_due: movement.still_due, carry: movement.carry })
-    }
+    if Turn.of_flow(at, movements[at], rates[at]) is some(turn) { turns.push(turn) }
   }
 
-  candidates.sort_with((a, b) => is_put_off_before(a, b))
+  turns.sort_with((a, b) => a.is_before(b))
   spec asked = movements
   spec last = opening.last
   spec first_left = left
-  for turn, candidate in candidates {
+  for done, turn in turns {
     invariant every stock, units in left {
       units >= first_left[stock]
         and (network.stocks[stock].may_go_negative
           or units == last.levels[stock] - opening.covered_requests(stock, movements, routes.size))
     }
 
-    invariant every later in turn..candidates.size {
-      movements[candidates[later].at] == asked[candidates[later].at]
+    invariant every later in done..turns.size {
+      movements[turns[later].at] == asked[turns[later].at]
     }
 
     invariant every at, movement in movements {
       movement == asked[at]
         or (is_put_off(asked[at], movement)
-          and candidates[..turn].has(candidate_at(at, asked))
+          and turns[..done].has(flow_turn(at, asked))
           and first_left[routes[at].source] < 0
           and left[routes[at].source] <= 0)
     }
 
-    invariant every done in 0..turn {
-      at = candidates[done].at
+    invariant every earlier in 0..done {
+      at = turns[earlier].at
       is_put_off(asked[at], movements[at]) or left[routes[at].source] >= 0
     }
 
@@ -294,22 +286,22 @@ fn put_off_units(
             and routes[other].source == routes[at].source
             and opening.may_put_off(other)
             and movements[other] == asked[other] {
-          is_put_off_before(candidate_at(at, asked), candidate_at(other, asked))
+          flow_turn(at, asked).is_before(flow_turn(other, asked))
         }
       }
     }
 
-    source = network.routes[candidate.at].source
+    source = network.routes[turn.at].source
     if left[source] < 0 {
       spec before = movements
       left[source] += 1
-      movements[candidate.at].requested -= 1
-      movements[candidate.at].still_due += 1
+      movements[turn.at].requested -= 1
+      movements[turn.at].still_due += 1
       prove every stock in 0..left.size {
         opening.covered_requests(stock, before, routes.size)
           == opening.covered_requests(stock, movements, routes.size) + Int(stock == source)
       } by {
-        covering.one_request_differs(opening, stock, before, movements, candidate.at, routes.size)
+        covering.one_request_differs(opening, stock, before, movements, turn.at, routes.size)
       }
     }
   }
@@ -320,13 +312,6 @@ fn put_off_units(
       covering.rounded_down_fits(opening, at, movements, routes.size)
     }
   }
-}
-
-// The request that's furthest above what's due leaves the least still due. Of two recipes, or of a
-// stock's plain flows, the later one is less urgent, or has the later name.
-pub fn is_put_off_before(a: Candidate, b: Candidate) -> Bool {
-  if a.still_due != b.still_due { return a.still_due < b.still_due }
-  if a.carry != b.carry { a.carry < b.carry } else { a.at > b.at }
 }
 
 // Returns, for each stock, the first priority at which its outflows' rates no longer fit in it.

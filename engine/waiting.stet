@@ -4,14 +4,11 @@
 part claims/waiting_proofs
 
 import ./assembly { lists_legs }
-import ./excess { Candidate, is_put_off_before }
 import ./network { Network, Route }
+import ./putting_off { Turn }
 import ./snapshot { Movement, Production }
-import ./units { Billionths, billion, parts_per_unit }
+import ./units { Billionths, billion }
 import ./claims/covering { Lineup, has_less_urgent, move_together, request_in_step }
-
-// The turn of a plain flow, or of a recipe, which goes by its first leg's route.
-data Turn { route: Size, is_plain: Bool, candidate: Candidate }
 
 // `least_urgent` is the last priority that draws on each protected stock, and `left` is what a
 // stock would have after the priorities so far.
@@ -136,11 +133,14 @@ fn list_turns(
 
   var turns = List<Turn>()
   for at in first..end {
-    invariant every turn in turns { first <= turn.route < at and is_turn(lineup, turn) }
-    invariant turns.all_distinct(turn => turn.route)
+    invariant every turn in turns {
+      is_turn(lineup, turn) and first <= route_of(network, turn) < at
+    }
+
+    invariant turns.all_distinct(turn => route_of(network, turn))
     invariant every i in first..at {
       if leads(network, i) and lineup.may_wait(i) and meets_crowd(room, network, i) {
-        any turn in turns { turn.route == i }
+        any turn in turns { route_of(network, turn) == i }
       }
     }
 
@@ -149,8 +149,8 @@ fn list_turns(
     if room.meets_crowd(network, at) { turns.push(turn) }
   }
 
-  turns.sort_with((a, b) => waits_before(a, b))
-  in_turn = turns.map(turn => turn.route)
+  turns.sort_with((a, b) => a.is_before(b))
+  in_turn = turns.map(turn => leading_route(network, turn))
   proof turns_are_in_order(lineup, turns, in_turn, first, end)
   proof turns_are_listed(lineup, in_turn, first, end, room, movements, productions)
   in_turn
@@ -171,30 +171,26 @@ fn turn_to_wait(
   proved require lineup.allows(movements, productions)
     and lineup.cut(route, movements, productions) == 0
   claim (result is not none) == (leads(network, route) and lineup.may_wait(route))
-  claim if result is some(turn) { turn.route == route and is_turn(lineup, turn) }
+  claim if result is some(turn) { is_turn(lineup, turn) and route_of(network, turn) == route }
 
-  (at, requested, rate, still_due, carry) = match network.routes[route].pace {
-    :own(_) => {
-      own = movements[route]
-      (route, own.requested, rates[route], Int(own.still_due), own.carry)
-    }
+  turn = try match network.routes[route].pace {
+    :own(_) => Turn.of_flow(route, movements[route], rates[route])
     :recipe(recipe) => {
       if network.recipes[recipe].legs[0] != route { return none }
-      own = productions[recipe]
-      (recipe, own.requested, batch_rates[recipe], Int(own.still_due), own.carry)
+      Turn.of_recipe(recipe, productions[recipe], batch_rates[recipe])
     }
   }
 
-  if still_due > 0 or i128(requested) * parts_per_unit <= rate { return none }
-  Turn {
-    route,
-    is_plain: not network.routes[route].is_leg(),
-    candidate: Candidate { at, still_due, carry },
-  }
+  if turn.still_due > 0 { return none }
+  turn
 }
 
-fn waits_before(a: Turn, b: Turn) -> Bool {
-  if a.is_plain != b.is_plain { b.is_plain } else { is_put_off_before(a.candidate, b.candidate) }
+// A recipe's turn goes by its first leg.
+fn leading_route(network: Network, turn: Turn) -> Size {
+  proved require turn.is_plain or turn.at < network.recipes.size
+  claim result == route_of(network, turn)
+
+  if turn.is_plain { turn.at } else { network.recipes[turn.at].legs[0] }
 }
 
 // The turns are those of the priority that stops at route `end`.

@@ -8,10 +8,10 @@ spec fn is_put_off(asked: Movement, now: Movement) -> Bool {
     and now == Movement { ..asked, requested: now.requested, still_due: now.still_due }
 }
 
-spec fn candidate_at(at: Int, movements: [Movement]) -> Candidate {
+spec fn flow_turn(at: Int, movements: [Movement]) -> Turn {
   require 0 <= at < movements.size, at <= Size.max_items()
 
-  Candidate { at, still_due: movements[at].still_due, carry: movements[at].carry }
+  Turn { is_plain: true, at, still_due: movements[at].still_due, carry: movements[at].carry }
 }
 
 spec fn differs_in_request(asked: Movement, now: Movement) -> Bool {

@@ -84,13 +84,19 @@ spec fn leads(network: Network, at: Int) -> Bool {
   network.recipes[recipe].legs[0] == at
 }
 
+spec fn route_of(network: Network, turn: Turn) -> Int {
+  if turn.is_plain { return turn.at }
+  recipe = network.recipes.get(turn.at) else return -1
+  recipe.legs.get(0) else -1
+}
+
 spec fn is_turn(lineup: Lineup, turn: Turn) -> Bool {
-  rank = lineup.rank(turn.route)
-  leads(lineup.opening.network, turn.route)
-    and lineup.may_wait(turn.route)
-    and turn.candidate.still_due == 0
-    and (rank.is_plain, rank.above, rank.at)
-      == (turn.is_plain, billion / 2 - turn.candidate.carry, turn.candidate.at)
+  route = route_of(lineup.opening.network, turn)
+  rank = lineup.rank(route)
+  leads(lineup.opening.network, route)
+    and lineup.may_wait(route)
+    and turn.still_due == 0
+    and (rank.is_plain, rank.above, rank.at) == (turn.is_plain, billion / 2 - turn.carry, turn.at)
 }
 
 // The routes before `first` have waited just if they should, and the others haven't.
@@ -232,9 +238,16 @@ proof fn crowd_is_tallied(
 }
 
 proof fn turns_are_in_order(lineup: Lineup, turns: [Turn], routes: [Size], first: Int, end: Int) {
-  require lineup.opening.network.is_priority(first, end), routes == turns.map(turn => turn.route)
-  require every turn in turns { first <= turn.route < end and is_turn(lineup, turn) }
-  require turns.all_distinct(turn => turn.route), turns.sorted((a, b) => waits_before(a, b))
+  spec network = lineup.opening.network
+
+  require network.is_priority(first, end), routes == turns.map(turn => route_of(network, turn))
+  require every turn in turns {
+    first <= route_of(network, turn) < end and is_turn(lineup, turn)
+  }
+
+  require turns.all_distinct(turn => route_of(network, turn)),
+    turns.sorted((a, b) => a.is_before(b))
+
   claim are_turns(lineup, routes, end)
 }
 
