@@ -4,9 +4,8 @@
 
 part claims/excess_proofs
 
-import ./assembly { lists_legs }
 import ./network { Network, Route }
-import ./putting_off { Turn }
+import ./putting_off { Room, Turn, before_all, is_batch_put_off, is_before_cutoff, is_put_off }
 import ./snapshot { Movement, Production, Snapshot }
 import ./units { Billionths, billion, parts_per_unit }
 import ./claims/covering { Opening, request_in_step }
@@ -37,72 +36,58 @@ pub fn put_off_excess(
 
   claim every at, production in productions { may_follow((old productions)[at], production) }
 
-  cutoffs = find_cutoffs(network, last, rates, proof_only(opening))
-
-  // What each stock would have left after its covered flows. Below zero, it's the excess.
-  var left = last.levels.map(level => i128(level))
-  for at, route in network.routes {
-    invariant every stock, units in left {
-      network.stocks[stock].may_go_negative
-        or units == last.levels[stock] - opening.covered_requests(stock, movements, at)
-    }
-
-    invariant every units in left { -(at + 1) * (1 << 63) <= units }
-
-    if is_before_cutoff(route, cutoffs) { left[route.source] -= movements[at].requested }
-  }
+  // The room counts just the covered routes, so a stock is short by its excess.
+  var room = Room(last.levels, find_cutoffs(network, last, rates, proof_only(opening)))
+  room.count_up_to(network, network.routes.size, movements)
 
   put_off_batches(
     network,
     last,
-    cutoffs,
     batch_rates,
-    edit left,
+    edit room,
     edit movements,
     edit productions,
     proof_only(opening),
   )
-  put_off_units(network, cutoffs, rates, edit left, edit movements, proof_only(opening))
+  put_off_units(network, rates, edit room, edit movements, proof_only(opening))
 }
 
 fn put_off_batches(
   network: Network,
   last: Snapshot,
-  cutoffs: [Int?],
   rates: [Billionths],
-  edit left: [i128],
+  edit room: Room,
   edit movements: [Movement],
   edit productions: [Production],
   opening: ProofOnly<Opening>,
 ) {
   spec routes = network.routes
   proved require identical(opening.network, network) and identical(opening.last, last)
-  proved require opening.batch_rates == rates
-    and opening.has_batch_rates()
-    and are_cutoffs(opening, cutoffs)
-  proved require is_tally(opening, left, movements)
+  proved require opening.batch_rates == rates and opening.has_batch_rates()
+  proved require is_tally(opening, room, movements)
     and request_in_step(routes, movements, productions)
   proved require opening.wants_units(movements) and opening.wants(productions)
-  claim is_tally(opening, left, movements) and request_in_step(routes, movements, productions)
+  claim is_tally(opening, room, movements) and request_in_step(routes, movements, productions)
   claim opening.leads_to_batches(productions) and opening.no_batch_waits(productions)
-  claim are_legs_done(opening, left, movements)
+  claim are_legs_done(opening, room, movements)
   claim only_legs_differ(routes, old movements, movements)
   claim every at, production in productions { may_follow((old productions)[at], production) }
 
   turns = recipes_in_turn(last, rates, productions, opening)
-  proof no_turn_is_taken(opening, turns, productions, left)
+  proof no_turn_is_taken(opening, turns, productions, room)
   for turn, recipe in turns {
-    invariant only_legs_differ(routes, old movements, movements)
+    invariant is_tally(opening, room, movements)
+      and only_legs_differ(routes, old movements, movements)
 
     // An excess only shrinks, so a recipe that met none in its turn has none at the end.
-    invariant have_had_turns(opening, turns, turn, old productions, productions, left)
+    invariant have_had_turns(opening, turns, turn, old productions, productions, room)
 
     spec before = productions
-    spec left_before = left
-    proof next_turn(opening, turns, turn, old productions, productions, left)
-    proof excess_is_tallied(opening, recipe, left, movements, productions)
-    if meets_excess(network, cutoffs, recipe, left) {
-      put_off_batch(network, cutoffs, recipe, edit left, edit movements, edit productions, opening)
+    spec room_before = room
+    proof next_turn(opening, turns, turn, old productions, productions, room)
+    proof excess_is_tallied(opening, recipe, room, movements, productions)
+    if room.is_short_for_recipe(network, recipe) {
+      room.put_off_batch(network, recipe, edit movements, edit productions)
     }
 
     proof turn_is_taken(
@@ -112,12 +97,12 @@ fn put_off_batches(
       old productions,
       before,
       productions,
-      left_before,
-      left,
+      room_before,
+      room,
     )
   }
 
-  proof turns_are_over(opening, turns, old productions, productions, left, movements)
+  proof turns_are_over(opening, turns, old productions, productions, room, movements)
 }
 
 // Returns the recipes whose requests are above their rates, and that aren't overdue, in the order
@@ -157,75 +142,17 @@ fn recipes_in_turn(
   turns.map(turn => turn.at)
 }
 
-fn meets_excess(network: Network, cutoffs: [Int?], recipe: Size, left: [i128]) -> Bool {
-  proved require recipe < network.recipes.size
-  proved require cutoffs.size == network.stocks.size and left.size == network.stocks.size
-  claim result == any at, route in network.routes {
-    route.is_leg_of(recipe) and is_covered(network, at, cutoffs) and left[route.source] < 0
-  }
-
-  for leg in network.recipes[recipe].legs {
-    if is_covered(network, leg, cutoffs) and left[network.routes[leg].source] < 0 { return true }
-  }
-
-  false
-}
-
-fn put_off_batch(
-  network: Network,
-  cutoffs: [Int?],
-  recipe: Size,
-  edit left: [i128],
-  edit movements: [Movement],
-  edit productions: [Production],
-  opening: ProofOnly<Opening>,
-) {
-  spec routes = network.routes
-  proved require identical(opening.network, network) and are_cutoffs(opening, cutoffs)
-  proved require is_tally(opening, left, movements)
-    and request_in_step(routes, movements, productions)
-  proved require productions.size == network.recipes.size and recipe < productions.size
-  proved require productions[recipe].requested > 0 and productions[recipe].still_due < 2
-  claim is_tally(opening, left, movements) and request_in_step(routes, movements, productions)
-  claim only_legs_differ(routes, old movements, movements)
-  claim every stock, units in left { units >= (old left)[stock] }
-  claim is_batch_put_off((old productions)[recipe], productions[recipe])
-  claim every at, production in productions { at == recipe or production == (old productions)[at] }
-
-  legs = network.recipes[recipe].legs
-  proof unfold lists_legs(legs, recipe, routes)
-  for done, leg in legs {
-    invariant is_tally(opening, left, movements)
-    invariant every at, movement in movements {
-      is_done = routes[at].is_leg_of(recipe) and (done == legs.size or at < legs[done])
-      differs_in_request((old movements)[at], movement)
-        and movement.requested
-          == (old movements)[at].requested - if is_done { routes[at].units } else { 0 }
-    }
-
-    spec before = movements
-    route = network.routes[leg]
-    movements[leg].requested -= route.units
-    proof one_leg_asks_less(opening, left, before, movements, leg)
-    if is_covered(network, leg, cutoffs) { left[route.source] += route.units }
-  }
-
-  productions[recipe].requested -= 1
-  productions[recipe].still_due += 1
-}
-
 fn put_off_units(
   network: Network,
-  cutoffs: [Int?],
   rates: [Billionths],
-  edit left: [i128],
+  edit room: Room,
   edit movements: [Movement],
   opening: ProofOnly<Opening>,
 ) {
   spec routes = network.routes
   proved require identical(opening.network, network) and opening.rates == rates
-  proved require are_cutoffs(opening, cutoffs) and is_tally(opening, left, movements)
-  proved require opening.wants_units(movements) and are_legs_done(opening, left, movements)
+  proved require is_tally(opening, room, movements)
+  proved require opening.wants_units(movements) and are_legs_done(opening, room, movements)
   claim opening.leads_to(movements)
   claim every at, movement in movements {
     movement == (old movements)[at]
@@ -240,29 +167,20 @@ fn put_off_units(
 
     invariant turns.all_distinct(turn => turn.at)
     invariant every i in 0..at {
-      if opening.may_put_off(i) and left[routes[i].source] < 0 {
+      if opening.may_put_off(i) and room.left[routes[i].source] < 0 {
         turns.has(flow_turn(i, movements))
       }
     }
 
-    if left[route.source] >= 0 or route.is_leg() or not is_covered(network, at, cutoffs) {
-      continue
-    }
+    if not room.is_short(route) or route.is_leg() { continue }
 
     if Turn.of_flow(at, movements[at], rates[at]) is some(turn) { turns.push(turn) }
   }
 
   turns.sort_with((a, b) => a.is_before(b))
   spec asked = movements
-  spec last = opening.last
-  spec first_left = left
   for done, turn in turns {
-    invariant every stock, units in left {
-      units >= first_left[stock]
-        and (network.stocks[stock].may_go_negative
-          or units == last.levels[stock] - opening.covered_requests(stock, movements, routes.size))
-    }
-
+    invariant is_tally(opening, room, movements) and room.follows(old room)
     invariant every later in done..turns.size {
       movements[turns[later].at] == asked[turns[later].at]
     }
@@ -271,13 +189,13 @@ fn put_off_units(
       movement == asked[at]
         or (is_put_off(asked[at], movement)
           and turns[..done].has(flow_turn(at, asked))
-          and first_left[routes[at].source] < 0
-          and left[routes[at].source] <= 0)
+          and (old room).left[routes[at].source] < 0
+          and room.left[routes[at].source] <= 0)
     }
 
     invariant every earlier in 0..done {
       at = turns[earlier].at
-      is_put_off(asked[at], movements[at]) or left[routes[at].source] >= 0
+      is_put_off(asked[at], movements[at]) or room.left[routes[at].source] >= 0
     }
 
     invariant every at in 0..routes.size {
@@ -291,30 +209,23 @@ fn put_off_units(
       }
     }
 
-    source = network.routes[turn.at].source
-    if left[source] < 0 {
-      spec before = movements
-      left[source] += 1
-      movements[turn.at].requested -= 1
-      movements[turn.at].still_due += 1
-      prove every stock in 0..left.size {
-        opening.covered_requests(stock, before, routes.size)
-          == opening.covered_requests(stock, movements, routes.size) + Int(stock == source)
-      } by {
-        covering.one_request_differs(opening, stock, before, movements, turn.at, routes.size)
-      }
+    if room.is_short(network.routes[turn.at]) {
+      room.put_off_unit(network, turn.at, edit movements)
     }
   }
 
+  proof covered_are_counted(opening, room, movements, routes.size)
+
   // No excess remains, since a stock that had any would have had all its requests rounded down.
-  prove every at, stock in network.stocks { stock.may_go_negative or left[at] >= 0 } by {
-    if not stock.may_go_negative and left[at] < 0 {
+  prove every at, stock in network.stocks { stock.may_go_negative or room.left[at] >= 0 } by {
+    if not stock.may_go_negative and room.left[at] < 0 {
       covering.rounded_down_fits(opening, at, movements, routes.size)
     }
   }
 }
 
-// Returns, for each stock, the first priority at which its outflows' rates no longer fit in it.
+// Returns, for each stock, the first priority at which its outflows' rates no longer fit in it. An
+// unprotected stock covers nothing.
 fn find_cutoffs(
   network: Network,
   last: Snapshot,
@@ -323,38 +234,34 @@ fn find_cutoffs(
 ) -> List<Int?> {
   proved require identical(opening.network, network) and identical(opening.last, last)
   proved require opening.rates == rates and opening.is_sound()
-  claim result.size == network.stocks.size
-  claim every at, route in network.routes {
-    opening.covers(at)
-      == (not network.stocks[route.source].may_go_negative and is_before_cutoff(route, result))
-  }
+  claim are_cutoffs(opening, result)
 
-  var room = last.levels.map(level => i128(level) * parts_per_unit + tolerance)
-  var cutoffs = List<Int?>.filled(last.levels.size, none)
+  var spare = last.levels.map(level => i128(level) * parts_per_unit + tolerance)
+  var cutoffs = network.stocks.map(stock => if stock.may_go_negative { before_all } else { none })
   for at, route in network.routes {
-    invariant every stock in 0..room.size {
-      if cutoffs[stock] is some(cutoff) {
+    invariant every stock in 0..spare.size {
+      if network.stocks[stock].may_go_negative {
+        cutoffs[stock] == before_all
+      } else if cutoffs[stock] is some(cutoff) {
         (at == network.routes.size or cutoff <= network.routes[at].priority)
           and opening.demand(stock, cutoff, at) > opening.limit(stock)
-          and (last.levels[stock] < 0
-            or opening.demand(stock, cutoff - 1, at) <= opening.limit(stock))
+          and opening.demand(stock, cutoff - 1, at) <= opening.limit(stock)
       } else {
-        room[stock] == opening.limit(stock) - opening.demand(stock, Int.max_value(), at)
-          and room[stock] >= min(0, opening.limit(stock))
+        spare[stock] == opening.limit(stock) - opening.demand(stock, Int.max_value(), at)
+          and spare[stock] >= 0
       }
     }
 
     proof covering.demand_grows(opening, route.source, route.priority - 1, route.priority, at, at)
     if cutoffs[route.source] is none {
-      room[route.source] -= rates[at]
-      if room[route.source] < 0 { cutoffs[route.source] = route.priority }
+      spare[route.source] -= rates[at]
+      if spare[route.source] < 0 { cutoffs[route.source] = route.priority }
     }
   }
 
   spec count = network.routes.size
   prove every at, route in network.routes {
-    opening.covers(at)
-      == (not network.stocks[route.source].may_go_negative and is_before_cutoff(route, cutoffs))
+    opening.covers(at) == is_before_cutoff(route, cutoffs[route.source])
   } by {
     if cutoffs[route.source] is some(cutoff) {
       if route.priority < cutoff {
@@ -366,18 +273,4 @@ fn find_cutoffs(
   }
 
   cutoffs
-}
-
-fn is_covered(network: Network, at: Size, cutoffs: [Int?]) -> Bool {
-  proved require at < network.routes.size and cutoffs.size == network.stocks.size
-
-  route = network.routes[at]
-  not network.stocks[route.source].may_go_negative and is_before_cutoff(route, cutoffs)
-}
-
-fn is_before_cutoff(route: Route, cutoffs: [Int?]) -> Bool {
-  proved require route.source < cutoffs.size
-
-  cutoff = cutoffs[route.source] else return true
-  route.priority < cutoff
 }

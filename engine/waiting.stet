@@ -5,14 +5,10 @@ part claims/waiting_proofs
 
 import ./assembly { lists_legs }
 import ./network { Network, Route }
-import ./putting_off { Turn }
+import ./putting_off { Room, Turn, before_all, is_before_cutoff, requested_of }
 import ./snapshot { Movement, Production }
 import ./units { Billionths, billion }
 import ./claims/covering { Lineup, has_less_urgent, move_together, request_in_step }
-
-// `least_urgent` is the last priority that draws on each protected stock, and `left` is what a
-// stock would have after the priorities so far.
-data Room { least_urgent: List<Int>, left: List<i128> }
 
 // Gives a turn to each recipe and plain flow that may wait, most urgent first. It puts off one
 // batch or unit if a stock that it draws on is crowded then.
@@ -30,11 +26,8 @@ pub fn wait_if_crowded(
   claim lineup.leads_to(movements, productions) and lineup.allows(movements, productions)
   claim only_requests_differ(old movements, movements, old productions, productions)
 
-  var room = Room {
-    least_urgent: least_urgent_outflows(network),
-    left: levels.map(level => i128(level)),
-  }
-
+  // The room leaves out each stock's least urgent routes, so a stock is only short if it's crowded.
+  var room = Room(levels, least_urgent_outflows(network))
   var first: Size = 0
   while first < network.routes.size {
     invariant first <= network.routes.size and is_between_priorities(network.routes, first)
@@ -44,7 +37,7 @@ pub fn wait_if_crowded(
       and has_reached(lineup, first, movements, productions)
 
     end = network.priority_end(first)
-    room.count(network, first, end, movements, lineup)
+    room.count_up_to(network, end, movements)
     turns =
       list_turns(network, first, end, room, rates, batch_rates, movements, productions, lineup)
     take_turns(network, turns, edit room, edit movements, edit productions, lineup, proof_only(end))
@@ -52,13 +45,14 @@ pub fn wait_if_crowded(
   }
 }
 
-fn least_urgent_outflows(network: Network) -> List<Int> {
+// Returns the last priority that draws on each protected stock.
+fn least_urgent_outflows(network: Network) -> List<Int?> {
   claim are_least_urgent(result, network)
 
-  var priorities = List.filled(network.stocks.size, Int.min_value())
+  var priorities = List.filled(network.stocks.size, before_all)
   for at, route in network.routes {
     invariant every stock, priority in priorities {
-      priority == Int.min_value()
+      priority == before_all
         or (not network.stocks[stock].may_go_negative and any i in 0..at {
           network.routes[i].source == stock and network.routes[i].priority == priority
         })
@@ -72,44 +66,15 @@ fn least_urgent_outflows(network: Network) -> List<Int> {
   priorities
 }
 
-// Adds the requests of the routes from `first` to `end`.
-fn Room.count(
-  edit self,
-  network: Network,
-  first: Size,
-  end: Size,
-  movements: [Movement],
-  lineup: ProofOnly<Lineup>,
-) {
-  proved require identical(lineup.opening.network, network) and first <= end <= network.routes.size
-  proved require is_tally(lineup, self, movements, first)
-  claim is_tally(lineup, self, movements, end)
-
-  for at in first..end {
-    invariant is_tally(lineup, self, movements, at)
-
-    @left[network.routes[at].source] -= movements[at].requested
-  }
-}
-
-fn Room.is_crowded(self, route: Route) -> Bool {
-  proved require route.source < @left.size and route.source < @least_urgent.size
-
-  route.priority < @least_urgent[route.source] and @left[route.source] < 0
-}
-
 // Whether this route's source is crowded, or that of another leg of its recipe.
-fn Room.meets_crowd(self, network: Network, at: Size) -> Bool {
-  proved require at < network.routes.size and has_shape(self, network)
-  claim result == meets_crowd(self, network, at)
+fn meets_crowd(room: Room, network: Network, at: Size) -> Bool {
+  proved require at < network.routes.size and room.has_shape(network)
+  claim result == is_any_short(room, network, at)
 
-  :recipe(recipe) = network.routes[at].pace else return @is_crowded(network.routes[at])
-  proof unfold lists_legs(network.recipes[recipe].legs, recipe, network.routes)
-  for leg in network.recipes[recipe].legs {
-    if @is_crowded(network.routes[leg]) { return true }
+  match network.routes[at].pace {
+    :own(_) => room.is_short(network.routes[at])
+    :recipe(recipe) => room.is_short_for_recipe(network, recipe)
   }
-
-  false
 }
 
 // Returns the routes of those in a priority that may wait, in turn. It leaves out any that meet no
@@ -139,14 +104,14 @@ fn list_turns(
 
     invariant turns.all_distinct(turn => route_of(network, turn))
     invariant every i in first..at {
-      if leads(network, i) and lineup.may_wait(i) and meets_crowd(room, network, i) {
+      if leads(network, i) and lineup.may_wait(i) and is_any_short(room, network, i) {
         any turn in turns { route_of(network, turn) == i }
       }
     }
 
     turn =
       turn_to_wait(network, at, rates, batch_rates, movements, productions, lineup) else continue
-    if room.meets_crowd(network, at) { turns.push(turn) }
+    if meets_crowd(room, network, at) { turns.push(turn) }
   }
 
   turns.sort_with((a, b) => a.is_before(b))
@@ -217,7 +182,7 @@ fn take_turns(
     spec before = movements
     spec made = productions
     proof turn_starts(lineup, turns, done, end, room, movements, productions)
-    if room.meets_crowd(network, at) {
+    if meets_crowd(room, network, at) {
       put_off_one(network, at, edit room, edit movements, edit productions, lineup, end)
     }
 
@@ -247,49 +212,8 @@ fn put_off_one(
       == lineup.cut(other, old movements, old productions) + Int(move_together(routes, at, other))
   }
 
-  :recipe(recipe) = network.routes[at].pace else {
-    room.lower(network, at, 1, edit movements, lineup, end)
-    movements[at].still_due += 1
-    return
+  match network.routes[at].pace {
+    :own(_) => room.put_off_unit(network, at, edit movements)
+    :recipe(recipe) => room.put_off_batch(network, recipe, edit movements, edit productions)
   }
-
-  legs = network.recipes[recipe].legs
-  proof unfold lists_legs(legs, recipe, routes)
-  for done, leg in legs {
-    invariant is_tally(lineup, room, movements, end)
-    invariant every i, movement in movements {
-      is_done = routes[i].is_leg_of(recipe) and (done == legs.size or i < legs[done])
-      movement == Movement { ..(old movements)[i], requested: movement.requested }
-        and movement.requested
-          == (old movements)[i].requested - if is_done { routes[i].units } else { 0 }
-    }
-
-    room.lower(network, leg, network.routes[leg].units, edit movements, lineup, end)
-  }
-
-  productions[recipe].requested -= 1
-  productions[recipe].still_due += 1
-}
-
-// Lowers the request of a route that has been counted.
-fn Room.lower(
-  edit self,
-  network: Network,
-  at: Size,
-  units: Int,
-  edit movements: [Movement],
-  lineup: ProofOnly<Lineup>,
-  end: ProofOnly<Size>,
-) {
-  proved require identical(lineup.opening.network, network) and at < end
-  proved require is_tally(lineup, self, movements, end) and 0 <= units <= movements[at].requested
-  claim is_tally(lineup, self, movements, end)
-  claim every i, movement in movements {
-    movement == Movement { ..(old movements)[i], requested: movement.requested }
-      and movement.requested == (old movements)[i].requested - if i == at { units } else { 0 }
-  }
-
-  movements[at].requested -= units
-  proof one_asks_less(lineup, old movements, movements, at, end)
-  @left[network.routes[at].source] += units
 }

@@ -202,31 +202,6 @@ proof fn within_demand(
   }
 }
 
-// Changing route `at`'s request changes its own source's total alone.
-pub proof fn one_request_differs(
-  opening: Opening,
-  stock: Int,
-  a: [Movement],
-  b: [Movement],
-  at: Int,
-  count: Int,
-) {
-  spec routes = opening.network.routes
-
-  require a.size == routes.size, b.size == routes.size, 0 <= at < routes.size
-  require 0 <= count <= routes.size
-  require every other in 0..routes.size { other == at or a[other].requested == b[other].requested }
-
-  claim opening.covered_requests(stock, a, count) - opening.covered_requests(stock, b, count)
-    == if at < count and routes[at].source == stock and opening.covers(at) {
-      a[at].requested - b[at].requested
-    } else {
-      0
-    }
-
-  if count > 0 { one_request_differs(opening, stock, a, b, at, count - 1) }
-}
-
 // Rounding depends on nothing else in the movements.
 pub proof fn stays_rounded(opening: Opening, a: [Movement], b: [Movement]) {
   require opening.leads_to(a), a.size == b.size

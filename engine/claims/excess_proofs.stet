@@ -2,12 +2,6 @@
 
 part of excess
 
-spec fn is_put_off(asked: Movement, now: Movement) -> Bool {
-  now.requested == asked.requested - 1
-    and now.still_due == asked.still_due + 1
-    and now == Movement { ..asked, requested: now.requested, still_due: now.still_due }
-}
-
 spec fn flow_turn(at: Int, movements: [Movement]) -> Turn {
   require 0 <= at < movements.size, at <= Size.max_items()
 
@@ -24,48 +18,43 @@ spec fn only_legs_differ(routes: [Route], asked: [Movement], now: [Movement]) ->
   }
 }
 
-spec fn is_batch_put_off(asked: Production, now: Production) -> Bool {
-  now.requested == asked.requested - 1
-    and now.still_due == asked.still_due + 1
-    and now.carry == asked.carry
-    and now.made == asked.made
-}
-
 spec fn may_follow(asked: Production, now: Production) -> Bool {
   now == asked or is_batch_put_off(asked, now)
 }
 
+// Just the covered routes come before their sources' cutoffs.
 spec fn are_cutoffs(opening: Opening, cutoffs: [Int?]) -> Bool {
   network = opening.network
-  cutoffs.size == network.stocks.size and every at in 0..network.routes.size {
-    opening.covers(at) == is_covered(network, at, cutoffs)
+  cutoffs.size == network.stocks.size and every at, route in network.routes {
+    opening.covers(at) == is_before_cutoff(route, cutoffs[route.source])
   }
 }
 
-// `left` is what each protected stock would have after its covered flows.
-spec fn is_tally(opening: Opening, left: [i128], movements: [Movement]) -> Bool {
+// The room has counted all the covered routes.
+spec fn is_tally(opening: Opening, room: Room, movements: [Movement]) -> Bool {
   opening.is_sound()
-    and left.size == opening.network.stocks.size
-    and movements.size == opening.network.routes.size
-    and every stock, units in left {
-      opening.network.stocks[stock].may_go_negative
-        or units
-          == opening.last.levels[stock] - opening.covered_requests(stock, movements, movements.size)
-    }
+    and room.is_tally(opening.network, movements)
+    and room.levels == opening.last.levels
+    and room.counted == movements.size
+    and are_cutoffs(opening, room.cutoffs)
+}
+
+proof fn covered_are_counted(opening: Opening, room: Room, movements: [Movement], count: Int) {
+  require is_tally(opening, room, movements), 0 <= count <= movements.size
+  claim every stock, cutoff in room.cutoffs {
+    putting_off.requested_of(stock, cutoff, opening.network.routes, movements, count)
+      == opening.covered_requests(stock, movements, count)
+  }
+
+  if count > 0 { covered_are_counted(opening, room, movements, count - 1) }
 }
 
 // Where any excess remains, no covered leg asks for more than its rate.
-spec fn are_legs_done(opening: Opening, left: [i128], movements: [Movement]) -> Bool {
-  is_tally(opening, left, movements) and every at, route in opening.network.routes {
-    if route.is_leg() and opening.covers(at) and left[route.source] < 0 {
+spec fn are_legs_done(opening: Opening, room: Room, movements: [Movement]) -> Bool {
+  is_tally(opening, room, movements) and every at, route in opening.network.routes {
+    if route.is_leg() and opening.covers(at) and room.left[route.source] < 0 {
       movements[at].requested * billion <= opening.rates[at]
     }
-  }
-}
-
-spec fn has_leg_in_excess(opening: Opening, recipe: Int, left: [i128]) -> Bool {
-  left.size == opening.network.stocks.size and any at, route in opening.network.routes {
-    route.is_leg_of(recipe) and opening.covers(at) and left[route.source] < 0
   }
 }
 
@@ -98,7 +87,7 @@ spec fn have_had_turns(
   count: Int,
   asked: [Production],
   now: [Production],
-  left: [i128],
+  room: Room,
 ) -> Bool {
   opaque
 
@@ -108,7 +97,7 @@ spec fn have_had_turns(
     } else if opening.meets_excess(at, now) {
       is_batch_put_off(asked[at], production)
     } else {
-      production == asked[at] and not has_leg_in_excess(opening, at, left)
+      production == asked[at] and not room.has_short_leg(opening.network, at)
     }
   }
 }
@@ -126,9 +115,9 @@ proof fn one_more_has_had_turn(opening: Opening, turns: [Size], turn: Int, recip
   claim not has_had_turn(opening, turns, turn, turns[turn])
 }
 
-proof fn no_turn_is_taken(opening: Opening, turns: [Size], asked: [Production], left: [i128]) {
+proof fn no_turn_is_taken(opening: Opening, turns: [Size], asked: [Production], room: Room) {
   require are_turns(opening, turns), opening.wants(asked)
-  claim have_had_turns(opening, turns, 0, asked, asked, left)
+  claim have_had_turns(opening, turns, 0, asked, asked, room)
 }
 
 proof fn next_turn(
@@ -137,10 +126,10 @@ proof fn next_turn(
   turn: Int,
   asked: [Production],
   now: [Production],
-  left: [i128],
+  room: Room,
 ) {
   require are_turns(opening, turns), 0 <= turn < turns.size, opening.wants(asked)
-  require have_had_turns(opening, turns, turn, asked, now, left), opening.has_batch_rates()
+  require have_had_turns(opening, turns, turn, asked, now, room), opening.has_batch_rates()
 
   spec recipe = turns[turn]
   claim now.size == asked.size and recipe < now.size
@@ -153,20 +142,21 @@ proof fn next_turn(
 proof fn excess_is_tallied(
   opening: Opening,
   recipe: Int,
-  left: [i128],
+  room: Room,
   movements: [Movement],
   productions: [Production],
 ) {
-  require is_tally(opening, left, movements), opening.wants_units(movements)
+  require is_tally(opening, room, movements), opening.wants_units(movements)
   require productions.size == opening.network.recipes.size
   require request_in_step(opening.network.routes, movements, productions)
   require every at, production in productions {
     opening.goes_first(at, recipe) or production.requested == opening.batches_wanted(at)
   }
 
-  claim opening.meets_excess(recipe, productions) == has_leg_in_excess(opening, recipe, left)
+  claim opening.meets_excess(recipe, productions) == room.has_short_leg(opening.network, recipe)
 
-  prove every stock in 0..left.size {
+  covered_are_counted(opening, room, movements, movements.size)
+  prove every stock in 0..room.left.size {
     opening.covered_in_turn(recipe, stock, productions, movements.size)
       == opening.covered_requests(stock, movements, movements.size)
   }
@@ -179,12 +169,12 @@ proof fn turn_is_taken(
   asked: [Production],
   before: [Production],
   now: [Production],
-  left_before: [i128],
-  left: [i128],
+  room_before: Room,
+  room: Room,
 ) {
   require are_turns(opening, turns), 0 <= turn < turns.size
-  require have_had_turns(opening, turns, turn, asked, before, left_before)
-  require left.size == left_before.size, every stock, units in left { units >= left_before[stock] }
+  require have_had_turns(opening, turns, turn, asked, before, room_before)
+  require room.follows(room_before)
 
   spec recipe = turns[turn]
 
@@ -193,10 +183,10 @@ proof fn turn_is_taken(
   require if opening.meets_excess(recipe, before) {
     is_batch_put_off(before[recipe], now[recipe])
   } else {
-    now[recipe] == before[recipe] and not has_leg_in_excess(opening, recipe, left_before)
+    now[recipe] == before[recipe] and not room_before.has_short_leg(opening.network, recipe)
   }
 
-  claim have_had_turns(opening, turns, turn + 1, asked, now, left)
+  claim have_had_turns(opening, turns, turn + 1, asked, now, room)
 
   prove every at in 0..now.size {
     is_done = has_had_turn(opening, turns, turn + 1, at)
@@ -215,18 +205,18 @@ proof fn turns_are_over(
   turns: [Size],
   asked: [Production],
   now: [Production],
-  left: [i128],
+  room: Room,
   movements: [Movement],
 ) {
-  require opening.has_batch_rates(), opening.wants(asked), is_tally(opening, left, movements)
-  require have_had_turns(opening, turns, turns.size, asked, now, left)
+  require opening.has_batch_rates(), opening.wants(asked), is_tally(opening, room, movements)
+  require have_had_turns(opening, turns, turns.size, asked, now, room)
   require request_in_step(opening.network.routes, movements, now)
   claim now.size == asked.size and every at, production in now { may_follow(asked[at], production) }
   claim opening.leads_to_batches(now) and opening.no_batch_waits(now)
-  claim are_legs_done(opening, left, movements)
+  claim are_legs_done(opening, room, movements)
 
   prove every at, route in opening.network.routes {
-    if route.is_leg() and opening.covers(at) and left[route.source] < 0 {
+    if route.is_leg() and opening.covers(at) and room.left[route.source] < 0 {
       movements[at].requested * billion <= opening.rates[at]
     }
   } by {
@@ -238,29 +228,5 @@ proof fn turns_are_over(
         route.units,
       )
     }
-  }
-}
-
-proof fn one_leg_asks_less(
-  opening: Opening,
-  left: [i128],
-  before: [Movement],
-  now: [Movement],
-  leg: Int,
-) {
-  require is_tally(opening, left, before), now.size == before.size, 0 <= leg < now.size
-  require every at in 0..now.size { at == leg or now[at].requested == before[at].requested }
-
-  spec source = opening.network.routes[leg].source
-  claim every stock in 0..left.size {
-    opening.covered_requests(stock, before, now.size)
-        - opening.covered_requests(stock, now, now.size)
-      == if stock == source and opening.covers(leg) {
-        before[leg].requested - now[leg].requested
-      } else {
-        0
-      }
-  } by {
-    covering.one_request_differs(opening, stock, before, now, leg, now.size)
   }
 }

@@ -35,45 +35,30 @@ spec fn is_between_priorities(routes: [Route], at: Int) -> Bool {
   }
 }
 
-spec fn has_shape(room: Room, network: Network) -> Bool {
-  room.left.size == network.stocks.size and room.least_urgent.size == network.stocks.size
-}
-
-spec fn are_least_urgent(priorities: [Int], network: Network) -> Bool {
+spec fn are_least_urgent(priorities: [Int?], network: Network) -> Bool {
   opaque
 
   priorities.size == network.stocks.size and every route in network.routes {
-    (route.priority < priorities[route.source])
+    is_before_cutoff(route, priorities[route.source])
       == (not network.stocks[route.source].may_go_negative
         and has_less_urgent(network.routes, route))
   }
-}
-
-// What the first `count` routes ask of a stock.
-spec fn requested_of(stock: Int, routes: [Route], movements: [Movement], count: Int) -> Int {
-  claim 0 <= result <= max(count, 0) * (1 << 63)
-
-  if not 0 < count <= min(routes.size, movements.size) { return 0 }
-  last = if routes[count - 1].source == stock { movements[count - 1].requested } else { 0 }
-  requested_of(stock, routes, movements, count - 1) + last
 }
 
 // The room has counted the first `count` routes.
 spec fn is_tally(lineup: Lineup, room: Room, movements: [Movement], count: Int) -> Bool {
   network = lineup.opening.network
   lineup.opening.is_sound()
-    and has_shape(room, network)
-    and are_least_urgent(room.least_urgent, network)
-    and count <= movements.size == network.routes.size
-    and every stock, units in room.left {
-      units
-        == lineup.opening.last.levels[stock] - requested_of(stock, network.routes, movements, count)
-    }
+    and room.is_tally(network, movements)
+    and room.levels == lineup.opening.last.levels
+    and room.counted == count
+    and are_least_urgent(room.cutoffs, network)
 }
 
-spec fn meets_crowd(room: Room, network: Network, at: Int) -> Bool {
-  has_shape(room, network) and any other, route in network.routes {
-    move_together(network.routes, at, other) and room.is_crowded(route)
+// The room is short for this route, or for another leg of its recipe.
+spec fn is_any_short(room: Room, network: Network, at: Int) -> Bool {
+  room.has_shape(network) and any other, route in network.routes {
+    move_together(network.routes, at, other) and room.is_short(route)
   }
 }
 
@@ -155,27 +140,6 @@ spec fn are_pending(
   }
 }
 
-proof fn one_asks_less(lineup: Lineup, before: [Movement], now: [Movement], at: Int, count: Int) {
-  spec routes = lineup.opening.network.routes
-
-  require before.size == routes.size, now.size == routes.size, 0 <= at < routes.size
-  require 0 <= count <= routes.size
-  require every other in 0..routes.size {
-    other == at or now[other].requested == before[other].requested
-  }
-
-  claim every stock in 0..lineup.opening.network.stocks.size {
-    requested_of(stock, routes, before, count) - requested_of(stock, routes, now, count)
-      == if at < count and routes[at].source == stock {
-        before[at].requested - now[at].requested
-      } else {
-        0
-      }
-  }
-
-  if count > 0 { one_asks_less(lineup, before, now, at, count - 1) }
-}
-
 // The route has the priority that stops at `end`, and only those before it have waited.
 spec fn is_next(
   lineup: Lineup,
@@ -199,17 +163,19 @@ proof fn turn_is_tallied(
   lineup: Lineup,
   at: Int,
   stock: Int,
+  cutoff: Int?,
   end: Int,
   movements: [Movement],
   productions: [Production],
   count: Int,
 ) {
   require is_next(lineup, at, end, movements, productions), 0 <= count <= movements.size
+  require is_before_cutoff(lineup.opening.network.routes[at], cutoff)
   claim lineup.asked_in_turn(lineup.rank(at), stock, movements, count)
-    == requested_of(stock, lineup.opening.network.routes, movements, min(count, end))
+    == requested_of(stock, cutoff, lineup.opening.network.routes, movements, min(count, end))
 
   if count > 0 {
-    turn_is_tallied(lineup, at, stock, end, movements, productions, count - 1)
+    turn_is_tallied(lineup, at, stock, cutoff, end, movements, productions, count - 1)
     covering.cut_is_in_units(lineup, count - 1, movements, productions)
   }
 }
@@ -226,14 +192,17 @@ proof fn crowd_is_tallied(
 
   require is_next(lineup, at, end, movements, productions), is_tally(lineup, room, movements, end)
 
-  claim lineup.waits(at, movements) == (lineup.may_wait(at) and meets_crowd(room, network, at))
+  claim lineup.waits(at, movements) == (lineup.may_wait(at) and is_any_short(room, network, at))
 
   prove every other, route in network.routes {
     if move_together(network.routes, at, other) {
-      lineup.is_crowded(other, movements) == room.is_crowded(route)
+      lineup.is_crowded(other, movements) == room.is_short(route)
     }
   } by {
-    turn_is_tallied(lineup, at, route.source, end, movements, productions, movements.size)
+    cutoff = room.cutoffs[route.source]
+    if is_before_cutoff(network.routes[at], cutoff) {
+      turn_is_tallied(lineup, at, route.source, cutoff, end, movements, productions, movements.size)
+    }
   }
 }
 
@@ -279,7 +248,7 @@ proof fn turns_are_listed(
   require lineup.allows(movements, productions), has_reached(lineup, first, movements, productions)
   require every at in turns { first <= at < end }
   require every at in first..end {
-    if leads(network, at) and lineup.may_wait(at) and meets_crowd(room, network, at) {
+    if leads(network, at) and lineup.may_wait(at) and is_any_short(room, network, at) {
       any listed in turns { listed == at }
     }
   }
@@ -314,7 +283,7 @@ proof fn turn_starts(
   spec at = turns[done]
   claim at < end and is_between_priorities(network.routes, end)
   claim lineup.may_wait(at) and lineup.cut(at, movements, productions) == 0
-  claim lineup.waits(at, movements) == meets_crowd(room, network, at)
+  claim lineup.waits(at, movements) == is_any_short(room, network, at)
 
   crowd_is_tallied(lineup, at, end, room, movements, productions)
 }
