@@ -149,7 +149,6 @@ fn put_off_units(
   edit movements: [Movement],
   opening: ProofOnly<Opening>,
 ) {
-  spec routes = network.routes
   proved require identical(opening.network, network) and opening.rates == rates
   proved require is_tally(opening, room, movements)
   proved require opening.wants_units(movements) and are_legs_done(opening, room, movements)
@@ -159,6 +158,37 @@ fn put_off_units(
       or (is_put_off((old movements)[at], movement) and opening.may_put_off(at))
   }
 
+  turns = flows_in_turn(network, rates, room, movements, opening)
+  for done, turn in turns {
+    invariant is_tally(opening, room, movements) and room.follows(old room)
+    invariant are_pending(opening, turns, done, old movements, movements, room)
+
+    spec before = movements
+    spec room_before = room
+    proof flow_turn_starts(opening, turns, done, old movements, movements, room)
+    if room.is_short(network.routes[turn.at]) {
+      room.put_off_unit(network, turn.at, edit movements)
+    }
+
+    proof flow_turn_ends(opening, turns, done, old movements, before, movements, room_before, room)
+  }
+
+  proof no_excess_remains(opening, turns, old movements, movements, old room, room)
+}
+
+// Returns the turns of the covered plain flows at stocks with an excess, in order.
+fn flows_in_turn(
+  network: Network,
+  rates: [Billionths],
+  room: Room,
+  movements: [Movement],
+  opening: ProofOnly<Opening>,
+) -> List<Turn> {
+  proved require identical(opening.network, network) and opening.rates == rates
+  proved require is_tally(opening, room, movements) and opening.wants_units(movements)
+  claim are_flow_turns(opening, result)
+  claim are_pending(opening, result, 0, movements, movements, room)
+
   var turns = List<Turn>()
   for at, route in network.routes {
     invariant every turn in turns {
@@ -167,61 +197,17 @@ fn put_off_units(
 
     invariant turns.all_distinct(turn => turn.at)
     invariant every i in 0..at {
-      if opening.may_put_off(i) and room.left[routes[i].source] < 0 {
-        turns.has(flow_turn(i, movements))
+      if opening.may_put_off(i) and room.left[network.routes[i].source] < 0 {
+        any turn in turns { turn.at == i }
       }
     }
 
     if not room.is_short(route) or route.is_leg() { continue }
-
     if Turn.of_flow(at, movements[at], rates[at]) is some(turn) { turns.push(turn) }
   }
 
   turns.sort_with((a, b) => a.is_before(b))
-  spec asked = movements
-  for done, turn in turns {
-    invariant is_tally(opening, room, movements) and room.follows(old room)
-    invariant every later in done..turns.size {
-      movements[turns[later].at] == asked[turns[later].at]
-    }
-
-    invariant every at, movement in movements {
-      movement == asked[at]
-        or (is_put_off(asked[at], movement)
-          and turns[..done].has(flow_turn(at, asked))
-          and (old room).left[routes[at].source] < 0
-          and room.left[routes[at].source] <= 0)
-    }
-
-    invariant every earlier in 0..done {
-      at = turns[earlier].at
-      is_put_off(asked[at], movements[at]) or room.left[routes[at].source] >= 0
-    }
-
-    invariant every at in 0..routes.size {
-      every other in 0..routes.size {
-        if movements[at] != asked[at]
-            and routes[other].source == routes[at].source
-            and opening.may_put_off(other)
-            and movements[other] == asked[other] {
-          flow_turn(at, asked).is_before(flow_turn(other, asked))
-        }
-      }
-    }
-
-    if room.is_short(network.routes[turn.at]) {
-      room.put_off_unit(network, turn.at, edit movements)
-    }
-  }
-
-  proof covered_are_counted(opening, room, movements, routes.size)
-
-  // No excess remains, since a stock that had any would have had all its requests rounded down.
-  prove every at, stock in network.stocks { stock.may_go_negative or room.left[at] >= 0 } by {
-    if not stock.may_go_negative and room.left[at] < 0 {
-      covering.rounded_down_fits(opening, at, movements, routes.size)
-    }
-  }
+  turns
 }
 
 // Returns, for each stock, the first priority at which its outflows' rates no longer fit in it. An

@@ -2,12 +2,6 @@
 
 part of excess
 
-spec fn flow_turn(at: Int, movements: [Movement]) -> Turn {
-  require 0 <= at < movements.size, at <= Size.max_items()
-
-  Turn { is_plain: true, at, still_due: movements[at].still_due, carry: movements[at].carry }
-}
-
 spec fn differs_in_request(asked: Movement, now: Movement) -> Bool {
   now == Movement { ..asked, requested: now.requested }
 }
@@ -227,6 +221,133 @@ proof fn turns_are_over(
         covering.is_overdue(recipe, opening.last),
         route.units,
       )
+    }
+  }
+}
+
+spec fn flow_turn(at: Int, movements: [Movement]) -> Turn {
+  require 0 <= at < movements.size, at <= Size.max_items()
+
+  Turn { is_plain: true, at, still_due: movements[at].still_due, carry: movements[at].carry }
+}
+
+// These plain flows may put a unit off, and are in order.
+spec fn are_flow_turns(opening: Opening, turns: [Turn]) -> Bool {
+  opaque
+
+  (every turn in turns { opening.may_put_off(turn.at) }) and every later in 0..turns.size {
+    every earlier in 0..later { opening.is_ahead(turns[earlier].at, turns[later].at) }
+  }
+}
+
+// The flows whose turns are from `done` on still ask what they did, and any other that could put a
+// unit off has no excess left. A unit was only put off for an excess, and ahead of those spared.
+spec fn are_pending(
+  opening: Opening,
+  turns: [Turn],
+  done: Int,
+  asked: [Movement],
+  now: [Movement],
+  room: Room,
+) -> Bool {
+  opaque
+
+  routes = opening.network.routes
+  done >= 0
+    and asked.size == routes.size
+    and now.size == routes.size
+    and room.has_shape(opening.network)
+    and (every later in done..turns.size {
+      turns[later].at < routes.size and now[turns[later].at] == asked[turns[later].at]
+    })
+    and (every at, route in routes {
+      if now[at] != asked[at] {
+        is_put_off(asked[at], now[at]) and opening.may_put_off(at) and room.left[route.source] <= 0
+      } else if opening.may_put_off(at) and room.left[route.source] < 0 {
+        any later in done..turns.size { turns[later].at == at }
+      } else {
+        true
+      }
+    })
+    and every at in 0..routes.size {
+      every other in 0..routes.size {
+        is_spared = opening.may_put_off(other) and now[other] == asked[other]
+        if now[at] != asked[at] and routes[other].source == routes[at].source and is_spared {
+          opening.is_ahead(at, other)
+        }
+      }
+    }
+}
+
+proof fn flow_turn_starts(
+  opening: Opening,
+  turns: [Turn],
+  done: Int,
+  asked: [Movement],
+  now: [Movement],
+  room: Room,
+) {
+  require are_flow_turns(opening, turns), 0 <= done < turns.size
+  require opening.is_sound(), opening.wants_units(asked)
+  require are_pending(opening, turns, done, asked, now, room)
+
+  spec at = turns[done].at
+  claim at < now.size and now[at].requested > 0 and now[at].still_due < Int.max_value()
+}
+
+proof fn flow_turn_ends(
+  opening: Opening,
+  turns: [Turn],
+  done: Int,
+  asked: [Movement],
+  before: [Movement],
+  now: [Movement],
+  room_before: Room,
+  room: Room,
+) {
+  spec routes = opening.network.routes
+
+  require are_flow_turns(opening, turns), 0 <= done < turns.size
+  require are_pending(opening, turns, done, asked, before, room_before)
+  require is_tally(opening, room_before, before), now.size == before.size
+
+  spec at = turns[done].at
+
+  require at < now.size, every other, movement in now { other == at or movement == before[other] }
+  require if room_before.is_short(routes[at]) {
+    is_put_off(before[at], now[at]) and room.gains(room_before, routes[at], 1)
+  } else {
+    now[at] == before[at] and room.gains(room_before, routes[at], 0)
+  }
+
+  claim are_pending(opening, turns, done + 1, asked, now, room)
+}
+
+proof fn no_excess_remains(
+  opening: Opening,
+  turns: [Turn],
+  asked: [Movement],
+  now: [Movement],
+  first_room: Room,
+  room: Room,
+) {
+  require opening.wants_units(asked), are_legs_done(opening, first_room, asked)
+  require is_tally(opening, room, now), room.follows(first_room)
+  require are_pending(opening, turns, turns.size, asked, now, room)
+  claim opening.leads_to(now)
+  claim every at, movement in now {
+    movement == asked[at] or (is_put_off(asked[at], movement) and opening.may_put_off(at))
+  }
+
+  unfold are_pending(opening, turns, turns.size, asked, now, room)
+  covered_are_counted(opening, room, now, now.size)
+
+  // A stock that had any would have had all its requests rounded down.
+  prove every at, stock in opening.network.stocks {
+    stock.may_go_negative or room.left[at] >= 0
+  } by {
+    if not stock.may_go_negative and room.left[at] < 0 {
+      covering.rounded_down_fits(opening, at, now, now.size)
     }
   }
 }
