@@ -37,6 +37,13 @@ pub fn wait_if_crowded(
       and has_reached(lineup, first, movements, productions)
 
     end = network.priority_end(first)
+
+    // Nothing is less urgent than the last priority, so none of it waits.
+    if end == network.routes.size {
+      proof last_priority_never_waits(lineup, first, movements, productions)
+      return
+    }
+
     room.count_up_to(network, end, movements)
     turns =
       list_turns(network, first, end, room, rates, batch_rates, movements, productions, lineup)
@@ -66,18 +73,18 @@ fn least_urgent_outflows(network: Network) -> List<Int?> {
   priorities
 }
 
-// Whether this route's source is crowded, or that of another leg of its recipe.
-fn meets_crowd(room: Room, network: Network, at: Size) -> Bool {
-  proved require at < network.routes.size and room.has_shape(network)
-  claim result == is_any_short(room, network, at)
+// Whether the flow's source is crowded, or one of the recipe's.
+fn meets_crowd(network: Network, room: Room, turn: Turn) -> Bool {
+  proved require room.has_shape(network)
+  proved require turn.at < if turn.is_plain { network.routes.size } else { network.recipes.size }
+  proved require not (turn.is_plain and network.routes[turn.at].is_leg())
+  claim result == is_any_short(room, network, route_of(network, turn))
 
-  match network.routes[at].pace {
-    :own(_) => room.is_short(network.routes[at])
-    :recipe(recipe) => room.is_short_for_recipe(network, recipe)
-  }
+  if turn.is_plain { return room.is_short(network.routes[turn.at]) }
+  room.is_short_for_recipe(network, turn.at)
 }
 
-// Returns the routes of those in a priority that may wait, in turn. It leaves out any that meet no
+// Returns the turns of those in a priority that may wait, in order. It leaves out any that meet no
 // crowd now, since a stock only gets less crowded as the turns are taken.
 fn list_turns(
   network: Network,
@@ -89,12 +96,13 @@ fn list_turns(
   movements: [Movement],
   productions: [Production],
   lineup: ProofOnly<Lineup>,
-) -> List<Size> {
+) -> List<Turn> {
   proved require is_of(lineup, network, rates, batch_rates) and network.is_priority(first, end)
   proved require is_tally(lineup, room, movements, end) and lineup.allows(movements, productions)
   proved require has_reached(lineup, first, movements, productions)
-  claim are_turns(lineup, result, end)
-    and are_pending(lineup, result, 0, end, movements, productions)
+  claim every turn in result { is_turn(lineup, turn) }
+  claim are_turns(lineup, routes_of(network, result), end)
+    and are_pending(lineup, routes_of(network, result), 0, end, movements, productions)
 
   var turns = List<Turn>()
   for at in first..end {
@@ -111,14 +119,14 @@ fn list_turns(
 
     turn =
       turn_to_wait(network, at, rates, batch_rates, movements, productions, lineup) else continue
-    if meets_crowd(room, network, at) { turns.push(turn) }
+    if meets_crowd(network, room, turn) { turns.push(turn) }
   }
 
   turns.sort_with((a, b) => a.is_before(b))
-  in_turn = turns.map(turn => leading_route(network, turn))
+  spec in_turn = routes_of(network, turns)
   proof turns_are_in_order(lineup, turns, in_turn, first, end)
   proof turns_are_listed(lineup, in_turn, first, end, room, movements, productions)
-  in_turn
+  turns
 }
 
 // Returns the turn that goes by this route, if its request is above its rate, and would leave
@@ -150,50 +158,44 @@ fn turn_to_wait(
   turn
 }
 
-// A recipe's turn goes by its first leg.
-fn leading_route(network: Network, turn: Turn) -> Size {
-  proved require turn.is_plain or turn.at < network.recipes.size
-  claim result == route_of(network, turn)
-
-  if turn.is_plain { turn.at } else { network.recipes[turn.at].legs[0] }
-}
-
 // The turns are those of the priority that stops at route `end`.
 fn take_turns(
   network: Network,
-  turns: [Size],
+  turns: [Turn],
   edit room: Room,
   edit movements: [Movement],
   edit productions: [Production],
   lineup: ProofOnly<Lineup>,
   end: ProofOnly<Size>,
 ) {
-  proved require identical(lineup.opening.network, network) and are_turns(lineup, turns, end)
+  spec in_turn = routes_of(network, turns)
+  proved require identical(lineup.opening.network, network) and are_turns(lineup, in_turn, end)
+  proved require every turn in turns { is_turn(lineup, turn) }
   proved require is_tally(lineup, room, movements, end) and lineup.allows(movements, productions)
-  proved require are_pending(lineup, turns, 0, end, movements, productions)
+  proved require are_pending(lineup, in_turn, 0, end, movements, productions)
   claim is_tally(lineup, room, movements, end) and lineup.allows(movements, productions)
   claim has_reached(lineup, end, movements, productions)
   claim only_requests_differ(old movements, movements, old productions, productions)
 
-  for done, at in turns {
+  for done, turn in turns {
     // A turn changes nothing that an earlier one went by, so those that have waited stay right.
-    invariant are_pending(lineup, turns, done, end, movements, productions)
+    invariant are_pending(lineup, in_turn, done, end, movements, productions)
 
     spec before = movements
     spec made = productions
-    proof turn_starts(lineup, turns, done, end, room, movements, productions)
-    if meets_crowd(room, network, at) {
-      put_off_one(network, at, edit room, edit movements, edit productions, lineup, end)
+    proof turn_starts(lineup, in_turn, done, end, room, movements, productions)
+    if meets_crowd(network, room, turn) {
+      put_off_one(network, turn, edit room, edit movements, edit productions, lineup, end)
     }
 
-    proof turn_ends(lineup, turns, done, end, before, made, movements, productions)
+    proof turn_ends(lineup, in_turn, done, end, before, made, movements, productions)
   }
 }
 
-// Puts off a unit of a plain flow, or a batch of a leg's recipe.
+// Puts off a unit of a plain flow, or a batch of a recipe.
 fn put_off_one(
   network: Network,
-  at: Size,
+  turn: Turn,
   edit room: Room,
   edit movements: [Movement],
   edit productions: [Production],
@@ -201,10 +203,11 @@ fn put_off_one(
   end: ProofOnly<Size>,
 ) {
   spec routes = network.routes
-  proved require identical(lineup.opening.network, network) and at < end
+  spec at = route_of(network, turn)
+  proved require identical(lineup.opening.network, network) and is_turn(lineup, turn) and at < end
   proved require is_tally(lineup, room, movements, end) and is_between_priorities(routes, end)
-  proved require lineup.allows(movements, productions) and lineup.may_wait(at)
-  proved require lineup.cut(at, movements, productions) == 0
+  proved require lineup.allows(movements, productions)
+    and lineup.cut(at, movements, productions) == 0
   claim is_tally(lineup, room, movements, end) and lineup.allows(movements, productions)
   claim only_requests_differ(old movements, movements, old productions, productions)
   claim every other in 0..routes.size {
@@ -212,8 +215,9 @@ fn put_off_one(
       == lineup.cut(other, old movements, old productions) + Int(move_together(routes, at, other))
   }
 
-  match network.routes[at].pace {
-    :own(_) => room.put_off_unit(network, at, edit movements)
-    :recipe(recipe) => room.put_off_batch(network, recipe, edit movements, edit productions)
+  if turn.is_plain {
+    room.put_off_unit(network, turn.at, edit movements)
+  } else {
+    room.put_off_batch(network, turn.at, edit movements, edit productions)
   }
 }

@@ -69,10 +69,15 @@ spec fn leads(network: Network, at: Int) -> Bool {
   network.recipes[recipe].legs[0] == at
 }
 
+// A recipe's turn goes by its first leg.
 spec fn route_of(network: Network, turn: Turn) -> Int {
   if turn.is_plain { return turn.at }
   recipe = network.recipes.get(turn.at) else return -1
   recipe.legs.get(0) else -1
+}
+
+spec fn routes_of(network: Network, turns: [Turn]) -> [Int] {
+  turns.map(turn => route_of(network, turn))
 }
 
 spec fn is_turn(lineup: Lineup, turn: Turn) -> Bool {
@@ -98,14 +103,31 @@ spec fn has_reached(
   }
 }
 
+proof fn last_priority_never_waits(
+  lineup: Lineup,
+  first: Int,
+  movements: [Movement],
+  productions: [Production],
+) {
+  spec network = lineup.opening.network
+
+  require network.is_priority(first, network.routes.size),
+    has_reached(lineup, first, movements, productions)
+
+  claim lineup.leads_to(movements, productions)
+
+  prove every at in first..network.routes.size { not lineup.is_crowded(at, movements) }
+  prove every at in first..network.routes.size { not lineup.waits(at, movements) }
+}
+
 // These routes may wait, are in order, and have the priority that stops at route `end`.
-spec fn are_turns(lineup: Lineup, turns: [Size], end: Int) -> Bool {
+spec fn are_turns(lineup: Lineup, turns: [Int], end: Int) -> Bool {
   opaque
 
   routes = lineup.opening.network.routes
   is_between_priorities(routes, end)
     and (every at in turns {
-      at < end and routes[at].priority == routes[end - 1].priority and lineup.may_wait(at)
+      0 <= at < end and routes[at].priority == routes[end - 1].priority and lineup.may_wait(at)
     })
     and every later in 0..turns.size {
       every turn in 0..later {
@@ -118,7 +140,7 @@ spec fn are_turns(lineup: Lineup, turns: [Size], end: Int) -> Bool {
 // before `end` that should wait has one of those turns.
 spec fn are_pending(
   lineup: Lineup,
-  turns: [Size],
+  turns: [Int],
   done: Int,
   end: Int,
   movements: [Movement],
@@ -206,10 +228,10 @@ proof fn crowd_is_tallied(
   }
 }
 
-proof fn turns_are_in_order(lineup: Lineup, turns: [Turn], routes: [Size], first: Int, end: Int) {
+proof fn turns_are_in_order(lineup: Lineup, turns: [Turn], routes: [Int], first: Int, end: Int) {
   spec network = lineup.opening.network
 
-  require network.is_priority(first, end), routes == turns.map(turn => route_of(network, turn))
+  require network.is_priority(first, end), routes == routes_of(network, turns)
   require every turn in turns {
     first <= route_of(network, turn) < end and is_turn(lineup, turn)
   }
@@ -234,7 +256,7 @@ spec fn leader(network: Network, at: Int) -> Int {
 
 proof fn turns_are_listed(
   lineup: Lineup,
-  turns: [Size],
+  turns: [Int],
   first: Int,
   end: Int,
   room: Room,
@@ -267,7 +289,7 @@ proof fn turns_are_listed(
 
 proof fn turn_starts(
   lineup: Lineup,
-  turns: [Size],
+  turns: [Int],
   done: Int,
   end: Int,
   room: Room,
@@ -290,7 +312,7 @@ proof fn turn_starts(
 
 proof fn turn_ends(
   lineup: Lineup,
-  turns: [Size],
+  turns: [Int],
   done: Int,
   end: Int,
   before: [Movement],
