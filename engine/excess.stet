@@ -75,16 +75,16 @@ fn put_off_batches(
 
   turns = recipes_in_turn(last, rates, productions, opening)
   proof no_turn_is_taken(opening, turns, productions, room)
-  for turn, recipe in turns {
+  for done, recipe in turns {
     invariant is_tally(opening, room, movements)
       and only_legs_differ(routes, old movements, movements)
 
     // An excess only shrinks, so a recipe that met none in its turn has none at the end.
-    invariant have_had_turns(opening, turns, turn, old productions, productions, room)
+    invariant have_had_turns(opening, turns, done, old productions, productions, room)
 
     spec before = productions
     spec room_before = room
-    proof next_turn(opening, turns, turn, old productions, productions, room)
+    proof next_turn(opening, turns, done, old productions, productions, room)
     proof excess_is_tallied(opening, recipe, room, movements, productions)
     if room.is_short_for_recipe(network, recipe) {
       room.put_off_batch(network, recipe, edit movements, edit productions)
@@ -93,7 +93,7 @@ fn put_off_batches(
     proof turn_is_taken(
       opening,
       turns,
-      turn,
+      done,
       old productions,
       before,
       productions,

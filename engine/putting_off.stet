@@ -8,8 +8,8 @@ import ./snapshot { Movement, Production }
 import ./units { Billionths, Units, parts_per_unit }
 import ./claims/covering { request_in_step }
 
-// A chance to put off for the plain flow or the recipe at position `at`. `still_due` and `carry`
-// are what its request would leave for later.
+// The turn of the plain flow or the recipe at position `at`. `still_due` and `carry` are what its
+// request would leave for later.
 pub data Turn { is_plain: Bool, at: Size, still_due: Int, carry: Int }
 
 // Only a request that's above its rate gets a turn.
