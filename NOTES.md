@@ -26,14 +26,8 @@
 - Names are compared exactly, case included. A stock, a flow, a recipe, a curve and an input may
   share a name. Legs are flows, so no two recipes may have legs of one name.
 - A flow may lead back to its own source, as equipment does that goes away for repair.
-- What a flow has under way is limited by its declared delay, whatever its shift.
 - A shortfall is dropped even if it includes a unit that had been put off. A model that wants back
   orders keeps them in a stock.
-- A unit or a batch that's put off, or waits, is only asked for in a period in which its rate has a
-  fraction, so it may still be due when the run ends.
-- What's put off, and what's crowded, go by requests. A leg's request counts in full, even if
-  another stock then holds its recipe back.
-- A turn is never taken back. A batch that's put off stays so, even if a later turn leaves room.
 - A recipe's rate is counted in billionths before it's rounded up and checked against 2^63.
 - A leg is held back whenever its recipe is, even if its own source is unprotected or has plenty.
 - A shift has to be exactly whole, so the host rounds a computed cell such as 0.1 * 3 * 10.
@@ -41,10 +35,9 @@
   any that are finite. If a period has a bad rate and a bad shift, the rate is reported.
 - If shipments that arrive together add up to 2^63 or more, and their target could hold them, the
   run stops with that flow's `transit_overflow`.
-- A model's size has no limit, so the host caps its memory with a heap.
 - Formulas use plain doubles, so 0.1 + 0.2 doesn't equal 0.3, and 0 to the power of 0 is 1.
 - Levels are exact to 64 bits, but a formula sees them as doubles, which round above 2^53.
 - A curve is read from the nearer of the two points around x, so one of them may be as far off as
   1e99.
 - An error in the branch that `choose` doesn't take is ignored, as with IF.
-- An input has no blanks: NaN and infinity are refused, so the host decides what an empty cell means.
+- An input has no blanks. NaN and infinity are refused, so the host decides what an empty cell is.
