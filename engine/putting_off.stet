@@ -89,7 +89,6 @@ pub fn Room.is_short_for_recipe(self, network: Network, recipe: Size) -> Bool {
   proved require @has_shape(network) and recipe < network.recipes.size
   claim result == @has_short_leg(network, recipe)
 
-  proof unfold lists_legs(network.recipes[recipe].legs, recipe, network.routes)
   for leg in network.recipes[recipe].legs {
     if @is_short(network.routes[leg]) { return true }
   }
@@ -106,9 +105,7 @@ pub fn Room.put_off_unit(edit self, network: Network, at: Size, edit movements: 
   claim every other, movement in movements { other == at or movement == (old movements)[other] }
 
   @lower(network, at, 1, edit movements)
-  spec lowered = movements
   movements[at].still_due += 1
-  proof one_asks_less(self, network, lowered, movements, at, @counted)
 }
 
 // Takes a batch out of a recipe's request, and out of its legs', and leaves it due.
@@ -143,7 +140,6 @@ pub fn Room.put_off_batch(
   legs = network.recipes[recipe].legs
   proof unfold lists_legs(legs, recipe, routes)
   for done, leg in legs {
-    invariant @is_tally(network, movements) and @follows(old self)
     invariant every at, movement in movements {
       is_done = routes[at].is_leg_of(recipe) and (done == legs.size or at < legs[done])
       asks_less((old movements)[at], movement, if is_done { routes[at].units } else { 0 })

@@ -106,11 +106,6 @@ fn list_turns(
 
   var turns = List<Turn>()
   for at in first..end {
-    invariant every turn in turns {
-      is_turn(lineup, turn) and first <= route_of(network, turn) < at
-    }
-
-    invariant turns.all_distinct(turn => route_of(network, turn))
     invariant every i in first..at {
       if leads(network, i) and lineup.may_wait(i) and is_any_short(room, network, i) {
         any turn in turns { route_of(network, turn) == i }

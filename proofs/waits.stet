@@ -164,7 +164,6 @@ pub proof fn denied_unit_stays_due(model: Model, definition: Definition, at: Int
   route_waits(model, route, period)
   rate_by_name(model, definition, route, period)
   less_urgent_by_name(model, definition, route)
-  unfold model.rate(definition, flow, period)
   denial.denied_flow_stays_due(model.opening(period), next, route)
 }
 

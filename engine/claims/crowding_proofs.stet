@@ -127,7 +127,6 @@ proof fn batches_do_follow(stages: Stages) {
         and opening.batches_due(at) - asked * billion < billion / 2)
   } by {
     leg = opening.network.recipes[at].legs[0]
-    unfold assembly.lists_legs(opening.network.recipes[at].legs, at, opening.network.routes)
     prove lineup.cut(leg, stages.movements, stages.productions)
       == Int(lineup.waits(leg, stages.movements))
   }

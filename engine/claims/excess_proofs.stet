@@ -339,7 +339,6 @@ proof fn no_excess_remains(
     movement == asked[at] or (is_put_off(asked[at], movement) and opening.may_put_off(at))
   }
 
-  unfold are_pending(opening, turns, turns.size, asked, now, room)
   covered_are_counted(opening, room, now, now.size)
 
   // A stock that had any would have had all its requests rounded down.

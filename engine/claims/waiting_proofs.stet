@@ -115,9 +115,6 @@ proof fn last_priority_never_waits(
     has_reached(lineup, first, movements, productions)
 
   claim lineup.leads_to(movements, productions)
-
-  prove every at in first..network.routes.size { not lineup.is_crowded(at, movements) }
-  prove every at in first..network.routes.size { not lineup.waits(at, movements) }
 }
 
 // These routes may wait, are in order, and have the priority that stops at route `end`.
