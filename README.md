@@ -139,8 +139,8 @@ go to a sink, and the bike comes from an unprotected stock:
          {.name = TEXT("built"), .source = TEXT("workshop"), .target = TEXT("bikes"),
           .units = 1, .delay = 1})}),
 ```
-That's from [hosts/c/assembly.c](hosts/c/assembly.c), which builds as the demo does. It has 50 frames
-and 100 wheels, and a more urgent flow asks for 25 spare wheels a week:
+That's from [hosts/c/assembly.c](hosts/c/assembly.c), which builds as the demo does. It has 50
+frames and 100 wheels, and a more urgent flow asks for 25 spare wheels a week:
 ```text
 week 0: made 37 of 40
 week 1: made 0 of 40
@@ -246,8 +246,8 @@ What a flow or a leg sends in period t arrives at the end of period t plus its d
 with shipments `under_way`, at most one for each period of that delay, whatever its shift.
 
 It may also name one input as its *shift*: the periods to add to its delay, such as 2 for a
-congested port, or -1 for air freight. What it sends in period t then arrives at the end of period t,
-plus its delay, plus that input's value in period t.
+congested port, or -1 for air freight. What it sends in period t then arrives at the end of period
+t, plus its delay, plus that input's value in period t.
 ```c
 .inputs = LIST(stockflow_Input,
     {.name = TEXT("late"), .values = LIST(double, 0, 0, 0, 0, 0, 0, 0)}),
@@ -358,11 +358,11 @@ These are only tested:
 - That the order of the stocks, curves and inputs doesn't affect the results.
 - The C interface, whose tests test/hosts.sh builds and runs.
 
-In [tests/](tests), random models that are small, crowded, long or wide, that split their stocks into
-shares, or that have small rates, recipes or shifts, are compared with a plain simulator. Examples
-there go to a thousand curves, delays of a thousand periods, two thousand flows on one stock, and
-the ends of 64 bits. test/hosts.sh runs two thousand recipes, 400 shifted flows, and 20,000 flows
-and recipes that wait, against the clock.
+In [tests/](tests), random models that are small, crowded, long or wide, that split their stocks
+into shares, or that have small rates, recipes or shifts, are compared with a plain simulator.
+Examples there go to a thousand curves, delays of a thousand periods, two thousand flows on one
+stock, and the ends of 64 bits. test/hosts.sh runs two thousand recipes, 400 shifted flows, and
+20,000 flows and recipes that wait, against the clock.
 
 To check all of this, run `stet prove --thorough`, and then `stet test --thorough --scripts`.
 [NOTES.md](NOTES.md) lists the rules that must always hold, and a few finer points.
