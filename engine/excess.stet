@@ -74,25 +74,26 @@ fn put_off_batches(
   claim every at, production in productions { may_follow((old productions)[at], production) }
 
   turns = recipes_in_turn(last, rates, productions, opening)
-  proof no_turn_is_taken(opening, turns, productions, room)
-  for done, recipe in turns {
+  spec in_turn = recipes_of(turns)
+  proof no_turn_is_taken(opening, in_turn, productions, room)
+  for done, turn in turns {
     invariant is_tally(opening, room, movements)
       and only_legs_differ(routes, old movements, movements)
 
     // An excess only shrinks, so a recipe that met none in its turn has none at the end.
-    invariant have_had_turns(opening, turns, done, old productions, productions, room)
+    invariant have_had_turns(opening, in_turn, done, old productions, productions, room)
 
     spec before = productions
     spec room_before = room
-    proof next_turn(opening, turns, done, old productions, productions, room)
-    proof excess_is_tallied(opening, recipe, room, movements, productions)
-    if room.is_short_for_recipe(network, recipe) {
-      room.put_off_batch(network, recipe, edit movements, edit productions)
+    proof next_turn(opening, in_turn, done, old productions, productions, room)
+    proof excess_is_tallied(opening, turn.at, room, movements, productions)
+    if room.is_short_for_recipe(network, turn.at) {
+      room.put_off_batch(network, turn.at, edit movements, edit productions)
     }
 
     proof turn_is_taken(
       opening,
-      turns,
+      in_turn,
       done,
       old productions,
       before,
@@ -102,20 +103,19 @@ fn put_off_batches(
     )
   }
 
-  proof turns_are_over(opening, turns, old productions, productions, room, movements)
+  proof turns_are_over(opening, in_turn, old productions, productions, room, movements)
 }
 
-// Returns the recipes whose requests are above their rates, and that aren't overdue, in the order
-// for putting off.
+// Returns the turns of the recipes that aren't overdue, in order.
 fn recipes_in_turn(
   last: Snapshot,
   rates: [Billionths],
   productions: [Production],
   opening: ProofOnly<Opening>,
-) -> List<Size> {
+) -> List<Turn> {
   proved require opening.batch_rates == rates and rates.size == productions.size
   proved require identical(opening.last, last) and opening.is_sound() and opening.wants(productions)
-  claim are_turns(opening, result)
+  claim are_turns(opening, recipes_of(result))
 
   var turns = List<Turn>()
   for at, production in productions {
@@ -139,7 +139,7 @@ fn recipes_in_turn(
   }
 
   turns.sort_with((a, b) => a.is_before(b))
-  turns.map(turn => turn.at)
+  turns
 }
 
 fn put_off_units(
@@ -202,7 +202,7 @@ fn flows_in_turn(
       }
     }
 
-    if not room.is_short(route) or route.is_leg() { continue }
+    if route.is_leg() or not room.is_short(route) { continue }
     if Turn.of_flow(at, movements[at], rates[at]) is some(turn) { turns.push(turn) }
   }
 

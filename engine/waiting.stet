@@ -73,17 +73,6 @@ fn least_urgent_outflows(network: Network) -> List<Int?> {
   priorities
 }
 
-// Whether the flow's source is crowded, or one of the recipe's.
-fn meets_crowd(network: Network, room: Room, turn: Turn) -> Bool {
-  proved require room.has_shape(network)
-  proved require turn.at < if turn.is_plain { network.routes.size } else { network.recipes.size }
-  proved require not (turn.is_plain and network.routes[turn.at].is_leg())
-  claim result == is_any_short(room, network, route_of(network, turn))
-
-  if turn.is_plain { return room.is_short(network.routes[turn.at]) }
-  room.is_short_for_recipe(network, turn.at)
-}
-
 // Returns the turns of those in a priority that may wait, in order. It leaves out any that meet no
 // crowd now, since a stock only gets less crowded as the turns are taken.
 fn list_turns(
@@ -112,9 +101,8 @@ fn list_turns(
       }
     }
 
-    turn =
-      turn_to_wait(network, at, rates, batch_rates, movements, productions, lineup) else continue
-    if meets_crowd(network, room, turn) { turns.push(turn) }
+    found = turn_to_wait(network, at, room, rates, batch_rates, movements, productions, lineup)
+    if found is some(turn) { turns.push(turn) }
   }
 
   turns.sort_with((a, b) => a.is_before(b))
@@ -124,11 +112,12 @@ fn list_turns(
   turns
 }
 
-// Returns the turn that goes by this route, if its request is above its rate, and would leave
-// nothing still due.
+// Returns the turn that goes by this route, if it meets a crowd, and its request is above its rate
+// and would leave nothing still due.
 fn turn_to_wait(
   network: Network,
   route: Size,
+  room: Room,
   rates: [Billionths],
   batch_rates: [Billionths],
   movements: [Movement],
@@ -136,21 +125,27 @@ fn turn_to_wait(
   lineup: ProofOnly<Lineup>,
 ) -> Turn? {
   proved require is_of(lineup, network, rates, batch_rates) and route < network.routes.size
+  proved require room.has_shape(network)
   proved require lineup.allows(movements, productions)
     and lineup.cut(route, movements, productions) == 0
-  claim (result is not none) == (leads(network, route) and lineup.may_wait(route))
+  claim (result is not none)
+    == (leads(network, route) and lineup.may_wait(route) and is_any_short(room, network, route))
   claim if result is some(turn) { is_turn(lineup, turn) and route_of(network, turn) == route }
 
-  turn = try match network.routes[route].pace {
-    :own(_) => Turn.of_flow(route, movements[route], rates[route])
+  match network.routes[route].pace {
+    :own(_) => {
+      if not room.is_short(network.routes[route]) or movements[route].still_due > 0 { return none }
+      Turn.of_flow(route, movements[route], rates[route])
+    }
     :recipe(recipe) => {
-      if network.recipes[recipe].legs[0] != route { return none }
-      Turn.of_recipe(recipe, productions[recipe], batch_rates[recipe])
+      if network.recipes[recipe].legs[0] != route or productions[recipe].still_due > 0 {
+        return none
+      }
+
+      turn = try Turn.of_recipe(recipe, productions[recipe], batch_rates[recipe])
+      if room.is_short_for_recipe(network, recipe) { turn } else { none }
     }
   }
-
-  if turn.still_due > 0 { return none }
-  turn
 }
 
 // The turns are those of the priority that stops at route `end`.
@@ -185,6 +180,17 @@ fn take_turns(
 
     proof turn_ends(lineup, in_turn, done, end, before, made, movements, productions)
   }
+}
+
+// Whether the flow's source is crowded, or one of the recipe's.
+fn meets_crowd(network: Network, room: Room, turn: Turn) -> Bool {
+  proved require room.has_shape(network)
+  proved require turn.at < if turn.is_plain { network.routes.size } else { network.recipes.size }
+  proved require not (turn.is_plain and network.routes[turn.at].is_leg())
+  claim result == is_any_short(room, network, route_of(network, turn))
+
+  if turn.is_plain { return room.is_short(network.routes[turn.at]) }
+  room.is_short_for_recipe(network, turn.at)
 }
 
 // Puts off a unit of a plain flow, or a batch of a recipe.

@@ -52,6 +52,8 @@ spec fn are_legs_done(opening: Opening, room: Room, movements: [Movement]) -> Bo
   }
 }
 
+spec fn recipes_of(turns: [Turn]) -> [Size] { turns.map(turn => turn.at) }
+
 spec fn are_turns(opening: Opening, turns: [Size]) -> Bool {
   opaque
 
